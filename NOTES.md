@@ -1,0 +1,38 @@
+# Notes
+
+## Open questions
+The brief is silent on these, so each has the answer that the app gives today.
+
+- **Does a confirmed change bring a hut's count to zero?** No. The party that set the new code knows it, and so does any party that was shown both codes, or was at the hut once the new one may have been on the lock.
+- **Does someone count who saw the code and then canceled?** Yes. They never visited, but they know it.
+- **May a warden see codes without a trip, and approve their own trips?** Yes, since a club may have just one warden, who chooses the codes anyway. Their looks are recorded and listed, but aren't counted as visits.
+- **What about guests, and visits from before the register began?** They aren't counted. A party is made of members, so change a hut's code soon after adding the hut.
+
+## Rules that always hold
+Who may see and do what:
+- A **visitor** sees only the sign-in form. Nobody joins without an invitation.
+- A **member** sees the huts, the other members' names, and the trips that they're on. They can ask for a trip, cancel one that they lead, reveal the codes for their own approved trip, and report on a lock change that their party was given.
+- A **warden** is a member who also sees every trip, the ranking, who knows each code, and the working codes. They add huts, decide on requests, hand out lock changes, and invite or disable members.
+- An **admin** is a warden who also gives out roles.
+
+Trips:
+- Nobody asks for a trip in someone else's name, or for days that have passed.
+- Only a warden approves or declines a trip, and only its leader or a warden cancels it.
+- A trip's hut, days and party never change, and a trip is never deleted.
+- A trip that was declined or canceled stays that way, and a visit that's over can't be canceled.
+
+Codes:
+- A member sees a hut's codes only for their own approved trip, and not after its last day.
+- While a change is unconfirmed, they get both the old code and the new one.
+- Nobody is shown a code without the register recording it, and that record is never erased.
+- Past visitors count as knowing the code until a change is confirmed.
+- A hut never reuses a combination, even one that was handed out and never set.
+
+Lock changes:
+- Only a warden gives a hut a new combination.
+- A hut has at most one unconfirmed change.
+- Only the party that was given a change, or a warden, says how it went.
+- A change that may be on the lock is never dropped without someone saying how it went.
+
+## Other rules
+- Days are New Zealand's, wherever the server or the reader is.
