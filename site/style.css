@@ -6,13 +6,23 @@
 :root {
   --font-heading: "Iowan Old Style", "Palatino Linotype", Charter, Georgia, serif;
   --font-size: 0.9375rem;
-  --marker: light-dark(#c8481e, #f08a5d);
+  --marker: #c8481e;
+  --sky: #e3edea;
+}
+
+@media screen and (prefers-color-scheme: dark) {
+  :root { --marker: #f08a5d; --sky: #182629 }
 }
 
 main { overflow-wrap: anywhere }
 .brand { font-family: var(--font-heading); font-size: 1.2rem; color: var(--primary-text) }
 .account { text-decoration: none }
 .short-form { max-width: 36rem }
+
+.form-dialog { width: 32rem }
+.field-pair { display: grid; grid-template-columns: 1fr 1fr; gap: 1rem }
+.field-pair > * { min-width: 0 }
+input.combination { max-width: 11rem; font: 600 1.4rem ui-monospace, monospace; letter-spacing: 0.3em }
 
 /* This is for text that a person wrote, which may have line breaks. */
 .written { white-space: pre-line }
@@ -35,7 +45,7 @@ main { overflow-wrap: anywhere }
   display: grid;
   grid-template-rows: 1fr auto;
   min-height: 100dvh;
-  background: light-dark(#e3edea, #182629);
+  background: var(--sky);
   --skyline-height: max(9rem, 20vw);
 }
 .porch > main { width: min(26rem, 100%); margin: auto; padding: 2rem 1rem 0 }

@@ -1,10 +1,14 @@
 // What the server saves, and the rules that it follows. Rows are held in memory, and each change is
 // synced to a log on disk before the reply is sent.
 import server/members
+import server/private_rows { Private }
 import server/saved_state
 import server/store
+import ./model/combination { Combinations }
 import ./model/hut { Hut }
+import ./model/lock { Lock }
 import ./roles { Role }
+import ./transitions
 
 // A form shows the message that follows each `where`.
 pub type UserName = Text
@@ -13,7 +17,11 @@ pub type UserName = Text
 pub type State {
   // By user id. Show these to others, and not email addresses.
   pub names: store.Table<Text, UserName> = store.Table(),
-  pub huts: store.Table<Text, Hut> = store.Table(),  // by id
+  pub huts: store.Table<Text, Hut> = store.Table(),    // by id
+  pub locks: store.Table<Text, Lock> = store.Table(),  // by hut id
+
+  // By hut id, which is also each row's owner. Only vault.stet can look inside.
+  pub combinations: store.Table<Text, Private<Combinations>> = store.Table(),
 }
 
 pub State is store.Tables
@@ -39,7 +47,7 @@ pub State is saved_state.Stored {
   // This runs after every change, whichever mutation or job made it. If a rule is broken, nothing
   // is saved. `stet prove` shows that no change can break one that has a `proved require`.
   fn rules(before: State, after: State, edit tx: saved_state.Tx) {
-    State { names, huts } = after
+    State { names, huts, locks, combinations } = after
     is_warden = tx.role >= Role.warden.rank()
 
     only_own_name = names.all_changes(before.names, (member_id, _, _) => member_id == tx.user_id)
@@ -50,5 +58,28 @@ pub State is saved_state.Stored {
       huts.all_changes(before.huts, (_, _, new_hut) => is_warden and new_hut is not none),
     )
     proved require kept_huts
+
+    // A `Combinations` has no repeats, so a hut that forgets none can reuse none.
+    none_forgotten = combinations.all_changes(before.combinations, (hut_id, old_row, new_row) => {
+      reader = private_rows.read_as(hut_id)
+      was = (old_row else return true).read(reader) else return false
+      now = (new_row else return false).read(reader) else return false
+      transitions.only_adds_combinations(was, now)
+    })
+
+    kept_no_reuse = tx.keeps_rule("a hut never reuses a combination", none_forgotten)
+    proved require kept_no_reuse
+
+    kept_issuers = tx.keeps_rule(
+      "only a warden gives a hut a new combination",
+      combinations.all_changes(before.combinations, (_, _, _) => is_warden),
+    )
+    proved require kept_issuers
+
+    kept_history = tx.keeps_rule(
+      "a lock's history is only added to",
+      locks.all_changes(before.locks, (_, was, now) => transitions.keeps_lock_history(was, now)),
+    )
+    proved require kept_history
   }
 }

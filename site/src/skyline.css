@@ -2,14 +2,24 @@
   display: block;
   width: 100%;
   height: var(--skyline-height, 8rem);
-  background: var(--sky, light-dark(#e3edea, #182629));
+  background: var(--sky);
 }
-.sun { fill: light-dark(#f2c572, #dcd9c4) }
-.far { fill: light-dark(#adc4c3, #2e4648) }
-.middle { fill: light-dark(#6f9886, #284538) }
-.near { fill: light-dark(#35604a, #1a3125) }
-.walls { fill: light-dark(#f6efe0, #b9b29f) }
-.roof { fill: light-dark(#d4552b, #b04a27) }
-.door { fill: light-dark(#3b3a33, #f2c572) }
+.sun { fill: #f2c572 }
+.far { fill: #adc4c3 }
+.middle { fill: #6f9886 }
+.near { fill: #35604a }
+.walls { fill: #f6efe0 }
+.roof { fill: #d4552b }
+.door { fill: #3b3a33 }
+
+@media (prefers-color-scheme: dark) {
+  .sun { fill: #dcd9c4 }
+  .far { fill: #2e4648 }
+  .middle { fill: #284538 }
+  .near { fill: #1a3125 }
+  .walls { fill: #b9b29f }
+  .roof { fill: #b04a27 }
+  .door { fill: #f2c572 }
+}
 
 @media print { .skyline { display: none } }

@@ -1,0 +1,17 @@
+// The club that most scenes start from. A scene begins at 10 pm on Monday 1 March 2027, in New
+// Zealand.
+import server/scenarios { TestClient }
+import ./model/hut { Details }
+import ./people { invited }
+import ./huts
+
+pub data Club { warden: TestClient, hut_id: Text }
+
+// Wiremu is the warden, and Kea Hut opens with 4071.
+pub fn Club.new() -> Club {
+  (warden, _) = invited("Wiremu", :warden)
+  hut_id = warden.send(Server.huts.add(hut_named("Kea Hut"), "4071"))
+  Club { warden, hut_id }
+}
+
+pub fn hut_named(name: Str) -> Details { Details { name, area: "Tararua Range", bunks: 6 } }
