@@ -1,10 +1,42 @@
 // Who may see and do what. Queries and mutations get their rows from these functions, and don't
 // test the user themselves. An export that takes `Staff` is only for wardens.
 import calls
+import time { Date }
+import server/backend { User }
 import ./model/hut { Hut }
+import ./model/trip { Trip }
+import ./roles { Role }
 import ./state { State }
+
+pub fn is_warden(user: User) -> Bool { user.role >= Role.warden.rank() }
 
 // Every member may see every hut.
 pub fn hut(db: State, id: Str) -> Hut {
   db.huts.get(id) else fail calls.not_found("The club has no such hut.")
+}
+
+// To anyone but its party and the wardens, a trip doesn't exist.
+pub fn trip(db: State, user: User, id: Str) -> Trip {
+  if db.trips.get(id) is some(saved) and (saved.includes(user.id) or is_warden(user)) {
+    return saved
+  }
+
+  fail calls.not_found("You have no such trip.")
+}
+
+pub fn own_trips(db: State, user: User) -> Map<Text, Trip> {
+  db.trips.all_with_key(it => it.member, user.id).to_map()
+}
+
+// Returns why the user may not cancel this trip, or none if they may.
+pub fn cancel_refusal(user: User, saved: Trip, today: Date) -> Str? {
+  if saved.plan.leader_id != user.id and not is_warden(user) {
+    return "Only the trip's leader or a warden can cancel it."
+  }
+
+  if not saved.is_open(today) {
+    return "That trip is over or is off, so there's nothing to cancel."
+  }
+
+  none
 }

@@ -2,8 +2,10 @@ import server/access_test { Customer }
 import server/scenarios { anonymous }
 import server/two_worlds
 import ./account { joined, signed_in }
+import ./club { Club, hut_named }
 import ./main { play }
 import ./people { invited }
+import ./huts
 
 // This fails if a user can see or change what's another's, or use what's only for staff. It finds
 // each export by itself, so keep it when you replace the example. If the app is meant to share
@@ -14,6 +16,9 @@ test "each route keeps users apart" with scenarios {
     :shared("/_calls/account/join"),
     :shared("/_calls/reset/*"),
     :shared("/_calls/huts/list"),
+    :shared("/_calls/trips/companions"),
+    :shared_input("POST /_calls/trips/request", "hut_id"),
+    :shared_input("POST /_calls/trips/request", "companion_ids"),
   ])
 }
 
@@ -53,6 +58,9 @@ fn set_up_users(name: Str) -> Customer {
   expect signed_out.post("/_calls/sign_out", "").status() == 204
   ((clerk, _), (leaver, leaver_id)) =
     (invited("clerk-{name}", :warden), invited("left-{name}", :warden))
+  hut_id = admin.send(Server.huts.add(hut_named("Hut {name.size}"), "4071"))
+  club = Club { warden: admin, hut_id }
+  _ = club.requested(user, 6, 7, companion_ids: [leaver_id])
   Customer {
     people: [user],
     staff: [copy admin, copy clerk],  // They may see every user's data.

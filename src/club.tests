@@ -2,6 +2,8 @@
 // Zealand.
 import server/scenarios { TestClient }
 import ./model/hut { Details }
+import ./model/lock { march }
+import ./trips { Request }
 import ./people { invited }
 import ./huts
 
@@ -15,3 +17,21 @@ pub fn Club.new() -> Club {
 }
 
 pub fn hut_named(name: Str) -> Details { Details { name, area: "Tararua Range", bunks: 6 } }
+
+// Asks for a trip to Kea Hut on those days of March, and returns its id.
+pub fn Club.requested(
+  self,
+  leader: TestClient,
+  first: Int,
+  last: Int,
+  companion_ids: List<Text> = [],
+) -> Text {
+  wanted = Request {
+    hut_id: @hut_id,
+    first_day: march(first),
+    last_day: march(last),
+    companion_ids,
+  }
+
+  leader.send(Server.trips.request(wanted))
+}

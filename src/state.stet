@@ -4,9 +4,11 @@ import server/members
 import server/private_rows { Private }
 import server/saved_state
 import server/store
+import ./model/calendar
 import ./model/combination { Combinations }
 import ./model/hut { Hut }
 import ./model/lock { Lock }
+import ./model/trip { Trip }
 import ./roles { Role }
 import ./transitions
 
@@ -14,11 +16,21 @@ import ./transitions
 pub type UserName = Text
   where not it.is_blank() and it.char_count() <= 100, "Enter a name of up to 100 characters."
 
+pub data TripIndexes { hut: store.Index<Text>, member: store.Index<Text> }
+
+pub TripIndexes is store.Indexes<Text, Trip> {
+  fn add_keys(edit self, _id: Text, saved: Trip) {
+    @hut.add(saved.plan.hut_id)
+    for member_id in saved.party() { @member.add(member_id) }
+  }
+}
+
 pub type State {
   // By user id. Show these to others, and not email addresses.
   pub names: store.Table<Text, UserName> = store.Table(),
-  pub huts: store.Table<Text, Hut> = store.Table(),    // by id
-  pub locks: store.Table<Text, Lock> = store.Table(),  // by hut id
+  pub huts: store.Table<Text, Hut> = store.Table(),                                 // by id
+  pub locks: store.Table<Text, Lock> = store.Table(),                               // by hut id
+  pub trips: store.Table<Text, Trip, store.InMemory, TripIndexes> = store.Table(),  // by id
 
   // By hut id, which is also each row's owner. Only vault.stet can look inside.
   pub combinations: store.Table<Text, Private<Combinations>> = store.Table(),
@@ -47,7 +59,7 @@ pub State is saved_state.Stored {
   // This runs after every change, whichever mutation or job made it. If a rule is broken, nothing
   // is saved. `stet prove` shows that no change can break one that has a `proved require`.
   fn rules(before: State, after: State, edit tx: saved_state.Tx) {
-    State { names, huts, locks, combinations } = after
+    State { names, huts, locks, trips, combinations } = after
     is_warden = tx.role >= Role.warden.rank()
 
     only_own_name = names.all_changes(before.names, (member_id, _, _) => member_id == tx.user_id)
@@ -58,6 +70,13 @@ pub State is saved_state.Stored {
       huts.all_changes(before.huts, (_, _, new_hut) => is_warden and new_hut is not none),
     )
     proved require kept_huts
+
+    actor = transitions.Actor { id: tx.user_id, is_warden, today: calendar.day_of(tx.now) }
+    kept_trips = tx.keeps_rule(
+      "a member asks for a trip, a warden decides on it, and its plan never changes",
+      trips.all_changes(before.trips, (_, was, now) => actor.may_change_trip(was, now)),
+    )
+    proved require kept_trips
 
     // A `Combinations` has no repeats, so a hut that forgets none can reuse none.
     none_forgotten = combinations.all_changes(before.combinations, (hut_id, old_row, new_row) => {

@@ -1,6 +1,7 @@
 // These tests break each rule in `State.rules` on purpose. The mutations never do, so nothing else
 // would notice if a rule were weakened or removed.
-import ./model/lock { carried_by, entry_of, new_lock }
+import ./model/lock { carried_by, entry_of, march, new_lock }
+import ./model/trip { Status, trip_of }
 
 const kea_hut = Hut { details: hut.Details { name: "Kea Hut", area: "Arthur's Pass", bunks: 8 } }
 
@@ -10,6 +11,10 @@ fn sample_state() -> State {
   sample.huts.insert("kea", kea_hut)
   sample.locks.insert("kea", changing_lock())
   sample.combinations.insert("kea", combinations_of(["4071", "2958"]))
+  sample.trips.insert("requested", trip_of(["ann", "bo"], 13, 14, :requested))
+  sample.trips.insert("approved", trip_of(["ann", "bo"], 6, 7, :approved))
+  sample.trips.insert("declined", trip_of(["ann", "bo"], 20, 21, :declined))
+  sample.trips.insert("finished", trip_of(["cy"], 3, 4, :approved))
   sample
 }
 
@@ -25,11 +30,11 @@ fn combinations_of(all: List<combination.Combination>) -> Private<Combinations> 
   Private("kea", Combinations { all })
 }
 
-// Returns whether the rules let someone make this edit to the sample. Wiremu is the warden.
+// Returns whether the rules let someone make this edit on 5 March. Wiremu is the warden.
 fn is_allowed(user_id: Str, make_edit: fn(edit State)) -> Bool {
   role = if user_id == "wiremu" { Role.warden } else { Role.member }
   before = sample_state()
-  var after = copy before, tx = saved_state.fake_tx(user_id, Moment.epoch(), role.rank())
+  var after = copy before, tx = saved_state.fake_tx(user_id, march(5).start_of_day(), role.rank())
   make_edit(edit after)
   saved_state.run_rules(before, after, edit tx)
   tx.broken_rule is none
@@ -73,4 +78,41 @@ test "a lock's history is only added to" {
 
   rewritten = new_lock().with_code(code, 4) else panic("refused")
   expect not is_allowed("wiremu", db => db.locks.put("kea", rewritten))
+}
+
+test "a member asks only in their own name, for days to come, and doesn't approve it" {
+  expect is_allowed("bo", db => db.trips.put("new", trip_of(["bo"], 5, 6, :requested)))
+  wrong = each(
+    trip_of(["ann", "bo"], 5, 6, :requested),
+    trip_of(["bo"], 4, 6, :requested),
+    trip_of(["bo"], 5, 6, :approved),
+  )
+  expect not is_allowed("bo", db => db.trips.put("new", wrong))
+}
+
+fn may_set(user_id: Str, trip_id: Str, status: Status) -> Bool {
+  is_allowed(user_id, db => {
+    _ = db.trips.update(trip_id, saved => { saved.status = status })
+  })
+}
+
+test "only a warden decides on a trip, and only once" {
+  decision = each(Status.approved, Status.declined)
+  expect may_set("wiremu", "requested", decision) and not may_set("ann", "requested", decision)
+  expect not may_set("wiremu", "declined", :approved)
+}
+
+test "only the leader or a warden cancels, and that can't hide a visit" {
+  expect may_set(each("ann", "wiremu"), "approved", :canceled(march(5)))
+  expect not may_set("bo", "approved", :canceled(march(5)))
+  expect not may_set("bo", "requested", :withdrawn)
+  expect not may_set("ann", "approved", each(:withdrawn, :canceled(march(4))))
+  expect not may_set("cy", "finished", :canceled(march(5)))
+}
+
+test "a trip's plan never changes, and a trip is never deleted" {
+  changed =
+    each(trip_of(["ann", "cy"], 13, 14, :approved), trip_of(["ann", "bo"], 13, 15, :approved))
+  expect not is_allowed("wiremu", db => db.trips.put("requested", changed))
+  expect not is_allowed("wiremu", db => db.trips.remove("finished"))
 }

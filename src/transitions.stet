@@ -1,7 +1,27 @@
 // How each kind of row may change, for `State.rules`. A row is none before it's added, and after
 // it's removed. The mutations don't call these, so a mistake in one of them is caught here.
+import time { Date }
 import ./model/combination { Combinations }
 import ./model/lock { Lock }
+import ./model/trip { Trip }
+
+// Who is making a change, and when.
+pub data Actor { id: Text, is_warden: Bool, today: Date }
+
+pub fn Actor.may_change_trip(self, old_trip: Trip?, new_trip: Trip?) -> Bool {
+  after = new_trip else return false
+  is_leader = after.plan.leader_id == @id
+  before =
+    old_trip else return is_leader and after.status == :requested and @today <= after.plan.first_day
+
+  if after.plan != before.plan or before.plan.last_day < @today { return false }
+  match (before.status, after.status) {
+    (:requested, :approved | :declined) => @is_warden
+    (:requested, :withdrawn) => is_leader or @is_warden
+    (:approved, :canceled(day)) => (is_leader or @is_warden) and day == @today
+    else => false
+  }
+}
 
 pub fn only_adds_combinations(before: Combinations, after: Combinations) -> Bool {
   before.all.size <= after.all.size and after.all[..before.all.size] == before.all

@@ -1,0 +1,54 @@
+// A party's visit to a hut.
+import time { Date }
+import ./hut { Note }
+
+// What was asked for. It never changes, so it's also just what a warden approved.
+pub data Plan {
+  hut_id: Text,
+  leader_id: Text,
+  companion_ids: List<Text>,
+  first_day: Date,
+  last_day: Date,
+  note: Note = "",
+} where first_day <= last_day
+
+pub type Status =
+  | requested
+  | approved
+  | declined
+  | withdrawn            // It was called off before a warden had decided.
+  | canceled(day: Date)  // It was called off after it had been approved.
+
+// `reply` is what the warden wrote when they decided.
+pub data Trip { plan: Plan, status: Status = :requested, reply: Note = "" }
+
+pub fn Trip.party(self) -> List<Text> { [@plan.leader_id] + @plan.companion_ids }
+
+pub fn Trip.includes(self, member_id: Str) -> Bool {
+  @plan.leader_id == member_id or @plan.companion_ids.has(member_id)
+}
+
+// Where a trip stands on a given day. A request has lapsed if nobody decided on it in time.
+pub type Stage = waiting | upcoming | under_way | finished | declined | canceled | lapsed
+
+pub fn Trip.stage(self, today: Date) -> Stage {
+  is_over = @plan.last_day < today
+  match @status {
+    :requested => if is_over { :lapsed } else { :waiting }
+    :approved if is_over => :finished
+    :approved => if today < @plan.first_day { :upcoming } else { :under_way }
+    :declined => :declined
+    :withdrawn | :canceled(_) => :canceled
+  }
+}
+
+// Whether it's approved and not yet over.
+pub fn Trip.is_on(self, today: Date) -> Bool { @stage(today) is :upcoming | :under_way }
+
+// Whether it's on, or may yet be approved.
+pub fn Trip.is_open(self, today: Date) -> Bool { @is_on(today) or @stage(today) is :waiting }
+
+// Whether the two parties would be at one hut on the same day.
+pub fn Plan.overlaps(self, other: Plan) -> Bool {
+  @hut_id == other.hut_id and @first_day <= other.last_day and other.first_day <= @last_day
+}

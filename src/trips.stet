@@ -1,0 +1,121 @@
+// Asking for a trip, and what its party sees of it.
+import calls
+import text_search
+import time { Date }
+import server/backend { Now, Tx, User }
+import ./access
+import ./account
+import ./huts { ListedHut }
+import ./model/calendar
+import ./model/hut { Note }
+import ./model/trip { Plan, Stage, Trip }
+import ./state { database, State }
+
+pub data ShownTrip {
+  key id: Text,
+  hut: ListedHut,
+  party: List<Text>,  // Their names, with the leader's first.
+  first_day: Date,
+  last_day: Date,
+  stage: Stage,
+  is_open: Bool,
+  note: Text,
+  reply: Text,
+  may_cancel: Bool,
+}
+
+pub fn shown(db: State, user: User, id: Str, trip: Trip, today: Date) -> ShownTrip {
+  Plan { hut_id, first_day, last_day, note, .. } = trip.plan
+  ShownTrip {
+    id,
+    hut: ListedHut(hut_id, access.hut(db, hut_id)),
+    party: party_names(db, trip),
+    first_day,
+    last_day,
+    stage: trip.stage(today),
+    is_open: trip.is_open(today),
+    note,
+    reply: trip.reply,
+    may_cancel: access.cancel_refusal(user, trip, today) is none,
+  }
+}
+
+pub fn party_names(db: State, trip: Trip) -> List<Text> {
+  trip.party().map(id => account.name_of(db, id))
+}
+
+// The page goes by the club's date, and not by its own clock.
+export query club_date(_: User, now: Now) -> Date { calendar.day_of(now) }
+
+// The user's trips, in the order that they begin.
+export query mine(user: User, now: Now, db: State) -> List<ShownTrip> {
+  today = calendar.day_of(now)
+  own = access.own_trips(db, user).map((id, trip) => shown(db, user, id, trip, today))
+  own.sorted_by(it => it.first_day)
+}
+
+export query one(user: User, now: Now, db: State, id: Text) -> ShownTrip {
+  shown(db, user, id, access.trip(db, user, id), calendar.day_of(now))
+}
+
+pub data Companion { id: Text, name: Text }
+
+// The other members whom the user could take along.
+export query companions(user: User) -> List<Companion> {
+  others = database.members().list().items.filter(it => it.id != user.id and not it.disabled)
+  named = others.map(it => Companion { id: it.id, name: account.name_of(database.state(), it.id) })
+  named.sorted_by(it => text_search.fold(it.name))
+}
+
+pub data Request {
+  hut_id: Text,
+  first_day: Date,
+  last_day: Date,
+  companion_ids: List<Text> = [],
+  note: Note = "",
+}
+
+// Returns the new trip's id.
+export mutation request(user: User, edit db: State, edit tx: Tx, wanted: Request) -> Text {
+  Request { hut_id, first_day, last_day, companion_ids, note } = wanted
+  today = calendar.day_of(tx.now)
+  if access.hut(db, hut_id).is_closed {
+    fail calls.invalid("That hut is closed to new trips.", field: "hut_id")
+  }
+
+  if first_day < today {
+    fail calls.invalid("That day has already passed.", field: "first_day")
+  }
+
+  if last_day < first_day {
+    fail calls.invalid("A trip can't end before it begins.", field: "last_day")
+  }
+
+  check_companions(tx, companion_ids)
+  plan = Plan { hut_id, leader_id: tx.user_id, companion_ids, first_day, last_day, note }
+  if access.own_trips(db, user).any((_, own) => own.is_open(today) and own.plan.overlaps(plan)) {
+    fail calls.invalid("You already have a trip to that hut on those days.")
+  }
+
+  id = tx.new_id()
+  db.trips.insert(id, Trip { plan })
+  id
+}
+
+fn check_companions(tx: Tx, ids: [Text]) {
+  for i, id in ids {
+    if tx.members.get(id)?.disabled != false {
+      fail calls.invalid("Someone in your party isn't a member of the club.")
+    }
+
+    if id == tx.user_id or ids[..i].has(id) { fail calls.invalid("Name each person just once.") }
+  }
+}
+
+export mutation cancel(user: User, edit db: State, edit tx: Tx, id: Text) {
+  today = calendar.day_of(tx.now)
+  var trip = access.trip(db, user, id)
+  if access.cancel_refusal(user, trip, today) is some(reason) { fail calls.forbidden(reason) }
+  trip.status = if trip.status is :approved { :canceled(today) } else { :withdrawn }
+  db.trips.put(id, trip)
+}

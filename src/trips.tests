@@ -1,0 +1,70 @@
+import server/scenarios { kill, start }
+import ./account { joined, signed_in }
+import ./club { Club }
+import ./main { play }
+import ./people { invited }
+
+test "a trip is seen by its party and the warden, and by nobody else" with scenarios {
+  play(() => {
+    (club, ann, (bo, bo_id), cy) = (Club(), joined("Ann"), invited("Bo"), joined("Cy"))
+    id = club.requested(ann, 6, 7, companion_ids: [bo_id])
+    expect bo.send(Server.trips.mine()).map(it => it.party) == [["Ann", "Bo"]]
+    expect club.warden.send(Server.trips.one(id)).stage is :waiting
+    expect cy.send(Server.trips.mine()).is_empty()
+    expect cy.send(Server.trips.one(id)) fails e and e.kind is :not_found
+  })
+}
+
+test "only the leader or a warden cancels a trip, and only once" with scenarios {
+  play(() => {
+    (club, ann, (bo, bo_id)) = (Club(), joined("Ann"), invited("Bo"))
+    canceling = Server.trips.cancel(club.requested(ann, 6, 7, companion_ids: [bo_id]))
+    expect joined("Cy").send(canceling) fails e and e.kind is :not_found
+    expect bo.send(canceling) fails e and e.message.contains("Only the trip's leader")
+    each(copy ann, copy club.warden).send(canceling)
+    expect bo.send(Server.trips.mine())[0].stage is :canceled
+    expect ann.send(canceling) fails e and e.message.contains("nothing to cancel")
+  })
+}
+
+test "a day has passed once it has in New Zealand, though it hasn't in UTC" with scenarios {
+  play(() => {
+    (club, ann) = (Club(), joined("Ann"))
+    _ = club.requested(ann, 1, 1)
+    scenarios.wait(3h)
+    expect club.requested(ann, 1, 2) fails e and e.message == "That day has already passed."
+    expect ann.send(Server.trips.mine())[0].stage is :lapsed
+  })
+}
+
+test "a request that makes no sense is refused with a reason" with scenarios {
+  play(() => {
+    (club, (ann, ann_id), (_, bo_id)) = (Club(), invited("Ann"), invited("Bo"))
+    expect club.requested(ann, 7, 6) fails e and e.message == "A trip can't end before it begins."
+    expect club.requested(ann, 6, 7, companion_ids: [bo_id, each(copy ann_id, copy bo_id)]) fails e
+      and e.message == "Name each person just once."
+
+    signed_in("admin").send(Server.people.set_disabled(bo_id, true))
+    for id in [copy bo_id, "nobody"] {
+      expect club.requested(ann, 6, 7, companion_ids: [id]) fails e
+        and e.message.contains("isn't a member")
+    }
+
+    _ = club.requested(ann, 6, 7)
+    expect club.requested(ann, 7, 9) fails e and e.message.contains("already have a trip")
+    club.warden.send(Server.huts.set_closed(club.hut_id, true))
+    expect club.requested(ann, 8, 9) fails e and e.message == "That hut is closed to new trips."
+  })
+}
+
+test "a trip is asked for once, even if that's sent again after a crash" with scenarios {
+  play(() => {
+    (club, ann) = (Club(), joined("Ann"))
+    same_call = ann.with_header("idempotency-key", "weekend")
+    id = club.requested(same_call, 6, 7)
+    kill()
+    start([])
+    expect club.requested(same_call, 6, 7) == id
+    expect ann.send(Server.trips.mine()).size == 1
+  })
+}
