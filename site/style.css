@@ -22,6 +22,7 @@ main { overflow-wrap: anywhere }
 .form-dialog { width: 32rem }
 .field-pair { display: grid; grid-template-columns: 1fr 1fr; gap: 1rem }
 .field-pair > * { min-width: 0 }
+.party-field { --gap: 0.375rem }
 input.combination { max-width: 11rem; font: 600 1.4rem ui-monospace, monospace; letter-spacing: 0.3em }
 
 /* This is for text that a person wrote, which may have line breaks. */
@@ -36,9 +37,20 @@ input.combination { max-width: 11rem; font: 600 1.4rem ui-monospace, monospace; 
   list-style: none;
 }
 .tiles:empty { display: none }
-.tile { display: flex; flex-direction: column; gap: 0; margin: 0; padding: 0; overflow: hidden }
+.tile { position: relative; display: flex; flex-direction: column; gap: 0; margin: 0; padding: 0; overflow: hidden }
 .tile > .stack { flex: 1; padding: 1.1rem 1.25rem 1.25rem; --gap: 0.75rem }
 .tile footer { margin-top: auto }
+.covers-tile { color: inherit; text-decoration: none }
+.covers-tile::after { content: ""; position: absolute; inset: 0 }
+.tile:has(.covers-tile:hover) { border-color: var(--primary) }
+
+.banner { overflow: hidden; border-radius: var(--radius); --skyline-height: clamp(6rem, 15vw, 12rem) }
+.facts { display: grid; grid-template-columns: 1fr; gap: 1.25rem }
+.facts > div { display: grid; gap: 0.4rem }
+.facts dt { color: var(--muted-foreground); font-size: 0.85rem }
+.facts dd { margin: 0 }
+
+@media print { .screen-only { display: none } }
 
 /* These are for the screens that need no account. */
 .porch {

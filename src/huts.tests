@@ -6,14 +6,14 @@ import ./main { play }
 
 test "a new club has no huts, and only its members may ask" with scenarios, test_tabs {
   play(() => {
-    expect joined("ann").open_tab("/").is_visible("The warden hasn't added any huts yet.")
+    expect joined("ann").open_tab("/huts").is_visible("The warden hasn't added any huts yet.")
     expect anonymous().send(Server.huts.list()) fails e and e.kind is :signed_out
   })
 }
 
 test "a warden adds a hut, corrects it and closes it" with scenarios, test_tabs {
   play(() => {
-    tab = Club().warden.open_tab("/")
+    tab = Club().warden.open_tab("/huts")
     tab.click("Add a hut")
     tab.type("Name", "Ōtaki Forks Hut")
     tab.type("Range or park", "Tararua Range")

@@ -1,3 +1,4 @@
+import test_tabs { css }
 import server/scenarios { kill, start }
 import ./account { joined, signed_in }
 import ./club { Club }
@@ -66,5 +67,45 @@ test "a trip is asked for once, even if that's sent again after a crash" with sc
     start([])
     expect club.requested(same_call, 6, 7) == id
     expect ann.send(Server.trips.mine()).size == 1
+  })
+}
+
+// ## Through the page
+
+test "a member asks for a trip with a friend, mends a mistake, and cancels"
+    with scenarios, test_tabs {
+  play(() => {
+    (_, bo, tab) = (Club(), joined("Bo"), joined("Ann").open_tab("/"))
+    tab.click("Find a hut")
+    tab.click("Request a trip to Kea Hut")
+    tab.type("Walking in", "2027-03-06")
+    tab.type("Walking out", "2027-03-05")
+    tab.type("Who's coming with you?", "b")
+    tab.click(css("[role=option]", text: "Bo"))
+    tab.click("Send request")
+    expect tab.is_visible("A trip can't end before it begins.")
+
+    tab.type("Walking out", "2027-03-07")
+    tab.set_network(:lost_reply(1))
+    tab.click("Send request")
+    scenarios.wait(10s)
+    expect tab.is_visible("Sat 6 – Sun 7 Mar 2027 · Tararua Range")
+    expect tab.texts(css(".member")) == ["Ann", "Bo"] and tab.is_visible("Waiting for the warden")
+    expect bo.send(Server.trips.mine()).map(it => it.may_cancel) == [false]
+
+    tab.click("Cancel trip")
+    tab.click("Yes, cancel it")
+    expect tab.is_visible("Canceled") and not tab.is_visible("Cancel trip")
+  })
+}
+
+test "the next trip is listed first, and so is the latest that's over" with scenarios, test_tabs {
+  play(() => {
+    (club, ann) = (Club(), joined("Ann"))
+    ids = [20, 6, 13, 27].map(day => club.requested(ann, day, day))
+    for id in ids[2..] { ann.send(Server.trips.cancel(id)) }
+    tab = ann.open_tab("/")
+    expect tab.texts(css(".tile hgroup p")) == ["Sat 6 Mar 2027", "Sat 20 Mar 2027"]
+    expect tab.texts(css(".list small")) == ["Sat 27 Mar 2027", "Sat 13 Mar 2027"]
   })
 }

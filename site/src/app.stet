@@ -4,9 +4,12 @@ import site
 import ./layout { Porch }
 import ./account_screen
 import ./huts_screen
+import ./my_trips_screen
+import ./new_trip_screen
 import ./people_screen
 import ./reset_screens
 import ./sign_in { SignInForm }
+import ./trip_screen
 
 const config = site.Config {}
 

@@ -7,7 +7,7 @@ import ./hut_forms { EditHutDialog, NewHutDialog }
 import ./layout { Shell }
 import ./skyline { Skyline }
 
-view HutsScreen() at "/" in Shell {
+view HutsScreen() at "/huts" in Shell {
   live all_huts = await Server.huts.list()
   live is_warden = await Server.account.is_warden()
   var is_adding = false
@@ -42,7 +42,17 @@ view HutTile(hut: ListedHut, is_warden: Bool) {
       </hgroup>
       <p class="written">{@details.directions}</p>
       <footer class="row">
-        if hut.is_closed { <span class="badge">"Closed to new trips"</span> }
+        if hut.is_closed {
+          <span class="badge">"Closed to new trips"</span>
+        } else {
+          <a
+            class="button"
+            href="/new-trip?hut={hut.id}"
+            aria-label="Request a trip to {@details.name}"
+          >
+            "Request a trip"
+          </a>
+        }
         if is_warden { <HutMenu hut={hut}/> }
       </footer>
     </div>

@@ -46,7 +46,8 @@ pub view Shell(children: view()) in Layout {
     <header>
       <a class="brand" href="/"><Icon name={icons.lock_keyhole}/>"Hut Codes"</a>
       <nav>
-        <NavLink href="/" section=""><Icon name={icons.house}/>"Huts"</NavLink>
+        <NavLink href="/" section=""><Icon name={icons.footprints}/>"Your trips"</NavLink>
+        <NavLink href="/huts" section="huts"><Icon name={icons.house}/>"Huts"</NavLink>
         if @is_warden {
           <NavLink href="/people" section="people"><Icon name={icons.users}/>"People"</NavLink>
         }
