@@ -2,7 +2,7 @@
 // test the user themselves. An export that takes `Staff` is only for wardens.
 import calls
 import time { Date }
-import server/backend { User }
+import server/backend { Staff, User }
 import ./model/hut { Hut }
 import ./model/trip { Trip }
 import ./roles { Role }
@@ -26,6 +26,24 @@ pub fn trip(db: State, user: User, id: Str) -> Trip {
 
 pub fn own_trips(db: State, user: User) -> Map<Text, Trip> {
   db.trips.all_with_key(it => it.member, user.id).to_map()
+}
+
+pub fn all_trips(db: State, _: Staff) -> Map<Text, Trip> { db.trips.all().to_map() }
+
+pub fn trips_to(db: State, _: Staff, hut_id: Str) -> Map<Text, Trip> {
+  db.trips.all_with_key(it => it.hut, hut_id).to_map()
+}
+
+pub fn waiting_trips(db: State, _: Staff, today: Date) -> Map<Text, Trip> {
+  db.trips.all_by(it => it.undecided_until).from(today).to_map()
+}
+
+pub fn waiting_count(db: State, user: User, today: Date) -> Int {
+  if is_warden(user) {
+    db.trips.all_by(it => it.undecided_until).from(today).count()
+  } else {
+    0
+  }
 }
 
 // Returns why the user may not cancel this trip, or none if they may.

@@ -43,6 +43,9 @@ const only_for_wardens: List<Text> = [
   "/_calls/huts/add",
   "/_calls/huts/update",
   "/_calls/huts/set_closed",
+  "/_calls/requests/waiting",
+  "/_calls/requests/decide",
+  "/_calls/requests/all_trips",
 ]
 
 // List what a lower role may use after `except`, so that a route that's added later is refused too.

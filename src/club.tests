@@ -6,6 +6,7 @@ import ./model/lock { march }
 import ./trips { Request }
 import ./people { invited }
 import ./huts
+import ./requests
 
 pub data Club { warden: TestClient, hut_id: Text }
 
@@ -34,4 +35,20 @@ pub fn Club.requested(
   }
 
   leader.send(Server.trips.request(wanted))
+}
+
+pub fn Club.approve(self, trip_id: Str) {
+  @warden.send(Server.requests.decide(trip_id, :approve, ""))
+}
+
+pub fn Club.approved(
+  self,
+  leader: TestClient,
+  first: Int,
+  last: Int,
+  companion_ids: List<Text> = [],
+) -> Text {
+  id = @requested(leader, first, last, companion_ids: companion_ids)
+  @approve(id)
+  id
 }

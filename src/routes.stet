@@ -5,6 +5,7 @@ import ./account
 import ./account_mail
 import ./huts
 import ./people
+import ./requests
 import ./reset
 import ./state { database }
 import ./trips
@@ -21,6 +22,7 @@ pub fn add(edit router: backend.Router) {
   account.add_routes(edit router)
   huts.add_routes(edit router)
   people.add_routes(edit router)
+  requests.add_routes(edit router)
   reset.add_routes(edit router)
   trips.add_routes(edit router)
   backend.add_sign_out(edit router, database)

@@ -1,5 +1,6 @@
 // What the server saves, and the rules that it follows. Rows are held in memory, and each change is
 // synced to a log on disk before the reply is sent.
+import time
 import server/members
 import server/private_rows { Private }
 import server/saved_state
@@ -16,11 +17,16 @@ import ./transitions
 pub type UserName = Text
   where not it.is_blank() and it.char_count() <= 100, "Enter a name of up to 100 characters."
 
-pub data TripIndexes { hut: store.Index<Text>, member: store.Index<Text> }
+pub data TripIndexes {
+  hut: store.Index<Text>,
+  member: store.Index<Text>,
+  undecided_until: store.Index<time.Date>,
+}
 
 pub TripIndexes is store.Indexes<Text, Trip> {
   fn add_keys(edit self, _id: Text, saved: Trip) {
     @hut.add(saved.plan.hut_id)
+    if saved.status == :requested { @undecided_until.add(saved.plan.last_day) }
     for member_id in saved.party() { @member.add(member_id) }
   }
 }

@@ -5,6 +5,7 @@ import router
 import widgets/dialog
 import widgets/toasts
 import ../../src/account
+import ../../src/requests
 import ./sign_in { SignInAgain }
 import ./skyline { Skyline }
 
@@ -39,6 +40,7 @@ pub view Porch(children: view()) in Layout {
 pub view Shell(children: view()) in Layout {
   live name = await Server.account.my_name()
   live is_warden = await Server.account.is_warden()
+  live waiting_count = await Server.requests.waiting_count()
 
   task live { await Server.follow_changes() }
 
@@ -49,6 +51,11 @@ pub view Shell(children: view()) in Layout {
         <NavLink href="/" section=""><Icon name={icons.footprints}/>"Your trips"</NavLink>
         <NavLink href="/huts" section="huts"><Icon name={icons.house}/>"Huts"</NavLink>
         if @is_warden {
+          <NavLink href="/requests" section="requests">
+            <Icon name={icons.inbox}/>
+            "Requests"
+            if @waiting_count > 0 { <span class="badge warning">{@waiting_count}</span> }
+          </NavLink>
           <NavLink href="/people" section="people"><Icon name={icons.users}/>"People"</NavLink>
         }
       </nav>

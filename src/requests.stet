@@ -1,0 +1,90 @@
+// The warden's side of trips: deciding on requests, and looking through all that there have been.
+import calls
+import fields
+import time { Date }
+import server/backend { Now, Staff, Tx, User }
+import ./access
+import ./model/calendar
+import ./model/hut { Note }
+import ./model/trip { Stage, Trip }
+import ./state { State }
+import ./trips { ShownTrip }
+
+// `others` is how many people are approved for that hut on the busiest of the trip's days.
+pub data Waiting { trip: ShownTrip, others: Int }
+
+// The soonest trip comes first.
+export query waiting(warden: Staff, now: Now, db: State) -> List<Waiting> {
+  (user, today) = (User.of_staff(warden), calendar.day_of(now))
+  listed = access.waiting_trips(db, warden, today).map((id, trip) => Waiting {
+    trip: trips.shown(db, user, id, trip, today),
+    others: most_others(trip, access.trips_to(db, warden, trip.plan.hut_id).values()),
+  })
+
+  listed.sorted_by(it => it.trip.first_day)
+}
+
+// This is for the badge that every screen has, so a member gets 0 and not a refusal.
+export query waiting_count(user: User, now: Now, db: State) -> Int {
+  access.waiting_count(db, user, calendar.day_of(now))
+}
+
+// A hut is at its busiest on a day when someone arrives.
+fn most_others(wanted: Trip, at_hut: [Trip]) -> Int {
+  sharing = at_hut.filter(it => it.status == :approved and it.plan.overlaps(wanted.plan))
+  arrivals = sharing.map(it => max(it.plan.first_day, wanted.plan.first_day))
+  arrivals.map(day => people_on(day, sharing)).max() else 0
+}
+
+fn people_on(day: Date, approved: [Trip]) -> Int {
+  approved.filter(it => it.plan.first_day <= day <= it.plan.last_day).sum(it => it.party().size)
+}
+
+pub type Decision = approve | decline
+
+// A trip's plan never changes, so its id is enough to say what the warden saw.
+export mutation decide(
+  warden: Staff,
+  edit db: State,
+  edit tx: Tx,
+  id: Text,
+  decision: Decision,
+  reply: Note,
+) {
+  var trip = access.trip(db, User.of_staff(warden), id)
+  if why_too_late(trip.stage(calendar.day_of(tx.now))) is some(reason) {
+    fail calls.invalid(reason)
+  }
+
+  if decision is :approve and access.hut(db, trip.plan.hut_id).is_closed {
+    fail calls.invalid("That hut is closed to new trips. Open it first.")
+  }
+
+  trip.status = if decision is :approve { :approved } else { :declined }
+  trip.reply = reply
+  db.trips.put(id, trip)
+}
+
+table why_too_late(stage: Stage) -> Str? {
+  :waiting                             => none
+  :upcoming or :under_way or :finished => "That trip has already been approved."
+  :declined                            => "That trip has already been declined."
+  :canceled                            => "That trip has been canceled."
+  :lapsed                              => "That trip's days have passed."
+}
+
+pub data TripRow { id: Text, hut: Text, first_day: Date, last_day: Date, party: Text, stage: Stage }
+
+pub TripRow is fields.Fields
+
+export query all_trips(warden: Staff, now: Now, db: State) -> List<TripRow> {
+  today = calendar.day_of(now)
+  access.all_trips(db, warden).map((id, trip) => TripRow {
+    id,
+    hut: access.hut(db, trip.plan.hut_id).details.name,
+    first_day: trip.plan.first_day,
+    last_day: trip.plan.last_day,
+    party: trips.party_names(db, trip).join(", "),
+    stage: trip.stage(today),
+  })
+}
