@@ -58,3 +58,37 @@ pub fn cancel_refusal(user: User, saved: Trip, today: Date) -> Str? {
 
   none
 }
+
+// The right to see one hut's working codes. Only the two functions below can make one.
+pub check Pass {
+  pub readonly holder_id: Text,
+  pub readonly hut_id: Text,
+  pub readonly trip_id: Text,
+}
+
+pub fn trip_pass(db: State, user: User, trip_id: Str, today: Date) -> Pass {
+  claim succeeds
+    == (db.trips.row(trip_id) is some(own)
+      and (own.plan.leader_id == user.id or own.plan.companion_ids.has(user.id))
+      and own.status == :approved
+      and today <= own.plan.last_day)
+  claim if succeeds {
+    db.trips.row(trip_id)?.plan.hut_id == result.hut_id
+      and result.holder_id == user.id
+      and result.trip_id == trip_id
+  }
+
+  saved = trip(db, user, trip_id)
+  if not saved.includes(user.id) { fail calls.not_found("You aren't on that trip.") }
+  match saved.stage(today) {
+    :upcoming | :under_way => Pass { holder_id: user.id, hut_id: saved.plan.hut_id, trip_id }
+    :waiting => fail calls.forbidden("The warden hasn't approved that trip yet.")
+    :finished => fail calls.forbidden("That trip is over, so its code is no longer shown.")
+    :declined | :canceled | :lapsed => fail calls.forbidden("That trip isn't going ahead.")
+  }
+}
+
+pub fn warden_pass(db: State, warden: Staff, hut_id: Str) -> Pass {
+  _ = hut(db, hut_id)
+  Pass { holder_id: warden.id, hut_id, trip_id: state.as_warden }
+}

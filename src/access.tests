@@ -2,7 +2,7 @@ import server/access_test { Customer }
 import server/scenarios { anonymous }
 import server/two_worlds
 import ./account { joined, signed_in }
-import ./club { Club, hut_named }
+import ./club { Club, hut_named, revealed }
 import ./main { play }
 import ./people { invited }
 import ./huts
@@ -35,11 +35,41 @@ test "only a warden can tell what a member's email address is" with scenarios {
       () => admin.post_call(Server.people.invite("Ann", "ann@example.com", :member)),
       () => admin.post_call(Server.people.invite("Ann", "amy@example.com", :member)),
     )
+    try_combinations([bo, anonymous()])
   })
+}
+
+test "nothing gives a hut's code away to someone without an approved trip there" with scenarios {
+  set_time_limit(5m)
+  two_worlds.run(play, worlds => {
+    (kea, ann, bo) = (Club(), joined("Ann"), joined("Bo"))
+    warden = kea.warden
+    _ = worlds.secretly_either(
+      owner: warden,
+      outsiders: [ann, bo, anonymous()],
+      () => warden.post_call(Server.huts.add(hut_named("Weka Hut"), "2958")),
+      () => warden.post_call(Server.huts.add(hut_named("Weka Hut"), "8316")),
+    )
+
+    // Ann is approved for another hut, and Bo has only asked for this one.
+    _ = revealed(ann, kea.approved(ann, 6, 7))
+    weka = Club { warden, hut_id: bo.send(Server.huts.list())[1].id }
+    _ = weka.requested(bo, 6, 7)
+    try_combinations([ann, bo, anonymous()])
+  })
+}
+
+// two_worlds can't make up a combination, so the outsiders guess the secret one here.
+fn try_combinations(outsiders: [scenarios.TestClient]) {
+  for outsider in outsiders {
+    _ = outsider.post_call(Server.huts.add(hut_named("My Hut"), "2958"))
+  }
 }
 
 const only_for_wardens: List<Text> = [
   "/_calls/people/*",
+  "/_calls/codes/for_warden",
+  "/_calls/codes/reveal_for_warden",
   "/_calls/huts/add",
   "/_calls/huts/update",
   "/_calls/huts/set_closed",
@@ -64,6 +94,7 @@ fn set_up_users(name: Str) -> Customer {
   hut_id = admin.send(Server.huts.add(hut_named("Hut {name.size}"), "4071"))
   club = Club { warden: admin, hut_id }
   _ = club.requested(user, 6, 7, companion_ids: [leaver_id])
+  _ = revealed(user, club.approved(user, 1, 2))
   Customer {
     people: [user],
     staff: [copy admin, copy clerk],  // They may see every user's data.

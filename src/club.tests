@@ -5,6 +5,7 @@ import ./model/hut { Details }
 import ./model/lock { march }
 import ./trips { Request }
 import ./people { invited }
+import ./codes { Codes }
 import ./huts
 import ./requests
 
@@ -51,4 +52,9 @@ pub fn Club.approved(
   id = @requested(leader, first, last, companion_ids: companion_ids)
   @approve(id)
   id
+}
+
+pub fn revealed(member: TestClient, trip_id: Str) -> Codes {
+  member.send(Server.codes.reveal_for_trip(trip_id))
+  member.send(Server.codes.for_trip(trip_id)) else panic("they've just revealed them")
 }

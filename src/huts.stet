@@ -40,7 +40,7 @@ export mutation add(
 
   db.huts.insert(id, Hut { details })
   db.locks.insert(id, Lock { dials: combination.size, codes: [first] })
-  vault.add(warden, edit db, id, combination)
+  vault.add(warden, edit db, tx, id, combination)
   id
 }
 

@@ -31,18 +31,30 @@ pub TripIndexes is store.Indexes<Text, Trip> {
   }
 }
 
+// That someone has been shown a code: the hut's id, the code's number, who saw it, and the id of
+// the trip that it was for.
+pub type Look = (Text, Int, Text, Text)
+
+// This takes the place of a trip's id in a look that a warden made.
+pub const as_warden = ""
+
 pub type State {
   // By user id. Show these to others, and not email addresses.
   pub names: store.Table<Text, UserName> = store.Table(),
-  pub huts: store.Table<Text, Hut> = store.Table(),                                 // by id
-  pub locks: store.Table<Text, Lock> = store.Table(),                               // by hut id
+  pub huts: store.Table<Text, Hut> = store.Table(),  // by id
+  pub locks: store.Table<Text, Lock> = store.Table(),  // by hut id
   pub trips: store.Table<Text, Trip, store.InMemory, TripIndexes> = store.Table(),  // by id
+  pub looks: store.Table<Look, Moment> = store.Table(),  // with the first time
 
   // By hut id, which is also each row's owner. Only vault.stet can look inside.
   pub combinations: store.Table<Text, Private<Combinations>> = store.Table(),
 }
 
 pub State is store.Tables
+
+pub fn State.lock_of(self, hut_id: Str) -> Lock {
+  @locks.get(hut_id) else panic("every hut has a lock")
+}
 
 pub const database = saved_state.Database<State>.new()
 
@@ -65,7 +77,7 @@ pub State is saved_state.Stored {
   // This runs after every change, whichever mutation or job made it. If a rule is broken, nothing
   // is saved. `stet prove` shows that no change can break one that has a `proved require`.
   fn rules(before: State, after: State, edit tx: saved_state.Tx) {
-    State { names, huts, locks, trips, combinations } = after
+    State { names, huts, locks, trips, looks, combinations } = after
     is_warden = tx.role >= Role.warden.rank()
 
     only_own_name = names.all_changes(before.names, (member_id, _, _) => member_id == tx.user_id)
@@ -100,6 +112,12 @@ pub State is saved_state.Stored {
       combinations.all_changes(before.combinations, (_, _, _) => is_warden),
     )
     proved require kept_issuers
+
+    kept_looks = tx.keeps_rule(
+      "the record of who has seen a code is never changed",
+      looks.all_old_rows(before.looks, _ => false),
+    )
+    proved require kept_looks
 
     kept_history = tx.keeps_rule(
       "a lock's history is only added to",

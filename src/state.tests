@@ -15,6 +15,7 @@ fn sample_state() -> State {
   sample.trips.insert("approved", trip_of(["ann", "bo"], 6, 7, :approved))
   sample.trips.insert("declined", trip_of(["ann", "bo"], 20, 21, :declined))
   sample.trips.insert("finished", trip_of(["cy"], 3, 4, :approved))
+  sample.looks.insert(("kea", 0, "ann", "approved"), Moment.epoch())
   sample
 }
 
@@ -115,4 +116,9 @@ test "a trip's plan never changes, and a trip is never deleted" {
     each(trip_of(["ann", "cy"], 13, 14, :approved), trip_of(["ann", "bo"], 13, 15, :approved))
   expect not is_allowed("wiremu", db => db.trips.put("requested", changed))
   expect not is_allowed("wiremu", db => db.trips.remove("finished"))
+}
+
+test "the record of who has seen a code is never changed" {
+  expect is_allowed("bo", db => db.looks.put(("kea", 0, "bo", "approved"), Moment.epoch()))
+  expect not is_allowed(each("ann", "wiremu"), db => db.looks.remove(("kea", 0, "ann", "approved")))
 }

@@ -1,12 +1,13 @@
 // The only way to a hut's digits. A claim in main.stet keeps all other code out.
 import calls
-import server/backend { Staff }
+import server/backend { Staff, Tx }
 import server/private_rows { Private }
+import ./access { Pass }
 import ./model/combination { Combination, Combinations }
-import ./state { State }
+import ./state { as_warden, State }
 
 // A refusal shows that the hut has had this combination, so only a warden may try one.
-pub fn add(_: Staff, edit db: State, hut_id: Str, next: Combination) {
+pub fn add(_: Staff, edit db: State, tx: Tx, hut_id: Str, next: Combination) {
   stored = db.combinations.get(hut_id) else Private(hut_id, Combinations {})
   used = stored.read(private_rows.read_as(hut_id)) else panic("a hut owns its combinations")
   longer = used.followed_by(next) else fail calls.invalid(
@@ -15,4 +16,37 @@ pub fn add(_: Staff, edit db: State, hut_id: Str, next: Combination) {
   )
 
   db.combinations.put(hut_id, Private(hut_id, longer))
+
+  // Whoever typed a combination knows it.
+  db.looks.insert((hut_id, used.all.size, tx.user_id, as_warden), tx.now)
+}
+
+// Records that the holder of the pass knows each of the hut's working codes.
+pub fn record_look(edit db: State, tx: Tx, pass: Pass) {
+  for number in db.lock_of(pass.hut_id).working() {
+    key: state.Look = (pass.hut_id, number, tx.user_id, pass.trip_id)
+    if not db.looks.has(key) { db.looks.insert(key, tx.now) }
+  }
+}
+
+// Returns the digits of the hut's working codes, the old one first. It's none until the holder of
+// the pass is on record as knowing all of them.
+pub fn working_digits(db: State, pass: Pass) -> List<Combination>? {
+  claim db.locks.row(pass.hut_id) is some(lock)
+    and (result is not none) == (every number: Int {
+      if lock.may_open_with(number) {
+        db.looks.row((pass.hut_id, number, pass.holder_id, pass.trip_id)) is not none
+      }
+    })
+
+  working = db.lock_of(pass.hut_id).working()
+  if not working.all(number => has_looked(db, pass, number)) { return none }
+
+  stored = db.combinations.get(pass.hut_id) else panic("every hut has a combination")
+  used = stored.read(private_rows.read_as(pass.hut_id)) else panic("a hut owns its combinations")
+  working.map(number => copy used.all[number])
+}
+
+pub fn has_looked(db: State, pass: Pass, number: Int) -> Bool {
+  db.looks.has((pass.hut_id, number, pass.holder_id, pass.trip_id))
 }
