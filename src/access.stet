@@ -2,8 +2,9 @@
 // test the user themselves. An export that takes `Staff` is only for wardens.
 import calls
 import time { Date }
-import server/backend { Staff, User }
+import server/backend { Staff, Tx, User }
 import ./model/hut { Hut }
+import ./model/lock { Code }
 import ./model/trip { Trip }
 import ./roles { Role }
 import ./state { State }
@@ -57,6 +58,18 @@ pub fn cancel_refusal(user: User, saved: Trip, today: Date) -> Str? {
   }
 
   none
+}
+
+// A code that a party was to set. To anyone but them and the wardens, it doesn't exist.
+pub fn code_to_report_on(db: State, tx: Tx, hut_id: Str, number: Int) -> Code {
+  if db.locks.get(hut_id) is some(saved)
+      and saved.codes.get(number) is some(code)
+      and db.carrier_of(code) is some(carrier)
+      and (carrier.includes(tx.user_id) or tx.role >= Role.warden.rank()) {
+    return code
+  }
+
+  fail calls.not_found("Your party wasn't given that change.")
 }
 
 // The right to see one hut's working codes. Only the two functions below can make one.

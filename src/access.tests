@@ -1,11 +1,13 @@
 import server/access_test { Customer }
-import server/scenarios { anonymous }
+import server/scenarios { TestClient, anonymous, wait }
 import server/two_worlds
 import ./account { joined, signed_in }
 import ./club { Club, hut_named, revealed }
 import ./main { play }
+import ./model/lock { march }
 import ./people { invited }
 import ./huts
+import ./changes
 
 // This fails if a user can see or change what's another's, or use what's only for staff. It finds
 // each export by itself, so keep it when you replace the example. If the app is meant to share
@@ -35,7 +37,8 @@ test "only a warden can tell what a member's email address is" with scenarios {
       () => admin.post_call(Server.people.invite("Ann", "ann@example.com", :member)),
       () => admin.post_call(Server.people.invite("Ann", "amy@example.com", :member)),
     )
-    try_combinations([bo, anonymous()])
+    club = Club()
+    try_combinations([bo, anonymous()], club.hut_id, club.requested(bo, 6, 7))
   })
 }
 
@@ -54,20 +57,41 @@ test "nothing gives a hut's code away to someone without an approved trip there"
     // Ann is approved for another hut, and Bo has only asked for this one.
     _ = revealed(ann, kea.approved(ann, 6, 7))
     weka = Club { warden, hut_id: bo.send(Server.huts.list())[1].id }
-    _ = weka.requested(bo, 6, 7)
-    try_combinations([ann, bo, anonymous()])
+    try_combinations([ann, bo, anonymous()], weka.hut_id, weka.requested(bo, 6, 7))
+  })
+}
+
+test "nothing gives a hut's new code away to a past visitor" with scenarios {
+  set_time_limit(5m)
+  two_worlds.run(play, worlds => {
+    (club, ann) = (Club(), joined("Ann"))
+    (past, carrier) = (club.approved(ann, 1, 1), club.approved(club.warden, 6, 7))
+    _ = revealed(ann, past)
+    wait(3h)
+    _ = worlds.secretly_either(
+      owner: club.warden,
+      outsiders: [ann],
+      () => club.warden.post_call(Server.changes.hand_out(carrier, "2958")),
+      () => club.warden.post_call(Server.changes.hand_out(carrier, "8316")),
+    )
+    try_combinations([ann], club.hut_id, past)
   })
 }
 
 // two_worlds can't make up a combination, so the outsiders guess the secret one here.
-fn try_combinations(outsiders: [scenarios.TestClient]) {
+fn try_combinations(outsiders: [TestClient], hut_id: Str, trip_id: Str) {
   for outsider in outsiders {
     _ = outsider.post_call(Server.huts.add(hut_named("My Hut"), "2958"))
+    _ = outsider.post_call(Server.changes.hand_out(trip_id, "2958"))
+    _ = outsider.post_call(Server.changes.record_own(hut_id, "2958", march(1)))
   }
 }
 
 const only_for_wardens: List<Text> = [
   "/_calls/people/*",
+  "/_calls/changes/hand_out",
+  "/_calls/changes/record_own",
+  "/_calls/changes/reopen",
   "/_calls/codes/for_warden",
   "/_calls/codes/reveal_for_warden",
   "/_calls/huts/add",
@@ -94,7 +118,10 @@ fn set_up_users(name: Str) -> Customer {
   hut_id = admin.send(Server.huts.add(hut_named("Hut {name.size}"), "4071"))
   club = Club { warden: admin, hut_id }
   _ = club.requested(user, 6, 7, companion_ids: [leaver_id])
-  _ = revealed(user, club.approved(user, 1, 2))
+  carrier = club.approved(user, 1, 2)
+  club.hand_out(carrier, "2958")
+  _ = revealed(user, carrier)
+  club.report(user, 1, true)
   Customer {
     people: [user],
     staff: [copy admin, copy clerk],  // They may see every user's data.

@@ -8,6 +8,7 @@ import ./people { invited }
 import ./codes { Codes }
 import ./huts
 import ./requests
+import ./changes
 
 pub data Club { warden: TestClient, hut_id: Text }
 
@@ -57,4 +58,13 @@ pub fn Club.approved(
 pub fn revealed(member: TestClient, trip_id: Str) -> Codes {
   member.send(Server.codes.reveal_for_trip(trip_id))
   member.send(Server.codes.for_trip(trip_id)) else panic("they've just revealed them")
+}
+
+pub fn Club.hand_out(self, trip_id: Str, combination: Str) {
+  @warden.send(Server.changes.hand_out(trip_id, combination))
+}
+
+// `number` is 1 for the hut's first change.
+pub fn Club.report(self, member: TestClient, number: Int, was_set: Bool) {
+  member.send(Server.changes.report(@hut_id, number, was_set, ""))
 }

@@ -8,7 +8,7 @@ import server/store
 import ./model/calendar
 import ./model/combination { Combinations }
 import ./model/hut { Hut }
-import ./model/lock { Lock }
+import ./model/lock { Code, Lock }
 import ./model/trip { Trip }
 import ./roles { Role }
 import ./transitions
@@ -54,6 +54,14 @@ pub State is store.Tables
 
 pub fn State.lock_of(self, hut_id: Str) -> Lock {
   @locks.get(hut_id) else panic("every hut has a lock")
+}
+
+pub fn State.carrier_of(self, code: Code) -> Trip? { @trips.get(try code.carrier_id) }
+
+// Whether anyone in a party has revealed that code for their trip.
+pub fn State.party_has_seen(self, trip_id: Str, number: Int) -> Bool {
+  saved = @trips.get(trip_id) else return false
+  saved.party().any(member_id => @looks.has((saved.plan.hut_id, number, member_id, trip_id)))
 }
 
 pub const database = saved_state.Database<State>.new()
@@ -118,6 +126,14 @@ pub State is saved_state.Stored {
       looks.all_old_rows(before.looks, _ => false),
     )
     proved require kept_looks
+
+    kept_reports = tx.keeps_rule(
+      "only a change's party or a warden says how it went",
+      locks.all_changes(before.locks, (_, was, now) => {
+        is_warden or actor.is_reporting(before, was, now)
+      }),
+    )
+    proved require kept_reports
 
     kept_history = tx.keeps_rule(
       "a lock's history is only added to",

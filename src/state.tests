@@ -122,3 +122,11 @@ test "the record of who has seen a code is never changed" {
   expect is_allowed("bo", db => db.looks.put(("kea", 0, "bo", "approved"), Moment.epoch()))
   expect not is_allowed(each("ann", "wiremu"), db => db.looks.remove(("kea", 0, "ann", "approved")))
 }
+
+test "only a change's party or a warden says how it went" {
+  expect is_allowed(each("ann", "bo", "wiremu"), db => db.locks.put("kea", reported_lock()))
+  expect not is_allowed("cy", db => db.locks.put("kea", reported_lock()))
+
+  with_another = reported_lock().with_code(carried_by("approved", 6), 4) else panic("refused")
+  expect not is_allowed("ann", db => db.locks.put("kea", with_another))
+}

@@ -4,6 +4,7 @@ import time { Date }
 import ./model/combination { Combinations }
 import ./model/lock { Lock }
 import ./model/trip { Trip }
+import ./state { State }
 
 // Who is making a change, and when.
 pub data Actor { id: Text, is_warden: Bool, today: Date }
@@ -21,6 +22,14 @@ pub fn Actor.may_change_trip(self, old_trip: Trip?, new_trip: Trip?) -> Bool {
     (:approved, :canceled(day)) => (is_leader or @is_warden) and day == @today
     else => false
   }
+}
+
+// Whether the lock's newest code is one that the actor's party was to set, and had no report.
+pub fn Actor.is_reporting(self, db: State, old_lock: Lock?, new_lock: Lock?) -> Bool {
+  (some(before), some(after)) = (old_lock, new_lock) else return false
+  code = before.codes[before.unconfirmed() else return false]
+  carrier = db.carrier_of(code) else return false
+  carrier.includes(@id) and after.newest() == before.newest() and after.dials == before.dials
 }
 
 pub fn only_adds_combinations(before: Combinations, after: Combinations) -> Bool {

@@ -5,6 +5,7 @@ import time { Date }
 import server/backend { Now, Tx, User }
 import ./access
 import ./account
+import ./changes
 import ./huts { ListedHut }
 import ./model/calendar
 import ./model/hut { Note }
@@ -118,4 +119,5 @@ export mutation cancel(user: User, edit db: State, edit tx: Tx, id: Text) {
   if access.cancel_refusal(user, trip, today) is some(reason) { fail calls.forbidden(reason) }
   trip.status = if trip.status is :approved { :canceled(today) } else { :withdrawn }
   db.trips.put(id, trip)
+  changes.on_trip_canceled(edit db, tx, trip.plan.hut_id, id)
 }

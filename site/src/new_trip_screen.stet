@@ -18,6 +18,8 @@ view NewTripScreen(hut: Text = "") at "/new-trip" in Shell {
     <h1>"Request a trip"</h1>
     <p>"Once the warden approves it, everyone in your party can reveal the hut's code."</p>
   </hgroup>
+
+  // allow(unchecked-edit): this only adds a trip, and the hut is just a suggestion.
   <form
     class="card short-form"
     on.submit={

@@ -48,6 +48,11 @@ pub fn Trip.is_on(self, today: Date) -> Bool { @stage(today) is :upcoming | :und
 // Whether it's on, or may yet be approved.
 pub fn Trip.is_open(self, today: Date) -> Bool { @is_on(today) or @stage(today) is :waiting }
 
+// A party can be handed a change as late as the morning that they set out.
+pub fn Trip.can_take_change(self, today: Date) -> Bool {
+  @status == :approved and today <= @plan.first_day
+}
+
 // Whether the two parties would be at one hut on the same day.
 pub fn Plan.overlaps(self, other: Plan) -> Bool {
   @hut_id == other.hut_id and @first_day <= other.last_day and other.first_day <= @last_day

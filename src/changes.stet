@@ -1,0 +1,162 @@
+// Changing a hut's combination. The warden hands a new one to a party, who say how it went.
+import calls
+import time { Date }
+import server/backend { Now, Staff, Tx, User }
+import ../share/days
+import ./access
+import ./account
+import ./model/calendar
+import ./model/combination { Combination }
+import ./model/hut { Note }
+import ./model/lock { Code, Entry, Outcome }
+import ./state { State }
+import ./vault
+
+// A change that a party has been given. `number` is the new code's.
+pub data Errand {
+  key trip_id: Text,
+  hut_id: Text,
+  number: Int,
+  outcome: Outcome,
+  has_set_out: Bool,
+}
+
+// The latest change that each of the user's parties has been given.
+export query mine(user: User, now: Now, db: State) -> List<Errand> {
+  var errands = List<Errand>()
+  for trip_id, trip in access.own_trips(db, user) {
+    codes = db.lock_of(trip.plan.hut_id).codes
+    number = codes.find_last_where(code => code.carrier_id == trip_id) else continue
+    errands.push(Errand {
+      trip_id,
+      hut_id: trip.plan.hut_id,
+      number,
+      outcome: codes[number].outcome(),
+      has_set_out: trip.plan.first_day <= calendar.day_of(now),
+    })
+  }
+
+  errands
+}
+
+export mutation hand_out(
+  warden: Staff,
+  edit db: State,
+  edit tx: Tx,
+  trip_id: Text,
+  combination: Combination,
+) {
+  trip = access.trip(db, User.of_staff(warden), trip_id)
+  if not trip.can_take_change(calendar.day_of(tx.now)) {
+    fail calls.invalid("Choose a party that's approved, and has yet to set out.", field: "trip_id")
+  }
+
+  dials = db.lock_of(trip.plan.hut_id).dials
+  if combination.size != dials {
+    fail calls.invalid(
+      "This padlock has {dials} dials, so enter {dials} digits.",
+      field: "combination",
+    )
+  }
+
+  code = Code {
+    carrier_id: trip_id,
+    possible_from: trip.plan.first_day,
+    latest: entry(tx, :unconfirmed),
+  }
+
+  add_code(warden, edit db, tx, trip.plan.hut_id, code, combination)
+}
+
+// For a combination that the warden set themselves, perhaps on a new padlock.
+export mutation record_own(
+  warden: Staff,
+  edit db: State,
+  edit tx: Tx,
+  hut_id: Text,
+  combination: Combination,
+  day: Date,
+) {
+  _ = access.hut(db, hut_id)
+  if calendar.day_of(tx.now) < day {
+    fail calls.invalid("Record a change only once it has been made.", field: "day")
+  }
+
+  saved = db.lock_of(hut_id)
+  last_change = saved.codes[saved.confirmed()].possible_from
+  if day < last_change {
+    fail calls.invalid("The hut has a later code, from {days.day(last_change)}.", field: "day")
+  }
+
+  code = Code { carrier_id: none, possible_from: day, latest: entry(tx, :set) }
+  add_code(warden, edit db, tx, hut_id, code, combination)
+}
+
+// A report names the code's number, so that one from an old screen can't settle a later change. A
+// party that can't do the job may say so before they set out.
+export mutation report(
+  user: User,
+  edit db: State,
+  edit tx: Tx,
+  hut_id: Text,
+  number: Int,
+  was_set: Bool,
+  note: Note,
+) {
+  code = access.code_to_report_on(db, tx, hut_id, number)
+  if code.outcome() != :unconfirmed {
+    name = account.name_of(db, code.latest.author_id)
+    verb = if code.outcome() == :set { "was" } else { "wasn't" }
+    fail calls.invalid("{name} has already said that it {verb} set. A warden can reopen it.")
+  }
+
+  if was_set and calendar.day_of(tx.now) < code.possible_from {
+    fail calls.invalid("It can't have been set, since the trip hasn't begun.")
+  }
+
+  // A wrong yes would lock the next party out. Only a warden can know of a code given by phone.
+  has_seen = code.carrier_id is some(trip_id) and db.party_has_seen(trip_id, number)
+  if was_set and not has_seen and not access.is_warden(user) {
+    fail calls.invalid(
+      "Nobody in your party has seen the new code. If you did set it, tell the warden."
+    )
+  }
+
+  add_entry(edit db, hut_id, entry(tx, if was_set { :set } else { :not_set }, note: note))
+}
+
+// For a report that may be wrong. Parties get both codes again until there's another.
+export mutation reopen(_: Staff, edit db: State, edit tx: Tx, hut_id: Text, number: Int) {
+  code = access.code_to_report_on(db, tx, hut_id, number)
+  if number != db.lock_of(hut_id).newest() {
+    fail calls.invalid("The hut has been given another combination since.")
+  }
+
+  if code.outcome() != :unconfirmed { add_entry(edit db, hut_id, entry(tx, :unconfirmed)) }
+}
+
+// A party that never set out can't have changed the lock, so another can be given the job. After
+// that they may have, and the change waits for a report.
+pub fn on_trip_canceled(edit db: State, tx: Tx, hut_id: Str, trip_id: Str) {
+  saved = db.lock_of(hut_id)
+  code = saved.codes[saved.unconfirmed() else return]
+  if code.carrier_id == Text(trip_id) and calendar.day_of(tx.now) < code.possible_from {
+    add_entry(edit db, hut_id, entry(tx, :not_set, note: "The trip was canceled."))
+  }
+}
+
+fn entry(tx: Tx, outcome: Outcome, note: Note = "") -> Entry {
+  Entry { outcome, author_id: tx.user_id, at: tx.now, note }
+}
+
+fn add_code(warden: Staff, edit db: State, tx: Tx, hut_id: Str, code: Code, digits: Combination) {
+  changed = db.lock_of(hut_id).with_code(code, digits.size)
+    else fail calls.invalid("This hut already has an unconfirmed change. Say how that went first.")
+
+  vault.add(warden, edit db, tx, hut_id, digits)
+  db.locks.put(hut_id, changed)
+}
+
+fn add_entry(edit db: State, hut_id: Str, added: Entry) {
+  db.locks.put(hut_id, db.lock_of(hut_id).with_entry(added) else panic("a party was to set it"))
+}

@@ -1,0 +1,151 @@
+import tasks
+import server/scenarios { wait }
+import ./account { joined }
+import ./club { Club, hut_named, revealed }
+import ./main { play }
+import ./model/lock { march }
+import ./people { invited }
+import ./codes
+import ./huts
+import ./trips
+
+test "every party gets both codes until the change is reported, and then just one" with scenarios {
+  play(() => {
+    (club, ann, bo) = (Club(), joined("Ann"), joined("Bo"))
+    (carrier, later) = (club.approved(ann, 1, 1), club.approved(bo, 6, 7))
+    expect revealed(bo, later) == :one("4071")
+    club.hand_out(carrier, "2958")
+    expect bo.send(Server.codes.for_trip(later)) == some(:out_of_date)
+    expect revealed(ann, carrier) == :both("4071", "2958")
+
+    // The end of Ann's trip settles nothing.
+    wait(3h)
+    expect revealed(bo, later) == :both("4071", "2958")
+    was_set = each(true, false)
+    club.report(ann, 1, was_set)
+    expect revealed(bo, later) == :one(if was_set { "2958" } else { "4071" })
+  })
+}
+
+test "a hut reuses no combination, set or not, though another hut may have it" with scenarios {
+  play(() => {
+    (club, ann) = (Club(), joined("Ann"))
+    id = club.approved(ann, 6, 7)
+    club.hand_out(id, "2958")
+    club.report(ann, 1, false)
+    club.warden.send(Server.changes.record_own(club.hut_id, "0613", march(1)))
+    for used in ["4071", "2958", "0613"] {
+      expect club.hand_out(id, used) fails e and e.message.contains("had that combination before")
+      expect club.warden.send(Server.changes.record_own(club.hut_id, used, march(1))) fails e
+        and e.message.contains("had that combination before")
+    }
+
+    expect revealed(ann, id) == :one("0613")
+    _ = club.warden.send(Server.huts.add(hut_named("Weka Hut"), "4071"))
+  })
+}
+
+test "a change goes to one approved party that's yet to set out, and fits the padlock"
+    with scenarios {
+  play(() => {
+    (club, ann) = (Club(), joined("Ann"))
+    (gone, waiting, coming) =
+      (club.approved(ann, 1, 3), club.requested(ann, 4, 5), club.approved(ann, 6, 7))
+    wait(3h)
+    for id in [gone, waiting] {
+      expect club.hand_out(id, "2958") fails e and e.message.contains("has yet to set out")
+    }
+
+    expect club.hand_out(coming, "29581") fails e and e.message.contains("has 4 dials")
+    expect ann.send(Server.changes.hand_out(coming, "2958")) fails e and e.kind is :forbidden
+    club.hand_out(coming, "2958")
+    expect club.hand_out(coming, "0613") fails e and e.message.contains("an unconfirmed change")
+  })
+}
+
+test "a warden's own change is for a day that has come, and may be a new padlock" with scenarios {
+  play(() => {
+    (club, ann) = (Club(), joined("Ann"))
+    on_tuesday = Server.changes.record_own(club.hut_id, "29581", march(2))
+    expect club.warden.send(on_tuesday) fails e and e.message.contains("once it has been made")
+    wait(3h)
+    club.warden.send(on_tuesday)
+    expect club.warden.send(Server.changes.record_own(club.hut_id, "0613", march(1))) fails e
+      and e.message == "The hut has a later code, from Tue 2 Mar 2027."
+    expect club.hand_out(club.approved(ann, 6, 7), "0613") fails e and e.message.contains("5 dials")
+  })
+}
+
+test "only its party or a warden reports on a change, and only what's possible" with scenarios {
+  play(() => {
+    (club, ann, bo) = (Club(), joined("Ann"), joined("Bo"))
+    club.hand_out(club.approved(ann, 2, 3), "2958")
+    _ = revealed(bo, club.approved(bo, 2, 3))
+    expect club.report(club.warden, 1, true) fails e and e.message.contains("hasn't begun")
+    wait(3h)
+    expect club.report(bo, 1, each(true, false)) fails e and e.kind is :not_found
+    for number in [-1, 0, 2] {
+      expect club.report(ann, number, true) fails e and e.kind is :not_found
+    }
+
+    expect club.report(ann, 1, true) fails e and e.message.contains("has seen the new code")
+    club.report(club.warden, 1, true)
+  })
+}
+
+test "a report from an old screen can't settle a later change" with scenarios {
+  play(() => {
+    (club, ann) = (Club(), joined("Ann"))
+    id = club.approved(ann, 1, 2)
+    club.hand_out(id, "2958")
+    club.report(club.warden, 1, false)
+    club.hand_out(id, "0613")
+    expect club.report(ann, 1, true) fails e
+      and e.message.contains("Wiremu has already said that it wasn't set")
+    expect club.warden.send(Server.changes.reopen(club.hut_id, 1)) fails e and e.kind is :invalid
+    expect revealed(ann, id) == :both("4071", "0613")
+  })
+}
+
+test "of two opposite reports at once, one stands, and the warden can reopen it" with scenarios {
+  play(() => {
+    (club, ann, (bo, bo_id)) = (Club(), joined("Ann"), invited("Bo"))
+    id = club.approved(ann, 1, 2, companion_ids: [bo_id])
+    club.hand_out(id, "2958")
+    _ = revealed(ann, id)
+    party = [copy ann, bo]
+    replies =
+      tasks.map_index(2, i => party[i].post_call(Server.changes.report(club.hut_id, 1, i == 0, "")))
+    expect replies.count(reply => reply.status() == 200) == 1
+    expect revealed(ann, id) == :one(if replies[0].status() == 200 { "2958" } else { "4071" })
+
+    expect ann.send(Server.changes.reopen(club.hut_id, 1)) fails e and e.kind is :forbidden
+    club.warden.send(Server.changes.reopen(club.hut_id, 1))
+    expect revealed(ann, id) == :both("4071", "2958")
+  })
+}
+
+test "canceling ends a change only if its own party hadn't set out" with scenarios {
+  play(() => {
+    (club, ann, bo) = (Club(), joined("Ann"), joined("Bo"))
+    first_day = each(1, 2)
+    (carrier, later) = (club.approved(ann, first_day, 3), club.approved(bo, 6, 7))
+    club.hand_out(carrier, "2958")
+    ann.send(Server.trips.cancel(club.approved(ann, 8, 9)))
+    expect revealed(bo, later) == :both("4071", "2958")
+    ann.send(Server.trips.cancel(carrier))
+    expect revealed(bo, later) == if first_day == 1 { :both("4071", "2958") } else { :one("4071") }
+  })
+}
+
+test "a change is handed out once, even if the server crashes or its disk fails" with scenarios {
+  set_time_limit(2m)
+  play(() => {
+    (club, ann) = (Club(), joined("Ann"))
+    id = club.approved(ann, 6, 7)
+    same_call = club.warden.with_header("idempotency-key", "change")
+    _ = simulate(() => same_call.post_call(Server.changes.hand_out(id, "2958")))
+    same_call.send(Server.changes.hand_out(id, "2958"))
+    expect revealed(ann, id) == :both("4071", "2958")
+  })
+}
