@@ -1,5 +1,6 @@
 import tasks
-import server/scenarios { wait }
+import test_tabs { css }
+import server/scenarios { becomes_true, wait }
 import ./account { joined }
 import ./club { Club, hut_named, revealed }
 import ./main { play }
@@ -147,5 +148,61 @@ test "a change is handed out once, even if the server crashes or its disk fails"
     _ = simulate(() => same_call.post_call(Server.changes.hand_out(id, "2958")))
     same_call.send(Server.changes.hand_out(id, "2958"))
     expect revealed(ann, id) == :both("4071", "2958")
+  })
+}
+
+// ## Through the page
+
+test "one party carries a change and reports, while another's screen keeps up"
+    with scenarios, test_tabs {
+  play(() => {
+    (club, ann, bo) = (Club(), joined("Ann"), joined("Bo"))
+    bos = bo.open_tab("/trips/{club.approved(bo, 6, 7)}")
+    expect bos.texts(css(".dials")) == ["• • • •"]
+    bos.click("Reveal the code")
+    expect bos.texts(css(".padlock")) == ["4 0 7 1 Code"]
+
+    club.hand_out(club.approved(ann, 1, 1), "2958")
+    bos.click("Your trips")
+    bos.click("Look again")
+    bos.click("Reveal the code")
+    expect bos.texts(css(".padlock")) == ["4 0 7 1 Old code", "2 9 5 8 New code"]
+    expect bos.is_visible("Take both codes.") and not bos.is_visible("Say how it went")
+
+    anns = ann.open_tab("/")
+    anns.click("Say how it went")
+    anns.click("Reveal the code")
+    expect anns.is_visible("Your party is changing the lock")
+      and not anns.is_visible("Take both codes.")
+    anns.click("Say how it went")
+    anns.click("Send report")
+    expect ann.send(Server.changes.mine())[0].outcome is :unconfirmed
+
+    (answer, left) = each(
+      ("Yes, the lock is on the new code", "2 9 5 8"),
+      ("No, it's still on the old code", "4 0 7 1"),
+    )
+    anns.click(answer)
+    anns.set_network(:lost_reply(1))
+    anns.click("Send report")
+    expect becomes_true(15s, () => bos.texts(css(".dials")) == [left])
+    wait(10s)
+    expect not anns.screen().contains("already said")
+    anns.click("Your trips")
+    expect anns.count(css(".reminder")) == 0
+  })
+}
+
+test "a party hands a change back before they go" with scenarios, test_tabs {
+  play(() => {
+    (club, ann) = (Club(), joined("Ann"))
+    club.hand_out(club.approved(ann, 6, 7), "2958")
+    tab = ann.open_tab("/")
+    tab.click("See what to do")
+    tab.click("Reveal the code")
+    tab.click("Hand it back")
+    tab.click("Call it off")
+    expect tab.texts(css(".dials")) == ["4 0 7 1"]
+      and tab.screen().contains("Don't set the new code")
   })
 }

@@ -18,6 +18,11 @@ export query for_trip(user: User, now: Now, db: State, id: Text) -> Codes? {
   codes_for(db, pass)
 }
 
+// The ids of the trips for which the user has to look again.
+export query out_of_date(user: User, now: Now, db: State) -> List<Text> {
+  access.own_trips(db, user).keys().filter(id => for_trip(user, now, db, id) == some(:out_of_date))
+}
+
 export mutation reveal_for_trip(user: User, edit db: State, edit tx: Tx, id: Text) {
   pass = access.trip_pass(db, user, id, calendar.day_of(tx.now))
   vault.record_look(edit db, tx, pass)

@@ -1,5 +1,7 @@
 // The first screen, which has the trips that a member is on.
 import icons { Icon }
+import ../../src/changes
+import ../../src/codes
 import ../../src/trips { ShownTrip }
 import ./layout { Shell }
 import ./skyline { Skyline }
@@ -7,6 +9,8 @@ import ./trip_parts { days_of, StageBadge }
 
 view MyTripsScreen() at "/" in Shell {
   live mine = await Server.trips.mine()
+  live errands = await Server.changes.mine()
+  live out_of_date = await Server.codes.out_of_date()
   live coming = @mine.filter(trip => trip.is_open)
   live earlier = @mine.filter(trip => not trip.is_open).reversed()
 
@@ -15,6 +19,19 @@ view MyTripsScreen() at "/" in Shell {
     <h1>"Your trips"</h1>
     <a class="button primary" href="/new-trip"><Icon name={icons.plus}/>"Request a trip"</a>
   </header>
+  for trip in @mine {
+    name = trip.hut.details.name
+    if @errands.first_where(it => it.trip_id == trip.id and it.outcome is :unconfirmed) is some(errand) {
+      if errand.has_set_out {
+        <Reminder trip={trip} link="Say how it went">"Did your party change the lock at {name}?"</Reminder>
+      } else {
+        <Reminder trip={trip} link="See what to do">"Your party is changing the lock at {name}."</Reminder>
+      }
+    }
+    if @out_of_date.has(trip.id) {
+      <Reminder trip={trip} link="Look again">"The code that you saw for {name} may no longer work."</Reminder>
+    }
+  }
   if @coming.is_empty() {
     <div class="empty">
       <Icon name={icons.footprints}/>
@@ -40,6 +57,13 @@ view MyTripsScreen() at "/" in Shell {
       </ul>
     </section>
   }
+}
+
+view Reminder(trip: ShownTrip, link: Str, children: view()) {
+  <div class="card marked reminder">
+    <p>children()</p>
+    <a class="button" href="/trips/{trip.id}">{link}</a>
+  </div>
 }
 
 view TripTile(trip: ShownTrip) {

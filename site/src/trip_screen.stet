@@ -1,13 +1,21 @@
 // One trip, as its party or a warden sees it.
 import avatar { Avatar }
 import widgets/dialog
+import ../../src/changes
+import ../../src/codes
+import ../../src/model/trip { Stage }
 import ../../src/trips { ShownTrip }
+import ./code_card { CodeCard, NoCodeCard }
+import ./errand_card { ErrandCard }
 import ./layout { Shell }
 import ./skyline { Skyline }
 import ./trip_parts { days_of, StageBadge }
 
 view TripScreen(id: Text) at "/trips/{id}" in Shell {
   live trip = await Server.trips.one(id)
+  live trip_codes = await Server.codes.for_trip(id)
+  live errands = await Server.changes.mine()
+  live errand = @errands.first_where(it => it.trip_id == id)
   live hut = @trip.hut.details
 
   <title>"Trip to {@hut.name}"</title>
@@ -17,8 +25,23 @@ view TripScreen(id: Text) at "/trips/{id}" in Shell {
     <StageBadge stage={@trip.stage}/>
   </header>
   <div class="columns">
+    <div class="wide stack">
+      if @errand is some(errand) { <ErrandCard errand={errand}/> }
+      if @trip_codes is some(shown) {
+        <CodeCard trip_id={id} shown={shown} is_carrier={@errand?.outcome == some(:unconfirmed)}/>
+      } else {
+        <NoCodeCard reason={why_no_code(@trip.stage)}/>
+      }
+    </div>
     <TripFacts trip={@trip}/>
   </div>
+}
+
+table why_no_code(stage: Stage) -> Str {
+  :waiting => "The code can be revealed here once the warden approves this trip."
+  :upcoming or :under_way => "Only this trip's party can reveal the code here."
+  :finished => "This trip is over, so the code is no longer shown."
+  :declined or :canceled or :lapsed => "This trip isn't going ahead, so it has no code."
 }
 
 view TripFacts(trip: ShownTrip) {
