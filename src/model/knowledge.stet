@@ -1,0 +1,66 @@
+// Who knows a code. A party shares what any of them knows, and where there's doubt, they count.
+must not panic
+
+import time { Date }
+import ./lock { Code, Entry, Lock }
+import ./trip { Trip }
+
+// A trip, and whether anyone in its party has revealed the code in question.
+pub data Visit { trip: Trip, has_seen: Bool }
+
+// The last day, up to today, on which the party may have been at the hut.
+pub fn last_day_there(visit: Trip, today: Date) -> Date? {
+  until = match visit.status {
+    :approved => min(visit.plan.last_day, today)
+    :canceled(day) => day
+    :requested | :declined | :withdrawn => return none
+  }
+
+  if visit.plan.first_day <= until { until } else { none }
+}
+
+// A party that was at the hut needn't have revealed its code, since an open padlock shows it.
+pub fn Visit.knows(self, code: Code, today: Date) -> Bool {
+  @has_seen or (last_day_there(@trip, today) is some(day) and code.possible_from <= day)
+}
+
+// The ids of the people who know the code from a trip that's over or off.
+pub fn past_visitors(visits: [Visit], code: Code, today: Date) -> Set<Text> {
+  claim every id: Text {
+    result.has(id) == (any visit in visits {
+      visit.trip.includes(id) and not visit.trip.is_on(today) and visit.knows(code, today)
+    })
+  }
+
+  // Nobody is overlooked who stayed while the code may have been on the lock, or who was told it
+  // for a trip that they no longer need it for.
+  claim every visit in visits {
+    every id: Text {
+      if visit.trip.includes(id) and has_left_knowing(visit, code, today) { result.has(id) }
+    }
+  }
+
+  past = visits.filter(visit => not visit.trip.is_on(today) and visit.knows(code, today))
+  Set.of(past.flat_map(visit => visit.trip.party()))
+}
+
+spec fn has_left_knowing(visit: Visit, code: Code, today: Date) -> Bool {
+  last_day = visit.trip.plan.last_day
+  if visit.trip.status == :approved {
+    last_day < today and (visit.has_seen or code.possible_from <= last_day)
+  } else {
+    visit.has_seen
+  }
+}
+
+// Visitors are counted against the confirmed code. Handing out a change leaves that as it was, and
+// so does any report but "set".
+pub proof fn only_a_confirmation_retires_a_code(lock: Lock, code: Code, report: Entry) {
+  claim if code.outcome() == :unconfirmed and lock.with_code(code, lock.dials) is some(handed) {
+    handed.confirmed() == lock.confirmed()
+  }
+
+  claim if lock.unconfirmed() is some(number) and lock.with_entry(report) is some(reported) {
+    reported.confirmed() == (if report.outcome == :set { number } else { lock.confirmed() })
+  }
+}
