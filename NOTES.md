@@ -45,3 +45,5 @@ Lock changes:
 - Nobody can say that a code was set before the trip's first day, and a party can only say so if one of them has revealed it.
 - Canceling a trip before its first day ends its change as not set. After that, the change waits for a report.
 - A warden can reopen the latest report, which makes the change unconfirmed again, and can record a change that they made in person.
+- A party counts as past visitors from the day after their trip, whether or not they revealed the code. If one of them knows it, they all do. A trip that's canceled on or after its first day counts as a visit.
+- Huts with the same count are ranked by the age of their code, oldest first.

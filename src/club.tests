@@ -19,9 +19,14 @@ pub fn Club.new() -> Club {
   Club { warden, hut_id }
 }
 
+// The same club, with a new hut in place of this one.
+pub fn Club.with_hut(self, name: Str) -> Club {
+  Club { ..self, hut_id: @warden.send(Server.huts.add(hut_named(name), "4071")) }
+}
+
 pub fn hut_named(name: Str) -> Details { Details { name, area: "Tararua Range", bunks: 6 } }
 
-// Asks for a trip to Kea Hut on those days of March, and returns its id.
+// Asks for a trip to the hut on those days of March, and returns its id.
 pub fn Club.requested(
   self,
   leader: TestClient,

@@ -7,6 +7,7 @@ import ./changes
 import ./codes
 import ./huts
 import ./people
+import ./register
 import ./requests
 import ./reset
 import ./state { database }
@@ -26,6 +27,7 @@ pub fn add(edit router: backend.Router) {
   codes.add_routes(edit router)
   huts.add_routes(edit router)
   people.add_routes(edit router)
+  register.add_routes(edit router)
   requests.add_routes(edit router)
   reset.add_routes(edit router)
   trips.add_routes(edit router)

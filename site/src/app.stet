@@ -7,6 +7,7 @@ import ./huts_screen
 import ./my_trips_screen
 import ./new_trip_screen
 import ./people_screen
+import ./register_screen
 import ./requests_screen
 import ./reset_screens
 import ./sign_in { SignInForm }
