@@ -53,6 +53,9 @@ input.combination { max-width: 11rem; font: 600 1.4rem ui-monospace, monospace; 
 .code-card { align-items: center; justify-items: center; padding-block: 2rem; text-align: center }
 .code-card > p { max-width: 30rem }
 .code-card.locked .padlocks { filter: grayscale(1); opacity: 0.45 }
+.level { align-items: stretch }
+.change-card { display: flex; flex-direction: column }
+.change-card > footer { margin-top: auto }
 .marked { border-inline-start: 4px solid var(--marker) }
 .reminder { display: flex; flex-flow: row wrap; align-items: center; justify-content: space-between; gap: 0.75rem; padding-block: 0.75rem; font-weight: 500 }
 .steps { display: grid; gap: 0.4rem; padding-inline-start: 1.4rem; list-style: decimal }

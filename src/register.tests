@@ -86,3 +86,55 @@ test "the huts are ranked, each with what the warden should do next" with scenar
     expect ann.open_tab("/register").is_visible("You don't have permission to do that.")
   })
 }
+
+test "the warden hands out a change, follows it, and reports for the party"
+    with scenarios, test_tabs {
+  play(() => {
+    (club, ann, bo, cy) = (Club(), joined("Ann"), joined("Bo"), joined("Cy"))
+    (_, later, carrier) =
+      (club.approved(ann, 1, 1), club.approved(cy, 6, 7), club.approved(bo, 2, 2))
+    _ = revealed(cy, later)
+    wait(3h)
+
+    tab = club.warden.open_tab("/register")
+    tab.click("Kea Hut")
+    expect tab.is_visible("1 past visitor knows a working code.")
+    expect tab.texts(css(".parties .badge")) == ["Hasn't looked yet", "Up to date"]
+    tab.click("Hand it to a party")
+    tab.click("Bo's party, Tue 2 Mar 2027")
+    tab.type("New combination (4 digits)", "4071")
+    tab.click("Hand it over")
+    expect tab.is_visible("This hut has had that combination before. Choose another.")
+    tab.click("Pick one for me")
+    picked = tab.value("New combination (4 digits)")
+    tab.click("Hand it over")
+    expect tab.is_visible("They haven't looked at the new code yet.")
+    expect tab.texts(css(".parties .badge")) == ["Hasn't looked yet", "Needs to look again"]
+    expect revealed(bo, carrier) == :both("4071", picked)
+
+    tab.close()
+    wait(24h)
+    next_day = club.warden.open_tab("/register/{club.hut_id}")
+    expect next_day.is_visible("Their trip is over, and they haven't said how it went.")
+    expect next_day.is_visible("If it's confirmed, today's count goes from 2 to 1.")
+    next_day.click("Report for them")
+    next_day.click("Yes, the lock is on the new code")
+    next_day.click("Send report")
+    expect next_day.is_visible("It has had the same code since Tue 2 Mar 2027.")
+  })
+}
+
+test "the warden reveals a code, and records a change of their own" with scenarios, test_tabs {
+  play(() => {
+    club = Club()
+    tab = club.warden.open_tab("/register/{club.hut_id}")
+    expect tab.texts(css(".dials")) == ["• • • •"] and not tab.is_visible("Hand it to a party")
+    tab.click("Reveal the code")
+    expect tab.texts(css(".dials")) == ["4 0 7 1"]
+    tab.click("I changed it myself")
+    tab.type("Combination that you set", "06135")
+    tab.type("Day that you set it", "2027-03-01")
+    tab.click("Record it")
+    expect tab.texts(css(".dials")) == ["0 6 1 3 5"]
+  })
+}

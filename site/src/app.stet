@@ -4,6 +4,7 @@ import site
 import ./layout { Porch }
 import ./account_screen
 import ./huts_screen
+import ./lock_screen
 import ./my_trips_screen
 import ./new_trip_screen
 import ./people_screen
