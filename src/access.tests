@@ -97,6 +97,7 @@ const only_for_wardens: List<Text> = [
   "/_calls/huts/add",
   "/_calls/huts/update",
   "/_calls/huts/set_closed",
+  "/_calls/records/*",
   "/_calls/register/*",
   "/_calls/requests/waiting",
   "/_calls/requests/decide",

@@ -7,6 +7,7 @@ import ./changes
 import ./codes
 import ./huts
 import ./people
+import ./records
 import ./register
 import ./requests
 import ./reset
@@ -27,6 +28,7 @@ pub fn add(edit router: backend.Router) {
   codes.add_routes(edit router)
   huts.add_routes(edit router)
   people.add_routes(edit router)
+  records.add_routes(edit router)
   register.add_routes(edit router)
   requests.add_routes(edit router)
   reset.add_routes(edit router)

@@ -2,13 +2,20 @@
 import icons { Icon }
 import ../../share/days
 import ../../src/codes
+import ../../src/people
+import ../../src/records
 import ../../src/register { Party, Readiness, Standing }
 import ./change_card { ChangeCard }
 import ./layout { Shell }
+import ./lock_records { History, KnowerTable }
 import ./padlock { Padlocks }
 
 view LockScreen(id: Text) at "/register/{id}" in Shell {
   live standing = await Server.register.one(id)
+  live knowers = await Server.records.knowers(id)
+  live events = await Server.records.history(id)
+  live everyone = await Server.people.list()
+  live former_ids = @everyone.filter(it => it.is_disabled).map(it => copy it.id)
   live hut = @standing.hut.details
   live knowing = @standing.past_visitors.with_noun("past visitor knows", "past visitors know")
 
@@ -25,6 +32,16 @@ view LockScreen(id: Text) at "/register/{id}" in Shell {
       for party in @standing.parties { <PartyRow party={party}/> }
     </ul>
   </section>
+  <div class="columns">
+    <section class="wide">
+      <hgroup>
+        <h2>"Who knows a working code"</h2>
+        <p>"Wardens, and parties that aren't back yet, are listed but not counted."</p>
+      </hgroup>
+      <KnowerTable knowers={@knowers} former_ids={@former_ids}/>
+    </section>
+    <section><h2>"The lock's history"</h2><History hut_id={id} events={@events}/></section>
+  </div>
 }
 
 // Wardens open this screen for other reasons too, so the digits aren't fetched until they ask.

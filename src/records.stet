@@ -1,0 +1,119 @@
+// What lies behind a hut's count: who knows its code, and what has happened to its lock.
+import fields
+import time { Date }
+import server/backend { Now, Staff }
+import ./access
+import ./account
+import ./model/calendar
+import ./model/knowledge
+import ./model/lock { Code, Outcome }
+import ./model/trip { Trip }
+import ./register
+import ./state { as_warden, State }
+
+// How someone knows a code. The first two count as past visitors.
+pub type Reason = stayed | canceled | has_trip | warden
+
+pub data Knower { id: Text, name: Text, reason: Reason, day: Date }
+
+pub Knower is fields.Fields
+
+// Each person is listed once, with the first of the reasons that they have, and its latest day.
+export query knowers(warden: Staff, now: Now, db: State, hut_id: Text) -> List<Knower> {
+  _ = access.hut(db, hut_id)
+  today = calendar.day_of(now)
+  var found = List<Knower>()
+  for number in db.lock_of(hut_id).working() {
+    found.append(visitors_who_know(db, warden, hut_id, number, today))
+    found.append(wardens_who_know(db, hut_id, number))
+  }
+
+  var by_id = Map<Text, Knower>()
+  for knower in found.sorted_by(it => (Int(it.reason), -it.day.day_number())) {
+    if not by_id.has(knower.id) { by_id[knower.id] = knower }
+  }
+
+  by_id.values()
+}
+
+fn visitors_who_know(
+  db: State,
+  warden: Staff,
+  hut_id: Str,
+  number: Int,
+  today: Date,
+) -> List<Knower> {
+  code = db.lock_of(hut_id).codes[number]
+  knowing = register.visits(db, warden, hut_id, number).filter(visit => visit.knows(code, today))
+  knowing.flat_map(visit => {
+    (reason, day) = reason_from(visit.trip, today)
+    visit.trip.party().map(id => Knower { id, name: account.name_of(db, id), reason, day })
+  })
+}
+
+fn reason_from(visit: Trip, today: Date) -> (Reason, Date) {
+  if visit.is_on(today) { return (:has_trip, visit.plan.first_day) }
+  if knowledge.last_day_there(visit, today) is some(day) { return (:stayed, day) }
+  (:canceled, if visit.status is :canceled(day) { day } else { visit.plan.first_day })
+}
+
+fn wardens_who_know(db: State, hut_id: Str, number: Int) -> List<Knower> {
+  var found = List<Knower>()
+  for row in db.looks.all().under((hut_id, number)) {
+    (_, _, id, trip_id) = row.key()
+    if trip_id != as_warden { continue }
+    day = calendar.day_of(row.value())
+    found.push(Knower { id, name: account.name_of(db, id), reason: :warden, day })
+  }
+
+  found
+}
+
+pub type Deed = recorded | handed_out | reopened | confirmed | not_set
+
+// `number` is the code's, and `leader` is whose party was to set it.
+pub data Event {
+  deed: Deed,
+  number: Int,
+  author: Text,
+  leader: Text,
+  day: Date,
+  note: Text,
+  may_reopen: Bool,
+}
+
+// The newest comes first.
+export query history(_: Staff, db: State, hut_id: Text) -> List<Event> {
+  _ = access.hut(db, hut_id)
+  saved = db.lock_of(hut_id)
+  var events = List<Event>()
+  for number, code in saved.codes {
+    for i, entry in code.earlier + [code.latest] {
+      deed = deed_of(entry.outcome, is_first: i == 0)
+      is_last = number == saved.newest() and i == code.earlier.size
+      events.push(Event {
+        deed,
+        number,
+        author: account.name_of(db, entry.author_id),
+        leader: leader_name(db, code),
+        day: calendar.day_of(entry.at),
+        note: entry.note,
+        may_reopen: is_last and deed is :confirmed | :not_set,
+      })
+    }
+  }
+
+  events.reversed()
+}
+
+table deed_of(outcome: Outcome, is_first: Bool) -> Deed {
+  :set         | true  => :recorded
+  :set         | false => :confirmed
+  :unconfirmed | true  => :handed_out
+  :unconfirmed | false => :reopened
+  :not_set     | _     => :not_set
+}
+
+fn leader_name(db: State, code: Code) -> Text {
+  account.name_of(db, (db.carrier_of(code) else return "").plan.leader_id)
+}

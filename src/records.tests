@@ -1,0 +1,58 @@
+import test_tabs { css }
+import server/scenarios { wait }
+import ./account { joined }
+import ./club { Club, revealed }
+import ./main { play }
+import ./people { invited }
+import ./trips
+import ./changes
+
+test "the warden sees each person who knows the code, and how" with scenarios, test_tabs {
+  play(() => {
+    (club, ann, (_, bo_id), cy, di) =
+      (Club(), joined("Ann"), invited("Bo"), joined("Cy"), joined("Di"))
+    _ = club.approved(ann, 1, 1, companion_ids: [bo_id])
+    _ = club.approved(joined("Ed"), 6, 7)
+    _ = (revealed(ann, club.approved(ann, 6, 7)), revealed(di, club.approved(di, 8, 9)))
+    wait(3h)
+    called_off = club.approved(cy, 6, 7)
+    _ = revealed(cy, called_off)
+    cy.send(Server.trips.cancel(called_off))
+    club.warden.send(Server.people.set_disabled(bo_id, true))
+
+    tab = club.warden.open_tab("/register/{club.hut_id}")
+    expect tab.is_visible("3 past visitors know a working code.")
+    expect tab.texts(css("tbody td")).chunks(3).map(cells => cells.join(" | ")) == [
+      "Ann | Stayed there | Mon 1 Mar 2027",
+      "Bo Left the club | Stayed there | Mon 1 Mar 2027",
+      "Cy | Saw it, then canceled | Tue 2 Mar 2027",
+      "Di | Has it for a trip | Mon 8 Mar 2027",
+      "Wiremu | Saw it as a warden | Mon 1 Mar 2027",
+    ]
+  })
+}
+
+test "the history has every step, and the last report can be reopened" with scenarios, test_tabs {
+  play(() => {
+    (club, ann) = (Club(), joined("Ann"))
+    id = club.approved(ann, 1, 2)
+    club.hand_out(id, "2958")
+    ann.send(Server.changes.report(club.hut_id, 1, false, "The dials were frozen."))
+    club.hand_out(id, "0613")
+    club.report(club.warden, 2, true)
+
+    tab = club.warden.open_tab("/register/{club.hut_id}")
+    tab.click("Reopen")
+    tab.click("Reopen the change")
+    expect tab.texts(css(".history p")) == [
+      "Wiremu reopened the change.",
+      "Wiremu confirmed that it was set.",
+      "Wiremu handed a new code to Ann's party.",
+      "Ann said that it wasn't set.",
+      "Wiremu handed a new code to Ann's party.",
+      "Wiremu added the hut.",
+    ]
+    expect tab.is_visible("The dials were frozen.") and not tab.is_visible("Reopen")
+    expect revealed(ann, id) == :both("4071", "0613")
+  })
+}
