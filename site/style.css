@@ -14,7 +14,9 @@
   :root { --marker: #f08a5d; --sky: #182629 }
 }
 
-main { overflow-wrap: anywhere }
+main { overflow-wrap: break-word; --column-width: 20rem }
+blockquote { margin: 0.25rem 0; padding-inline-start: 0.6rem; border-inline-start: 2px solid var(--border) }
+.after-name { margin-inline-start: 0.25rem }
 .brand { font-family: var(--font-heading); font-size: 1.2rem; color: var(--primary-text) }
 .account { text-decoration: none }
 .short-form { max-width: 36rem }
@@ -23,7 +25,7 @@ main { overflow-wrap: anywhere }
 .field-pair { display: grid; grid-template-columns: 1fr 1fr; gap: 1rem }
 .field-pair > * { min-width: 0 }
 .party-field { --gap: 0.375rem }
-input.combination { max-width: 11rem; font: 600 1.4rem ui-monospace, monospace; letter-spacing: 0.3em }
+input.combination { max-width: 11rem; height: 3rem; font: 600 1.4rem ui-monospace, monospace; letter-spacing: 0.3em }
 
 /* This is for text that a person wrote, which may have line breaks. */
 .written { white-space: pre-line }
@@ -51,13 +53,15 @@ input.combination { max-width: 11rem; font: 600 1.4rem ui-monospace, monospace; 
 .facts dd { margin: 0 }
 
 .code-card { align-items: center; justify-items: center; padding-block: 2rem; text-align: center }
+.code-card > button { align-self: center; justify-self: center }
 .code-card > p { max-width: 30rem }
 .code-card.locked .padlocks { filter: grayscale(1); opacity: 0.45 }
 .level { align-items: stretch }
 .change-card { display: flex; flex-direction: column }
-.change-card > footer { margin-top: auto }
+.change-card > footer { justify-content: start; margin-top: auto }
 .marked { border-inline-start: 4px solid var(--marker) }
 .reminder { display: flex; flex-flow: row wrap; align-items: center; justify-content: space-between; gap: 0.75rem; padding-block: 0.75rem; font-weight: 500 }
+.reminder > * { margin: 0 }
 .steps { display: grid; gap: 0.4rem; padding-inline-start: 1.4rem; list-style: decimal }
 
 @media print { .screen-only { display: none } }

@@ -23,7 +23,7 @@ pub data Party {
   can_take_change: Bool,
 }
 
-// `left_knowing` is how many of today's past visitors would still count if it were confirmed.
+// `left_knowing` is what the hut's count will be if it's confirmed, once its party is back.
 pub data OpenChange { errand: Errand, carriers: Party, is_report_due: Bool, left_knowing: Int }
 
 pub data Standing {
@@ -76,11 +76,12 @@ fn open_change(db: State, warden: Staff, hut_id: Str, today: Date) -> OpenChange
   trip_id = try lock.codes[number].carrier_id
   trip = try db.trips.get(trip_id)
   has_set_out = trip.plan.first_day <= today
+  back_by = if trip.is_on(today) { trip.plan.last_day.plus_days(1) else today } else { today }
   OpenChange {
     errand: Errand { trip_id, hut_id, number, outcome: :unconfirmed, has_set_out },
     carriers: party(db, trip_id, trip, today),
     is_report_due: not trip.is_on(today),
-    left_knowing: past_visitors(db, warden, hut_id, number, today).size,
+    left_knowing: past_visitors(db, warden, hut_id, number, back_by).size,
   }
 }
 

@@ -109,6 +109,7 @@ test "the warden hands out a change, follows it, and reports for the party"
     picked = tab.value("New combination (4 digits)")
     tab.click("Hand it over")
     expect tab.is_visible("They haven't looked at the new code yet.")
+    expect tab.is_visible("If it's confirmed, the count will be 1, including their party.")
     expect tab.texts(css(".parties .badge")) == ["Hasn't looked yet", "Needs to look again"]
     expect revealed(bo, carrier) == :both("4071", picked)
 
@@ -116,7 +117,7 @@ test "the warden hands out a change, follows it, and reports for the party"
     wait(24h)
     next_day = club.warden.open_tab("/register/{club.hut_id}")
     expect next_day.is_visible("Their trip is over, and they haven't said how it went.")
-    expect next_day.is_visible("If it's confirmed, today's count goes from 2 to 1.")
+    expect next_day.is_visible("If it's confirmed, the count will be 1, including their party.")
     next_day.click("Report for them")
     next_day.click("Yes, the lock is on the new code")
     next_day.click("Send report")

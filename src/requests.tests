@@ -56,7 +56,7 @@ test "the warden sees how full the hut would be, and the party sees the answer"
     // Ann would meet two people on the 6th and one on the 8th. Bo's second trip isn't approved.
     tab = club.warden.open_tab("/requests")
     expect tab.texts(css(".tile .status"))
-      == ["That makes 3 for 6 bunks", "That makes 1 for 6 bunks"]
+      == ["That makes 3 people for 6 bunks", "That makes 1 person for 6 bunks"]
     expect tab.texts(css("nav .badge")) == ["2"]
     tab.type("Reply about Ann's trip to Kea Hut", "Take firewood.")
     tab.click("Approve Ann's trip to Kea Hut")

@@ -7,14 +7,14 @@ import ./report_dialog { ReportDialog }
 pub view ChangeCard(standing: Standing) {
   <section class="card stack wide change-card" class.marked={standing.change is not none}>
     if standing.change is some(change) {
-      <Unconfirmed change={change} past_visitors={standing.past_visitors} key={change.errand.number}/>
+      <Unconfirmed change={change} key={change.errand.number}/>
     } else {
       <StartChange standing={standing}/>
     }
   </section>
 }
 
-view Unconfirmed(change: OpenChange, past_visitors: Int) {
+view Unconfirmed(change: OpenChange) {
   live party = change.carriers
   var is_reporting = false
 
@@ -23,7 +23,7 @@ view Unconfirmed(change: OpenChange, past_visitors: Int) {
     "It was handed to {@party.names[0]}'s party, for {days.span(@party.first_day, @party.last_day)}. "
     "Until there's a report, every party gets both codes."
   </p>
-  <p>"If it's confirmed, today's count goes from {past_visitors} to {change.left_knowing}."</p>
+  <p>"If it's confirmed, the count will be {change.left_knowing}, including their party."</p>
   if change.is_report_due {
     <p class="alert warning">"Their trip is over, and they haven't said how it went."</p>
   } else if @party.readiness is not :ready {

@@ -23,7 +23,9 @@ view Layout(children: view()) {
 }
 
 // Goes around the screens that need no account.
-pub view Porch(children: view()) in Layout {
+pub view Outside(children: view()) in Layout { <Porch>children()</Porch> }
+
+pub view Porch(children: view()) {
   <div class="porch">
     <main class="stack">
       <hgroup>

@@ -20,7 +20,7 @@ pub view KnowerTable(knowers: List<Knower>, former_ids: [Text]) {
       match field {
         "name" => {
           "{knower.name} "
-          if former_ids.has(knower.id) { <span class="badge danger">"Left the club"</span> }
+          if former_ids.has(knower.id) { <span class="badge danger after-name">"Left the club"</span> }
         }
         "reason" => "{reason_label(knower.reason)}"
         else => "{days.day(knower.day)}"

@@ -20,7 +20,9 @@ view LockScreen(id: Text) at "/register/{id}" in Shell {
   live knowing = @standing.past_visitors.with_noun("past visitor knows", "past visitors know")
 
   <title>"{@hut.name}'s lock"</title>
-  <hgroup><h1>{@hut.name}</h1><p>"{@knowing} a working code."</p></hgroup>
+  <header>
+    <hgroup><h1>{@hut.name}</h1><p>"{@knowing} a working code."</p></hgroup>
+  </header>
   <div class="columns level">
     <ChangeCard standing={@standing}/>
     <WardensCodes standing={@standing}/>

@@ -27,8 +27,7 @@ view MyTripsScreen() at "/" in Shell {
       } else {
         <Reminder trip={trip} link="See what to do">"Your party is changing the lock at {name}."</Reminder>
       }
-    }
-    if @out_of_date.has(trip.id) {
+    } else if @out_of_date.has(trip.id) {
       <Reminder trip={trip} link="Look again">"The code that you saw for {name} may no longer work."</Reminder>
     }
   }

@@ -14,10 +14,12 @@ view NewTripScreen(hut: Text = "") at "/new-trip" in Shell {
   live today = await Server.trips.club_date()
 
   <title>"Request a trip"</title>
-  <hgroup>
-    <h1>"Request a trip"</h1>
-    <p>"Once the warden approves it, everyone in your party can reveal the hut's code."</p>
-  </hgroup>
+  <header>
+    <hgroup>
+      <h1>"Request a trip"</h1>
+      <p>"Once the warden approves it, everyone in your party can reveal the hut's code."</p>
+    </hgroup>
+  </header>
 
   // allow(unchecked-edit): this only adds a trip, and the hut is just a suggestion.
   <form

@@ -1,3 +1,4 @@
+.stats { grid-template-columns: repeat(3, 1fr); margin-bottom: 1.75rem }
 .ranking { display: grid; gap: 0.75rem; padding: 0; list-style: none; counter-reset: rank }
 
 li {

@@ -8,10 +8,12 @@ view RegisterScreen() at "/register" in Shell {
   live most = @ranking.first()?.past_visitors else 0
 
   <title>"Register"</title>
-  <hgroup>
-    <h1>"Who knows the codes"</h1>
-    <p>"The huts are ranked by how many past visitors still know a working code."</p>
-  </hgroup>
+  <header>
+    <hgroup>
+      <h1>"Who knows the codes"</h1>
+      <p>"The huts are ranked by how many past visitors still know a working code."</p>
+    </hgroup>
+  </header>
   if @ranking.is_empty() {
     <div class="empty"><p>"The register has no huts yet."</p><a href="/huts">"Add the first"</a></div>
   } else {

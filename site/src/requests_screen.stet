@@ -12,10 +12,12 @@ view RequestsScreen() at "/requests" in Shell {
   live rows = await Server.requests.all_trips()
 
   <title>"Requests"</title>
-  <hgroup>
-    <h1>"Requests"</h1>
-    <p>"Approving a trip lets its whole party reveal the hut's code, until they walk out."</p>
-  </hgroup>
+  <header>
+    <hgroup>
+      <h1>"Requests"</h1>
+      <p>"Approving a trip lets its whole party reveal the hut's code, until they walk out."</p>
+    </hgroup>
+  </header>
   if @waiting.is_empty() { <p class="empty">"Nobody is waiting for an answer."</p> }
   <ul class="tiles">
     for request in @waiting key request.trip.id { <RequestCard request={request}/> }
@@ -47,7 +49,7 @@ view RequestCard(request: Waiting) {
           class.warning={@people > @hut.bunks}
           class.success={@people <= @hut.bunks}
         >
-          "That makes {@people} for {@hut.bunks.with_noun("bunk", "bunks")}"
+          "That makes {@people.with_noun("person", "people")} for {@hut.bunks.with_noun("bunk", "bunks")}"
         </p>
         <input
           aria-label="Reply about {@whose}"

@@ -13,7 +13,7 @@ pub view Skyline(name: Str) {
     preserveAspectRatio="xMidYMax slice"
     aria-hidden="true"
   >
-    <circle class="sun" cx={440 + @seed * 37 % 320} cy="58" r="24"/>
+    <circle class="sun" cx={440 + @seed * 37 % 320} cy="72" r="24"/>
     <path class="far" d={ridge(@seed, top: 40, relief: 90, step: 60)}/>
     <path class="middle" d={ridge(@seed + 1, top: 115, relief: 60, step: 100)}/>
     <path class="near" d="M0 215Q300 175 600 204T1200 195V240H0Z"/>
