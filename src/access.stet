@@ -60,13 +60,15 @@ pub fn cancel_refusal(user: User, saved: Trip, today: Date) -> Str? {
   none
 }
 
-// A code that a party was to set. To anyone but them and the wardens, it doesn't exist.
-pub fn code_to_report_on(db: State, tx: Tx, hut_id: Str, number: Int) -> Code {
+// A code that a party was to set, and their trip's id. To anyone but them and the wardens, it
+// doesn't exist.
+pub fn code_to_report_on(db: State, tx: Tx, hut_id: Str, number: Int) -> (Code, Text) {
   if db.locks.get(hut_id) is some(saved)
       and saved.codes.get(number) is some(code)
-      and db.carrier_of(code) is some(carrier)
+      and code.carrier_id is some(trip_id)
+    and db.trips.get(trip_id) is some(carrier)
       and (carrier.includes(tx.user_id) or tx.role >= Role.warden.rank()) {
-    return code
+    return (code, trip_id)
   }
 
   fail calls.not_found("Your party wasn't given that change.")

@@ -9,6 +9,7 @@ import ./model/calendar
 import ./model/combination { Combination }
 import ./model/hut { Note }
 import ./model/lock { Code, Entry, Outcome }
+import ./notices
 import ./state { State }
 import ./vault
 
@@ -66,6 +67,8 @@ export mutation hand_out(
   }
 
   add_code(warden, edit db, tx, trip.plan.hut_id, code, combination)
+  notices.tell_party(db, edit tx, trip_id, :carrying)
+  notices.warn_out_of_date(db, edit tx, trip.plan.hut_id)
 }
 
 // For a combination that the warden set themselves, perhaps on a new padlock.
@@ -90,6 +93,7 @@ export mutation record_own(
 
   code = Code { carrier_id: none, possible_from: day, latest: entry(tx, :set) }
   add_code(warden, edit db, tx, hut_id, code, combination)
+  notices.warn_out_of_date(db, edit tx, hut_id)
 }
 
 // A report names the code's number, so that one from an old screen can't settle a later change. A
@@ -103,7 +107,7 @@ export mutation report(
   was_set: Bool,
   note: Note,
 ) {
-  code = access.code_to_report_on(db, tx, hut_id, number)
+  (code, trip_id) = access.code_to_report_on(db, tx, hut_id, number)
   if code.outcome() != :unconfirmed {
     name = account.name_of(db, code.latest.author_id)
     verb = if code.outcome() == :set { "was" } else { "wasn't" }
@@ -115,24 +119,26 @@ export mutation report(
   }
 
   // A wrong yes would lock the next party out. Only a warden can know of a code given by phone.
-  has_seen = code.carrier_id is some(trip_id) and db.party_has_seen(trip_id, number)
-  if was_set and not has_seen and not access.is_warden(user) {
+  if was_set and not db.party_has_seen(trip_id, number) and not access.is_warden(user) {
     fail calls.invalid(
       "Nobody in your party has seen the new code. If you did set it, tell the warden."
     )
   }
 
   add_entry(edit db, hut_id, entry(tx, if was_set { :set } else { :not_set }, note: note))
+  if not was_set { notices.tell_party(db, edit tx, trip_id, :called_off) }
 }
 
 // For a report that may be wrong. Parties get both codes again until there's another.
 export mutation reopen(_: Staff, edit db: State, edit tx: Tx, hut_id: Text, number: Int) {
-  code = access.code_to_report_on(db, tx, hut_id, number)
+  (code, _) = access.code_to_report_on(db, tx, hut_id, number)
   if number != db.lock_of(hut_id).newest() {
     fail calls.invalid("The hut has been given another combination since.")
   }
 
-  if code.outcome() != :unconfirmed { add_entry(edit db, hut_id, entry(tx, :unconfirmed)) }
+  if code.outcome() == :unconfirmed { return }
+  add_entry(edit db, hut_id, entry(tx, :unconfirmed))
+  notices.warn_out_of_date(db, edit tx, hut_id)
 }
 
 // A party that never set out can't have changed the lock, so another can be given the job. After

@@ -107,7 +107,7 @@ fn party(db: State, trip_id: Str, trip: Trip, today: Date) -> Party {
   }
 }
 
-fn readiness(db: State, hut_id: Str, trip_id: Str) -> Readiness {
+pub fn readiness(db: State, hut_id: Str, trip_id: Str) -> Readiness {
   lock = db.lock_of(hut_id)
   if lock.working().all(number => db.party_has_seen(trip_id, number)) { return :ready }
   for number in 0..lock.codes.size {

@@ -7,6 +7,7 @@ import ./access
 import ./model/calendar
 import ./model/hut { Note }
 import ./model/trip { Stage, Trip }
+import ./notices
 import ./state { State }
 import ./trips { ShownTrip }
 
@@ -63,6 +64,7 @@ export mutation decide(
   trip.status = if decision is :approve { :approved } else { :declined }
   trip.reply = reply
   db.trips.put(id, trip)
+  notices.tell_party(db, edit tx, id, if decision is :approve { :approved } else { :declined })
 }
 
 table why_too_late(stage: Stage) -> Str? {

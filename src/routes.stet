@@ -6,6 +6,7 @@ import ./account_mail
 import ./changes
 import ./codes
 import ./huts
+import ./notices
 import ./people
 import ./records
 import ./register
@@ -36,6 +37,7 @@ pub fn add(edit router: backend.Router) {
   backend.add_sign_out(edit router, database)
   router.background(() => account_mail.send_codes(database))
   router.background(() => account_mail.send_links(database))
+  notices.add_jobs(edit router)
 }
 
 // Says who sent each request.

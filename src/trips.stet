@@ -10,6 +10,7 @@ import ./huts { ListedHut }
 import ./model/calendar
 import ./model/hut { Note }
 import ./model/trip { Plan, Stage, Trip }
+import ./notices
 import ./state { database, State }
 
 pub data ShownTrip {
@@ -100,6 +101,7 @@ export mutation request(user: User, edit db: State, edit tx: Tx, wanted: Request
 
   id = tx.new_id()
   db.trips.insert(id, Trip { plan })
+  notices.tell_wardens(edit tx, id, :requested)
   id
 }
 
@@ -120,4 +122,5 @@ export mutation cancel(user: User, edit db: State, edit tx: Tx, id: Text) {
   trip.status = if trip.status is :approved { :canceled(today) } else { :withdrawn }
   db.trips.put(id, trip)
   changes.on_trip_canceled(edit db, tx, trip.plan.hut_id, id)
+  notices.tell_party(db, edit tx, id, :canceled)
 }

@@ -1,0 +1,102 @@
+// Mail about trips. It says that there's something to look at, and never has a code in it.
+import error
+import json { Json }
+import smtp
+import server/backend { Tx }
+import server/jobs
+import server/mail
+import ../share/days
+import ./mail_settings { Mailer }
+import ./model/calendar
+import ./register
+import ./roles { Role }
+import ./state { database, State }
+
+pub table News | subject: Str               | advice: Str {
+  requested    | "a trip needs your answer" | "A member has asked for this trip. Answer them under Requests."
+  approved     | "your trip is approved"    | "Reveal the code just before you leave, and write it down."
+  declined     | "your trip was declined"   | "The trip's page has any reply from the warden."
+  canceled     | "your trip is canceled"    | "It's off for the whole party."
+  carrying     | "please change the lock"   | "The warden has a new code for your party to set."
+  called_off   | "your lock change is off"  | "Don't set the new code that you were given."
+  look_again   | "look at the code again"   | "The code that you saw may no longer open the hut."
+  report_due   | "did you change the lock?" | "Please say whether your party set the new code."
+}
+
+data Notice { member_id: Text, trip_id: Text, news: News }
+
+Notice is Json { is_saved = true }
+
+data Notices {}
+
+Notices is jobs.Queue {
+  name = "notices"
+  Value = Notice
+}
+
+// Nobody is told of what they've just done themselves.
+fn tell(edit tx: Tx, member_id: Str, trip_id: Str, news: News) {
+  if member_id != tx.user_id {
+    Notices {}.add(edit tx, member_id, Notice { member_id, trip_id, news })
+  }
+}
+
+pub fn tell_party(db: State, edit tx: Tx, trip_id: Str, news: News) {
+  trip = db.trips.get(trip_id) else panic("a trip is never deleted")
+  for member_id in trip.party() { tell(edit tx, member_id, trip_id, news) }
+}
+
+pub fn tell_wardens(edit tx: Tx, trip_id: Str, news: News) {
+  wardens = tx.members.list().items.filter(member => member.role >= Role.warden.rank())
+  for warden in wardens { tell(edit tx, warden.id, trip_id, news) }
+}
+
+// A party that wrote the code down before it changed would otherwise find out at the door.
+pub fn warn_out_of_date(db: State, edit tx: Tx, hut_id: Str) {
+  for row in db.trips.all_with_key(it => it.hut, hut_id) {
+    is_on = row.value().is_on(calendar.day_of(tx.now))
+    if is_on and register.readiness(db, hut_id, row.key()) is :out_of_date {
+      tell_party(db, edit tx, row.key(), :look_again)
+    }
+  }
+}
+
+pub fn add_jobs(edit router: backend.Router) {
+  router.background(() => send_all())
+  router.background(() => jobs.every(database, "chase_reports", 48h, chase_reports))
+}
+
+fn chase_reports(edit db: State, edit tx: Tx) {
+  for lock in db.locks.all().values() {
+    code = lock.codes[lock.unconfirmed() else continue]
+    (some(trip_id), some(trip)) = (code.carrier_id, db.carrier_of(code)) else continue
+    is_back = not trip.is_on(calendar.day_of(tx.now))
+    if is_back { tell_party(db, edit tx, trip_id, :report_due) }
+  }
+}
+
+// This runs until the server stops. account_mail.stet logs what's wrong with the settings.
+fn send_all() {
+  (mailer, site_url) = (mail_settings.mailer(), mail_settings.site_url()) catch _ { return }
+  Notices {}.run_calls(database, :one_peer, job => send(mailer, site_url, job.value))
+}
+
+// If this fails, it's called again later.
+fn send(mailer: Mailer, site_url: Href, notice: Notice) {
+  member = database.members().get(notice.member_id) else return
+  if member.disabled { return }
+
+  address = smtp.Address.parse_international(member.name)
+    else fail jobs.give_up(error.other("a member's address can't be mailed"))
+  plan = database.state().trips.get(notice.trip_id)?.plan else panic("a trip is never deleted")
+  hut = database.state().huts.get(plan.hut_id)?.details else panic("a hut is never removed")
+  link: Href = "{site_url}/trips/{notice.trip_id}"
+  message = smtp.Mail {
+    sender: smtp.Mailbox { name: "Hut Codes", address: mailer.sender },
+    to: [smtp.Mailbox { name: "", address }],
+    subject: "{hut.name}: {notice.news.subject}",
+    text: "{hut.name}, {days.span(plan.first_day, plan.last_day)}\n\n{notice.news.advice}\n\n{link}\n",
+  }
+
+  with mail.Transport = mailer.relay { jobs.require_sent(mail.try_send("", message)) }
+}

@@ -1,0 +1,86 @@
+import server/scenarios { Checkpoint, checkpoint, last_as_reply, wait }
+import ./account { joined }
+import ./club { Club, revealed }
+import ./main { play }
+import ./model/lock { march }
+import ./people { invited }
+import ./trips
+import ./changes
+
+// Waits for any mail that's queued, so that it isn't taken for a later step's.
+fn quiet_moment() -> Checkpoint {
+  wait(10s)
+  checkpoint()
+}
+
+fn news_for(name: Str, since: Checkpoint) -> List<News> {
+  wait(10s)
+  since.outgoing_calls("MAIL {name}@example.com").map(call => {
+    text = last_as_reply([call]).body
+    News.all.first_where(news => text.contains(news.advice)) else panic("it's some other mail")
+  })
+}
+
+test "the warden hears of a request, and the party of what becomes of it" with scenarios {
+  play(() => {
+    (club, ann, (_, bo_id), (_, cy_id)) = (Club(), joined("Ann"), invited("Bo"), invited("Cy"))
+    since = quiet_moment()
+    id = club.requested(ann, 6, 7, companion_ids: [bo_id, cy_id])
+    club.warden.send(Server.people.set_disabled(cy_id, true))
+    club.approve(id)
+    expect news_for("wiremu", since) == [:requested]
+    expect last_as_reply(since.outgoing_calls("MAIL ann@example.com")).body.lines() == [
+      "Kea Hut, Sat 6 – Sun 7 Mar 2027",
+      "",
+      "Reveal the code just before you leave, and write it down.",
+      "",
+      "https://app.example/trips/{id}",
+    ]
+
+    ann.send(Server.trips.cancel(id))
+    expect news_for("ann", since) == [:approved] and news_for("bo", since) == [:approved, :canceled]
+    expect news_for("cy", since).is_empty()
+  })
+}
+
+test "a change is mailed to its party, and to any that has only the old code" with scenarios {
+  play(() => {
+    (club, ann, bo, cy) = (Club(), joined("Ann"), joined("Bo"), joined("Cy"))
+    (carrier, _) = (club.approved(ann, 6, 7), club.approved(cy, 8, 9))
+    _ = revealed(bo, club.approved(bo, 8, 9))
+    since = quiet_moment()
+    club.hand_out(carrier, "2958")
+    expect news_for("bo", since) == [:look_again] and news_for("cy", since).is_empty()
+    club.report(club.warden, 1, false)
+    expect news_for("ann", since) == [:carrying, :called_off]
+    club.warden.send(Server.changes.record_own(club.hut_id, "0613", march(1)))
+    expect news_for("bo", since) == [:look_again, :look_again]
+  })
+}
+
+test "a party that has only the new code is warned if the change is reopened" with scenarios {
+  play(() => {
+    (club, bo) = (Club(), joined("Bo"))
+    club.hand_out(club.approved(joined("Ann"), 1, 1), "2958")
+    club.report(club.warden, 1, true)
+    _ = revealed(bo, club.approved(bo, 8, 9))
+    since = quiet_moment()
+    club.warden.send(Server.changes.reopen(club.hut_id, 1))
+    expect news_for("bo", since) == [:look_again]
+  })
+}
+
+test "a party that's back is reminded every two days until they report" with scenarios {
+  play(() => {
+    (club, ann) = (Club(), joined("Ann"))
+    club.hand_out(club.approved(ann, 3, 4), "2958")
+    since = quiet_moment()
+    wait(72h)
+    expect news_for("ann", since).is_empty()
+    wait(98h)
+    expect news_for("ann", since) == [:report_due, :report_due]
+    club.report(ann, 1, false)
+    wait(96h)
+    expect news_for("ann", since).size == 2
+  })
+}
