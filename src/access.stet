@@ -66,7 +66,7 @@ pub fn code_to_report_on(db: State, tx: Tx, hut_id: Str, number: Int) -> (Code, 
   if db.locks.get(hut_id) is some(saved)
       and saved.codes.get(number) is some(code)
       and code.carrier_id is some(trip_id)
-    and db.trips.get(trip_id) is some(carrier)
+      and db.trips.get(trip_id) is some(carrier)
       and (carrier.includes(tx.user_id) or tx.role >= Role.warden.rank()) {
     return (code, trip_id)
   }

@@ -1,10 +1,12 @@
-import test_tabs { open_tab }
+import test_tabs { css }
 import server/scenarios { TestClient, anonymous, checkpoint }
 import ./account { mailed_code, signed_in }
+import ./club { Club }
 import ./main { play }
 import ./people
 import ./reset
 import ./roles { Role }
+import ./trips
 
 // Returns someone whom the admin has invited, and their account's id.
 pub fn invited(name: Str, role: Role = :member) -> (TestClient, Text) {
@@ -25,6 +27,7 @@ test "an admin invites someone as a warden, demotes them, and disables them"
   play(() => {
     (office, since) = (signed_in("admin").open_tab("/account"), checkpoint())
     office.click("People")
+    office.click("Invite someone")
     office.type("Their name", "ann")
     office.type("Their email", "ann@example.com")
     office.type("Their role", "warden")
@@ -33,9 +36,11 @@ test "an admin invites someone as a warden, demotes them, and disables them"
 
     ann = signed_in("ann")
     expect ann.send(Server.people.list()).size == 2
-    office.click("Make ann@example.com member")
+    office.click("Manage ann@example.com")
+    office.click("Make member")
     expect ann.send(Server.people.list()) fails e and e.kind is :forbidden
-    office.click("Disable ann@example.com")
+    office.click("Manage ann@example.com")
+    office.click("Disable")
     expect ann.send(Server.people.list()) fails e and e.kind is :signed_out
   })
 }
@@ -57,5 +62,29 @@ test "an admin can disable another, even the first, but not themselves" with sce
     ann.send(Server.people.set_disabled(id_of(ann, "admin"), true))
     expect first.send(Server.people.list()) fails e and e.kind is :signed_out
     expect ann.send(Server.people.set_disabled(ann_id, true)) fails e and e.kind is :forbidden
+  })
+}
+
+test "the first admin gives themselves a name, which a member can't" with scenarios, test_tabs {
+  play(() => {
+    ((bo, bo_id), tab) = (invited("Bo"), signed_in("admin").open_tab("/people"))
+    tab.click("Manage admin@example.com")
+    tab.click("Rename")
+    tab.type("Their name", "Hana")
+    tab.click("Save")
+    expect tab.texts(css("tbody td:first-child")) == ["Bo", "Hana"]
+    expect bo.send(Server.people.rename(bo_id, Edit.of("Bo", "Hana"))) fails e
+      and e.kind is :forbidden
+  })
+}
+
+test "someone whose invitation is withdrawn is still named in their party" with scenarios {
+  play(() => {
+    club = Club()
+    club.warden.send(Server.people.invite("Bo", "bo@example.com", :member))
+    bo_id = id_of(club.warden, "Bo")
+    id = club.approved(club.warden, 1, 1, companion_ids: [bo_id])
+    club.warden.send(Server.people.withdraw(bo_id))
+    expect club.warden.send(Server.trips.one(id)).party == ["Wiremu", "Bo"]
   })
 }

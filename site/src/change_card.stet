@@ -34,7 +34,9 @@ view Unconfirmed(change: OpenChange) {
       if change.errand.has_set_out { "Report for them" } else { "Take it back" }
     </button>
   </footer>
-  if @is_reporting { <ReportDialog errand={change.errand} on.close={@is_reporting = false}/> }
+  if @is_reporting {
+    <ReportDialog errand={change.errand} on.close={@is_reporting = false}/>
+  }
 }
 
 type Way = by_party | in_person
@@ -53,9 +55,15 @@ view StartChange(standing: Standing) {
     }
   </p>
   <footer class="row">
-    if @has_party { <button class="primary" on.click={@way = :by_party}>"Hand it to a party"</button> }
+    if @has_party {
+      <button class="primary" on.click={@way = :by_party}>"Hand it to a party"</button>
+    }
     <button on.click={@way = :in_person}>"I changed it myself"</button>
   </footer>
-  if @way == :by_party { <HandOutDialog standing={standing} on.close={@way = none}/> }
-  if @way == :in_person { <OwnChangeDialog hut_id={standing.hut.id} on.close={@way = none}/> }
+  if @way == :by_party {
+    <HandOutDialog standing={standing} on.close={@way = none}/>
+  }
+  if @way == :in_person {
+    <OwnChangeDialog hut_id={standing.hut.id} on.close={@way = none}/>
+  }
 }

@@ -11,6 +11,7 @@ pub view HandOutDialog(standing: Standing, on.close) {
   var digits = ""
 
   <FormDialog title="Hand a change to a party" on.close={on.close()}>
+    // allow(unchecked-edit): this only adds a change, and no field starts from a saved value.
     <form
       on.submit={
         await Server.changes.hand_out(form)
@@ -28,7 +29,11 @@ pub view HandOutDialog(standing: Standing, on.close) {
       </fieldset>
       <CombinationField label="New combination ({standing.dials} digits)" value={edit @digits}/>
       <div>
-        <button type="button" class="small" on.click={@digits = suggestion.combination(standing.dials)}>
+        <button
+          type="button"
+          class="small"
+          on.click={@digits = suggestion.combination(standing.dials)}
+        >
           <Icon name={icons.dices}/>
           "Pick one for me"
         </button>

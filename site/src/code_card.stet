@@ -7,7 +7,9 @@ import ./padlock { Padlocks }
 pub view CodeCard(trip_id: Str, shown: Codes, is_carrier: Bool) {
   <section class="card stack code-card" aria-label="The hut's code">
     if shown is :out_of_date {
-      <p class="alert warning">"The code that you saw may no longer work. Look again before you go."</p>
+      <p class="alert warning">
+        "The code that you saw may no longer work. Look again before you go."
+      </p>
     }
     <Padlocks shown={shown}/>
     if shown is :hidden | :out_of_date {
@@ -23,8 +25,12 @@ pub view CodeCard(trip_id: Str, shown: Codes, is_carrier: Bool) {
           "Another party is changing the lock, so either may open it. Leave it on the one that works."
         </p>
       }
-      <p class="muted">"There may be no signal at the hut. Check here just before you leave, and write it down."</p>
-      <button class="screen-only" on.click={Window.print()}><Icon name={icons.printer}/>"Print"</button>
+      <p class="muted">
+        "There may be no signal at the hut. Check here just before you leave, and write it down."
+      </p>
+      <button class="screen-only" on.click={Window.print()}>
+        <Icon name={icons.printer}/>"Print"
+      </button>
     }
   </section>
 }

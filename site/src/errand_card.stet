@@ -5,7 +5,9 @@ import ./report_dialog { ReportDialog }
 pub view ErrandCard(errand: Errand) {
   match errand.outcome {
     :set => <p class="alert success">"The new code is on the lock. Thanks for changing it."</p>
-    :not_set => <p class="alert">"Your lock change is off. Don't set the new code that you were given."</p>
+    :not_set => <p class="alert">
+      "Your lock change is off. Don't set the new code that you were given."
+    </p>
     :unconfirmed => <Instructions errand={errand} key={errand.number}/>
   }
 }
@@ -26,5 +28,7 @@ view Instructions(errand: Errand) {
       </button>
     </div>
   </section>
-  if @is_reporting { <ReportDialog errand={errand} on.close={@is_reporting = false}/> }
+  if @is_reporting {
+    <ReportDialog errand={errand} on.close={@is_reporting = false}/>
+  }
 }

@@ -53,7 +53,9 @@ pub view Shell(children: view()) in Layout {
         <NavLink href="/" section=""><Icon name={icons.footprints}/>"Your trips"</NavLink>
         <NavLink href="/huts" section="huts"><Icon name={icons.house}/>"Huts"</NavLink>
         if @is_warden {
-          <NavLink href="/register" section="register"><Icon name={icons.key_round}/>"Register"</NavLink>
+          <NavLink href="/register" section="register">
+            <Icon name={icons.key_round}/>"Register"
+          </NavLink>
           <NavLink href="/requests" section="requests">
             <Icon name={icons.inbox}/>
             "Requests"

@@ -20,7 +20,9 @@ pub view KnowerTable(knowers: List<Knower>, former_ids: [Text]) {
       match field {
         "name" => {
           "{knower.name} "
-          if former_ids.has(knower.id) { <span class="badge danger after-name">"Left the club"</span> }
+          if former_ids.has(knower.id) {
+            <span class="badge danger after-name">"Left the club"</span>
+          }
         }
         "reason" => "{reason_label(knower.reason)}"
         else => "{days.day(knower.day)}"
@@ -30,10 +32,10 @@ pub view KnowerTable(knowers: List<Knower>, former_ids: [Text]) {
 }
 
 table reason_label(reason: Reason) -> Str {
-  :stayed => "Stayed there"
+  :stayed   => "Stayed there"
   :canceled => "Saw it, then canceled"
   :has_trip => "Has it for a trip"
-  :warden => "Saw it as a warden"
+  :warden   => "Saw it as a warden"
 }
 
 pub view History(hut_id: Str, events: [Event]) {
@@ -42,7 +44,9 @@ pub view History(hut_id: Str, events: [Event]) {
       <li>
         <div>
           <p>{describe(happened)}</p>
-          if not happened.note.is_blank() { <blockquote class="written">{happened.note}</blockquote> }
+          if not happened.note.is_blank() {
+            <blockquote class="written">{happened.note}</blockquote>
+          }
           <small>{days.day(happened.day)}</small>
         </div>
         if happened.may_reopen { <ReopenButton hut_id={hut_id} number={happened.number}/> }

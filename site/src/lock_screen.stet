@@ -81,14 +81,18 @@ view PartyRow(party: Party) {
       <a href="/trips/{party.trip_id}">{party.names.join(", ")}</a>
       <small>{days.span(party.first_day, party.last_day)}</small>
     </div>
-    <span class="badge" class.success={party.readiness is :ready} class.danger={party.readiness is :out_of_date}>
+    <span
+      class="badge"
+      class.success={party.readiness is :ready}
+      class.danger={party.readiness is :out_of_date}
+    >
       {readiness_label(party.readiness)}
     </span>
   </li>
 }
 
 table readiness_label(readiness: Readiness) -> Str {
-  :not_looked => "Hasn't looked yet"
+  :not_looked  => "Hasn't looked yet"
   :out_of_date => "Needs to look again"
-  :ready => "Up to date"
+  :ready       => "Up to date"
 }

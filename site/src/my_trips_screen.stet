@@ -21,14 +21,21 @@ view MyTripsScreen() at "/" in Shell {
   </header>
   for trip in @mine {
     name = trip.hut.details.name
-    if @errands.first_where(it => it.trip_id == trip.id and it.outcome is :unconfirmed) is some(errand) {
+    if @errands.first_where(it => it.trip_id == trip.id and it.outcome is :unconfirmed)
+        is some(errand) {
       if errand.has_set_out {
-        <Reminder trip={trip} link="Say how it went">"Did your party change the lock at {name}?"</Reminder>
+        <Reminder trip={trip} link="Say how it went">
+          "Did your party change the lock at {name}?"
+        </Reminder>
       } else {
-        <Reminder trip={trip} link="See what to do">"Your party is changing the lock at {name}."</Reminder>
+        <Reminder trip={trip} link="See what to do">
+          "Your party is changing the lock at {name}."
+        </Reminder>
       }
     } else if @out_of_date.has(trip.id) {
-      <Reminder trip={trip} link="Look again">"The code that you saw for {name} may no longer work."</Reminder>
+      <Reminder trip={trip} link="Look again">
+        "The code that you saw for {name} may no longer work."
+      </Reminder>
     }
   }
   if @coming.is_empty() {

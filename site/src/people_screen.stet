@@ -1,76 +1,85 @@
 // The wardens' list of accounts. For anyone else the query is refused, and they get the error page.
+import icons { Icon }
+import extra/data_table { DataTable }
+import widgets/menus
 import ../../src/account
 import ../../src/people { Person }
 import ../../src/roles { Role }
-import ./layout { Field, Shell }
+import ./layout { Shell }
+import ./people_forms { InviteDialog, RenameDialog }
 
 view PeopleScreen() at "/people" in Shell {
   live everyone = await Server.people.list()
   live is_admin = await Server.account.is_admin()
+  live columns = [
+    data_table.column("name", "Name"),
+    data_table.column("email", "Email"),
+    data_table.column("role", "Role", filter: true),
+    data_table.actions_column("Actions"),
+  ]
+  live table = data_table.table(@everyone, person => person.id, @columns, default_sort: "name")
+  var is_inviting = false
+  var renaming_id = ""
 
   <title>"People"</title>
-  <h1>"People"</h1>
-  <ul class="list">
-    for person in @everyone { <PersonRow person={person} is_admin={@is_admin}/> }
-  </ul>
-  <h2>"Invite someone"</h2>
-  <form
-    class="card"
-    on.submit={
-      await Server.people.invite(form)
-      form.reset()
+  <header>
+    <hgroup>
+      <h1>"People"</h1>
+      <p>
+        "Disable anyone who leaves the club. The register still lists the codes that they know."
+      </p>
+    </hgroup>
+    <button class="primary" on.click={@is_inviting = true}>
+      <Icon name={icons.plus}/>"Invite someone"
+    </button>
+  </header>
+  <DataTable table={@table} label="People">
+    view cell(person, field) {
+      match field {
+        "name" => <NameCell person={person}/>
+        "actions" => <PersonMenu
+          person={person}
+          is_admin={@is_admin}
+          on.rename={@renaming_id = person.id}
+        />
+        else => "{@table.cell_text(person, field)}"
+      }
     }
-  >
-    <Field label="Their name" name="name" required autocomplete="off"/>
-    <Field label="Their email" name="email" type="email" required autocomplete="off"/>
-    <label>
-      "Their role"
-      <select name="role">
-        for role in Role.all.filter(it => @is_admin or it is :member) key role {
-          <option value={role}>{role.name}</option>
-        }
-      </select>
-    </label>
-    if @is_admin {
-      <p class="muted">"An admin can demote or disable any other admin, including you."</p>
-    }
-    <button class="primary">"Invite"</button>
-  </form>
+  </DataTable>
+  if @is_inviting {
+    <InviteDialog is_admin={@is_admin} on.close={@is_inviting = false}/>
+  }
+  if @everyone.first_where(it => it.id == @renaming_id) is some(person) {
+    <RenameDialog person={person} on.close={@renaming_id = ""}/>
+  }
 }
 
-view PersonRow(person: Person, is_admin: Bool) {
-  <li tabindex="-1">
-    <div>
-      "{person.name} ({person.email})"
-      <small>
-        {person.role.name}
-        if person.is_invited { ", invited" }
-      </small>
-    </div>
+view NameCell(person: Person) {
+  "{person.name} "
+  if person.is_invited { <span class="badge after-name">"Invited"</span> }
+  if person.is_disabled { <span class="badge danger after-name">"Disabled"</span> }
+}
+
+view PersonMenu(person: Person, is_admin: Bool, on.rename) {
+  <menus.Menu class="ghost icon small" aria-label="Manage {person.email}">
+    view label() { <Icon name={icons.ellipsis}/> }
+    <menus.MenuItem on.click={on.rename()}>"Rename"</menus.MenuItem>
     if person.may_change {
       for role in Role.all.filter(it => is_admin and it != person.role) key role {
-        <button
-          aria-label="Make {person.email} {role.name}"
-          on.click={await Server.people.set_role(person.id, role)}
-        >
+        <menus.MenuItem on.click={await Server.people.set_role(person.id, role)}>
           "Make {role.name}"
-        </button>
+        </menus.MenuItem>
       }
-      verb = if person.is_disabled { "Enable" } else { "Disable" }
-      <button
-        aria-label="{verb} {person.email}"
+      <menus.MenuItem
         on.click={await Server.people.set_disabled(person.id, not person.is_disabled)}
       >
-        {verb}
-      </button>
+        if person.is_disabled { "Enable" } else { "Disable" }
+      </menus.MenuItem>
       if person.is_invited {
-        <button
-          aria-label="Delete {person.email}"
-          on.click={await Server.people.withdraw(person.id)}
-        >
-          "Delete"
-        </button>
+        <menus.MenuItem on.click={await Server.people.withdraw(person.id)}>
+          "Withdraw invitation"
+        </menus.MenuItem>
       }
     }
-  </li>
+  </menus.Menu>
 }

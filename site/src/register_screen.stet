@@ -15,7 +15,9 @@ view RegisterScreen() at "/register" in Shell {
     </hgroup>
   </header>
   if @ranking.is_empty() {
-    <div class="empty"><p>"The register has no huts yet."</p><a href="/huts">"Add the first"</a></div>
+    <div class="empty">
+      <p>"The register has no huts yet."</p><a href="/huts">"Add the first"</a>
+    </div>
   } else {
     <Totals ranking={@ranking}/>
     <ol class="ranking">
@@ -49,13 +51,17 @@ view RankedHut(standing: Standing, most: Int) {
       <p>"Code since {days.day(standing.code_since)}"</p>
     </hgroup>
     <div class="exposure">
-      <p><strong>{@count}</strong> if @count == 1 { " past visitor" } else { " past visitors" }</p>
+      <p>
+        <strong>{@count}</strong> if @count == 1 { " past visitor" } else { " past visitors" }
+      </p>
       <div class="track"><div class="bar" style.width="{@count * 100 / max(most, 1)}%"></div></div>
     </div>
     <div class="next-step">
       <NextStep standing={standing}/>
       if @out_of_date > 0 {
-        <span class="badge danger">"{@out_of_date.with_noun("party has", "parties have")} an old code"</span>
+        <span class="badge danger">
+          "{@out_of_date.with_noun("party has", "parties have")} an old code"
+        </span>
       }
     </div>
   </li>

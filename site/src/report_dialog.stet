@@ -15,17 +15,30 @@ pub view ReportDialog(errand: Errand, on.close) {
   <FormDialog title={@title} on.close={on.close()}>
     <form on.submit={await send(form)}>
       if errand.has_set_out {
-        <p>"Later parties will get only the code that you choose. If you aren't sure, leave this, and they'll still get both."</p>
+        <p>
+          "Later parties will get only the code that you choose. If you aren't sure, leave this, and they'll still get both."
+        </p>
         <fieldset>
-          <label><input type="radio" name="answer" value="set" required/> "Yes, the lock is on the new code"</label>
-          <label><input type="radio" name="answer" value="not_set" required/> "No, it's still on the old code"</label>
+          <label>
+            <input type="radio" name="answer" value="set" required/>
+            "Yes, the lock is on the new code"
+          </label>
+          <label>
+            <input type="radio" name="answer" value="not_set" required/>
+            "No, it's still on the old code"
+          </label>
         </fieldset>
       } else {
-        <p>"Later parties will get only the old code, so make sure that nobody in this party sets the new one."</p>
+        <p>
+          "Later parties will get only the old code, so make sure that nobody in this party sets the new one."
+        </p>
         <input type="hidden" name="answer" value="not_set"/>
       }
       <div><label>"Note for the register" <textarea name="note"></textarea></label></div>
-      <Buttons submit={if errand.has_set_out { "Send report" } else { "Call it off" }} on.cancel={on.close()}/>
+      <Buttons
+        submit={if errand.has_set_out { "Send report" } else { "Call it off" }}
+        on.cancel={on.close()}
+      />
     </form>
   </FormDialog>
 }

@@ -38,9 +38,9 @@ view TripScreen(id: Text) at "/trips/{id}" in Shell {
 }
 
 table why_no_code(stage: Stage) -> Str {
-  :waiting => "The code can be revealed here once the warden approves this trip."
-  :upcoming or :under_way => "Only this trip's party can reveal the code here."
-  :finished => "This trip is over, so the code is no longer shown."
+  :waiting                          => "The code can be revealed here once the warden approves this trip."
+  :upcoming or :under_way           => "Only this trip's party can reveal the code here."
+  :finished                         => "This trip is over, so the code is no longer shown."
   :declined or :canceled or :lapsed => "This trip isn't going ahead, so it has no code."
 }
 
