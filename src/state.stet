@@ -141,4 +141,20 @@ pub State is saved_state.Stored {
     )
     proved require kept_history
   }
+
+  // This is tested after every change, and on the rows that a new release starts with.
+  fn invariants(before: State, after: State, edit checks: saved_state.Checks) {
+    is_complete = after.huts.all_changes(before.huts, (id, _, _) => after.has_all_digits(id))
+      and after.locks.all_changes(before.locks, (id, _, _) => after.has_all_digits(id))
+      and after.combinations.all_changes(
+        before.combinations,
+        (id, _, _) => after.has_all_digits(id),
+      )
+    checks.guard_rule("each hut has a lock, and each of its codes has digits", is_complete)
+  }
+}
+
+fn State.has_all_digits(self, hut_id: Str) -> Bool {
+  (some(saved), some(stored)) = (@locks.get(hut_id), @combinations.get(hut_id)) else return false
+  stored.read(private_rows.read_as(hut_id))?.all.size == saved.codes.size
 }

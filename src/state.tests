@@ -62,9 +62,19 @@ test "a hut can't forget a combination, which would let it be used again" {
 }
 
 test "only a warden gives a hut a new combination" {
-  longer = combinations_of(["4071", "2958", "0613"])
-  expect is_allowed("wiremu", db => db.combinations.put("kea", longer))
-  expect not is_allowed("ann", db => db.combinations.put("kea", longer))
+  expect is_allowed("wiremu", db => add_third_code(edit db))
+  expect not is_allowed("ann", db => add_third_code(edit db))
+}
+
+fn add_third_code(edit db: State) {
+  db.locks.put("kea", reported_lock().with_code(carried_by("approved", 6), 4) else panic("refused"))
+  db.combinations.put("kea", combinations_of(["4071", "2958", "0613"]))
+}
+
+test "each hut has a lock, and each of its codes has digits" {
+  one_too_many = combinations_of(["4071", "2958", "0613"])
+  expect not is_allowed("wiremu", db => db.combinations.put("kea", one_too_many))
+  expect not is_allowed("wiremu", db => db.huts.put("new", kea_hut))
 }
 
 test "a lock's history is only added to" {
