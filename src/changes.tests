@@ -206,3 +206,20 @@ test "a party hands a change back before they go" with scenarios, test_tabs {
       and tab.screen().contains("Don't set the new code")
   })
 }
+
+test "a party that's back can report, but no longer sees the codes" with scenarios, test_tabs {
+  play(() => {
+    (club, ann) = (Club(), joined("Ann"))
+    id = club.approved(ann, 1, 1)
+    club.hand_out(id, "2958")
+    _ = revealed(ann, id)
+    wait(3h)
+    tab = ann.open_tab("/trips/{id}")
+    expect tab.is_visible("Did your party change the lock?")
+    expect tab.texts(css(".dials")) == ["• • • •"] and not tab.is_visible("Reveal the code")
+    tab.click("Say how it went")
+    tab.click("Yes, the lock is on the new code")
+    tab.click("Send report")
+    expect tab.is_visible("Your party changed the lock. Thank you.")
+  })
+}

@@ -64,6 +64,7 @@ view HutMenu(hut: ListedHut) {
 
   <menus.Menu class="ghost icon end" aria-label="Manage {hut.details.name}">
     view label() { <Icon name={icons.ellipsis}/> }
+    <menus.MenuLink href="/register/{hut.id}">"Open in the register"</menus.MenuLink>
     <menus.MenuItem on.click={@is_editing = true}>"Edit details"</menus.MenuItem>
     <menus.MenuItem on.click={await Server.huts.set_closed(hut.id, not hut.is_closed)}>
       if hut.is_closed { "Open to new trips" } else { "Close to new trips" }
