@@ -15,7 +15,11 @@
 }
 
 main { overflow-wrap: break-word; --column-width: 20rem }
-blockquote { margin: 0.25rem 0; padding-inline-start: 0.6rem; border-inline-start: 2px solid var(--border) }
+blockquote {
+  margin: 0.25rem 0;
+  padding-inline-start: 0.6rem;
+  border-inline-start: 2px solid var(--border);
+}
 .after-name { margin-inline-start: 0.25rem }
 .brand { font-family: var(--font-heading); font-size: 1.2rem; color: var(--primary-text) }
 .account { text-decoration: none }
@@ -25,7 +29,12 @@ blockquote { margin: 0.25rem 0; padding-inline-start: 0.6rem; border-inline-star
 .field-pair { display: grid; grid-template-columns: 1fr 1fr; gap: 1rem }
 .field-pair > * { min-width: 0 }
 .party-field { --gap: 0.375rem }
-input.combination { max-width: 11rem; height: 3rem; font: 600 1.4rem ui-monospace, monospace; letter-spacing: 0.3em }
+input.combination {
+  max-width: 11rem;
+  height: 3rem;
+  font: 600 1.4rem ui-monospace, monospace;
+  letter-spacing: 0.3em;
+}
 
 /* This is for text that a person wrote, which may have line breaks. */
 .written { white-space: pre-line }
@@ -39,14 +48,26 @@ input.combination { max-width: 11rem; height: 3rem; font: 600 1.4rem ui-monospac
   list-style: none;
 }
 .tiles:empty { display: none }
-.tile { position: relative; display: flex; flex-direction: column; gap: 0; margin: 0; padding: 0; overflow: hidden }
+.tile {
+  position: relative;
+  display: flex;
+  flex-direction: column;
+  gap: 0;
+  margin: 0;
+  padding: 0;
+  overflow: hidden;
+}
 .tile > .stack { flex: 1; padding: 1.1rem 1.25rem 1.25rem; --gap: 0.75rem }
 .tile footer { margin-top: auto }
 .covers-tile { color: inherit; text-decoration: none }
 .covers-tile::after { content: ""; position: absolute; inset: 0 }
 .tile:has(.covers-tile:hover) { border-color: var(--primary) }
 
-.banner { overflow: hidden; border-radius: var(--radius); --skyline-height: clamp(6rem, 15vw, 12rem) }
+.banner {
+  overflow: hidden;
+  border-radius: var(--radius);
+  --skyline-height: clamp(6rem, 15vw, 12rem);
+}
 .facts { display: grid; grid-template-columns: 1fr; gap: 1.25rem }
 .facts > div { display: grid; gap: 0.4rem }
 .facts dt { color: var(--muted-foreground); font-size: 0.85rem }
@@ -60,7 +81,15 @@ input.combination { max-width: 11rem; height: 3rem; font: 600 1.4rem ui-monospac
 .change-card { display: flex; flex-direction: column }
 .change-card > footer { justify-content: start; margin-top: auto }
 .marked { border-inline-start: 4px solid var(--marker) }
-.reminder { display: flex; flex-flow: row wrap; align-items: center; justify-content: space-between; gap: 0.75rem; padding-block: 0.75rem; font-weight: 500 }
+.reminder {
+  display: flex;
+  flex-flow: row wrap;
+  align-items: center;
+  justify-content: space-between;
+  gap: 0.75rem;
+  padding-block: 0.75rem;
+  font-weight: 500;
+}
 .reminder > * { margin: 0 }
 .steps { display: grid; gap: 0.4rem; padding-inline-start: 1.4rem; list-style: decimal }
 
@@ -76,7 +105,13 @@ input.combination { max-width: 11rem; height: 3rem; font: 600 1.4rem ui-monospac
 }
 .porch > main { width: min(26rem, 100%); margin: auto; padding: 2rem 1rem 0 }
 .porch hgroup { text-align: center }
-.porch .brand { display: flex; justify-content: center; align-items: center; gap: 0.5rem; font-size: 2rem }
+.porch .brand {
+  display: flex;
+  justify-content: center;
+  align-items: center;
+  gap: 0.5rem;
+  font-size: 2rem;
+}
 .sign-in { width: 100%; max-width: 24rem; margin-inline: auto }
 .signed-out { visibility: hidden }
 .sign-in-again { width: 26rem; border: 0; background: none; box-shadow: none }

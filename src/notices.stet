@@ -13,7 +13,7 @@ import ./roles { Role }
 import ./state { database, State }
 
 pub table News | subject: Str               | advice: Str {
-  requested    | "a trip needs your answer" | "A member has asked for this trip. Answer them under Requests."
+  requested    | "a trip needs your answer" | "Please approve or decline this trip, under Requests."
   approved     | "your trip is approved"    | "Reveal the code just before you leave, and write it down."
   declined     | "your trip was declined"   | "The trip's page has any reply from the warden."
   canceled     | "your trip is canceled"    | "It's off for the whole party."
@@ -90,12 +90,13 @@ fn send(mailer: Mailer, site_url: Href, notice: Notice) {
     else fail jobs.give_up(error.other("a member's address can't be mailed"))
   plan = database.state().trips.get(notice.trip_id)?.plan else panic("a trip is never deleted")
   hut = database.state().huts.get(plan.hut_id)?.details else panic("a hut is never removed")
+  dates = days.span(plan.first_day, plan.last_day)
   link: Href = "{site_url}/trips/{notice.trip_id}"
   message = smtp.Mail {
     sender: smtp.Mailbox { name: "Hut Codes", address: mailer.sender },
     to: [smtp.Mailbox { name: "", address }],
     subject: "{hut.name}: {notice.news.subject}",
-    text: "{hut.name}, {days.span(plan.first_day, plan.last_day)}\n\n{notice.news.advice}\n\n{link}\n",
+    text: "{hut.name}, {dates}\n\n{notice.news.advice}\n\n{link}\n",
   }
 
   with mail.Transport = mailer.relay { jobs.require_sent(mail.try_send("", message)) }

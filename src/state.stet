@@ -46,7 +46,7 @@ pub type State {
   pub trips: store.Table<Text, Trip, store.InMemory, TripIndexes> = store.Table(),  // by id
   pub looks: store.Table<Look, Moment> = store.Table(),  // with the first time
 
-  // By hut id, which is also each row's owner. Only vault.stet can look inside.
+  // By hut id, which is also each row's owner. Only vault.stet and the rules can look inside.
   pub combinations: store.Table<Text, Private<Combinations>> = store.Table(),
 }
 
@@ -72,7 +72,7 @@ pub const store_options: saved_state.Options = saved_state.Options {
     token_transport: :cookie,
     names: :confirmed_emails,
     // So that an admin who leaves can be removed by another. Any admin can then demote or disable
-    // the rest, so say that in your README.
+    // the rest.
     top_role: Role.admin.rank(),
   },
 }
