@@ -7,6 +7,7 @@ The brief is silent on these, so each has the answer that the app gives today.
 - **Does someone count who saw the code and then canceled?** Yes. They never visited, but they know it.
 - **May a warden see codes without a trip, and approve their own trips?** Yes, since a club may have just one warden, who chooses the codes anyway. Their looks are recorded and listed, but aren't counted as visits.
 - **What about guests, and visits from before the register began?** They aren't counted. A party is made of members, so change a hut's code soon after adding the hut.
+- **What if a report turns out to be wrong after the hut has been given another code?** Only the latest change can be reopened, and a combination is never reused. So the warden has to tell the next party the real code themselves, and have them set a new one.
 
 ## Rules that always hold
 Who may see and do what:
