@@ -35,6 +35,9 @@ test "a warden adds a hut, corrects it and closes it" with scenarios, test_tabs 
     tab.click("Manage Ōtaki Forks Hut")
     tab.click("Close to new trips")
     expect tab.texts(css(".tile .badge")) == ["Closed to new trips"]
+    tab.visit("/new-trip")
+    expect tab.count(css("option", text: "Kea Hut")) == 1
+    expect tab.count(css("option", text: "Ōtaki Forks Hut")) == 0
   })
 }
 

@@ -139,3 +139,25 @@ test "the warden reveals a code, and records a change of their own" with scenari
     expect tab.texts(css(".dials")) == ["0 6 1 3 5"]
   })
 }
+
+test "of two huts with the same count, the one with the older code is first" with scenarios {
+  play(() => {
+    kea = Club()
+    _ = kea.with_hut("Weka Hut")
+    wait(3h)
+    kea.warden.send(Server.changes.record_own(kea.hut_id, "2958", march(2)))
+    ranked = kea.warden.send(Server.register.ranking())
+    expect ranked.map(it => it.hut.details.name) == ["Weka Hut", "Kea Hut"]
+  })
+}
+
+test "a party that has already left isn't offered a change" with scenarios, test_tabs {
+  play(() => {
+    club = Club()
+    _ = (club.approved(joined("Ann"), 1, 3), club.approved(joined("Bo"), 6, 7))
+    wait(3h)
+    tab = club.warden.open_tab("/register/{club.hut_id}")
+    tab.click("Hand it to a party")
+    expect tab.texts(css("dialog fieldset label")) == ["Bo's party, Sat 6 – Sun 7 Mar 2027"]
+  })
+}

@@ -70,3 +70,14 @@ test "the warden sees how full the hut would be, and the party sees the answer"
     )
   })
 }
+
+test "the warden is warned only when there'd be more people than bunks" with scenarios, test_tabs {
+  play(() => {
+    (club, ann) = (Club(), joined("Ann"))
+    friends = ["Bo", "Cy", "Di", "Ed", "Flo", "Gus"].map(name => invited(name).1)
+    _ = club.requested(ann, 6, 7, companion_ids: friends[..5])
+    _ = club.requested(ann, 13, 14, companion_ids: friends)
+    tab = club.warden.open_tab("/requests")
+    expect tab.texts(css(".status.warning")) == ["That makes 7 people for 6 bunks"]
+  })
+}
