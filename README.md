@@ -5,7 +5,7 @@ A hiking club's register of who knows each hut's padlock code. Members request t
     ADMIN_EMAIL=you@example.com ADMIN_PASSWORD=… stet run --watch   # then open http://127.0.0.1:8081
     stet prove --thorough && stet test --thorough --scripts
 
-Sign in as that admin, add a hut under Huts, and invite members under People. With no mail settings, each mail is printed instead of sent. The tests and `--watch` need Node 22.15 or later.
+Sign in as that admin, add a hut under Huts, and invite members under People. With no mail settings, `stet run` prints each mail instead of sending it. The tests and `--watch` need Node 22.15 or later.
 
 ## What's proved, and what's only tested
 | Proved | Only tested |
