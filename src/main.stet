@@ -18,8 +18,12 @@ import ./state { database }
 import ./vault
 
 // No other code can read a hut's saved combinations.
-claim never uses private_rows.read_as
-  except [vault.add, vault.working_digits, state.State.rules, state.State.invariants]
+claim never uses private_rows.read_as except [
+  vault.add,
+  vault.working_digits,
+  state.State.rules,
+  state.State.invariants,
+]
 
 fn main() {
   system.private_file_modes()  // so that this machine's other users can't read what it saves

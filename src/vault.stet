@@ -1,4 +1,5 @@
-// The only way that a query or a mutation can reach a hut's digits. A claim in main.stet keeps all other code out.
+// The only way that a query or a mutation can reach a hut's digits. A claim in main.stet keeps all
+// other code out.
 import calls
 import server/backend { Staff, Tx }
 import server/private_rows { Private }

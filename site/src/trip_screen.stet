@@ -26,7 +26,9 @@ view TripScreen(id: Text) at "/trips/{id}" in Shell {
   </header>
   <div class="columns">
     <div class="wide stack">
-      if @errand is some(errand) { <ErrandCard errand={errand} is_back={not @trip.is_open}/> }
+      if @errand is some(errand) {
+        <ErrandCard errand={errand} is_back={not @trip.is_open}/>
+      }
       if @trip_codes is some(shown) {
         <CodeCard trip_id={id} shown={shown} is_carrier={@errand?.outcome == some(:unconfirmed)}/>
       } else {
