@@ -14,7 +14,7 @@ Sign in as that admin, add a hut under Huts, and invite members under People. Wi
 | The vault shows no digits until the holder is on record for each working code, and no mutation erases such a record. | That revealing makes the record. |
 | A lock's working codes are exactly those that may be on the padlock, going by the reports. So they're both old and new while a change is unconfirmed. | That the right digits are shown for each. Each save checks that there are as many combinations as codes. |
 | A hut's list of combinations has no repeats, and no mutation drops one from it. Only a warden adds to it. | |
-| Handing out a change leaves the confirmed code as it was, and so does any report but "set". Of the trips that it's given, the count for a code has just the past parties that saw it or stayed once it may have been on. | Finding those trips and looks, and ranking the huts. |
+| Handing out a change leaves the confirmed code as it was, and so does any report but "set". Of the trips that it's given, the count for a code leaves out no past party that saw it, or that finished a stay once it may have been on. | Finding those trips and looks, counting nobody else, and ranking the huts. |
 | No mutation lets a member approve a trip, cancel one that they don't lead, or report on another party's change. None rewrites a trip's plan or a lock's history. | That the right people succeed, and what the others are told. |
 
 Nothing about the page, the mail or accounts is proved. The tests also cover races, lost replies and crashes, and play random weeks of trips against a model of the real padlock.
