@@ -140,6 +140,20 @@ pub State is saved_state.Stored {
       locks.all_changes(before.locks, (_, was, now) => transitions.keeps_lock_history(was, now)),
     )
     proved require kept_history
+
+    is_alone = trips.all_changes(before.trips, (_, _, _) => false)
+      and huts.all_changes(before.huts, (_, _, _) => false)
+    kept_changes = tx.keeps_rule(
+      "a change that may be on the lock is only ended by a report",
+      locks.all_changes(before.locks, (_, was, now) => actor.drops_no_change(was, now, is_alone)),
+    )
+    proved require kept_changes
+
+    kept_first_days = tx.keeps_rule(
+      "no code is confirmed before its first day",
+      locks.all_changes(before.locks, (_, was, now) => actor.confirms_nothing_early(was, now)),
+    )
+    proved require kept_first_days
   }
 
   // This is tested after every change, and on the rows that a new release starts with.

@@ -1,11 +1,11 @@
 // These tests break each rule in `State.rules` on purpose. The mutations never do, so nothing else
 // would notice if a rule were weakened or removed.
-import ./model/lock { carried_by, entry_of, march, new_lock }
+import ./model/lock { Entry, Outcome, carried_by, entry_of, march, new_lock }
 import ./model/trip { Status, trip_of }
 
 const kea_hut = Hut { details: hut.Details { name: "Kea Hut", area: "Arthur's Pass", bunks: 8 } }
 
-// Kea Hut has a change that's unconfirmed.
+// Kea Hut has a change that's unconfirmed, whose party sets out on 6 March.
 fn sample_state() -> State {
   var sample = State {}
   sample.huts.insert("kea", kea_hut)
@@ -23,22 +23,32 @@ fn changing_lock() -> Lock {
   new_lock().with_code(carried_by("approved", 6), 4) else panic("refused")
 }
 
-fn reported_lock() -> Lock {
-  changing_lock().with_entry(entry_of(:set)) else panic("refused")
+fn reported_lock(author_id: Str = "wiremu", outcome: Outcome = :set) -> Lock {
+  changing_lock().with_entry(Entry { ..entry_of(outcome), author_id }) else panic("refused")
+}
+
+fn report(edit db: State, author_id: Str, outcome: Outcome) {
+  db.locks.put("kea", reported_lock(author_id: author_id, outcome: outcome))
 }
 
 fn combinations_of(all: List<combination.Combination>) -> Private<Combinations> {
   Private("kea", Combinations { all })
 }
 
-// Returns whether the rules let someone make this edit on 5 March. Wiremu is the warden.
-fn is_allowed(user_id: Str, make_edit: fn(edit State)) -> Bool {
+// Returns the first rule that someone would break by making this edit on that day of March. Wiremu
+// is the warden. Where an edit breaks several rules, a test names the one that it's about.
+fn rule_broken(user_id: Str, day: Int, make_edit: fn(edit State)) -> Text? {
   role = if user_id == "wiremu" { Role.warden } else { Role.member }
   before = sample_state()
-  var after = copy before, tx = saved_state.fake_tx(user_id, march(5).start_of_day(), role.rank())
+  var after = copy before, tx = saved_state.fake_tx(user_id, march(day).start_of_day(), role.rank())
   make_edit(edit after)
   saved_state.run_rules(before, after, edit tx)
-  tx.broken_rule is none
+  tx.broken_rule.map(rule => "{rule}")
+}
+
+// Returns whether the rules let someone make this edit on 5 March.
+fn is_allowed(user_id: Str, make_edit: fn(edit State)) -> Bool {
+  rule_broken(user_id, 5, make_edit) is none
 }
 
 test "only a warden can set someone else's name" {
@@ -62,12 +72,15 @@ test "a hut can't forget a combination, which would let it be used again" {
 }
 
 test "only a warden gives a hut a new combination" {
-  expect is_allowed("wiremu", db => add_third_code(edit db))
-  expect not is_allowed("ann", db => add_third_code(edit db))
+  code = carried_by("approved", 6)
+  expect is_allowed("wiremu", db => add_third_code(edit db, code))
+  expect rule_broken("ann", 5, db => add_third_code(edit db, code))
+    == "only a warden gives a hut a new combination"
 }
 
-fn add_third_code(edit db: State) {
-  db.locks.put("kea", reported_lock().with_code(carried_by("approved", 6), 4) else panic("refused"))
+// Calls the unconfirmed change off, and puts this code in its place.
+fn add_third_code(edit db: State, code: Code) {
+  db.locks.put("kea", reported_lock(outcome: :not_set).with_code(code, 4) else panic("refused"))
   db.combinations.put("kea", combinations_of(["4071", "2958", "0613"]))
 }
 
@@ -78,9 +91,10 @@ test "each hut has a lock, and each of its codes has digits" {
 }
 
 test "a lock's history is only added to" {
-  expect is_allowed("wiremu", db => db.locks.put("kea", reported_lock()))
-  expect not is_allowed("wiremu", db => db.locks.put("kea", new_lock()))
-  expect not is_allowed("wiremu", db => db.locks.remove("kea"))
+  rule = "a lock's history is only added to"
+  expect rule_broken("wiremu", 6, db => db.locks.put("kea", reported_lock())) is none
+  expect rule_broken("wiremu", 6, db => db.locks.put("kea", new_lock())) == rule
+  expect rule_broken("wiremu", 6, db => db.locks.remove("kea")) == rule
 
   code = each(carried_by("another", 6), carried_by("approved", 7), lock.Code {
     ..carried_by("approved", 6),
@@ -88,7 +102,7 @@ test "a lock's history is only added to" {
   })
 
   rewritten = new_lock().with_code(code, 4) else panic("refused")
-  expect not is_allowed("wiremu", db => db.locks.put("kea", rewritten))
+  expect rule_broken("wiremu", 6, db => db.locks.put("kea", rewritten)) == rule
 }
 
 test "a member asks only in their own name, for days to come, and doesn't approve it" {
@@ -134,9 +148,53 @@ test "the record of who has seen a code is never changed" {
 }
 
 test "only a change's party or a warden says how it went" {
-  expect is_allowed(each("ann", "bo", "wiremu"), db => db.locks.put("kea", reported_lock()))
-  expect not is_allowed("cy", db => db.locks.put("kea", reported_lock()))
+  (rule, allowed) =
+    ("only a change's party or a warden says how it went", each("ann", "bo", "wiremu"))
+  expect rule_broken(allowed, 6, db => report(edit db, allowed, :set)) is none
+  expect rule_broken("cy", 6, db => report(edit db, "cy", :set)) == rule
 
   with_another = reported_lock().with_code(carried_by("approved", 6), 4) else panic("refused")
-  expect not is_allowed("ann", db => db.locks.put("kea", with_another))
+  expect rule_broken("ann", 6, db => db.locks.put("kea", with_another)) == rule
+}
+
+const only_by_report = "a change that may be on the lock is only ended by a report"
+
+test "canceling a trip can end its change only before its first day" {
+  (user_id, day) = (each("ann", "wiremu"), each(5, 6, 7))
+  canceled = trip_of(["ann", "bo"], 6, 7, :canceled(march(day)))
+  expect rule_broken(user_id, day, db => db.trips.put("approved", canceled)) is none
+
+  broken = rule_broken(user_id, day, db => {
+    db.trips.put("approved", canceled)
+    report(edit db, user_id, :not_set)
+  })
+
+  expect if day == 5 { broken is none } else { broken == only_by_report }
+}
+
+test "a change isn't ended by closing the hut, by another code, or in someone else's name" {
+  expect rule_broken("wiremu", 6, db => report(edit db, "wiremu", :not_set)) is none
+  expect rule_broken("wiremu", 6, db => report(edit db, "ann", each(:set, :not_set)))
+    == only_by_report
+  expect rule_broken("wiremu", 6, db => add_third_code(edit db, carried_by("approved", 6)))
+    == only_by_report
+
+  by_closing = rule_broken("wiremu", 6, db => {
+    db.huts.put("kea", Hut { ..kea_hut, is_closed: true })
+    report(edit db, "wiremu", :not_set)
+  })
+
+  expect by_closing == only_by_report
+}
+
+fn set_by_warden(day: Int) -> Code {
+  Code { carrier_id: none, possible_from: march(day), latest: entry_of(:set) }
+}
+
+test "no code is confirmed before its first day, though a change can be handed back" {
+  (rule, user_id) = ("no code is confirmed before its first day", each("ann", "wiremu"))
+  expect rule_broken(user_id, 5, db => report(edit db, user_id, :set)) == rule
+  expect rule_broken(user_id, 5, db => report(edit db, user_id, :not_set)) is none
+  expect rule_broken("wiremu", 5, db => add_third_code(edit db, set_by_warden(6))) == rule
+  expect rule_broken("wiremu", 5, db => add_third_code(edit db, set_by_warden(5))) is none
 }

@@ -2,7 +2,7 @@
 // it's removed. The mutations don't call these, so a mistake in one of them is caught here.
 import time { Date }
 import ./model/combination { Combinations }
-import ./model/lock { Lock }
+import ./model/lock { Code, Lock }
 import ./model/trip { Trip }
 import ./state { State }
 
@@ -48,4 +48,34 @@ pub fn keeps_lock_history(old_lock: Lock?, new_lock: Lock?) -> Bool {
     and now.carrier_id == was.carrier_id
     and now.possible_from == was.possible_from
     and (now == was or now.earlier == was.earlier + [was.latest])
+}
+
+// Once a change may be on the lock, only a report ends it. A rule can't see the request, so it knows
+// a report by what's saved: an entry in the actor's own name, with no new code. `is_alone` is whether
+// the trips and huts were left as they were, which a cancellation or a closure wouldn't do.
+pub fn Actor.drops_no_change(self, old_lock: Lock?, new_lock: Lock?, is_alone: Bool) -> Bool {
+  before = old_lock else return true
+  number = before.unconfirmed() else return true
+  if @today < before.codes[number].possible_from { return true }
+
+  after = new_lock else return false
+  code = after.codes.get(number) else return false
+  code.outcome() == :unconfirmed
+    or (is_alone and code.latest.author_id == @id and after.newest() == number)
+}
+
+// Whether `rule` is true of each code that was added or edited. It's also given the code's number.
+fn all_changed_codes(old_lock: Lock?, new_lock: Lock?, rule: fn(Int, Code) -> Bool) -> Bool {
+  for number, code in (new_lock else return true).codes {
+    is_unchanged = old_lock is some(before) and before.codes.get(number) == code
+    if not is_unchanged and not rule(number, code) { return false }
+  }
+
+  true
+}
+
+pub fn Actor.confirms_nothing_early(self, old_lock: Lock?, new_lock: Lock?) -> Bool {
+  all_changed_codes(old_lock, new_lock, (_, code) => {
+    code.outcome() != :set or code.possible_from <= @today
+  })
 }
