@@ -154,6 +154,21 @@ pub State is saved_state.Stored {
       locks.all_changes(before.locks, (_, was, now) => actor.confirms_nothing_early(was, now)),
     )
     proved require kept_first_days
+
+    kept_carriers = tx.keeps_rule(
+      "a change is handed to an approved party for that hut, up to their first day",
+      locks.all_changes(
+        before.locks,
+        (id, was, now) => actor.hands_out_in_time(after, id, was, now),
+      ),
+    )
+    proved require kept_carriers
+
+    kept_lookers = tx.keeps_rule(
+      "a code is revealed only by a warden, or for one's own approved trip",
+      looks.all_changes(before.looks, (look, _, _) => actor.may_look(before, look)),
+    )
+    proved require kept_lookers
   }
 
   // This is tested after every change, and on the rows that a new release starts with.

@@ -15,8 +15,13 @@ fn sample_state() -> State {
   sample.trips.insert("approved", trip_of(["ann", "bo"], 6, 7, :approved))
   sample.trips.insert("declined", trip_of(["ann", "bo"], 20, 21, :declined))
   sample.trips.insert("finished", trip_of(["cy"], 3, 4, :approved))
+  sample.trips.insert("elsewhere", to_weka(trip_of(["ann", "bo"], 6, 7, :approved)))
   sample.looks.insert(("kea", 0, "ann", "approved"), Moment.epoch())
   sample
+}
+
+fn to_weka(visit: Trip) -> Trip {
+  Trip { ..visit, plan: trip.Plan { ..visit.plan, hut_id: "weka" } }
 }
 
 fn changing_lock() -> Lock {
@@ -144,7 +149,10 @@ test "a trip's plan never changes, and a trip is never deleted" {
 
 test "the record of who has seen a code is never changed" {
   expect is_allowed("bo", db => db.looks.put(("kea", 0, "bo", "approved"), Moment.epoch()))
-  expect not is_allowed(each("ann", "wiremu"), db => db.looks.remove(("kea", 0, "ann", "approved")))
+  rule = "the record of who has seen a code is never changed"
+  look: Look = ("kea", 0, "ann", "approved")
+  expect rule_broken(each("ann", "wiremu"), 5, db => db.looks.remove(look)) == rule
+  expect rule_broken("ann", 5, db => db.looks.put(look, march(5).start_of_day())) == rule
 }
 
 test "only a change's party or a warden says how it went" {
@@ -197,4 +205,38 @@ test "no code is confirmed before its first day, though a change can be handed b
   expect rule_broken(user_id, 5, db => report(edit db, user_id, :not_set)) is none
   expect rule_broken("wiremu", 5, db => add_third_code(edit db, set_by_warden(6))) == rule
   expect rule_broken("wiremu", 5, db => add_third_code(edit db, set_by_warden(5))) is none
+}
+
+test "a change is handed to an approved party for that hut, up to their first day" {
+  wrong = each(
+    carried_by("approved", 5),
+    carried_by("approved", 7),
+    carried_by("requested", 13),
+    carried_by("finished", 3),
+    carried_by("elsewhere", 6),
+    carried_by("unknown", 6),
+    Code { ..carried_by("approved", 6), carrier_id: none },
+    Code { ..carried_by("approved", 6), latest: entry_of(:not_set) },
+  )
+  expect rule_broken("wiremu", 5, db => add_third_code(edit db, wrong))
+    == "a change is handed to an approved party for that hut, up to their first day"
+}
+
+fn may_record_look(user_id: Str, day: Int, member_id: Str, trip_id: Str) -> Bool {
+  rule_broken(user_id, day, db => db.looks.put(("kea", 1, member_id, trip_id), Moment.epoch()))
+    is none
+}
+
+test "a code is revealed only by a warden, or for one's own approved trip" {
+  expect may_record_look("bo", 7, "bo", "approved")
+    and not may_record_look("bo", 8, "bo", "approved")
+  expect not may_record_look(
+    "bo",
+    5,
+    "bo",
+    each("requested", "declined", "elsewhere", "unknown", as_warden),
+  )
+  expect not may_record_look("cy", 5, "cy", "approved")
+  expect not may_record_look(each("ann", "wiremu"), 5, "bo", "approved")
+  expect may_record_look("wiremu", 5, "wiremu", as_warden)
 }

@@ -4,7 +4,7 @@ import time { Date }
 import ./model/combination { Combinations }
 import ./model/lock { Code, Lock }
 import ./model/trip { Trip }
-import ./state { State }
+import ./state { as_warden, Look, State }
 
 // Who is making a change, and when.
 pub data Actor { id: Text, is_warden: Bool, today: Date }
@@ -78,4 +78,29 @@ pub fn Actor.confirms_nothing_early(self, old_lock: Lock?, new_lock: Lock?) -> B
   all_changed_codes(old_lock, new_lock, (_, code) => {
     code.outcome() != :set or code.possible_from <= @today
   })
+}
+
+// The rules above go by a code's `possible_from`, so this ties that to its party's first day.
+pub fn Actor.hands_out_in_time(self, db: State, hut_id: Str, old_lock: Lock?, new_lock: Lock?) -> Bool {
+  all_changed_codes(old_lock, new_lock, (number, code) => {
+    if old_lock is some(before) and number <= before.newest() { return true }
+    if code.carrier_id is none { return code.outcome() == :set }
+
+    carrier = db.carrier_of(code) else return false
+    code.outcome() == :unconfirmed
+      and carrier.status == :approved
+      and carrier.plan.hut_id == hut_id
+      and carrier.plan.first_day == code.possible_from
+      and @today <= code.possible_from
+  })
+}
+
+// The vault shows no digits without a look, so this also limits who can ever be shown them.
+pub fn Actor.may_look(self, db: State, look: Look) -> Bool {
+  (hut_id, _, member_id, trip_id) = look
+  if member_id != @id { return false }
+  if trip_id == as_warden and @is_warden { return true }
+
+  own = db.trips.get(trip_id) else return false
+  own.includes(@id) and own.plan.hut_id == hut_id and own.status == :approved and @today <= own.plan.last_day
 }
