@@ -2,7 +2,7 @@
 import server/backend { Now, Staff, Tx, User }
 import ./access { Pass }
 import ./model/calendar
-import ./state { State }
+import ./state { as_warden, State }
 import ./vault
 
 pub type Codes =
@@ -13,6 +13,16 @@ pub type Codes =
 
 // This is none if the user may not reveal the codes for this trip.
 export query for_trip(user: User, now: Now, db: State, id: Text) -> Codes? {
+  claim (succeeds and result is not none)
+    == (db.trips.row(id) is some(own)
+      and (own.plan.leader_id == user.id or own.plan.companion_ids.has(user.id))
+      and own.status == :approved
+      and calendar.day_of(now) <= own.plan.last_day)
+  claim if succeeds and result is some(reply) and db.trips.row(id) is some(own) {
+    is_due(reply, db, own.plan.hut_id, user.id, id)
+      and has_just_working_codes(reply, db, own.plan.hut_id)
+  }
+
   _ = access.trip(db, user, id)
   pass = access.trip_pass(db, user, id, calendar.day_of(now)) catch _ { return none }
   codes_for(db, pass)
@@ -29,6 +39,10 @@ export mutation reveal_for_trip(user: User, edit db: State, edit tx: Tx, id: Tex
 }
 
 export query for_warden(warden: Staff, db: State, hut_id: Text) -> Codes {
+  claim if succeeds {
+    is_due(result, db, hut_id, warden.id, as_warden) and has_just_working_codes(result, db, hut_id)
+  }
+
   codes_for(db, access.warden_pass(db, warden, hut_id))
 }
 
@@ -47,4 +61,44 @@ fn codes_for(db: State, pass: Pass) -> Codes {
   }
 
   :hidden
+}
+
+// Whether this is the reply for someone who may see that hut's codes.
+spec fn is_due(reply: Codes, db: State, hut_id: Str, member_id: Str, trip_id: Str) -> Bool {
+  saved = db.locks.row(hut_id) else return false
+  all_digits = vault.digits_of(db, hut_id)
+  has_seen_all = every number: Int {
+    if saved.may_open_with(number) {
+      db.looks.row((hut_id, number, member_id, trip_id)) is not none
+    }
+  }
+
+  has_seen_any = any number in 0..saved.codes.size {
+    db.looks.row((hut_id, number, member_id, trip_id)) is not none
+  }
+
+  match reply {
+    :hidden => not has_seen_any
+    :out_of_date => has_seen_any and not has_seen_all
+    :one(digits) => has_seen_all
+      and saved.codes.all(code => code.latest.outcome != :unconfirmed)
+      and all_digits.get(saved.confirmed()) == digits
+    :both(old_digits, new_digits) => has_seen_all
+      and saved.codes.last()?.latest.outcome == some(:unconfirmed)
+      and all_digits.get(saved.confirmed()) == old_digits
+      and all_digits.get(saved.codes.size - 1) == new_digits
+  }
+}
+
+// Nobody walks in without a combination that may be on the lock, and nobody learns one that has
+// been retired, or was never set.
+spec fn has_just_working_codes(reply: Codes, db: State, hut_id: Str) -> Bool {
+  saved = db.locks.row(hut_id) else return false
+  every number, digits in vault.digits_of(db, hut_id) {
+    match reply {
+      :hidden | :out_of_date => true
+      :one(only) => (digits == only) == saved.may_open_with(number)
+      :both(first, second) => (digits == first or digits == second) == saved.may_open_with(number)
+    }
+  }
 }

@@ -50,9 +50,9 @@ pub fn keeps_lock_history(old_lock: Lock?, new_lock: Lock?) -> Bool {
     and (now == was or now.earlier == was.earlier + [was.latest])
 }
 
-// Once a change may be on the lock, only a report ends it. A rule can't see the request, so it knows
-// a report by what's saved: an entry in the actor's own name, with no new code. `is_alone` is whether
-// the trips and huts were left as they were, which a cancellation or a closure wouldn't do.
+// Once a change may be on the lock, only a report ends it. A rule can't see the request, so it
+// knows a report by what's saved: an entry in the actor's own name, with no new code. `is_alone` is
+// whether the trips and huts were left as they were, which a cancellation or a closure wouldn't do.
 pub fn Actor.drops_no_change(self, old_lock: Lock?, new_lock: Lock?, is_alone: Bool) -> Bool {
   before = old_lock else return true
   number = before.unconfirmed() else return true
@@ -81,7 +81,13 @@ pub fn Actor.confirms_nothing_early(self, old_lock: Lock?, new_lock: Lock?) -> B
 }
 
 // The rules above go by a code's `possible_from`, so this ties that to its party's first day.
-pub fn Actor.hands_out_in_time(self, db: State, hut_id: Str, old_lock: Lock?, new_lock: Lock?) -> Bool {
+pub fn Actor.hands_out_in_time(
+  self,
+  db: State,
+  hut_id: Str,
+  old_lock: Lock?,
+  new_lock: Lock?,
+) -> Bool {
   all_changed_codes(old_lock, new_lock, (number, code) => {
     if old_lock is some(before) and number <= before.newest() { return true }
     if code.carrier_id is none { return code.outcome() == :set }
@@ -102,5 +108,8 @@ pub fn Actor.may_look(self, db: State, look: Look) -> Bool {
   if trip_id == as_warden and @is_warden { return true }
 
   own = db.trips.get(trip_id) else return false
-  own.includes(@id) and own.plan.hut_id == hut_id and own.status == :approved and @today <= own.plan.last_day
+  own.includes(@id)
+    and own.plan.hut_id == hut_id
+    and own.status == :approved
+    and @today <= own.plan.last_day
 }

@@ -7,6 +7,13 @@ import ./access { Pass }
 import ./model/combination { Combination, Combinations }
 import ./state { as_warden, State }
 
+// A hut's combinations by their codes' numbers, for claims. No code can call this.
+pub spec fn digits_of(db: State, hut_id: Str) -> [Combination] {
+  stored = db.combinations.row(hut_id) else return []
+  used = stored.read(private_rows.read_as(hut_id)) else return []
+  used.all
+}
+
 // A refusal shows that the hut has had this combination, so only a warden may try one.
 pub fn add(_: Staff, edit db: State, tx: Tx, hut_id: Str, next: Combination) {
   stored = db.combinations.get(hut_id) else Private(hut_id, Combinations {})
@@ -39,6 +46,11 @@ pub fn working_digits(db: State, pass: Pass) -> List<Combination>? {
         db.looks.row((pass.hut_id, number, pass.holder_id, pass.trip_id)) is not none
       }
     })
+
+  claim if result is some(digits) and db.locks.row(pass.hut_id) is some(lock) {
+    digits.size == lock.working().size
+      and every i, number in lock.working() { digits_of(db, pass.hut_id).get(number) == digits[i] }
+  }
 
   working = db.lock_of(pass.hut_id).working()
   if not working.all(number => has_looked(db, pass, number)) { return none }
