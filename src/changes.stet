@@ -10,6 +10,7 @@ import ./model/combination { Combination }
 import ./model/hut { Note }
 import ./model/lock { Code, Entry, Outcome }
 import ./notices
+import ./roles { Role }
 import ./state { State }
 import ./vault
 
@@ -47,6 +48,16 @@ export mutation hand_out(
   trip_id: Text,
   combination: Combination,
 ) {
+  claim if warden.role >= Role.warden.rank() {
+    succeeds == may_hand_out(old db, trip_id, combination, calendar.day_of(old tx.now))
+  }
+
+  claim if succeeds and db.trips.row(trip_id) is some(carrier) {
+    code_added(old db, db, carrier.plan.hut_id, combination) is some(added)
+      and added.carrier_id == trip_id
+      and added.outcome() == :unconfirmed
+  }
+
   trip = access.trip(db, User.of_staff(warden), trip_id)
   if not trip.can_take_change(calendar.day_of(tx.now)) {
     fail calls.invalid("Choose a party that's approved, and has yet to set out.", field: "trip_id")
@@ -80,6 +91,12 @@ export mutation record_own(
   combination: Combination,
   day: Date,
 ) {
+  claim if succeeds {
+    code_added(old db, db, hut_id, combination) is some(added)
+      and added.possible_from == day
+      and added.outcome() == :set
+  }
+
   _ = access.hut(db, hut_id)
   if calendar.day_of(tx.now) < day {
     fail calls.invalid("Record a change only once it has been made.", field: "day")
@@ -107,6 +124,18 @@ export mutation report(
   was_set: Bool,
   note: Note,
 ) {
+  claim if succeeds {
+    outcome_of(old db, hut_id, number) == some(:unconfirmed)
+      and outcome_of(db, hut_id, number) == some(if was_set { :set } else { :not_set })
+  }
+
+  claim if succeeds and was_set and not access.is_warden(user) {
+    db.locks.row(hut_id) is some(saved)
+      and saved.codes.get(number) is some(reported)
+      and reported.carrier_id is some(id)
+      and db.party_has_seen(id, number)
+  }
+
   (code, trip_id) = access.code_to_report_on(db, tx, hut_id, number)
   if code.outcome() != :unconfirmed {
     name = account.name_of(db, code.latest.author_id)
@@ -131,6 +160,8 @@ export mutation report(
 
 // For a report that may be wrong. Parties get both codes again until there's another.
 export mutation reopen(_: Staff, edit db: State, edit tx: Tx, hut_id: Text, number: Int) {
+  claim if succeeds { outcome_of(db, hut_id, number) == some(:unconfirmed) }
+
   (code, _) = access.code_to_report_on(db, tx, hut_id, number)
   if number != db.lock_of(hut_id).newest() {
     fail calls.invalid("The hut has been given another combination since.")
@@ -156,6 +187,8 @@ fn entry(tx: Tx, outcome: Outcome, note: Note = "") -> Entry {
 }
 
 fn add_code(warden: Staff, edit db: State, tx: Tx, hut_id: Str, code: Code, digits: Combination) {
+  claim if succeeds { code_added(old db, db, hut_id, digits) == code }
+
   changed = db.lock_of(hut_id).with_code(code, digits.size)
     else fail calls.invalid("This hut already has an unconfirmed change. Say how that went first.")
 
@@ -165,4 +198,28 @@ fn add_code(warden: Staff, edit db: State, tx: Tx, hut_id: Str, code: Code, digi
 
 fn add_entry(edit db: State, hut_id: Str, added: Entry) {
   db.locks.put(hut_id, db.lock_of(hut_id).with_entry(added) else panic("a party was to set it"))
+}
+
+spec fn may_hand_out(db: State, trip_id: Str, digits: Combination, today: Date) -> Bool {
+  carrier = db.trips.row(trip_id) else return false
+  saved = db.locks.row(carrier.plan.hut_id) else return false
+  carrier.status == :approved
+    and today <= carrier.plan.first_day
+    and saved.dials == digits.size
+    and saved.codes.all(code => code.outcome() != :unconfirmed)
+    and not vault.digits_of(db, carrier.plan.hut_id).has(digits)
+}
+
+// The one code that the hut has gained, if it has those digits and the others are as they were.
+spec fn code_added(before: State, after: State, hut_id: Str, digits: Combination) -> Code? {
+  was = try before.locks.row(hut_id)
+  now = try after.locks.row(hut_id)
+  added = try now.codes.last()
+  has_digits = vault.digits_of(after, hut_id) == vault.digits_of(before, hut_id) + [digits]
+  if has_digits and now.codes == was.codes + [added] { added } else { none }
+}
+
+spec fn outcome_of(db: State, hut_id: Str, number: Int) -> Outcome? {
+  saved = try db.locks.row(hut_id)
+  saved.codes.get(number)?.latest.outcome
 }

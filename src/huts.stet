@@ -30,6 +30,10 @@ export mutation add(
   details: Details,
   combination: Combination,
 ) -> Text {
+  claim if succeeds {
+    vault.digits_of(db, result) == vault.digits_of(old db, result) + [combination]
+  }
+
   id = tx.new_id()
   check_name_is_free(db, id, details.name)
   first = Code {
