@@ -32,6 +32,11 @@ pub fn own_trips(db: State, user: User) -> Map<Text, Trip> {
 pub fn all_trips(db: State, _: Staff) -> Map<Text, Trip> { db.trips.all().to_map() }
 
 pub fn trips_to(db: State, _: Staff, hut_id: Str) -> Map<Text, Trip> {
+  claim every id: Text {
+    result.get(id)
+      == (if db.trips.row(id)?.plan.hut_id == hut_id { db.trips.row(id) } else { none })
+  }
+
   db.trips.all_with_key(it => it.hut, hut_id).to_map()
 }
 

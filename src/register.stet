@@ -37,6 +37,21 @@ pub data Standing {
 
 // Of two huts with the same count, the one with the older code comes first.
 export query ranking(warden: Staff, now: Now, db: State) -> List<Standing> {
+  claim succeeds and every row in result {
+    is_count_at(row.past_visitors, db, row.hut.id, calendar.day_of(now))
+  }
+
+  claim succeeds and every id: Text {
+    (db.huts.row(id) is not none) == result.any(row => row.hut.id == id)
+  }
+
+  claim succeeds and result.size == db.huts.size()
+  claim succeeds and every i in 1..result.size {
+    (above, below) = (result[i - 1], result[i])
+    above.past_visitors > below.past_visitors
+      or (above.past_visitors == below.past_visitors and above.code_since <= below.code_since)
+  }
+
   standings = db.huts.all().keys().map(id => standing(db, warden, id, calendar.day_of(now)))
   standings.sorted_by(
     it => (-it.past_visitors, it.code_since, text_search.fold(it.hut.details.name))
@@ -44,10 +59,20 @@ export query ranking(warden: Staff, now: Now, db: State) -> List<Standing> {
 }
 
 export query one(warden: Staff, now: Now, db: State, hut_id: Text) -> Standing {
+  claim succeeds == (db.huts.row(hut_id) is not none)
+  claim if succeeds {
+    is_count_at(result.past_visitors, db, hut_id, calendar.day_of(now))
+  }
+
   standing(db, warden, hut_id, calendar.day_of(now))
 }
 
 fn standing(db: State, warden: Staff, hut_id: Str, today: Date) -> Standing {
+  claim succeeds == (db.huts.row(hut_id) is not none)
+  claim if succeeds {
+    result.hut.id == hut_id and is_count_at(result.past_visitors, db, hut_id, today)
+  }
+
   hut = ListedHut(hut_id, access.hut(db, hut_id))
   (lock, at_hut) = (db.lock_of(hut_id), access.trips_to(db, warden, hut_id))
   var parties = List<Party>()
@@ -55,15 +80,10 @@ fn standing(db: State, warden: Staff, hut_id: Str, today: Date) -> Standing {
     if trip.is_on(today) { parties.push(party(db, id, trip, today)) }
   }
 
-  var knowing = Set<Text>()
-  for number in lock.working() {
-    for id in past_visitors(db, warden, hut_id, number, today) { knowing.add(id) }
-  }
-
   Standing {
     hut,
     dials: lock.dials,
-    past_visitors: knowing.size,
+    past_visitors: visitor_count(db, warden, hut_id, today),
     code_since: lock.codes[lock.confirmed()].possible_from,
     change: open_change(db, warden, hut_id, today),
     parties: parties.sorted_by(it => it.first_day),
@@ -85,7 +105,29 @@ fn open_change(db: State, warden: Staff, hut_id: Str, today: Date) -> OpenChange
   }
 }
 
+fn visitor_count(db: State, warden: Staff, hut_id: Str, today: Date) -> Int {
+  claim is_count_at(result, db, hut_id, today)
+
+  working = db.lock_of(hut_id).working()
+  var knowing = Set<Text>()
+  for done, number in working {
+    invariant every id: Text {
+      knowing.has(id)
+        == (any earlier in working[..done] { knows_from_a_trip(id, db, hut_id, earlier, today) })
+    }
+
+    knowing.add_all(past_visitors(db, warden, hut_id, number, today))
+  }
+
+  prove every id: Text { knowing.has(id) == is_counted(id, db, hut_id, today) }
+  knowing.size
+}
+
 fn past_visitors(db: State, warden: Staff, hut_id: Str, number: Int, today: Date) -> Set<Text> {
+  claim every id: Text {
+    result.has(id) == knows_from_a_trip(id, db, hut_id, number, today)
+  }
+
   code = db.lock_of(hut_id).codes[number]
   knowledge.past_visitors(visits(db, warden, hut_id, number), code, today)
 }
@@ -115,4 +157,32 @@ pub fn readiness(db: State, hut_id: Str, trip_id: Str) -> Readiness {
   }
 
   :not_looked
+}
+
+// Whether just that many people are past visitors who know one of the hut's working codes.
+spec fn is_count_at(count: Int, db: State, hut_id: Str, today: Date) -> Bool {
+  any people: Set<Text> {
+    people.size == count and every id: Text { people.has(id) == is_counted(id, db, hut_id, today) }
+  }
+}
+
+spec fn is_counted(id: Str, db: State, hut_id: Str, today: Date) -> Bool {
+  db.locks.row(hut_id) is some(lock) and any number: Int {
+    lock.may_open_with(number) and knows_from_a_trip(id, db, hut_id, number, today)
+  }
+}
+
+spec fn knows_from_a_trip(id: Str, db: State, hut_id: Str, number: Int, today: Date) -> Bool {
+  lock = db.locks.row(hut_id) else return false
+  code = lock.codes.get(number) else return false
+  any trip_id: Text {
+    db.trips.row(trip_id) is some(trip)
+      and trip.plan.hut_id == hut_id
+      and knowledge.has_left_knowing(
+        id,
+        Visit { trip, has_seen: db.party_has_seen(trip_id, number) },
+        code,
+        today,
+      )
+  }
 }

@@ -25,6 +25,10 @@ pub data TripIndexes {
 
 pub TripIndexes is store.Indexes<Text, Trip> {
   fn add_keys(edit self, _id: Text, saved: Trip) {
+    claim every id: Text {
+      @hut.has(id) == ((old @hut).has(id) or id == saved.plan.hut_id)
+    }
+
     @hut.add(saved.plan.hut_id)
     if saved.status == :requested { @undecided_until.add(saved.plan.last_day) }
     for member_id in saved.party() { @member.add(member_id) }
@@ -60,6 +64,12 @@ pub fn State.carrier_of(self, code: Code) -> Trip? { @trips.get(try code.carrier
 
 // Whether anyone in a party has revealed that code for their trip.
 pub fn State.party_has_seen(self, trip_id: Str, number: Int) -> Bool {
+  claim result
+    == (@trips.row(trip_id) is some(own)
+      and any id in [own.plan.leader_id] + own.plan.companion_ids {
+        @looks.row((own.plan.hut_id, number, id, trip_id)) is not none
+      })
+
   saved = @trips.get(trip_id) else return false
   saved.party().any(member_id => @looks.has((saved.plan.hut_id, number, member_id, trip_id)))
 }

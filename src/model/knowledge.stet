@@ -32,24 +32,25 @@ pub fn past_visitors(visits: [Visit], code: Code, today: Date) -> Set<Text> {
     })
   }
 
-  // Nobody is overlooked who stayed while the code may have been on the lock, or who was told it
-  // for a trip that they no longer need it for.
-  claim every visit in visits {
-    every id: Text {
-      if visit.trip.includes(id) and has_left_knowing(visit, code, today) { result.has(id) }
-    }
+  // The same, in words that share nothing with the code.
+  claim every id: Text {
+    result.has(id) == (any visit in visits { has_left_knowing(id, visit, code, today) })
   }
 
   past = visits.filter(visit => not visit.trip.is_on(today) and visit.knows(code, today))
   Set.of(past.flat_map(visit => visit.trip.party()))
 }
 
-spec fn has_left_knowing(visit: Visit, code: Code, today: Date) -> Bool {
-  last_day = visit.trip.plan.last_day
-  if visit.trip.status == :approved {
-    last_day < today and (visit.has_seen or code.possible_from <= last_day)
-  } else {
-    visit.has_seen
+// Whether someone stayed while the code may have been on the lock, or their party was told it for a
+// trip that they no longer need it for.
+pub spec fn has_left_knowing(id: Str, visit: Visit, code: Code, today: Date) -> Bool {
+  plan = visit.trip.plan
+  if plan.leader_id != id and not plan.companion_ids.has(id) { return false }
+
+  match visit.trip.status {
+    :approved => plan.last_day < today and (visit.has_seen or code.possible_from <= plan.last_day)
+    :canceled(day) => visit.has_seen or (plan.first_day <= day and code.possible_from <= day)
+    :requested | :declined | :withdrawn => visit.has_seen
   }
 }
 
