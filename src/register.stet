@@ -8,7 +8,8 @@ import ./huts { ListedHut }
 import ./model/calendar
 import ./model/knowledge { Visit }
 import ./model/trip { Trip }
-import ./state { State }
+import ./state { Look, State }
+import ./transitions { Actor }
 import ./trips
 
 // Which of the hut's working codes a party has revealed.
@@ -184,5 +185,41 @@ spec fn knows_from_a_trip(id: Str, db: State, hut_id: Str, number: Int, today: D
         code,
         today,
       )
+  }
+}
+
+// Nobody leaves the count while the code that they know may be on the lock, however long it's been.
+// The first three requirements are the store's rules for one change. The last follows from its rule
+// that a code is only revealed for an approved trip, which never becomes a request again.
+pub proof fn a_visitor_keeps_counting(
+  before: State,
+  after: State,
+  actor: Actor,
+  hut_id: Str,
+  number: Int,
+  id: Str,
+  earlier_day: Date,
+) {
+  require every trip_id: Text {
+    (was, now) = (before.trips.row(trip_id), after.trips.row(trip_id))
+    now == was or actor.may_change_trip(was, now)
+  }
+
+  require every look: Look {
+    before.looks.row(look) is none or after.looks.row(look) is not none
+  }
+
+  require transitions.keeps_lock_history(before.locks.row(hut_id), after.locks.row(hut_id))
+  require every trip_id: Text {
+    if before.party_has_seen(trip_id, number) {
+      before.trips.row(trip_id)?.status != some(:requested)
+    }
+  }
+
+  claim if earlier_day <= actor.today
+      and knows_from_a_trip(id, before, hut_id, number, earlier_day)
+      and after.locks.row(hut_id) is some(lock)
+      and lock.may_open_with(number) {
+    is_counted(id, after, hut_id, actor.today)
   }
 }
