@@ -1,116 +1,319 @@
-// Plays out days of trips and lock changes at random, beside a model of what really happens: what
-// the padlock is set to, and which digits each person has come across.
-import random
-import server/scenarios { TestClient, wait }
-import ./account { joined }
+// Plays out weeks of trips and lock changes at random, on the server and in a `Logbook`. People try
+// things whether or not they may, and the server has to accept just those that the rules allow.
+import random { Rng }
+import server/scenarios { Reply, TestClient, checkpoint, wait }
 import ./changes
-import ./club { Club, revealed }
+import ./club { hut_named }
+import ./codes
+import ./huts
+import ./logbook { Issued, Logbook, Outing, Padlock }
 import ./main { play }
+import ./model/lock { march }
+import ./people { invited }
+import ./records
 import ./register
-import ./trips
+import ./requests
+import ./trips { Request }
 
-type Deed = book | look | hand_out | change_lock | report | cancel
+// The warden goes on trips too.
+const names: List<Text> = ["Wiremu", "Ann", "Bo", "Cy", "Di", "Ed", "Flo", "Gus"]
+const everyone: List<Int> = List.filled_by(names.size, who => who)
+const warden = 0
 
-// Changing the lock takes the right person on the right day, so it gets more chances.
-const deeds: List<Deed> = Deed.all + [Deed.book, Deed.hand_out] + List.filled(4, Deed.change_lock)
-
-data Walker {
-  client: TestClient,
-  trip_id: Text = "",  // their latest
-  day: Int = 0,        // of that trip, or 0 if it was canceled
-  seen_on_trip: List<Text> = [],
-  seen_before: List<Text> = [],
+table Deed    | weight: F64 {
+  request     | 3.0
+  decide      | 6.0
+  cancel      | 1.5
+  look        | 4.0
+  hand_out    | 4.0
+  change_lock | 4.0
+  report      | 2.0
+  reopen      | 1.0
+  record_own  | 1.0
 }
 
 data Season {
-  club: Club,
-  walkers: List<Walker>,
-  today: Int = 1,
-  on_padlock: Text = "4071",
-  handed_out: List<Text> = [],
+  people: List<(TestClient, Text)>,  // with their ids
+  book: Logbook,
+  dice: Rng,
+  tried: Set<(Deed, Bool)> = Set(),  // with whether it was allowed
 }
 
-fn Season.has_trip(self, walker: Walker) -> Bool { @today <= walker.day }
+fn Season.new(seed: Int) -> Season {
+  people = everyone.map(who => invited(names[who], if who == warden { :warden } else { :member }))
+  padlocks = [("Kea Hut", "407183"), ("Weka Hut", "295864")].map(((name, digits)) => Padlock {
+    hut_id: people[warden].0.send(Server.huts.add(hut_named(name), digits)),
+    issued: [Issued { digits, since: 1, carrier: none, was_set: true }],
+    really: digits,
+  })
 
-fn Season.act(edit self, who: Int, deed: Deed) {
-  walker = copy @walkers[who]
-  errand = walker.client.send(Server.changes.mine()).first_where(it => it.outcome is :unconfirmed)
+  Season { people, book: Logbook { padlocks }, dice: random.new(seed) }
+}
+
+fn Season.client(self, who: Int) -> TestClient { @people[who].0 }
+
+// A refusal has to be the route's own, and not the 500 of a broken rule.
+fn Season.went_ahead(edit self, deed: Deed, reply: Reply, is_allowed: Bool) -> Bool {
+  expect (deed, reply.status() / 100) == (deed, if is_allowed { 2 } else { 4 })
+  @tried.add((deed, is_allowed))
+  is_allowed
+}
+
+// It's usually one of that trip's party.
+fn Season.someone_for(edit self, trip: Int) -> Int {
+  choices = if @dice.chance(0.8) { copy @book.outings[trip].party } else { everyone }
+  choices[@dice.below(choices.size)]
+}
+
+// Now and then it's one that either hut has had.
+fn Season.some_digits(edit self) -> Text {
+  used = @book.padlocks.flat_map(it => copy it.issued)
+  if @dice.chance(0.2) { return used[@dice.below(used.size)].digits }
+  @dice.below(1_000_000).zero_pad(6)
+}
+
+fn Season.act(edit self) {
+  deed = Deed.all[@dice.weighted(Deed.all.map(it => it.weight)) else panic("they have weights")]
+  if @book.outings.is_empty() { return @request() }
+
+  trip = @book.outings.size - 1 - @dice.below(min(@book.outings.size, 6))
+  (hut, who) = (@book.outings[trip].hut, @someone_for(trip))
   match deed {
-    :book if not @has_trip(walker) => @book(who)
-    :look if @has_trip(walker) => @look(who)
-    :hand_out if @has_trip(walker) => @hand_out(walker.trip_id)
-    :change_lock if walker.day == @today and errand?.trip_id == walker.trip_id => {
-      @look(who)
-      @on_padlock = @handed_out.last() else panic("they were given one")
+    :request => @request()
+    :decide => @decide(trip)
+    :cancel => @cancel(trip, who)
+    :look => @look(trip, who)
+    :hand_out => @hand_out(trip)
+    :change_lock => @change_lock(hut)
+    :report => @report(hut)
+    :reopen => @reopen(hut)
+    :record_own => @record_own(hut)
+  }
+}
+
+// ## Trips
+
+fn Season.request(edit self) {
+  (hut, party) = (@dice.below(2), @dice.sample(everyone, 1 + @dice.below(3)))
+  first = @book.today + @dice.below(3)
+  last = first + @dice.below(3)
+  wanted = Request {
+    hut_id: @book.padlocks[hut].hut_id,
+    first_day: march(first),
+    last_day: march(last),
+    companion_ids: party[1..].map(who => copy @people[who].1),
+  }
+
+  clashes = @book.outings.any(it => {
+    it.hut == hut
+      and it.party.has(party[0])
+      and it.is_open(@book.today)
+      and max(first, it.first) <= min(last, it.last)
+  })
+
+  id = @client(party[0]).send(Server.trips.request(wanted)) catch refusal {
+    expect clashes and refusal.kind is :invalid
+    @tried.add((:request, false))
+    return
+  }
+
+  expect not clashes
+  @tried.add((:request, true))
+  @book.outings.push(Outing { id, hut, party, first, last })
+}
+
+fn Season.decide(edit self, trip: Int) {
+  (outing, approves) = (copy @book.outings[trip], @dice.chance(0.85))
+  reply = @client(warden)
+    .post_call(Server.requests.decide(outing.id, if approves { :approve } else { :decline }, ""))
+  if @went_ahead(:decide, reply, outing.fate == :requested and @book.today <= outing.last) {
+    @book.outings[trip].fate = if approves { :approved } else { :never_approved }
+  }
+}
+
+fn Season.cancel(edit self, trip: Int, who: Int) {
+  (outing, today) = (copy @book.outings[trip], @book.today)
+  reply = @client(who).post_call(Server.trips.cancel(outing.id))
+  is_allowed = (who == outing.party[0] or who == warden) and outing.is_open(today)
+  if not @went_ahead(:cancel, reply, is_allowed) { return }
+
+  @book.outings[trip].fate = if outing.fate == :approved {
+    :canceled(today)
+  } else {
+    :never_approved
+  }
+
+  edit padlock = @book.padlocks[outing.hut]
+  if padlock.newest().carrier == trip and today < outing.first { padlock.say(false) }
+}
+
+fn Season.look(edit self, trip: Int, who: Int) {
+  outing = copy @book.outings[trip]
+  reply = @client(who).post_call(Server.codes.reveal_for_trip(outing.id))
+  if @went_ahead(:look, reply, outing.party.has(who) and outing.is_on(@book.today)) {
+    for code in @book.padlocks[outing.hut].working() {
+      @book.outings[trip].shown.push((who, code.digits))
     }
-    :report if errand is some(given) =>
-      @club.report(walker.client, given.number, @handed_out[given.number - 1] == @on_padlock)
-    :cancel if @has_trip(walker) => {
-      walker.client.send(Server.trips.cancel(walker.trip_id))
-      @walkers[who].day = 0
-    }
+
+    @check_reply(@book.outings[trip], who)
+  }
+}
+
+// ## Locks
+
+fn Season.hand_out(edit self, trip: Int) {
+  (outing, digits) = (copy @book.outings[trip], @some_digits())
+
+  // A wrong report can't be put right once there's a later code. NOTES.md has that as a question.
+  if @book.padlocks[outing.hut].is_misreported { return }
+
+  reply = @client(warden).post_call(Server.changes.hand_out(outing.id, digits))
+  is_in_time = outing.fate == :approved and @book.today <= outing.first
+  if @went_ahead(:hand_out, reply, is_in_time and @book.padlocks[outing.hut].can_take(digits)) {
+    code = Issued { digits, since: outing.first, carrier: trip, was_set: none }
+    @book.padlocks[outing.hut].issued.push(code)
+  }
+}
+
+// This happens at the hut, so the server doesn't hear of it.
+fn Season.change_lock(edit self, hut: Int) {
+  code = @book.padlocks[hut].newest()
+  trip = code.carrier else return
+  outing = copy @book.outings[trip]
+  is_able = code.was_set is none and outing.is_on(@book.today) and outing.first <= @book.today
+  @tried.add((:change_lock, is_able))
+  if is_able {
+    @look(trip, outing.party[@dice.below(outing.party.size)])
+    @book.padlocks[hut].really = code.digits
+  }
+}
+
+fn Season.report(edit self, hut: Int) {
+  padlock = copy @book.padlocks[hut]
+  code = padlock.newest()
+  trip = code.carrier else return
+  (who, is_wrong) = (@someone_for(trip), @dice.chance(0.2))
+  was_set = (padlock.really == code.digits) != is_wrong
+  reply = @client(who)
+    .post_call(Server.changes.report(padlock.hut_id, padlock.issued.size - 1, was_set, ""))
+
+  outing = @book.outings[trip]
+  may_report = code.was_set is none and (who == warden or outing.party.has(who))
+  may_confirm = outing.first <= @book.today and (who == warden or outing.was_shown(code.digits))
+  if @went_ahead(:report, reply, may_report and (may_confirm or not was_set)) {
+    @book.padlocks[hut].say(was_set)
+    @book.padlocks[hut].is_misreported = is_wrong
+  }
+}
+
+fn Season.reopen(edit self, hut: Int) {
+  padlock = copy @book.padlocks[hut]
+  reply = @client(warden).post_call(Server.changes.reopen(padlock.hut_id, padlock.issued.size - 1))
+  if @went_ahead(:reopen, reply, padlock.newest().carrier is not none) {
+    @book.padlocks[hut].say(none)
+    @book.padlocks[hut].is_misreported = false
+  }
+}
+
+fn Season.record_own(edit self, hut: Int) {
+  (padlock, digits) = (copy @book.padlocks[hut], @some_digits())
+  day = max(1, @book.today + 1 - @dice.below(4))
+  reply = @client(warden).post_call(Server.changes.record_own(padlock.hut_id, digits, march(day)))
+  is_allowed = padlock.can_take(digits) and padlock.working()[0].since <= day <= @book.today
+  if @went_ahead(:record_own, reply, is_allowed) {
+    issued = padlock.issued + [Issued { digits, since: day, carrier: none, was_set: true }]
+    @book.padlocks[hut] = Padlock { hut_id: padlock.hut_id, issued, really: digits }
+  }
+}
+
+// Whoever is at the hut sees the open padlock.
+fn Season.glimpse(edit self) {
+  for edit outing in @book.outings {
+    if outing.was_there_on(@book.today) { outing.glimpsed.add(@book.padlocks[outing.hut].really) }
+  }
+}
+
+// ## What the server says
+
+fn Season.check_reply(self, outing: Outing, who: Int) {
+  reply = @client(who).send(Server.codes.for_trip(outing.id))
+  expect reply == @book.reply_for(outing, who)
+
+  // Nobody is locked out, unless the club has been told something false.
+  Padlock { really, is_misreported, .. } = @book.padlocks[outing.hut]
+  match reply {
+    some(:one(digits)) => expect really == digits or is_misreported
+    some(:both(old_digits, new_digits)) => expect really == old_digits or really == new_digits
     else => {}
   }
 }
 
-// The first walker always goes today, and the others tomorrow.
-fn Season.book(edit self, who: Int) {
-  edit walker = @walkers[who]
-  walker.seen_before.append(replace(edit walker.seen_on_trip, []))
-  walker.day = @today + min(who, 1)
-  walker.trip_id = @club.approved(walker.client, walker.day, walker.day)
+fn Season.check_member(self, who: Int) {
+  own = @book.outings.filter(it => it.party.has(who) and @book.today <= it.last + 1)
+  for outing in own { @check_reply(outing, who) }
+  stale = own.filter(it => @book.reply_for(it, who) == some(:out_of_date)).map(it => copy it.id)
+  expect @client(who).send(Server.codes.out_of_date()) == stale
+
+  waiting = @book.outings.count(it => it.fate == :requested and @book.today <= it.last)
+  expect @client(who).send(Server.requests.waiting_count())
+    == if who == warden { waiting } else { 0 }
 }
 
-fn Season.look(edit self, who: Int) {
-  edit walker = @walkers[who]
-  shown: List<Text> = match revealed(walker.client, walker.trip_id) {
-    :one(digits) => [digits]
-    :both(old_digits, new_digits) => [old_digits, new_digits]
-    :hidden | :out_of_date => []
-  }
-
-  expect shown.has(@on_padlock)
-  walker.seen_on_trip.append(shown)
-}
-
-fn Season.hand_out(edit self, trip_id: Str) {
-  if @club.warden.send(Server.register.one(@club.hut_id)).change is not none { return }
-  digits = "{5000 + @handed_out.size}"
-  @club.hand_out(trip_id, digits)
-  @handed_out.push(digits)
-}
-
-// Whoever is at the hut sees the open padlock.
-fn Season.sleep(edit self) {
-  for edit walker in @walkers {
-    if walker.day == @today { walker.seen_on_trip.push(@on_padlock) }
-  }
-
-  wait(24h, jumps: 2)
-  @today += 1
-}
-
-fn Season.could_let_themselves_in(self) -> Int {
-  @walkers.count(walker => {
-    walker.seen_before.has(@on_padlock)
-      or (walker.seen_on_trip.has(@on_padlock) and not @has_trip(walker))
+fn Season.check_ranking(self) {
+  expected = [0, 1].map(hut => {
+    padlock = @book.padlocks[hut]
+    (
+      everyone.count(who => @book.is_counted(who, hut)),
+      march(padlock.working()[0].since),
+      copy padlock.hut_id,
+    )
   })
+
+  ranking = @client(warden).send(Server.register.ranking())
+  expect ranking.map(it => (it.past_visitors, it.code_since, copy it.hut.id))
+    == expected.sorted_by(((count, since, _)) => (-count, since))
 }
 
-test "nobody is locked out, and the register never counts too few" with scenarios {
+fn Season.check_knowers(self, hut: Int) {
+  padlock = @book.padlocks[hut]
+  knowers = @client(warden).send(Server.records.knowers(padlock.hut_id))
+  for who in everyone {
+    is_listed = knowers.any(it => it.name == names[who] and it.reason is :stayed | :canceled)
+    expect is_listed == @book.is_counted(who, hut)
+    expect is_listed or padlock.is_misreported or not @book.could_let_themselves_in(who, hut)
+  }
+}
+
+test "the server agrees with a logbook, nobody is locked out, and nobody is overlooked"
+    with scenarios {
   set_time_limit(5m)
   seed = each(0..6)
   play(() => {
-    walkers = ["Ann", "Bo", "Cy"].map(name => Walker { client: joined(name) })
-    var season = Season { club: Club(), walkers }, dice = random.new(seed)
+    var season = Season(seed)
+    since = checkpoint()
     for step in 1..=600 {
-      season.act(dice.below(walkers.size), deeds[dice.below(deeds.size)])
-      if step % 30 == 0 { season.sleep() }
-      counted = season.club.warden.send(Server.register.one(season.club.hut_id)).past_visitors
-      expect counted >= season.could_let_themselves_in()
+      season.act()
+      season.glimpse()
+      if step % 30 == 0 {
+        wait(24h, jumps: 2)
+        season.book.today += 1
+        season.glimpse()
+      }
+
+      season.check_ranking()
+      for hut in 0..2 { season.check_knowers(hut) }
+      season.check_member(step % names.size)
     }
 
-    // A season in which the lock never changed would show little.
-    expect season.on_padlock != "4071"
+    // A season in which something never happened, or was never refused, would show little.
+    expect Deed.all.filter(
+      deed => not season.tried.has((deed, true)) or not season.tried.has((deed, false))
+    ) == []
+
+    mail = since.outgoing_calls("MAIL ")
+    expect not mail.is_empty()
+    for code in season.book.padlocks.flat_map(it => copy it.issued) {
+      expect not mail.any(it => it.contains(code.digits))
+    }
   })
 }

@@ -1,0 +1,96 @@
+// A plain model of the club for season.tests, written from NOTES.md. It shares no logic with the
+// server. People, huts and trips are positions in lists, and a day is a day of March.
+import ./codes { Codes }
+
+pub type Fate = requested | approved | never_approved | canceled(day: Int)
+
+pub data Outing {
+  id: Text,
+  hut: Int,
+  party: List<Int>,  // The leader is first.
+  first: Int,
+  last: Int,
+  fate: Fate = :requested,
+  shown: List<(Int, Text)> = [],  // who has revealed which digits
+  glimpsed: Set<Text> = Set(),    // what the padlock was really set to while they were there
+}
+
+pub fn Outing.is_on(self, today: Int) -> Bool { @fate == :approved and today <= @last }
+
+pub fn Outing.is_open(self, today: Int) -> Bool {
+  @fate is :requested | :approved and today <= @last
+}
+
+pub fn Outing.was_there_on(self, day: Int) -> Bool {
+  @first <= day <= @last and (@fate == :approved or (@fate is :canceled(left) and day <= left))
+}
+
+pub fn Outing.was_shown(self, digits: Str) -> Bool { @shown.any(it => it.1 == digits) }
+
+// `was_set` is what the club has been told, and is none while that's unconfirmed.
+pub data Issued { digits: Text, since: Int, carrier: Int?, was_set: Bool? }
+
+pub data Padlock {
+  hut_id: Text,
+  issued: List<Issued>,
+  really: Text,
+  is_misreported: Bool = false,  // The last report was wrong, and hasn't been reopened.
+}
+
+pub fn Padlock.newest(self) -> Issued { @issued[@issued.size - 1] }
+
+pub fn Padlock.say(edit self, was_set: Bool?) { @issued[@issued.size - 1].was_set = was_set }
+
+pub fn Padlock.can_take(self, digits: Str) -> Bool {
+  @issued.all(code => code.was_set is not none and code.digits != digits)
+}
+
+pub fn Padlock.working(self) -> List<Issued> {
+  var working = List<Issued>()
+  for code in @issued {
+    if code.was_set == true { working.clear() }
+    if code.was_set != false { working.push(code) }
+  }
+
+  working
+}
+
+pub data Logbook { padlocks: List<Padlock>, outings: List<Outing> = [], today: Int = 1 }
+
+// What a member of the party is told of the codes for that trip.
+pub fn Logbook.reply_for(self, outing: Outing, who: Int) -> Codes? {
+  if not outing.is_on(@today) { return none }
+  if not outing.shown.any(it => it.0 == who) { return :hidden }
+
+  working = @padlocks[outing.hut].working()
+  if not working.all(code => outing.shown.has((who, code.digits))) { return :out_of_date }
+  if working.size == 1 {
+    :one(working[0].digits)
+  } else {
+    :both(working[0].digits, working[1].digits)
+  }
+}
+
+fn Logbook.past_outings(self, who: Int, hut: Int) -> List<Outing> {
+  @outings.filter(it => it.hut == hut and it.party.has(who) and not it.is_on(@today))
+}
+
+// This goes by the club's rules, and by what it has been told.
+pub fn Logbook.is_counted(self, who: Int, hut: Int) -> Bool {
+  for outing in @past_outings(who, hut) {
+    for code in @padlocks[hut].working() {
+      if outing.was_shown(code.digits) { return true }
+      for day in code.since..=@today {
+        if outing.was_there_on(day) { return true }
+      }
+    }
+  }
+
+  false
+}
+
+// This goes by what really happened.
+pub fn Logbook.could_let_themselves_in(self, who: Int, hut: Int) -> Bool {
+  really = @padlocks[hut].really
+  @past_outings(who, hut).any(it => it.was_shown(really) or it.glimpsed.has(really))
+}
