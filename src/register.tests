@@ -49,6 +49,21 @@ test "a party that saw both codes and then canceled still counts after the chang
   })
 }
 
+test "someone who knows only the new code counts while its change is reopened" with scenarios {
+  play(() => {
+    (club, ann, bo) = (Club(), joined("Ann"), joined("Bo"))
+    (saw_old, saw_new) = (club.approved(ann, 6, 7), club.approved(bo, 6, 7))
+    _ = revealed(ann, saw_old)
+    club.hand_out(club.approved(club.warden, 1, 1), "2958")
+    club.report(club.warden, 1, true)
+    _ = revealed(bo, saw_new)
+    for id in [saw_old, saw_new] { club.warden.send(Server.trips.cancel(id)) }
+    expect count_at(club) == 1
+    club.warden.send(Server.changes.reopen(club.hut_id, 1))
+    expect count_at(club) == 2
+  })
+}
+
 test "a warden's own change leaves out only those who had gone by that day" with scenarios {
   play(() => {
     club = Club()
