@@ -8,6 +8,7 @@ import ./model/lock { march }
 import ./people { invited }
 import ./huts
 import ./changes
+import ./codes
 
 // This fails if a user can see or change what's another's, or use what's only for staff. It finds
 // each export by itself, so keep it when you replace the example. If the app is meant to share
@@ -78,6 +79,47 @@ test "nothing gives a hut's new code away to a past visitor" with scenarios {
   })
 }
 
+test "nothing gives a party a code that was retired, or was never set" with scenarios {
+  set_time_limit(5m)
+  was_set = each(true, false)
+  two_worlds.run(play, worlds => {
+    (club, ann) = (Club(), joined("Ann"))
+    (coming, carrier) = (club.approved(ann, 6, 7), club.approved(club.warden, 1, 1))
+    _ = worlds.secretly_either(
+      owner: club.warden,
+      outsiders: [ann],
+      () => club.warden.post_call(Server.changes.hand_out(carrier, "2958")),
+      () => club.warden.post_call(Server.changes.hand_out(carrier, "8316")),
+    )
+    _ = revealed(club.warden, carrier)
+    club.report(club.warden, 1, was_set)
+    if was_set {
+      club.warden.send(Server.changes.record_own(club.hut_id, "0613", march(1)))
+    }
+
+    _ = revealed(ann, coming)
+    _ = ann.post_call(Server.changes.reopen(club.hut_id, 1))
+    try_combinations([ann], club.hut_id, coming)
+  })
+}
+
+// The first test can't compare requests/waiting_count, which is 0 for every member.
+test "no count or reminder tells a member of another's trips" with scenarios {
+  set_time_limit(5m)
+  two_worlds.run(play, worlds => {
+    (club, ann, bo) = (Club(), joined("Ann"), joined("Bo"))
+    _ = revealed(bo, club.approved(bo, 6, 7))
+    _ = worlds.secretly(owner: club.warden, outsiders: [bo], () => {
+      _ = club.requested(ann, 8, 9)
+      ann.post_call(Server.codes.reveal_for_trip(club.approved(ann, 6, 7)))
+    })
+
+    club.warden.send(Server.changes.record_own(club.hut_id, "0613", march(1)))
+    expect bo.send(Server.codes.out_of_date()).size == 1
+    try_combinations([bo], club.hut_id, club.requested(bo, 8, 9))
+  })
+}
+
 // two_worlds can't make up a combination, so the outsiders guess the secret one here.
 fn try_combinations(outsiders: [TestClient], hut_id: Str, trip_id: Str) {
   for outsider in outsiders {
@@ -120,6 +162,7 @@ fn set_up_users(name: Str) -> Customer {
   hut_id = admin.send(Server.huts.add(hut_named("Hut {name.size}"), "4071"))
   club = Club { warden: admin, hut_id }
   _ = club.requested(user, 6, 7, companion_ids: [leaver_id])
+  _ = revealed(user, club.approved(user, 8, 9))  // The change below puts this one out of date.
   carrier = club.approved(user, 1, 2)
   club.hand_out(carrier, "2958")
   _ = revealed(user, carrier)

@@ -1,4 +1,5 @@
 // Revealing a hut's codes. A mutation records the look, and only then does a query give the digits.
+import time { Date }
 import server/backend { Now, Staff, Tx, User }
 import ./access { Pass }
 import ./model/calendar
@@ -13,11 +14,7 @@ pub type Codes =
 
 // This is none if the user may not reveal the codes for this trip.
 export query for_trip(user: User, now: Now, db: State, id: Text) -> Codes? {
-  claim (succeeds and result is not none)
-    == (db.trips.row(id) is some(own)
-      and (own.plan.leader_id == user.id or own.plan.companion_ids.has(user.id))
-      and own.status == :approved
-      and calendar.day_of(now) <= own.plan.last_day)
+  claim (succeeds and result is not none) == is_own_trip_on(db, user.id, id, calendar.day_of(now))
   claim if succeeds and result is some(reply) and db.trips.row(id) is some(own) {
     is_due(reply, db, own.plan.hut_id, user.id, id)
       and has_just_working_codes(reply, db, own.plan.hut_id)
@@ -30,6 +27,13 @@ export query for_trip(user: User, now: Now, db: State, id: Text) -> Codes? {
 
 // The ids of the trips for which the user has to look again.
 export query out_of_date(user: User, now: Now, db: State) -> List<Text> {
+  claim succeeds and every id: Text {
+    result.has(id)
+      == (is_own_trip_on(db, user.id, id, calendar.day_of(now))
+        and db.trips.row(id) is some(own)
+        and is_due(:out_of_date, db, own.plan.hut_id, user.id, id))
+  }
+
   access.own_trips(db, user).keys().filter(id => for_trip(user, now, db, id) == some(:out_of_date))
 }
 
@@ -61,6 +65,13 @@ fn codes_for(db: State, pass: Pass) -> Codes {
   }
 
   :hidden
+}
+
+spec fn is_own_trip_on(db: State, member_id: Str, trip_id: Str, today: Date) -> Bool {
+  db.trips.row(trip_id) is some(own)
+    and (own.plan.leader_id == member_id or own.plan.companion_ids.has(member_id))
+    and own.status == :approved
+    and today <= own.plan.last_day
 }
 
 // Whether this is the reply for someone who may see that hut's codes.

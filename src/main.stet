@@ -12,6 +12,7 @@ import server/earlier_pages
 import server/http
 import server/private_rows
 import server/saved_state
+import ./codes
 import ./people
 import ./routes
 import ./state { database }
@@ -24,6 +25,9 @@ claim never uses private_rows.read_as except [
   state.State.rules,
   state.State.invariants,
 ]
+
+// The vault's digits leave only by these two queries, whose claims say who gets which.
+claim never uses vault.working_digits except [codes.for_trip, codes.for_warden]
 
 fn main() {
   system.private_file_modes()  // so that this machine's other users can't read what it saves

@@ -8,6 +8,7 @@ import ./model/calendar
 import ./model/hut { Note }
 import ./model/trip { Stage, Trip }
 import ./notices
+import ./roles { Role }
 import ./state { State }
 import ./trips { ShownTrip }
 
@@ -27,6 +28,8 @@ export query waiting(warden: Staff, now: Now, db: State) -> List<Waiting> {
 
 // This is for the badge that every screen has, so a member gets 0 and not a refusal.
 export query waiting_count(user: User, now: Now, db: State) -> Int {
+  claim if user.role < Role.warden.rank() { succeeds and result == 0 }
+
   access.waiting_count(db, user, calendar.day_of(now))
 }
 

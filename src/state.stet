@@ -29,9 +29,23 @@ pub TripIndexes is store.Indexes<Text, Trip> {
       @hut.has(id) == ((old @hut).has(id) or id == saved.plan.hut_id)
     }
 
+    claim every id: Text {
+      @member.has(id) == ((old @member).has(id) or saved.includes(id))
+    }
+
     @hut.add(saved.plan.hut_id)
     if saved.status == :requested { @undecided_until.add(saved.plan.last_day) }
-    for member_id in saved.party() { @member.add(member_id) }
+
+    // An index in the `for` would count as a change to the saved types.
+    spec var done = 0
+    for member_id in saved.party() {
+      invariant every id: Text {
+        @member.has(id) == ((old @member).has(id) or saved.party()[..done].has(id))
+      }
+
+      @member.add(member_id)
+      spec done += 1
+    }
   }
 }
 
