@@ -15,6 +15,7 @@ import server/saved_state
 import ./codes
 import ./people
 import ./routes
+import ./secrecy
 import ./state { database }
 import ./vault
 
