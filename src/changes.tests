@@ -139,6 +139,30 @@ test "canceling ends a change only if its own party hadn't set out" with scenari
   })
 }
 
+test "a change that's handed out as its trip is canceled isn't left waiting" with scenarios {
+  play(() => {
+    (club, ann, bo) = (Club(), joined("Ann"), joined("Bo"))
+    (carrier, later) = (club.approved(ann, 2, 3), club.approved(bo, 6, 7))
+    both = [
+      ann.new_call(Server.trips.cancel(carrier)),
+      club.warden.new_call(Server.changes.hand_out(carrier, "2958")),
+    ]
+
+    first = each(0, 1)
+    replies = tasks.map_index(2, i => both[(first + i) % 2].send())
+    (canceling, handing) = (replies[first], replies[1 - first])
+    expect canceling.status() == 200
+    outcomes = ann.send(Server.changes.mine()).map(it => it.outcome)
+    if handing.status() == 200 {
+      expect outcomes == [:not_set]
+    } else {
+      expect handing.contains("has yet to set out") and outcomes.is_empty()
+    }
+
+    expect revealed(bo, later) == :one("4071")
+  })
+}
+
 test "a change is handed out once, even if the server crashes or its disk fails" with scenarios {
   set_time_limit(2m)
   play(() => {
