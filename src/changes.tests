@@ -231,6 +231,25 @@ test "a party hands a change back before they go" with scenarios, test_tabs {
   })
 }
 
+test "yesterday's screen can't take back a change that has since left with its party"
+    with scenarios, test_tabs {
+  play(() => {
+    (club, ann, bo) = (Club(), joined("Ann"), joined("Bo"))
+    (carrier, later) = (club.approved(ann, 2, 4), club.approved(bo, 6, 7))
+    club.hand_out(carrier, "2958")
+    tab = club.warden.open_tab("/register/{club.hut_id}")
+    tab.set_network(:offline)
+    wait(3h, jumps: 2)
+
+    tab.click("Take it back")
+    tab.click("Call it off")
+    tab.set_network(:ok)
+    wait(1m)
+    expect revealed(bo, later) == :both("4071", "2958")
+    expect tab.screen().contains("The party may have set out")
+  })
+}
+
 test "a party that's back can report, but no longer sees the codes" with scenarios, test_tabs {
   play(() => {
     (club, ann) = (Club(), joined("Ann"))
