@@ -162,11 +162,14 @@ fn set_up_users(name: Str) -> Customer {
   hut_id = admin.send(Server.huts.add(hut_named("Hut {name.size}"), "4071"))
   club = Club { warden: admin, hut_id }
   _ = club.requested(user, 6, 7, companion_ids: [leaver_id])
-  _ = revealed(user, club.approved(user, 8, 9))  // The change below puts this one out of date.
+  later = club.approved(user, 8, 9)
+  club.hand_out(later, "0613")
+  user.send(Server.changes.call_off(hut_id, 1, ""))
+  _ = revealed(user, later)  // The change below puts this one out of date.
   carrier = club.approved(user, 1, 2)
   club.hand_out(carrier, "2958")
   _ = revealed(user, carrier)
-  club.report(user, 1, true)
+  club.report(user, 2, true)
   Customer {
     people: [user],
     staff: [copy admin, copy clerk],  // They may see every user's data.

@@ -113,8 +113,7 @@ export mutation record_own(
   notices.warn_out_of_date(db, edit tx, hut_id)
 }
 
-// A report names the code's number, so that one from an old screen can't settle a later change. A
-// party that can't do the job may say so before they set out.
+// A report names the code's number, so that one from an old screen can't settle a later change.
 export mutation report(
   user: User,
   edit db: State,
@@ -156,6 +155,28 @@ export mutation report(
 
   add_entry(edit db, hut_id, entry(tx, if was_set { :set } else { :not_set }, note: note))
   if not was_set { notices.tell_party(db, edit tx, trip_id, :called_off) }
+}
+
+// A party hands a change back, or a warden takes it back. Unlike a report, that says nothing of
+// what's on the padlock.
+export mutation call_off(
+  user: User,
+  edit db: State,
+  edit tx: Tx,
+  hut_id: Text,
+  number: Int,
+  note: Note,
+) {
+  // However old the caller's screen is, this drops no code that may be on the lock.
+  claim if succeeds {
+    (old db).locks.row(hut_id) is some(saved)
+      and saved.codes.get(number) is some(dropped)
+      and calendar.day_of(old tx.now) < dropped.possible_from
+  }
+
+  claim if succeeds { outcome_of(db, hut_id, number) == some(:not_set) }
+
+  report(user, edit db, edit tx, hut_id, number, false, note)
 }
 
 // For a report that may be wrong. Parties get both codes again until there's another.

@@ -3,13 +3,17 @@ import ../../src/changes { Errand }
 import ../../src/model/hut { Note }
 import ./forms { Buttons, FormDialog }
 
-type Answer = set | not_set
+type Answer = set | not_set | called_off
 
 pub view ReportDialog(errand: Errand, on.close) {
   live title = if errand.has_set_out { "Was the new code set?" } else { "Call off this change?" }
 
   fn send(answer: Answer, note: Note) {
-    await Server.changes.report(errand.hut_id, errand.number, answer is :set, note)
+    if answer is :called_off {
+      await Server.changes.call_off(errand.hut_id, errand.number, note)
+    } else {
+      await Server.changes.report(errand.hut_id, errand.number, answer is :set, note)
+    }
   }
 
   <FormDialog title={@title} on.close={on.close()}>
@@ -32,7 +36,7 @@ pub view ReportDialog(errand: Errand, on.close) {
         <p>
           "Later parties will get only the old code, so make sure that nobody in this party sets the new one."
         </p>
-        <input type="hidden" name="answer" value="not_set"/>
+        <input type="hidden" name="answer" value="called_off"/>
       }
       <div><label>"Note for the register" <textarea name="note"></textarea></label></div>
       <Buttons
