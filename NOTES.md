@@ -42,7 +42,7 @@ Lock changes:
 - Bunks don't limit approvals. The warden is only shown how full the hut would be on its busiest day.
 - A closed hut takes no new requests or approvals, but its approved trips go ahead. No two huts share a name.
 - A combination has 3 to 6 digits, and one that's handed to a party has as many as the padlock has dials.
-- A change can be handed to an approved party up to their first day. They can hand it back before they go.
+- A change can be handed to an approved party up to their first day. Before that day, they can hand it back or a warden can take it back.
 - Nobody can say that a code was set before the trip's first day, and a party can only say so if one of them has revealed it.
 - Canceling a trip before its first day ends its change as not set. After that, the change waits for a report.
 - A warden can reopen the latest report, which makes the change unconfirmed again, and can record a change that they made in person.

@@ -174,7 +174,13 @@ export mutation call_off(
       and calendar.day_of(old tx.now) < dropped.possible_from
   }
 
+  claim succeeds == may_call_off(old db, old tx, hut_id, number)
   claim if succeeds { outcome_of(db, hut_id, number) == some(:not_set) }
+
+  (code, _) = access.code_to_report_on(db, tx, hut_id, number)
+  if code.possible_from <= calendar.day_of(tx.now) {
+    fail calls.invalid("The party may have set out, so this change now needs a report.")
+  }
 
   report(user, edit db, edit tx, hut_id, number, false, note)
 }
@@ -229,6 +235,16 @@ spec fn may_hand_out(db: State, trip_id: Str, digits: Combination, today: Date) 
     and saved.dials == digits.size
     and saved.codes.all(code => code.outcome() != :unconfirmed)
     and not vault.digits_of(db, carrier.plan.hut_id).has(digits)
+}
+
+spec fn may_call_off(db: State, tx: Tx, hut_id: Str, number: Int) -> Bool {
+  saved = db.locks.row(hut_id) else return false
+  code = saved.codes.get(number) else return false
+  trip_id = code.carrier_id else return false
+  carrier = db.trips.row(trip_id) else return false
+  (carrier.includes(tx.user_id) or tx.role >= Role.warden.rank())
+    and code.outcome() == :unconfirmed
+    and calendar.day_of(tx.now) < code.possible_from
 }
 
 // The one code that the hut has gained, if it has those digits and the others are as they were.
