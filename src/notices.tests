@@ -1,4 +1,4 @@
-import server/scenarios { Checkpoint, checkpoint, last_as_reply, wait }
+import server/scenarios { Checkpoint, checkpoint, last_as_reply, set_peer, wait }
 import ./account { joined }
 import ./club { Club, revealed }
 import ./main { play }
@@ -82,5 +82,21 @@ test "a party that's back is reminded every two days until they report" with sce
     club.report(ann, 1, false)
     wait(96h)
     expect news_for("ann", since).size == 2
+  })
+}
+
+test "after an outage, a party isn't asked to set a code that has been called off" with scenarios {
+  play(() => {
+    club = Club()
+    carrier = club.approved(joined("Ann"), 6, 7)
+    since = quiet_moment()
+    set_peer("smtp", :down)
+    club.hand_out(carrier, "2958")
+    wait(20m)
+    club.warden.send(Server.changes.call_off(club.hut_id, 1, ""))
+    wait(1m)
+    set_peer("smtp", :ok)
+    wait(1h)
+    expect news_for("ann", since) == [:called_off]
   })
 }
