@@ -1,11 +1,12 @@
-import server/scenarios { Checkpoint, checkpoint, last_as_reply, set_peer, wait }
-import ./account { joined }
+import server/scenarios { Checkpoint, TestClient, checkpoint, last_as_reply, set_peer, wait }
+import ./account { joined, signed_in }
 import ./club { Club, revealed }
 import ./main { play }
 import ./model/lock { march }
 import ./people { invited }
 import ./trips
 import ./changes
+import ./records
 
 // Waits for any mail that's queued, so that it isn't taken for a later step's.
 fn quiet_moment() -> Checkpoint {
@@ -98,5 +99,68 @@ test "after an outage, a party isn't asked to set a code that has been called of
     set_peer("smtp", :ok)
     wait(1h)
     expect news_for("ann", since) == [:called_off]
+  })
+}
+
+// What a warden can do to an approved trip.
+type Step = hand_out | call_off | reopen | cancel
+
+// Returns false if the step is refused, since the trip or its change isn't in a state for it.
+fn try_step(club: Club, trip_id: Str, step: Step) -> Bool {
+  (warden, hut_id) = (club.warden, club.hut_id)
+  newest = warden.send(Server.records.history(hut_id))[0].number
+  reply = match step {
+    :hand_out => warden.post_call(Server.changes.hand_out(trip_id, "{2958 + newest}"))
+    :call_off => warden.post_call(Server.changes.call_off(hut_id, newest, ""))
+    :reopen => warden.post_call(Server.changes.reopen(hut_id, newest))
+    :cancel => warden.post_call(Server.trips.cancel(trip_id))
+  }
+
+  expect reply.status() < 500
+  reply.status() == 200
+}
+
+// What the page tells a member who has one trip, which has been given a change.
+fn news_on_page(member: TestClient) -> List<News> {
+  is_on = member.send(Server.trips.mine())[0].is_open
+  of_trip: News = if is_on { :approved } else { :canceled }
+  if member.send(Server.changes.mine())[0].outcome is :not_set { return [of_trip, :called_off] }
+  if is_on { [of_trip, :carrying] } else { [of_trip] }
+}
+
+test "whatever happens while mail is held up, none that arrives contradicts the page"
+    with scenarios {
+  steps = [each(Step.all), each(Step.all), each(Step.all)]
+  play(() => {
+    (club, ann) = (Club(), joined("Ann"))
+    since = quiet_moment()
+    set_peer("smtp", :down)
+    id = club.approved(ann, 6, 7)
+    expect try_step(club, id, :hand_out)
+    for step in steps { _ = try_step(club, id, step) }
+    wait(1m)
+    set_peer("smtp", :ok)
+    wait(30m)
+
+    (mailed, shown) = (news_for("ann", since), news_on_page(ann))
+    expect mailed.filter(news => not shown.has(news)) == []
+    expect mailed.has(shown[0]) and news_for("wiremu", since) == []
+  })
+}
+
+test "held-up mail doesn't chase a report that's in, or reach a former warden" with scenarios {
+  play(() => {
+    (club, ann, (_, hana_id)) = (Club(), joined("Ann"), invited("Hana", :warden))
+    club.hand_out(club.approved(ann, 1, 1), "2958")
+    since = quiet_moment()
+    set_peer("smtp", :down)
+    wait(49h)
+    club.report(ann, 1, false)
+    _ = club.requested(ann, 6, 7)
+    signed_in("admin").send(Server.people.set_role(hana_id, :member))
+    set_peer("smtp", :ok)
+    wait(1h)
+    expect news_for("ann", since) == [] and news_for("hana", since) == []
+    expect news_for("wiremu", since) == [:requested]
   })
 }
