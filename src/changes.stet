@@ -27,13 +27,13 @@ pub data Errand {
 export query mine(user: User, now: Now, db: State) -> List<Errand> {
   var errands = List<Errand>()
   for trip_id, trip in access.own_trips(db, user) {
-    codes = db.lock_of(trip.plan.hut_id).codes
-    number = codes.find_last_where(code => code.carrier_id == trip_id) else continue
+    saved = db.lock_of(trip.plan.hut_id)
+    number = saved.last_handed_to(trip_id) else continue
     errands.push(Errand {
       trip_id,
       hut_id: trip.plan.hut_id,
       number,
-      outcome: codes[number].outcome(),
+      outcome: saved.codes[number].outcome(),
       has_set_out: trip.plan.first_day <= calendar.day_of(now),
     })
   }

@@ -2,6 +2,7 @@
 import error
 import json { Json }
 import smtp
+import time { Date }
 import server/backend { Tx }
 import server/jobs
 import server/mail
@@ -81,10 +82,27 @@ fn send_all() {
   Notices {}.run_calls(database, :one_peer, job => send(mailer, site_url, job.value))
 }
 
+// Mail can be held up for days, and then goes in any order. So a notice is only sent while it's
+// true. `rank` is its reader's.
+fn Notice.is_current(self, db: State, rank: Int, today: Date) -> Bool {
+  trip = db.trips.get(@trip_id) else panic("a trip is never deleted")
+  lock = db.lock_of(trip.plan.hut_id)
+  outcome = lock.last_handed_to(@trip_id).map(number => lock.codes[number].outcome())
+  match @news {
+    :requested => trip.stage(today) is :waiting and rank >= Role.warden.rank()
+    :approved | :look_again => trip.is_on(today)
+    :declined | :canceled => true
+    :carrying => outcome == some(:unconfirmed) and trip.is_on(today)
+    :called_off => outcome == some(:not_set)
+    :report_due => outcome == some(:unconfirmed)
+  }
+}
+
 // If this fails, it's called again later.
 fn send(mailer: Mailer, site_url: Href, notice: Notice) {
   member = database.members().get(notice.member_id) else return
-  if member.disabled { return }
+  today = calendar.day_of(Clock.now())
+  if member.disabled or not notice.is_current(database.state(), member.role, today) { return }
 
   address = smtp.Address.parse_international(member.name)
     else fail jobs.give_up(error.other("a member's address can't be mailed"))

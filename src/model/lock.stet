@@ -39,6 +39,11 @@ pub fn Lock.unconfirmed(self) -> Int? {
   if @codes[@newest()].outcome() == :unconfirmed { @newest() } else { none }
 }
 
+// The latest code that a trip's party was to set.
+pub fn Lock.last_handed_to(self, trip_id: Str) -> Int? {
+  @codes.find_last_where(code => code.carrier_id == Text(trip_id))
+}
+
 // A code may be on the padlock unless someone has said that they didn't set it, or that they set a
 // later one.
 pub spec fn Lock.may_open_with(self, number: Int) -> Bool {
