@@ -164,3 +164,25 @@ test "held-up mail doesn't chase a report that's in, or reach a former warden" w
     expect news_for("wiremu", since) == [:requested]
   })
 }
+
+test "a party is told when a cancellation ends their change" with scenarios {
+  play(() => {
+    club = Club()
+    carrier = club.approved(joined("Ann"), 6, 7)
+    club.hand_out(carrier, "2958")
+    since = quiet_moment()
+    club.warden.send(Server.trips.cancel(carrier))
+    expect news_for("ann", since).sorted_by(news => Int(news)) == [:canceled, :called_off]
+  })
+}
+
+test "a party is told when a change that was called off is on again" with scenarios {
+  play(() => {
+    club = Club()
+    club.hand_out(club.approved(joined("Ann"), 6, 7), "2958")
+    club.warden.send(Server.changes.call_off(club.hut_id, 1, ""))
+    since = quiet_moment()
+    club.warden.send(Server.changes.reopen(club.hut_id, 1))
+    expect news_for("ann", since) == [:carrying]
+  })
+}
