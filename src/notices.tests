@@ -186,3 +186,18 @@ test "a party is told when a change that was called off is on again" with scenar
     expect news_for("ann", since) == [:carrying]
   })
 }
+
+test "whatever happens to a change, its party's last mail about it agrees with the page"
+    with scenarios {
+  steps = [Step.hand_out, each(Step.all), each(Step.all), each(Step.all)]
+  play(() => {
+    (club, ann) = (Club(), joined("Ann"))
+    id = club.approved(ann, 6, 7)
+    since = quiet_moment()
+    for step in steps {
+      _ = try_step(club, id, step)
+      mailed = news_for("ann", since).filter(news => news is :carrying | :called_off)
+      if news_on_page(ann) is [_, of_change] { expect mailed.last() == of_change }
+    }
+  })
+}
