@@ -48,5 +48,5 @@ Lock changes:
 - A warden can reopen the latest report, which makes the change unconfirmed again, and can record a change that they made in person.
 - A party counts as past visitors from the day after their trip, whether or not they revealed the code. If one of them knows it, they all do. A trip that's canceled on or after its first day counts as a visit.
 - Huts with the same count are ranked by the age of their code, oldest first.
-- Wardens are mailed each request. A party is mailed when their trip is decided or canceled, when a change is handed to them or called off, when the code that they saw may no longer work, and every two days while they owe a report. No mail has a code in it, and one that's held up is dropped if it's no longer true.
+- Wardens are mailed each request. A party is mailed when their trip is decided or canceled, when a change is handed to them, is off for any reason or is on again, when the code that they saw may no longer work, and every two days while they owe a report. No mail has a code in it, and one that's held up is dropped if it's no longer true.
 - Only a warden can change someone's name. A member who's disabled still counts as knowing what they knew.

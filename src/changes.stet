@@ -153,8 +153,7 @@ export mutation report(
     )
   }
 
-  add_entry(edit db, hut_id, entry(tx, if was_set { :set } else { :not_set }, note: note))
-  if not was_set { notices.tell_party(db, edit tx, trip_id, :called_off) }
+  add_entry(edit db, edit tx, hut_id, if was_set { :set } else { :not_set }, note: note)
 }
 
 // A party hands a change back, or a warden takes it back. Unlike a report, that says nothing of
@@ -195,17 +194,17 @@ export mutation reopen(_: Staff, edit db: State, edit tx: Tx, hut_id: Text, numb
   }
 
   if code.outcome() == :unconfirmed { return }
-  add_entry(edit db, hut_id, entry(tx, :unconfirmed))
+  add_entry(edit db, edit tx, hut_id, :unconfirmed)
   notices.warn_out_of_date(db, edit tx, hut_id)
 }
 
 // A party that never set out can't have changed the lock, so another can be given the job. After
 // that they may have, and the change waits for a report.
-pub fn on_trip_canceled(edit db: State, tx: Tx, hut_id: Str, trip_id: Str) {
+pub fn on_trip_canceled(edit db: State, edit tx: Tx, hut_id: Str, trip_id: Str) {
   saved = db.lock_of(hut_id)
   code = saved.codes[saved.unconfirmed() else return]
   if code.carrier_id == Text(trip_id) and calendar.day_of(tx.now) < code.possible_from {
-    add_entry(edit db, hut_id, entry(tx, :not_set, note: "The trip was canceled."))
+    add_entry(edit db, edit tx, hut_id, :not_set, note: "The trip was canceled.")
   }
 }
 
@@ -223,8 +222,19 @@ fn add_code(warden: Staff, edit db: State, tx: Tx, hut_id: Str, code: Code, digi
   db.locks.put(hut_id, changed)
 }
 
-fn add_entry(edit db: State, hut_id: Str, added: Entry) {
-  db.locks.put(hut_id, db.lock_of(hut_id).with_entry(added) else panic("a party was to set it"))
+// The party may have the new code on paper, so they're told whenever their change goes off or on.
+fn add_entry(edit db: State, edit tx: Tx, hut_id: Str, outcome: Outcome, note: Note = "") {
+  saved = db.lock_of(hut_id)
+  code = saved.codes[saved.newest()]
+  changed = saved.with_entry(entry(tx, outcome, note: note)) else panic("a party was to set it")
+  db.locks.put(hut_id, changed)
+
+  trip_id = code.carrier_id else panic("a party was to set it")
+  if outcome == :not_set {
+    notices.tell_party(db, edit tx, trip_id, :called_off)
+  } else if code.outcome() == :not_set {
+    notices.tell_party(db, edit tx, trip_id, :carrying)
+  }
 }
 
 spec fn may_hand_out(db: State, trip_id: Str, digits: Combination, today: Date) -> Bool {

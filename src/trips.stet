@@ -121,6 +121,6 @@ export mutation cancel(user: User, edit db: State, edit tx: Tx, id: Text) {
   if access.cancel_refusal(user, trip, today) is some(reason) { fail calls.forbidden(reason) }
   trip.status = if trip.status is :approved { :canceled(today) } else { :withdrawn }
   db.trips.put(id, trip)
-  changes.on_trip_canceled(edit db, tx, trip.plan.hut_id, id)
+  changes.on_trip_canceled(edit db, edit tx, trip.plan.hut_id, id)
   notices.tell_party(db, edit tx, id, :canceled)
 }
