@@ -266,3 +266,16 @@ test "a party that's back can report, but no longer sees the codes" with scenari
     expect tab.is_visible("Your party changed the lock. Thank you.")
   })
 }
+
+test "a party whose new code has been swapped for another is told to look again"
+    with scenarios, test_tabs {
+  play(() => {
+    (club, ann) = (Club(), joined("Ann"))
+    id = club.approved(ann, 6, 7)
+    club.hand_out(id, "2958")
+    _ = revealed(ann, id)
+    club.warden.send(Server.changes.call_off(club.hut_id, 1, ""))
+    club.hand_out(id, "0613")
+    expect ann.open_tab("/").texts(css(".reminder a")) == ["See what to do", "Look again"]
+  })
+}
