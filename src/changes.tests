@@ -279,3 +279,20 @@ test "a party whose new code has been swapped for another is told to look again"
     expect ann.open_tab("/").texts(css(".reminder a")) == ["See what to do", "Look again"]
   })
 }
+
+test "the first screen says to look again just when the codes have changed, whoever has the change"
+    with scenarios, test_tabs {
+  (is_carrier, first_day) = (each(true, false), each(1, 6))
+  (looks_before, looks_after) = (each(true, false), each(true, false))
+  play(() => {
+    (club, ann) = (Club(), joined("Ann"))
+    id = club.approved(ann, first_day, 7)
+    if looks_before { _ = revealed(ann, id) }
+    club.hand_out(if is_carrier { copy id } else { club.approved(club.warden, 1, 1) }, "2958")
+    if looks_after { _ = revealed(ann, id) }
+
+    tab = ann.open_tab("/")
+    expect tab.is_visible("Look again") == (looks_before and not looks_after)
+    expect tab.screen().contains("the lock at Kea Hut") == is_carrier
+  })
+}
