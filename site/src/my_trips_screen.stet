@@ -32,7 +32,8 @@ view MyTripsScreen() at "/" in Shell {
           "Your party is changing the lock at {name}."
         </Reminder>
       }
-    } else if @out_of_date.has(trip.id) {
+    }
+    if @out_of_date.has(trip.id) {
       <Reminder trip={trip} link="Look again">
         "The code that you saw for {name} may no longer work."
       </Reminder>
