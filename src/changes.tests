@@ -108,6 +108,18 @@ test "a report from an old screen can't settle a later change" with scenarios {
   })
 }
 
+test "a party whose report is too late isn't told that it can be reopened" with scenarios {
+  play(() => {
+    (club, ann, bo) = (Club(), joined("Ann"), joined("Bo"))
+    club.hand_out(club.approved(ann, 1, 1), "2958")
+    club.report(club.warden, 1, false)
+    club.hand_out(club.approved(bo, 6, 7), "0613")
+    expect club.report(ann, 1, true) fails e
+      and e.message
+        == "Wiremu has already said that it wasn't set. If that's wrong, tell a warden now."
+  })
+}
+
 test "of two opposite reports at once, one stands, and the warden can reopen it" with scenarios {
   play(() => {
     (club, ann, (bo, bo_id)) = (Club(), joined("Ann"), invited("Bo"))
