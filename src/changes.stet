@@ -139,7 +139,9 @@ export mutation report(
   if code.outcome() != :unconfirmed {
     name = account.name_of(db, code.latest.author_id)
     verb = if code.outcome() == :set { "was" } else { "wasn't" }
-    fail calls.invalid("{name} has already said that it {verb} set. A warden can reopen it.")
+    fail calls.invalid(
+      "{name} has already said that it {verb} set. If that's wrong, tell a warden now."
+    )
   }
 
   if was_set and calendar.day_of(tx.now) < code.possible_from {
