@@ -62,3 +62,10 @@ test "a member can't add, edit or close a hut" with scenarios {
     expect ann.send(Server.huts.set_closed(id, true)) fails e and e.kind is :forbidden
   })
 }
+
+test "an extra space doesn't make a hut's name a new one" with scenarios {
+  play(() => {
+    expect Club().with_hut("Kea  Hut") fails e
+      and e.message == "The club already has a hut with that name."
+  })
+}
