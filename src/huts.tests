@@ -69,3 +69,21 @@ test "an extra space doesn't make a hut's name a new one" with scenarios {
       and e.message == "The club already has a hut with that name."
   })
 }
+
+test "no blank or invisible character tells two huts apart, wherever it is" with scenarios {
+  play(() => {
+    club = Club()
+    weka = club.with_hut("Weka Hut")
+    for unseen in [" ", "\t", "\n", "\u{a0}", "\u{ad}", "\u{2009}", "\u{200b}", "\u{feff}"] {
+      for at in [0, 3, 4, 7] {
+        twin = hut_named("Kea Hut"[..at] + unseen + "Kea Hut"[at..])
+        renaming = Edit.of(hut_named("Weka Hut"), twin)
+        expect club.warden.send(Server.huts.add(twin, "1111")) fails e and e.field == "name"
+        expect club.warden.send(Server.huts.update(weka.hut_id, renaming)) fails e
+          and e.field == "name"
+      }
+    }
+
+    for name in ["Kēa Hut", "Kea Hut 2", "Kea Hut 22", "Kea Hut 2 2"] { _ = club.with_hut(name) }
+  })
+}
