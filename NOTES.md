@@ -40,7 +40,7 @@ Lock changes:
 - A party can reveal the codes from approval until the end of their last day. A request that nobody has decided by then lapses.
 - To change a trip's days or party, cancel it and ask again. Nobody can ask for days at a hut where they already have a trip.
 - Bunks don't limit approvals. The warden is only shown how full the hut would be on its busiest day.
-- A closed hut takes no new requests or approvals, but its approved trips go ahead. No two huts share a name.
+- A closed hut takes no new requests or approvals, but its approved trips go ahead. No two huts share a name, and capitals or extra spaces don't make one different.
 - A combination has 3 to 6 digits, and one that's handed to a party has as many as the padlock has dials.
 - A change can be handed to an approved party up to their first day. Before that day, they can hand it back or a warden can take it back.
 - Nobody can say that a code was set before the trip's first day, and a party can only say so if one of them has revealed it.

@@ -63,8 +63,18 @@ export mutation set_closed(_: Staff, edit db: State, id: Text, is_closed: Bool) 
 // With two huts of one name, a party could walk in with the wrong hut's code.
 fn check_name_is_free(db: State, id: Str, name: Str) {
   for row in db.huts.all() {
-    if row.key() != id and unicode.name_key(row.value().details.name) == unicode.name_key(name) {
+    if row.key() != id and as_read(row.value().details.name) == as_read(name) {
       fail calls.invalid("The club already has a hut with that name.", field: "name")
     }
   }
+}
+
+// A page shows a run of spaces as one, and some characters not at all.
+fn as_read(name: Str) -> Text {
+  var visible = ""
+  for character in unicode.nfkc(name).chars {
+    if not unicode.is_default_ignorable(character) { visible.push_char(character) }
+  }
+
+  unicode.name_key(visible.words().list().join(" "))
 }
