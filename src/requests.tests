@@ -81,3 +81,13 @@ test "the warden is warned only when there'd be more people than bunks" with sce
     expect tab.texts(css(".status.warning")) == ["That makes 7 people for 6 bunks"]
   })
 }
+
+test "someone who is in two parties takes one bunk" with scenarios, test_tabs {
+  play(() => {
+    (club, ann, (bo, bo_id)) = (Club(), joined("Ann"), invited("Bo"))
+    _ = club.approved(bo, 6, 7)
+    _ = club.requested(ann, 6, 7, companion_ids: [bo_id])
+    tab = club.warden.open_tab("/requests")
+    expect tab.texts(css(".tile .status")) == ["That makes 2 people for 6 bunks"]
+  })
+}
