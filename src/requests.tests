@@ -4,6 +4,7 @@ import server/scenarios { becomes_true, wait }
 import ./account { joined, signed_in }
 import ./club { Club }
 import ./main { play }
+import ./model/trip { trip_of }
 import ./people { invited }
 import ./huts
 
@@ -90,4 +91,37 @@ test "someone who is in two parties takes one bunk" with scenarios, test_tabs {
     tab = club.warden.open_tab("/requests")
     expect tab.texts(css(".tile .status")) == ["That makes 2 people for 6 bunks"]
   })
+}
+
+// There are few people and few days, so that trips often share them.
+type Walker = ann | bo | cy | di | ed
+type Day = Int where 1 <= it <= 6
+data Stay { leader: Walker, friend: Walker, days: (Day, Day), is_approved: Bool }
+
+fn Stay.trip(self) -> Trip {
+  var party: List<Text> = [@leader.name]
+  if @friend != @leader { party.push(@friend.name) }
+  (first, last) = (min(@days.0, @days.1), max(@days.0, @days.1))
+  trip_of(party, first, last, if @is_approved { :approved } else { :requested })
+}
+
+test "a party and the others add up to a head count on the busiest day" (
+  wanted: Stay,
+  stays: List<Stay>,
+) {
+  (asked, at_hut) = (wanted.trip(), stays.map(stay => stay.trip()))
+  var most = 0
+  for day in min(wanted.days.0, wanted.days.1)..=max(wanted.days.0, wanted.days.1) {
+    var heads = Set.of([wanted.leader, wanted.friend])
+    for stay in stays {
+      if stay.is_approved
+          and min(stay.days.0, stay.days.1) <= day <= max(stay.days.0, stay.days.1) {
+        heads.add_all(Set.of([stay.leader, stay.friend]))
+      }
+    }
+
+    most = max(most, heads.size)
+  }
+
+  expect asked.party().size + most_others(asked, at_hut) == most
 }
