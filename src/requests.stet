@@ -12,7 +12,7 @@ import ./roles { Role }
 import ./state { State }
 import ./trips { ShownTrip }
 
-// `others` is how many people are approved for that hut on the busiest of the trip's days.
+// `others` is how many people outside its party are approved for that hut on its busiest day.
 pub data Waiting { trip: ShownTrip, others: Int }
 
 // The soonest trip comes first.
@@ -37,11 +37,13 @@ export query waiting_count(user: User, now: Now, db: State) -> Int {
 fn most_others(wanted: Trip, at_hut: [Trip]) -> Int {
   sharing = at_hut.filter(it => it.status == :approved and it.plan.overlaps(wanted.plan))
   arrivals = sharing.map(it => max(it.plan.first_day, wanted.plan.first_day))
-  arrivals.map(day => people_on(day, sharing)).max() else 0
+  arrivals.map(day => others_on(day, wanted, sharing)).max() else 0
 }
 
-fn people_on(day: Date, approved: [Trip]) -> Int {
-  approved.filter(it => it.plan.first_day <= day <= it.plan.last_day).sum(it => it.party().size)
+// Someone can be in more than one party.
+fn others_on(day: Date, wanted: Trip, approved: [Trip]) -> Int {
+  there = approved.filter(it => it.plan.first_day <= day <= it.plan.last_day)
+  Set.of(there.flat_map(it => it.party()).filter(id => not wanted.includes(id))).size
 }
 
 pub type Decision = approve | decline
