@@ -1,5 +1,6 @@
 #!/usr/bin/env python3
-# One account asks the built server for thousands of trips. The wardens' lists still have to load.
+# One account asks the built server for thousands of trips. Each query that reads trips still has
+# to answer promptly.
 import datetime
 import http.client
 import json
@@ -9,7 +10,7 @@ import time
 import uuid
 
 REQUESTS = 4000
-LIMIT_SECONDS = 3  # Each list takes about a hundredth of this.
+LIMIT_SECONDS = 3  # This leaves room for a machine that's many times slower.
 ADMIN = {"email": "admin@example.com", "password": "a-long-password"}
 
 connection = http.client.HTTPConnection("127.0.0.1", int(os.environ["PORT"]), timeout=60)
@@ -47,12 +48,21 @@ def check_lists():
     for i in range(REQUESTS):
         day = str(datetime.date.today() + datetime.timedelta(days=2 + i))
         wanted = {"hut_id": hut_id, "first_day": day, "last_day": day, "note": "🥾" * 500}
-        call("trips/request", wanted=wanted)
+        trip_id = json.loads(call("trips/request", wanted=wanted))
+        if i % 4 == 0:
+            call("requests/decide", id=trip_id, decision="approve", reply="")
 
-    lists = [("requests/waiting", REQUESTS), ("requests/all_trips", REQUESTS), ("register/ranking", 1)]
-    for export, size in lists:
+    for export, arguments, size in [
+        ("trips/mine", {}, REQUESTS),
+        ("changes/mine", {}, 0),
+        ("codes/out_of_date", {}, 0),
+        ("register/ranking", {}, 1),
+        ("records/knowers", {"hut_id": hut_id}, 1),
+        ("requests/all_trips", {}, REQUESTS),
+        ("requests/waiting", {}, REQUESTS * 3 // 4),
+    ]:
         began = time.monotonic()
-        body = call(export)
+        body = call(export, **arguments)
         seconds = time.monotonic() - began
         assert len(json.loads(body)) == size, export
         assert seconds < LIMIT_SECONDS, f"{export} took {seconds:.1f} s"
