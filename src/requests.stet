@@ -18,9 +18,15 @@ pub data Waiting { trip: ShownTrip, others: Int }
 // The soonest trip comes first.
 export query waiting(warden: Staff, now: Now, db: State) -> List<Waiting> {
   (user, today) = (User.of_staff(warden), calendar.day_of(now))
+
+  // There may be thousands of requests, so each hut's trips are read just once.
+  approved = Map.of(db.huts.all().keys(), id => {
+    (copy id, access.trips_to(db, warden, id).values().filter(it => it.status == :approved))
+  })
+
   listed = access.waiting_trips(db, warden, today).map((id, trip) => Waiting {
     trip: trips.shown(db, user, id, trip, today),
-    others: most_others(trip, access.trips_to(db, warden, trip.plan.hut_id).values()),
+    others: most_others(trip, approved.get(trip.plan.hut_id) else panic("a hut is never removed")),
   })
 
   listed.sorted_by(it => it.trip.first_day)
