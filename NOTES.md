@@ -34,6 +34,7 @@ Lock changes:
 - A hut has at most one unconfirmed change.
 - Only the party that was given a change, or a warden, says how it went.
 - A change that may be on the lock is never dropped without someone saying how it went.
+- A report stands until a warden reopens it.
 
 ## Other rules
 - Days are New Zealand's, wherever the server or the reader is.

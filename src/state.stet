@@ -173,6 +173,12 @@ pub State is saved_state.Stored {
     )
     proved require kept_changes
 
+    kept_outcomes = tx.keeps_rule(
+      "a report stands until it's reopened",
+      locks.all_changes(before.locks, (_, was, now) => transitions.reverses_no_report(was, now)),
+    )
+    proved require kept_outcomes
+
     kept_first_days = tx.keeps_rule(
       "no code is confirmed before its first day",
       locks.all_changes(before.locks, (_, was, now) => actor.confirms_nothing_early(was, now)),

@@ -43,8 +43,11 @@ fn combinations_of(all: List<combination.Combination>) -> Private<Combinations> 
 // Returns the first rule that someone would break by making this edit on that day of March. Wiremu
 // is the warden. Where an edit breaks several rules, a test names the one that it's about.
 fn rule_broken(user_id: Str, day: Int, make_edit: fn(edit State)) -> Text? {
+  rule_broken_in(sample_state(), user_id, day, make_edit)
+}
+
+fn rule_broken_in(before: State, user_id: Str, day: Int, make_edit: fn(edit State)) -> Text? {
   role = if user_id == "wiremu" { Role.warden } else { Role.member }
-  before = sample_state()
   var after = copy before, tx = saved_state.fake_tx(user_id, march(day).start_of_day(), role.rank())
   make_edit(edit after)
   saved_state.run_rules(before, after, edit tx)
@@ -193,6 +196,21 @@ test "a change isn't ended by closing the hut, by another code, or in someone el
   })
 
   expect by_closing == only_by_report
+}
+
+test "a report stands until it's reopened" {
+  (said, opposite) = each((Outcome.set, Outcome.not_set), (Outcome.not_set, Outcome.set))
+  var before = sample_state()
+  report(edit before, "wiremu", said)
+
+  outcome = each(opposite, Outcome.unconfirmed)
+  changed = reported_lock(outcome: said).with_entry(entry_of(outcome)) else panic("refused")
+  broken = rule_broken_in(before, "wiremu", 6, db => db.locks.put("kea", changed))
+  expect if outcome == opposite {
+    broken == "a report stands until it's reopened"
+  } else {
+    broken is none
+  }
 }
 
 fn set_by_warden(day: Int) -> Code {

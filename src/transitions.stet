@@ -64,6 +64,15 @@ pub fn Actor.drops_no_change(self, old_lock: Lock?, new_lock: Lock?, is_alone: B
     or (is_alone and code.latest.author_id == @id and after.newest() == number)
 }
 
+// A report that was turned straight into its opposite would swap the one code that parties get.
+pub fn reverses_no_report(old_lock: Lock?, new_lock: Lock?) -> Bool {
+  before = old_lock else return true
+  all_changed_codes(old_lock, new_lock, (number, code) => {
+    was = before.codes.get(number) else return true
+    was.outcome() == :unconfirmed or code.outcome() == :unconfirmed
+  })
+}
+
 // Whether `rule` is true of each code that was added or edited. It's also given the code's number.
 fn all_changed_codes(old_lock: Lock?, new_lock: Lock?, rule: fn(Int, Code) -> Bool) -> Bool {
   for number, code in (new_lock else return true).codes {
