@@ -128,7 +128,13 @@ export mutation report(
       and outcome_of(db, hut_id, number) == some(if was_set { :set } else { :not_set })
   }
 
-  claim if succeeds and was_set and not access.is_warden(user) {
+  claim if succeeds {
+    latest_entry(db, hut_id, number) is some(said)
+      and said.note == note
+      and said.author_id == old tx.user_id
+  }
+
+  claim if succeeds and was_set and user.role < Role.warden.rank() {
     db.locks.row(hut_id) is some(saved)
       and saved.codes.get(number) is some(reported)
       and reported.carrier_id is some(id)
@@ -259,16 +265,25 @@ spec fn may_call_off(db: State, tx: Tx, hut_id: Str, number: Int) -> Bool {
     and calendar.day_of(tx.now) < code.possible_from
 }
 
-// The one code that the hut has gained, if it has those digits and the others are as they were.
+// The one code that the hut has gained, if it has those digits and the others are as they were. The
+// padlock has to have a dial for each digit, since the next combination is checked against that.
 spec fn code_added(before: State, after: State, hut_id: Str, digits: Combination) -> Code? {
   was = try before.locks.row(hut_id)
   now = try after.locks.row(hut_id)
   added = try now.codes.last()
   has_digits = vault.digits_of(after, hut_id) == vault.digits_of(before, hut_id) + [digits]
-  if has_digits and now.codes == was.codes + [added] { added } else { none }
+  if has_digits and now.dials == digits.size and now.codes == was.codes + [added] {
+    added
+  } else {
+    none
+  }
+}
+
+spec fn latest_entry(db: State, hut_id: Str, number: Int) -> Entry? {
+  saved = try db.locks.row(hut_id)
+  saved.codes.get(number)?.latest
 }
 
 spec fn outcome_of(db: State, hut_id: Str, number: Int) -> Outcome? {
-  saved = try db.locks.row(hut_id)
-  saved.codes.get(number)?.latest.outcome
+  latest_entry(db, hut_id, number)?.outcome
 }

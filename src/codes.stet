@@ -43,6 +43,7 @@ export mutation reveal_for_trip(user: User, edit db: State, edit tx: Tx, id: Tex
 }
 
 export query for_warden(warden: Staff, db: State, hut_id: Text) -> Codes {
+  claim succeeds == (db.huts.row(hut_id) is not none)
   claim if succeeds {
     is_due(result, db, hut_id, warden.id, as_warden) and has_just_working_codes(result, db, hut_id)
   }

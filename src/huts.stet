@@ -34,6 +34,8 @@ export mutation add(
     vault.digits_of(db, result) == vault.digits_of(old db, result) + [combination]
   }
 
+  claim if succeeds { db.locks.row(result)?.dials == combination.size }
+
   id = tx.new_id()
   check_name_is_free(db, id, details.name)
   first = Code {
