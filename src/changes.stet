@@ -185,7 +185,7 @@ export mutation call_off(
   claim if succeeds { outcome_of(db, hut_id, number) == some(:not_set) }
 
   (code, _) = access.code_to_report_on(db, tx, hut_id, number)
-  if code.possible_from <= calendar.day_of(tx.now) {
+  if code.outcome() == :unconfirmed and code.possible_from <= calendar.day_of(tx.now) {
     fail calls.invalid("The party may have set out, so this change now needs a report.")
   }
 

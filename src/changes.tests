@@ -120,6 +120,17 @@ test "a party whose report is too late isn't told that it can be reopened" with 
   })
 }
 
+test "a call-off that's too late says whether a report is still needed" with scenarios {
+  play(() => {
+    (club, ann) = (Club(), joined("Ann"))
+    club.hand_out(club.approved(ann, 1, 2), "2958")
+    calling_off = Server.changes.call_off(club.hut_id, 1, "")
+    expect ann.send(calling_off) fails e and e.message.contains("now needs a report")
+    club.report(club.warden, 1, true)
+    expect ann.send(calling_off) fails e and e.message.contains("already said that it was set")
+  })
+}
+
 test "of two opposite reports at once, one stands, and the warden can reopen it" with scenarios {
   play(() => {
     (club, ann, (bo, bo_id)) = (Club(), joined("Ann"), invited("Bo"))
