@@ -56,3 +56,27 @@ test "the history has every step, and the last report can be reopened" with scen
     expect revealed(ann, id) == :both("4071", "0613")
   })
 }
+
+test "a canceled trip's change can't be reopened until its first day" with scenarios, test_tabs {
+  today = each(1, 9, 10)
+  play(() => {
+    (club, ann) = (Club(), joined("Ann"))
+    id = club.approved(ann, 10, 11)
+    club.hand_out(id, "2958")
+    ann.send(Server.trips.cancel(id))
+    wait(24h * (today - 1), jumps: 2)
+
+    tab = club.warden.open_tab("/register/{club.hut_id}")
+    if today < 10 {
+      expect not tab.is_visible("Reopen")
+      expect club.warden.send(Server.changes.reopen(club.hut_id, 1)) fails e
+        and e.message
+          == "That trip is canceled, so its change can't be reopened until Wed 10 Mar 2027."
+    } else {
+      tab.click("Reopen")
+      tab.click("Reopen the change")
+      expect tab.is_visible("Report for them")
+      expect ann.open_tab("/trips/{id}").is_visible("Say how it went")
+    }
+  })
+}
