@@ -194,6 +194,19 @@ pub State is saved_state.Stored {
     )
     proved require kept_carriers
 
+    kept_going = tx.keeps_rule(
+      "before its first day, a change is only open while its trip is on",
+      locks.all_changes(
+        before.locks,
+        (_, was, now) => actor.opens_no_stranded_change(after, was, now),
+      )
+        and trips.all_changes(
+          before.trips,
+          (id, _, now) => actor.strands_no_change(after, id, now),
+        ),
+    )
+    proved require kept_going
+
     kept_lookers = tx.keeps_rule(
       "a code is revealed only by a warden, or for one's own approved trip",
       looks.all_changes(before.looks, (look, _, _) => actor.may_look(before, look)),

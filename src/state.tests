@@ -135,11 +135,12 @@ test "only a warden decides on a trip, and only once" {
   expect not may_set("wiremu", "declined", :approved)
 }
 
+// The trip to Weka Hut has no change that a cancellation would have to end.
 test "only the leader or a warden cancels, and that can't hide a visit" {
-  expect may_set(each("ann", "wiremu"), "approved", :canceled(march(5)))
-  expect not may_set("bo", "approved", :canceled(march(5)))
+  expect may_set(each("ann", "wiremu"), "elsewhere", :canceled(march(5)))
+  expect not may_set("bo", "elsewhere", :canceled(march(5)))
   expect not may_set("bo", "requested", :withdrawn)
-  expect not may_set("ann", "approved", each(:withdrawn, :canceled(march(4))))
+  expect not may_set("ann", "elsewhere", each(:withdrawn, :canceled(march(4))))
   expect not may_set("cy", "finished", :canceled(march(5)))
 }
 
@@ -169,11 +170,13 @@ test "only a change's party or a warden says how it went" {
 }
 
 const only_by_report = "a change that may be on the lock is only ended by a report"
+const only_while_on = "before its first day, a change is only open while its trip is on"
 
-test "canceling a trip can end its change only before its first day" {
+test "canceling a trip has to end its change before its first day, and can't from then on" {
   (user_id, day) = (each("ann", "wiremu"), each(5, 6, 7))
   canceled = trip_of(["ann", "bo"], 6, 7, :canceled(march(day)))
-  expect rule_broken(user_id, day, db => db.trips.put("approved", canceled)) is none
+  left_open = rule_broken(user_id, day, db => db.trips.put("approved", canceled))
+  expect if day == 5 { left_open == only_while_on } else { left_open is none }
 
   broken = rule_broken(user_id, day, db => {
     db.trips.put("approved", canceled)
@@ -181,6 +184,17 @@ test "canceling a trip can end its change only before its first day" {
   })
 
   expect if day == 5 { broken is none } else { broken == only_by_report }
+}
+
+test "a canceled trip's change is only put back on from its first day" {
+  var before = sample_state()
+  before.trips.put("approved", trip_of(["ann", "bo"], 6, 7, :canceled(march(4))))
+  report(edit before, "ann", :not_set)
+
+  day = each(5, 6)
+  reopened = before.lock_of("kea").with_entry(entry_of(:unconfirmed)) else panic("refused")
+  broken = rule_broken_in(before, "wiremu", day, db => db.locks.put("kea", reopened))
+  expect if day == 5 { broken == only_while_on } else { broken is none }
 }
 
 test "a change isn't ended by closing the hut, by another code, or in someone else's name" {

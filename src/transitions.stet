@@ -110,6 +110,26 @@ pub fn Actor.hands_out_in_time(
   })
 }
 
+// Before its first day, nobody can say that a change was set, so it may only wait on a party that's
+// still going.
+pub fn Actor.opens_no_stranded_change(self, db: State, old_lock: Lock?, new_lock: Lock?) -> Bool {
+  all_changed_codes(old_lock, new_lock, (_, code) => {
+    code.outcome() != :unconfirmed
+      or code.possible_from <= @today
+      or db.carrier_of(code)?.status == some(:approved)
+  })
+}
+
+// The same, where it's the trip that changes and not the lock.
+pub fn Actor.strands_no_change(self, db: State, trip_id: Str, new_trip: Trip?) -> Bool {
+  after = new_trip else return true
+  if after.status is not :canceled(_) { return true }
+
+  saved = db.locks.get(after.plan.hut_id) else return true
+  code = saved.codes[saved.unconfirmed() else return true]
+  code.carrier_id != Text(trip_id) or code.possible_from <= @today
+}
+
 // The vault shows no digits without a look, so this also limits who can ever be shown them.
 pub fn Actor.may_look(self, db: State, look: Look) -> Bool {
   (hut_id, _, member_id, trip_id) = look
