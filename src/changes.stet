@@ -8,7 +8,7 @@ import ./account
 import ./model/calendar
 import ./model/combination { Combination }
 import ./model/hut { Note }
-import ./model/lock { Code, Entry, Outcome }
+import ./model/lock { Code, Entry, Lock, Outcome }
 import ./notices
 import ./roles { Role }
 import ./state { State }
@@ -194,16 +194,33 @@ export mutation call_off(
 
 // For a report that may be wrong. Parties get both codes again until there's another.
 export mutation reopen(_: Staff, edit db: State, edit tx: Tx, hut_id: Text, number: Int) {
+  claim if old tx.role >= Role.warden.rank() {
+    succeeds == may_reopen(old db, hut_id, number, calendar.day_of(old tx.now))
+  }
+
   claim if succeeds { outcome_of(db, hut_id, number) == some(:unconfirmed) }
 
   (code, _) = access.code_to_report_on(db, tx, hut_id, number)
-  if number != db.lock_of(hut_id).newest() {
-    fail calls.invalid("The hut has been given another combination since.")
+  if reopen_refusal(db, db.lock_of(hut_id), number, calendar.day_of(tx.now)) is some(reason) {
+    fail calls.invalid(reason)
   }
 
   if code.outcome() == :unconfirmed { return }
   add_entry(edit db, edit tx, hut_id, :unconfirmed)
   notices.warn_out_of_date(db, edit tx, hut_id)
+}
+
+// Returns why a party's change can't be reopened, or none if it can.
+pub fn reopen_refusal(db: State, saved: Lock, number: Int, today: Date) -> Text? {
+  if number != saved.newest() { return "The hut has been given another combination since." }
+
+  code = saved.codes[number]
+  if today < code.possible_from and db.carrier_of(code)?.status != some(:approved) {
+    first_day = days.day(code.possible_from)
+    return "That trip is canceled, so its change can't be reopened until {first_day}."
+  }
+
+  none
 }
 
 // A party that never set out can't have changed the lock, so another can be given the job. After
@@ -263,6 +280,14 @@ spec fn may_call_off(db: State, tx: Tx, hut_id: Str, number: Int) -> Bool {
   (carrier.includes(tx.user_id) or tx.role >= Role.warden.rank())
     and code.outcome() == :unconfirmed
     and calendar.day_of(tx.now) < code.possible_from
+}
+
+spec fn may_reopen(db: State, hut_id: Str, number: Int, today: Date) -> Bool {
+  saved = db.locks.row(hut_id) else return false
+  code = saved.codes.get(number) else return false
+  trip_id = code.carrier_id else return false
+  carrier = db.trips.row(trip_id) else return false
+  number == saved.codes.size - 1 and (carrier.status == :approved or code.possible_from <= today)
 }
 
 // The one code that the hut has gained, if it has those digits and the others are as they were. The

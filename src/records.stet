@@ -4,6 +4,7 @@ import time { Date }
 import server/backend { Now, Staff }
 import ./access
 import ./account
+import ./changes
 import ./model/calendar
 import ./model/knowledge
 import ./model/lock { Code, Outcome }
@@ -83,9 +84,10 @@ pub data Event {
 }
 
 // The newest comes first.
-export query history(_: Staff, db: State, hut_id: Text) -> List<Event> {
+export query history(_: Staff, now: Now, db: State, hut_id: Text) -> List<Event> {
   _ = access.hut(db, hut_id)
   saved = db.lock_of(hut_id)
+  may_reopen = changes.reopen_refusal(db, saved, saved.newest(), calendar.day_of(now)) is none
   var events = List<Event>()
   for number, code in saved.codes {
     for i, entry in code.earlier + [code.latest] {
@@ -98,7 +100,7 @@ export query history(_: Staff, db: State, hut_id: Text) -> List<Event> {
         leader: leader_name(db, code),
         day: calendar.day_of(entry.at),
         note: entry.note,
-        may_reopen: is_last and deed is :confirmed | :not_set,
+        may_reopen: may_reopen and is_last and deed is :confirmed | :not_set,
       })
     }
   }

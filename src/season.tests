@@ -209,7 +209,9 @@ fn Season.report(edit self, hut: Int) {
 fn Season.reopen(edit self, hut: Int) {
   padlock = copy @book.padlocks[hut]
   reply = @client(warden).post_call(Server.changes.reopen(padlock.hut_id, padlock.issued.size - 1))
-  if @went_ahead(:reopen, reply, padlock.newest().carrier is not none) {
+  is_allowed = padlock.newest().carrier is some(trip)
+    and not (@book.outings[trip].fate is :canceled(_) and @book.today < @book.outings[trip].first)
+  if @went_ahead(:reopen, reply, is_allowed) {
     @book.padlocks[hut].say(none)
     @book.padlocks[hut].is_misreported = false
   }
