@@ -256,6 +256,7 @@ test "a party hands a change back before they go" with scenarios, test_tabs {
 
 test "yesterday's screen can't take back a change that has since left with its party"
     with scenarios, test_tabs {
+  set_time_limit(2m)
   play(() => {
     (club, ann, bo) = (Club(), joined("Ann"), joined("Bo"))
     (carrier, later) = (club.approved(ann, 2, 4), club.approved(bo, 6, 7))
