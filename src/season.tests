@@ -106,7 +106,7 @@ fn Season.request(edit self) {
 
   clashes = @book.outings.any(it => {
     it.hut == hut
-      and it.party.has(party[0])
+      and it.party[0] == party[0]
       and it.is_open(@book.today)
       and max(first, it.first) <= min(last, it.last)
   })

@@ -95,7 +95,13 @@ export mutation request(user: User, edit db: State, edit tx: Tx, wanted: Request
 
   check_companions(tx, companion_ids)
   plan = Plan { hut_id, leader_id: tx.user_id, companion_ids, first_day, last_day, note }
-  if access.own_trips(db, user).any((_, own) => own.is_open(today) and own.plan.overlaps(plan)) {
+
+  // A companion isn't asked, so being named mustn't stop them.
+  is_leading_another = access.own_trips(db, user).any((_, own) => {
+    own.plan.leader_id == user.id and own.is_open(today) and own.plan.overlaps(plan)
+  })
+
+  if is_leading_another {
     fail calls.invalid("You already have a trip to that hut on those days.")
   }
 

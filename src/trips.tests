@@ -58,6 +58,16 @@ test "a request that makes no sense is refused with a reason" with scenarios {
   })
 }
 
+test "only a trip that you lead stops you asking for those days" with scenarios {
+  play(() => {
+    (club, ann, (bo, bo_id)) = (Club(), joined("Ann"), invited("Bo"))
+    id = club.requested(ann, 3, 4, companion_ids: [bo_id])
+    if each(true, false) { club.approve(id) }
+    _ = club.requested(bo, 4, 5)
+    expect club.requested(ann, 4, 5) fails e and e.message.contains("already have a trip")
+  })
+}
+
 test "a trip is asked for once, even if that's sent again after a crash" with scenarios {
   play(() => {
     (club, ann) = (Club(), joined("Ann"))
