@@ -77,8 +77,16 @@ pub data Request {
   note: Note = "",
 }
 
+// These limit a new request. A trip that's already saved may exceed them, so they aren't on `Plan`.
+const max_days = 21
+const max_days_ahead = 365
+
 // Returns the new trip's id.
 export mutation request(user: User, edit db: State, edit tx: Tx, wanted: Request) -> Text {
+  spec is_fair = may_request(old db, user.id, wanted, calendar.day_of(old tx.now))
+  claim if succeeds { is_fair }
+  claim if is_fair and wanted.companion_ids.is_empty() { succeeds }
+
   Request { hut_id, first_day, last_day, companion_ids, note } = wanted
   today = calendar.day_of(tx.now)
   if access.hut(db, hut_id).is_closed {
@@ -89,8 +97,22 @@ export mutation request(user: User, edit db: State, edit tx: Tx, wanted: Request
     fail calls.invalid("That day has already passed.", field: "first_day")
   }
 
+  if first_day.day_number() - today.day_number() > max_days_ahead {
+    fail calls.invalid(
+      "A trip can begin at most {max_days_ahead} days from today.",
+      field: "first_day",
+    )
+  }
+
   if last_day < first_day {
     fail calls.invalid("A trip can't end before it begins.", field: "last_day")
+  }
+
+  if last_day.day_number() - first_day.day_number() + 1 > max_days {
+    fail calls.invalid(
+      "A trip can cover at most {max_days} days, counting both ends.",
+      field: "last_day",
+    )
   }
 
   check_companions(tx, companion_ids)
@@ -129,4 +151,23 @@ export mutation cancel(user: User, edit db: State, edit tx: Tx, id: Text) {
   db.trips.put(id, trip)
   changes.on_trip_canceled(edit db, edit tx, trip.plan.hut_id, id)
   notices.tell_party(db, edit tx, id, :canceled)
+}
+
+// This leaves out whether the companions are members, each named once.
+spec fn may_request(db: State, member_id: Str, wanted: Request, today: Date) -> Bool {
+  (first, last) = (wanted.first_day.day_number(), wanted.last_day.day_number())
+  leads_another = any id: Text {
+    db.trips.row(id) is some(other)
+      and other.plan.leader_id == member_id
+      and other.plan.hut_id == wanted.hut_id
+      and other.status is :requested | :approved
+      and other.plan.first_day <= wanted.last_day
+      and wanted.first_day <= other.plan.last_day
+  }
+
+  db.huts.row(wanted.hut_id)?.is_closed == false
+    and today <= wanted.first_day <= wanted.last_day
+    and first <= today.day_number() + 365
+    and last < first + 21
+    and not leads_another
 }

@@ -58,6 +58,32 @@ test "a request that makes no sense is refused with a reason" with scenarios {
   })
 }
 
+test "a request covers at most 21 days, counting both ends" with scenarios {
+  play(() => {
+    club = Club()
+    _ = club.requested(joined("Ann"), 2, 22)
+    expect club.requested(joined("Bo"), 2, 23) fails e and e.field == "last_day"
+  })
+}
+
+fn day_trip(club: Club, year: Int, month: Int, day: Int) -> Request {
+  date = Date.of(year, month, day) else panic("there's no such day")
+  Request { hut_id: club.hut_id, first_day: date, last_day: date }
+}
+
+test "a request begins at most 365 days from today in New Zealand" with scenarios {
+  play(() => {
+    (club, ann) = (Club(), joined("Ann"))
+    _ = ann.send(Server.trips.request(day_trip(club, 2028, 2, 29)))
+    for too_far in [day_trip(club, 2028, 3, 1), day_trip(club, 9999, 12, 31)] {
+      expect ann.send(Server.trips.request(too_far)) fails e and e.field == "first_day"
+    }
+
+    scenarios.wait(3h)
+    _ = ann.send(Server.trips.request(day_trip(club, 2028, 3, 1)))
+  })
+}
+
 test "only a trip that you lead stops you asking for those days" with scenarios {
   play(() => {
     (club, ann, (bo, bo_id)) = (Club(), joined("Ann"), invited("Bo"))
@@ -106,6 +132,25 @@ test "a member asks for a trip with a friend, mends a mistake, and cancels"
     tab.click("Cancel trip")
     tab.click("Yes, cancel it")
     expect tab.is_visible("Canceled") and not tab.is_visible("Cancel trip")
+  })
+}
+
+test "a request that's over a limit is told the limit, at its field" with scenarios, test_tabs {
+  (first, last, field, message) = each(
+    (
+      "2027-03-02",
+      "2027-03-23",
+      "Walking out",
+      "A trip can cover at most 21 days, counting both ends.",
+    ),
+    ("2028-03-01", "2028-03-01", "Walking in", "A trip can begin at most 365 days from today."),
+  )
+  play(() => {
+    tab = joined("Ann").open_tab("/new-trip?hut={Club().hut_id}")
+    tab.type("Walking in", first)
+    tab.type("Walking out", last)
+    tab.click("Send request")
+    expect tab.is_visible(message) and tab.attribute(field, "aria-invalid") == "true"
   })
 }
 
