@@ -28,6 +28,7 @@ blockquote {
 .form-dialog { width: 32rem }
 .field-pair { display: grid; grid-template-columns: 1fr 1fr; gap: 1rem }
 .field-pair > * { min-width: 0 }
+.under-choice { margin-top: -0.5rem; padding-inline-start: 1.5rem }
 .party-field { --gap: 0.375rem }
 input.combination {
   max-width: 11rem;

@@ -9,6 +9,7 @@ import ./model/calendar
 import ./model/combination { Combination }
 import ./model/hut { Note }
 import ./model/lock { Code, Entry, Lock, Outcome }
+import ./model/trip { Trip }
 import ./notices
 import ./roles { Role }
 import ./state { State }
@@ -59,8 +60,14 @@ export mutation hand_out(
   }
 
   trip = access.trip(db, User.of_staff(warden), trip_id)
-  if not trip.can_take_change(calendar.day_of(tx.now)) {
+  today = calendar.day_of(tx.now)
+  if not trip.can_take_change(today) {
     fail calls.invalid("Choose a party that's approved, and has yet to set out.", field: "trip_id")
+  }
+
+  out = under_way(access.trips_to(db, warden, trip.plan.hut_id), today)
+  if lockout_refusal(db, out, trip_id, trip.plan.first_day) is some(reason) {
+    fail calls.invalid(reason, field: "trip_id")
   }
 
   dials = db.lock_of(trip.plan.hut_id).dials
@@ -80,6 +87,26 @@ export mutation hand_out(
   add_code(warden, edit db, tx, trip.plan.hut_id, code, combination)
   notices.tell_party(db, edit tx, trip_id, :carrying)
   notices.warn_out_of_date(db, edit tx, trip.plan.hut_id)
+}
+
+pub fn under_way(take at_hut: Map<Text, Trip>, today: Date) -> Map<Text, Trip> {
+  at_hut.retain((_, trip) => trip.stage(today) is :under_way)
+  at_hut
+}
+
+// A party that's already out may have no signal, and so can't be given a new code. This returns who
+// could be locked out if that trip had a change, or none if nobody could.
+pub fn lockout_refusal(db: State, out: Map<Text, Trip>, trip_id: Str, first_day: Date) -> Text? {
+  var reasons = List<Text>()
+  for id, other in out {
+    if id != trip_id and first_day <= other.plan.last_day {
+      leader = account.name_of(db, other.plan.leader_id)
+      reasons.push("{leader}'s party is out until {days.day(other.plan.last_day)}")
+    }
+  }
+
+  if reasons.is_empty() { return none }
+  "This party can't be chosen, since {reasons.join(", and ")}."
 }
 
 // For a combination that the warden set themselves, perhaps on a new padlock.
@@ -267,9 +294,21 @@ spec fn may_hand_out(db: State, trip_id: Str, digits: Combination, today: Date) 
   saved = db.locks.row(carrier.plan.hut_id) else return false
   carrier.status == :approved
     and today <= carrier.plan.first_day
+    and not is_another_party_out(db, trip_id, carrier, today)
     and saved.dials == digits.size
     and saved.codes.all(code => code.outcome() != :unconfirmed)
     and not vault.digits_of(db, carrier.plan.hut_id).has(digits)
+}
+
+spec fn is_another_party_out(db: State, trip_id: Str, carrier: Trip, today: Date) -> Bool {
+  any id: Text {
+    id != trip_id
+      and db.trips.row(id) is some(other)
+      and other.status == :approved
+      and other.plan.hut_id == carrier.plan.hut_id
+      and other.plan.first_day <= today
+      and carrier.plan.first_day <= other.plan.last_day
+  }
 }
 
 spec fn may_call_off(db: State, tx: Tx, hut_id: Str, number: Int) -> Bool {

@@ -64,6 +64,41 @@ test "a change goes to one approved party that's yet to set out, and fits the pa
   })
 }
 
+test "a change isn't handed out while another party is out until its first day" with scenarios {
+  play(() => {
+    club = Club()
+    out = club.approved(joined("Bo"), 1, 5)
+    expect club.hand_out(club.approved(joined("Ann"), 5, 6), "2958") fails e
+      and e.message == "This party can't be chosen, since Bo's party is out until Fri 5 Mar 2027."
+    later = club.approved(joined("Cy"), 6, 7)
+    club.hand_out(each(later, out), "2958")
+  })
+}
+
+test "only another approved trip to that hut that has begun stops a change" with scenarios {
+  play(() => {
+    (club, bo) = (Club(), joined("Bo"))
+    bo.send(Server.trips.cancel(club.approved(bo, 1, 5)))
+    _ = club.approved(bo, 2, 5)
+    _ = club.with_hut("Weka Hut").approved(bo, 1, 5)
+    _ = club.requested(joined("Cy"), 1, 5)
+    club.hand_out(club.approved(joined("Ann"), each(1, 5), 6), "2958")
+  })
+}
+
+test "a party that's out doesn't stop anyone saying what's on the lock" with scenarios {
+  play(() => {
+    (club, bo) = (Club(), joined("Bo"))
+    club.hand_out(club.approved(joined("Ann"), 1, 2), "2958")
+    out = club.approved(bo, 1, 5)
+    club.report(club.warden, 1, false)
+    club.warden.send(Server.changes.reopen(club.hut_id, 1))
+    club.report(club.warden, 1, true)
+    club.warden.send(Server.changes.record_own(club.hut_id, "0613", march(1)))
+    expect revealed(bo, out) == :one("0613")
+  })
+}
+
 test "a warden's own change is for a day that has come, and may be a new padlock" with scenarios {
   play(() => {
     (club, ann) = (Club(), joined("Ann"))
@@ -312,7 +347,7 @@ test "the first screen says to look again just when the codes have changed, whoe
     (club, ann) = (Club(), joined("Ann"))
     id = club.approved(ann, first_day, 7)
     if looks_before { _ = revealed(ann, id) }
-    club.hand_out(if is_carrier { copy id } else { club.approved(club.warden, 1, 1) }, "2958")
+    club.hand_out(if is_carrier { copy id } else { club.approved(club.warden, 8, 8) }, "2958")
     if looks_after { _ = revealed(ann, id) }
 
     tab = ann.open_tab("/")

@@ -21,7 +21,8 @@ pub data Party {
   first_day: Date,
   last_day: Date,
   readiness: Readiness,
-  can_take_change: Bool,
+  can_take_change: Bool,          // going by their own trip alone
+  lockout_refusal: Text? = none,  // who else is out, if that stops them
 }
 
 // `left_knowing` is what the hut's count will be if it's confirmed, once its party is back.
@@ -76,9 +77,12 @@ fn standing(db: State, warden: Staff, hut_id: Str, today: Date) -> Standing {
 
   hut = ListedHut(hut_id, access.hut(db, hut_id))
   (lock, at_hut) = (db.lock_of(hut_id), access.trips_to(db, warden, hut_id))
+  out = changes.under_way(at_hut, today)
   var parties = List<Party>()
   for id, trip in at_hut {
-    if trip.is_on(today) { parties.push(party(db, id, trip, today)) }
+    if not trip.is_on(today) { continue }
+    lockout_refusal = changes.lockout_refusal(db, out, id, trip.plan.first_day)
+    parties.push(Party { ..party(db, id, trip, today), lockout_refusal })
   }
 
   Standing {

@@ -166,6 +166,50 @@ test "of two huts with the same count, the one with the older code is first" wit
   })
 }
 
+test "the dialog says who is out, and an old screen is refused in the same words"
+    with scenarios, test_tabs {
+  play(() => {
+    club = Club()
+    _ = (club.approved(joined("Bo"), 1, 5), club.approved(joined("Di"), 1, 4))
+    blocked = club.approved(joined("Ann"), 4, 6)
+    _ = club.approved(joined("Cy"), 6, 7)
+    wait(3h)
+
+    tab = club.warden.open_tab("/register")
+    expect tab.is_visible("Next party: Sat 6 Mar 2027")
+    tab.click("Kea Hut")
+    tab.click("Hand it to a party")
+    reason = "This party can't be chosen, since Bo's party is out until Fri 5 Mar 2027, "
+      + "and Di's party is out until Thu 4 Mar 2027."
+    expect tab.texts(css("dialog fieldset small")) == [reason]
+    expect tab.is_disabled("Ann's party, Thu 4 – Sat 6 Mar 2027")
+    expect not tab.is_disabled("Cy's party, Sat 6 – Sun 7 Mar 2027")
+    expect club.hand_out(blocked, "2958") fails e and e.message == reason
+  })
+}
+
+test "a warden who had already chosen a party is told who has since set out"
+    with scenarios, test_tabs {
+  is_offline = each(true, false)
+  play(() => {
+    (club, ann) = (Club(), joined("Ann"))
+    _ = club.approved(ann, 5, 6)
+    tab = club.warden.open_tab("/register/{club.hut_id}")
+    tab.click("Hand it to a party")
+    tab.click("Ann's party, Fri 5 – Sat 6 Mar 2027")
+    tab.type("New combination (4 digits)", "2958")
+    if is_offline { tab.set_network(:offline) }
+    _ = club.approved(joined("Bo"), 1, 5)
+    wait(10s)
+
+    tab.click("Hand it over")
+    tab.set_network(:ok)
+    wait(20s)
+    expect tab.screen().contains("Bo's party is out until Fri 5 Mar 2027.")
+    expect ann.send(Server.changes.mine()).is_empty()
+  })
+}
+
 test "a party that has already left isn't offered a change" with scenarios, test_tabs {
   play(() => {
     club = Club()

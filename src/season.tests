@@ -169,7 +169,16 @@ fn Season.hand_out(edit self, trip: Int) {
 
   reply = @client(warden).post_call(Server.changes.hand_out(outing.id, digits))
   is_in_time = outing.fate == :approved and @book.today <= outing.first
-  if @went_ahead(:hand_out, reply, is_in_time and @book.padlocks[outing.hut].can_take(digits)) {
+  is_anyone_out = @book.outings.any(it => {
+    it.id != outing.id
+      and it.hut == outing.hut
+      and it.fate == :approved
+      and it.first <= @book.today
+      and it.last >= outing.first
+  })
+
+  is_allowed = is_in_time and not is_anyone_out and @book.padlocks[outing.hut].can_take(digits)
+  if @went_ahead(:hand_out, reply, is_allowed) {
     code = Issued { digits, since: outing.first, carrier: trip, was_set: none }
     @book.padlocks[outing.hut].issued.push(code)
   }
