@@ -165,6 +165,12 @@ pub State is saved_state.Stored {
     )
     proved require kept_history
 
+    kept_corrections = tx.keeps_rule(
+      "only a warden corrects the register, and that erases nothing",
+      locks.all_changes(before.locks, (_, was, now) => actor.keeps_corrections(was, now)),
+    )
+    proved require kept_corrections
+
     is_alone = trips.all_changes(before.trips, (_, _, _) => false)
       and huts.all_changes(before.huts, (_, _, _) => false)
     kept_changes = tx.keeps_rule(

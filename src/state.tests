@@ -1,6 +1,6 @@
 // These tests break each rule in `State.rules` on purpose. The mutations never do, so nothing else
 // would notice if a rule were weakened or removed.
-import ./model/lock { Entry, Outcome, carried_by, entry_of, march, new_lock }
+import ./model/lock { Entry, Outcome, carried_by, corrected, entry_of, march, new_lock }
 import ./model/trip { Status, trip_of }
 
 const kea_hut = Hut { details: hut.Details { name: "Kea Hut", area: "Arthur's Pass", bunks: 8 } }
@@ -225,6 +225,22 @@ test "a report stands until it's reopened" {
   } else {
     broken is none
   }
+}
+
+test "only a warden corrects the register, and that erases nothing" {
+  rule = "only a warden corrects the register, and that erases nothing"
+  (by_wiremu, by_ann) =
+    (corrected(changing_lock(), 0), corrected(changing_lock(), 0, author_id: "ann"))
+  expect rule_broken("wiremu", 5, db => db.locks.put("kea", by_wiremu)) is none
+  expect rule_broken(each("ann", "wiremu"), 5, db => db.locks.put("kea", by_ann)) == rule
+
+  without_change = corrected(reported_lock(outcome: :not_set), 0)
+  expect rule_broken("wiremu", 5, db => db.locks.put("kea", without_change)) == rule
+
+  var before = sample_state()
+  before.locks.put("kea", corrected(changing_lock(), 0, author_id: "hana"))
+  erased = each(changing_lock(), by_wiremu)
+  expect rule_broken_in(before, "wiremu", 5, db => db.locks.put("kea", erased)) == rule
 }
 
 fn set_by_warden(day: Int) -> Code {

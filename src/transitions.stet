@@ -73,6 +73,19 @@ pub fn reverses_no_report(old_lock: Lock?, new_lock: Lock?) -> Bool {
   })
 }
 
+// A correction is added in a warden's own name, and leaves every code and report as it was.
+pub fn Actor.keeps_corrections(self, old_lock: Lock?, new_lock: Lock?) -> Bool {
+  after = new_lock else return false
+  before = old_lock else return after.corrections.is_empty()
+  if after.corrections == before.corrections { return true }
+
+  added = after.corrections.last() else return false
+  @is_warden
+    and added.author_id == @id
+    and after.corrections == before.corrections + [added]
+    and after.codes == before.codes
+}
+
 // Whether `rule` is true of each code that was added or edited. It's also given the code's number.
 fn all_changed_codes(old_lock: Lock?, new_lock: Lock?, rule: fn(Int, Code) -> Bool) -> Bool {
   for number, code in (new_lock else return true).codes {

@@ -19,20 +19,42 @@ pub data Code {
 
 pub fn Code.outcome(self) -> Outcome { @latest.outcome }
 
-// The first code was on the lock when the hut was added, and only the last can be unconfirmed.
-pub data Lock { dials: Int, codes: List<Code> }
+// A warden's word that the code with this number is the one that's really on the lock.
+pub data Correction {
+  number: Int,
+  overruled: Int,     // It overrules the reports on this many codes, which is all that had one.
+  open_entries: Int,  // How much had been said of an unconfirmed change, for the history's order.
+  author_id: Text,
+  at: Moment,
+  reason: Note,
+} where 0 <= number < overruled
+
+// The first code was on the lock when the hut was added, and only the last can be unconfirmed. A
+// correction never overrules that one.
+pub data Lock { dials: Int, codes: List<Code>, corrections: List<Correction> = [] }
   where codes.size > 0
     and codes[0].outcome() == :set
     and codes[..codes.size - 1].all(code => code.outcome() != :unconfirmed)
+    and corrections.all(
+      it => it.overruled <= codes.size and codes[it.overruled - 1].outcome() != :unconfirmed
+    )
 
 pub fn Lock.newest(self) -> Int { @codes.size - 1 }
 
-// The last code that was confirmed as set.
-pub fn Lock.confirmed(self) -> Int {
-  claim 0 <= result < @codes.size and @codes[result].outcome() == :set
-  claim every later in result + 1..@codes.size { @codes[later].outcome() != :set }
+// Whether the register has been corrected since that code was reported on.
+pub fn Lock.is_overruled(self, number: Int) -> Bool {
+  @corrections.last() is some(correction) and number < correction.overruled
+}
 
-  @codes.find_last_where(code => code.outcome() == :set) else never
+// The last code that was confirmed, by a report or by a correction.
+pub fn Lock.confirmed(self) -> Int {
+  claim @may_open_with(result) and @codes[result].outcome() != :unconfirmed
+
+  last_set = @codes.find_last_where(code => code.outcome() == :set) else never
+  match @corrections.last() {
+    some(correction) if last_set < correction.overruled => correction.number
+    else => last_set
+  }
 }
 
 pub fn Lock.unconfirmed(self) -> Int? {
@@ -45,11 +67,18 @@ pub fn Lock.last_handed_to(self, trip_id: Str) -> Int? {
 }
 
 // A code may be on the padlock unless someone has said that they didn't set it, or that they set a
-// later one.
+// later one. A correction takes the place of all the reports before it.
 pub spec fn Lock.may_open_with(self, number: Int) -> Bool {
+  overruled = @corrections.last()?.overruled else 0
   0 <= number < @codes.size
-    and @codes[number].latest.outcome != :not_set
-    and every later in number + 1..@codes.size { @codes[later].latest.outcome != :set }
+    and (if number < overruled {
+      @corrections.last()?.number == number
+    } else {
+      @codes[number].latest.outcome != :not_set
+    })
+    and every later in number + 1..@codes.size {
+      later < overruled or @codes[later].latest.outcome != :set
+    }
 }
 
 // The codes to give a party, the old one first.
@@ -64,21 +93,61 @@ pub fn Lock.working(self) -> List<Int> {
 // Returns none while a change is unconfirmed, since parties would then need three codes.
 pub fn Lock.with_code(self, code: Code, dials: Int) -> Lock? {
   claim (result is none) == @codes.any(it => it.outcome() == :unconfirmed)
-  claim if result is some(lock) { lock.codes == @codes + [code] }
+  claim if result is some(lock) {
+    lock.codes == @codes + [code] and lock.corrections == @corrections
+  }
 
   if @unconfirmed() is not none { return none }
 
   // allow(slow-guard): as a `where`, this is also tested of what's read back from the disk.
-  Lock { dials, codes: @codes + [code] }
+  Lock { ..self, dials, codes: @codes + [code] }
 }
 
-// Adds to what's been said about the newest code. Returns none if no party was to set that.
+// Adds to what's been said about the newest code. Returns none if no party was to set that, or if
+// its report has been overruled.
 pub fn Lock.with_entry(self, entry: Entry) -> Lock? {
   number = @newest()
-  if number == 0 or @codes[number].carrier_id is none { return none }
+  if number == 0 or @codes[number].carrier_id is none or @is_overruled(number) { return none }
 
   var codes = @codes
   edit code = codes[number]
   code.earlier.push(replace(edit code.latest, entry))
-  Lock { dials: @dials, codes }
+
+  // allow(slow-guard): as a `where`, this is also tested of what's read back from the disk.
+  Lock { ..self, codes }
+}
+
+// A retired code's first day has always come.
+pub fn Lock.can_correct_to(self, number: Int, today: Date) -> Bool {
+  code = @codes.get(number) else return false
+  number != @confirmed() and code.outcome() != :unconfirmed and code.possible_from <= today
+}
+
+// `dials` is how many that code takes.
+pub fn Lock.corrected_to(
+  self,
+  number: Int,
+  dials: Int,
+  author_id: Str,
+  at: Moment,
+  reason: Note,
+) -> Lock {
+  require 0 <= number < @codes.size and @codes[number].outcome() != :unconfirmed
+
+  // Parties get that code, and any unconfirmed one, and no other.
+  claim every other: Int {
+    result.may_open_with(other) == (other == number or @unconfirmed() == other)
+  }
+
+  claim result.confirmed() == number and result.codes == @codes
+
+  (overruled, open_entries) = match @unconfirmed() {
+    some(open) => (open, @codes[open].earlier.size + 1)
+    none => (@codes.size, 0)
+  }
+
+  correction = Correction { number, overruled, open_entries, author_id, at, reason }
+
+  // allow(slow-guard): as a `where`, this is also tested of what's read back from the disk.
+  Lock { ..self, dials, corrections: @corrections + [correction] }
 }

@@ -26,6 +26,35 @@ test "the code that a hut was added with can't be unsaid" {
   expect new_lock().with_entry(entry_of(each(:not_set, :unconfirmed))) is none
 }
 
+pub fn corrected(lock: Lock, number: Int, author_id: Str = "wiremu") -> Lock {
+  lock.corrected_to(number, 4, author_id, Moment.epoch(), "I tried it.")
+}
+
+test "a correction overrules the reports before it, which then can't be reopened" {
+  (said, really) = each((Outcome.set, 0), (Outcome.not_set, 1))
+  reported =
+    new_lock().with_code(carried_by("trip", 6), 4)?.with_entry(entry_of(said)) else panic("refused")
+  lock = corrected(reported, really)
+  expect lock.working() == [really] and lock.with_entry(entry_of(:unconfirmed)) is none
+  expect corrected(lock, 1 - really).working() == [1 - really]
+}
+
+test "a corrected code is the old one of a change, whether that began before it or after" {
+  wrong =
+    new_lock().with_code(carried_by("trip", 2), 4)?.with_entry(entry_of(:set)) else panic("refused")
+  next = carried_by("another", 6)
+  changing = each(
+    corrected(wrong, 0).with_code(next, 4),
+    wrong.with_code(next, 4).map(lock => corrected(lock, 0)),
+  ) else panic("refused")
+
+  expect changing.working() == [0, 2]
+  expect changing.with_entry(entry_of(:not_set))?.working() == [0]
+  changed = changing.with_entry(entry_of(:set)) else panic("refused")
+  expect changed.working() == [2]
+  expect changed.with_entry(entry_of(:unconfirmed))?.working() == [0, 2]
+}
+
 // Each party either manages to change the real padlock or doesn't, and then says which.
 test "the code that's really on the padlock is always a working one" (managed: List<Bool>) {
   var lock = new_lock(), on_padlock = 0
