@@ -57,6 +57,7 @@ Corrections:
 - They may pick a retired code, or one that ended as not set once its party's first day has come, but not the confirmed code or an unconfirmed one.
 - That code becomes the confirmed one, with its original age and its number of dials, and the one that it replaces stops working. Parties are told to look again.
 - An unconfirmed change stays open through a correction, with the corrected code as its old code. If the two differ in length, the correction is refused until that change has ended.
+- A correction is refused if another code was confirmed after the warden's screen was drawn. They can send it again once they've seen that.
 - A correction counts as a confirmation, and another can follow it. It overrules earlier reports, which stay in the history but can't be reopened. Later reports can be. The history shows who corrected it, to which code, when and why.
 - Past visitors know a corrected code if they saw it, or have stayed since it may first have been on the lock, including while the register was wrong.
 - A party counts as past visitors from the day after their trip, whether or not they revealed the code. If one of them knows it, they all do. A trip that's canceled on or after its first day counts as a visit.

@@ -136,6 +136,7 @@ const only_for_wardens: List<Text> = [
   "/_calls/changes/reopen",
   "/_calls/codes/for_warden",
   "/_calls/codes/reveal_for_warden",
+  "/_calls/corrections/*",
   "/_calls/huts/add",
   "/_calls/huts/update",
   "/_calls/huts/set_closed",

@@ -240,6 +240,7 @@ export mutation reopen(_: Staff, edit db: State, edit tx: Tx, hut_id: Text, numb
 // Returns why a party's change can't be reopened, or none if it can.
 pub fn reopen_refusal(db: State, saved: Lock, number: Int, today: Date) -> Text? {
   if number != saved.newest() { return "The hut has been given another combination since." }
+  if saved.is_overruled(number) { return "The register has been corrected since that report." }
 
   code = saved.codes[number]
   if today < code.possible_from and db.carrier_of(code)?.status != some(:approved) {
@@ -326,7 +327,7 @@ spec fn may_reopen(db: State, hut_id: Str, number: Int, today: Date) -> Bool {
   code = saved.codes.get(number) else return false
   trip_id = code.carrier_id else return false
   carrier = db.trips.row(trip_id) else return false
-  number == saved.codes.size - 1 and (carrier.status == :approved or code.possible_from <= today)
+  number == saved.codes.size - 1 and (saved.corrections.last()?.overruled else 0) <= number and (carrier.status == :approved or code.possible_from <= today)
 }
 
 // The one code that the hut has gained, if it has those digits and the others are as they were. The

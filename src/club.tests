@@ -1,5 +1,6 @@
 // The club that most scenes start from. A scene begins at 10 pm on Monday 1 March 2027, in New
 // Zealand.
+import calls { Seen }
 import server/scenarios { TestClient }
 import ./model/hut { Details }
 import ./model/lock { march }
@@ -9,6 +10,8 @@ import ./codes { Codes }
 import ./huts
 import ./requests
 import ./changes
+import ./corrections
+import ./register { Standing }
 
 pub data Club { warden: TestClient, hut_id: Text }
 
@@ -72,4 +75,16 @@ pub fn Club.hand_out(self, trip_id: Str, combination: Str) {
 // `number` is 1 for the hut's first change.
 pub fn Club.report(self, member: TestClient, number: Int, was_set: Bool) {
   member.send(Server.changes.report(@hut_id, number, was_set, ""))
+}
+
+pub fn Club.take_back(self, number: Int) {
+  @warden.send(Server.changes.call_off(@hut_id, number, ""))
+}
+
+pub fn Club.standing(self) -> Standing { @warden.send(Server.register.one(@hut_id)) }
+
+// `number` is 0 for the code that the hut was added with.
+pub fn Club.correct(self, number: Int) {
+  replaced = Seen.of(@standing().code_number)
+  @warden.send(Server.corrections.correct(@hut_id, replaced, number, "I tried it myself."))
 }

@@ -22,6 +22,7 @@ import ./vault
 // No other code can read a hut's saved combinations.
 claim never uses private_rows.read_as except [
   vault.add,
+  vault.dials_for,
   vault.working_digits,
   state.State.rules,
   state.State.invariants,

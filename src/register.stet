@@ -32,6 +32,7 @@ pub data Standing {
   hut: ListedHut,
   dials: Int,
   past_visitors: Int,
+  code_number: Int,  // the confirmed code's
   code_since: Date,
   change: OpenChange?,
   parties: List<Party>,  // Those that are approved and not yet back, with the soonest first.
@@ -89,6 +90,7 @@ fn standing(db: State, warden: Staff, hut_id: Str, today: Date) -> Standing {
     hut,
     dials: lock.dials,
     past_visitors: visitor_count(db, warden, hut_id, today),
+    code_number: lock.confirmed(),
     code_since: lock.codes[lock.confirmed()].possible_from,
     change: open_change(db, warden, hut_id, today),
     parties: parties.sorted_by(it => it.first_day),

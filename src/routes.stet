@@ -5,6 +5,7 @@ import ./account
 import ./account_mail
 import ./changes
 import ./codes
+import ./corrections
 import ./huts
 import ./notices
 import ./people
@@ -27,6 +28,7 @@ pub fn add(edit router: backend.Router) {
   account.add_routes(edit router)
   changes.add_routes(edit router)
   codes.add_routes(edit router)
+  corrections.add_routes(edit router)
   huts.add_routes(edit router)
   people.add_routes(edit router)
   records.add_routes(edit router)

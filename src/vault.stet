@@ -29,6 +29,15 @@ pub fn add(_: Staff, edit db: State, tx: Tx, hut_id: Str, next: Combination) {
   db.looks.insert((hut_id, used.all.size, tx.user_id, as_warden), tx.now)
 }
 
+// How many digits one of the hut's codes has.
+pub fn dials_for(_: Staff, db: State, hut_id: Str, number: Int) -> Int {
+  claim digits_of(db, hut_id).get(number)?.size == result
+
+  stored = db.combinations.get(hut_id) else panic("every hut has a combination")
+  used = stored.read(private_rows.read_as(hut_id)) else panic("a hut owns its combinations")
+  used.all[number].size
+}
+
 // Records that the holder of the pass knows each of the hut's working codes.
 pub fn record_look(edit db: State, tx: Tx, pass: Pass) {
   for number in db.lock_of(pass.hut_id).working() {

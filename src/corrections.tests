@@ -1,0 +1,163 @@
+import tasks
+import server/scenarios { TestClient, kill, start, wait }
+import ./account { joined, signed_in }
+import ./club { Club, revealed }
+import ./main { play }
+import ./model/lock { march }
+import ./changes
+import ./codes
+import ./register
+import ./trips
+import ./records
+
+// It's 3 March. Cy stayed on the 1st, and Ann wrongly said that she set 2958 on the 2nd. This also
+// returns Bo and his trip on 6–7 March, which has been handed 1357.
+fn misreported() -> (Club, TestClient, Text) {
+  (club, ann, bo) = (Club(), joined("Ann"), joined("Bo"))
+  _ = club.approved(joined("Cy"), 1, 1)
+  (anns, bos) = (club.approved(ann, 2, 2), club.approved(bo, 6, 7))
+  club.hand_out(anns, "2958")
+  _ = revealed(ann, anns)
+  wait(27h, jumps: 2)
+  club.report(ann, 1, true)
+  club.hand_out(bos, "1357")
+  (club, bo, bos)
+}
+
+test "a correction brings back a code, its age and those who know it, and allows no reuse"
+    with scenarios {
+  play(() => {
+    (club, bo, id) = misreported()
+    club.take_back(2)
+    expect club.standing().past_visitors == 1 and revealed(bo, id) == :one("2958")
+
+    club.correct(0)
+    kill()
+    start([])
+    expect club.standing().past_visitors == 2 and club.standing().code_since == march(1)
+    expect bo.send(Server.codes.out_of_date()) == [id] and revealed(bo, id) == :one("4071")
+    for used in ["4071", "2958", "1357"] {
+      expect club.hand_out(id, used) fails e and e.message.contains("had that combination before")
+      expect club.warden.send(Server.changes.record_own(club.hut_id, used, march(3))) fails e
+        and e.message.contains("had that combination before")
+    }
+  })
+}
+
+test "an unconfirmed change outlasts a correction, and its report can be reopened" with scenarios {
+  play(() => {
+    (club, bo, id) = misreported()
+    club.correct(0)
+    expect revealed(bo, id) == :both("4071", "1357")
+    wait(72h, jumps: 2)
+    club.report(bo, 2, true)
+    expect revealed(bo, id) == :one("1357")
+    club.warden.send(Server.changes.reopen(club.hut_id, 2))
+    expect revealed(bo, id) == :both("4071", "1357")
+    club.report(bo, 2, false)
+    expect revealed(bo, id) == :one("4071")
+  })
+}
+
+test "a correction brings back the dials, and waits for a change of another length" with scenarios {
+  play(() => {
+    (club, ann) = (Club(), joined("Ann"))
+    club.warden.send(Server.changes.record_own(club.hut_id, "83920", march(1)))
+    id = club.approved(ann, 6, 6)
+    club.hand_out(id, "55104")
+    expect club.correct(0) fails e and e.message.contains("differ in length")
+    club.take_back(2)
+    club.correct(0)
+    expect revealed(ann, id) == :one("4071")
+    expect club.hand_out(id, "29581") fails e and e.message.contains("has 4 dials")
+    club.hand_out(id, "2958")
+  })
+}
+
+test "from its first day, a warden with a reason can pick a code that ended as not set"
+    with scenarios {
+  play(() => {
+    (club, ann) = (Club(), joined("Ann"))
+    id = club.approved(ann, 2, 2)
+    club.hand_out(id, "2958")
+    club.take_back(1)
+    expect club.correct(1) fails e and e.message.contains("whose first day has come")
+
+    // Ann is out by now, which doesn't stop a correction.
+    wait(3h)
+    expect ann.send(Server.corrections.correct(club.hut_id, Seen.of(0), 1, "I set it.")) fails e
+      and e.kind is :forbidden
+    club.correct(1)
+    expect revealed(ann, id) == :one("2958")
+    expect club.warden.send(Server.changes.reopen(club.hut_id, 1)) fails e
+      and e.message == "The register has been corrected since that report."
+    club.correct(0)
+    expect revealed(ann, id) == :one("4071")
+  })
+}
+
+expect Reason.of(each("", "   ", "\n\u{a0}")) is none
+
+test "the confirmed code, an unconfirmed one and one that doesn't exist can't be picked"
+    with scenarios {
+  play(() => {
+    (club, _, _) = misreported()
+    for number in [1, 2, 3, -1] { expect club.correct(number) fails e and e.field == "number" }
+  })
+}
+
+test "someone who stayed while the register was wrong counts, and not one who only saw the wrong code"
+    with scenarios {
+  play(() => {
+    (club, ann) = (Club(), joined("Ann"))
+    club.warden.send(Server.changes.record_own(club.hut_id, "2958", march(1)))
+    _ = club.approved(joined("Bo"), 2, 2)
+    called_off = club.approved(ann, 6, 7)
+    _ = revealed(ann, called_off)
+    ann.send(Server.trips.cancel(called_off))
+    wait(27h, jumps: 2)
+
+    club.correct(0)
+    expect club.standing().past_visitors == 1
+    expect club.warden.send(Server.records.knowers(club.hut_id)).map(it => it.name)
+      == ["Bo", "Wiremu"]
+  })
+}
+
+test "a correction that crosses with a party's yes doesn't retire the code that they set"
+    with scenarios {
+  play(() => {
+    (club, bo, id) = misreported()
+    wait(72h, jumps: 2)
+    _ = revealed(bo, id)
+    both = [
+      bo.new_call(Server.changes.report(club.hut_id, 2, true, "")),
+      club.warden.new_call(Server.corrections.correct(club.hut_id, Seen.of(1), 0, "Cy rang.")),
+    ]
+
+    first = each(0, 1)
+    replies = tasks.map_index(2, i => both[(first + i) % 2].send())
+    (reporting, correcting) = (replies[first], replies[1 - first])
+    expect reporting.status() == 200
+    expect correcting.status() == 200 or correcting.contains("has just been confirmed")
+    expect revealed(bo, id) == :one("1357")
+  })
+}
+
+test "of two wardens who correct at once, one is heard and the other is told" with scenarios {
+  play(() => {
+    (club, ann) = (Club(), joined("Ann"))
+    for digits in ["2958", "0613"] {
+      club.warden.send(Server.changes.record_own(club.hut_id, digits, march(1)))
+    }
+
+    wardens = [club.warden, signed_in("admin")]
+    replies = tasks.map_index(2, i => {
+      wardens[i].post_call(Server.corrections.correct(club.hut_id, Seen.of(2), i, "Wrong hut."))
+    })
+
+    winner = replies.find_where(reply => reply.status() == 200) else panic("neither was heard")
+    expect replies[1 - winner].contains("has just been confirmed")
+    expect revealed(ann, club.approved(ann, 6, 7)) == :one(["4071", "2958"][winner])
+  })
+}
