@@ -55,7 +55,7 @@ Corrections:
 - A warden can reopen the latest report, which makes the change unconfirmed again, and can record a change that they made in person.
 - To correct the register, a warden picks which of the hut's codes is really on the lock, and gives a reason that isn't blank. Like any note, it has up to 500 characters. The choices say when and by whom each code was to be set, and show no digits.
 - They may pick a retired code, or one that ended as not set once its party's first day has come, but not the confirmed code or an unconfirmed one.
-- That code becomes the confirmed one, with its original age and its number of dials, and the one that it replaces stops working. Parties are told to look again.
+- That code becomes the confirmed one, with its original age and its number of dials, and the one that it replaces stops working. Everyone who had revealed a code has to look again, even if they once saw this one.
 - An unconfirmed change stays open through a correction, with the corrected code as its old code. If the two differ in length, the correction is refused until that change has ended.
 - A correction is refused if another code was confirmed after the warden's screen was drawn. They can send it again once they've seen that.
 - A correction counts as a confirmation, and another can follow it. It overrules earlier reports, which stay in the history but can't be reopened. Later reports can be. The history shows who corrected it, to which code, when and why.

@@ -8,7 +8,7 @@ import ./vault
 
 pub type Codes =
   | hidden
-  | out_of_date  // They've looked before, but there's now a working code that they haven't seen.
+  | out_of_date  // They've looked before, but there has since been a new code or a correction.
   | one(digits: Text)
   | both(old_digits: Text, new_digits: Text)
 
@@ -85,17 +85,20 @@ spec fn is_due(reply: Codes, db: State, hut_id: Str, member_id: Str, trip_id: St
     }
   }
 
+  is_up_to_date = has_seen_all
+    and (saved.corrections.is_empty()
+      or db.rechecks.row((hut_id, saved.corrections.size, member_id, trip_id)) is not none)
   has_seen_any = any number in 0..saved.codes.size {
     db.looks.row((hut_id, number, member_id, trip_id)) is not none
   }
 
   match reply {
     :hidden => not has_seen_any
-    :out_of_date => has_seen_any and not has_seen_all
-    :one(digits) => has_seen_all
+    :out_of_date => has_seen_any and not is_up_to_date
+    :one(digits) => is_up_to_date
       and saved.codes.all(code => code.latest.outcome != :unconfirmed)
       and all_digits.get(saved.confirmed()) == digits
-    :both(old_digits, new_digits) => has_seen_all
+    :both(old_digits, new_digits) => is_up_to_date
       and saved.codes.last()?.latest.outcome == some(:unconfirmed)
       and all_digits.get(saved.confirmed()) == old_digits
       and all_digits.get(saved.codes.size - 1) == new_digits

@@ -56,7 +56,7 @@ pub fn tell_wardens(edit tx: Tx, trip_id: Str, news: News) {
 pub fn warn_out_of_date(db: State, edit tx: Tx, hut_id: Str) {
   for row in db.trips.all_with_key(it => it.hut, hut_id) {
     is_on = row.value().is_on(calendar.day_of(tx.now))
-    if is_on and register.readiness(db, hut_id, row.key()) is :out_of_date {
+    if is_on and register.readiness(db, row.key(), row.value()) is :out_of_date {
       tell_party(db, edit tx, row.key(), :look_again)
     }
   }

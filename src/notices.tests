@@ -7,6 +7,7 @@ import ./people { invited }
 import ./trips
 import ./changes
 import ./records
+import ./codes
 
 // Waits for any mail that's queued, so that it isn't taken for a later step's.
 fn quiet_moment() -> Checkpoint {
@@ -68,6 +69,29 @@ test "a party that has only the new code is warned if the change is reopened" wi
     since = quiet_moment()
     club.warden.send(Server.changes.reopen(club.hut_id, 1))
     expect news_for("bo", since) == [:look_again]
+  })
+}
+
+test "a party that once saw a corrected code is still told to look again, each time"
+    with scenarios {
+  play(() => {
+    (club, bo) = (Club(), joined("Bo"))
+    (id, _) = (club.approved(bo, 6, 7), club.approved(joined("Cy"), 8, 9))
+    expect revealed(bo, id) == :one("4071")
+    club.warden.send(Server.changes.record_own(club.hut_id, "2958", march(1)))
+    expect revealed(bo, id) == :one("2958")
+
+    for number, digits in ["4071", "2958"] {
+      since = quiet_moment()
+      club.correct(number)
+      expect news_for("bo", since) == [:look_again] and news_for("cy", since).is_empty()
+      expect bo.send(Server.codes.out_of_date()) == [id]
+      expect club.standing().parties.map(it => it.readiness) == [:out_of_date, :not_looked]
+
+      expect revealed(bo, id) == :one(digits)
+      expect bo.send(Server.codes.out_of_date()).is_empty()
+      expect club.standing().parties[0].readiness is :ready
+    }
   })
 }
 

@@ -151,14 +151,15 @@ fn party(db: State, trip_id: Str, trip: Trip, today: Date) -> Party {
     names: trips.party_names(db, trip),
     first_day: trip.plan.first_day,
     last_day: trip.plan.last_day,
-    readiness: readiness(db, trip.plan.hut_id, trip_id),
+    readiness: readiness(db, trip_id, trip),
     can_take_change: trip.can_take_change(today),
   }
 }
 
-pub fn readiness(db: State, hut_id: Str, trip_id: Str) -> Readiness {
-  lock = db.lock_of(hut_id)
-  if lock.working().all(number => db.party_has_seen(trip_id, number)) { return :ready }
+pub fn readiness(db: State, trip_id: Str, trip: Trip) -> Readiness {
+  lock = db.lock_of(trip.plan.hut_id)
+  has_rechecked = trip.party().any(id => db.has_rechecked(trip.plan.hut_id, lock, id, trip_id))
+  if has_rechecked and lock.working().all(number => db.party_has_seen(trip_id, number)) { return :ready }
   for number in 0..lock.codes.size {
     if db.party_has_seen(trip_id, number) { return :out_of_date }
   }

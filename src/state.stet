@@ -53,6 +53,10 @@ pub TripIndexes is store.Indexes<Text, Trip> {
 // the trip that it was for.
 pub type Look = (Text, Int, Text, Text)
 
+// That someone has revealed a hut's codes since a correction. It's like a `Look`, but its number is
+// how many corrections the hut had had.
+pub type Recheck = (Text, Int, Text, Text)
+
 // This takes the place of a trip's id in a look that a warden made.
 pub const as_warden = ""
 
@@ -63,6 +67,7 @@ pub type State {
   pub locks: store.Table<Text, Lock> = store.Table(),  // by hut id
   pub trips: store.Table<Text, Trip, store.InMemory, TripIndexes> = store.Table(),  // by id
   pub looks: store.Table<Look, Moment> = store.Table(),  // with the first time
+  pub rechecks: store.Table<Recheck, Moment> = store.Table(),
 
   // By hut id, which is also each row's owner. Only vault.stet and the rules can look inside.
   pub combinations: store.Table<Text, Private<Combinations>> = store.Table(),
@@ -88,6 +93,13 @@ pub fn State.party_has_seen(self, trip_id: Str, number: Int) -> Bool {
   saved.party().any(member_id => @looks.has((saved.plan.hut_id, number, member_id, trip_id)))
 }
 
+// A correction brings back a code that someone may have seen, and then crossed out. So everyone has
+// to look again after one. This is true if there's been none.
+pub fn State.has_rechecked(self, hut_id: Str, saved: Lock, member_id: Str, trip_id: Str) -> Bool {
+  saved.corrections.is_empty()
+    or @rechecks.has((hut_id, saved.corrections.size, member_id, trip_id))
+}
+
 pub const database = saved_state.Database<State>.new()
 
 // Users sign in with an email address that they've shown is theirs. Their session is in a cookie.
@@ -109,7 +121,7 @@ pub State is saved_state.Stored {
   // This runs after every change, whichever mutation or job made it. If a rule is broken, nothing
   // is saved. `stet prove` shows that no change can break one that has a `proved require`.
   fn rules(before: State, after: State, edit tx: saved_state.Tx) {
-    State { names, huts, locks, trips, looks, combinations } = after
+    State { names, huts, locks, trips, looks, rechecks, combinations } = after
     is_warden = tx.role >= Role.warden.rank()
 
     only_own_name = names.all_changes(before.names, (member_id, _, _) => member_id == tx.user_id)
@@ -147,7 +159,8 @@ pub State is saved_state.Stored {
 
     kept_looks = tx.keeps_rule(
       "the record of who has seen a code is never changed",
-      looks.all_old_rows(before.looks, _ => false),
+      looks.all_old_rows(before.looks, _ => false)
+        and rechecks.all_old_rows(before.rechecks, _ => false),
     )
     proved require kept_looks
 
@@ -215,7 +228,8 @@ pub State is saved_state.Stored {
 
     kept_lookers = tx.keeps_rule(
       "a code is revealed only by a warden, or for one's own approved trip",
-      looks.all_changes(before.looks, (look, _, _) => actor.may_look(before, look)),
+      looks.all_changes(before.looks, (look, _, _) => actor.may_look(before, look))
+        and rechecks.all_changes(before.rechecks, (look, _, _) => actor.may_look(before, look)),
     )
     proved require kept_lookers
   }

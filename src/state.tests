@@ -288,3 +288,14 @@ test "a code is revealed only by a warden, or for one's own approved trip" {
   expect not may_record_look(each("ann", "wiremu"), 5, "bo", "approved")
   expect may_record_look("wiremu", 5, "wiremu", as_warden)
 }
+
+test "looking again after a correction is recorded by the same rules" {
+  own: Recheck = ("kea", 1, "bo", "approved")
+  expect is_allowed("bo", db => db.rechecks.put(own, Moment.epoch()))
+  expect not is_allowed(each("ann", "wiremu"), db => db.rechecks.put(own, Moment.epoch()))
+
+  var before = sample_state()
+  before.rechecks.put(own, Moment.epoch())
+  expect rule_broken_in(before, "bo", 5, db => db.rechecks.remove(own))
+    == "the record of who has seen a code is never changed"
+}

@@ -40,17 +40,22 @@ pub fn dials_for(_: Staff, db: State, hut_id: Str, number: Int) -> Int {
 
 // Records that the holder of the pass knows each of the hut's working codes.
 pub fn record_look(edit db: State, tx: Tx, pass: Pass) {
-  for number in db.lock_of(pass.hut_id).working() {
+  saved = db.lock_of(pass.hut_id)
+  for number in saved.working() {
     key: state.Look = (pass.hut_id, number, tx.user_id, pass.trip_id)
     if not db.looks.has(key) { db.looks.insert(key, tx.now) }
+  }
+
+  if not db.has_rechecked(pass.hut_id, saved, tx.user_id, pass.trip_id) {
+    db.rechecks.insert((pass.hut_id, saved.corrections.size, tx.user_id, pass.trip_id), tx.now)
   }
 }
 
 // Returns the digits of the hut's working codes, the old one first. It's none until the holder of
-// the pass is on record as knowing all of them.
+// the pass is on record as knowing all of them, and as having looked since any correction.
 pub fn working_digits(db: State, pass: Pass) -> List<Combination>? {
   claim db.locks.row(pass.hut_id) is some(lock)
-    and (result is not none) == (every number: Int {
+    and (result is not none) == (db.has_rechecked(pass.hut_id, lock, pass.holder_id, pass.trip_id) and every number: Int {
       if lock.may_open_with(number) {
         db.looks.row((pass.hut_id, number, pass.holder_id, pass.trip_id)) is not none
       }
@@ -61,8 +66,10 @@ pub fn working_digits(db: State, pass: Pass) -> List<Combination>? {
       and every i, number in lock.working() { digits_of(db, pass.hut_id).get(number) == digits[i] }
   }
 
-  working = db.lock_of(pass.hut_id).working()
+  saved = db.lock_of(pass.hut_id)
+  working = saved.working()
   if not working.all(number => has_looked(db, pass, number)) { return none }
+  if not db.has_rechecked(pass.hut_id, saved, pass.holder_id, pass.trip_id) { return none }
 
   stored = db.combinations.get(pass.hut_id) else panic("every hut has a combination")
   used = stored.read(private_rows.read_as(pass.hut_id)) else panic("a hut owns its combinations")
