@@ -1,4 +1,5 @@
 import tasks
+import test_tabs { css }
 import server/scenarios { TestClient, kill, start, wait }
 import ./account { joined, signed_in }
 import ./club { Club, revealed }
@@ -159,5 +160,117 @@ test "of two wardens who correct at once, one is heard and the other is told" wi
     winner = replies.find_where(reply => reply.status() == 200) else panic("neither was heard")
     expect replies[1 - winner].contains("has just been confirmed")
     expect revealed(ann, club.approved(ann, 6, 7)) == :one(["4071", "2958"][winner])
+  })
+}
+
+// ## Through the page
+
+const first_code = "1st code, on the lock when Wiremu added the hut on Mon 1 Mar 2027"
+
+test "the warden picks a code without its digits, and the history says which and why"
+    with scenarios, test_tabs {
+  play(() => {
+    (club, bo, id) = misreported()
+    club.take_back(2)
+    _ = revealed(bo, id)
+    tab = club.warden.open_tab("/register/{club.hut_id}")
+    tab.click("Reveal the code")
+    expect tab.is_visible("Reopen")
+    tab.click("Correct the register")
+    expect tab.texts(css("dialog fieldset label")) == ["The {first_code}"]
+    tab.click("The {first_code}")
+    tab.type("Reason", "   ")
+    tab.click("Correct it")
+    expect tab.is_visible("Give a reason, of up to 500 characters.")
+
+    tab.type("Reason", "Ann rang to say that it never took.")
+    tab.set_network(:lost_reply(1))
+    tab.click("Correct it")
+    wait(10s)
+    expect tab.texts(css(".history p")) == [
+      "Wiremu corrected the register to the {first_code}.",
+      "Wiremu said that it wasn't set.",
+      "Wiremu handed a new code to Bo's party.",
+      "Ann confirmed that it was set.",
+      "Wiremu handed a new code to Ann's party.",
+      "Wiremu added the hut.",
+    ]
+    expect tab.texts(css(".history blockquote")) == ["Ann rang to say that it never took."]
+    expect tab.texts(css(".history small"))[0] == "Wed 3 Mar 2027" and not tab.is_visible("Reopen")
+    expect tab.is_visible("2 past visitors know a working code.")
+    tab.click("Look again")
+    expect tab.texts(css(".dials")) == ["4 0 7 1"]
+
+    bos = bo.open_tab("/")
+    bos.click("Look again")
+    bos.click("Reveal the code")
+    expect bos.texts(css(".dials")) == ["4 0 7 1"]
+  })
+}
+
+test "the choices say when and by whom each code was to be set" with scenarios, test_tabs {
+  play(() => {
+    club = Club()
+    tab = club.warden.open_tab("/register/{club.hut_id}")
+    expect not tab.is_visible("Correct the register")
+
+    id = club.approved(joined("Ann"), 1, 2)
+    club.hand_out(id, "2958")
+    club.report(club.warden, 1, false)
+    for digits in ["0613", "1357"] {
+      club.warden.send(Server.changes.record_own(club.hut_id, digits, march(1)))
+    }
+
+    club.hand_out(id, "8316")
+    tab.reload()
+    tab.click("Correct the register")
+    tab.resize(390, 800)
+    expect tab.texts(css("dialog fieldset label")) == [
+      "The 3rd code, recorded by Wiremu as set in person on Mon 1 Mar 2027",
+      "The 2nd code, to be set by Ann's party on Mon 1 – Tue 2 Mar 2027",
+      "The {first_code}",
+    ]
+  })
+}
+
+test "a correction keeps its place among what's said of an open change" with scenarios, test_tabs {
+  play(() => {
+    (club, _, _) = misreported()
+    club.correct(0)
+    club.take_back(2)
+    club.warden.send(Server.changes.reopen(club.hut_id, 2))
+    club.correct(1)
+    club.correct(0)
+    club.take_back(2)
+    expect club.warden.open_tab("/register/{club.hut_id}").texts(css(".history p"))[..7] == [
+      "Wiremu said that it wasn't set.",
+      "Wiremu corrected the register to the {first_code}.",
+      "Wiremu corrected the register to the 2nd code, to be set by Ann's party on Tue 2 Mar 2027.",
+      "Wiremu reopened the change.",
+      "Wiremu said that it wasn't set.",
+      "Wiremu corrected the register to the {first_code}.",
+      "Wiremu handed a new code to Bo's party.",
+    ]
+  })
+}
+
+test "a warden is stopped once if a code is confirmed while their dialog is open"
+    with scenarios, test_tabs {
+  play(() => {
+    (club, bo, id) = misreported()
+    wait(72h, jumps: 2)
+    tab = club.warden.open_tab("/register/{club.hut_id}")
+    tab.click("Correct the register")
+    tab.click("The {first_code}")
+    tab.type("Reason", "Cy rang.")
+    _ = revealed(bo, id)
+    club.report(bo, 2, true)
+    wait(10s)
+
+    tab.click("Correct it")
+    expect revealed(bo, id) == :one("1357")
+    wait(10s)
+    tab.click("Correct it")
+    expect revealed(bo, id) == :one("4071")
   })
 }

@@ -7,7 +7,7 @@ import ./account
 import ./changes
 import ./model/calendar
 import ./model/knowledge
-import ./model/lock { Code, Outcome }
+import ./model/lock { Code, Correction, Lock, Outcome }
 import ./model/trip { Trip }
 import ./register
 import ./state { as_warden, State }
@@ -70,7 +70,40 @@ fn wardens_who_know(db: State, hut_id: Str, number: Int) -> List<Knower> {
   found
 }
 
-pub type Deed = recorded | handed_out | reopened | confirmed | not_set
+// Who was to set a code. The first was already on the lock when a warden added the hut.
+pub type Setter = nobody | warden | party
+
+// What tells one code from another, without its digits. `name` is the warden's or the leader's.
+pub data Origin { key number: Int, setter: Setter, name: Text, first_day: Date, last_day: Date }
+
+fn origin(db: State, saved: Lock, number: Int) -> Origin {
+  code = saved.codes[number]
+  first_day = code.possible_from
+  if db.carrier_of(code) is some(carrier) {
+    name = leader_name(db, code)
+    return Origin { number, setter: :party, name, first_day, last_day: carrier.plan.last_day }
+  }
+
+  setter: Setter = if number == 0 { :nobody } else { :warden }
+  name = account.name_of(db, code.latest.author_id)
+  Origin { number, setter, name, first_day, last_day: first_day }
+}
+
+// The codes that the register could be corrected to, with the newest first.
+export query other_codes(_: Staff, now: Now, db: State, hut_id: Text) -> List<Origin> {
+  _ = access.hut(db, hut_id)
+  saved = db.lock_of(hut_id)
+  var choices = List<Origin>()
+  for number in reverse 0..saved.codes.size {
+    if saved.can_correct_to(number, calendar.day_of(now)) {
+      choices.push(origin(db, saved, number))
+    }
+  }
+
+  choices
+}
+
+pub type Deed = recorded | handed_out | reopened | confirmed | not_set | corrected(to: Origin)
 
 // `number` is the code's, and `leader` is whose party was to set it.
 pub data Event {
@@ -88,12 +121,16 @@ export query history(_: Staff, now: Now, db: State, hut_id: Text) -> List<Event>
   _ = access.hut(db, hut_id)
   saved = db.lock_of(hut_id)
   may_reopen = changes.reopen_refusal(db, saved, saved.newest(), calendar.day_of(now)) is none
-  var events = List<Event>()
+
+  // Each has its place, by code and then by entry. A correction shares that of the next entry, and
+  // the sort keeps it ahead.
+  var placed =
+    saved.corrections.map(it => ((it.overruled, it.open_entries), event_of(db, saved, it)))
   for number, code in saved.codes {
     for i, entry in code.earlier + [code.latest] {
       deed = deed_of(entry.outcome, is_first: i == 0)
       is_last = number == saved.newest() and i == code.earlier.size
-      events.push(Event {
+      event = Event {
         deed,
         number,
         author: account.name_of(db, entry.author_id),
@@ -101,11 +138,25 @@ export query history(_: Staff, now: Now, db: State, hut_id: Text) -> List<Event>
         day: calendar.day_of(entry.at),
         note: entry.note,
         may_reopen: may_reopen and is_last and deed is :confirmed | :not_set,
-      })
+      }
+
+      placed.push(((number, i), event))
     }
   }
 
-  events.reversed()
+  placed.sorted_by(it => it.0).map(it => copy it.1).reversed()
+}
+
+fn event_of(db: State, saved: Lock, correction: Correction) -> Event {
+  Event {
+    deed: :corrected(origin(db, saved, correction.number)),
+    number: correction.number,
+    author: account.name_of(db, correction.author_id),
+    leader: leader_name(db, saved.codes[correction.number]),
+    day: calendar.day_of(correction.at),
+    note: correction.reason,
+    may_reopen: false,
+  }
 }
 
 table deed_of(outcome: Outcome, is_first: Bool) -> Deed {

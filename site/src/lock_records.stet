@@ -4,6 +4,7 @@ import widgets/dialog
 import ../../share/days
 import ../../src/changes
 import ../../src/records { Event, Knower, Reason }
+import ./correction_dialog { describe_code }
 
 // `former_ids` are the people whose accounts have been disabled.
 pub view KnowerTable(knowers: List<Knower>, former_ids: [Text]) {
@@ -64,6 +65,7 @@ fn describe(happened: Event) -> Text {
     :reopened => "{author} reopened the change."
     :confirmed => "{author} confirmed that it was set."
     :not_set => "{author} said that it wasn't set."
+    :corrected(to) => "{author} corrected the register to the {describe_code(to)}."
   }
 }
 

@@ -6,6 +6,7 @@ import ../../src/people
 import ../../src/records
 import ../../src/register { Party, Readiness, Standing }
 import ./change_card { ChangeCard }
+import ./correction_dialog { CorrectButton }
 import ./layout { Shell }
 import ./lock_records { History, KnowerTable }
 import ./padlock { Padlocks }
@@ -14,6 +15,7 @@ view LockScreen(id: Text) at "/register/{id}" in Shell {
   live standing = await Server.register.one(id)
   live knowers = await Server.records.knowers(id)
   live events = await Server.records.history(id)
+  live other_codes = await Server.records.other_codes(id)
   live everyone = await Server.people.list()
   live former_ids = @everyone.filter(it => it.is_disabled).map(it => copy it.id)
   live hut = @standing.hut.details
@@ -42,7 +44,13 @@ view LockScreen(id: Text) at "/register/{id}" in Shell {
       </hgroup>
       <KnowerTable knowers={@knowers} former_ids={@former_ids}/>
     </section>
-    <section><h2>"The lock's history"</h2><History hut_id={id} events={@events}/></section>
+    <section>
+      <h2>"The lock's history"</h2>
+      if not @other_codes.is_empty() {
+        <div><CorrectButton standing={@standing} choices={@other_codes}/></div>
+      }
+      <History hut_id={id} events={@events}/>
+    </section>
   </div>
 }
 
@@ -73,6 +81,9 @@ view RevealedCodes(hut_id: Str) {
   live shown = Server.codes.for_warden(hut_id)
 
   <Padlocks shown={@shown else :hidden}/>
+  if @shown == some(:out_of_date) {
+    <button on.click={await Server.codes.reveal_for_warden(hut_id)}>"Look again"</button>
+  }
 }
 
 view PartyRow(party: Party) {
