@@ -59,6 +59,7 @@ Corrections:
 - An unconfirmed change stays open through a correction, with the corrected code as its old code. If the two differ in length, the correction is refused until that change has ended.
 - A correction is refused if another code was confirmed after the warden's screen was drawn. They can send it again once they've seen that.
 - A correction counts as a confirmation, and another can follow it. It overrules earlier reports, which stay in the history but can't be reopened. Later reports can be. The history shows who corrected it, to which code, when and why.
+- If a correction says the opposite of the report on a party's change, their trip's page says that the register was corrected, in place of how the change went.
 - Past visitors know a corrected code if they saw it, or have stayed since it may first have been on the lock, including while the register was wrong.
 - A party counts as past visitors from the day after their trip, whether or not they revealed the code. If one of them knows it, they all do. A trip that's canceled on or after its first day counts as a visit.
 - Someone who saw a code and then canceled counts. Guests, and visits from before the register began, don't.

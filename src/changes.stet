@@ -22,6 +22,7 @@ pub data Errand {
   number: Int,
   outcome: Outcome,
   has_set_out: Bool,
+  is_contradicted: Bool = false,  // by a correction
 }
 
 // The latest change that each of the user's parties has been given.
@@ -36,6 +37,7 @@ export query mine(user: User, now: Now, db: State) -> List<Errand> {
       number,
       outcome: saved.codes[number].outcome(),
       has_set_out: trip.plan.first_day <= calendar.day_of(now),
+      is_contradicted: saved.is_contradicted(number),
     })
   }
 

@@ -274,3 +274,21 @@ test "a warden is stopped once if a code is confirmed while their dialog is open
     expect revealed(bo, id) == :one("4071")
   })
 }
+
+test "a party's page doesn't repeat a report that a correction has contradicted"
+    with scenarios, test_tabs {
+  was_set = each(true, false)
+  play(() => {
+    (club, ann, bo) = (Club(), joined("Ann"), joined("Bo"))
+    (anns, bos) = (club.approved(ann, 1, 2), club.approved(bo, 6, 7))
+    club.hand_out(anns, "2958")
+    club.report(club.warden, 1, was_set)
+    club.hand_out(bos, "1357")
+    club.take_back(2)
+    club.correct(if was_set { 0 } else { 1 })
+    expect ann.open_tab("/trips/{anns}").texts(css(".alert")) == [
+      "A warden has corrected the register since your lock change. Leave the lock on the code that opens it.",
+    ]
+    expect bo.open_tab("/trips/{bos}").screen().contains("Your lock change is off.")
+  })
+}

@@ -87,13 +87,15 @@ fn send_all() {
 fn Notice.is_current(self, db: State, rank: Int, today: Date) -> Bool {
   trip = db.trips.get(@trip_id) else panic("a trip is never deleted")
   lock = db.lock_of(trip.plan.hut_id)
-  outcome = lock.last_handed_to(@trip_id).map(number => lock.codes[number].outcome())
+  handed = lock.last_handed_to(@trip_id)
+  outcome = handed.map(number => lock.codes[number].outcome())
   match @news {
     :requested => trip.stage(today) is :waiting and rank >= Role.warden.rank()
     :approved | :look_again => trip.is_on(today)
     :declined | :canceled => true
     :carrying => outcome == some(:unconfirmed) and trip.is_on(today)
-    :called_off => outcome == some(:not_set)
+    :called_off =>
+      outcome == some(:not_set) and handed is some(number) and not lock.is_contradicted(number)
     :report_due => outcome == some(:unconfirmed)
   }
 }

@@ -126,6 +126,22 @@ test "after an outage, a party isn't asked to set a code that has been called of
   })
 }
 
+test "held-up mail doesn't say that a change is off once it's known to be on the lock"
+    with scenarios {
+  play(() => {
+    club = Club()
+    club.hand_out(club.approved(joined("Ann"), 1, 2), "2958")
+    since = quiet_moment()
+    set_peer("smtp", :down)
+    club.report(club.warden, 1, false)
+    club.correct(1)
+    wait(1m)
+    set_peer("smtp", :ok)
+    wait(1h)
+    expect news_for("ann", since) == []
+  })
+}
+
 // What a warden can do to an approved trip.
 type Step = hand_out | call_off | reopen | cancel
 

@@ -5,6 +5,9 @@ import ./report_dialog { ReportDialog }
 // `is_back` is whether their trip is over or off.
 pub view ErrandCard(errand: Errand, is_back: Bool) {
   match errand.outcome {
+    :set | :not_set if errand.is_contradicted => <p class="alert">
+      "A warden has corrected the register since your lock change. Leave the lock on the code that opens it."
+    </p>
     :set => <p class="alert success">"Your party changed the lock. Thank you."</p>
     :not_set => <p class="alert">
       "Your lock change is off. Don't set the new code that you were given."

@@ -46,6 +46,16 @@ pub fn Lock.is_overruled(self, number: Int) -> Bool {
   @corrections.last() is some(correction) and number < correction.overruled
 }
 
+// Whether a correction has said the opposite of that code's last report.
+pub fn Lock.is_contradicted(self, number: Int) -> Bool {
+  code = @codes.get(number) else return false
+  @corrections.any(correction => match code.outcome() {
+    :set => correction.number < number < correction.overruled
+    :not_set => correction.number == number
+    :unconfirmed => false
+  })
+}
+
 // The last code that was confirmed, by a report or by a correction.
 pub fn Lock.confirmed(self) -> Int {
   claim @may_open_with(result) and @codes[result].outcome() != :unconfirmed
