@@ -13,6 +13,7 @@ pub data Outing {
   fate: Fate = :requested,
   shown: List<(Int, Text)> = [],  // who has revealed which digits
   glimpsed: Set<Text> = Set(),    // what the padlock was really set to while they were there
+  looked: Set<Int> = Set(),  // who has revealed the codes since the hut's last correction
 }
 
 pub fn Outing.is_on(self, today: Int) -> Bool { @fate == :approved and today <= @last }
@@ -28,13 +29,23 @@ pub fn Outing.was_there_on(self, day: Int) -> Bool {
 pub fn Outing.was_shown(self, digits: Str) -> Bool { @shown.any(it => it.1 == digits) }
 
 // `was_set` is what the club has been told, and is none while that's unconfirmed.
-pub data Issued { digits: Text, since: Int, carrier: Int?, was_set: Bool? }
+pub data Issued { digits: Text, since: Int, carrier: Int?, was_set: Bool?, is_overruled: Bool = false }
 
 pub data Padlock {
   hut_id: Text,
   issued: List<Issued>,
   really: Text,
   is_misreported: Bool = false,  // The last report was wrong, and hasn't been reopened.
+  needs_correcting: Bool = false,  // The club was told something false that can't be reopened.
+}
+
+pub fn Padlock.is_misled(self) -> Bool { @is_misreported or @needs_correcting }
+
+// It's as if that code had been set, and no other that's been reported on.
+pub fn Padlock.correct(edit self, number: Int) {
+  for i, edit code in @issued {
+    if code.was_set is not none { code = Issued { ..code, was_set: i == number, is_overruled: true } }
+  }
 }
 
 pub fn Padlock.newest(self) -> Issued { @issued[@issued.size - 1] }
@@ -61,6 +72,7 @@ pub data Logbook { padlocks: List<Padlock>, outings: List<Outing> = [], today: I
 pub fn Logbook.reply_for(self, outing: Outing, who: Int) -> Codes? {
   if not outing.is_on(@today) { return none }
   if not outing.shown.any(it => it.0 == who) { return :hidden }
+  if not outing.looked.has(who) { return :out_of_date }
 
   working = @padlocks[outing.hut].working()
   if not working.all(code => outing.shown.has((who, code.digits))) { return :out_of_date }

@@ -1,10 +1,12 @@
 // Plays out weeks of trips and lock changes at random, on the server and in a `Logbook`. People try
 // things whether or not they may, and the server has to accept just those that the rules allow.
+import calls { Seen }
 import random { Rng }
 import server/scenarios { Reply, TestClient, checkpoint, wait }
 import ./changes
 import ./club { hut_named }
 import ./codes
+import ./corrections
 import ./huts
 import ./logbook { Issued, Logbook, Outing, Padlock }
 import ./main { play }
@@ -30,6 +32,7 @@ table Deed    | weight: F64 {
   report      | 2.0
   reopen      | 1.0
   record_own  | 1.0
+  correct     | 1.5
 }
 
 data Season {
@@ -65,6 +68,12 @@ fn Season.someone_for(edit self, trip: Int) -> Int {
   choices[@dice.below(choices.size)]
 }
 
+// Few trips can take a change at any one time, so half of the tries are with one that's yet to go.
+fn Season.likely_carrier(edit self) -> Int? {
+  if @dice.chance(0.5) { return none }
+  @book.outings.find_last_where(it => it.fate == :approved and @book.today <= it.first)
+}
+
 // Now and then it's one that either hut has had.
 fn Season.some_digits(edit self) -> Text {
   used = @book.padlocks.flat_map(it => copy it.issued)
@@ -83,11 +92,12 @@ fn Season.act(edit self) {
     :decide => @decide(trip)
     :cancel => @cancel(trip, who)
     :look => @look(trip, who)
-    :hand_out => @hand_out(trip)
+    :hand_out => @hand_out(@likely_carrier() else trip)
     :change_lock => @change_lock(hut)
     :report => @report(hut)
     :reopen => @reopen(hut)
     :record_own => @record_own(hut)
+    :correct => @correct(hut)
   }
 }
 
@@ -155,6 +165,7 @@ fn Season.look(edit self, trip: Int, who: Int) {
       @book.outings[trip].shown.push((who, code.digits))
     }
 
+    @book.outings[trip].looked.add(who)
     @check_reply(@book.outings[trip], who)
   }
 }
@@ -163,10 +174,6 @@ fn Season.look(edit self, trip: Int, who: Int) {
 
 fn Season.hand_out(edit self, trip: Int) {
   (outing, digits) = (copy @book.outings[trip], @some_digits())
-
-  // A wrong report can't be put right once there's a later code. NOTES.md has that as a question.
-  if @book.padlocks[outing.hut].is_misreported { return }
-
   reply = @client(warden).post_call(Server.changes.hand_out(outing.id, digits))
   is_in_time = outing.fate == :approved and @book.today <= outing.first
   is_anyone_out = @book.outings.any(it => {
@@ -180,7 +187,10 @@ fn Season.hand_out(edit self, trip: Int) {
   is_allowed = is_in_time and not is_anyone_out and @book.padlocks[outing.hut].can_take(digits)
   if @went_ahead(:hand_out, reply, is_allowed) {
     code = Issued { digits, since: outing.first, carrier: trip, was_set: none }
-    @book.padlocks[outing.hut].issued.push(code)
+    edit padlock = @book.padlocks[outing.hut]
+    padlock.issued.push(code)
+    padlock.needs_correcting = padlock.is_misled()
+    padlock.is_misreported = false
   }
 }
 
@@ -219,6 +229,7 @@ fn Season.reopen(edit self, hut: Int) {
   padlock = copy @book.padlocks[hut]
   reply = @client(warden).post_call(Server.changes.reopen(padlock.hut_id, padlock.issued.size - 1))
   is_allowed = padlock.newest().carrier is some(trip)
+    and not padlock.newest().is_overruled
     and not (@book.outings[trip].fate is :canceled(_) and @book.today < @book.outings[trip].first)
   if @went_ahead(:reopen, reply, is_allowed) {
     @book.padlocks[hut].say(none)
@@ -237,6 +248,32 @@ fn Season.record_own(edit self, hut: Int) {
   }
 }
 
+// It's usually the warden who tries, and half of the time they know which code is really on.
+fn Season.correct(edit self, hut: Int) {
+  padlock = copy @book.padlocks[hut]
+  (working, all_digits) =
+    (padlock.working().map(it => copy it.digits), padlock.issued.map(it => copy it.digits))
+  (some(real), some(confirmed)) =
+    (all_digits.find(padlock.really), all_digits.find(working[0])) else panic("both were issued")
+  number = if @dice.chance(0.5) { real } else { @dice.below(all_digits.size) }
+  who = if @dice.chance(0.9) { warden } else { @dice.below(names.size) }
+  reply = @client(who).post_call(
+    Server.corrections.correct(padlock.hut_id, Seen.of(confirmed), number, "I tried it.")
+  )
+
+  code = padlock.issued[number]
+  is_choice = not working.has(code.digits) and code.since <= @book.today
+  if not @went_ahead(:correct, reply, who == warden and is_choice) { return }
+
+  edit corrected = @book.padlocks[hut]
+  corrected.correct(number)
+  corrected.is_misreported = false
+  corrected.needs_correcting = number != real and not working[1..].has(padlock.really)
+  for edit outing in @book.outings {
+    if outing.hut == hut { outing.looked.clear() }
+  }
+}
+
 // Whoever is at the hut sees the open padlock.
 fn Season.glimpse(edit self) {
   for edit outing in @book.outings {
@@ -251,10 +288,11 @@ fn Season.check_reply(self, outing: Outing, who: Int) {
   expect reply == @book.reply_for(outing, who)
 
   // Nobody is locked out, unless the club has been told something false.
-  Padlock { really, is_misreported, .. } = @book.padlocks[outing.hut]
+  padlock = @book.padlocks[outing.hut]
   match reply {
-    some(:one(digits)) => expect really == digits or is_misreported
-    some(:both(old_digits, new_digits)) => expect really == old_digits or really == new_digits
+    some(:one(digits)) => expect padlock.really == digits or padlock.is_misled()
+    some(:both(old_digits, new_digits)) =>
+      expect [old_digits, new_digits].has(padlock.really) or padlock.needs_correcting
     else => {}
   }
 }
@@ -291,7 +329,7 @@ fn Season.check_knowers(self, hut: Int) {
   for who in everyone {
     is_listed = knowers.any(it => it.name == names[who] and it.reason is :stayed | :canceled)
     expect is_listed == @book.is_counted(who, hut)
-    expect is_listed or padlock.is_misreported or not @book.could_let_themselves_in(who, hut)
+    expect is_listed or padlock.is_misled() or not @book.could_let_themselves_in(who, hut)
   }
 }
 
