@@ -7,7 +7,6 @@ import ./main { play }
 import ./model/lock { march }
 import ./changes
 import ./codes
-import ./register
 import ./trips
 import ./records
 

@@ -13,7 +13,7 @@ pub data Outing {
   fate: Fate = :requested,
   shown: List<(Int, Text)> = [],  // who has revealed which digits
   glimpsed: Set<Text> = Set(),    // what the padlock was really set to while they were there
-  looked: Set<Int> = Set(),  // who has revealed the codes since the hut's last correction
+  looked: Set<Int> = Set(),       // who has revealed the codes since the hut's last correction
 }
 
 pub fn Outing.is_on(self, today: Int) -> Bool { @fate == :approved and today <= @last }
@@ -29,13 +29,19 @@ pub fn Outing.was_there_on(self, day: Int) -> Bool {
 pub fn Outing.was_shown(self, digits: Str) -> Bool { @shown.any(it => it.1 == digits) }
 
 // `was_set` is what the club has been told, and is none while that's unconfirmed.
-pub data Issued { digits: Text, since: Int, carrier: Int?, was_set: Bool?, is_overruled: Bool = false }
+pub data Issued {
+  digits: Text,
+  since: Int,
+  carrier: Int?,
+  was_set: Bool?,
+  is_overruled: Bool = false,
+}
 
 pub data Padlock {
   hut_id: Text,
   issued: List<Issued>,
   really: Text,
-  is_misreported: Bool = false,  // The last report was wrong, and hasn't been reopened.
+  is_misreported: Bool = false,    // The last report was wrong, and hasn't been reopened.
   needs_correcting: Bool = false,  // The club was told something false that can't be reopened.
 }
 
@@ -44,7 +50,9 @@ pub fn Padlock.is_misled(self) -> Bool { @is_misreported or @needs_correcting }
 // It's as if that code had been set, and no other that's been reported on.
 pub fn Padlock.correct(edit self, number: Int) {
   for i, edit code in @issued {
-    if code.was_set is not none { code = Issued { ..code, was_set: i == number, is_overruled: true } }
+    if code.was_set is not none {
+      code = Issued { ..code, was_set: i == number, is_overruled: true }
+    }
   }
 }
 

@@ -159,7 +159,10 @@ fn party(db: State, trip_id: Str, trip: Trip, today: Date) -> Party {
 pub fn readiness(db: State, trip_id: Str, trip: Trip) -> Readiness {
   lock = db.lock_of(trip.plan.hut_id)
   has_rechecked = trip.party().any(id => db.has_rechecked(trip.plan.hut_id, lock, id, trip_id))
-  if has_rechecked and lock.working().all(number => db.party_has_seen(trip_id, number)) { return :ready }
+  if has_rechecked and lock.working().all(number => db.party_has_seen(trip_id, number)) {
+    return :ready
+  }
+
   for number in 0..lock.codes.size {
     if db.party_has_seen(trip_id, number) { return :out_of_date }
   }

@@ -55,11 +55,12 @@ pub fn record_look(edit db: State, tx: Tx, pass: Pass) {
 // the pass is on record as knowing all of them, and as having looked since any correction.
 pub fn working_digits(db: State, pass: Pass) -> List<Combination>? {
   claim db.locks.row(pass.hut_id) is some(lock)
-    and (result is not none) == (db.has_rechecked(pass.hut_id, lock, pass.holder_id, pass.trip_id) and every number: Int {
-      if lock.may_open_with(number) {
-        db.looks.row((pass.hut_id, number, pass.holder_id, pass.trip_id)) is not none
-      }
-    })
+    and (result is not none)
+      == (db.has_rechecked(pass.hut_id, lock, pass.holder_id, pass.trip_id) and every number: Int {
+        if lock.may_open_with(number) {
+          db.looks.row((pass.hut_id, number, pass.holder_id, pass.trip_id)) is not none
+        }
+      })
 
   claim if result is some(digits) and db.locks.row(pass.hut_id) is some(lock) {
     digits.size == lock.working().size

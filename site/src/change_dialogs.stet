@@ -22,7 +22,13 @@ pub view HandOutDialog(standing: Standing, on.close) {
         <legend>"Who will set it?"</legend>
         for party in standing.parties if party.can_take_change {
           <label>
-            <input type="radio" name="trip_id" value={party.trip_id} disabled={party.lockout_refusal is not none} required/>
+            <input
+              type="radio"
+              name="trip_id"
+              value={party.trip_id}
+              disabled={party.lockout_refusal is not none}
+              required
+            />
             "{party.names[0]}'s party, {days.span(party.first_day, party.last_day)}"
           </label>
           if party.lockout_refusal is some(reason) { <small class="under-choice">{reason}</small> }

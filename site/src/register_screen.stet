@@ -75,7 +75,8 @@ view NextStep(standing: Standing) {
     } else {
       <span class="badge primary">"{leader} is changing it"</span>
     }
-  } else if standing.parties.first_where(it => it.can_take_change and it.lockout_refusal is none) is some(party) {
+  } else if standing.parties.first_where(it => it.can_take_change and it.lockout_refusal is none)
+      is some(party) {
     <span>"Next party: {days.day(party.first_day)}"</span>
   } else {
     <span class="muted">"No party to take a change"</span>
