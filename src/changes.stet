@@ -92,6 +92,15 @@ export mutation hand_out(
 }
 
 pub fn under_way(take at_hut: Map<Text, Trip>, today: Date) -> Map<Text, Trip> {
+  claim every id: Text {
+    result.get(id)
+      == (if (old at_hut).get(id)?.stage(today) == some(:under_way) {
+        (old at_hut).get(id)
+      } else {
+        none
+      })
+  }
+
   at_hut.retain((_, trip) => trip.stage(today) is :under_way)
   at_hut
 }
@@ -99,8 +108,15 @@ pub fn under_way(take at_hut: Map<Text, Trip>, today: Date) -> Map<Text, Trip> {
 // A party that's already out may have no signal, and so can't be given a new code. This returns who
 // could be locked out if that trip had a change, or none if nobody could.
 pub fn lockout_refusal(db: State, out: Map<Text, Trip>, trip_id: Str, first_day: Date) -> Text? {
+  claim (result is none)
+    == (every id, other in out { id == trip_id or other.plan.last_day < first_day })
+
   var reasons = List<Text>()
   for id, other in out {
+    invariant reasons.is_empty() == (every seen_id, seen in out {
+      _rest.has(seen_id) or seen_id == trip_id or seen.plan.last_day < first_day
+    })
+
     if id != trip_id and first_day <= other.plan.last_day {
       leader = account.name_of(db, other.plan.leader_id)
       reasons.push("{leader}'s party is out until {days.day(other.plan.last_day)}")
@@ -269,6 +285,9 @@ fn entry(tx: Tx, outcome: Outcome, note: Note = "") -> Entry {
 
 fn add_code(warden: Staff, edit db: State, tx: Tx, hut_id: Str, code: Code, digits: Combination) {
   claim if succeeds { code_added(old db, db, hut_id, digits) == code }
+  claim if fails and (old db).locks.row(hut_id) is some(saved) {
+    saved.unconfirmed() is not none or vault.digits_of(old db, hut_id).has(digits)
+  }
 
   changed = db.lock_of(hut_id).with_code(code, digits.size)
     else fail calls.invalid("This hut already has an unconfirmed change. Say how that went first.")
@@ -329,7 +348,9 @@ spec fn may_reopen(db: State, hut_id: Str, number: Int, today: Date) -> Bool {
   code = saved.codes.get(number) else return false
   trip_id = code.carrier_id else return false
   carrier = db.trips.row(trip_id) else return false
-  number == saved.codes.size - 1 and (saved.corrections.last()?.overruled else 0) <= number and (carrier.status == :approved or code.possible_from <= today)
+  number == saved.codes.size - 1
+    and saved.corrections.all(correction => correction.overruled <= number)
+    and (carrier.status == :approved or code.possible_from <= today)
 }
 
 // The one code that the hut has gained, if it has those digits and the others are as they were. The

@@ -43,7 +43,7 @@ pub fn Lock.newest(self) -> Int { @codes.size - 1 }
 
 // Whether the register has been corrected since that code was reported on.
 pub fn Lock.is_overruled(self, number: Int) -> Bool {
-  @corrections.last() is some(correction) and number < correction.overruled
+  @corrections.any(correction => number < correction.overruled)
 }
 
 // Whether a correction has said the opposite of that code's last report.
