@@ -1,7 +1,7 @@
 # Notes
 
 ## Open questions
-There are none.
+- **Should a reopening tell every party to look again, as a correction does?** Today it tells only those who haven't seen both codes. A party that saw both, and crossed one out after the report, isn't told, though their page shows both again.
 
 ## Rules that always hold
 Who may see and do what:
