@@ -1,21 +1,30 @@
 # Notes
 
 ## Open questions
-- **Should a reopening tell every party to look again, as a correction does?** Today it tells only those who haven't seen both codes. A party that saw both, and crossed one out after the report, isn't told, though their page shows both again.
+- **Should a party that's out be stopped from staying on into another party's lock change?** Bo is out until the 5th, and Ann is to change the lock on the 6th. Today Bo's last day can move to the 7th, since the ticket only checks the party that has the change. If he hasn't seen the new code, he's told to look again, but could be locked out if he doesn't.
+- **Should a closed hut's trips still be able to shrink?** A change has to meet the rules for a new request, so today none is accepted there, even one that only drops someone or comes out early. A companion can still leave.
 
 ## Rules that always hold
 Who may see and do what:
 - A **visitor** sees only the sign-in form. Nobody joins without an invitation.
-- A **member** sees the huts, the other members' names, and the trips that they're on. They can ask for a trip, cancel one that they lead, reveal the codes for their own approved trip, and report on a lock change that their party was given.
-- A **warden** is a member who also sees every trip, the ranking, who knows each code, and the working codes. They add huts, decide on requests, hand out lock changes, correct the register, and invite or disable members.
+- A **member** sees the huts, the other members' names, and the trips that they're on. They can ask for a trip, change or cancel one that they lead, leave one that they don't, reveal the codes for their own approved trip, and report on a lock change that their party was given.
+- A **warden** is a member who also sees every trip, the ranking, who knows each code, and the working codes. They add huts, decide on requests and proposals, hand out lock changes, correct the register, and invite or disable members.
 - An **admin** is a warden who also gives out roles.
 
 Trips:
 - Nobody asks for a trip in someone else's name, or for days that have passed.
 - A new request covers at most 21 days, counting both ends, and begins at most 365 days from today.
 - Only a warden approves or declines a trip, and only its leader or a warden cancels it.
-- A trip's hut, days and party never change, and a trip is never deleted.
+- A trip's hut and leader never change, and a trip is never deleted.
 - A trip that was declined or canceled stays that way, and a visit that's over can't be canceled.
+
+Changing a trip:
+- Nobody gets a code through days or a place in a party that a warden hasn't seen and approved.
+- No change to a trip takes anyone off a hut's count, or erases the record of who saw a code.
+- No change to a trip's days or party ends or confirms a lock change.
+- Only its leader changes a trip's days and party, and only while it's waiting or approved, and isn't over. A companion can only take themselves off it.
+- Once an approved trip has begun, today included, its first day stays and nobody comes off its party.
+- Someone who is named only in a proposal, or has come off a party, sees nothing of that trip.
 
 Codes:
 - A member sees a hut's codes only for their own approved trip, and not after its last day.
@@ -32,6 +41,7 @@ Lock changes:
 - A change that may be on the lock is never dropped without someone saying how it went.
 - A report stands until a warden reopens it or corrects the register.
 - Until a canceled trip's first day, its change can't be reopened.
+- Every change that a party was handed, even one that was taken back, goes by their trip's first day as it now stands.
 
 Corrections:
 - Only a warden corrects the register, and a correction erases no history and drops no unconfirmed change.
@@ -40,9 +50,16 @@ Corrections:
 ## Other rules
 - Days are New Zealand's, wherever the server or the reader is.
 - A party can reveal the codes from approval until the end of their last day. A request that nobody has decided by then lapses.
-- To change a trip's days or party, cancel it and ask again. Nobody can ask for days at a hut where they already lead a trip, but being named in another's party doesn't stop them.
+- Nobody can ask for days at a hut where they already lead a trip, but being named in another's party doesn't stop them.
 - There's no limit on how many trips someone asks for. A request that's too long or too far ahead is refused with the limit beside its field, and a trip that was saved before those limits may exceed them.
-- A companion doesn't have to agree, and can't leave a party. Two members may have the same name, and the picker doesn't tell them apart.
+- A companion doesn't have to agree. Two members may have the same name, and the picker doesn't tell them apart.
+- A changed trip has to meet the rules for a new request, and never clashes with itself. One that has begun keeps its first day even if that's past, keeps a companion who has since been disabled, and can end today at the earliest. A change that changes nothing is refused.
+- A waiting request changes at once. For an approved trip it's a proposal, which its party and the wardens see, and the trip stands as it was until that's approved. A proposal holds no days against the leader's other requests.
+- A trip has one proposal at most. Its leader can replace or withdraw it, and it lapses when the trip as it stands is over or canceled.
+- A companion can leave a waiting request, or an approved trip that hasn't begun, at once. That takes them off any proposal too, and ends one that has nothing left to change. A leader's form that was opened earlier doesn't put them back unasked.
+- Proposals are under Requests and in its badge, with what would change and how full the hut would be. The rules for asking are checked again on approval, and a refusal leaves the proposal waiting.
+- A decision on a request or a proposal is refused if the trip has changed since the warden's screen was drawn, even if it has changed back.
+- A trip's page lists each change to its days or party, with who and when. It also lists each proposal that was declined, and has the warden's reply beside each decision.
 - A warden may see codes without a trip, and approve their own trips. Their looks are recorded and listed, but aren't counted as visits.
 - Bunks don't limit approvals. The warden is only shown how full the hut would be on its busiest day, with each person counted once.
 - A closed hut takes no new requests or approvals, but its approved trips go ahead. No two huts share a name, and capitals or extra spaces don't make one different.
@@ -50,9 +67,10 @@ Corrections:
 - Two huts may have the same combination, and one hut's visitors aren't counted as knowing the other's.
 - A change can be handed to an approved party up to their first day. Before that day, they can hand it back or a warden can take it back.
 - If a party that's out stops another being handed a change, the dialog says who is out and until when, and an old screen is refused in the same words. The ranking's next party is the first that can be chosen. A party that's out never blocks a report, a reopening, a correction or a warden's own change.
-- Nobody can say that a code was set before the trip's first day, and a party can only say so if one of them has revealed it.
+- Moving the first day of a party with an unconfirmed change can't be approved if another party that's out would stop a hand-out for that day. The refusal says who is out and until when.
+- Nobody can say that a code was set before the trip's first day, and a party can only say so if someone who's still in it has revealed it. Whether a party has looked, or is up to date, also goes by those still in it.
 - Canceling a trip before its first day ends its change as not set. After that, the change waits for a report.
-- A warden can reopen the latest report, which makes the change unconfirmed again, and can record a change that they made in person.
+- A warden can reopen the latest report, which makes the change unconfirmed again. Everyone who had revealed a code then has to look again, unless the reopening is from before this rule. A warden can also record a change that they made in person.
 - To correct the register, a warden picks which of the hut's codes is really on the lock, and gives a reason that isn't blank. Like any note, it has up to 500 characters. The choices say when and by whom each code was to be set, and show no digits.
 - They may pick a retired code, or one that ended as not set once its party's first day has come, but not the confirmed code or an unconfirmed one.
 - That code becomes the confirmed one, with its original age and its number of dials, and the one that it replaces stops working. Everyone who had revealed a code has to look again, even if they once saw this one.
@@ -62,9 +80,11 @@ Corrections:
 - If a correction says the opposite of the report on a party's change, their trip's page says that the register was corrected, in place of how the change went.
 - Past visitors know a corrected code if they saw it, or have stayed since it may first have been on the lock, including while the register was wrong.
 - A party counts as past visitors from the day after their trip, whether or not they revealed the code. If one of them knows it, they all do. A trip that's canceled on or after its first day counts as a visit.
+- Someone who leaves a party or is dropped counts from then on for each code that it knew, even if they rejoin, and for no later one. They're listed as having left the party. Those who remain, and anyone who's added, know what the leaver revealed.
 - Someone who saw a code and then canceled counts. Guests, and visits from before the register began, don't.
 - A confirmed change needn't bring the count to zero. The party that set the new code knows it, and so does any party that was shown it, or was at the hut once it may have been on the lock.
 - The forecast of the count after a change goes by who has seen the new code so far. It rises if an earlier party then reveals both.
 - Huts with the same count are ranked by the age of their code, oldest first.
 - Wardens are mailed each request. A party is mailed when their trip is decided or canceled, when a change is handed to them, is off for any reason or is on again, when the code that they saw may no longer work, and every two days while they owe a report. No mail has a code in it, and one that's held up is dropped if it's no longer true.
+- Wardens are also mailed each proposal, and a party each decision on one. An approval is mailed to anyone it adds or drops, and someone who's dropped isn't told the new days. A leader is mailed when a companion leaves. Nobody is mailed when a leader changes a waiting request.
 - Only a warden can change someone's name. A member who's disabled still counts as knowing what they knew.
