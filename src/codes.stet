@@ -8,7 +8,7 @@ import ./vault
 
 pub type Codes =
   | hidden
-  | out_of_date  // They've looked before, but there has since been a new code or a correction.
+  | out_of_date  // They've looked before, but there has since been a new code or a recall.
   | one(digits: Text)
   | both(old_digits: Text, new_digits: Text)
 
@@ -85,9 +85,9 @@ spec fn is_due(reply: Codes, db: State, hut_id: Str, member_id: Str, trip_id: St
     }
   }
 
+  recalls = saved.corrections.size + saved.reopenings
   is_up_to_date = has_seen_all
-    and (saved.corrections.is_empty()
-      or db.rechecks.row((hut_id, saved.corrections.size, member_id, trip_id)) is not none)
+    and (recalls == 0 or db.rechecks.row((hut_id, recalls, member_id, trip_id)) is not none)
   has_seen_any = any number in 0..saved.codes.size {
     db.looks.row((hut_id, number, member_id, trip_id)) is not none
   }

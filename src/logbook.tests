@@ -13,7 +13,7 @@ pub data Outing {
   fate: Fate = :requested,
   shown: List<(Int, Text)> = [],  // who has revealed which digits
   glimpsed: Set<Text> = Set(),    // what the padlock was really set to while they were there
-  looked: Set<Int> = Set(),       // who has revealed the codes since the hut's last correction
+  looked: Set<Int> = Set(),       // who has revealed the codes since a correction or reopening
 }
 
 pub fn Outing.is_on(self, today: Int) -> Bool { @fate == :approved and today <= @last }
@@ -75,6 +75,12 @@ pub fn Padlock.working(self) -> List<Issued> {
 }
 
 pub data Logbook { padlocks: List<Padlock>, outings: List<Outing> = [], today: Int = 1 }
+
+pub fn Logbook.have_everyone_look_again(edit self, hut: Int) {
+  for edit outing in @outings {
+    if outing.hut == hut { outing.looked.clear() }
+  }
+}
 
 // What a member of the party is told of the codes for that trip.
 pub fn Logbook.reply_for(self, outing: Outing, who: Int) -> Codes? {

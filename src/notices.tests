@@ -1,3 +1,4 @@
+import test_tabs
 import server/scenarios { Checkpoint, TestClient, checkpoint, last_as_reply, set_peer, wait }
 import ./account { joined, signed_in }
 import ./club { Club, revealed }
@@ -69,6 +70,33 @@ test "a party that has only the new code is warned if the change is reopened" wi
     since = quiet_moment()
     club.warden.send(Server.changes.reopen(club.hut_id, 1))
     expect news_for("bo", since) == [:look_again]
+  })
+}
+
+test "a party that saw both codes is told to look again after each reopening"
+    with scenarios, test_tabs {
+  was_set = each(true, false)
+  play(() => {
+    (club, ann, bo) = (Club(), joined("Ann"), joined("Bo"))
+    (carrier, id) = (club.approved(ann, 1, 1), club.approved(bo, 4, 5))
+    club.hand_out(carrier, "2958")
+    _ = (revealed(ann, carrier), revealed(bo, id))
+    for _ in 0..2 {
+      club.report(ann, 1, was_set)
+      since = quiet_moment()
+      club.warden.send(Server.changes.reopen(club.hut_id, 1))
+      expect news_for("bo", since) == [:look_again]
+      expect bo.open_tab("/").is_visible("The code that you saw for Kea Hut may no longer work.")
+      expect club.standing().parties.map(it => it.readiness) == [:out_of_date, :out_of_date]
+      expect revealed(bo, id) == :both("4071", "2958")
+
+      // A second press reopens nothing.
+      club.warden.send(Server.changes.reopen(club.hut_id, 1))
+      expect club.standing().parties.map(it => it.readiness) == [:out_of_date, :ready]
+    }
+
+    tab = club.warden.open_tab("/register/{club.hut_id}")
+    expect tab.is_visible("They need to look at the codes again.")
   })
 }
 

@@ -232,6 +232,7 @@ fn Season.reopen(edit self, hut: Int) {
     and not padlock.newest().is_overruled
     and not (@book.outings[trip].fate is :canceled(_) and @book.today < @book.outings[trip].first)
   if @went_ahead(:reopen, reply, is_allowed) {
+    if padlock.newest().was_set is not none { @book.have_everyone_look_again(hut) }
     @book.padlocks[hut].say(none)
     @book.padlocks[hut].is_misreported = false
   }
@@ -269,9 +270,7 @@ fn Season.correct(edit self, hut: Int) {
   corrected.correct(number)
   corrected.is_misreported = false
   corrected.needs_correcting = number != real and not working[1..].has(padlock.really)
-  for edit outing in @book.outings {
-    if outing.hut == hut { outing.looked.clear() }
-  }
+  @book.have_everyone_look_again(hut)
 }
 
 // Whoever is at the hut sees the open padlock.

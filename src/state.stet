@@ -53,8 +53,8 @@ pub TripIndexes is store.Indexes<Text, Trip> {
 // the trip that it was for.
 pub type Look = (Text, Int, Text, Text)
 
-// That someone has revealed a hut's codes since a correction. It's like a `Look`, but its number is
-// how many corrections the hut had had.
+// That someone has revealed a hut's codes since a correction or a reopening. It's like a `Look`,
+// but its number is the lock's `recalls` at the time.
 pub type Recheck = (Text, Int, Text, Text)
 
 // This takes the place of a trip's id in a look that a warden made.
@@ -93,11 +93,10 @@ pub fn State.party_has_seen(self, trip_id: Str, number: Int) -> Bool {
   saved.party().any(member_id => @looks.has((saved.plan.hut_id, number, member_id, trip_id)))
 }
 
-// A correction brings back a code that someone may have seen, and then crossed out. So everyone has
-// to look again after one. This is true if there's been none.
+// Whether someone has looked since the last correction or reopening. It's true if there's been
+// none.
 pub fn State.has_rechecked(self, hut_id: Str, saved: Lock, member_id: Str, trip_id: Str) -> Bool {
-  saved.corrections.is_empty()
-    or @rechecks.has((hut_id, saved.corrections.size, member_id, trip_id))
+  saved.recalls() == 0 or @rechecks.has((hut_id, saved.recalls(), member_id, trip_id))
 }
 
 pub const database = saved_state.Database<State>.new()
@@ -197,6 +196,12 @@ pub State is saved_state.Stored {
       locks.all_changes(before.locks, (_, was, now) => transitions.reverses_no_report(was, now)),
     )
     proved require kept_outcomes
+
+    kept_reopenings = tx.keeps_rule(
+      "each reopening is counted, so that everyone has to look again",
+      locks.all_changes(before.locks, (_, was, now) => transitions.counts_reopenings(was, now)),
+    )
+    proved require kept_reopenings
 
     kept_first_days = tx.keeps_rule(
       "no code is confirmed before its first day",

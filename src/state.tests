@@ -227,6 +227,15 @@ test "a report stands until it's reopened" {
   }
 }
 
+test "each reopening is counted, so that everyone has to look again" {
+  var before = sample_state()
+  report(edit before, "wiremu", :set)
+  reopened = reported_lock().with_entry(entry_of(:unconfirmed)) else panic("refused")
+  wrong = each(Lock { ..reopened, reopenings: 0 }, Lock { ..reported_lock(), reopenings: 1 })
+  expect rule_broken_in(before, "wiremu", 6, db => db.locks.put("kea", wrong))
+    == "each reopening is counted, so that everyone has to look again"
+}
+
 test "only a warden corrects the register, and that erases nothing" {
   rule = "only a warden corrects the register, and that erases nothing"
   (by_wiremu, by_ann) =

@@ -73,6 +73,12 @@ pub fn reverses_no_report(old_lock: Lock?, new_lock: Lock?) -> Bool {
   })
 }
 
+pub fn counts_reopenings(old_lock: Lock?, new_lock: Lock?) -> Bool {
+  (some(before), some(after)) = (old_lock, new_lock) else return true
+  is_reopened = before.unconfirmed() is none and after.unconfirmed() == before.newest()
+  after.reopenings == before.reopenings + (if is_reopened { 1 } else { 0 })
+}
+
 // A correction is added in a warden's own name, and leaves every code and report as it was.
 pub fn Actor.keeps_corrections(self, old_lock: Lock?, new_lock: Lock?) -> Bool {
   after = new_lock else return false

@@ -47,12 +47,12 @@ pub fn record_look(edit db: State, tx: Tx, pass: Pass) {
   }
 
   if not db.has_rechecked(pass.hut_id, saved, tx.user_id, pass.trip_id) {
-    db.rechecks.insert((pass.hut_id, saved.corrections.size, tx.user_id, pass.trip_id), tx.now)
+    db.rechecks.insert((pass.hut_id, saved.recalls(), tx.user_id, pass.trip_id), tx.now)
   }
 }
 
 // Returns the digits of the hut's working codes, the old one first. It's none until the holder of
-// the pass is on record as knowing all of them, and as having looked since any correction.
+// the pass is on record as knowing all of them, and as having looked since any correction or reopening.
 pub fn working_digits(db: State, pass: Pass) -> List<Combination>? {
   claim db.locks.row(pass.hut_id) is some(lock)
     and (result is not none)

@@ -26,8 +26,10 @@ view Unconfirmed(change: OpenChange) {
   <p>"If it's confirmed, the count will be {change.left_knowing}, including their party."</p>
   if change.is_report_due {
     <p class="alert warning">"Their trip is over, and they haven't said how it went."</p>
-  } else if @party.readiness is not :ready {
+  } else if @party.readiness is :not_looked {
     <p class="alert warning">"They haven't looked at the new code yet."</p>
+  } else if @party.readiness is :out_of_date {
+    <p class="alert warning">"They need to look at the codes again."</p>
   }
   <footer class="row">
     <button on.click={@is_reporting = true}>

@@ -75,7 +75,7 @@ view ReopenButton(hut_id: Str, number: Int) {
     on.click={
       is_sure = await dialog.confirm(
         "Could this report be wrong?",
-        detail: "Parties will get both codes again, until there's a new report.",
+        detail: "Parties will be told to look again, and get both codes until there's a new report.",
         accept: "Reopen the change",
       )
       if is_sure { await Server.changes.reopen(hut_id, number) }

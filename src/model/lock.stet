@@ -31,7 +31,12 @@ pub data Correction {
 
 // The first code was on the lock when the hut was added, and only the last can be unconfirmed. A
 // correction never overrules that one.
-pub data Lock { dials: Int, codes: List<Code>, corrections: List<Correction> = [] }
+pub data Lock {
+  dials: Int,
+  codes: List<Code>,
+  corrections: List<Correction> = [],
+  reopenings: Int = 0,  // This leaves out any from before a reopening had everyone look again.
+}
   where codes.size > 0
     and codes[0].outcome() == :set
     and codes[..codes.size - 1].all(code => code.outcome() != :unconfirmed)
@@ -40,6 +45,10 @@ pub data Lock { dials: Int, codes: List<Code>, corrections: List<Correction> = [
     )
 
 pub fn Lock.newest(self) -> Int { @codes.size - 1 }
+
+// How many times everyone has had to look again. A correction or a reopening brings back a code that
+// someone may have seen, and then crossed out.
+pub fn Lock.recalls(self) -> Int { @corrections.size + @reopenings }
 
 // Whether the register has been corrected since that code was reported on.
 pub fn Lock.is_overruled(self, number: Int) -> Bool {
@@ -119,12 +128,13 @@ pub fn Lock.with_entry(self, entry: Entry) -> Lock? {
   number = @newest()
   if number == 0 or @codes[number].carrier_id is none or @is_overruled(number) { return none }
 
+  is_reopening = entry.outcome == :unconfirmed and @unconfirmed() is none
   var codes = @codes
   edit code = codes[number]
   code.earlier.push(replace(edit code.latest, entry))
 
   // allow(slow-guard): as a `where`, this is also tested of what's read back from the disk.
-  Lock { ..self, codes }
+  Lock { ..self, codes, reopenings: if is_reopening { @reopenings + 1 } else { @reopenings } }
 }
 
 // A retired code's first day has always come.
