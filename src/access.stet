@@ -5,7 +5,7 @@ import time { Date }
 import server/backend { Staff, Tx, User }
 import ./model/hut { Hut }
 import ./model/lock { Code }
-import ./model/trip { Trip }
+import ./model/trip { Plan, Trip }
 import ./roles { Role }
 import ./state { State }
 
@@ -27,6 +27,17 @@ pub fn trip(db: State, user: User, id: Str) -> Trip {
 
 pub fn own_trips(db: State, user: User) -> Map<Text, Trip> {
   db.trips.all_with_key(it => it.member, user.id).to_map()
+}
+
+// Whether that plan's leader has another trip there on any of its days. A companion isn't asked, so
+// being named mustn't stop them.
+pub fn leads_another(db: State, plan: Plan, trip_id: Text?, today: Date) -> Bool {
+  db.trips.all_with_key(it => it.member, plan.leader_id).to_map().any((id, other) => {
+    trip_id != id
+      and other.plan.leader_id == plan.leader_id
+      and other.is_open(today)
+      and other.plan.overlaps(plan)
+  })
 }
 
 pub fn all_trips(db: State, _: Staff) -> Map<Text, Trip> { db.trips.all().to_map() }
@@ -62,6 +73,13 @@ pub fn cancel_refusal(user: User, saved: Trip, today: Date) -> Str? {
     return "That trip is over or is off, so there's nothing to cancel."
   }
 
+  none
+}
+
+// Returns why the user may not change this trip's days or party, or none if they may.
+pub fn change_refusal(user: User, saved: Trip, today: Date) -> Str? {
+  if saved.plan.leader_id != user.id { return "Only the trip's leader can change it." }
+  if saved.stage(today) is not :waiting { return "That trip is no longer waiting." }
   none
 }
 

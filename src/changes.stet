@@ -237,7 +237,8 @@ export mutation call_off(
   report(user, edit db, edit tx, hut_id, number, false, note)
 }
 
-// For a report that may be wrong. Parties have to look again, and get both codes until there's another.
+// For a report that may be wrong. Parties have to look again, and get both codes until there's
+// another.
 export mutation reopen(_: Staff, edit db: State, edit tx: Tx, hut_id: Text, number: Int) {
   claim if old tx.role >= Role.warden.rank() {
     succeeds == may_reopen(old db, hut_id, number, calendar.day_of(old tx.now))

@@ -1,12 +1,13 @@
 // The club that most scenes start from. A scene begins at 10 pm on Monday 1 March 2027, in New
 // Zealand.
-import calls { Seen }
+import calls { Edit, Seen }
 import server/scenarios { TestClient }
 import ./model/hut { Details }
 import ./model/lock { march }
 import ./trips { Request }
 import ./people { invited }
 import ./codes { Codes }
+import ./amendments { Wanted }
 import ./huts
 import ./requests
 import ./changes
@@ -47,8 +48,23 @@ pub fn Club.requested(
   leader.send(Server.trips.request(wanted))
 }
 
+// The trip as a warden's screen would have it now.
+pub fn Club.seen(self, trip_id: Str) -> Seen<Int> {
+  Seen.of(@warden.send(Server.trips.one(trip_id)).revision)
+}
+
 pub fn Club.approve(self, trip_id: Str) {
-  @warden.send(Server.requests.decide(trip_id, :approve, ""))
+  @warden.send(Server.requests.decide(trip_id, @seen(trip_id), :approve, ""))
+}
+
+pub fn terms_of(first: Int, last: Int, companion_ids: List<Text> = []) -> Wanted {
+  Wanted { first_day: march(first), last_day: march(last), companion_ids }
+}
+
+// Changes a trip's days and party from a form that has just been opened.
+pub fn ask(leader: TestClient, trip_id: Str, wanted: Wanted) {
+  was = leader.send(Server.amendments.of_trip(trip_id)).latest
+  _ = leader.send(Server.amendments.change(trip_id, Edit.of(was, wanted)))
 }
 
 pub fn Club.approved(

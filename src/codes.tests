@@ -28,7 +28,7 @@ test "there's no code for a trip that's waiting, declined or canceled" with scen
     (waiting, declined, canceled) =
       (club.requested(ann, 3, 4), club.requested(ann, 6, 7), club.approved(ann, 8, 9))
     _ = revealed(ann, canceled)
-    club.warden.send(Server.requests.decide(declined, :decline, ""))
+    club.warden.send(Server.requests.decide(declined, club.seen(declined), :decline, ""))
     club.warden.send(Server.trips.cancel(canceled))
     for id in [waiting, declined, canceled] {
       expect revealed(ann, id) fails e and e.kind is :forbidden

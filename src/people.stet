@@ -80,10 +80,10 @@ export mutation rename(_: Staff, edit db: State, id: Text, change: Edit<UserName
 }
 
 // Removes someone who hasn't accepted, which ends their link and frees their address. Their name
-// stays if a party has included them.
+// stays if a party has ever included them.
 export mutation withdraw(staff: Staff, edit db: State, edit tx: Tx, id: Text) {
   members.withdraw_invitation(edit tx, id, members.as_staff(staff), database)
-  if db.trips.count_by(it => it.member, id) == 0 { db.names.remove(id) }
+  if not db.is_named_by_a_trip(id) { db.names.remove(id) }
 }
 
 export mutation set_role(staff: Staff, edit _db: State, edit tx: Tx, id: Text, role: Role) {

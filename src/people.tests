@@ -1,12 +1,13 @@
 import test_tabs { css }
 import server/scenarios { TestClient, anonymous, checkpoint }
 import ./account { mailed_code, signed_in }
-import ./club { Club }
+import ./club { Club, ask, terms_of }
 import ./main { play }
 import ./people
 import ./reset
 import ./roles { Role }
 import ./trips
+import ./amendments
 
 // Returns someone whom the admin has invited, and their account's id.
 pub fn invited(name: Str, role: Role = :member) -> (TestClient, Text) {
@@ -86,5 +87,17 @@ test "someone whose invitation is withdrawn is still named in their party" with 
     id = club.approved(club.warden, 1, 1, companion_ids: [bo_id])
     club.warden.send(Server.people.withdraw(bo_id))
     expect club.warden.send(Server.trips.one(id)).party == ["Wiremu", "Bo"]
+  })
+}
+
+test "someone whose invitation is withdrawn is still named in a trip's history" with scenarios {
+  play(() => {
+    club = Club()
+    club.warden.send(Server.people.invite("Bo", "bo@example.com", :member))
+    bo_id = id_of(club.warden, "Bo")
+    id = club.requested(club.warden, 6, 7, companion_ids: [bo_id])
+    ask(club.warden, id, terms_of(6, 7))
+    club.warden.send(Server.people.withdraw(bo_id))
+    expect club.warden.send(Server.amendments.of_trip(id)).history[0].difference.dropped == ["Bo"]
   })
 }

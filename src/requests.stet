@@ -1,5 +1,5 @@
 // The warden's side of trips: deciding on requests, and looking through all that there have been.
-import calls
+import calls { Seen }
 import fields
 import time { Date }
 import server/backend { Now, Staff, Tx, User }
@@ -54,20 +54,24 @@ fn others_on(day: Date, wanted: Trip, approved: [Trip]) -> Int {
 
 pub type Decision = approve | decline
 
-// A trip's plan never changes, so its id is enough to say what the warden saw.
+// `revision` is the trip's as the warden saw it.
 export mutation decide(
   warden: Staff,
   edit db: State,
   edit tx: Tx,
   id: Text,
+  revision: Seen<Int>,
   decision: Decision,
   reply: Note,
 ) {
+  claim if succeeds { (old db).trips.row(id)?.revision == revision.value }
+
   var trip = access.trip(db, User.of_staff(warden), id)
   if why_too_late(trip.stage(calendar.day_of(tx.now))) is some(reason) {
     fail calls.invalid(reason)
   }
 
+  revision.check_unchanged(trip.revision, message: "That request has changed. Look at it again.")
   if decision is :approve and access.hut(db, trip.plan.hut_id).is_closed {
     fail calls.invalid("That hut is closed to new trips. Open it first.")
   }

@@ -12,7 +12,8 @@ test "a member can't decide on a trip, or see other people's" with scenarios {
   play(() => {
     (club, ann) = (Club(), joined("Ann"))
     id = club.requested(ann, 6, 7)
-    expect ann.send(Server.requests.decide(id, :approve, "")) fails e and e.kind is :forbidden
+    expect ann.send(Server.requests.decide(id, Seen.of(0), :approve, "")) fails e
+      and e.kind is :forbidden
     expect ann.send(Server.requests.waiting()) fails e and e.kind is :forbidden
     expect ann.send(Server.requests.all_trips()) fails e and e.kind is :forbidden
     expect ann.send(Server.requests.waiting_count()) == 0
@@ -38,8 +39,10 @@ test "of two wardens who decide at once, one is heard and the other is told" wit
   play(() => {
     (club, ann) = (Club(), joined("Ann"))
     (id, wardens) = (club.requested(ann, 6, 7), [club.warden, signed_in("admin")])
-    replies =
-      tasks.map_index(2, i => wardens[i].post_call(Server.requests.decide(id, Decision.all[i], "")))
+    replies = tasks.map_index(
+      2,
+      i => wardens[i].post_call(Server.requests.decide(id, Seen.of(0), Decision.all[i], "")),
+    )
     winner = if ann.send(Server.trips.one(id)).stage is :upcoming { 0 } else { 1 }
     expect replies[winner].status() == 200 and replies[1 - winner].contains("has already been")
   })

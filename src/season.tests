@@ -134,8 +134,9 @@ fn Season.request(edit self) {
 
 fn Season.decide(edit self, trip: Int) {
   (outing, approves) = (copy @book.outings[trip], @dice.chance(0.85))
-  reply = @client(warden)
-    .post_call(Server.requests.decide(outing.id, if approves { :approve } else { :decline }, ""))
+  reply = @client(warden).post_call(
+    Server.requests.decide(outing.id, Seen.of(0), if approves { :approve } else { :decline }, "")
+  )
   if @went_ahead(:decide, reply, outing.fate == :requested and @book.today <= outing.last) {
     @book.outings[trip].fate = if approves { :approved } else { :never_approved }
   }

@@ -9,7 +9,7 @@ import ./model/calendar
 import ./model/combination { Combinations }
 import ./model/hut { Hut }
 import ./model/lock { Code, Lock }
-import ./model/trip { Trip }
+import ./model/trip { Amendment, Trip }
 import ./roles { Role }
 import ./transitions
 
@@ -63,9 +63,13 @@ pub const as_warden = ""
 pub type State {
   // By user id. Show these to others, and not email addresses.
   pub names: store.Table<Text, UserName> = store.Table(),
-  pub huts: store.Table<Text, Hut> = store.Table(),  // by id
-  pub locks: store.Table<Text, Lock> = store.Table(),  // by hut id
+  pub huts: store.Table<Text, Hut> = store.Table(),                                 // by id
+  pub locks: store.Table<Text, Lock> = store.Table(),                               // by hut id
   pub trips: store.Table<Text, Trip, store.InMemory, TripIndexes> = store.Table(),  // by id
+
+  // By the trip's id, and the revision that each one made.
+  pub amendments: store.Table<(Text, Int), Amendment> = store.Table(),
+
   pub looks: store.Table<Look, Moment> = store.Table(),  // with the first time
   pub rechecks: store.Table<Recheck, Moment> = store.Table(),
 
@@ -80,6 +84,13 @@ pub fn State.lock_of(self, hut_id: Str) -> Lock {
 }
 
 pub fn State.carrier_of(self, code: Code) -> Trip? { @trips.get(try code.carrier_id) }
+
+// Whether a trip or its history has this member's name to show.
+pub fn State.is_named_by_a_trip(self, member_id: Str) -> Bool {
+  @trips.count_by(it => it.member, member_id) > 0 or @amendments.all().values().any(it => {
+    it.from.companion_ids.has(member_id) or it.to.companion_ids.has(member_id)
+  })
+}
 
 // Whether anyone in a party has revealed that code for their trip.
 pub fn State.party_has_seen(self, trip_id: Str, number: Int) -> Bool {
@@ -120,7 +131,7 @@ pub State is saved_state.Stored {
   // This runs after every change, whichever mutation or job made it. If a rule is broken, nothing
   // is saved. `stet prove` shows that no change can break one that has a `proved require`.
   fn rules(before: State, after: State, edit tx: saved_state.Tx) {
-    State { names, huts, locks, trips, looks, rechecks, combinations } = after
+    State { names, huts, locks, trips, amendments, looks, rechecks, combinations } = after
     is_warden = tx.role >= Role.warden.rank()
 
     only_own_name = names.all_changes(before.names, (member_id, _, _) => member_id == tx.user_id)
@@ -134,10 +145,25 @@ pub State is saved_state.Stored {
 
     actor = transitions.Actor { id: tx.user_id, is_warden, today: calendar.day_of(tx.now) }
     kept_trips = tx.keeps_rule(
-      "a member asks for a trip, a warden decides on it, and its plan never changes",
+      "a member asks for a trip, a warden decides on it, and its hut and leader never change",
       trips.all_changes(before.trips, (_, was, now) => actor.may_change_trip(was, now)),
     )
     proved require kept_trips
+
+    kept_amendments = tx.keeps_rule(
+      "each change to a trip's days or party goes in its history, in its author's name",
+      trips.all_changes(
+        before.trips,
+        (id, was, now) => actor.records_amendment(after, id, was, now),
+      ),
+    )
+    proved require kept_amendments
+
+    kept_trip_history = tx.keeps_rule(
+      "a trip's history is only added to",
+      amendments.all_old_rows(before.amendments, _ => false),
+    )
+    proved require kept_trip_history
 
     // A `Combinations` has no repeats, so a hut that forgets none can reuse none.
     none_forgotten = combinations.all_changes(before.combinations, (hut_id, old_row, new_row) => {

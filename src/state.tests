@@ -144,11 +144,55 @@ test "only the leader or a warden cancels, and that can't hide a visit" {
   expect not may_set("cy", "finished", :canceled(march(5)))
 }
 
-test "a trip's plan never changes, and a trip is never deleted" {
+test "a decision doesn't change a trip's plan, and a trip is never deleted" {
   changed =
     each(trip_of(["ann", "cy"], 13, 14, :approved), trip_of(["ann", "bo"], 13, 15, :approved))
   expect not is_allowed("wiremu", db => db.trips.put("requested", changed))
   expect not is_allowed("wiremu", db => db.trips.remove("finished"))
+}
+
+// Saves this as the trip's next revision, and adds that to its history.
+fn amend(edit db: State, author_id: Str, id: Str, changed: Trip) {
+  was = db.trips.get(id) else panic("there's no such trip")
+  (from, to, revision) = (was.plan.terms(), changed.plan.terms(), was.revision + 1)
+  db.trips.put(id, Trip { ..changed, revision })
+  record = Amendment { kind: :edited, from, to, author_id, at: Moment.epoch() }
+  db.amendments.put((id, revision), record)
+}
+
+fn may_amend(user_id: Str, id: Str, changed: Trip) -> Bool {
+  is_allowed(user_id, db => amend(edit db, user_id, id, changed))
+}
+
+test "only its leader changes a waiting request, and never its hut or its leader" {
+  changed = trip_of(["ann", "cy"], 5, 6, :requested)
+  expect may_amend("ann", "requested", changed)
+  expect not may_amend(each("bo", "cy", "wiremu"), "requested", changed)
+
+  wrong = each(
+    to_weka(changed),
+    trip_of(["cy", "ann"], 5, 6, :requested),
+    trip_of(["ann", "cy"], 4, 6, :requested),
+  )
+  expect not may_amend(each("ann", "cy"), "requested", wrong)
+  expect not may_amend("ann", "declined", Trip { ..changed, status: :declined })
+  expect not may_amend("ann", "elsewhere", to_weka(Trip { ..changed, status: :approved }))
+}
+
+test "each change to a trip has a new revision, and stays in its history" {
+  changed = trip_of(["ann", "cy"], 5, 6, :requested)
+  expect rule_broken("ann", 5, db => db.trips.put("requested", changed))
+    == "a member asks for a trip, a warden decides on it, and its hut and leader never change"
+
+  rule = "each change to a trip's days or party goes in its history, in its author's name"
+  expect rule_broken("ann", 5, db => db.trips.put("requested", Trip { ..changed, revision: 1 }))
+    == rule
+  expect rule_broken("ann", 5, db => amend(edit db, "bo", "requested", changed)) == rule
+
+  var before = sample_state()
+  amend(edit before, "ann", "requested", changed)
+  expect rule_broken_in(before, "wiremu", 5, db => db.amendments.remove(("requested", 1)))
+    == "a trip's history is only added to"
 }
 
 test "the record of who has seen a code is never changed" {

@@ -15,13 +15,39 @@ pub fn Actor.may_change_trip(self, old_trip: Trip?, new_trip: Trip?) -> Bool {
   before =
     old_trip else return is_leader and after.status == :requested and @today <= after.plan.first_day
 
-  if after.plan != before.plan or before.plan.last_day < @today { return false }
+  if before.plan.last_day < @today { return false }
+  if after.status == before.status { return @may_amend(before, after) }
+
+  if after.plan != before.plan or after.revision != before.revision { return false }
   match (before.status, after.status) {
     (:requested, :approved | :declined) => @is_warden
     (:requested, :withdrawn) => is_leader or @is_warden
     (:approved, :canceled(day)) => (is_leader or @is_warden) and day == @today
     else => false
   }
+}
+
+// A warden's decision names a revision, so no two versions of a trip may share one.
+fn Actor.may_amend(self, before: Trip, after: Trip) -> Bool {
+  after.plan == before.plan.with_terms(after.plan.terms())
+    and after.revision == before.revision + 1
+    and before.status == :requested
+    and before.plan.leader_id == @id
+    and @today <= after.plan.first_day
+}
+
+pub fn Actor.records_amendment(
+  self,
+  db: State,
+  trip_id: Str,
+  old_trip: Trip?,
+  new_trip: Trip?,
+) -> Bool {
+  (some(before), some(after)) = (old_trip, new_trip) else return true
+  if after.plan == before.plan { return true }
+
+  record = db.amendments.get((trip_id, after.revision)) else return false
+  record.from == before.plan.terms() and record.to == after.plan.terms() and record.author_id == @id
 }
 
 // Whether the lock's newest code is one that the actor's party was to set, and had no report.

@@ -24,6 +24,7 @@ pub data ShownTrip {
   note: Text,
   reply: Text,
   may_cancel: Bool,
+  revision: Int,
 }
 
 pub fn shown(db: State, user: User, id: Str, trip: Trip, today: Date) -> ShownTrip {
@@ -39,6 +40,7 @@ pub fn shown(db: State, user: User, id: Str, trip: Trip, today: Date) -> ShownTr
     note,
     reply: trip.reply,
     may_cancel: access.cancel_refusal(user, trip, today) is none,
+    revision: trip.revision,
   }
 }
 
@@ -77,16 +79,26 @@ pub data Request {
   note: Note = "",
 }
 
-// These limit a new request. A trip that's already saved may exceed them, so they aren't on `Plan`.
+// These limit what's asked for. A trip that's already saved may exceed them, so they aren't on
+// `Plan`.
 const max_days = 21
 const max_days_ahead = 365
 
 // Returns the new trip's id.
-export mutation request(user: User, edit db: State, edit tx: Tx, wanted: Request) -> Text {
-  spec is_fair = may_request(old db, user.id, wanted, calendar.day_of(old tx.now))
+export mutation request(_: User, edit db: State, edit tx: Tx, wanted: Request) -> Text {
+  spec is_fair = may_request(old db, old tx.user_id, wanted, calendar.day_of(old tx.now))
   claim if succeeds { is_fair }
   claim if is_fair and wanted.companion_ids.is_empty() { succeeds }
 
+  plan = checked_plan(db, tx, tx.user_id, wanted, none)
+  id = tx.new_id()
+  db.trips.insert(id, Trip { plan })
+  notices.tell_wardens(edit tx, id, :requested)
+  id
+}
+
+// Fails unless it meets the rules for asking. `trip_id` is the trip that's being changed, if any.
+pub fn checked_plan(db: State, tx: Tx, leader_id: Str, wanted: Request, trip_id: Text?) -> Plan {
   Request { hut_id, first_day, last_day, companion_ids, note } = wanted
   today = calendar.day_of(tx.now)
   if access.hut(db, hut_id).is_closed {
@@ -115,31 +127,22 @@ export mutation request(user: User, edit db: State, edit tx: Tx, wanted: Request
     )
   }
 
-  check_companions(tx, companion_ids)
-  plan = Plan { hut_id, leader_id: tx.user_id, companion_ids, first_day, last_day, note }
-
-  // A companion isn't asked, so being named mustn't stop them.
-  is_leading_another = access.own_trips(db, user).any((_, own) => {
-    own.plan.leader_id == user.id and own.is_open(today) and own.plan.overlaps(plan)
-  })
-
-  if is_leading_another {
+  check_companions(tx, leader_id, companion_ids)
+  plan = Plan { hut_id, leader_id, companion_ids, first_day, last_day, note }
+  if access.leads_another(db, plan, trip_id, today) {
     fail calls.invalid("You already have a trip to that hut on those days.")
   }
 
-  id = tx.new_id()
-  db.trips.insert(id, Trip { plan })
-  notices.tell_wardens(edit tx, id, :requested)
-  id
+  plan
 }
 
-fn check_companions(tx: Tx, ids: [Text]) {
+fn check_companions(tx: Tx, leader_id: Str, ids: [Text]) {
   for i, id in ids {
     if tx.members.get(id)?.disabled != false {
       fail calls.invalid("Someone in your party isn't a member of the club.")
     }
 
-    if id == tx.user_id or ids[..i].has(id) { fail calls.invalid("Name each person just once.") }
+    if id == leader_id or ids[..i].has(id) { fail calls.invalid("Name each person just once.") }
   }
 }
 

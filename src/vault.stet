@@ -52,7 +52,8 @@ pub fn record_look(edit db: State, tx: Tx, pass: Pass) {
 }
 
 // Returns the digits of the hut's working codes, the old one first. It's none until the holder of
-// the pass is on record as knowing all of them, and as having looked since any correction or reopening.
+// the pass is on record as knowing all of them, and as having looked since any correction or
+// reopening.
 pub fn working_digits(db: State, pass: Pass) -> List<Combination>? {
   claim db.locks.row(pass.hut_id) is some(lock)
     and (result is not none)

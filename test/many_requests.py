@@ -91,7 +91,7 @@ def check_lists(member_count, hut_count):
 
     sign_in(ADMIN)
     for trip_id in trip_ids[::4]:
-        call("requests/decide", id=trip_id, decision="approve", reply="")
+        call("requests/decide", id=trip_id, revision=0, decision="approve", reply="")
 
     for export, arguments, size in [
         ("trips/mine", {}, REQUESTS // member_count),

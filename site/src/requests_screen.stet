@@ -1,4 +1,5 @@
 // Where a warden decides on requests, and finds any trip.
+import calls
 import extra/data_table { DataTable, FilterOption }
 import widgets/toasts
 import ../../share/days
@@ -30,11 +31,12 @@ view RequestCard(request: Waiting) {
   live hut = @trip.hut.details
   live whose = "{@trip.party[0]}'s trip to {@hut.name}"
   live people = @trip.party.size + request.others
+  live shown = calls.deciding_on(request.trip.revision)
   var reply = ""
 
   fn decide(decision: Decision) {
     done = "{if decision is :approve { "Approved" } else { "Declined" }} {@whose}."
-    await Server.requests.decide(@trip.id, decision, @reply)
+    await Server.requests.decide(@trip.id, @shown.seen, decision, @reply)
     toasts.show(done)
   }
 

@@ -46,8 +46,8 @@ pub data Lock {
 
 pub fn Lock.newest(self) -> Int { @codes.size - 1 }
 
-// How many times everyone has had to look again. A correction or a reopening brings back a code that
-// someone may have seen, and then crossed out.
+// How many times everyone has had to look again. A correction or a reopening brings back a code
+// that someone may have seen, and then crossed out.
 pub fn Lock.recalls(self) -> Int { @corrections.size + @reopenings }
 
 // Whether the register has been corrected since that code was reported on.

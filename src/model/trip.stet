@@ -2,7 +2,7 @@
 import time { Date }
 import ./hut { Note }
 
-// What was asked for. It never changes, so it's also just what a warden approved.
+// What was asked for. Only its days and companions ever change.
 pub data Plan {
   hut_id: Text,
   leader_id: Text,
@@ -12,6 +12,36 @@ pub data Plan {
   note: Note = "",
 } where first_day <= last_day
 
+// The part of a plan that can change.
+pub data Terms { first_day: Date, last_day: Date, companion_ids: List<Text> }
+  where first_day <= last_day
+
+pub fn Plan.terms(self) -> Terms {
+  Terms { first_day: @first_day, last_day: @last_day, companion_ids: @companion_ids }
+}
+
+pub fn Plan.with_terms(self, terms: Terms) -> Plan {
+  Terms { first_day, last_day, companion_ids } = terms
+  Plan { ..self, first_day, last_day, companion_ids }
+}
+
+// The ids of the companions that these terms have, and the others don't.
+pub fn Terms.companions_not_in(self, other: Terms) -> List<Text> {
+  @companion_ids.filter(id => not other.companion_ids.has(id))
+}
+
+// The order of the companions makes no difference.
+pub fn Terms.is_same_as(self, other: Terms) -> Bool {
+  (@first_day, @last_day) == (other.first_day, other.last_day)
+    and @companions_not_in(other).is_empty()
+    and other.companions_not_in(self).is_empty()
+}
+
+pub type AmendmentKind = edited
+
+// A change to a trip's days or party, for its history.
+pub data Amendment { kind: AmendmentKind, from: Terms, to: Terms, author_id: Text, at: Moment }
+
 pub type Status =
   | requested
   | approved
@@ -19,8 +49,12 @@ pub type Status =
   | withdrawn            // It was called off before a warden had decided.
   | canceled(day: Date)  // It was called off after it had been approved.
 
-// `reply` is what the warden wrote when they decided.
-pub data Trip { plan: Plan, status: Status = :requested, reply: Note = "" }
+pub data Trip {
+  plan: Plan,
+  status: Status = :requested,
+  reply: Note = "",   // What the warden wrote when they decided on the request.
+  revision: Int = 0,  // This goes up with each change to the days or the party.
+}
 
 pub fn Trip.party(self) -> List<Text> { [@plan.leader_id] + @plan.companion_ids }
 

@@ -1,0 +1,101 @@
+// Changing a trip's days and party.
+import calls { Edit }
+import time { Date }
+import server/backend { Tx, User }
+import ./access
+import ./account
+import ./model/calendar
+import ./model/trip { Amendment, AmendmentKind, Terms, Trip }
+import ./state { State }
+import ./trips { Request }
+
+// The days and companions that a leader asks for.
+pub data Wanted { first_day: Date, last_day: Date, companion_ids: List<Text> }
+
+pub fn Wanted.new(terms: Terms) -> Wanted {
+  Terms { first_day, last_day, companion_ids } = terms
+  Wanted { first_day, last_day, companion_ids }
+}
+
+// How one version of a trip differs from another. `added` and `dropped` are names.
+pub data Difference {
+  old_days: (Date, Date),
+  new_days: (Date, Date),
+  added: List<Text>,
+  dropped: List<Text>,
+}
+
+pub fn difference(db: State, from: Terms, to: Terms) -> Difference {
+  Difference {
+    old_days: (from.first_day, from.last_day),
+    new_days: (to.first_day, to.last_day),
+    added: to.companions_not_in(from).map(id => account.name_of(db, id)),
+    dropped: from.companions_not_in(to).map(id => account.name_of(db, id)),
+  }
+}
+
+pub data ShownAmendment {
+  key revision: Int,
+  kind: AmendmentKind,
+  difference: Difference,
+  author: Text,
+  day: Date,
+}
+
+pub data Versions {
+  latest: Wanted,                 // What the leader's form starts from.
+  history: List<ShownAmendment>,  // The newest comes first.
+}
+
+export query of_trip(user: User, db: State, id: Text) -> Versions {
+  trip = access.trip(db, user, id)
+  history = db.amendments.all().under(id).reversed().map(row => {
+    Amendment { kind, from, to, author_id, at } = row.value()
+    ShownAmendment {
+      revision: row.key().1,
+      kind,
+      difference: difference(db, from, to),
+      author: account.name_of(db, author_id),
+      day: calendar.day_of(at),
+    }
+  })
+
+  Versions { latest: Wanted(trip.plan.terms()), history }
+}
+
+// As an `Edit`, an old form can't put back someone who has since left.
+export mutation change(
+  user: User,
+  edit db: State,
+  edit tx: Tx,
+  id: Text,
+  asked: Edit<Wanted>,
+) -> Wanted {
+  trip = access.trip(db, user, id)
+  if access.change_refusal(user, trip, calendar.day_of(tx.now)) is some(reason) {
+    fail calls.forbidden(reason)
+  }
+
+  wanted = asked.over(Wanted(trip.plan.terms()))
+  terms = checked_terms(db, tx, id, trip, wanted)
+  if terms.is_same_as(trip.plan.terms()) {
+    fail calls.invalid("Those are the days and the party that the trip already has.")
+  }
+
+  amend(edit db, tx, id, trip, :edited, terms)
+  wanted
+}
+
+fn checked_terms(db: State, tx: Tx, id: Str, trip: Trip, wanted: Wanted) -> Terms {
+  Wanted { first_day, last_day, companion_ids } = wanted
+  request = Request { hut_id: trip.plan.hut_id, first_day, last_day, companion_ids }
+  trips.checked_plan(db, tx, trip.plan.leader_id, request, Text(id)).terms()
+}
+
+// Saves the trip with these days and companions, and adds that to its history.
+fn amend(edit db: State, tx: Tx, id: Str, trip: Trip, kind: AmendmentKind, to: Terms) {
+  revision = trip.revision + 1
+  db.trips.put(id, Trip { ..trip, plan: trip.plan.with_terms(to), revision })
+  record = Amendment { kind, from: trip.plan.terms(), to, author_id: tx.user_id, at: tx.now }
+  db.amendments.insert((id, revision), record)
+}
