@@ -83,6 +83,16 @@ pub fn change_refusal(user: User, saved: Trip, today: Date) -> Str? {
   none
 }
 
+// Returns why the user may not leave this trip, or none if they may.
+pub fn leave_refusal(user: User, saved: Trip, today: Date) -> Str? {
+  if not saved.plan.companion_ids.has(user.id) { return "Only a companion can leave a trip." }
+  match saved.stage(today) {
+    :waiting | :upcoming => none
+    :under_way => "That trip has begun, so nobody can come off its party."
+    else => "That trip is over or is off, so there's nothing to leave."
+  }
+}
+
 // A code that a party was to set, and their trip's id. To anyone but them and the wardens, it
 // doesn't exist.
 pub fn code_to_report_on(db: State, tx: Tx, hut_id: Str, number: Int) -> (Code, Text) {

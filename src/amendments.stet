@@ -5,7 +5,7 @@ import server/backend { Tx, User }
 import ./access
 import ./account
 import ./model/calendar
-import ./model/trip { Amendment, AmendmentKind, Terms, Trip }
+import ./model/trip { Amendment, AmendmentKind, Departure, Terms, Trip }
 import ./state { State }
 import ./trips { Request }
 
@@ -92,10 +92,29 @@ fn checked_terms(db: State, tx: Tx, id: Str, trip: Trip, wanted: Wanted) -> Term
   trips.checked_plan(db, tx, trip.plan.leader_id, request, Text(id)).terms()
 }
 
+export mutation leave(user: User, edit db: State, edit tx: Tx, id: Text) {
+  trip = access.trip(db, user, id)
+  if access.leave_refusal(user, trip, calendar.day_of(tx.now)) is some(reason) {
+    fail calls.forbidden(reason)
+  }
+
+  amend(edit db, tx, id, trip, :left, trip.plan.terms().without(tx.user_id))
+}
+
 // Saves the trip with these days and companions, and adds that to its history.
 fn amend(edit db: State, tx: Tx, id: Str, trip: Trip, kind: AmendmentKind, to: Terms) {
   revision = trip.revision + 1
-  db.trips.put(id, Trip { ..trip, plan: trip.plan.with_terms(to), revision })
+  departures = trip.departures + departures_for(db, id, trip, to, calendar.day_of(tx.now))
+  db.trips.put(id, Trip { ..trip, plan: trip.plan.with_terms(to), revision, departures })
   record = Amendment { kind, from: trip.plan.terms(), to, author_id: tx.user_id, at: tx.now }
   db.amendments.insert((id, revision), record)
+}
+
+// Whoever comes off the party takes what it knows today with them, and nothing that it learns
+// later.
+fn departures_for(db: State, id: Str, trip: Trip, to: Terms, day: Date) -> List<Departure> {
+  numbers = List.filled_by(db.lock_of(trip.plan.hut_id).codes.size, number => number)
+  known = numbers.filter(number => db.party_knows(id, trip, number))
+  if known.is_empty() { return [] }
+  trip.plan.terms().companions_not_in(to).map(member_id => Departure { member_id, day, known })
 }

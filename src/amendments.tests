@@ -1,4 +1,5 @@
 import calls { Seen }
+import test_tabs { css }
 import server/scenarios { TestClient, wait }
 import ./account { joined }
 import ./club { Club, ask, revealed, terms_of }
@@ -88,5 +89,96 @@ test "an old form doesn't undo a change that was made since" with scenarios {
     from_old_form = Server.amendments.change(id, Edit.of(terms_of(6, 7), terms_of(6, 8)))
     expect ann.send(from_old_form) fails e and e.message.contains("has changed since you saw it")
     expect as_seen_by(ann, id) == (8, 9, "Ann")
+  })
+}
+
+// ## Leaving
+
+test "only a companion leaves, and not once an approved trip has begun" with scenarios {
+  play(() => {
+    (club, ann, (bo, bo_id)) = (Club(), joined("Ann"), invited("Bo"))
+    (begun, waiting, canceled) = (
+      club.approved(ann, 1, 2, companion_ids: [bo_id]),
+      club.with_hut("Weka Hut").requested(ann, 1, 2, companion_ids: [bo_id]),
+      club.approved(ann, 6, 7, companion_ids: [bo_id]),
+    )
+    ann.send(Server.trips.cancel(canceled))
+    expect bo.send(Server.amendments.leave(begun)) fails e and e.message.contains("has begun")
+    expect bo.send(Server.amendments.leave(canceled)) fails e and e.message.contains("is off")
+
+    (leaving, seen) = (Server.amendments.leave(waiting), club.seen(waiting))
+    for other in [copy ann, copy club.warden] {
+      expect other.send(leaving) fails e and e.message == "Only a companion can leave a trip."
+    }
+
+    bo.send(leaving)
+    expect as_seen_by(ann, waiting) == (1, 2, "Ann")
+    expect bo.send(leaving) fails e and e.kind is :not_found
+    expect club.warden.send(Server.requests.decide(waiting, seen, :approve, "")) fails e
+      and e.message.contains("has changed")
+  })
+}
+
+test "a leaver counts for what the party had revealed, and is listed as having left it"
+    with scenarios, test_tabs {
+  play(() => {
+    (club, ann, (bo, bo_id), (cy, cy_id)) = (Club(), joined("Ann"), invited("Bo"), invited("Cy"))
+    id = club.approved(ann, 6, 7, companion_ids: [bo_id, cy_id])
+    cy.send(Server.amendments.leave(id))
+    expect club.standing().past_visitors == 0
+
+    _ = revealed(ann, id)
+    expect club.standing().past_visitors == 0
+    bo.send(Server.amendments.leave(id))
+    expect club.standing().past_visitors == 1
+    expect as_seen_by(bo, id) fails e and e.kind is :not_found
+    expect revealed(bo, id) fails e and e.kind is :not_found
+
+    tab = club.warden.open_tab("/register/{club.hut_id}")
+    expect tab.texts(css("tbody td")).chunks(3).map(cells => cells.join(" | ")) == [
+      "Bo | Left the party | Mon 1 Mar 2027",
+      "Ann | Has it for a trip | Sat 6 Mar 2027",
+      "Wiremu | Saw it as a warden | Mon 1 Mar 2027",
+    ]
+  })
+}
+
+test "a leaver gets no later code, and loses the party's change" with scenarios {
+  play(() => {
+    (club, ann, (bo, bo_id)) = (Club(), joined("Ann"), invited("Bo"))
+    id = club.approved(ann, 6, 7, companion_ids: [bo_id])
+    _ = revealed(bo, id)
+    bo.send(Server.amendments.leave(id))
+    expect club.standing().past_visitors == 1
+    expect club.standing().parties.map(it => it.readiness) == [:not_looked]
+
+    club.hand_out(id, "2958")
+    _ = revealed(ann, id)
+    wait(24h * 5, jumps: 2)
+    expect club.report(bo, 1, each(true, false)) fails e and e.kind is :not_found
+    club.report(ann, 1, true)
+    expect club.standing().past_visitors == 0
+    wait(48h, jumps: 2)
+    expect club.standing().past_visitors == 1
+  })
+}
+
+test "those who remain count for what a leaver revealed, but can't say that it was set"
+    with scenarios {
+  play(() => {
+    (club, ann, (bo, bo_id), (cy, cy_id)) = (Club(), joined("Ann"), invited("Bo"), invited("Cy"))
+    id = club.approved(ann, 2, 3, companion_ids: [bo_id, cy_id])
+    club.hand_out(id, "2958")
+    _ = revealed(bo, id)
+    for leaver in [bo, cy] { leaver.send(Server.amendments.leave(id)) }
+    expect club.standing().past_visitors == 2 and club.standing().change is not none
+
+    if each(true, false) {
+      ann.send(Server.trips.cancel(id))
+      expect club.standing().past_visitors == 3
+    } else {
+      wait(3h)
+      expect club.report(ann, 1, true) fails e and e.message.contains("has seen the new code")
+    }
   })
 }

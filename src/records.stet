@@ -12,8 +12,8 @@ import ./model/trip { Trip }
 import ./register
 import ./state { as_warden, State }
 
-// How someone knows a code. The first two count as past visitors.
-pub type Reason = stayed | canceled | has_trip | warden
+// How someone knows a code. The first three count as past visitors.
+pub type Reason = stayed | canceled | left_party | has_trip | warden
 
 pub data Knower { id: Text, name: Text, reason: Reason, day: Date }
 
@@ -45,8 +45,13 @@ fn visitors_who_know(
   today: Date,
 ) -> List<Knower> {
   code = db.lock_of(hut_id).codes[number]
-  knowing = register.visits(db, warden, hut_id, number).filter(visit => visit.knows(code, today))
-  knowing.flat_map(visit => {
+  visits = register.visits(db, warden, hut_id, number)
+  leavers = knowledge.departures_knowing(visits, number).map(it => {
+    name = account.name_of(db, it.member_id)
+    Knower { id: it.member_id, name, reason: :left_party, day: it.day }
+  })
+
+  leavers + visits.filter(visit => visit.knows(code, today)).flat_map(visit => {
     (reason, day) = reason_from(visit.trip, today)
     visit.trip.party().map(id => Knower { id, name: account.name_of(db, id), reason, day })
   })

@@ -12,7 +12,7 @@ import ./state { Look, State }
 import ./transitions { Actor }
 import ./trips
 
-// Which of the hut's working codes a party has revealed.
+// Which of the hut's working codes those who are still in a party have revealed.
 pub type Readiness = not_looked | out_of_date | ready
 
 pub data Party {
@@ -136,13 +136,16 @@ fn past_visitors(db: State, warden: Staff, hut_id: Str, number: Int, today: Date
   }
 
   code = db.lock_of(hut_id).codes[number]
-  knowledge.past_visitors(visits(db, warden, hut_id, number), code, today)
+  at_hut = visits(db, warden, hut_id, number)
+  var knowing = knowledge.past_visitors(at_hut, code, today)
+  knowing.add_all(Set.of(knowledge.departures_knowing(at_hut, number).map(it => copy it.member_id)))
+  knowing
 }
 
 // Every trip to the hut, and whether its party has revealed that code.
 pub fn visits(db: State, warden: Staff, hut_id: Str, number: Int) -> List<Visit> {
   at_hut = access.trips_to(db, warden, hut_id)
-  at_hut.map((id, trip) => Visit { trip, has_seen: db.party_has_seen(id, number) })
+  at_hut.map((id, trip) => Visit { trip, has_seen: db.party_knows(id, trip, number) })
 }
 
 fn party(db: State, trip_id: Str, trip: Trip, today: Date) -> Party {
@@ -189,12 +192,12 @@ spec fn knows_from_a_trip(id: Str, db: State, hut_id: Str, number: Int, today: D
   any trip_id: Text {
     db.trips.row(trip_id) is some(trip)
       and trip.plan.hut_id == hut_id
-      and knowledge.has_left_knowing(
+      and (trip.was_left_knowing(id, number) or knowledge.has_left_knowing(
         id,
-        Visit { trip, has_seen: db.party_has_seen(trip_id, number) },
+        Visit { trip, has_seen: db.party_knows(trip_id, trip, number) },
         code,
         today,
-      )
+      ))
   }
 }
 

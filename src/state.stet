@@ -92,7 +92,7 @@ pub fn State.is_named_by_a_trip(self, member_id: Str) -> Bool {
   })
 }
 
-// Whether anyone in a party has revealed that code for their trip.
+// Whether anyone who's still in a party has revealed that code for their trip.
 pub fn State.party_has_seen(self, trip_id: Str, number: Int) -> Bool {
   claim result
     == (@trips.row(trip_id) is some(own)
@@ -102,6 +102,11 @@ pub fn State.party_has_seen(self, trip_id: Str, number: Int) -> Bool {
 
   saved = @trips.get(trip_id) else return false
   saved.party().any(member_id => @looks.has((saved.plan.hut_id, number, member_id, trip_id)))
+}
+
+// A party also knows whatever was revealed by those who have left it. `saved` is that trip.
+pub fn State.party_knows(self, trip_id: Str, saved: Trip, number: Int) -> Bool {
+  @party_has_seen(trip_id, number) or saved.departures.any(it => it.known.has(number))
 }
 
 // Whether someone has looked since the last correction or reopening. It's true if there's been
@@ -164,6 +169,15 @@ pub State is saved_state.Stored {
       amendments.all_old_rows(before.amendments, _ => false),
     )
     proved require kept_trip_history
+
+    kept_leavers = tx.keeps_rule(
+      "whoever comes off a party stays on record for each code that it knew",
+      trips.all_changes(
+        before.trips,
+        (id, was, now) => transitions.records_departures(before, id, was, now),
+      ),
+    )
+    proved require kept_leavers
 
     // A `Combinations` has no repeats, so a hut that forgets none can reuse none.
     none_forgotten = combinations.all_changes(before.combinations, (hut_id, old_row, new_row) => {

@@ -195,6 +195,34 @@ test "each change to a trip has a new revision, and stays in its history" {
     == "a trip's history is only added to"
 }
 
+test "a companion takes only themselves off a trip, and not once it has begun" {
+  expect may_amend("bo", "requested", trip_of(["ann"], 13, 14, :requested))
+  expect not may_amend("bo", "requested", trip_of(["ann"], 13, 15, :requested))
+
+  alone = to_weka(trip_of(["ann"], 6, 7, :approved))
+  expect may_amend("bo", "elsewhere", alone)
+    and not may_amend(each("ann", "cy"), "elsewhere", alone)
+  expect not may_amend("bo", "elsewhere", to_weka(trip_of(["ann", "cy"], 6, 7, :approved)))
+  expect rule_broken("bo", 6, db => amend(edit db, "bo", "elsewhere", alone)) is not none
+}
+
+test "whoever comes off a party stays on record for each code that it knew" {
+  rule = "whoever comes off a party stays on record for each code that it knew"
+  (alone, departure) = (
+    trip_of(["ann"], 6, 7, :approved),
+    trip.Departure { member_id: "bo", day: march(5), known: [0] },
+  )
+  expect may_amend("bo", "approved", Trip { ..alone, departures: [departure] })
+
+  wrong = each(alone, Trip { ..alone, departures: [trip.Departure { ..departure, known: [1] }] })
+  expect rule_broken("bo", 5, db => amend(edit db, "bo", "approved", wrong)) == rule
+
+  var before = sample_state()
+  before.trips.put("approved", Trip { ..alone, departures: [departure] })
+  erased = Trip { ..alone, status: :canceled(march(6)) }
+  expect rule_broken_in(before, "ann", 6, db => db.trips.put("approved", erased)) == rule
+}
+
 test "the record of who has seen a code is never changed" {
   expect is_allowed("bo", db => db.looks.put(("kea", 0, "bo", "approved"), Moment.epoch()))
   rule = "the record of who has seen a code is never changed"

@@ -3,7 +3,7 @@
 import time { Date }
 import ./model/combination { Combinations }
 import ./model/lock { Code, Lock }
-import ./model/trip { Trip }
+import ./model/trip { Plan, Trip }
 import ./state { as_warden, Look, State }
 
 // Who is making a change, and when.
@@ -29,11 +29,38 @@ pub fn Actor.may_change_trip(self, old_trip: Trip?, new_trip: Trip?) -> Bool {
 
 // A warden's decision names a revision, so no two versions of a trip may share one.
 fn Actor.may_amend(self, before: Trip, after: Trip) -> Bool {
-  after.plan == before.plan.with_terms(after.plan.terms())
-    and after.revision == before.revision + 1
-    and before.status == :requested
-    and before.plan.leader_id == @id
-    and @today <= after.plan.first_day
+  if after.revision != before.revision + 1 { return false }
+  if after.plan != before.plan.with_terms(after.plan.terms()) { return false }
+
+  is_leader = before.plan.leader_id == @id
+  is_leaving = before.plan.companion_ids.has(@id) and after.plan == @without_self(before.plan)
+  match before.status {
+    :requested => is_leaving or (is_leader and @today <= after.plan.first_day)
+    :approved => is_leaving and @today < before.plan.first_day
+    :declined | :withdrawn | :canceled(_) => false
+  }
+}
+
+fn Actor.without_self(self, plan: Plan) -> Plan {
+  Plan { ..plan, companion_ids: plan.companion_ids.filter(id => id != @id) }
+}
+
+// `db` is the state before the change.
+pub fn records_departures(db: State, trip_id: Str, old_trip: Trip?, new_trip: Trip?) -> Bool {
+  (some(before), some(after)) = (old_trip, new_trip) else return true
+  if not before.departures.all(it => after.departures.has(it)) { return false }
+
+  saved = db.locks.get(before.plan.hut_id) else return true
+  for member_id in before.plan.companion_ids {
+    if after.plan.companion_ids.has(member_id) { continue }
+    for number in 0..saved.codes.size {
+      if db.party_knows(trip_id, before, number) and not after.was_left_knowing(member_id, number) {
+        return false
+      }
+    }
+  }
+
+  true
 }
 
 pub fn Actor.records_amendment(

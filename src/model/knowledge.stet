@@ -3,9 +3,9 @@ must not panic
 
 import time { Date }
 import ./lock { Code, Entry, Lock }
-import ./trip { Trip }
+import ./trip { Departure, Trip }
 
-// A trip, and whether anyone in its party has revealed the code in question.
+// A trip, and whether anyone who is or was in its party has revealed the code in question.
 pub data Visit { trip: Trip, has_seen: Bool }
 
 // The last day, up to today, on which the party may have been at the hut.
@@ -39,6 +39,16 @@ pub fn past_visitors(visits: [Visit], code: Code, today: Date) -> Set<Text> {
 
   past = visits.filter(visit => not visit.trip.is_on(today) and visit.knows(code, today))
   Set.of(past.flat_map(visit => visit.trip.party()))
+}
+
+// Each time that someone came off a party that knew the code with this number.
+pub fn departures_knowing(visits: [Visit], number: Int) -> List<Departure> {
+  claim every id: Text {
+    result.any(it => it.member_id == id)
+      == (any visit in visits { visit.trip.was_left_knowing(id, number) })
+  }
+
+  visits.flat_map(visit => visit.trip.departures.filter(it => it.known.has(number)))
 }
 
 // Whether someone stayed while the code may have been on the lock, or their party was told it for a

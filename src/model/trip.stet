@@ -30,6 +30,10 @@ pub fn Terms.companions_not_in(self, other: Terms) -> List<Text> {
   @companion_ids.filter(id => not other.companion_ids.has(id))
 }
 
+pub fn Terms.without(self, member_id: Str) -> Terms {
+  Terms { ..self, companion_ids: @companion_ids.filter(id => id != member_id) }
+}
+
 // The order of the companions makes no difference.
 pub fn Terms.is_same_as(self, other: Terms) -> Bool {
   (@first_day, @last_day) == (other.first_day, other.last_day)
@@ -37,10 +41,13 @@ pub fn Terms.is_same_as(self, other: Terms) -> Bool {
     and other.companions_not_in(self).is_empty()
 }
 
-pub type AmendmentKind = edited
+pub type AmendmentKind = edited | left
 
 // A change to a trip's days or party, for its history.
 pub data Amendment { kind: AmendmentKind, from: Terms, to: Terms, author_id: Text, at: Moment }
+
+// Someone came off a party on that day, when it had revealed the codes with these numbers.
+pub data Departure { member_id: Text, day: Date, known: List<Int> }
 
 pub type Status =
   | requested
@@ -54,12 +61,18 @@ pub data Trip {
   status: Status = :requested,
   reply: Note = "",   // What the warden wrote when they decided on the request.
   revision: Int = 0,  // This goes up with each change to the days or the party.
+  departures: List<Departure> = [],  // This leaves out anyone who went knowing no code.
 }
 
 pub fn Trip.party(self) -> List<Text> { [@plan.leader_id] + @plan.companion_ids }
 
 pub fn Trip.includes(self, member_id: Str) -> Bool {
   @plan.leader_id == member_id or @plan.companion_ids.has(member_id)
+}
+
+// Whether that member has ever come off the party when it knew that code.
+pub fn Trip.was_left_knowing(self, member_id: Str, number: Int) -> Bool {
+  @departures.any(it => it.member_id == member_id and it.known.has(number))
 }
 
 // Where a trip stands on a given day. A request has lapsed if nobody decided on it in time.
