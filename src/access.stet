@@ -51,6 +51,7 @@ pub fn trips_to(db: State, _: Staff, hut_id: Str) -> Map<Text, Trip> {
   db.trips.all_with_key(it => it.hut, hut_id).to_map()
 }
 
+// Those with a request or a proposal to decide on.
 pub fn waiting_trips(db: State, _: Staff, today: Date) -> Map<Text, Trip> {
   db.trips.all_by(it => it.undecided_until).from(today).to_map()
 }
@@ -79,8 +80,14 @@ pub fn cancel_refusal(user: User, saved: Trip, today: Date) -> Str? {
 // Returns why the user may not change this trip's days or party, or none if they may.
 pub fn change_refusal(user: User, saved: Trip, today: Date) -> Str? {
   if saved.plan.leader_id != user.id { return "Only the trip's leader can change it." }
-  if saved.stage(today) is not :waiting { return "That trip is no longer waiting." }
+  if not saved.is_open(today) { return "That trip is over or is off, so it can't be changed." }
   none
+}
+
+pub fn trip_to_change(db: State, user: User, id: Str, today: Date) -> Trip {
+  saved = trip(db, user, id)
+  if change_refusal(user, saved, today) is some(reason) { fail calls.forbidden(reason) }
+  saved
 }
 
 // Returns why the user may not leave this trip, or none if they may.

@@ -1,7 +1,7 @@
-// Changing a trip's days and party.
+// Changing a trip's days and party. Once a trip is approved, its leader can only propose that.
 import calls { Edit }
 import time { Date }
-import server/backend { Tx, User }
+import server/backend { Now, Tx, User }
 import ./access
 import ./account
 import ./model/calendar
@@ -25,7 +25,7 @@ pub data Difference {
   dropped: List<Text>,
 }
 
-pub fn difference(db: State, from: Terms, to: Terms) -> Difference {
+fn difference(db: State, from: Terms, to: Terms) -> Difference {
   Difference {
     old_days: (from.first_day, from.last_day),
     new_days: (to.first_day, to.last_day),
@@ -43,11 +43,12 @@ pub data ShownAmendment {
 }
 
 pub data Versions {
+  proposal: Difference?,
   latest: Wanted,                 // What the leader's form starts from.
   history: List<ShownAmendment>,  // The newest comes first.
 }
 
-export query of_trip(user: User, db: State, id: Text) -> Versions {
+export query of_trip(user: User, now: Now, db: State, id: Text) -> Versions {
   trip = access.trip(db, user, id)
   history = db.amendments.all().under(id).reversed().map(row => {
     Amendment { kind, from, to, author_id, at } = row.value()
@@ -60,8 +61,16 @@ export query of_trip(user: User, db: State, id: Text) -> Versions {
     }
   })
 
-  Versions { latest: Wanted(trip.plan.terms()), history }
+  proposal = proposed(db, trip, calendar.day_of(now))
+  Versions { proposal, latest: latest(trip), history }
 }
+
+// What the trip's proposal would change, or none if it has none that's waiting.
+pub fn proposed(db: State, trip: Trip, today: Date) -> Difference? {
+  difference(db, trip.plan.terms(), try trip.open_proposal(today))
+}
+
+fn latest(trip: Trip) -> Wanted { Wanted(trip.proposal else trip.plan.terms()) }
 
 // As an `Edit`, an old form can't put back someone who has since left.
 export mutation change(
@@ -71,19 +80,32 @@ export mutation change(
   id: Text,
   asked: Edit<Wanted>,
 ) -> Wanted {
-  trip = access.trip(db, user, id)
-  if access.change_refusal(user, trip, calendar.day_of(tx.now)) is some(reason) {
-    fail calls.forbidden(reason)
-  }
-
-  wanted = asked.over(Wanted(trip.plan.terms()))
+  trip = access.trip_to_change(db, user, id, calendar.day_of(tx.now))
+  wanted = asked.over(latest(trip))
   terms = checked_terms(db, tx, id, trip, wanted)
   if terms.is_same_as(trip.plan.terms()) {
     fail calls.invalid("Those are the days and the party that the trip already has.")
   }
 
-  amend(edit db, tx, id, trip, :edited, terms)
+  if trip.status is :approved {
+    set_proposal(edit db, id, trip, terms)
+  } else {
+    amend(edit db, tx, id, trip, :edited, terms)
+  }
+
   wanted
+}
+
+export mutation withdraw(user: User, edit db: State, edit tx: Tx, id: Text) {
+  trip = access.trip_to_change(db, user, id, calendar.day_of(tx.now))
+  if trip.status is not :approved or trip.proposal is none { fail calls.invalid(no_proposal) }
+  set_proposal(edit db, id, trip, none)
+}
+
+const no_proposal = "That proposal is no longer waiting. The trip's page shows how it stands."
+
+fn set_proposal(edit db: State, id: Str, trip: Trip, proposal: Terms?) {
+  db.trips.put(id, Trip { ..trip, proposal, revision: trip.revision + 1 })
 }
 
 fn checked_terms(db: State, tx: Tx, id: Str, trip: Trip, wanted: Wanted) -> Terms {
@@ -98,7 +120,10 @@ export mutation leave(user: User, edit db: State, edit tx: Tx, id: Text) {
     fail calls.forbidden(reason)
   }
 
-  amend(edit db, tx, id, trip, :left, trip.plan.terms().without(tx.user_id))
+  terms = trip.plan.terms().without(tx.user_id)
+  var proposal = trip.proposal.map(it => it.without(tx.user_id))
+  if proposal?.is_same_as(terms) == true { proposal = none }
+  amend(edit db, tx, id, Trip { ..trip, proposal }, :left, terms)
 }
 
 // Saves the trip with these days and companions, and adds that to its history.

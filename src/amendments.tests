@@ -182,3 +182,89 @@ test "those who remain count for what a leaver revealed, but can't say that it w
     }
   })
 }
+
+// ## Proposing
+
+fn proposal_for(member: TestClient, id: Str) -> Difference? {
+  member.send(Server.amendments.of_trip(id)).proposal
+}
+
+fn badge(club: Club) -> Int { club.warden.send(Server.requests.waiting_count()) }
+
+test "an approved trip stands while its leader proposes, replaces and withdraws a change"
+    with scenarios {
+  play(() => {
+    (club, ann, (bo, bo_id), (cy, cy_id)) = (Club(), joined("Ann"), invited("Bo"), invited("Cy"))
+    id = club.approved(ann, 6, 7, companion_ids: [bo_id])
+    expect ask(bo, id, terms_of(8, 9)) fails e and e.kind is :forbidden
+    ask(ann, id, terms_of(8, 9, companion_ids: [cy_id]))
+    expect as_seen_by(bo, id) == (6, 7, "Ann, Bo") and revealed(bo, id) == :one("4071")
+    expect proposal_for(bo, id)?.added == ["Cy"] and proposal_for(bo, id)?.dropped == ["Bo"]
+
+    expect cy.send(Server.trips.mine()).is_empty()
+    expect as_seen_by(cy, id) fails e and e.kind is :not_found
+    expect proposal_for(cy, id) fails e and e.kind is :not_found
+    expect revealed(cy, id) fails e and e.kind is :not_found
+    expect cy.send(Server.amendments.leave(id)) fails e and e.kind is :not_found
+
+    ask(ann, id, terms_of(6, 8, companion_ids: [bo_id]))
+    expect proposal_for(bo, id)?.new_days == (march(6), march(8)) and badge(club) == 1
+
+    withdrawing = Server.amendments.withdraw(id)
+    expect each(copy bo, copy club.warden).send(withdrawing) fails e and e.kind is :forbidden
+    ann.send(withdrawing)
+    expect proposal_for(bo, id) is none and badge(club) == 0
+    expect ann.send(withdrawing) fails e and e.message.contains("no longer waiting")
+  })
+}
+
+test "a proposal lapses when its trip is over or canceled" with scenarios {
+  play(() => {
+    (club, ann) = (Club(), joined("Ann"))
+    id = club.approved(ann, 1, 1)
+    ask(ann, id, terms_of(1, 5))
+    expect badge(club) == 1
+    if each(true, false) { wait(3h) } else { ann.send(Server.trips.cancel(id)) }
+    expect proposal_for(ann, id) is none and badge(club) == 0
+    expect club.warden.send(Server.requests.waiting()).is_empty()
+    expect ask(ann, id, terms_of(1, 6)) fails e and e.message.contains("over or is off")
+  })
+}
+
+test "leaving takes someone off the proposal, and ends one that only dropped them" with scenarios {
+  play(() => {
+    (club, ann, (bo, bo_id), (cy, cy_id)) = (Club(), joined("Ann"), invited("Bo"), invited("Cy"))
+    id = club.approved(ann, 6, 7, companion_ids: [bo_id, cy_id])
+    ask(ann, id, terms_of(8, 9, companion_ids: [bo_id, cy_id]))
+    bo.send(Server.amendments.leave(id))
+    expect club.warden.send(Server.requests.waiting()).map(it => it.trip.party) == [["Ann", "Cy"]]
+
+    ask(ann, id, terms_of(6, 7))
+    cy.send(Server.amendments.leave(id))
+    expect proposal_for(ann, id) is none and badge(club) == 0
+  })
+}
+
+test "a trip that has begun keeps its first day and its party, even someone who's disabled"
+    with scenarios {
+  play(() => {
+    (club, ann, (_, bo_id), (_, cy_id)) = (Club(), joined("Ann"), invited("Bo"), invited("Cy"))
+    id = club.approved(ann, 1, 3, companion_ids: [bo_id])
+    for member_id in [copy bo_id, copy cy_id] {
+      club.warden.send(Server.people.set_disabled(member_id, true))
+    }
+
+    wait(3h)
+    for (wanted, reason) in [
+      (terms_of(2, 3, companion_ids: [bo_id]), "its first day stays Mon 1 Mar 2027"),
+      (terms_of(1, 1, companion_ids: [bo_id]), "end today at the earliest"),
+      (terms_of(1, 22, companion_ids: [bo_id]), "at most 21 days"),
+      (terms_of(1, 3), "nobody can come off its party"),
+      (terms_of(1, 3, companion_ids: [bo_id, cy_id]), "isn't a member"),
+    ] {
+      expect ask(ann, id, wanted) fails e and e.message.contains(reason)
+    }
+
+    ask(ann, id, terms_of(1, each(2, 21), companion_ids: [bo_id]))
+  })
+}

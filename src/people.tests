@@ -90,6 +90,17 @@ test "someone whose invitation is withdrawn is still named in their party" with 
   })
 }
 
+test "someone whose invitation is withdrawn is still named in a proposal" with scenarios {
+  play(() => {
+    club = Club()
+    club.warden.send(Server.people.invite("Bo", "bo@example.com", :member))
+    (id, bo_id) = (club.approved(club.warden, 6, 7), id_of(club.warden, "Bo"))
+    ask(club.warden, id, terms_of(6, 7, companion_ids: [bo_id]))
+    club.warden.send(Server.people.withdraw(bo_id))
+    expect club.warden.send(Server.amendments.of_trip(id)).proposal?.added == ["Bo"]
+  })
+}
+
 test "someone whose invitation is withdrawn is still named in a trip's history" with scenarios {
   play(() => {
     club = Club()

@@ -4,6 +4,7 @@ import fields
 import time { Date }
 import server/backend { Now, Staff, Tx, User }
 import ./access
+import ./amendments { Difference }
 import ./model/calendar
 import ./model/hut { Note }
 import ./model/trip { Stage, Trip }
@@ -12,21 +13,32 @@ import ./roles { Role }
 import ./state { State }
 import ./trips { ShownTrip }
 
-// `others` is how many people outside its party are approved for that hut on its busiest day.
-pub data Waiting { trip: ShownTrip, others: Int }
+// A request, or a proposal for an approved trip.
+pub data Waiting {
+  trip: ShownTrip,  // as it would be if this were approved
+  proposal: Difference?,
+  others: Int,  // How many people outside its party are approved for that hut on its busiest day.
+}
 
 // The soonest trip comes first.
 export query waiting(warden: Staff, now: Now, db: State) -> List<Waiting> {
   (user, today) = (User.of_staff(warden), calendar.day_of(now))
 
   // There may be thousands of requests, so each hut's trips are read just once.
-  approved = Map.of(db.huts.all().keys(), id => {
-    (copy id, access.trips_to(db, warden, id).values().filter(it => it.status == :approved))
+  approved = Map.of(db.huts.all().keys(), hut_id => {
+    var at_hut = access.trips_to(db, warden, hut_id)
+    at_hut.retain((_, trip) => trip.status == :approved)
+    (copy hut_id, at_hut)
   })
 
-  listed = access.waiting_trips(db, warden, today).map((id, trip) => Waiting {
-    trip: trips.shown(db, user, id, trip, today),
-    others: most_others(trip, approved.get(trip.plan.hut_id) else panic("a hut is never removed")),
+  listed = access.waiting_trips(db, warden, today).map((id, trip) => {
+    wanted = Trip { ..trip, plan: trip.plan.with_terms(trip.proposal else trip.plan.terms()) }
+    at_hut = approved.get(trip.plan.hut_id) else panic("a hut is never removed")
+    Waiting {
+      trip: trips.shown(db, user, id, wanted, today),
+      proposal: amendments.proposed(db, trip, today),
+      others: most_others(id, wanted, at_hut),
+    }
   })
 
   listed.sorted_by(it => it.trip.first_day)
@@ -39,9 +51,16 @@ export query waiting_count(user: User, now: Now, db: State) -> Int {
   access.waiting_count(db, user, calendar.day_of(now))
 }
 
-// A hut is at its busiest on a day when someone arrives.
-fn most_others(wanted: Trip, at_hut: [Trip]) -> Int {
-  sharing = at_hut.filter(it => it.status == :approved and it.plan.overlaps(wanted.plan))
+// A hut is at its busiest on a day when someone arrives. `wanted` takes the place of the trip with
+// that id.
+fn most_others(id: Str, wanted: Trip, at_hut: Map<Text, Trip>) -> Int {
+  var sharing = List<Trip>()
+  for other_id, other in at_hut {
+    if other.status == :approved and other.plan.overlaps(wanted.plan) and other_id != id {
+      sharing.push(other)
+    }
+  }
+
   arrivals = sharing.map(it => max(it.plan.first_day, wanted.plan.first_day))
   arrivals.map(day => others_on(day, wanted, sharing)).max() else 0
 }

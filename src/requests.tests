@@ -110,9 +110,12 @@ fn Stay.trip(self) -> Trip {
 
 test "a party and the others add up to a head count on the busiest day" (
   wanted: Stay,
+  standing: Stay,  // The same trip, as it is until then.
   stays: List<Stay>,
 ) {
-  (asked, at_hut) = (wanted.trip(), stays.map(stay => stay.trip()))
+  var at_hut = Map<Text, Trip>()
+  for i, stay in stays { at_hut["{i}"] = stay.trip() }
+  at_hut["own"] = Stay { ..standing, is_approved: true }.trip()
   var most = 0
   for day in min(wanted.days.0, wanted.days.1)..=max(wanted.days.0, wanted.days.1) {
     var heads = Set.of([wanted.leader, wanted.friend])
@@ -126,5 +129,6 @@ test "a party and the others add up to a head count on the busiest day" (
     most = max(most, heads.size)
   }
 
-  expect asked.party().size + most_others(asked, at_hut) == most
+  asked = wanted.trip()
+  expect asked.party().size + most_others("own", asked, at_hut) == most
 }

@@ -34,7 +34,9 @@ pub TripIndexes is store.Indexes<Text, Trip> {
     }
 
     @hut.add(saved.plan.hut_id)
-    if saved.status == :requested { @undecided_until.add(saved.plan.last_day) }
+    if saved.status == :requested or (saved.status == :approved and saved.proposal is not none) {
+      @undecided_until.add(saved.plan.last_day)
+    }
 
     // An index in the `for` would count as a change to the saved types.
     spec var done = 0
@@ -85,11 +87,12 @@ pub fn State.lock_of(self, hut_id: Str) -> Lock {
 
 pub fn State.carrier_of(self, code: Code) -> Trip? { @trips.get(try code.carrier_id) }
 
-// Whether a trip or its history has this member's name to show.
+// Whether a trip, its proposal or its history has this member's name to show.
 pub fn State.is_named_by_a_trip(self, member_id: Str) -> Bool {
-  @trips.count_by(it => it.member, member_id) > 0 or @amendments.all().values().any(it => {
-    it.from.companion_ids.has(member_id) or it.to.companion_ids.has(member_id)
-  })
+  proposed = @trips.all().values().filter_map(it => it.proposal)
+  earlier = @amendments.all().values().flat_map(it => [it.from, it.to])
+  @trips.count_by(it => it.member, member_id) > 0
+    or (proposed + earlier).any(terms => terms.companion_ids.has(member_id))
 }
 
 // Whether anyone who's still in a party has revealed that code for their trip.

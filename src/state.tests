@@ -195,6 +195,15 @@ test "each change to a trip has a new revision, and stays in its history" {
     == "a trip's history is only added to"
 }
 
+test "only its leader proposes a change, and a decision on a request doesn't bring one in" {
+  terms = trip_of(["ann", "cy"], 8, 9, :approved).plan.terms()
+  proposing = Trip { ..trip_of(["ann", "bo"], 6, 7, :approved), proposal: terms }
+  expect may_amend("ann", "approved", proposing) and not may_amend("cy", "approved", proposing)
+
+  decided = Trip { ..trip_of(["ann", "bo"], 13, 14, :approved), proposal: terms }
+  expect not is_allowed("wiremu", db => db.trips.put("requested", decided))
+}
+
 test "a companion takes only themselves off a trip, and not once it has begun" {
   expect may_amend("bo", "requested", trip_of(["ann"], 13, 14, :requested))
   expect not may_amend("bo", "requested", trip_of(["ann"], 13, 15, :requested))
@@ -219,8 +228,7 @@ test "whoever comes off a party stays on record for each code that it knew" {
 
   var before = sample_state()
   before.trips.put("approved", Trip { ..alone, departures: [departure] })
-  erased = Trip { ..alone, status: :canceled(march(6)) }
-  expect rule_broken_in(before, "ann", 6, db => db.trips.put("approved", erased)) == rule
+  expect rule_broken_in(before, "ann", 5, db => amend(edit db, "ann", "approved", alone)) == rule
 }
 
 test "the record of who has seen a code is never changed" {

@@ -18,7 +18,7 @@ pub fn Actor.may_change_trip(self, old_trip: Trip?, new_trip: Trip?) -> Bool {
   if before.plan.last_day < @today { return false }
   if after.status == before.status { return @may_amend(before, after) }
 
-  if after.plan != before.plan or after.revision != before.revision { return false }
+  if after != (Trip { ..before, status: after.status, reply: after.reply }) { return false }
   match (before.status, after.status) {
     (:requested, :approved | :declined) => @is_warden
     (:requested, :withdrawn) => is_leader or @is_warden
@@ -36,6 +36,7 @@ fn Actor.may_amend(self, before: Trip, after: Trip) -> Bool {
   is_leaving = before.plan.companion_ids.has(@id) and after.plan == @without_self(before.plan)
   match before.status {
     :requested => is_leaving or (is_leader and @today <= after.plan.first_day)
+    :approved if after.plan == before.plan => is_leader
     :approved => is_leaving and @today < before.plan.first_day
     :declined | :withdrawn | :canceled(_) => false
   }

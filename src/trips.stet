@@ -3,6 +3,7 @@ import calls
 import text_search
 import time { Date }
 import server/backend { Now, Tx, User }
+import ../share/days
 import ./access
 import ./account
 import ./changes
@@ -105,7 +106,10 @@ pub fn checked_plan(db: State, tx: Tx, leader_id: Str, wanted: Request, trip_id:
     fail calls.invalid("That hut is closed to new trips.", field: "hut_id")
   }
 
-  if first_day < today {
+  begun = plan_under_way(db, trip_id, today)
+  if begun is some(standing) {
+    check_begun(standing, wanted, today)
+  } else if first_day < today {
     fail calls.invalid("That day has already passed.", field: "first_day")
   }
 
@@ -127,7 +131,7 @@ pub fn checked_plan(db: State, tx: Tx, leader_id: Str, wanted: Request, trip_id:
     )
   }
 
-  check_companions(tx, leader_id, companion_ids)
+  check_companions(tx, leader_id, companion_ids, begun)
   plan = Plan { hut_id, leader_id, companion_ids, first_day, last_day, note }
   if access.leads_another(db, plan, trip_id, today) {
     fail calls.invalid("You already have a trip to that hut on those days.")
@@ -136,9 +140,34 @@ pub fn checked_plan(db: State, tx: Tx, leader_id: Str, wanted: Request, trip_id:
   plan
 }
 
-fn check_companions(tx: Tx, leader_id: Str, ids: [Text]) {
+fn plan_under_way(db: State, trip_id: Text?, today: Date) -> Plan? {
+  trip = try db.trips.get(try trip_id)
+  if trip.stage(today) is :under_way { trip.plan } else { none }
+}
+
+// The party may have been at the hut already, so a change can't say that any of them weren't.
+fn check_begun(standing: Plan, wanted: Request, today: Date) {
+  if wanted.first_day != standing.first_day {
+    first_day = days.day(standing.first_day)
+    fail calls.invalid(
+      "The trip has begun, so its first day stays {first_day}.",
+      field: "first_day",
+    )
+  }
+
+  if wanted.last_day < today {
+    fail calls.invalid("The trip can end today at the earliest.", field: "last_day")
+  }
+
+  if not standing.companion_ids.all(id => wanted.companion_ids.has(id)) {
+    fail calls.invalid("The trip has begun, so nobody can come off its party.")
+  }
+}
+
+// Someone who can't come off the party needn't still be a member.
+fn check_companions(tx: Tx, leader_id: Str, ids: [Text], begun: Plan?) {
   for i, id in ids {
-    if tx.members.get(id)?.disabled != false {
+    if tx.members.get(id)?.disabled != false and begun?.companion_ids.has(id) != true {
       fail calls.invalid("Someone in your party isn't a member of the club.")
     }
 

@@ -60,7 +60,8 @@ pub data Trip {
   plan: Plan,
   status: Status = :requested,
   reply: Note = "",   // What the warden wrote when they decided on the request.
-  revision: Int = 0,  // This goes up with each change to the days or the party.
+  proposal: Terms? = none,  // What its leader has asked for since it was approved.
+  revision: Int = 0,  // This goes up with each change to the days, the party or the proposal.
   departures: List<Departure> = [],  // This leaves out anyone who went knowing no code.
 }
 
@@ -94,6 +95,11 @@ pub fn Trip.is_on(self, today: Date) -> Bool { @stage(today) is :upcoming | :und
 
 // Whether it's on, or may yet be approved.
 pub fn Trip.is_open(self, today: Date) -> Bool { @is_on(today) or @stage(today) is :waiting }
+
+// A proposal lapses when its trip is over or canceled.
+pub fn Trip.open_proposal(self, today: Date) -> Terms? {
+  if @is_on(today) { @proposal } else { none }
+}
 
 // A party can be handed a change as late as the morning that they set out.
 pub fn Trip.can_take_change(self, today: Date) -> Bool {
