@@ -131,6 +131,7 @@ fn try_combinations(outsiders: [TestClient], hut_id: Str, trip_id: Str) {
 
 const only_for_wardens: List<Text> = [
   "/_calls/people/*",
+  "/_calls/amendments/decide",
   "/_calls/changes/hand_out",
   "/_calls/changes/record_own",
   "/_calls/changes/reopen",

@@ -1,11 +1,14 @@
 // Changing a trip's days and party. Once a trip is approved, its leader can only propose that.
-import calls { Edit }
+import calls { Edit, Seen }
 import time { Date }
-import server/backend { Now, Tx, User }
+import server/backend { Now, Staff, Tx, User }
 import ./access
 import ./account
+import ./changes
 import ./model/calendar
+import ./model/hut { Note }
 import ./model/trip { Amendment, AmendmentKind, Departure, Terms, Trip }
+import ./requests { Decision }
 import ./state { State }
 import ./trips { Request }
 
@@ -40,6 +43,7 @@ pub data ShownAmendment {
   difference: Difference,
   author: Text,
   day: Date,
+  reply: Text,
 }
 
 pub data Versions {
@@ -51,13 +55,14 @@ pub data Versions {
 export query of_trip(user: User, now: Now, db: State, id: Text) -> Versions {
   trip = access.trip(db, user, id)
   history = db.amendments.all().under(id).reversed().map(row => {
-    Amendment { kind, from, to, author_id, at } = row.value()
+    Amendment { kind, from, to, author_id, at, reply } = row.value()
     ShownAmendment {
       revision: row.key().1,
       kind,
       difference: difference(db, from, to),
       author: account.name_of(db, author_id),
       day: calendar.day_of(at),
+      reply,
     }
   })
 
@@ -108,6 +113,33 @@ fn set_proposal(edit db: State, id: Str, trip: Trip, proposal: Terms?) {
   db.trips.put(id, Trip { ..trip, proposal, revision: trip.revision + 1 })
 }
 
+// `revision` is the trip's as the warden saw it.
+export mutation decide(
+  warden: Staff,
+  edit db: State,
+  edit tx: Tx,
+  id: Text,
+  revision: Seen<Int>,
+  decision: Decision,
+  reply: Note,
+) {
+  (trip, today) = (access.trip(db, User.of_staff(warden), id), calendar.day_of(tx.now))
+  proposal = trip.open_proposal(today) else fail calls.invalid(no_proposal)
+  revision.check_unchanged(trip.revision, message: "That proposal has changed. Look at it again.")
+
+  decided = Trip { ..trip, proposal: none }
+  if decision is :decline {
+    return amend(edit db, tx, id, decided, :declined, proposal, reply: reply)
+  }
+
+  terms = checked_terms(db, tx, id, trip, Wanted(proposal))
+  if terms.first_day != trip.plan.first_day {
+    changes.move_with_trip(warden, edit db, trip.plan.hut_id, id, terms.first_day, today)
+  }
+
+  amend(edit db, tx, id, decided, :approved, terms, reply: reply)
+}
+
 fn checked_terms(db: State, tx: Tx, id: Str, trip: Trip, wanted: Wanted) -> Terms {
   Wanted { first_day, last_day, companion_ids } = wanted
   request = Request { hut_id: trip.plan.hut_id, first_day, last_day, companion_ids }
@@ -126,12 +158,22 @@ export mutation leave(user: User, edit db: State, edit tx: Tx, id: Text) {
   amend(edit db, tx, id, Trip { ..trip, proposal }, :left, terms)
 }
 
-// Saves the trip with these days and companions, and adds that to its history.
-fn amend(edit db: State, tx: Tx, id: Str, trip: Trip, kind: AmendmentKind, to: Terms) {
-  revision = trip.revision + 1
-  departures = trip.departures + departures_for(db, id, trip, to, calendar.day_of(tx.now))
-  db.trips.put(id, Trip { ..trip, plan: trip.plan.with_terms(to), revision, departures })
-  record = Amendment { kind, from: trip.plan.terms(), to, author_id: tx.user_id, at: tx.now }
+// Adds to the trip's history, and saves it with these days and companions unless they were
+// declined.
+fn amend(
+  edit db: State,
+  tx: Tx,
+  id: Str,
+  trip: Trip,
+  kind: AmendmentKind,
+  to: Terms,
+  reply: Note = "",
+) {
+  (from, revision) = (trip.plan.terms(), trip.revision + 1)
+  terms = if kind is :declined { from } else { to }
+  departures = trip.departures + departures_for(db, id, trip, terms, calendar.day_of(tx.now))
+  db.trips.put(id, Trip { ..trip, plan: trip.plan.with_terms(terms), revision, departures })
+  record = Amendment { kind, from, to, author_id: tx.user_id, at: tx.now, reply }
   db.amendments.insert((id, revision), record)
 }
 

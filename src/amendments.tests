@@ -1,13 +1,15 @@
 import calls { Seen }
+import tasks
 import test_tabs { css }
-import server/scenarios { TestClient, wait }
-import ./account { joined }
+import server/scenarios { TestClient, kill, start, wait }
+import ./account { joined, signed_in }
 import ./club { Club, ask, revealed, terms_of }
 import ./huts
 import ./main { play }
 import ./model/lock { march }
 import ./people { invited }
 import ./requests { Decision }
+import ./codes
 
 // A trip's first and last days of March, and its party, as that member sees them.
 pub fn as_seen_by(member: TestClient, id: Str) -> (Int, Int, Text) {
@@ -266,5 +268,239 @@ test "a trip that has begun keeps its first day and its party, even someone who'
     }
 
     ask(ann, id, terms_of(1, each(2, 21), companion_ids: [bo_id]))
+  })
+}
+
+// ## Deciding
+
+test "a proposal is approved only as the warden saw it, and then lets in just whom it adds"
+    with scenarios {
+  play(() => {
+    (club, ann, (bo, bo_id)) = (Club(), joined("Ann"), invited("Bo"))
+    ((cy, cy_id), (di, di_id)) = (invited("Cy"), invited("Di"))
+    id = club.approved(ann, 6, 7, companion_ids: [bo_id])
+    ask(ann, id, terms_of(6, 7, companion_ids: [bo_id, cy_id]))
+    from_old_screen = Server.amendments.decide(id, club.seen(id), each(Decision.all), "")
+    for member in [copy ann, bo] {
+      expect member.send(from_old_screen) fails e and e.kind is :forbidden
+    }
+
+    ask(ann, id, terms_of(6, 7, companion_ids: [bo_id, di_id]))
+    expect club.warden.send(from_old_screen) fails e and e.message.contains("has changed")
+    expect club.approve(id) fails e and e.message == "That trip has already been approved."
+    club.approve_change(id)
+    expect revealed(di, id) == :one("4071") and badge(club) == 0
+    expect revealed(cy, id) fails e and e.kind is :not_found
+  })
+}
+
+test "declining leaves the trip as it was, and the party sees the reply" with scenarios {
+  play(() => {
+    (club, ann, (bo, bo_id)) = (Club(), joined("Ann"), invited("Bo"))
+    id = club.approved(ann, 6, 7, companion_ids: [bo_id])
+    _ = revealed(ann, id)
+    ask(ann, id, terms_of(8, 9))
+    club.warden.send(Server.amendments.decide(id, club.seen(id), :decline, "It's full then."))
+    expect as_seen_by(bo, id) == (6, 7, "Ann, Bo") and club.standing().past_visitors == 0
+    expect proposal_for(bo, id) is none and badge(club) == 0
+    history = bo.send(Server.amendments.of_trip(id)).history
+    expect history.map(it => (it.kind, copy it.reply)) == [(:declined, "It's full then.")]
+  })
+}
+
+type Obstacle = closed | disabled | clash | passed
+
+test "the rules for asking are checked again on approval, and the proposal still waits"
+    with scenarios {
+  obstacle = each(Obstacle.all)
+  play(() => {
+    (club, ann, (_, bo_id)) = (Club(), joined("Ann"), invited("Bo"))
+    id = club.approved(ann, 6, 7)
+    ask(ann, id, terms_of(1, 2, companion_ids: [bo_id]))
+    reason = match obstacle {
+      :closed => {
+        club.warden.send(Server.huts.set_closed(club.hut_id, true))
+        "That hut is closed to new trips."
+      }
+      :disabled => {
+        club.warden.send(Server.people.set_disabled(bo_id, true))
+        "Someone in the party isn't a member of the club."
+      }
+      :clash => {
+        _ = club.approved(ann, 2, 3)
+        "Its leader already has a trip to that hut on those days."
+      }
+      :passed => {
+        wait(3h)
+        "That day has already passed."
+      }
+    }
+
+    expect club.approve_change(id) fails e and e.message == reason
+    expect as_seen_by(ann, id) == (6, 7, "Ann") and badge(club) == 1
+    club.warden.send(Server.amendments.decide(id, club.seen(id), :decline, ""))
+  })
+}
+
+test "a trip that has begun can't be moved by an earlier proposal, which lapses with it"
+    with scenarios {
+  play(() => {
+    (club, ann) = (Club(), joined("Ann"))
+    id = club.approved(ann, 2, 3)
+    ask(ann, id, terms_of(9, 10))
+    expect badge(club) == 1
+    wait(3h)
+    expect club.approve_change(id) fails e and e.message.contains("The trip has begun")
+    wait(48h, jumps: 2)
+    expect club.approve_change(id) fails e and e.message.contains("no longer waiting")
+    expect club.warden.send(Server.requests.waiting()).is_empty()
+    expect ann.send(Server.trips.one(id)).stage is :finished and club.standing().past_visitors == 1
+  })
+}
+
+test "a trip that has begun can stay longer, with someone else" with scenarios {
+  play(() => {
+    (club, ann, (bo, bo_id), (cy, cy_id)) = (Club(), joined("Ann"), invited("Bo"), invited("Cy"))
+    id = club.approved(ann, 1, 3, companion_ids: [bo_id])
+    wait(3h)
+    expect bo.send(Server.amendments.leave(id)) fails e and e.message.contains("has begun")
+    ask(ann, id, terms_of(1, 5, companion_ids: [bo_id, cy_id]))
+    club.approve_change(id)
+    wait(72h, jumps: 2)
+    expect revealed(cy, id) == :one("4071") and club.standing().past_visitors == 0
+    wait(24h, jumps: 2)
+    expect revealed(cy, id) fails e and e.message.contains("That trip is over")
+    expect club.standing().past_visitors == 3
+    expect ask(ann, id, terms_of(1, 7, companion_ids: [bo_id, cy_id])) fails e
+      and e.message.contains("over or is off")
+  })
+}
+
+test "someone who leaves or is dropped still counts if they rejoin" with scenarios {
+  play(() => {
+    (club, ann, (bo, bo_id)) = (Club(), joined("Ann"), invited("Bo"))
+    id = club.approved(ann, 6, 7, companion_ids: [bo_id])
+    _ = revealed(ann, id)
+    if each(true, false) {
+      bo.send(Server.amendments.leave(id))
+    } else {
+      ask(ann, id, terms_of(6, 7))
+      club.approve_change(id)
+    }
+
+    expect revealed(bo, id) fails e and e.kind is :not_found
+    expect club.standing().past_visitors == 1
+    ask(ann, id, terms_of(6, 7, companion_ids: [bo_id]))
+    club.approve_change(id)
+    kill()
+    start([])
+    expect revealed(bo, id) == :one("4071") and club.standing().past_visitors == 1
+    wait(24h * 7, jumps: 2)
+    expect club.standing().past_visitors == 2
+  })
+}
+
+test "of two approvals, a leaving and a new proposal at once, nothing unseen is approved"
+    with scenarios {
+  first = each(0..4)
+  play(() => {
+    (club, ann, (bo, bo_id), (cy, cy_id)) = (Club(), joined("Ann"), invited("Bo"), invited("Cy"))
+    (id, moved) =
+      (club.approved(ann, 6, 7, companion_ids: [bo_id]), terms_of(8, 9, companion_ids: [bo_id]))
+    ask(ann, id, moved)
+    approving = Server.amendments.decide(id, club.seen(id), :approve, "")
+    with_cy = Edit.of(moved, terms_of(8, 9, companion_ids: [bo_id, cy_id]))
+    all = [
+      club.warden.new_call(approving),
+      signed_in("admin").new_call(approving),
+      bo.new_call(Server.amendments.leave(id)),
+      ann.new_call(Server.amendments.change(id, with_cy)),
+    ]
+
+    replies = tasks.map_index(4, i => all[(first + i) % 4].send())
+    statuses = [0, 1, 2, 3].map(call => replies[(call + 4 - first) % 4].status())
+    approvals = statuses[..2].count(status => status == 200)
+    expect statuses.all(status => status < 500) and statuses[2] == 200 and approvals <= 1
+    expect as_seen_by(ann, id) == if approvals == 1 { (8, 9, "Ann") } else { (6, 7, "Ann") }
+    expect proposal_for(ann, id)?.added.has("Bo") != true
+    expect revealed(cy, id) fails e and e.kind is :not_found
+  })
+}
+
+// ## Lock changes
+
+// Ann and Bo were handed 2958 for 6–7 March, and she has proposed 13–14 March.
+fn moving_with_change() -> (Club, TestClient, Text) {
+  (club, ann, (_, bo_id)) = (Club(), joined("Ann"), invited("Bo"))
+  id = club.approved(ann, 6, 7, companion_ids: [bo_id])
+  club.hand_out(id, "2958")
+  _ = revealed(ann, id)
+  ask(ann, id, terms_of(13, 14, companion_ids: [bo_id]))
+  (club, ann, id)
+}
+
+test "a party keeps its change when its days move, and it goes by the new ones" with scenarios {
+  play(() => {
+    (club, ann, id) = moving_with_change()
+    expect as_seen_by(ann, id) == (6, 7, "Ann, Bo")
+    club.approve_change(id)
+    expect as_seen_by(ann, id) == (13, 14, "Ann, Bo") and club.standing().past_visitors == 0
+    expect ann.send(Server.codes.for_trip(id)) == some(:both("4071", "2958"))
+
+    _ = club.approved(joined("Cy"), 8, 8)
+    wait(24h * 8, jumps: 2)
+    expect club.standing().past_visitors == 1
+    expect club.report(ann, 1, true) fails e and e.message.contains("hasn't begun")
+    club.take_back(1)
+    club.warden.send(Server.changes.reopen(club.hut_id, 1))
+    wait(24h * 4, jumps: 2)
+    club.report(ann, 1, true)
+    expect club.standing().past_visitors == 0
+    wait(48h, jumps: 2)
+    expect club.standing().past_visitors == 2
+  })
+}
+
+test "a change that was taken back moves too, even if it isn't the hut's newest" with scenarios {
+  play(() => {
+    (club, _, id) = moving_with_change()
+    club.take_back(1)
+    if each(true, false) { club.hand_out(id, "0613") }
+    club.approve_change(id)
+    wait(24h * 8, jumps: 2)
+    expect club.correct(1) fails e and e.message.contains("whose first day has come")
+    wait(24h * 4, jumps: 2)
+    club.correct(1)
+    expect club.standing().code_since == march(13)
+  })
+}
+
+test "a party with a change can't move its first day to when another is out" with scenarios {
+  (is_handed, is_taken_back) = each((true, false), (true, true), (false, false))
+  play(() => {
+    (club, ann) = (Club(), joined("Ann"))
+    (_, id) = (club.approved(joined("Bo"), 1, 5), club.approved(ann, 8, 9))
+    if is_handed { club.hand_out(id, "2958") }
+    if is_taken_back { club.take_back(1) }
+    ask(ann, id, terms_of(5, 6))
+    if is_handed and not is_taken_back {
+      expect club.approve_change(id) fails e
+        and e.message.ends_with("Bo's party is out until Fri 5 Mar 2027.")
+      expect as_seen_by(ann, id) == (8, 9, "Ann") and badge(club) == 1
+      ask(ann, id, terms_of(6, 7))
+    }
+
+    club.approve_change(id)
+  })
+}
+
+test "a party that's out doesn't stop a change that leaves the first day alone" with scenarios {
+  play(() => {
+    (club, ann) = (Club(), joined("Ann"))
+    id = club.approved(ann, 4, 5)
+    club.hand_out(id, "2958")
+    _ = club.approved(joined("Bo"), 1, 5)
+    ask(ann, id, terms_of(4, 6))
+    club.approve_change(id)
   })
 }

@@ -107,7 +107,7 @@ pub fn under_way(take at_hut: Map<Text, Trip>, today: Date) -> Map<Text, Trip> {
 
 // A party that's already out may have no signal, and so can't be given a new code. This returns who
 // could be locked out if that trip had a change, or none if nobody could.
-pub fn lockout_refusal(db: State, out: Map<Text, Trip>, trip_id: Str, first_day: Date) -> Text? {
+fn who_is_out(db: State, out: Map<Text, Trip>, trip_id: Str, first_day: Date) -> Text? {
   claim (result is none)
     == (every id, other in out { id == trip_id or other.plan.last_day < first_day })
 
@@ -124,7 +124,11 @@ pub fn lockout_refusal(db: State, out: Map<Text, Trip>, trip_id: Str, first_day:
   }
 
   if reasons.is_empty() { return none }
-  "This party can't be chosen, since {reasons.join(", and ")}."
+  reasons.join(", and ")
+}
+
+pub fn lockout_refusal(db: State, out: Map<Text, Trip>, trip_id: Str, first_day: Date) -> Text? {
+  "This party can't be chosen, since {try who_is_out(db, out, trip_id, first_day)}."
 }
 
 // For a combination that the warden set themselves, perhaps on a new padlock.
@@ -278,6 +282,35 @@ pub fn on_trip_canceled(edit db: State, edit tx: Tx, hut_id: Str, trip_id: Str) 
   if code.carrier_id == Text(trip_id) and calendar.day_of(tx.now) < code.possible_from {
     add_entry(edit db, edit tx, hut_id, :not_set, note: "The trip was canceled.")
   }
+}
+
+// A party keeps its changes when its first day moves, which can only be before they set out. For an
+// unconfirmed one, that's like handing it out for the new day.
+pub fn move_with_trip(
+  warden: Staff,
+  edit db: State,
+  hut_id: Str,
+  trip_id: Str,
+  first_day: Date,
+  today: Date,
+) {
+  saved = db.lock_of(hut_id)
+  handed = saved.codes.filter(code => code.carrier_id == Text(trip_id))
+  if handed.is_empty() { return }
+  if handed.any(code => code.possible_from <= today or code.outcome() == :set) {
+    panic("a party that hasn't set out can't have changed the lock")
+  }
+
+  if handed.any(code => code.outcome() == :unconfirmed) {
+    out = under_way(access.trips_to(db, warden, hut_id), today)
+    if who_is_out(db, out, trip_id, first_day) is some(reason) {
+      fail calls.invalid(
+        "This party is changing the lock, so it can't move to {days.day(first_day)} while {reason}."
+      )
+    }
+  }
+
+  db.locks.put(hut_id, saved.with_first_day(trip_id, first_day))
 }
 
 fn entry(tx: Tx, outcome: Outcome, note: Note = "") -> Entry {

@@ -67,6 +67,10 @@ pub fn ask(leader: TestClient, trip_id: Str, wanted: Wanted) {
   _ = leader.send(Server.amendments.change(trip_id, Edit.of(was, wanted)))
 }
 
+pub fn Club.approve_change(self, trip_id: Str) {
+  @warden.send(Server.amendments.decide(trip_id, @seen(trip_id), :approve, ""))
+}
+
 pub fn Club.approved(
   self,
   leader: TestClient,

@@ -222,7 +222,7 @@ pub proof fn a_visitor_keeps_counting(
     before.looks.row(look) is none or after.looks.row(look) is not none
   }
 
-  require transitions.keeps_lock_history(before.locks.row(hut_id), after.locks.row(hut_id))
+  require actor.keeps_lock_history(before.locks.row(hut_id), after.locks.row(hut_id))
   require every trip_id: Text {
     if before.party_has_seen(trip_id, number) {
       before.trips.row(trip_id)?.status != some(:requested)

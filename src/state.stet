@@ -216,9 +216,29 @@ pub State is saved_state.Stored {
 
     kept_history = tx.keeps_rule(
       "a lock's history is only added to",
-      locks.all_changes(before.locks, (_, was, now) => transitions.keeps_lock_history(was, now)),
+      locks.all_changes(before.locks, (_, was, now) => actor.keeps_lock_history(was, now)),
     )
     proved require kept_history
+
+    kept_moves = tx.keeps_rule(
+      "a party's changes move with its first day",
+      locks.all_changes(
+        before.locks,
+        (_, was, now) => transitions.moves_codes_to_first_day(after, was, now),
+      )
+        and trips.all_changes(
+          before.trips,
+          (id, was, now) => transitions.leaves_no_code_behind(after, id, was, now),
+        ),
+    )
+    proved require kept_moves
+
+    kept_open = tx.keeps_rule(
+      "no change to a trip's days or party ends or confirms a lock change",
+      trips.all_changes(before.trips, (_, was, now) => was is none or now?.plan == was?.plan)
+        or locks.all_changes(before.locks, (_, was, now) => transitions.says_nothing_new(was, now)),
+    )
+    proved require kept_open
 
     kept_corrections = tx.keeps_rule(
       "only a warden corrects the register, and that erases nothing",

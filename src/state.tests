@@ -181,8 +181,7 @@ test "only its leader changes a waiting request, and never its hut or its leader
 
 test "each change to a trip has a new revision, and stays in its history" {
   changed = trip_of(["ann", "cy"], 5, 6, :requested)
-  expect rule_broken("ann", 5, db => db.trips.put("requested", changed))
-    == "a member asks for a trip, a warden decides on it, and its hut and leader never change"
+  expect rule_broken("ann", 5, db => db.trips.put("requested", changed)) == trip_rule
 
   rule = "each change to a trip's days or party goes in its history, in its author's name"
   expect rule_broken("ann", 5, db => db.trips.put("requested", Trip { ..changed, revision: 1 }))
@@ -202,6 +201,58 @@ test "only its leader proposes a change, and a decision on a request doesn't bri
 
   decided = Trip { ..trip_of(["ann", "bo"], 13, 14, :approved), proposal: terms }
   expect not is_allowed("wiremu", db => db.trips.put("requested", decided))
+}
+
+// Ann has proposed this for her trip to Kea Hut on 6–7 March, and someone approves it on that day.
+fn rule_broken_approving(
+  user_id: Str,
+  day: Int,
+  changed: Trip,
+  edit_lock: fn(Lock) -> Lock,
+) -> Text? {
+  var before = sample_state()
+  _ = before.trips.update("approved", saved => { saved.proposal = changed.plan.terms() })
+  before.looks.remove(("kea", 0, "ann", "approved"))
+  rule_broken_in(before, user_id, day, db => {
+    amend(edit db, user_id, "approved", changed)
+    db.locks.put("kea", edit_lock(changing_lock()))
+  })
+}
+
+const trip_rule =
+  "a member asks for a trip, a warden decides on it, and its hut and leader never change"
+
+test "an approved trip gets other days or more people only as a warden approves what was proposed" {
+  changed =
+    each(trip_of(["ann", "bo"], 6, 8, :approved), trip_of(["ann", "bo", "cy"], 6, 7, :approved))
+  expect rule_broken_approving("wiremu", each(5, 7), changed, it => it) is none
+  expect rule_broken_approving("wiremu", 8, changed, it => it) == trip_rule
+  expect rule_broken_approving(each("ann", "cy"), 5, changed, it => it) == trip_rule
+  expect not may_amend("wiremu", "approved", changed)
+}
+
+test "an approval can't hide a visit that has begun" {
+  (day, changed) = each(
+    (6, trip_of(["ann", "bo"], 7, 7, :approved)),
+    (6, trip_of(["ann"], 6, 7, :approved)),
+    (7, trip_of(["ann", "bo"], 6, 6, :approved)),
+    (5, trip_of(["ann", "bo"], 4, 7, :approved)),
+  )
+  expect rule_broken_approving("wiremu", day, changed, it => it) == trip_rule
+}
+
+fn moved_to(saved: Lock, day: Int) -> Lock { saved.with_first_day("approved", march(day)) }
+
+test "a party's changes move with its first day, and that doesn't end them" {
+  (rule, later) =
+    ("a party's changes move with its first day", trip_of(["ann", "bo"], 8, 9, :approved))
+  expect rule_broken_approving("wiremu", 5, later, it => moved_to(it, 8)) is none
+  expect rule_broken_approving("wiremu", 5, later, it => it) == rule
+  expect rule_broken("wiremu", 5, db => db.locks.put("kea", moved_to(changing_lock(), 8))) == rule
+
+  called_off = moved_to(reported_lock(outcome: :not_set), 8)
+  expect rule_broken_approving("wiremu", 5, later, _ => called_off)
+    == "no change to a trip's days or party ends or confirms a lock change"
 }
 
 test "a companion takes only themselves off a trip, and not once it has begun" {

@@ -36,10 +36,21 @@ fn Actor.may_amend(self, before: Trip, after: Trip) -> Bool {
   is_leaving = before.plan.companion_ids.has(@id) and after.plan == @without_self(before.plan)
   match before.status {
     :requested => is_leaving or (is_leader and @today <= after.plan.first_day)
-    :approved if after.plan == before.plan => is_leader
-    :approved => is_leaving and @today < before.plan.first_day
+    :approved if after.plan == before.plan => is_leader or (@is_warden and after.proposal is none)
+    :approved => (is_leaving and @today < before.plan.first_day) or @is_approving(before, after)
     :declined | :withdrawn | :canceled(_) => false
   }
+}
+
+// A trip gets just what was proposed, and that can't hide a visit that has begun.
+fn Actor.is_approving(self, before: Trip, after: Trip) -> Bool {
+  (was, now) = (before.plan, after.plan)
+  if not @is_warden or before.proposal != now.terms() { return false }
+  if @today < was.first_day { return @today <= now.first_day }
+
+  now.first_day == was.first_day
+    and @today <= now.last_day
+    and was.companion_ids.all(id => now.companion_ids.has(id))
 }
 
 fn Actor.without_self(self, plan: Plan) -> Plan {
@@ -90,18 +101,51 @@ pub fn only_adds_combinations(before: Combinations, after: Combinations) -> Bool
   before.all.size <= after.all.size and after.all[..before.all.size] == before.all
 }
 
-// Codes are only ever added, and only the newest can have more said about it.
-pub fn keeps_lock_history(old_lock: Lock?, new_lock: Lock?) -> Bool {
+// Codes are only ever added, and only the newest can have more said about it. A code's first day can
+// move until it has come.
+pub fn Actor.keeps_lock_history(self, old_lock: Lock?, new_lock: Lock?) -> Bool {
   before = old_lock else return true
   after = new_lock else return false
-  newest = before.newest()
-  if after.newest() < newest { return false }
+  for number, was in before.codes {
+    now = after.codes.get(number) else return false
+    is_as_said = now.latest == was.latest and now.earlier == was.earlier
+    has_more_said = number == before.newest() and now.earlier == was.earlier + [was.latest]
+    is_in_time = @today < was.possible_from and @today <= now.possible_from
+    if now.carrier_id != was.carrier_id or not (is_as_said or has_more_said) { return false }
+    if now.possible_from != was.possible_from and not is_in_time { return false }
+  }
 
-  (was, now) = (before.codes[newest], after.codes[newest])
-  after.codes[..newest] == before.codes[..newest]
-    and now.carrier_id == was.carrier_id
-    and now.possible_from == was.possible_from
-    and (now == was or now.earlier == was.earlier + [was.latest])
+  true
+}
+
+// Whether each code whose first day moved has gone to its party's.
+pub fn moves_codes_to_first_day(db: State, old_lock: Lock?, new_lock: Lock?) -> Bool {
+  before = old_lock else return true
+  all_changed_codes(old_lock, new_lock, (number, code) => {
+    was = before.codes.get(number) else return true
+    code.possible_from == was.possible_from or db.carrier_of(code)?.plan.first_day == code.possible_from
+  })
+}
+
+// The same, where it's the trip that changes. Only an approved one can have been handed a code.
+pub fn leaves_no_code_behind(db: State, trip_id: Str, old_trip: Trip?, new_trip: Trip?) -> Bool {
+  (some(before), some(after)) = (old_trip, new_trip) else return true
+  if before.status != :approved or after.plan.first_day == before.plan.first_day { return true }
+
+  saved = db.locks.get(after.plan.hut_id) else return true
+  saved.codes.all(code => {
+    code.carrier_id != Text(trip_id) or code.possible_from == after.plan.first_day
+  })
+}
+
+// Whether the lock has the same codes, with nothing more said about any of them.
+pub fn says_nothing_new(old_lock: Lock?, new_lock: Lock?) -> Bool {
+  (some(before), some(after)) = (old_lock, new_lock) else return false
+  after.corrections == before.corrections
+    and after.codes.size == before.codes.size
+    and all_changed_codes(old_lock, new_lock, (number, code) => {
+      before.codes.get(number)?.latest == code.latest
+    })
 }
 
 // Once a change may be on the lock, only a report ends it. A rule can't see the request, so it
@@ -123,7 +167,7 @@ pub fn reverses_no_report(old_lock: Lock?, new_lock: Lock?) -> Bool {
   before = old_lock else return true
   all_changed_codes(old_lock, new_lock, (number, code) => {
     was = before.codes.get(number) else return true
-    was.outcome() == :unconfirmed or code.outcome() == :unconfirmed
+    was.latest == code.latest or was.outcome() == :unconfirmed or code.outcome() == :unconfirmed
   })
 }
 

@@ -134,7 +134,8 @@ pub fn checked_plan(db: State, tx: Tx, leader_id: Str, wanted: Request, trip_id:
   check_companions(tx, leader_id, companion_ids, begun)
   plan = Plan { hut_id, leader_id, companion_ids, first_day, last_day, note }
   if access.leads_another(db, plan, trip_id, today) {
-    fail calls.invalid("You already have a trip to that hut on those days.")
+    who = if leader_id == tx.user_id { "You already have" } else { "Its leader already has" }
+    fail calls.invalid("{who} a trip to that hut on those days.")
   }
 
   plan
@@ -168,7 +169,7 @@ fn check_begun(standing: Plan, wanted: Request, today: Date) {
 fn check_companions(tx: Tx, leader_id: Str, ids: [Text], begun: Plan?) {
   for i, id in ids {
     if tx.members.get(id)?.disabled != false and begun?.companion_ids.has(id) != true {
-      fail calls.invalid("Someone in your party isn't a member of the club.")
+      fail calls.invalid("Someone in the party isn't a member of the club.")
     }
 
     if id == leader_id or ids[..i].has(id) { fail calls.invalid("Name each person just once.") }

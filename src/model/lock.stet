@@ -137,6 +137,16 @@ pub fn Lock.with_entry(self, entry: Entry) -> Lock? {
   Lock { ..self, codes, reopenings: if is_reopening { @reopenings + 1 } else { @reopenings } }
 }
 
+// Has every code that a party was handed go by their new first day.
+pub fn Lock.with_first_day(self, trip_id: Str, day: Date) -> Lock {
+  codes = @codes.map(code => {
+    Code { ..code, possible_from: if code.carrier_id == Text(trip_id) { day } else { code.possible_from } }
+  })
+
+  // allow(slow-guard): as a `where`, this is also tested of what's read back from the disk.
+  Lock { ..self, codes }
+}
+
 // A retired code's first day has always come.
 pub fn Lock.can_correct_to(self, number: Int, today: Date) -> Bool {
   code = @codes.get(number) else return false

@@ -41,10 +41,17 @@ pub fn Terms.is_same_as(self, other: Terms) -> Bool {
     and other.companions_not_in(self).is_empty()
 }
 
-pub type AmendmentKind = edited | left
+pub type AmendmentKind = edited | left | approved | declined
 
-// A change to a trip's days or party, for its history.
-pub data Amendment { kind: AmendmentKind, from: Terms, to: Terms, author_id: Text, at: Moment }
+// A change to a trip's days or party, or one that was declined, for its history.
+pub data Amendment {
+  kind: AmendmentKind,
+  from: Terms,
+  to: Terms,
+  author_id: Text,
+  at: Moment,
+  reply: Note = "",  // the warden's
+}
 
 // Someone came off a party on that day, when it had revealed the codes with these numbers.
 pub data Departure { member_id: Text, day: Date, known: List<Int> }
