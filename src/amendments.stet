@@ -8,6 +8,7 @@ import ./changes
 import ./model/calendar
 import ./model/hut { Note }
 import ./model/trip { Amendment, AmendmentKind, Departure, Terms, Trip }
+import ./notices
 import ./requests { Decision }
 import ./state { State }
 import ./trips { Request }
@@ -94,6 +95,7 @@ export mutation change(
 
   if trip.status is :approved {
     set_proposal(edit db, id, trip, terms)
+    notices.tell_wardens(edit tx, id, :proposed)
   } else {
     amend(edit db, tx, id, trip, :edited, terms)
   }
@@ -129,7 +131,9 @@ export mutation decide(
 
   decided = Trip { ..trip, proposal: none }
   if decision is :decline {
-    return amend(edit db, tx, id, decided, :declined, proposal, reply: reply)
+    amend(edit db, tx, id, decided, :declined, proposal, reply: reply)
+    notices.tell_party(db, edit tx, id, :not_changed)
+    return
   }
 
   terms = checked_terms(db, tx, id, trip, Wanted(proposal))
@@ -138,6 +142,7 @@ export mutation decide(
   }
 
   amend(edit db, tx, id, decided, :approved, terms, reply: reply)
+  notices.tell_of_change(edit tx, id, trip, terms)
 }
 
 fn checked_terms(db: State, tx: Tx, id: Str, trip: Trip, wanted: Wanted) -> Terms {
@@ -156,6 +161,7 @@ export mutation leave(user: User, edit db: State, edit tx: Tx, id: Text) {
   var proposal = trip.proposal.map(it => it.without(tx.user_id))
   if proposal?.is_same_as(terms) == true { proposal = none }
   amend(edit db, tx, id, Trip { ..trip, proposal }, :left, terms)
+  notices.tell(edit tx, trip.plan.leader_id, id, :left)
 }
 
 // Adds to the trip's history, and saves it with these days and companions unless they were

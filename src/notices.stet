@@ -9,22 +9,30 @@ import server/mail
 import ../share/days
 import ./mail_settings { Mailer }
 import ./model/calendar
+import ./model/trip { Terms, Trip }
 import ./register
 import ./roles { Role }
 import ./state { database, State }
 
-pub table News | subject: Str               | advice: Str {
-  requested    | "a trip needs your answer" | "Please approve or decline this trip, under Requests."
-  approved     | "your trip is approved"    | "Reveal the code just before you leave, and write it down."
-  declined     | "your trip was declined"   | "The trip's page has any reply from the warden."
-  canceled     | "your trip is canceled"    | "It's off for the whole party."
-  carrying     | "please change the lock"   | "The warden has a new code for your party to set."
-  called_off   | "your lock change is off"  | "Don't set the new code that you were given."
-  look_again   | "look at the code again"   | "The code that you saw may no longer open the hut."
-  report_due   | "did you change the lock?" | "Please say whether your party set the new code."
+pub table News | subject: Str                 | advice: Str {
+  requested    | "a trip needs your answer"   | "Please approve or decline this trip, under Requests."
+  approved     | "your trip is approved"      | "Reveal the code just before you leave, and write it down."
+  declined     | "your trip was declined"     | "The trip's page has any reply from the warden."
+  canceled     | "your trip is canceled"      | "It's off for the whole party."
+  carrying     | "please change the lock"     | "The warden has a new code for your party to set."
+  called_off   | "your lock change is off"    | "Don't set the new code that you were given."
+  look_again   | "look at the code again"     | "The code that you saw may no longer open the hut."
+  report_due   | "did you change the lock?"   | "Please say whether your party set the new code."
+  proposed     | "a change needs your answer" | "Please approve or decline a change to this trip, under Requests."
+  changed      | "your trip has changed"      | "A warden approved a change to its days or party."
+  not_changed  | "a change was declined"      | "A warden declined a change to this trip. Its page has any reply."
+  added        | "you're on a trip"           | "You've been added to this party, and can reveal the code."
+  dropped      | "you're off a trip"          | "A warden approved a change that takes you off this party."
+  left         | "someone has left your trip" | "A companion has left your party. The trip's page says who."
 }
 
-data Notice { member_id: Text, trip_id: Text, news: News }
+// `old_dates` is for someone who's dropped, and so may not see the trip's days any more.
+data Notice { member_id: Text, trip_id: Text, news: News, old_dates: Text? = none }
 
 Notice is Json { is_saved = true }
 
@@ -36,15 +44,27 @@ Notices is jobs.Queue {
 }
 
 // Nobody is told of what they've just done themselves.
-fn tell(edit tx: Tx, member_id: Str, trip_id: Str, news: News) {
+pub fn tell(edit tx: Tx, member_id: Str, trip_id: Str, news: News, old_dates: Text? = none) {
   if member_id != tx.user_id {
-    Notices {}.add(edit tx, member_id, Notice { member_id, trip_id, news })
+    Notices {}.add(edit tx, member_id, Notice { member_id, trip_id, news, old_dates })
   }
 }
 
 pub fn tell_party(db: State, edit tx: Tx, trip_id: Str, news: News) {
   trip = db.trips.get(trip_id) else panic("a trip is never deleted")
   for member_id in trip.party() { tell(edit tx, member_id, trip_id, news) }
+}
+
+// `before` is the trip as it stood until its proposal was approved.
+pub fn tell_of_change(edit tx: Tx, trip_id: Str, before: Trip, terms: Terms) {
+  for member_id in [before.plan.leader_id] + terms.companion_ids {
+    tell(edit tx, member_id, trip_id, if before.includes(member_id) { :changed } else { :added })
+  }
+
+  old_dates = days.span(before.plan.first_day, before.plan.last_day)
+  for member_id in before.plan.terms().companions_not_in(terms) {
+    tell(edit tx, member_id, trip_id, :dropped, old_dates: old_dates)
+  }
 }
 
 pub fn tell_wardens(edit tx: Tx, trip_id: Str, news: News) {
@@ -89,10 +109,14 @@ fn Notice.is_current(self, db: State, rank: Int, today: Date) -> Bool {
   lock = db.lock_of(trip.plan.hut_id)
   handed = lock.last_handed_to(@trip_id)
   outcome = handed.map(number => lock.codes[number].outcome())
+  is_warden = rank >= Role.warden.rank()
   match @news {
-    :requested => trip.stage(today) is :waiting and rank >= Role.warden.rank()
-    :approved | :look_again => trip.is_on(today)
-    :declined | :canceled => true
+    :requested => trip.stage(today) is :waiting and is_warden
+    :proposed => trip.open_proposal(today) is not none and is_warden
+    :dropped => not trip.includes(@member_id)
+    _ if not trip.includes(@member_id) => false
+    :approved | :look_again | :changed | :not_changed | :added => trip.is_on(today)
+    :declined | :canceled | :left => true
     :carrying => outcome == some(:unconfirmed) and trip.is_on(today)
     :called_off =>
       outcome == some(:not_set) and handed is some(number) and not lock.is_contradicted(number)
@@ -110,8 +134,13 @@ fn send(mailer: Mailer, site_url: Href, notice: Notice) {
     else fail jobs.give_up(error.other("a member's address can't be mailed"))
   plan = database.state().trips.get(notice.trip_id)?.plan else panic("a trip is never deleted")
   hut = database.state().huts.get(plan.hut_id)?.details else panic("a hut is never removed")
-  dates = days.span(plan.first_day, plan.last_day)
-  link: Href = "{site_url}/trips/{notice.trip_id}"
+  dates = notice.old_dates else days.span(plan.first_day, plan.last_day)
+  link: Href = if notice.news is :dropped {
+    "{site_url}/"
+  } else {
+    "{site_url}/trips/{notice.trip_id}"
+  }
+
   message = smtp.Mail {
     sender: smtp.Mailbox { name: "Hut Codes", address: mailer.sender },
     to: [smtp.Mailbox { name: "", address }],

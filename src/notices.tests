@@ -1,10 +1,11 @@
 import test_tabs
 import server/scenarios { Checkpoint, TestClient, checkpoint, last_as_reply, set_peer, wait }
 import ./account { joined, signed_in }
-import ./club { Club, revealed }
+import ./club { Club, ask, revealed, terms_of }
 import ./main { play }
 import ./model/lock { march }
 import ./people { invited }
+import ./amendments
 import ./trips
 import ./changes
 import ./records
@@ -267,5 +268,74 @@ test "whatever happens to a change, its party's last mail about it agrees with t
       mailed = news_for("ann", since).filter(news => news is :carrying | :called_off)
       if news_on_page(ann) is [_, of_change] { expect mailed.last() == of_change }
     }
+  })
+}
+
+// ## Changing a trip
+
+test "wardens hear of each proposal, and the party of each decision" with scenarios {
+  play(() => {
+    (club, ann) = (Club(), joined("Ann"))
+    [bo_id, cy_id, di_id] = ["Bo", "Cy", "Di"].map(name => invited(name).1) else panic("three")
+    id = club.approved(ann, 6, 7, companion_ids: [bo_id, cy_id])
+    (since, wanted) = (quiet_moment(), terms_of(13, 14, companion_ids: [bo_id, di_id]))
+    ask(ann, id, wanted)
+    expect news_for("wiremu", since) == [:proposed] and news_for("bo", since) == []
+    club.warden.send(Server.amendments.decide(id, club.seen(id), :decline, ""))
+    expect news_for("cy", since) == [:not_changed] and news_for("di", since) == []
+
+    ask(ann, id, wanted)
+    expect news_for("wiremu", since) == [:proposed, :proposed]
+    club.approve_change(id)
+    for name in ["ann", "bo"] { expect news_for(name, since) == [:not_changed, :changed] }
+    expect news_for("cy", since) == [:not_changed, :dropped] and news_for("di", since) == [:added]
+
+    // Cy isn't told the new days, or sent to a page that he can't open.
+    expect last_as_reply(since.outgoing_calls("MAIL cy@example.com")).body.lines() == [
+      "Kea Hut, Sat 6 – Sun 7 Mar 2027",
+      "",
+      "A warden approved a change that takes you off this party.",
+      "",
+      "https://app.example/",
+    ]
+    expect last_as_reply(since.outgoing_calls("MAIL di@example.com")).body
+      .contains("Sat 13 – Sun 14")
+  })
+}
+
+test "the leader hears when a companion leaves" with scenarios {
+  play(() => {
+    (club, ann, (bo, bo_id), (_, cy_id)) = (Club(), joined("Ann"), invited("Bo"), invited("Cy"))
+    id = club.requested(ann, 6, 7, companion_ids: [bo_id, cy_id])
+    if each(true, false) { club.approve(id) }
+    since = quiet_moment()
+    bo.send(Server.amendments.leave(id))
+    expect news_for("ann", since) == [:left]
+    for name in ["bo", "cy", "wiremu"] { expect news_for(name, since) == [] }
+  })
+}
+
+test "held-up mail isn't about a proposal that has gone, or a party that its reader has left"
+    with scenarios {
+  play(() => {
+    (club, ann, (bo, bo_id), (_, cy_id)) = (Club(), joined("Ann"), invited("Bo"), invited("Cy"))
+    since = quiet_moment()
+    set_peer("smtp", :down)
+    id = club.approved(ann, 6, 7, companion_ids: [bo_id, cy_id])
+    club.hand_out(id, "2958")
+    for wanted in [
+      terms_of(8, 9, companion_ids: [bo_id]),
+      terms_of(8, 9, companion_ids: [bo_id, cy_id]),
+    ] {
+      ask(ann, id, wanted)
+      club.approve_change(id)
+    }
+
+    bo.send(Server.amendments.leave(id))
+    wait(1m)
+    set_peer("smtp", :ok)
+    wait(1h)
+    expect news_for("bo", since) == [] and news_for("wiremu", since) == []
+    expect news_for("cy", since).sorted_by(news => Int(news)) == [:approved, :carrying, :added]
   })
 }
