@@ -93,6 +93,7 @@ input.combination {
 }
 .reminder > * { margin: 0 }
 .steps { display: grid; gap: 0.4rem; padding-inline-start: 1.4rem; list-style: decimal }
+.differences { margin: 0.25rem 0; padding-inline-start: 1.2rem; list-style: disc }
 
 @media print { .screen-only { display: none } }
 

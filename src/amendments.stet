@@ -11,7 +11,7 @@ import ./model/trip { Amendment, AmendmentKind, Departure, Terms, Trip }
 import ./notices
 import ./requests { Decision }
 import ./state { State }
-import ./trips { Request }
+import ./trips { Companion, Request }
 
 // The days and companions that a leader asks for.
 pub data Wanted { first_day: Date, last_day: Date, companion_ids: List<Text> }
@@ -50,6 +50,7 @@ pub data ShownAmendment {
 pub data Versions {
   proposal: Difference?,
   latest: Wanted,                 // What the leader's form starts from.
+  companions: List<Companion>,    // Those in `latest`, who may no longer be members.
   history: List<ShownAmendment>,  // The newest comes first.
 }
 
@@ -68,7 +69,9 @@ export query of_trip(user: User, now: Now, db: State, id: Text) -> Versions {
   })
 
   proposal = proposed(db, trip, calendar.day_of(now))
-  Versions { proposal, latest: latest(trip), history }
+  companions =
+    latest(trip).companion_ids.map(it => Companion { id: it, name: account.name_of(db, it) })
+  Versions { proposal, latest: latest(trip), companions, history }
 }
 
 // What the trip's proposal would change, or none if it has none that's waiting.

@@ -504,3 +504,83 @@ test "a party that's out doesn't stop a change that leaves the first day alone" 
     club.approve_change(id)
   })
 }
+
+// ## Through the page
+
+test "a leader changes a waiting request, and mends a mistake" with scenarios, test_tabs {
+  play(() => {
+    (club, ann, (_, bo_id), _) = (Club(), joined("Ann"), invited("Bo"), joined("Cy"))
+    tab = ann.open_tab("/trips/{club.requested(ann, 6, 7, companion_ids: [bo_id])}")
+    expect not tab.is_visible("Leave trip") and not tab.is_visible("Changes to this trip")
+    tab.click("Change days or party")
+    tab.type("Walking in", "2027-03-08")
+    tab.press_in("Who's coming with you?", "backspace")
+    tab.type("Who's coming with you?", "c")
+    tab.click(css("[role=option]", text: "Cy"))
+    tab.click("Save")
+    expect tab.is_visible("A trip can't end before it begins.")
+      and tab.attribute("Walking out", "aria-invalid") == "true"
+
+    tab.type("Walking out", "2027-03-09")
+    tab.set_network(:lost_reply(1))
+    tab.click("Save")
+    wait(10s)
+    expect tab.is_visible("Mon 8 – Tue 9 Mar 2027 · Tararua Range") and not tab.is_visible("Save")
+    expect tab.texts(css(".member")) == ["Ann", "Cy"]
+    expect tab.texts(css(".history p, .history .differences li, .history small")) == [
+      "Ann changed the request.",
+      "Mon 8 – Tue 9 Mar 2027, in place of Sat 6 – Sun 7 Mar 2027",
+      "Adding Cy",
+      "Dropping Bo",
+      "Mon 1 Mar 2027",
+    ]
+  })
+}
+
+test "a party sees its leader's proposal, which only the leader can withdraw"
+    with scenarios, test_tabs {
+  play(() => {
+    (club, ann, (bo, bo_id)) = (Club(), joined("Ann"), invited("Bo"))
+    id = club.approved(ann, 6, 7, companion_ids: [bo_id])
+    tab = ann.open_tab("/trips/{id}")
+    tab.click("Change days or party")
+    tab.type("Walking out", "2027-03-08")
+    tab.click("Send proposal")
+    expect tab.is_visible("Sat 6 – Sun 7 Mar 2027 · Tararua Range")
+
+    bos = bo.open_tab("/trips/{id}")
+    expect bos.texts(css(".proposal h2, .proposal li"))
+      == ["Ann has proposed a change", "Sat 6 – Mon 8 Mar 2027, in place of Sat 6 – Sun 7 Mar 2027"]
+    expect not bos.is_visible("Withdraw the proposal")
+      and not bos.is_visible("Change days or party")
+
+    tab.click("Change days or party")
+    expect tab.value("Walking out") == "2027-03-08"
+    tab.click("Cancel")
+    tab.click("Withdraw the proposal")
+    expect tab.count(css(".proposal")) == 0 and badge(club) == 0
+  })
+}
+
+test "a companion leaves, and a form that the leader had open doesn't put them back"
+    with scenarios, test_tabs {
+  play(() => {
+    (club, ann, (bo, bo_id)) = (Club(), joined("Ann"), invited("Bo"))
+    id = club.requested(ann, 6, 7, companion_ids: [bo_id])
+    anns = ann.open_tab("/trips/{id}")
+    anns.click("Change days or party")
+    anns.type("Walking out", "2027-03-08")
+
+    tab = bo.open_tab("/trips/{id}")
+    tab.click("Leave trip")
+    tab.click("Yes, leave it")
+    expect tab.is_visible("You have no trips coming up.")
+
+    wait(15s)
+    anns.click("Save")
+    expect as_seen_by(ann, id) == (6, 7, "Ann")
+    anns.click("Save")
+    expect as_seen_by(ann, id) == (6, 8, "Ann")
+    expect anns.texts(css(".history p")) == ["Ann changed the request.", "Bo left the party."]
+  })
+}

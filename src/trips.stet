@@ -25,6 +25,8 @@ pub data ShownTrip {
   note: Text,
   reply: Text,
   may_cancel: Bool,
+  may_change: Bool,
+  may_leave: Bool,
   revision: Int,
 }
 
@@ -41,6 +43,8 @@ pub fn shown(db: State, user: User, id: Str, trip: Trip, today: Date) -> ShownTr
     note,
     reply: trip.reply,
     may_cancel: access.cancel_refusal(user, trip, today) is none,
+    may_change: access.change_refusal(user, trip, today) is none,
+    may_leave: access.leave_refusal(user, trip, today) is none,
     revision: trip.revision,
   }
 }

@@ -1,17 +1,17 @@
 // The form that asks for a trip.
 import router
-import text_search
-import widgets/combobox { Option }
 import ../../src/huts
-import ../../src/trips { Companion }
+import ../../src/trips
 import ./forms { Buttons }
 import ./layout { Field, Shell }
+import ./party_field { PartyField }
 
 // `hut` is the id of the hut to start with.
 view NewTripScreen(hut: Text = "") at "/new-trip" in Shell {
   live all_huts = await Server.huts.list()
   live members = await Server.trips.companions()
   live today = await Server.trips.club_date()
+  var companion_ids: List<Text> = []
 
   <title>"Request a trip"</title>
   <header>
@@ -44,27 +44,8 @@ view NewTripScreen(hut: Text = "") at "/new-trip" in Shell {
       <Field label="Walking in" name="first_day" type="date" min="{@today}" required/>
       <Field label="Walking out" name="last_day" type="date" min="{@today}" required/>
     </div>
-    <PartyField members={@members}/>
+    <PartyField name="companion_ids" members={@members} chosen_ids={@companion_ids} on.change={@companion_ids = value}/>
     <div><label>"Note for the warden" <textarea name="note"></textarea></label></div>
     <Buttons submit="Send request" on.cancel={router.push("/")}/>
   </form>
-}
-
-view PartyField(members: [Companion]) {
-  var chosen: List<Option> = []
-  var typed = ""
-  live matches = members.filter(it => text_search.contains(it.name, @typed))
-
-  <div class="stack party-field">
-    <label for="party">"Who's coming with you?"</label>
-    <combobox.MultiSelect
-      id="party"
-      name="companion_ids"
-      chosen={@chosen}
-      options={@matches.map(it => Option { value: it.id, label: it.name })}
-      on.search={@typed = value}
-      on.change={@chosen = value}
-    />
-    <small class="muted">"Name everyone, since they'll all learn the code."</small>
-  </div>
 }
