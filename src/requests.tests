@@ -2,7 +2,7 @@ import tasks
 import test_tabs { css }
 import server/scenarios { becomes_true, wait }
 import ./account { joined, signed_in }
-import ./club { Club }
+import ./club { Club, ask, revealed, terms_of }
 import ./main { play }
 import ./model/trip { trip_of }
 import ./people { invited }
@@ -93,6 +93,74 @@ test "someone who is in two parties takes one bunk" with scenarios, test_tabs {
     _ = club.requested(ann, 6, 7, companion_ids: [bo_id])
     tab = club.warden.open_tab("/requests")
     expect tab.texts(css(".tile .status")) == ["That makes 2 people for 6 bunks"]
+  })
+}
+
+test "the warden sees what a proposal would change, and how full the hut would then be"
+    with scenarios, test_tabs {
+  (button, outcome, party) = each(
+    ("Approve", "Wiremu approved Ann's change.", "Ann, Cy"),
+    ("Decline", "Wiremu declined Ann's change, so it wasn't made.", "Ann, Bo"),
+  )
+  play(() => {
+    (club, ann, (_, bo_id), (_, cy_id)) = (Club(), joined("Ann"), invited("Bo"), invited("Cy"))
+    (id, _) = (club.approved(ann, 6, 7, companion_ids: [bo_id]), club.approved(joined("Di"), 8, 9))
+    ask(ann, id, terms_of(7, 8, companion_ids: [cy_id]))
+
+    // Ann and Cy would meet Di on the 8th. Bo would no longer be there on the 7th.
+    tab = club.warden.open_tab("/requests")
+    expect tab.texts(css("nav .badge")) == ["1"]
+    expect tab.texts(css(".tile p, .tile li")) == [
+      "Sun 7 – Mon 8 Mar 2027",
+      "Ann, Cy",
+      "Sun 7 – Mon 8 Mar 2027, in place of Sat 6 – Sun 7 Mar 2027",
+      "Adding Cy",
+      "Dropping Bo",
+      "That makes 3 people for 6 bunks",
+    ]
+    tab.type("Reply about Ann's change of plan for Kea Hut", "Mind the river.")
+    tab.click("{button} Ann's change of plan for Kea Hut")
+    expect tab.is_visible("Nobody is waiting for an answer.") and tab.count(css("nav .badge")) == 0
+
+    anns = ann.open_tab("/trips/{id}")
+    expect anns.texts(css(".history p, .history blockquote")) == [outcome, "Mind the river."]
+    expect anns.texts(css(".member")).join(", ") == party
+  })
+}
+
+test "a warden's first press is refused if what's waiting changed while it was on their screen"
+    with scenarios, test_tabs {
+  (is_proposal, is_offline) = (each(true, false), each(true, false))
+  play(() => {
+    (club, ann, (_, cy_id), (di, di_id)) = (Club(), joined("Ann"), invited("Cy"), invited("Di"))
+    id = club.requested(ann, 6, 7)
+    if is_proposal { club.approve(id) }
+    ask(ann, id, terms_of(6, 7, companion_ids: [cy_id]))
+    tab = club.warden.open_tab("/requests")
+    if is_offline { tab.set_network(:offline) }
+    ask(ann, id, terms_of(6, 7, companion_ids: [di_id]))
+    wait(10s)
+
+    tab.click(css(".tile button.primary"))
+    tab.set_network(:ok)
+    wait(20s)
+    expect revealed(di, id) fails e and e.kind == if is_proposal { :not_found } else { :forbidden }
+    expect tab.is_visible("Ann, Di") and tab.screen().contains("changed")
+    tab.click(css(".tile button.primary"))
+    expect revealed(di, id) == :one("4071")
+  })
+}
+
+test "a proposal that can't be approved says why, and stays" with scenarios, test_tabs {
+  play(() => {
+    (club, ann) = (Club(), joined("Ann"))
+    id = club.approved(ann, 2, 3)
+    ask(ann, id, terms_of(9, 10))
+    wait(3h)
+    tab = club.warden.open_tab("/requests")
+    tab.click("Approve Ann's change of plan for Kea Hut")
+    expect tab.screen().contains("The trip has begun, so its first day stays Tue 2 Mar 2027.")
+    expect tab.is_visible("Change to an approved trip")
   })
 }
 

@@ -1,11 +1,13 @@
-// Where a warden decides on requests, and finds any trip.
+// Where a warden decides on requests and proposals, and finds any trip.
 import calls
 import extra/data_table { DataTable, FilterOption }
 import widgets/toasts
 import ../../share/days
+import ../../src/amendments
 import ../../src/model/trip { Stage }
 import ../../src/requests { Decision, TripRow, Waiting }
 import ./layout { Shell }
+import ./trip_changes { Differences }
 import ./trip_parts { days_of, stage_label, StageBadge }
 
 view RequestsScreen() at "/requests" in Shell {
@@ -29,14 +31,20 @@ view RequestsScreen() at "/requests" in Shell {
 view RequestCard(request: Waiting) {
   live trip = request.trip
   live hut = @trip.hut.details
-  live whose = "{@trip.party[0]}'s trip to {@hut.name}"
+  live what = if request.proposal is none { "trip to" } else { "change of plan for" }
+  live whose = "{@trip.party[0]}'s {@what} {@hut.name}"
   live people = @trip.party.size + request.others
   live shown = calls.deciding_on(request.trip.revision)
   var reply = ""
 
   fn decide(decision: Decision) {
     done = "{if decision is :approve { "Approved" } else { "Declined" }} {@whose}."
-    await Server.requests.decide(@trip.id, @shown.seen, decision, @reply)
+    if request.proposal is none {
+      await Server.requests.decide(@trip.id, @shown.seen, decision, @reply)
+    } else {
+      await Server.amendments.decide(@trip.id, @shown.seen, decision, @reply)
+    }
+
     toasts.show(done)
   }
 
@@ -44,6 +52,12 @@ view RequestCard(request: Waiting) {
     <div class="stack">
       <hgroup><h2>{@hut.name}</h2><p>{days_of(@trip)}</p></hgroup>
       <p><strong>{@trip.party.join(", ")}</strong></p>
+      if request.proposal is some(proposal) {
+        <div>
+          <span class="badge primary">"Change to an approved trip"</span>
+          <Differences difference={proposal}/>
+        </div>
+      }
       if not @trip.note.is_blank() { <blockquote class="written">{@trip.note}</blockquote> }
       <footer class="stack">
         <p
