@@ -80,7 +80,10 @@ pub fn cancel_refusal(user: User, saved: Trip, today: Date) -> Str? {
 // Returns why the user may not change this trip's days or party, or none if they may.
 pub fn change_refusal(user: User, saved: Trip, today: Date) -> Str? {
   if saved.plan.leader_id != user.id { return "Only the trip's leader can change it." }
-  if not saved.is_open(today) { return "That trip is over or is off, so it can't be changed." }
+  if not saved.is_open(today) {
+    return "That trip is over or is off, so it can't be changed."
+  }
+
   none
 }
 

@@ -1,8 +1,12 @@
 // A plain model of the club for season.tests, written from NOTES.md. It shares no logic with the
 // server. People, huts and trips are positions in lists, and a day is a day of March.
 import ./codes { Codes }
+import ./register { Readiness }
 
 pub type Fate = requested | approved | never_approved | canceled(day: Int)
+
+// Days and a party, whose leader is first.
+pub data Sketch { first: Int, last: Int, party: List<Int> }
 
 pub data Outing {
   id: Text,
@@ -14,6 +18,8 @@ pub data Outing {
   shown: List<(Int, Text)> = [],  // who has revealed which digits
   glimpsed: Set<Text> = Set(),    // what the padlock was really set to while they were there
   looked: Set<Int> = Set(),       // who has revealed the codes since a correction or reopening
+  proposal: Sketch? = none,
+  carried_off: List<(Int, Text)> = [],  // who came off the party when it knew which digits
 }
 
 pub fn Outing.is_on(self, today: Int) -> Bool { @fate == :approved and today <= @last }
@@ -27,6 +33,26 @@ pub fn Outing.was_there_on(self, day: Int) -> Bool {
 }
 
 pub fn Outing.was_shown(self, digits: Str) -> Bool { @shown.any(it => it.1 == digits) }
+
+pub fn Outing.was_shown_to_those_left(self, digits: Str) -> Bool {
+  @shown.any(it => it.1 == digits and @party.has(it.0))
+}
+
+pub fn Outing.has_begun(self, today: Int) -> Bool { @fate == :approved and @first <= today }
+
+pub fn Outing.sketch(self) -> Sketch { Sketch { first: @first, last: @last, party: @party } }
+
+pub fn Outing.is_as(self, other: Sketch) -> Bool {
+  (@first, @last, @party.sorted()) == (other.first, other.last, other.party.sorted())
+}
+
+pub fn Outing.become(edit self, wanted: Sketch) {
+  for who in @party.filter(it => not wanted.party.has(it)) {
+    @carried_off.append(@shown.map(it => (who, copy it.1)))
+  }
+
+  (@first, @last, @party) = (wanted.first, wanted.last, wanted.party)
+}
 
 // `was_set` is what the club has been told, and is none while that's unconfirmed.
 pub data Issued {
@@ -97,12 +123,46 @@ pub fn Logbook.reply_for(self, outing: Outing, who: Int) -> Codes? {
   }
 }
 
+pub fn Logbook.readiness(self, outing: Outing) -> Readiness {
+  if not outing.shown.any(it => outing.party.has(it.0)) { return :not_looked }
+  has_all = @padlocks[outing.hut].working().all(code => outing.was_shown_to_those_left(code.digits))
+  if has_all and outing.party.any(who => outing.looked.has(who)) { :ready } else { :out_of_date }
+}
+
+// Whether a trip may have these days and this party. A season's trips are too short and too soon
+// to meet the limits.
+pub fn Logbook.may_become(self, outing: Outing, wanted: Sketch) -> Bool {
+  is_in_time = if outing.has_begun(@today) {
+    wanted.first == outing.first and outing.party.all(who => wanted.party.has(who))
+  } else {
+    @today <= wanted.first
+  }
+
+  is_in_time and @today <= wanted.last and not @outings.any(it => {
+    it.id != outing.id
+      and it.hut == outing.hut
+      and it.party[0] == outing.party[0]
+      and it.is_open(@today)
+      and max(wanted.first, it.first) <= min(wanted.last, it.last)
+  })
+}
+
+// Whether another party has set out for that trip's hut, and won't be back before that day.
+pub fn Logbook.is_anyone_out(self, outing: Outing, day: Int) -> Bool {
+  @outings.any(it => it.id != outing.id and it.hut == outing.hut and it.has_begun(@today) and it.last >= day)
+}
+
+fn Logbook.has_carried_off(self, who: Int, hut: Int, digits: Str) -> Bool {
+  @outings.any(it => it.hut == hut and it.carried_off.has((who, Text(digits))))
+}
+
 fn Logbook.past_outings(self, who: Int, hut: Int) -> List<Outing> {
   @outings.filter(it => it.hut == hut and it.party.has(who) and not it.is_on(@today))
 }
 
 // This goes by the club's rules, and by what it has been told.
 pub fn Logbook.is_counted(self, who: Int, hut: Int) -> Bool {
+  if @padlocks[hut].working().any(code => @has_carried_off(who, hut, code.digits)) { return true }
   for outing in @past_outings(who, hut) {
     for code in @padlocks[hut].working() {
       if outing.was_shown(code.digits) { return true }
@@ -118,5 +178,5 @@ pub fn Logbook.is_counted(self, who: Int, hut: Int) -> Bool {
 // This goes by what really happened.
 pub fn Logbook.could_let_themselves_in(self, who: Int, hut: Int) -> Bool {
   really = @padlocks[hut].really
-  @past_outings(who, hut).any(it => it.was_shown(really) or it.glimpsed.has(really))
+  @has_carried_off(who, hut, really) or @past_outings(who, hut).any(it => it.was_shown(really) or it.glimpsed.has(really))
 }

@@ -1,14 +1,15 @@
 // Plays out weeks of trips and lock changes at random, on the server and in a `Logbook`. People try
 // things whether or not they may, and the server has to accept just those that the rules allow.
-import calls { Seen }
+import calls { Edit, Seen }
 import random { Rng }
 import server/scenarios { Reply, TestClient, checkpoint, wait }
+import ./amendments { Wanted }
 import ./changes
 import ./club { hut_named }
 import ./codes
 import ./corrections
 import ./huts
-import ./logbook { Issued, Logbook, Outing, Padlock }
+import ./logbook { Issued, Logbook, Outing, Padlock, Sketch }
 import ./main { play }
 import ./model/lock { march }
 import ./people { invited }
@@ -22,23 +23,29 @@ const names: List<Text> = ["Wiremu", "Ann", "Bo", "Cy", "Di", "Ed", "Flo", "Gus"
 const everyone: List<Int> = List.filled_by(names.size, who => who)
 const warden = 0
 
-table Deed    | weight: F64 {
-  request     | 3.0
-  decide      | 6.0
-  cancel      | 1.5
-  look        | 4.0
-  hand_out    | 4.0
-  change_lock | 4.0
-  report      | 2.0
-  reopen      | 1.0
-  record_own  | 1.0
-  correct     | 1.5
+table Deed      | weight: F64 {
+  request       | 3.0
+  decide        | 6.0
+  cancel        | 1.5
+  amend         | 6.0
+  withdraw      | 1.0
+  decide_change | 6.0
+  leave         | 1.5
+  look          | 4.0
+  hand_out      | 4.0
+  change_lock   | 4.0
+  report        | 2.0
+  reopen        | 1.0
+  record_own    | 1.0
+  correct       | 1.5
 }
 
 data Season {
   people: List<(TestClient, Text)>,  // with their ids
   book: Logbook,
   dice: Rng,
+  screen: Map<Int, Int> = Map(),     // each trip's revision when the warden last looked, if not 0
+  unseen: Set<Int> = Set(),          // the trips that have changed since then
   tried: Set<(Deed, Bool)> = Set(),  // with whether it was allowed
 }
 
@@ -74,6 +81,11 @@ fn Season.likely_carrier(edit self) -> Int? {
   @book.outings.find_last_where(it => it.fate == :approved and @book.today <= it.first)
 }
 
+fn Season.likely_proposal(edit self) -> Int? {
+  if @dice.chance(0.3) { return none }
+  @book.outings.find_last_where(it => it.proposal is not none)
+}
+
 // Now and then it's one that either hut has had.
 fn Season.some_digits(edit self) -> Text {
   used = @book.padlocks.flat_map(it => copy it.issued)
@@ -91,6 +103,10 @@ fn Season.act(edit self) {
     :request => @request()
     :decide => @decide(trip)
     :cancel => @cancel(trip, who)
+    :amend => @amend(@likely_carrier() else trip)
+    :withdraw => @withdraw(@likely_proposal() else trip)
+    :decide_change => @decide_change(@likely_proposal() else trip)
+    :leave => @leave(trip, who)
     :look => @look(trip, who)
     :hand_out => @hand_out(@likely_carrier() else trip)
     :change_lock => @change_lock(hut)
@@ -132,12 +148,23 @@ fn Season.request(edit self) {
   @book.outings.push(Outing { id, hut, party, first, last })
 }
 
+// The warden usually looks at a trip again before deciding.
+fn Season.seen(edit self, trip: Int) -> Seen<Int> {
+  if @dice.chance(0.8) {
+    @screen[trip] = @client(warden).send(Server.trips.one(@book.outings[trip].id)).revision
+    _ = @unseen.swap_remove(trip)
+  }
+
+  Seen.of(@screen.get(trip) else 0)
+}
+
 fn Season.decide(edit self, trip: Int) {
-  (outing, approves) = (copy @book.outings[trip], @dice.chance(0.85))
+  (outing, approves, seen) = (copy @book.outings[trip], @dice.chance(0.85), @seen(trip))
   reply = @client(warden).post_call(
-    Server.requests.decide(outing.id, Seen.of(0), if approves { :approve } else { :decline }, "")
+    Server.requests.decide(outing.id, seen, if approves { :approve } else { :decline }, "")
   )
-  if @went_ahead(:decide, reply, outing.fate == :requested and @book.today <= outing.last) {
+  is_waiting = outing.fate == :requested and @book.today <= outing.last
+  if @went_ahead(:decide, reply, is_waiting and not @unseen.has(trip)) {
     @book.outings[trip].fate = if approves { :approved } else { :never_approved }
   }
 }
@@ -171,20 +198,99 @@ fn Season.look(edit self, trip: Int, who: Int) {
   }
 }
 
+// ## Changing trips
+
+fn Season.wanted(self, sketch: Sketch) -> Wanted {
+  companion_ids = sketch.party[1..].map(who => copy @people[who].1)
+  Wanted { first_day: march(sketch.first), last_day: march(sketch.last), companion_ids }
+}
+
+// Each part is often left as it is.
+fn Season.some_sketch(edit self, outing: Outing) -> Sketch {
+  first = if @dice.chance(0.5) { outing.first } else { max(1, @book.today - 1 + @dice.below(5)) }
+  var party = [outing.party[0]] + outing.party[1..].filter(_ => @dice.chance(0.7))
+  newcomer = @dice.below(names.size)
+  if @dice.chance(0.5) and not party.has(newcomer) { party.push(newcomer) }
+  Sketch { first, last: first + @dice.below(4), party }
+}
+
+fn Season.amend(edit self, trip: Int) {
+  outing = copy @book.outings[trip]
+  who = if @dice.chance(0.8) { outing.party[0] } else { @someone_for(trip) }
+  sketch = @some_sketch(outing)
+  asked = Edit.of(@wanted(outing.proposal else outing.sketch()), @wanted(sketch))
+  reply = @client(who).post_call(Server.amendments.change(outing.id, asked))
+  is_fair = @book.may_become(outing, sketch) and not outing.is_as(sketch)
+  if not @went_ahead(
+    :amend,
+    reply,
+    who == outing.party[0] and outing.is_open(@book.today) and is_fair,
+  ) {
+    return
+  }
+
+  @unseen.add(trip)
+  if outing.fate == :approved {
+    @book.outings[trip].proposal = sketch
+  } else {
+    @book.outings[trip].become(sketch)
+  }
+}
+
+fn Season.withdraw(edit self, trip: Int) {
+  (outing, who) = (copy @book.outings[trip], @someone_for(trip))
+  reply = @client(who).post_call(Server.amendments.withdraw(outing.id))
+  is_waiting = outing.is_on(@book.today) and outing.proposal is not none
+  if @went_ahead(:withdraw, reply, who == outing.party[0] and is_waiting) {
+    @book.outings[trip].proposal = none
+    @unseen.add(trip)
+  }
+}
+
+fn Season.decide_change(edit self, trip: Int) {
+  (outing, approves, seen) = (copy @book.outings[trip], @dice.chance(0.85), @seen(trip))
+  decision: requests.Decision = if approves { :approve } else { :decline }
+  reply = @client(warden).post_call(Server.amendments.decide(outing.id, seen, decision, ""))
+
+  sketch = outing.proposal else outing.sketch()
+  code = @book.padlocks[outing.hut].newest()
+  is_moving_change = sketch.first != outing.first and code.carrier == trip and code.was_set is none
+  is_fair = @book.may_become(outing, sketch)
+    and not (is_moving_change and @book.is_anyone_out(outing, sketch.first))
+  is_waiting = outing.is_on(@book.today) and outing.proposal is not none and not @unseen.has(trip)
+  if not @went_ahead(:decide_change, reply, is_waiting and (is_fair or not approves)) { return }
+
+  @book.outings[trip].proposal = none
+  @unseen.add(trip)
+  if not approves { return }
+
+  @book.outings[trip].become(sketch)
+  for edit issued in @book.padlocks[outing.hut].issued {
+    if issued.carrier == trip { issued.since = sketch.first }
+  }
+}
+
+fn Season.leave(edit self, trip: Int, who: Int) {
+  (before, today) = (copy @book.outings[trip], @book.today)
+  reply = @client(who).post_call(Server.amendments.leave(before.id))
+  is_allowed = before.party[1..].has(who) and before.is_open(today) and not before.has_begun(today)
+  if not @went_ahead(:leave, reply, is_allowed) { return }
+
+  @unseen.add(trip)
+  edit outing = @book.outings[trip]
+  outing.become(Sketch { ..before.sketch(), party: before.party.filter(it => it != who) })
+  proposed = before.proposal else return
+  rest = Sketch { ..proposed, party: proposed.party.filter(it => it != who) }
+  outing.proposal = if outing.is_as(rest) { none } else { rest }
+}
+
 // ## Locks
 
 fn Season.hand_out(edit self, trip: Int) {
   (outing, digits) = (copy @book.outings[trip], @some_digits())
   reply = @client(warden).post_call(Server.changes.hand_out(outing.id, digits))
   is_in_time = outing.fate == :approved and @book.today <= outing.first
-  is_anyone_out = @book.outings.any(it => {
-    it.id != outing.id
-      and it.hut == outing.hut
-      and it.fate == :approved
-      and it.first <= @book.today
-      and it.last >= outing.first
-  })
-
+  is_anyone_out = @book.is_anyone_out(outing, outing.first)
   is_allowed = is_in_time and not is_anyone_out and @book.padlocks[outing.hut].can_take(digits)
   if @went_ahead(:hand_out, reply, is_allowed) {
     code = Issued { digits, since: outing.first, carrier: trip, was_set: none }
@@ -219,7 +325,8 @@ fn Season.report(edit self, hut: Int) {
 
   outing = @book.outings[trip]
   may_report = code.was_set is none and (who == warden or outing.party.has(who))
-  may_confirm = outing.first <= @book.today and (who == warden or outing.was_shown(code.digits))
+  may_confirm =
+    outing.first <= @book.today and (who == warden or outing.was_shown_to_those_left(code.digits))
   if @went_ahead(:report, reply, may_report and (may_confirm or not was_set)) {
     @book.padlocks[hut].say(was_set)
     @book.padlocks[hut].is_misreported = is_wrong
@@ -303,7 +410,16 @@ fn Season.check_member(self, who: Int) {
   stale = own.filter(it => @book.reply_for(it, who) == some(:out_of_date)).map(it => copy it.id)
   expect @client(who).send(Server.codes.out_of_date()) == stale
 
-  waiting = @book.outings.count(it => it.fate == :requested and @book.today <= it.last)
+  listed = @client(who).send(Server.trips.mine())
+  expect listed.map(it => (it.first_day, it.last_day, copy it.party))
+    == @book.outings.filter(it => it.party.has(who)).sorted_by(it => it.first).map(it => {
+      (march(it.first), march(it.last), it.party.map(member => copy names[member]))
+    })
+
+  waiting = @book.outings.count(it => {
+    it.is_open(@book.today) and (it.fate == :requested or it.proposal is not none)
+  })
+
   expect @client(who).send(Server.requests.waiting_count())
     == if who == warden { waiting } else { 0 }
 }
@@ -321,13 +437,19 @@ fn Season.check_ranking(self) {
   ranking = @client(warden).send(Server.register.ranking())
   expect ranking.map(it => (it.past_visitors, it.code_since, copy it.hut.id))
     == expected.sorted_by(((count, since, _)) => (-count, since))
+
+  for party in ranking.flat_map(it => copy it.parties) {
+    outing = @book.outings.first_where(it => it.id == party.trip_id) else panic("it was asked for")
+    expect party.readiness == @book.readiness(outing)
+  }
 }
 
 fn Season.check_knowers(self, hut: Int) {
   padlock = @book.padlocks[hut]
   knowers = @client(warden).send(Server.records.knowers(padlock.hut_id))
   for who in everyone {
-    is_listed = knowers.any(it => it.name == names[who] and it.reason is :stayed | :canceled)
+    is_listed =
+      knowers.any(it => it.name == names[who] and it.reason is :stayed | :canceled | :left_party)
     expect is_listed == @book.is_counted(who, hut)
     expect is_listed or padlock.is_misled() or not @book.could_let_themselves_in(who, hut)
   }
@@ -340,10 +462,10 @@ test "the server agrees with a logbook, nobody is locked out, and nobody is over
   play(() => {
     var season = Season(seed)
     since = checkpoint()
-    for step in 1..=600 {
+    for step in 1..=900 {
       season.act()
       season.glimpse()
-      if step % 30 == 0 {
+      if step % 45 == 0 {
         wait(24h, jumps: 2)
         season.book.today += 1
         season.glimpse()
