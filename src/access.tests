@@ -1,14 +1,17 @@
+import calls { Edit, Seen }
 import server/access_test { Customer }
 import server/scenarios { TestClient, anonymous, wait }
 import server/two_worlds
 import ./account { joined, signed_in }
-import ./club { Club, hut_named, revealed }
+import ./club { Club, ask, hut_named, revealed, terms_of }
 import ./main { play }
 import ./model/lock { march }
 import ./people { invited }
+import ./amendments
 import ./huts
 import ./changes
 import ./codes
+import ./trips
 
 // This fails if a user can see or change what's another's, or use what's only for staff. It finds
 // each export by itself, so keep it when you replace the example. If the app is meant to share
@@ -56,7 +59,9 @@ test "nothing gives a hut's code away to someone without an approved trip there"
     )
 
     // Ann is approved for another hut, and Bo has only asked for this one.
-    _ = revealed(ann, kea.approved(ann, 6, 7))
+    anns = kea.approved(ann, 6, 7)
+    _ = revealed(ann, anns)
+    propose_and_withdraw(ann, anns)
     weka = Club { warden, hut_id: bo.send(Server.huts.list())[1].id }
     try_combinations([ann, bo, anonymous()], weka.hut_id, weka.requested(bo, 6, 7))
   })
@@ -103,12 +108,32 @@ test "nothing gives a party a code that was retired, or was never set" with scen
   })
 }
 
+test "nothing tells someone of a trip whose proposal names them, or that they've left"
+    with scenarios {
+  set_time_limit(5m)
+  two_worlds.run(play, worlds => {
+    (club, ann, (bo, bo_id), (cy, cy_id)) = (Club(), joined("Ann"), invited("Bo"), invited("Cy"))
+    id = club.approved(ann, 6, 7, companion_ids: [bo_id])
+    _ = revealed(bo, id)
+    bo.send(Server.amendments.leave(id))
+    _ = worlds.secretly(owner: club.warden, outsiders: [bo, cy], () => {
+      ask(ann, id, terms_of(8, 9))
+      club.approve_change(id)
+      ask(ann, id, terms_of(13, 14, companion_ids: [bo_id, cy_id]))
+      club.warden.post_call(Server.changes.hand_out(id, "2958"))
+    })
+
+    try_combinations([bo, cy], club.hut_id, id)
+  })
+}
+
 // The first test can't compare requests/waiting_count, which is 0 for every member.
 test "no count or reminder tells a member of another's trips" with scenarios {
   set_time_limit(5m)
   two_worlds.run(play, worlds => {
     (club, ann, bo) = (Club(), joined("Ann"), joined("Bo"))
-    _ = revealed(bo, club.approved(bo, 6, 7))
+    bos = club.approved(bo, 6, 7)
+    _ = revealed(bo, bos)
     _ = worlds.secretly(owner: club.warden, outsiders: [bo], () => {
       _ = club.requested(ann, 8, 9)
       ann.post_call(Server.codes.reveal_for_trip(club.approved(ann, 6, 7)))
@@ -116,17 +141,29 @@ test "no count or reminder tells a member of another's trips" with scenarios {
 
     club.warden.send(Server.changes.record_own(club.hut_id, "0613", march(1)))
     expect bo.send(Server.codes.out_of_date()).size == 1
+    propose_and_withdraw(bo, bos)
     try_combinations([bo], club.hut_id, club.requested(bo, 8, 9))
   })
 }
 
-// two_worlds can't make up a combination, so the outsiders guess the secret one here.
+// two_worlds can't make up a combination, so the outsiders guess the secret one here. They also try
+// to change the trip, which it has no arguments for.
 fn try_combinations(outsiders: [TestClient], hut_id: Str, trip_id: Str) {
   for outsider in outsiders {
     _ = outsider.post_call(Server.huts.add(hut_named("My Hut"), "2958"))
     _ = outsider.post_call(Server.changes.hand_out(trip_id, "2958"))
     _ = outsider.post_call(Server.changes.record_own(hut_id, "2958", march(1)))
+    _ = outsider.post_call(
+      Server.amendments.change(trip_id, Edit.of(terms_of(6, 7), terms_of(8, 9)))
+    )
+    _ = outsider.post_call(Server.amendments.decide(trip_id, Seen.of(1), :approve, ""))
+    _ = outsider.post_call(Server.amendments.withdraw(trip_id))
   }
+}
+
+fn propose_and_withdraw(leader: TestClient, trip_id: Str) {
+  ask(leader, trip_id, terms_of(10, 11))
+  leader.send(Server.amendments.withdraw(trip_id))
 }
 
 const only_for_wardens: List<Text> = [
@@ -164,7 +201,12 @@ fn set_up_users(name: Str) -> Customer {
   hut_id = admin.send(Server.huts.add(hut_named("Hut {name.size}"), "4071"))
   club = Club { warden: admin, hut_id }
   _ = club.requested(user, 6, 7, companion_ids: [leaver_id])
+  ask(user, club.requested(user, 13, 14), terms_of(13, 15))
+  user_id = admin.send(Server.trips.companions()).first_where(it => it.name == name)?.id
+    else panic("they've joined")
+  user.send(Server.amendments.leave(club.requested(admin, 20, 21, companion_ids: [user_id])))
   later = club.approved(user, 8, 9)
+  propose_and_withdraw(user, later)
   club.hand_out(later, "0613")
   user.send(Server.changes.call_off(hut_id, 1, ""))
   _ = revealed(user, later)  // The change below puts this one out of date.
