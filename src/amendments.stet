@@ -189,6 +189,16 @@ fn amend(
 // Whoever comes off the party takes what it knows today with them, and nothing that it learns
 // later.
 fn departures_for(db: State, id: Str, trip: Trip, to: Terms, day: Date) -> List<Departure> {
+  claim db.locks.row(trip.plan.hut_id) is some(saved) and every member_id: Text {
+    every number: Int {
+      result.any(it => it.member_id == member_id and it.known.has(number))
+        == (trip.plan.companion_ids.has(member_id)
+          and not to.companion_ids.has(member_id)
+          and 0 <= number < saved.codes.size
+          and db.party_knows(id, trip, number))
+    }
+  }
+
   numbers = List.filled_by(db.lock_of(trip.plan.hut_id).codes.size, number => number)
   known = numbers.filter(number => db.party_knows(id, trip, number))
   if known.is_empty() { return [] }

@@ -85,7 +85,7 @@ spec fn is_due(reply: Codes, db: State, hut_id: Str, member_id: Str, trip_id: St
     }
   }
 
-  recalls = saved.corrections.size + saved.reopenings
+  recalls = saved.corrections.size + saved.reopenings.size
   is_up_to_date = has_seen_all
     and (recalls == 0 or db.rechecks.row((hut_id, recalls, member_id, trip_id)) is not none)
   has_seen_any = any number in 0..saved.codes.size {

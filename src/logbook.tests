@@ -149,7 +149,9 @@ pub fn Logbook.may_become(self, outing: Outing, wanted: Sketch) -> Bool {
 
 // Whether another party has set out for that trip's hut, and won't be back before that day.
 pub fn Logbook.is_anyone_out(self, outing: Outing, day: Int) -> Bool {
-  @outings.any(it => it.id != outing.id and it.hut == outing.hut and it.has_begun(@today) and it.last >= day)
+  @outings.any(
+    it => it.id != outing.id and it.hut == outing.hut and it.has_begun(@today) and it.last >= day
+  )
 }
 
 fn Logbook.has_carried_off(self, who: Int, hut: Int, digits: Str) -> Bool {
@@ -178,5 +180,6 @@ pub fn Logbook.is_counted(self, who: Int, hut: Int) -> Bool {
 // This goes by what really happened.
 pub fn Logbook.could_let_themselves_in(self, who: Int, hut: Int) -> Bool {
   really = @padlocks[hut].really
-  @has_carried_off(who, hut, really) or @past_outings(who, hut).any(it => it.was_shown(really) or it.glimpsed.has(really))
+  @has_carried_off(who, hut, really)
+    or @past_outings(who, hut).any(it => it.was_shown(really) or it.glimpsed.has(really))
 }

@@ -136,10 +136,7 @@ fn past_visitors(db: State, warden: Staff, hut_id: Str, number: Int, today: Date
   }
 
   code = db.lock_of(hut_id).codes[number]
-  at_hut = visits(db, warden, hut_id, number)
-  var knowing = knowledge.past_visitors(at_hut, code, today)
-  knowing.add_all(Set.of(knowledge.departures_knowing(at_hut, number).map(it => copy it.member_id)))
-  knowing
+  knowledge.everyone_counted(visits(db, warden, hut_id, number), number, code, today)
 }
 
 // Every trip to the hut, and whether its party has revealed that code.
@@ -192,18 +189,20 @@ spec fn knows_from_a_trip(id: Str, db: State, hut_id: Str, number: Int, today: D
   any trip_id: Text {
     db.trips.row(trip_id) is some(trip)
       and trip.plan.hut_id == hut_id
-      and (trip.was_left_knowing(id, number) or knowledge.has_left_knowing(
-        id,
-        Visit { trip, has_seen: db.party_knows(trip_id, trip, number) },
-        code,
-        today,
-      ))
+      and (trip.was_left_knowing(id, number)
+        or knowledge.has_left_knowing(
+          id,
+          Visit { trip, has_seen: db.party_knows(trip_id, trip, number) },
+          code,
+          today,
+        ))
   }
 }
 
 // Nobody leaves the count while the code that they know may be on the lock, however long it's been.
-// The first three requirements are the store's rules for one change. The last follows from its rule
-// that a code is only revealed for an approved trip, which never becomes a request again.
+// The first three requirements are the store's rules for one change. The last two follow from its
+// rules: a code is only revealed for an approved trip, which never becomes a request again, and a
+// trip is canceled on the day that it says.
 pub proof fn a_visitor_keeps_counting(
   before: State,
   after: State,
@@ -215,7 +214,9 @@ pub proof fn a_visitor_keeps_counting(
 ) {
   require every trip_id: Text {
     (was, now) = (before.trips.row(trip_id), after.trips.row(trip_id))
-    now == was or actor.may_change_trip(was, now)
+    now == was
+      or (actor.may_change_trip(was, now)
+        and transitions.records_departures(before, trip_id, was, now))
   }
 
   require every look: Look {
@@ -224,9 +225,13 @@ pub proof fn a_visitor_keeps_counting(
 
   require actor.keeps_lock_history(before.locks.row(hut_id), after.locks.row(hut_id))
   require every trip_id: Text {
-    if before.party_has_seen(trip_id, number) {
-      before.trips.row(trip_id)?.status != some(:requested)
+    if before.trips.row(trip_id) is some(trip) and before.party_knows(trip_id, trip, number) {
+      trip.status != :requested
     }
+  }
+
+  require every trip_id: Text {
+    if before.trips.row(trip_id)?.status is some(:canceled(day)) { day <= actor.today }
   }
 
   claim if earlier_day <= actor.today

@@ -362,7 +362,10 @@ test "each reopening is counted, so that everyone has to look again" {
   var before = sample_state()
   report(edit before, "wiremu", :set)
   reopened = reported_lock().with_entry(entry_of(:unconfirmed)) else panic("refused")
-  wrong = each(Lock { ..reopened, reopenings: 0 }, Lock { ..reported_lock(), reopenings: 1 })
+  wrong = each(
+    Lock { ..reopened, reopenings: [] },
+    Lock { ..reported_lock(), reopenings: [Moment.epoch()] },
+  )
   expect rule_broken_in(before, "wiremu", 6, db => db.locks.put("kea", wrong))
     == "each reopening is counted, so that everyone has to look again"
 }

@@ -101,8 +101,8 @@ pub fn only_adds_combinations(before: Combinations, after: Combinations) -> Bool
   before.all.size <= after.all.size and after.all[..before.all.size] == before.all
 }
 
-// Codes are only ever added, and only the newest can have more said about it. A code's first day can
-// move until it has come.
+// Codes are only ever added, and only the newest can have more said about it. A code's first day
+// can move until it has come.
 pub fn Actor.keeps_lock_history(self, old_lock: Lock?, new_lock: Lock?) -> Bool {
   before = old_lock else return true
   after = new_lock else return false
@@ -123,7 +123,8 @@ pub fn moves_codes_to_first_day(db: State, old_lock: Lock?, new_lock: Lock?) -> 
   before = old_lock else return true
   all_changed_codes(old_lock, new_lock, (number, code) => {
     was = before.codes.get(number) else return true
-    code.possible_from == was.possible_from or db.carrier_of(code)?.plan.first_day == code.possible_from
+    code.possible_from == was.possible_from
+      or db.carrier_of(code)?.plan.first_day == code.possible_from
   })
 }
 
@@ -174,7 +175,7 @@ pub fn reverses_no_report(old_lock: Lock?, new_lock: Lock?) -> Bool {
 pub fn counts_reopenings(old_lock: Lock?, new_lock: Lock?) -> Bool {
   (some(before), some(after)) = (old_lock, new_lock) else return true
   is_reopened = before.unconfirmed() is none and after.unconfirmed() == before.newest()
-  after.reopenings == before.reopenings + (if is_reopened { 1 } else { 0 })
+  after.reopenings.size == before.reopenings.size + (if is_reopened { 1 } else { 0 })
 }
 
 // A correction is added in a warden's own name, and leaves every code and report as it was.

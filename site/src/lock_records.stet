@@ -33,11 +33,11 @@ pub view KnowerTable(knowers: List<Knower>, former_ids: [Text]) {
 }
 
 table reason_label(reason: Reason) -> Str {
-  :stayed   => "Stayed there"
-  :canceled => "Saw it, then canceled"
+  :stayed     => "Stayed there"
+  :canceled   => "Saw it, then canceled"
   :left_party => "Left the party"
-  :has_trip => "Has it for a trip"
-  :warden   => "Saw it as a warden"
+  :has_trip   => "Has it for a trip"
+  :warden     => "Saw it as a warden"
 }
 
 pub view History(hut_id: Str, events: [Event]) {

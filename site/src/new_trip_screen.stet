@@ -44,7 +44,12 @@ view NewTripScreen(hut: Text = "") at "/new-trip" in Shell {
       <Field label="Walking in" name="first_day" type="date" min="{@today}" required/>
       <Field label="Walking out" name="last_day" type="date" min="{@today}" required/>
     </div>
-    <PartyField name="companion_ids" members={@members} chosen_ids={@companion_ids} on.change={@companion_ids = value}/>
+    <PartyField
+      name="companion_ids"
+      members={@members}
+      chosen_ids={@companion_ids}
+      on.change={@companion_ids = value}
+    />
     <div><label>"Note for the warden" <textarea name="note"></textarea></label></div>
     <Buttons submit="Send request" on.cancel={router.push("/")}/>
   </form>

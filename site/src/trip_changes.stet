@@ -5,9 +5,12 @@ import ../../src/trips { ShownTrip }
 
 pub view Differences(difference: Difference) {
   Difference { old_days, new_days, added, dropped } = difference
+
   <ul class="differences">
     if new_days != old_days {
-      <li>"{days.span(new_days.0, new_days.1)}, in place of {days.span(old_days.0, old_days.1)}"</li>
+      <li>
+        "{days.span(new_days.0, new_days.1)}, in place of {days.span(old_days.0, old_days.1)}"
+      </li>
     }
     if not added.is_empty() { <li>"Adding {added.join(", ")}"</li> }
     if not dropped.is_empty() { <li>"Dropping {dropped.join(", ")}"</li> }
@@ -21,7 +24,9 @@ pub view ProposalCard(trip: ShownTrip, proposal: Difference) {
     <p class="muted">"The trip stands as it is until a warden approves this."</p>
     if trip.may_change {
       <div class="screen-only">
-        <button on.click={await Server.amendments.withdraw(trip.id)}>"Withdraw the proposal"</button>
+        <button on.click={await Server.amendments.withdraw(trip.id)}>
+          "Withdraw the proposal"
+        </button>
       </div>
     }
   </section>

@@ -90,7 +90,9 @@ view ChangeButton(trip: ShownTrip, versions: Versions) {
   var is_open = false
 
   <button on.click={@is_open = true}>"Change days or party"</button>
-  if @is_open { <AmendDialog trip={trip} versions={versions} on.close={@is_open = false}/> }
+  if @is_open {
+    <AmendDialog trip={trip} versions={versions} on.close={@is_open = false}/>
+  }
 }
 
 view LeaveButton(trip: ShownTrip) {

@@ -41,6 +41,19 @@ pub fn past_visitors(visits: [Visit], code: Code, today: Date) -> Set<Text> {
   Set.of(past.flat_map(visit => visit.trip.party()))
 }
 
+// The past visitors, and those who came off a party that knew the code, which has this number.
+pub fn everyone_counted(visits: [Visit], number: Int, code: Code, today: Date) -> Set<Text> {
+  claim every id: Text {
+    result.has(id) == (any visit in visits {
+      visit.trip.was_left_knowing(id, number) or has_left_knowing(id, visit, code, today)
+    })
+  }
+
+  var counted = past_visitors(visits, code, today)
+  counted.add_all(Set.of(departures_knowing(visits, number).map(it => copy it.member_id)))
+  counted
+}
+
 // Each time that someone came off a party that knew the code with this number.
 pub fn departures_knowing(visits: [Visit], number: Int) -> List<Departure> {
   claim every id: Text {

@@ -35,7 +35,8 @@ pub data Lock {
   dials: Int,
   codes: List<Code>,
   corrections: List<Correction> = [],
-  reopenings: Int = 0,  // This leaves out any from before a reopening had everyone look again.
+  // This leaves out any from before a reopening had everyone look again.
+  reopenings: List<Moment> = [],
 }
   where codes.size > 0
     and codes[0].outcome() == :set
@@ -48,7 +49,7 @@ pub fn Lock.newest(self) -> Int { @codes.size - 1 }
 
 // How many times everyone has had to look again. A correction or a reopening brings back a code
 // that someone may have seen, and then crossed out.
-pub fn Lock.recalls(self) -> Int { @corrections.size + @reopenings }
+pub fn Lock.recalls(self) -> Int { @corrections.size + @reopenings.size }
 
 // Whether the register has been corrected since that code was reported on.
 pub fn Lock.is_overruled(self, number: Int) -> Bool {
@@ -134,13 +135,20 @@ pub fn Lock.with_entry(self, entry: Entry) -> Lock? {
   code.earlier.push(replace(edit code.latest, entry))
 
   // allow(slow-guard): as a `where`, this is also tested of what's read back from the disk.
-  Lock { ..self, codes, reopenings: if is_reopening { @reopenings + 1 } else { @reopenings } }
+  Lock {
+    ..self,
+    codes,
+    reopenings: if is_reopening { @reopenings + [entry.at] } else { @reopenings },
+  }
 }
 
 // Has every code that a party was handed go by their new first day.
 pub fn Lock.with_first_day(self, trip_id: Str, day: Date) -> Lock {
   codes = @codes.map(code => {
-    Code { ..code, possible_from: if code.carrier_id == Text(trip_id) { day } else { code.possible_from } }
+    Code {
+      ..code,
+      possible_from: if code.carrier_id == Text(trip_id) { day } else { code.possible_from },
+    }
   })
 
   // allow(slow-guard): as a `where`, this is also tested of what's read back from the disk.

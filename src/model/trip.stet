@@ -66,7 +66,7 @@ pub type Status =
 pub data Trip {
   plan: Plan,
   status: Status = :requested,
-  reply: Note = "",   // What the warden wrote when they decided on the request.
+  reply: Note = "",  // What the warden wrote when they decided on the request.
   proposal: Terms? = none,  // What its leader has asked for since it was approved.
   revision: Int = 0,  // This goes up with each change to the days, the party or the proposal.
   departures: List<Departure> = [],  // This leaves out anyone who went knowing no code.
