@@ -89,6 +89,19 @@ export mutation change(
   id: Text,
   asked: Edit<Wanted>,
 ) -> Wanted {
+  claim if succeeds {
+    (old db).trips.row(id) is some(was)
+      and db.trips.row(id) is some(now)
+      and was.plan.leader_id == user.id
+      and was.status is :requested | :approved
+      and (was.status == :requested or now.plan == was.plan)
+      and (if was.status == :requested { some(now.plan.terms()) } else { now.proposal })
+        is some(terms)
+      and (terms.first_day, terms.last_day) == (result.first_day, result.last_day)
+      and terms.companion_ids == result.companion_ids
+      and may_become(old db, id, was, terms, calendar.day_of(old tx.now))
+  }
+
   trip = access.trip_to_change(db, user, id, calendar.day_of(tx.now))
   wanted = asked.over(latest(trip))
   terms = checked_terms(db, tx, id, trip, wanted)
@@ -128,6 +141,27 @@ export mutation decide(
   decision: Decision,
   reply: Note,
 ) {
+  claim if succeeds {
+    (old db).trips.row(id) is some(was)
+      and db.trips.row(id) is some(now)
+      and was.revision == revision.value
+      and was.proposal is some(terms)
+      and now.proposal is none
+      and now.plan == (if decision is :approve { was.plan.with_terms(terms) } else { was.plan })
+  }
+
+  claim if succeeds and decision is :approve {
+    (old db).trips.row(id) is some(was)
+      and was.proposal is some(terms)
+      and may_become(old db, id, was, terms, calendar.day_of(old tx.now))
+  }
+
+  claim if succeeds and decision is :approve {
+    (old db).trips.row(id) is some(was)
+      and was.proposal is some(terms)
+      and not locks_anyone_out(old db, id, was, terms, calendar.day_of(old tx.now))
+  }
+
   (trip, today) = (access.trip(db, User.of_staff(warden), id), calendar.day_of(tx.now))
   proposal = trip.open_proposal(today) else fail calls.invalid(no_proposal)
   revision.check_unchanged(trip.revision, message: "That proposal has changed. Look at it again.")
@@ -155,6 +189,15 @@ fn checked_terms(db: State, tx: Tx, id: Str, trip: Trip, wanted: Wanted) -> Term
 }
 
 export mutation leave(user: User, edit db: State, edit tx: Tx, id: Text) {
+  claim succeeds
+    == ((old db).trips.row(id) is some(was)
+      and may_leave(was, user.id, calendar.day_of(old tx.now)))
+  claim if succeeds {
+    db.trips.row(id) is some(now)
+      and not now.plan.companion_ids.has(old tx.user_id)
+      and now.proposal?.companion_ids.has(old tx.user_id) != true
+  }
+
   trip = access.trip(db, user, id)
   if access.leave_refusal(user, trip, calendar.day_of(tx.now)) is some(reason) {
     fail calls.forbidden(reason)
@@ -203,4 +246,58 @@ fn departures_for(db: State, id: Str, trip: Trip, to: Terms, day: Date) -> List<
   known = numbers.filter(number => db.party_knows(id, trip, number))
   if known.is_empty() { return [] }
   trip.plan.terms().companions_not_in(to).map(member_id => Departure { member_id, day, known })
+}
+
+// This leaves out whether the companions are members, each named once.
+spec fn may_become(db: State, id: Str, trip: Trip, terms: Terms, today: Date) -> Bool {
+  (first, last) = (terms.first_day.day_number(), terms.last_day.day_number())
+  is_in_time = if trip.status == :approved and trip.plan.first_day <= today {
+    terms.first_day == trip.plan.first_day
+      and every member_id in trip.plan.companion_ids { terms.companion_ids.has(member_id) }
+  } else {
+    today <= terms.first_day
+  }
+
+  leads_another = any other_id: Text {
+    other_id != id
+      and db.trips.row(other_id) is some(other)
+      and other.plan.leader_id == trip.plan.leader_id
+      and other.plan.hut_id == trip.plan.hut_id
+      and other.status is :requested | :approved
+      and today <= other.plan.last_day
+      and other.plan.first_day <= terms.last_day
+      and terms.first_day <= other.plan.last_day
+  }
+
+  db.huts.row(trip.plan.hut_id)?.is_closed == false
+    and today <= trip.plan.last_day
+    and is_in_time
+    and today <= terms.last_day
+    and first <= today.day_number() + 365
+    and last < first + 21
+    and not leads_another
+}
+
+// Whether it would move an unconfirmed change to a day when a party that has set out is still
+// there.
+spec fn locks_anyone_out(db: State, id: Str, trip: Trip, terms: Terms, today: Date) -> Bool {
+  saved = db.locks.row(trip.plan.hut_id) else return false
+  terms.first_day != trip.plan.first_day
+    and saved.codes.any(code => code.carrier_id == Text(id) and code.outcome() == :unconfirmed)
+    and any other_id: Text {
+      other_id != id
+        and db.trips.row(other_id) is some(other)
+        and other.status == :approved
+        and other.plan.hut_id == trip.plan.hut_id
+        and other.plan.first_day <= today
+        and terms.first_day <= other.plan.last_day
+    }
+}
+
+spec fn may_leave(trip: Trip, member_id: Str, today: Date) -> Bool {
+  trip.plan.companion_ids.has(member_id) and match trip.status {
+    :requested => today <= trip.plan.last_day
+    :approved => today < trip.plan.first_day
+    else => false
+  }
 }
