@@ -1,6 +1,7 @@
 #!/usr/bin/env python3
 # One account asks the built server for thousands of trips. On a second server, one hut is asked
-# for as many. Each query that reads trips still has to answer promptly.
+# for as many. A quarter are approved, and then have a change proposed. Each query that reads trips
+# still has to answer promptly.
 import datetime
 import http.client
 import json
@@ -79,6 +80,13 @@ def ask_for_each_day(hut_id):
         yield json.loads(call("trips/request", wanted=wanted))
 
 
+def propose_another_day(trip_id):
+    was = json.loads(call("amendments/of_trip", id=trip_id))["latest"]
+    day = str(datetime.date.today() + datetime.timedelta(days=2 + DAYS))
+    now = was | {"first_day": day, "last_day": day}
+    call("amendments/change", id=trip_id, asked={"was": was, "now": now})
+
+
 def check_lists(member_count, hut_count):
     sign_in(ADMIN)
     members = [ADMIN] + [invite(index) for index in range(member_count - 1)]
@@ -93,6 +101,13 @@ def check_lists(member_count, hut_count):
     for trip_id in trip_ids[::4]:
         call("requests/decide", id=trip_id, revision=0, decision="approve", reply="")
 
+    for member in members:
+        sign_in(member)
+        for trip in json.loads(call("trips/mine")):
+            if trip["stage"] == "upcoming":
+                propose_another_day(trip["id"])
+
+    sign_in(ADMIN)
     for export, arguments, size in [
         ("trips/mine", {}, REQUESTS // member_count),
         ("changes/mine", {}, 0),
@@ -100,7 +115,7 @@ def check_lists(member_count, hut_count):
         ("register/ranking", {}, hut_count),
         ("records/knowers", {"hut_id": hut_id}, 1),
         ("requests/all_trips", {}, REQUESTS),
-        ("requests/waiting", {}, REQUESTS * 3 // 4),
+        ("requests/waiting", {}, REQUESTS),
     ]:
         began = time.monotonic()
         body = call(export, **arguments)
