@@ -128,6 +128,9 @@ fn who_is_out(db: State, out: Map<Text, Trip>, trip_id: Str, first_day: Date) ->
 }
 
 pub fn lockout_refusal(db: State, out: Map<Text, Trip>, trip_id: Str, first_day: Date) -> Text? {
+  claim (result is none)
+    == (every id, other in out { id == trip_id or other.plan.last_day < first_day })
+
   "This party can't be chosen, since {try who_is_out(db, out, trip_id, first_day)}."
 }
 

@@ -241,3 +241,28 @@ pub proof fn a_visitor_keeps_counting(
     is_counted(id, after, hut_id, actor.today)
   }
 }
+
+// Those who remain in a party, or join it, know whatever a leaver revealed. The requirements are
+// the store's rules for one change.
+pub proof fn a_party_forgets_no_code(
+  before: State,
+  after: State,
+  actor: Actor,
+  trip_id: Str,
+  was: Trip,
+  now: Trip,
+  number: Int,
+) {
+  require before.trips.row(trip_id) == was and after.trips.row(trip_id) == now
+  require actor.may_change_trip(was, now)
+    and transitions.records_departures(before, trip_id, was, now)
+  require every look: Look {
+    before.looks.row(look) is none or after.looks.row(look) is not none
+  }
+
+  claim if before.locks.row(was.plan.hut_id) is some(lock)
+      and 0 <= number < lock.codes.size
+      and before.party_knows(trip_id, was, number) {
+    after.party_knows(trip_id, now, number)
+  }
+}
