@@ -1,14 +1,13 @@
 # Notes
 
 ## Open questions
-- **Should a party that's out be stopped from staying on into another party's lock change?** Bo is out until the 5th, and Ann is to change the lock on the 6th. Today Bo's last day can move to the 7th, since the ticket only checks the party that has the change. If he hasn't seen the new code, he's told to look again, but could be locked out if he doesn't.
-- **Should a closed hut's trips still be able to shrink?** A change has to meet the rules for a new request, so today none is accepted there, even one that only drops someone or comes out early. A companion can still leave.
+- **Should a change be passed on once its party's first day has come?** The ticket says "an unconfirmed change", but today that's refused. They may have set it by then, and the new party could hand it back or cancel, which would drop a code that's on the lock with no report. Someone has to report on it first, and the next party then gets a new combination.
 
 ## Rules that always hold
 Who may see and do what:
 - A **visitor** sees only the sign-in form. Nobody joins without an invitation.
-- A **member** sees the huts, the other members' names, and the trips that they're on. They can ask for a trip, change or cancel one that they lead, leave one that they don't, reveal the codes for their own approved trip, and report on a lock change that their party was given.
-- A **warden** is a member who also sees every trip, the ranking, who knows each code, and the working codes. They add huts, decide on requests and proposals, hand out lock changes, correct the register, and invite or disable members.
+- A **member** sees the huts, the other members' names, and the trips that they're on. They can ask for a trip, change or cancel one that they lead, leave one that they don't, reveal the codes for their own approved trip, and report on a lock change that their party has.
+- A **warden** is a member who also sees every trip, the ranking, who knows each code, and the working codes. They add huts, decide on requests and proposals, hand out and pass on lock changes, correct the register, and invite or disable members.
 - An **admin** is a warden who also gives out roles.
 
 Trips:
@@ -36,12 +35,14 @@ Codes:
 Lock changes:
 - Only a warden gives a hut a new combination.
 - A hut has at most one unconfirmed change.
-- A change isn't handed to a party if another approved trip to that hut has begun, today included, and its last day is on or after that party's first.
-- Only the party that was given a change, or a warden, says how it went.
+- A change isn't handed or passed to a party if another approved trip to that hut has begun, today included, and its last day is on or after that party's first.
+- Only a warden passes a change on, and only before its party's first day.
+- Passing a change on doesn't alter which codes any party gets.
+- Only the party that has a change, or a warden, says how it went.
 - A change that may be on the lock is never dropped without someone saying how it went.
 - A report stands until a warden reopens it or corrects the register.
 - Until a canceled trip's first day, its change can't be reopened.
-- Every change that a party was handed, even one that was taken back, goes by their trip's first day as it now stands.
+- Every change, even one that was taken back, goes by the first day of the last party to have it, as their trip now stands.
 
 Corrections:
 - Only a warden corrects the register, and a correction erases no history and drops no unconfirmed change.
@@ -53,7 +54,7 @@ Corrections:
 - Nobody can ask for days at a hut where they already lead a trip, but being named in another's party doesn't stop them.
 - There's no limit on how many trips someone asks for. A request that's too long or too far ahead is refused with the limit beside its field, and a trip that was saved before those limits may exceed them.
 - A companion doesn't have to agree. Two members may have the same name, and the picker doesn't tell them apart.
-- A changed trip has to meet the rules for a new request, and never clashes with itself. One that has begun keeps its first day even if that's past, keeps a companion who has since been disabled, and can end today at the earliest. A change that changes nothing is refused.
+- A changed trip has to meet the rules for a new request, apart from shrinking at a closed hut, and never clashes with itself. One that has begun keeps its first day even if that's past, keeps a companion who has since been disabled, and can end today at the earliest. A change that changes nothing is refused.
 - A waiting request changes at once. For an approved trip it's a proposal, which its party and the wardens see, and the trip stands as it was until that's approved. A proposal holds no days against the leader's other requests.
 - A trip has one proposal at most. Its leader can replace or withdraw it, and it lapses when the trip as it stands is over or canceled.
 - A companion can leave a waiting request, or an approved trip that hasn't begun, at once. That takes them off any proposal too, and ends one that has nothing left to change. A leader's form that was opened earlier doesn't put them back unasked.
@@ -62,11 +63,16 @@ Corrections:
 - A trip's page lists each change to its days or party, with who and when. It also lists each proposal that was declined, and has the warden's reply beside each decision.
 - A warden may see codes without a trip, and approve their own trips. Their looks are recorded and listed, but aren't counted as visits.
 - Bunks don't limit approvals. The warden is only shown how full the hut would be on its busiest day, with each person counted once.
-- A closed hut takes no new requests or approvals, but its approved trips go ahead. No two huts share a name, and capitals or extra spaces don't make one different.
+- A closed hut takes no new requests or approvals, but its approved trips go ahead. A change that adds no day and no person to the trip as it stands can still be asked for and approved there. A waiting request can shrink too, but isn't approved until the hut opens.
+- No two huts share a name, and capitals or extra spaces don't make one different.
 - A combination has 3 to 6 digits, and one that's handed to a party has as many as the padlock has dials.
 - Two huts may have the same combination, and one hut's visitors aren't counted as knowing the other's.
 - A change can be handed to an approved party up to their first day. Before that day, they can hand it back or a warden can take it back.
 - If a party that's out stops another being handed a change, the dialog says who is out and until when, and an old screen is refused in the same words. The ranking's next party is the first that can be chosen. A party that's out never blocks a report, a reopening, a correction or a warden's own change.
+- A party that's out may stay on into another party's lock change, and can reveal the codes until their new last day.
+- A warden can pass an unconfirmed change to any other party at that hut that could be handed one, including one that had it before. It keeps its digits, so nobody has to look again. It's then the new party's to hand back or report on, and nothing that happens to the first party's trip affects it.
+- The first party's page says that the change has gone to another party, however it then ends, until they're given it back or handed another. The lock's history keeps the hand-out, and has who passed it on, when, and from which party to which.
+- Passing a change on is refused, with the reason, if it has ended or changed hands since the warden's screen was drawn, even if it has since been reopened or passed back.
 - Moving the first day of a party with an unconfirmed change can't be approved if another party that's out would stop a hand-out for that day. The refusal says who is out and until when.
 - Nobody can say that a code was set before the trip's first day, and a party can only say so if someone who's still in it has revealed it. Whether a party has looked, or is up to date, also goes by those still in it.
 - Canceling a trip before its first day ends its change as not set. After that, the change waits for a report.
@@ -85,6 +91,6 @@ Corrections:
 - A confirmed change needn't bring the count to zero. The party that set the new code knows it, and so does any party that was shown it, or was at the hut once it may have been on the lock.
 - The forecast of the count after a change goes by who has seen the new code so far. It rises if an earlier party then reveals both.
 - Huts with the same count are ranked by the age of their code, oldest first.
-- Wardens are mailed each request. A party is mailed when their trip is decided or canceled, when a change is handed to them, is off for any reason or is on again, when the code that they saw may no longer work, and every two days while they owe a report. No mail has a code in it, and one that's held up is dropped if it's no longer true, or is for a party that its reader has since come off.
+- Wardens are mailed each request. A party is mailed when their trip is decided or canceled, when a change is handed or passed to them, goes to another party, is off for any reason or is on again, when the code that they saw may no longer work, and every two days while they owe a report. No mail has a code in it, and one that's held up is dropped if it's no longer true, or is for a party that its reader has since come off.
 - Wardens are also mailed each proposal, and a party each decision on one. An approval is mailed to anyone it adds or drops, and someone who's dropped isn't told the new days. A leader is mailed when a companion leaves. Nobody is mailed when a leader changes a waiting request.
 - Only a warden can change someone's name. A member who's disabled still counts as knowing what they knew.
