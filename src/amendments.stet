@@ -269,7 +269,12 @@ spec fn may_become(db: State, id: Str, trip: Trip, terms: Terms, today: Date) ->
       and terms.first_day <= other.plan.last_day
   }
 
-  db.huts.row(trip.plan.hut_id)?.is_closed == false
+  adds_nothing = trip.plan.first_day <= terms.first_day
+    and terms.last_day <= trip.plan.last_day
+    and every member_id in terms.companion_ids { trip.plan.companion_ids.has(member_id) }
+
+  db.huts.row(trip.plan.hut_id) is some(hut)
+    and (not hut.is_closed or adds_nothing)
     and today <= trip.plan.last_day
     and is_in_time
     and today <= terms.last_day

@@ -64,7 +64,7 @@ test "a changed trip has to meet the rules for a new request" with scenarios {
 
     ask(ann, id, terms_of(2, 22))
     club.warden.send(Server.huts.set_closed(club.hut_id, true))
-    expect ask(ann, id, terms_of(8, 9)) fails e and e.message.contains("closed to new trips")
+    expect ask(ann, id, terms_of(8, 23)) fails e and e.message.contains("closed to new trips")
   })
 }
 
@@ -342,6 +342,40 @@ test "the rules for asking are checked again on approval, and the proposal still
   })
 }
 
+test "a closed hut's trip can lose days and people, but can't gain any" with scenarios {
+  play(() => {
+    (club, ann, (_, bo_id), (_, cy_id)) = (Club(), joined("Ann"), invited("Bo"), invited("Cy"))
+    id = club.approved(ann, 6, 8, companion_ids: [bo_id])
+    club.warden.send(Server.huts.set_closed(club.hut_id, true))
+    for wanted in [
+      terms_of(7, 9, companion_ids: [bo_id]),
+      terms_of(5, 6, companion_ids: [bo_id]),
+      terms_of(6, 8, companion_ids: [bo_id, cy_id]),
+      terms_of(6, 7, companion_ids: [cy_id]),
+    ] {
+      expect ask(ann, id, wanted) fails e and e.message == "That hut is closed to new trips."
+    }
+
+    // The second is compared with the trip, and not with the proposal that it replaces.
+    ask(ann, id, terms_of(8, 8))
+    ask(ann, id, terms_of(6, 7))
+    club.approve_change(id)
+    expect as_seen_by(ann, id) == (6, 7, "Ann")
+  })
+}
+
+test "a closed hut's waiting request can shrink, but still isn't approved" with scenarios {
+  play(() => {
+    (club, ann) = (Club(), joined("Ann"))
+    id = club.requested(ann, 6, 8)
+    club.warden.send(Server.huts.set_closed(club.hut_id, true))
+    ask(ann, id, terms_of(7, 8))
+    expect as_seen_by(ann, id) == (7, 8, "Ann")
+    expect ask(ann, id, terms_of(6, 8)) fails e and e.message.contains("closed to new trips")
+    expect club.approve(id) fails e and e.message.contains("closed to new trips")
+  })
+}
+
 test "a trip that has begun can't be moved by an earlier proposal, which lapses with it"
     with scenarios {
   play(() => {
@@ -502,6 +536,19 @@ test "a party that's out doesn't stop a change that leaves the first day alone" 
     _ = club.approved(joined("Bo"), 1, 5)
     ask(ann, id, terms_of(4, 6))
     club.approve_change(id)
+  })
+}
+
+test "a party that's out can stay on into another's change, and reveal both codes" with scenarios {
+  play(() => {
+    (club, bo) = (Club(), joined("Bo"))
+    id = club.approved(bo, 1, 5)
+    expect revealed(bo, id) == :one("4071")
+    club.hand_out(club.approved(joined("Ann"), 6, 6), "2958")
+    ask(bo, id, terms_of(1, 7))
+    club.approve_change(id)
+    wait(24h * 6, jumps: 2)
+    expect revealed(bo, id) == :both("4071", "2958")
   })
 }
 

@@ -106,7 +106,7 @@ export mutation request(_: User, edit db: State, edit tx: Tx, wanted: Request) -
 pub fn checked_plan(db: State, tx: Tx, leader_id: Str, wanted: Request, trip_id: Text?) -> Plan {
   Request { hut_id, first_day, last_day, companion_ids, note } = wanted
   today = calendar.day_of(tx.now)
-  if access.hut(db, hut_id).is_closed {
+  if access.hut(db, hut_id).is_closed and not only_shrinks(db, trip_id, wanted) {
     fail calls.invalid("That hut is closed to new trips.", field: "hut_id")
   }
 
@@ -143,6 +143,14 @@ pub fn checked_plan(db: State, tx: Tx, leader_id: Str, wanted: Request, trip_id:
   }
 
   plan
+}
+
+// Whether it adds no day and no person to that trip as it stands.
+fn only_shrinks(db: State, trip_id: Text?, wanted: Request) -> Bool {
+  standing = db.trips.get(trip_id else return false)?.plan else return false
+  standing.first_day <= wanted.first_day
+    and wanted.last_day <= standing.last_day
+    and wanted.companion_ids.all(id => standing.companion_ids.has(id))
 }
 
 fn plan_under_way(db: State, trip_id: Text?, today: Date) -> Plan? {
