@@ -103,8 +103,8 @@ pub fn leave_refusal(user: User, saved: Trip, today: Date) -> Str? {
   }
 }
 
-// A code that a party was to set, and their trip's id. To anyone but them and the wardens, it
-// doesn't exist.
+// A code that a party was the last to be given, and their trip's id. To anyone but them and the
+// wardens, it doesn't exist.
 pub fn code_to_report_on(db: State, tx: Tx, hut_id: Str, number: Int) -> (Code, Text) {
   if db.locks.get(hut_id) is some(saved)
       and saved.codes.get(number) is some(code)

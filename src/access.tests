@@ -147,11 +147,12 @@ test "no count or reminder tells a member of another's trips" with scenarios {
 }
 
 // two_worlds can't make up a combination, so the outsiders guess the secret one here. They also try
-// to change the trip, which it has no arguments for.
+// to change the trip and to pass a change to it, which it has no arguments for.
 fn try_combinations(outsiders: [TestClient], hut_id: Str, trip_id: Str) {
   for outsider in outsiders {
     _ = outsider.post_call(Server.huts.add(hut_named("My Hut"), "2958"))
     _ = outsider.post_call(Server.changes.hand_out(trip_id, "2958"))
+    _ = outsider.post_call(Server.changes.pass_on(hut_id, 1, Seen.of(0), trip_id))
     _ = outsider.post_call(Server.changes.record_own(hut_id, "2958", march(1)))
     _ = outsider.post_call(
       Server.amendments.change(trip_id, Edit.of(terms_of(6, 7), terms_of(8, 9)))
@@ -170,6 +171,7 @@ const only_for_wardens: List<Text> = [
   "/_calls/people/*",
   "/_calls/amendments/decide",
   "/_calls/changes/hand_out",
+  "/_calls/changes/pass_on",
   "/_calls/changes/record_own",
   "/_calls/changes/reopen",
   "/_calls/codes/for_warden",

@@ -1,5 +1,5 @@
 // Changing a hut's combination. The warden hands a new one to a party, who say how it went.
-import calls
+import calls { Seen }
 import time { Date }
 import server/backend { Now, Staff, Tx, User }
 import ../share/days
@@ -62,15 +62,7 @@ export mutation hand_out(
   }
 
   trip = access.trip(db, User.of_staff(warden), trip_id)
-  today = calendar.day_of(tx.now)
-  if not trip.can_take_change(today) {
-    fail calls.invalid("Choose a party that's approved, and has yet to set out.", field: "trip_id")
-  }
-
-  out = under_way(access.trips_to(db, warden, trip.plan.hut_id), today)
-  if lockout_refusal(db, out, trip_id, trip.plan.first_day) is some(reason) {
-    fail calls.invalid(reason, field: "trip_id")
-  }
+  check_can_carry(db, warden, trip_id, trip, calendar.day_of(tx.now))
 
   dials = db.lock_of(trip.plan.hut_id).dials
   if combination.size != dials {
@@ -89,6 +81,60 @@ export mutation hand_out(
   add_code(warden, edit db, tx, trip.plan.hut_id, code, combination)
   notices.tell_party(db, edit tx, trip_id, :carrying)
   notices.warn_out_of_date(db, edit tx, trip.plan.hut_id)
+}
+
+// Gives an unconfirmed change to another party, with the same digits. `revision` is the code's as
+// the warden saw it.
+export mutation pass_on(
+  warden: Staff,
+  edit db: State,
+  edit tx: Tx,
+  hut_id: Text,
+  number: Int,
+  revision: Seen<Int>,
+  trip_id: Text,
+) {
+  (code, from_id) = access.code_to_report_on(db, tx, hut_id, number)
+  if code.outcome() != :unconfirmed {
+    fail calls.invalid("That change has ended, so it can't be passed on.")
+  }
+
+  revision.check_unchanged(
+    code.revision(),
+    message: "That change has just been passed on or reopened. Check the lock's history first.",
+  )
+
+  // The next party could hand it back, which would drop a code that may be on the lock.
+  today = calendar.day_of(tx.now)
+  if code.possible_from <= today {
+    fail calls.invalid("The party may have set out, so this change now needs a report.")
+  }
+
+  trip = access.trip(db, User.of_staff(warden), trip_id)
+  if trip_id == from_id {
+    fail calls.invalid("That party already has this change.", field: "trip_id")
+  }
+
+  if trip.plan.hut_id != hut_id {
+    fail calls.invalid("Choose a party that's going to this hut.", field: "trip_id")
+  }
+
+  check_can_carry(db, warden, trip_id, trip, today)
+  passed = db.lock_of(hut_id).passed_to(trip_id, trip.plan.first_day, tx.user_id, tx.now)
+    else panic("the change is unconfirmed")
+  db.locks.put(hut_id, passed)
+}
+
+// Fails unless that trip's party can be given a change.
+fn check_can_carry(db: State, warden: Staff, trip_id: Str, trip: Trip, today: Date) {
+  if not trip.can_take_change(today) {
+    fail calls.invalid("Choose a party that's approved, and has yet to set out.", field: "trip_id")
+  }
+
+  out = under_way(access.trips_to(db, warden, trip.plan.hut_id), today)
+  if lockout_refusal(db, out, trip_id, trip.plan.first_day) is some(reason) {
+    fail calls.invalid(reason, field: "trip_id")
+  }
 }
 
 pub fn under_way(take at_hut: Map<Text, Trip>, today: Date) -> Map<Text, Trip> {

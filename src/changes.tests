@@ -1,8 +1,9 @@
+import calls { Seen }
 import tasks
 import test_tabs { css }
-import server/scenarios { becomes_true, wait }
-import ./account { joined }
-import ./club { Club, hut_named, revealed }
+import server/scenarios { TestClient, becomes_true, wait }
+import ./account { joined, signed_in }
+import ./club { Club, ask, hut_named, revealed, terms_of }
 import ./main { play }
 import ./model/lock { march }
 import ./people { invited }
@@ -230,6 +231,188 @@ test "a change is handed out once, even if the server crashes or its disk fails"
     _ = simulate(() => same_call.post_call(Server.changes.hand_out(id, "2958")))
     same_call.send(Server.changes.hand_out(id, "2958"))
     expect revealed(ann, id) == :both("4071", "2958")
+  })
+}
+
+// ## Passing a change on
+
+test "a change that's passed to a sooner party is theirs to report on" with scenarios {
+  play(() => {
+    (club, ann, bo) = (Club(), joined("Ann"), joined("Bo"))
+    (anns, bos) = (club.approved(ann, 13, 14), club.approved(bo, 6, 7))
+    club.hand_out(anns, "2958")
+    club.pass_on(bos)
+    expect revealed(bo, bos) == :both("4071", "2958")
+
+    wait(24h * 5, jumps: 2)
+    _ = revealed(ann, anns)
+    expect club.report(ann, 1, each(true, false)) fails e and e.kind is :not_found
+    club.report(bo, 1, true)
+    wait(48h, jumps: 2)
+    expect club.standing().past_visitors == 1 and club.standing().code_since == march(6)
+  })
+}
+
+test "a change that's passed to a later party goes by their day, and nobody looks again"
+    with scenarios {
+  play(() => {
+    (club, ann, bo, cy) = (Club(), joined("Ann"), joined("Bo"), joined("Cy"))
+    (anns, bos) = (club.approved(ann, 6, 7), club.approved(bo, 13, 14))
+    everyone = [(ann, copy anns), (copy cy, club.approved(cy, 10, 10)), (copy bo, copy bos)]
+    club.hand_out(anns, "2958")
+    for (member, id) in everyone { _ = revealed(member, id) }
+    club.pass_on(bos)
+    for (member, id) in everyone {
+      expect member.send(Server.codes.for_trip(id)) == some(:both("4071", "2958"))
+      expect member.send(Server.codes.out_of_date()).is_empty()
+    }
+
+    expect club.standing().parties.map(it => it.readiness) == [:ready, :ready, :ready]
+    wait(24h * 7, jumps: 2)
+    expect club.standing().past_visitors == 1
+    expect club.report(bo, 1, true) fails e and e.message.contains("hasn't begun")
+    wait(24h * 5, jumps: 2)
+    club.report(bo, 1, true)
+    expect club.standing().past_visitors == 2
+  })
+}
+
+// Ann was handed 2958 for 6–7 March, and it has been passed to Bo for 13–14 March.
+pub data Passed { club: Club, ann: TestClient, anns: Text, bo: TestClient, bos: Text }
+
+pub fn Passed.new() -> Passed {
+  (club, ann, bo) = (Club(), joined("Ann"), joined("Bo"))
+  (anns, bos) = (club.approved(ann, 6, 7), club.approved(bo, 13, 14))
+  club.hand_out(anns, "2958")
+  club.pass_on(bos)
+  Passed { club, ann, anns, bo, bos }
+}
+
+test "a party that never saw the code isn't counted for it once it's passed on" with scenarios {
+  play(() => {
+    Passed { club, bo, bos, .. } = Passed()
+    wait(24h * 12, jumps: 2)
+    _ = revealed(bo, bos)
+    club.report(bo, 1, true)
+    expect club.standing().past_visitors == 0
+    wait(48h, jumps: 2)
+    expect club.standing().past_visitors == 1
+  })
+}
+
+test "a change that's passed on no longer follows the first party's trip" with scenarios {
+  play(() => {
+    Passed { club, ann, anns, bo, bos } = Passed()
+    _ = revealed(bo, bos)
+    if each(true, false) {
+      ann.send(Server.trips.cancel(anns))
+    } else {
+      ask(ann, anns, terms_of(20, 21))
+      club.approve_change(anns)
+    }
+
+    expect club.standing().change?.errand.trip_id == bos
+    wait(24h * 12, jumps: 2)
+    club.report(bo, 1, true)
+  })
+}
+
+test "a change that's passed on follows the new party's trip" with scenarios {
+  play(() => {
+    Passed { club, ann, anns, bo, bos } = Passed()
+    _ = revealed(bo, bos)
+    ask(bo, bos, terms_of(2, 3))
+    if each(true, false) {
+      bo.send(Server.trips.cancel(bos))
+      expect bo.send(Server.changes.mine()).map(it => it.outcome) == [:not_set]
+      expect revealed(ann, anns) == :one("4071")
+    } else {
+      club.approve_change(bos)
+      wait(3h)
+      club.report(bo, 1, true)
+      expect revealed(ann, anns) == :one("2958")
+    }
+  })
+}
+
+test "only a warden passes a change on, to another party there that could be handed one"
+    with scenarios {
+  play(() => {
+    (club, ann, bo) = (Club(), joined("Ann"), joined("Bo"))
+    (cys, anns) = (club.approved(joined("Cy"), 1, 5), club.approved(ann, 8, 9))
+    club.hand_out(anns, "2958")
+    wait(3h)
+    for (id, reason) in [
+      (club.approved(bo, 5, 6), "since Cy's party is out until Fri 5 Mar 2027."),
+      (anns, "That party already has this change."),
+      (club.requested(bo, 13, 14), "Choose a party that's approved"),
+      (cys, "has yet to set out"),
+      (club.with_hut("Weka Hut").approved(bo, 13, 14), "going to this hut"),
+      ("unknown", "no such trip"),
+    ] {
+      expect club.pass_on(id) fails e and e.message.contains(reason)
+    }
+
+    to_di = Server.changes.pass_on(club.hut_id, 1, Seen.of(0), club.approved(joined("Di"), 10, 10))
+    expect ann.send(to_di) fails e and e.kind is :forbidden
+    club.warden.send(to_di)
+    expect club.standing().change?.carriers.names == ["Di"]
+  })
+}
+
+test "a change isn't passed on once its party may have set it" with scenarios {
+  (today, is_canceled) = each((6, false), (6, true), (9, false))
+  play(() => {
+    (club, ann) = (Club(), joined("Ann"))
+    (anns, bos) = (club.approved(ann, 6, 7), club.approved(joined("Bo"), 13, 14))
+    club.hand_out(anns, "2958")
+    wait(24h * (today - 1), jumps: 2)
+    if is_canceled { ann.send(Server.trips.cancel(anns)) }
+    expect club.pass_on(bos) fails e and e.message.contains("now needs a report")
+    expect club.standing().change?.errand.trip_id == anns
+  })
+}
+
+test "an old screen doesn't pass on a change that has ended or changed hands, even if it's back"
+    with scenarios {
+  play(() => {
+    Passed { club, anns, bos, .. } = Passed()
+    cys = club.approved(joined("Cy"), 20, 20)
+    revision = club.standing().change?.revision else panic("Bo has it")
+    from_old_screen = Server.changes.pass_on(club.hut_id, 1, Seen.of(revision), cys)
+    if each(true, false) {
+      club.pass_on(anns)
+      expect club.warden.send(from_old_screen) fails e and e.message.contains("passed on or")
+      club.pass_on(bos)
+    } else {
+      club.take_back(1)
+      expect club.warden.send(from_old_screen) fails e and e.message.contains("has ended")
+      club.warden.send(Server.changes.reopen(club.hut_id, 1))
+    }
+
+    expect club.warden.send(from_old_screen) fails e and e.message.contains("passed on or reopened")
+    club.take_back(1)
+    club.hand_out(bos, "0613")
+    expect club.warden.send(from_old_screen) fails e and e.message.contains("has ended")
+    expect club.standing().change?.errand.trip_id == bos
+  })
+}
+
+test "of two passings and a handing back at once, just one happens" with scenarios {
+  first = each(0..3)
+  play(() => {
+    Passed { club, anns, bo, .. } = Passed()
+    cys = club.approved(joined("Cy"), 20, 20)
+    all = [
+      club.warden.new_call(Server.changes.pass_on(club.hut_id, 1, Seen.of(1), anns)),
+      signed_in("admin").new_call(Server.changes.pass_on(club.hut_id, 1, Seen.of(1), cys)),
+      bo.new_call(Server.changes.call_off(club.hut_id, 1, "")),
+    ]
+
+    statuses = tasks.map_index(3, i => all[(first + i) % 3].send().status() / 100)
+    expect statuses.sorted() == [2, 4, 4]
+    winner = (first + (statuses.find(2) else panic("one happened"))) % 3
+    expect club.standing().change?.errand.trip_id == [some(anns), some(cys), none][winner]
   })
 }
 

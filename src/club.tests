@@ -101,6 +101,14 @@ pub fn Club.take_back(self, number: Int) {
   @warden.send(Server.changes.call_off(@hut_id, number, ""))
 }
 
+// Passes the unconfirmed change on, from a screen that has just been drawn.
+pub fn Club.pass_on(self, trip_id: Str) {
+  change = @standing().change else panic("there's no change to pass on")
+  @warden.send(
+    Server.changes.pass_on(@hut_id, change.errand.number, Seen.of(change.revision), trip_id)
+  )
+}
+
 pub fn Club.standing(self) -> Standing { @warden.send(Server.register.one(@hut_id)) }
 
 // `number` is 0 for the code that the hut was added with.

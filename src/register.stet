@@ -25,8 +25,13 @@ pub data Party {
   lockout_refusal: Text? = none,  // who else is out, if that stops them
 }
 
-// `left_knowing` is what the hut's count will be if it's confirmed, once its party is back.
-pub data OpenChange { errand: Errand, carriers: Party, is_report_due: Bool, left_knowing: Int }
+pub data OpenChange {
+  errand: Errand,
+  revision: Int,  // its code's
+  carriers: Party,
+  is_report_due: Bool,
+  left_knowing: Int,  // What the hut's count will be if it's confirmed, once its party is back.
+}
 
 pub data Standing {
   hut: ListedHut,
@@ -106,6 +111,7 @@ fn open_change(db: State, warden: Staff, hut_id: Str, today: Date) -> OpenChange
   back_by = if trip.is_on(today) { trip.plan.last_day.plus_days(1) else today } else { today }
   OpenChange {
     errand: Errand { trip_id, hut_id, number, outcome: :unconfirmed, has_set_out },
+    revision: lock.codes[number].revision(),
     carriers: party(db, trip_id, trip, today),
     is_report_due: not trip.is_on(today),
     left_knowing: past_visitors(db, warden, hut_id, number, back_by).size,

@@ -220,6 +220,12 @@ pub State is saved_state.Stored {
     )
     proved require kept_history
 
+    kept_passings = tx.keeps_rule(
+      "only a warden passes a change on, and only before it may be on the lock",
+      locks.all_changes(before.locks, (_, was, now) => actor.passes_on_in_time(was, now)),
+    )
+    proved require kept_passings
+
     kept_moves = tx.keeps_rule(
       "a party's changes move with its first day",
       locks.all_changes(

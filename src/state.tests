@@ -413,6 +413,55 @@ test "a change is handed to an approved party for that hut, up to their first da
     == "a change is handed to an approved party for that hut, up to their first day"
 }
 
+const passing_rule = "only a warden passes a change on, and only before it may be on the lock"
+
+// The lock, once Wiremu has passed its change to that trip for that day of March.
+fn passed(trip_id: Str, day: Int, author_id: Str = "wiremu") -> Lock {
+  changing_lock().passed_to(trip_id, march(day), author_id, Moment.epoch()) else panic("refused")
+}
+
+fn with_later_trip() -> State {
+  var sample = sample_state()
+  sample.trips.insert("later", trip_of(["cy"], 6, 9, :approved))
+  sample
+}
+
+fn rule_broken_passing(user_id: Str, day: Int, changed: Lock) -> Text? {
+  rule_broken_in(with_later_trip(), user_id, day, db => db.locks.put("kea", changed))
+}
+
+test "only a warden passes a change on, and only before it may be on the lock" {
+  expect rule_broken_passing("wiremu", 5, passed("later", 6)) is none
+  expect rule_broken_passing("wiremu", 6, passed("later", 6)) == passing_rule
+  by_ann = passed("later", 6, author_id: "ann")
+  expect rule_broken_passing(each("ann", "wiremu"), 5, by_ann) == passing_rule
+}
+
+test "a change is passed on just when its history says so, and only while it's unconfirmed" {
+  code = passed("later", 6).codes[1]
+  wrong = each(
+    Code { ..code, latest: entry_of(:unconfirmed) },
+    Code { ..code, latest: passed("requested", 6).codes[1].latest },
+    Code { ..code, carrier_id: "approved" },
+  )
+  changed = new_lock().with_code(wrong, 4) else panic("refused")
+  expect rule_broken_passing("wiremu", 5, changed) == passing_rule
+
+  var before = with_later_trip()
+  report(edit before, "wiremu", :not_set)
+  revived = Code { ..code, earlier: code.earlier + [entry_of(:not_set)] }
+  after = new_lock().with_code(revived, 4) else panic("refused")
+  expect rule_broken_in(before, "wiremu", 5, db => db.locks.put("kea", after)) == passing_rule
+}
+
+test "a change is only passed to a party that could be handed it, and goes by their first day" {
+  wrong = each(passed("requested", 13), passed("elsewhere", 6), passed("later", 6))
+  var before = with_later_trip()
+  before.trips.put("later", trip_of(["cy"], 8, 9, :approved))
+  expect rule_broken_in(before, "wiremu", 5, db => db.locks.put("kea", wrong))
+    == "a change is handed to an approved party for that hut, up to their first day"
+}
+
 fn may_record_look(user_id: Str, day: Int, member_id: Str, trip_id: Str) -> Bool {
   rule_broken(user_id, day, db => db.looks.put(("kea", 1, member_id, trip_id), Moment.epoch()))
     is none

@@ -2,7 +2,7 @@
 // it's removed. The mutations don't call these, so a mistake in one of them is caught here.
 import time { Date }
 import ./model/combination { Combinations }
-import ./model/lock { Code, Lock }
+import ./model/lock { Code, Lock, Passing }
 import ./model/trip { Plan, Trip }
 import ./state { as_warden, Look, State }
 
@@ -102,7 +102,7 @@ pub fn only_adds_combinations(before: Combinations, after: Combinations) -> Bool
 }
 
 // Codes are only ever added, and only the newest can have more said about it. A code's first day
-// can move until it has come.
+// can move until it has come, and its party only changes with a new entry.
 pub fn Actor.keeps_lock_history(self, old_lock: Lock?, new_lock: Lock?) -> Bool {
   before = old_lock else return true
   after = new_lock else return false
@@ -111,11 +111,29 @@ pub fn Actor.keeps_lock_history(self, old_lock: Lock?, new_lock: Lock?) -> Bool 
     is_as_said = now.latest == was.latest and now.earlier == was.earlier
     has_more_said = number == before.newest() and now.earlier == was.earlier + [was.latest]
     is_in_time = @today < was.possible_from and @today <= now.possible_from
-    if now.carrier_id != was.carrier_id or not (is_as_said or has_more_said) { return false }
+    if not (has_more_said or (is_as_said and now.carrier_id == was.carrier_id)) { return false }
     if now.possible_from != was.possible_from and not is_in_time { return false }
   }
 
   true
+}
+
+// A code changes hands just when a warden adds an entry that names both parties, and only before it
+// may be on the lock.
+pub fn Actor.passes_on_in_time(self, old_lock: Lock?, new_lock: Lock?) -> Bool {
+  all_changed_codes(old_lock, new_lock, (number, code) => {
+    was = old_lock?.codes.get(number) else return code.latest.passing is none
+    if code.carrier_id == was.carrier_id {
+      return code.latest == was.latest or code.latest.passing is none
+    }
+
+    (some(from_id), some(to_id)) = (was.carrier_id, code.carrier_id) else return false
+    @is_warden
+      and code.latest.author_id == @id
+      and code.latest.passing == Passing { from_id, to_id }
+      and was.outcome() == :unconfirmed
+      and @today < was.possible_from
+  })
 }
 
 // Whether each code whose first day moved has gone to its party's.
@@ -216,7 +234,10 @@ pub fn Actor.hands_out_in_time(
   new_lock: Lock?,
 ) -> Bool {
   all_changed_codes(old_lock, new_lock, (number, code) => {
-    if old_lock is some(before) and number <= before.newest() { return true }
+    if old_lock?.codes.get(number) is some(was) and was.carrier_id == code.carrier_id {
+      return true
+    }
+
     if code.carrier_id is none { return code.outcome() == :set }
 
     carrier = db.carrier_of(code) else return false

@@ -7,17 +7,29 @@ import ./hut { Note }
 
 pub type Outcome = unconfirmed | set | not_set
 
-// Something that a person said about a code.
-pub data Entry { outcome: Outcome, author_id: Text, at: Moment, note: Note = "" }
+// A change went from one trip's party to another's. These are the trips' ids.
+pub data Passing { from_id: Text, to_id: Text }
+
+// Something that a person said about a code. Passing it on is an entry that leaves it unconfirmed.
+pub data Entry {
+  outcome: Outcome,
+  author_id: Text,
+  at: Moment,
+  note: Note = "",
+  passing: Passing? = none,
+}
 
 pub data Code {
-  carrier_id: Text?,    // The trip that was to set it, or none if it was already on the lock.
+  carrier_id: Text?,    // The last trip that was to set it, or none if it was already on the lock.
   possible_from: Date,  // The first day on which it may have been on the lock.
   latest: Entry,
   earlier: List<Entry> = [],
 }
 
 pub fn Code.outcome(self) -> Outcome { @latest.outcome }
+
+// This goes up each time that a change ends, is reopened or is passed on.
+pub fn Code.revision(self) -> Int { @earlier.size }
 
 // A warden's word that the code with this number is the one that's really on the lock.
 pub data Correction {
@@ -142,7 +154,25 @@ pub fn Lock.with_entry(self, entry: Entry) -> Lock? {
   }
 }
 
-// Has every code that a party was handed go by their new first day.
+// Gives the unconfirmed change to that trip's party, from their first day. Returns none if there's
+// no such change.
+pub fn Lock.passed_to(self, trip_id: Str, first_day: Date, author_id: Str, at: Moment) -> Lock? {
+  number = try @unconfirmed()
+  was = @codes[number]
+  passing = Passing { from_id: try was.carrier_id, to_id: trip_id }
+  var codes = @codes
+  codes[number] = Code {
+    carrier_id: Text(trip_id),
+    possible_from: first_day,
+    latest: Entry { outcome: :unconfirmed, author_id, at, passing },
+    earlier: was.earlier + [was.latest],
+  }
+
+  // allow(slow-guard): as a `where`, this is also tested of what's read back from the disk.
+  Lock { ..self, codes }
+}
+
+// Has every code that a party was the last to be handed go by their new first day.
 pub fn Lock.with_first_day(self, trip_id: Str, day: Date) -> Lock {
   codes = @codes.map(code => {
     Code {
