@@ -114,7 +114,7 @@ pub fn code_to_report_on(db: State, tx: Tx, hut_id: Str, number: Int) -> (Code, 
     return (code, trip_id)
   }
 
-  fail calls.not_found("Your party wasn't given that change.")
+  fail calls.not_found("Your party wasn't given that change, or it has gone to another party.")
 }
 
 // The right to see one hut's working codes. Only the two functions below can make one.

@@ -8,7 +8,7 @@ import ./account
 import ./model/calendar
 import ./model/combination { Combination }
 import ./model/hut { Note }
-import ./model/lock { Code, Entry, Lock, Outcome }
+import ./model/lock { Code, Entry, Lock, Outcome, Progress }
 import ./model/trip { Trip }
 import ./notices
 import ./roles { Role }
@@ -20,7 +20,7 @@ pub data Errand {
   key trip_id: Text,
   hut_id: Text,
   number: Int,
-  outcome: Outcome,
+  outcome: Progress,
   has_set_out: Bool,
   is_contradicted: Bool = false,  // by a correction
 }
@@ -30,12 +30,12 @@ export query mine(user: User, now: Now, db: State) -> List<Errand> {
   var errands = List<Errand>()
   for trip_id, trip in access.own_trips(db, user) {
     saved = db.lock_of(trip.plan.hut_id)
-    number = saved.last_handed_to(trip_id) else continue
+    (number, outcome) = saved.last_handed_to(trip_id) else continue
     errands.push(Errand {
       trip_id,
       hut_id: trip.plan.hut_id,
       number,
-      outcome: saved.codes[number].outcome(),
+      outcome,
       has_set_out: trip.plan.first_day <= calendar.day_of(now),
       is_contradicted: saved.is_contradicted(number),
     })
@@ -123,6 +123,8 @@ export mutation pass_on(
   passed = db.lock_of(hut_id).passed_to(trip_id, trip.plan.first_day, tx.user_id, tx.now)
     else panic("the change is unconfirmed")
   db.locks.put(hut_id, passed)
+  notices.tell_party(db, edit tx, from_id, :passed_on)
+  notices.tell_party(db, edit tx, trip_id, :carrying)
 }
 
 // Fails unless that trip's party can be given a change.

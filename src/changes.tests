@@ -335,6 +335,27 @@ test "a change that's passed on follows the new party's trip" with scenarios {
   })
 }
 
+test "a change stays passed on for its first party however it ends" with scenarios {
+  play(() => {
+    Passed { club, ann, anns, .. } = Passed()
+    wait(24h * 12, jumps: 2)
+    club.report(club.warden, 1, each(true, false))
+    expect ann.send(Server.changes.mine()).map(it => (copy it.trip_id, it.outcome))
+      == [(anns, :passed_on)]
+  })
+}
+
+test "a party's page goes by the last change that they had" with scenarios {
+  play(() => {
+    Passed { club, ann, anns, bo, bos } = Passed()
+    club.take_back(1)
+    club.hand_out(bos, "0613")
+    club.pass_on(anns)
+    expect ann.send(Server.changes.mine()).map(it => (it.number, it.outcome)) == [(2, :unconfirmed)]
+    expect bo.send(Server.changes.mine()).map(it => (it.number, it.outcome)) == [(2, :passed_on)]
+  })
+}
+
 test "only a warden passes a change on, to another party there that could be handed one"
     with scenarios {
   play(() => {
@@ -469,6 +490,40 @@ test "a party hands a change back before they go" with scenarios, test_tabs {
     tab.click("Call it off")
     expect tab.texts(css(".dials")) == ["4 0 7 1"]
       and tab.screen().contains("Don't set the new code")
+  })
+}
+
+test "each party's page follows a change that's passed on, and an old one can't hand it back"
+    with scenarios, test_tabs {
+  play(() => {
+    (club, ann, bo) = (Club(), joined("Ann"), joined("Bo"))
+    (anns, bos) = (club.approved(ann, 6, 7), club.approved(bo, 13, 14))
+    club.hand_out(anns, "2958")
+    old_tab = ann.open_tab("/trips/{anns}")
+    old_tab.set_network(:offline)
+    club.pass_on(bos)
+    old_tab.click("Hand it back")
+    old_tab.click("Call it off")
+    old_tab.set_network(:ok)
+    wait(20s)
+    expect club.standing().change?.errand.trip_id == bos
+    expect ann.send(Server.changes.call_off(club.hut_id, 1, "")) fails e
+      and e.message.contains("gone to another party")
+
+    (changing, gone) = (
+      "Your party is changing the lock",
+      "Your lock change has gone to another party. Don't set the new code on this trip.",
+    )
+    (anns_tab, bos_tab) = (ann.open_tab("/trips/{anns}"), bo.open_tab("/trips/{bos}"))
+    anns_tab.click("Reveal the code")
+    expect anns_tab.is_visible(gone) and anns_tab.is_visible("Take both codes.")
+    expect not anns_tab.is_visible(changing) and bos_tab.is_visible(changing)
+    expect ann.open_tab("/").count(css(".reminder")) == 0
+
+    club.pass_on(anns)
+    wait(15s)
+    expect anns_tab.is_visible(changing) and not anns_tab.is_visible(gone)
+    expect bos_tab.is_visible(gone) and not bos_tab.is_visible(changing)
   })
 }
 

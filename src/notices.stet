@@ -29,6 +29,7 @@ pub table News | subject: Str                 | advice: Str {
   added        | "you're on a trip"           | "You've been added to this party, and can reveal the code."
   dropped      | "you're off a trip"          | "A warden approved a change that takes you off this party."
   left         | "someone has left your trip" | "A companion has left your party. The trip's page says who."
+  passed_on    | "don't change the lock"      | "Your lock change has gone to another party. Don't set the new code on this trip."
 }
 
 // `old_dates` is for someone who's dropped, and so may not see the trip's days any more.
@@ -108,7 +109,7 @@ fn Notice.is_current(self, db: State, rank: Int, today: Date) -> Bool {
   trip = db.trips.get(@trip_id) else panic("a trip is never deleted")
   lock = db.lock_of(trip.plan.hut_id)
   handed = lock.last_handed_to(@trip_id)
-  outcome = handed.map(number => lock.codes[number].outcome())
+  outcome = handed.map(it => it.1)
   is_warden = rank >= Role.warden.rank()
   match @news {
     :requested => trip.stage(today) is :waiting and is_warden
@@ -118,8 +119,8 @@ fn Notice.is_current(self, db: State, rank: Int, today: Date) -> Bool {
     :approved | :look_again | :changed | :not_changed | :added => trip.is_on(today)
     :declined | :canceled | :left => true
     :carrying => outcome == some(:unconfirmed) and trip.is_on(today)
-    :called_off =>
-      outcome == some(:not_set) and handed is some(number) and not lock.is_contradicted(number)
+    :called_off => handed is some((number, :not_set)) and not lock.is_contradicted(number)
+    :passed_on => outcome == some(:passed_on)
     :report_due => outcome == some(:unconfirmed)
   }
 }

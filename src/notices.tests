@@ -7,7 +7,7 @@ import ./model/lock { march }
 import ./people { invited }
 import ./amendments
 import ./trips
-import ./changes
+import ./changes { Passed }
 import ./records
 import ./codes
 
@@ -268,6 +268,59 @@ test "whatever happens to a change, its party's last mail about it agrees with t
       mailed = news_for("ann", since).filter(news => news is :carrying | :called_off)
       if news_on_page(ann) is [_, of_change] { expect mailed.last() == of_change }
     }
+  })
+}
+
+// ## Passing a change on
+
+test "both parties hear that a change was passed on, and nobody is told to look again"
+    with scenarios {
+  play(() => {
+    (club, ann, bo, cy, (_, di_id)) =
+      (Club(), joined("Ann"), joined("Bo"), joined("Cy"), invited("Di"))
+    (anns, bos) = (club.approved(ann, 6, 7, companion_ids: [di_id]), club.approved(bo, 13, 14))
+    _ = revealed(cy, club.approved(cy, 10, 10))
+    club.hand_out(anns, "2958")
+    _ = (revealed(ann, anns), revealed(bo, bos))
+    since = quiet_moment()
+    club.pass_on(bos)
+    for name in ["ann", "di"] { expect news_for(name, since) == [:passed_on] }
+    expect news_for("bo", since) == [:carrying] and news_for("cy", since) == []
+  })
+}
+
+test "only the party that a change was passed to is chased for a report" with scenarios {
+  play(() => {
+    club = Passed().club
+    since = quiet_moment()
+    wait(24h * 13)
+    expect news_for("bo", since) == []
+    wait(50h)
+    expect news_for("ann", since) == [] and news_for("bo", since).has(:report_due)
+    expect club.standing().change?.is_report_due == true
+  })
+}
+
+test "held-up mail tells each party only how a change that was passed on now stands"
+    with scenarios {
+  (goes_back, is_taken_back) = (each(true, false), each(true, false))
+  play(() => {
+    (club, ann, bo) = (Club(), joined("Ann"), joined("Bo"))
+    (anns, bos) = (club.approved(ann, 6, 7), club.approved(bo, 13, 14))
+    since = quiet_moment()
+    set_peer("smtp", :down)
+    club.hand_out(anns, "2958")
+    club.pass_on(bos)
+    if goes_back { club.pass_on(anns) }
+    if is_taken_back { club.take_back(1) }
+    wait(1m)
+    set_peer("smtp", :ok)
+    wait(1h)
+
+    (holder, other) = if goes_back { ("ann", "bo") } else { ("bo", "ann") }
+    expect news_for(other, since) == [:passed_on]
+    expect Set.of(news_for(holder, since))
+      == Set.of([if is_taken_back { News.called_off } else { News.carrying }])
   })
 }
 

@@ -12,6 +12,9 @@ pub view ErrandCard(errand: Errand, is_back: Bool) {
     :not_set => <p class="alert">
       "Your lock change is off. Don't set the new code that you were given."
     </p>
+    :passed_on => <p class="alert">
+      "Your lock change has gone to another party. Don't set the new code on this trip."
+    </p>
     :unconfirmed => <Instructions errand={errand} is_back={is_back} key={errand.number}/>
   }
 }

@@ -31,6 +31,24 @@ pub fn Code.outcome(self) -> Outcome { @latest.outcome }
 // This goes up each time that a change ends, is reopened or is passed on.
 pub fn Code.revision(self) -> Int { @earlier.size }
 
+// How a change stands for one party that was given it.
+pub type Progress = unconfirmed | set | not_set | passed_on
+
+// Returns none if that trip's party never had this code to set.
+pub fn Code.progress_for(self, trip_id: Str) -> Progress? {
+  if @carrier_id != Text(trip_id) {
+    had_it = @latest.passing?.from_id == Text(trip_id)
+      or @earlier.any(entry => entry.passing?.from_id == Text(trip_id))
+    return if had_it { :passed_on } else { none }
+  }
+
+  match @outcome() {
+    :unconfirmed => :unconfirmed
+    :set => :set
+    :not_set => :not_set
+  }
+}
+
 // A warden's word that the code with this number is the one that's really on the lock.
 pub data Correction {
   number: Int,
@@ -93,9 +111,13 @@ pub fn Lock.unconfirmed(self) -> Int? {
   if @codes[@newest()].outcome() == :unconfirmed { @newest() } else { none }
 }
 
-// The latest code that a trip's party was to set.
-pub fn Lock.last_handed_to(self, trip_id: Str) -> Int? {
-  @codes.find_last_where(code => code.carrier_id == Text(trip_id))
+// The number of the latest code that a trip's party was to set, and how that stands for them.
+pub fn Lock.last_handed_to(self, trip_id: Str) -> (Int, Progress)? {
+  for number, code in reverse @codes {
+    if code.progress_for(trip_id) is some(progress) { return (number, progress) }
+  }
+
+  none
 }
 
 // A code may be on the padlock unless someone has said that they didn't set it, or that they set a
