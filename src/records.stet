@@ -7,7 +7,7 @@ import ./account
 import ./changes
 import ./model/calendar
 import ./model/knowledge
-import ./model/lock { Code, Correction, Lock, Outcome }
+import ./model/lock { Code, Correction, Entry, Lock, Outcome }
 import ./model/trip { Trip }
 import ./register
 import ./state { as_warden, State }
@@ -85,7 +85,7 @@ fn origin(db: State, saved: Lock, number: Int) -> Origin {
   code = saved.codes[number]
   first_day = code.possible_from
   if db.carrier_of(code) is some(carrier) {
-    name = leader_name(db, code)
+    name = leader_name(db, code.carrier_id)
     return Origin { number, setter: :party, name, first_day, last_day: carrier.plan.last_day }
   }
 
@@ -108,9 +108,16 @@ export query other_codes(_: Staff, now: Now, db: State, hut_id: Text) -> List<Or
   choices
 }
 
-pub type Deed = recorded | handed_out | reopened | confirmed | not_set | corrected(to: Origin)
+pub type Deed =
+  | recorded
+  | handed_out
+  | passed_on(from_leader: Text)
+  | reopened
+  | confirmed
+  | not_set
+  | corrected(to: Origin)
 
-// `number` is the code's, and `leader` is whose party was to set it.
+// `number` is the code's, and `leader` is whose party was then to set it.
 pub data Event {
   deed: Deed,
   number: Int,
@@ -132,14 +139,21 @@ export query history(_: Staff, now: Now, db: State, hut_id: Text) -> List<Event>
   var placed =
     saved.corrections.map(it => ((it.overruled, it.open_entries), event_of(db, saved, it)))
   for number, code in saved.codes {
-    for i, entry in code.earlier + [code.latest] {
-      deed = deed_of(entry.outcome, is_first: i == 0)
+    entries = code.earlier + [code.latest]
+    var carrier_id = first_carrier_id(code, entries)
+    for i, entry in entries {
+      var deed = deed_of(entry.outcome, is_first: i == 0)
+      if entry.passing is some(passing) {
+        deed = :passed_on(leader_name(db, passing.from_id))
+        carrier_id = passing.to_id
+      }
+
       is_last = number == saved.newest() and i == code.earlier.size
       event = Event {
         deed,
         number,
         author: account.name_of(db, entry.author_id),
-        leader: leader_name(db, code),
+        leader: leader_name(db, carrier_id),
         day: calendar.day_of(entry.at),
         note: entry.note,
         may_reopen: may_reopen and is_last and deed is :confirmed | :not_set,
@@ -152,12 +166,18 @@ export query history(_: Staff, now: Now, db: State, hut_id: Text) -> List<Event>
   placed.sorted_by(it => it.0).map(it => copy it.1).reversed()
 }
 
+// The trip that the code was handed out to, before any passing on.
+fn first_carrier_id(code: Code, entries: [Entry]) -> Text? {
+  first = entries.first_where(entry => entry.passing is not none) else return code.carrier_id
+  first.passing?.from_id
+}
+
 fn event_of(db: State, saved: Lock, correction: Correction) -> Event {
   Event {
     deed: :corrected(origin(db, saved, correction.number)),
     number: correction.number,
     author: account.name_of(db, correction.author_id),
-    leader: leader_name(db, saved.codes[correction.number]),
+    leader: leader_name(db, saved.codes[correction.number].carrier_id),
     day: calendar.day_of(correction.at),
     note: correction.reason,
     may_reopen: false,
@@ -172,6 +192,7 @@ table deed_of(outcome: Outcome, is_first: Bool) -> Deed {
   :not_set     | _     => :not_set
 }
 
-fn leader_name(db: State, code: Code) -> Text {
-  account.name_of(db, (db.carrier_of(code) else return "").plan.leader_id)
+fn leader_name(db: State, trip_id: Text?) -> Text {
+  trip = db.trips.get(trip_id else return "") else panic("a trip is never deleted")
+  account.name_of(db, trip.plan.leader_id)
 }

@@ -3,6 +3,7 @@ import server/scenarios { wait }
 import ./account { joined }
 import ./club { Club, revealed }
 import ./main { play }
+import ./model/lock { march }
 import ./people { invited }
 import ./trips
 import ./changes
@@ -54,6 +55,32 @@ test "the history has every step, and the last report can be reopened" with scen
     ]
     expect tab.is_visible("The dials were frozen.") and not tab.is_visible("Reopen")
     expect revealed(ann, id) == :both("4071", "0613")
+  })
+}
+
+test "the history keeps a hand-out, and has each passing on in its place"
+    with scenarios, test_tabs {
+  play(() => {
+    (club, (hana, _)) = (Club(), invited("Hana", :warden))
+    [anns, bos, cys] =
+      ["Ann", "Bo", "Cy"].map(name => club.approved(joined(name), 13, 14)) else panic("three")
+    club.warden.send(Server.changes.record_own(club.hut_id, "0613", march(1)))
+    club.hand_out(anns, "2958")
+    club.pass_on(bos)
+    club.correct(0)
+    wait(3h)
+    Club { ..club, warden: hana }.pass_on(cys)
+    club.take_back(2)
+
+    tab = club.warden.open_tab("/register/{club.hut_id}")
+    expect tab.texts(css(".history p"))[..5] == [
+      "Wiremu said that it wasn't set.",
+      "Hana passed the change from Bo's party to Cy's party.",
+      "Wiremu corrected the register to the 1st code, on the lock when Wiremu added the hut on Mon 1 Mar 2027.",
+      "Wiremu passed the change from Ann's party to Bo's party.",
+      "Wiremu handed a new code to Ann's party.",
+    ]
+    expect tab.texts(css(".history small"))[1..3] == ["Tue 2 Mar 2027", "Mon 1 Mar 2027"]
   })
 }
 

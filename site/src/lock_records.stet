@@ -63,6 +63,8 @@ fn describe(happened: Event) -> Text {
     :recorded if happened.number == 0 => "{author} added the hut."
     :recorded => "{author} recorded a change made in person."
     :handed_out => "{author} handed a new code to {leader}'s party."
+    :passed_on(from_leader) =>
+      "{author} passed the change from {from_leader}'s party to {leader}'s party."
     :reopened => "{author} reopened the change."
     :confirmed => "{author} confirmed that it was set."
     :not_set => "{author} said that it wasn't set."
