@@ -101,7 +101,7 @@ export mutation pass_on(
 
   revision.check_unchanged(
     code.revision(),
-    message: "That change has just been passed on or reopened. Check the lock's history first.",
+    message: "That change has since been passed on or reopened. Close this, and look at it again.",
   )
 
   // The next party could hand it back, which would drop a code that may be on the lock.

@@ -220,3 +220,74 @@ test "a party that has already left isn't offered a change" with scenarios, test
     expect tab.texts(css("dialog fieldset label")) == ["Bo's party, Sat 6 – Sun 7 Mar 2027"]
   })
 }
+
+test "the warden passes a change on and back, and can't choose a party that's blocked"
+    with scenarios, test_tabs {
+  play(() => {
+    club = Club()
+    _ = (club.approved(joined("Cy"), 1, 5), club.approved(joined("Bo"), 5, 6))
+    _ = (club.approved(joined("Di"), 10, 10), club.requested(joined("Ed"), 10, 10))
+    club.hand_out(club.approved(joined("Ann"), 8, 9), "2958")
+    wait(3h)
+
+    tab = club.warden.open_tab("/register/{club.hut_id}")
+    tab.click("Pass it on")
+    (bos, dis) = ("Bo's party, Fri 5 – Sat 6 Mar 2027", "Di's party, Wed 10 Mar 2027")
+    expect tab.texts(css("dialog fieldset label")) == [bos, dis] and tab.is_disabled(bos)
+    expect tab.texts(css("dialog fieldset small"))
+      == ["This party can't be chosen, since Cy's party is out until Fri 5 Mar 2027."]
+    tab.click(dis)
+    tab.set_network(:lost_reply(1))
+    tab.click("Pass it to them")
+    wait(10s)
+    expect tab.count(css("dialog[open]")) == 0
+    expect tab.screen().contains("It was handed to Di's party, for Wed 10 Mar 2027.")
+
+    tab.click("Pass it on")
+    tab.click("Ann's party, Mon 8 – Tue 9 Mar 2027")
+    tab.click("Pass it to them")
+    expect tab.texts(css(".history p")) == [
+      "Wiremu passed the change from Di's party to Ann's party.",
+      "Wiremu passed the change from Ann's party to Di's party.",
+      "Wiremu handed a new code to Ann's party.",
+      "Wiremu added the hut.",
+    ]
+  })
+}
+
+test "a warden who was passing a change on is told that it has ended or changed hands"
+    with scenarios, test_tabs {
+  (is_offline, has_ended) = (each(true, false), each(true, false))
+  play(() => {
+    (club, cy) = (Club(), joined("Cy"))
+    (bos, _) = (club.approved(joined("Bo"), 13, 14), club.approved(cy, 20, 20))
+    club.hand_out(club.approved(joined("Ann"), 6, 7), "2958")
+    tab = club.warden.open_tab("/register/{club.hut_id}")
+    tab.click("Pass it on")
+    tab.click("Cy's party, Sat 20 Mar 2027")
+    if is_offline { tab.set_network(:offline) }
+    if has_ended { club.take_back(1) } else { club.pass_on(bos) }
+    wait(10s)
+
+    tab.click("Pass it to them")
+    tab.set_network(:ok)
+    wait(20s)
+    expect tab.screen().contains(
+      if has_ended { "That change has ended" } else { "That change has since been passed on" }
+    )
+    expect cy.send(Server.changes.mine()).is_empty()
+  })
+}
+
+test "the dialog says why a change can't be passed on at all" with scenarios, test_tabs {
+  play(() => {
+    club = Club()
+    (first_day, reason) =
+      each((1, "Ann's party may have set out"), (6, "No other approved party is about to walk"))
+    club.hand_out(club.approved(joined("Ann"), first_day, 7), "2958")
+    if first_day == 1 { _ = club.approved(joined("Bo"), 13, 14) }
+    tab = club.warden.open_tab("/register/{club.hut_id}")
+    tab.click("Pass it on")
+    expect tab.screen().contains(reason) and not tab.is_visible("Pass it to them")
+  })
+}

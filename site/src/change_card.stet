@@ -1,20 +1,27 @@
 // Where a warden starts a lock change, or follows the one that's unconfirmed.
 import ../../share/days
 import ../../src/register { OpenChange, Standing }
-import ./change_dialogs { HandOutDialog, OwnChangeDialog }
+import ./change_dialogs { HandOutDialog, OwnChangeDialog, PassOnDialog }
 import ./report_dialog { ReportDialog }
 
 pub view ChangeCard(standing: Standing) {
+  // The dialog keeps the change that it was opened for. So if that ends or changes hands, the warden
+  // is told, and doesn't find the dialog gone.
+  var passing: OpenChange? = none
+
   <section class="card stack wide change-card" class.marked={standing.change is not none}>
     if standing.change is some(change) {
-      <Unconfirmed change={change} key={change.errand.number}/>
+      <Unconfirmed change={change} key={change.errand.number} on.pass={@passing = change}/>
     } else {
       <StartChange standing={standing}/>
+    }
+    if @passing is some(passing) {
+      <PassOnDialog change={passing} parties={standing.parties} on.close={@passing = none}/>
     }
   </section>
 }
 
-view Unconfirmed(change: OpenChange) {
+view Unconfirmed(change: OpenChange, on.pass) {
   live party = change.carriers
   var is_reporting = false
 
@@ -35,6 +42,7 @@ view Unconfirmed(change: OpenChange) {
     <button on.click={@is_reporting = true}>
       if change.errand.has_set_out { "Report for them" } else { "Take it back" }
     </button>
+    <button on.click={on.pass()}>"Pass it on"</button>
   </footer>
   if @is_reporting {
     <ReportDialog errand={change.errand} on.close={@is_reporting = false}/>
