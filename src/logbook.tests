@@ -1,6 +1,7 @@
 // A plain model of the club for season.tests, written from NOTES.md. It shares no logic with the
 // server. People, huts and trips are positions in lists, and a day is a day of March.
 import ./codes { Codes }
+import ./model/lock { Progress }
 import ./register { Readiness }
 
 pub type Fate = requested | approved | never_approved | canceled(day: Int)
@@ -61,12 +62,15 @@ pub data Issued {
   carrier: Int?,
   was_set: Bool?,
   is_overruled: Bool = false,
+  passed_from: List<Int> = [],
+  reported: Bool? = none,  // Unlike `was_set`, a correction leaves this alone.
 }
 
 pub data Padlock {
   hut_id: Text,
   issued: List<Issued>,
   really: Text,
+  is_closed: Bool = false,  // its hut
   is_misreported: Bool = false,    // The last report was wrong, and hasn't been reopened.
   needs_correcting: Bool = false,  // The club was told something false that can't be reopened.
 }
@@ -84,7 +88,9 @@ pub fn Padlock.correct(edit self, number: Int) {
 
 pub fn Padlock.newest(self) -> Issued { @issued[@issued.size - 1] }
 
-pub fn Padlock.say(edit self, was_set: Bool?) { @issued[@issued.size - 1].was_set = was_set }
+pub fn Padlock.say(edit self, was_set: Bool?) {
+  @issued[@issued.size - 1] = Issued { ..@newest(), was_set, reported: was_set }
+}
 
 pub fn Padlock.can_take(self, digits: Str) -> Bool {
   @issued.all(code => code.was_set is not none and code.digits != digits)
@@ -138,6 +144,11 @@ pub fn Logbook.may_become(self, outing: Outing, wanted: Sketch) -> Bool {
     @today <= wanted.first
   }
 
+  has_more = wanted.first < outing.first
+    or outing.last < wanted.last
+    or wanted.party.any(who => not outing.party.has(who))
+  if has_more and @padlocks[outing.hut].is_closed { return false }
+
   is_in_time and @today <= wanted.last and not @outings.any(it => {
     it.id != outing.id
       and it.hut == outing.hut
@@ -152,6 +163,19 @@ pub fn Logbook.is_anyone_out(self, outing: Outing, day: Int) -> Bool {
   @outings.any(
     it => it.id != outing.id and it.hut == outing.hut and it.has_begun(@today) and it.last >= day
   )
+}
+
+pub fn Logbook.can_carry(self, outing: Outing) -> Bool {
+  outing.fate == :approved and @today <= outing.first and not @is_anyone_out(outing, outing.first)
+}
+
+// What that trip's page says of the last change that its party had.
+pub fn Logbook.progress_for(self, trip: Int) -> Progress? {
+  issued = @padlocks[@outings[trip].hut].issued
+  code = try issued.last_where(it => it.carrier == trip or it.passed_from.has(trip))
+  if code.carrier != trip { return :passed_on }
+  was_set = code.reported else return :unconfirmed
+  if was_set { :set } else { :not_set }
 }
 
 fn Logbook.has_carried_off(self, who: Int, hut: Int, digits: Str) -> Bool {

@@ -28,16 +28,18 @@ table Deed      | weight: F64 {
   decide        | 6.0
   cancel        | 1.5
   amend         | 6.0
-  withdraw      | 1.0
+  withdraw      | 2.0
   decide_change | 6.0
   leave         | 1.5
   look          | 4.0
   hand_out      | 4.0
+  pass_on       | 4.0
   change_lock   | 4.0
   report        | 2.0
   reopen        | 1.0
   record_own    | 1.0
   correct       | 1.5
+  set_closed    | 1.5
 }
 
 data Season {
@@ -81,6 +83,18 @@ fn Season.likely_carrier(edit self) -> Int? {
   @book.outings.find_last_where(it => it.fate == :approved and @book.today <= it.first)
 }
 
+// A hut seldom has two parties yet to go, so if its change can be passed on, another asks to go.
+fn Season.likely_heir(edit self) -> Int? {
+  if @dice.chance(0.3) { return none }
+  hut = try @book.padlocks.find_where(
+    it => it.newest().was_set is none and @book.today < it.newest().since
+  )
+
+  @request(hut)
+  @decide(@book.outings.size - 1)
+  @book.outings.size - 1
+}
+
 fn Season.likely_proposal(edit self) -> Int? {
   if @dice.chance(0.3) { return none }
   @book.outings.find_last_where(it => it.proposal is not none)
@@ -95,12 +109,12 @@ fn Season.some_digits(edit self) -> Text {
 
 fn Season.act(edit self) {
   deed = Deed.all[@dice.weighted(Deed.all.map(it => it.weight)) else panic("they have weights")]
-  if @book.outings.is_empty() { return @request() }
+  if @book.outings.is_empty() { return @request(@dice.below(2)) }
 
   trip = @book.outings.size - 1 - @dice.below(min(@book.outings.size, 6))
   (hut, who) = (@book.outings[trip].hut, @someone_for(trip))
   match deed {
-    :request => @request()
+    :request => @request(@dice.below(2))
     :decide => @decide(trip)
     :cancel => @cancel(trip, who)
     :amend => @amend(@likely_carrier() else trip)
@@ -109,19 +123,28 @@ fn Season.act(edit self) {
     :leave => @leave(trip, who)
     :look => @look(trip, who)
     :hand_out => @hand_out(@likely_carrier() else trip)
+    :pass_on => @pass_on(@likely_heir() else trip)
     :change_lock => @change_lock(hut)
     :report => @report(hut)
     :reopen => @reopen(hut)
     :record_own => @record_own(hut)
     :correct => @correct(hut)
+    :set_closed => @set_closed(hut)
   }
 }
 
 // ## Trips
 
-fn Season.request(edit self) {
-  (hut, party) = (@dice.below(2), @dice.sample(everyone, 1 + @dice.below(3)))
-  first = @book.today + @dice.below(3)
+// A hut is open most of the time.
+fn Season.set_closed(edit self, hut: Int) {
+  (who, is_closed) = (if @dice.chance(0.7) { warden } else { 1 }, @dice.chance(0.2))
+  reply = @client(who).post_call(Server.huts.set_closed(@book.padlocks[hut].hut_id, is_closed))
+  if @went_ahead(:set_closed, reply, who == warden) { @book.padlocks[hut].is_closed = is_closed }
+}
+
+fn Season.request(edit self, hut: Int) {
+  party = @dice.sample(everyone, 1 + @dice.below(3))
+  first = @book.today + @dice.below(4)
   last = first + @dice.below(3)
   wanted = Request {
     hut_id: @book.padlocks[hut].hut_id,
@@ -137,13 +160,14 @@ fn Season.request(edit self) {
       and max(first, it.first) <= min(last, it.last)
   })
 
+  is_refused = clashes or @book.padlocks[hut].is_closed
   id = @client(party[0]).send(Server.trips.request(wanted)) catch refusal {
-    expect clashes and refusal.kind is :invalid
+    expect is_refused and refusal.kind is :invalid
     @tried.add((:request, false))
     return
   }
 
-  expect not clashes
+  expect not is_refused
   @tried.add((:request, true))
   @book.outings.push(Outing { id, hut, party, first, last })
 }
@@ -164,7 +188,8 @@ fn Season.decide(edit self, trip: Int) {
     Server.requests.decide(outing.id, seen, if approves { :approve } else { :decline }, "")
   )
   is_waiting = outing.fate == :requested and @book.today <= outing.last
-  if @went_ahead(:decide, reply, is_waiting and not @unseen.has(trip)) {
+  is_shut_out = approves and @book.padlocks[outing.hut].is_closed
+  if @went_ahead(:decide, reply, is_waiting and not is_shut_out and not @unseen.has(trip)) {
     @book.outings[trip].fate = if approves { :approved } else { :never_approved }
   }
 }
@@ -289,15 +314,37 @@ fn Season.leave(edit self, trip: Int, who: Int) {
 fn Season.hand_out(edit self, trip: Int) {
   (outing, digits) = (copy @book.outings[trip], @some_digits())
   reply = @client(warden).post_call(Server.changes.hand_out(outing.id, digits))
-  is_in_time = outing.fate == :approved and @book.today <= outing.first
-  is_anyone_out = @book.is_anyone_out(outing, outing.first)
-  is_allowed = is_in_time and not is_anyone_out and @book.padlocks[outing.hut].can_take(digits)
+  is_allowed = @book.can_carry(outing) and @book.padlocks[outing.hut].can_take(digits)
   if @went_ahead(:hand_out, reply, is_allowed) {
     code = Issued { digits, since: outing.first, carrier: trip, was_set: none }
     edit padlock = @book.padlocks[outing.hut]
     padlock.issued.push(code)
     padlock.needs_correcting = padlock.is_misled()
     padlock.is_misreported = false
+  }
+}
+
+// Now and then it's the other hut's change, or from an old screen, or not the warden who tries.
+fn Season.pass_on(edit self, trip: Int) {
+  hut = if @dice.chance(0.9) { @book.outings[trip].hut } else { @dice.below(2) }
+  (padlock, outing) = (copy @book.padlocks[hut], copy @book.outings[trip])
+  (who, is_stale) = (if @dice.chance(0.9) { warden } else { @someone_for(trip) }, @dice.chance(0.1))
+  revision = @client(warden).send(Server.register.one(padlock.hut_id)).change?.revision else 0
+  seen = Seen.of(if is_stale { revision - 1 } else { revision })
+  number = padlock.issued.size - 1
+  reply = @client(who).post_call(Server.changes.pass_on(padlock.hut_id, number, seen, outing.id))
+
+  code = padlock.newest()
+  is_loose = code.was_set is none and @book.today < code.since
+  is_choice = outing.hut == hut and code.carrier != trip and @book.can_carry(outing)
+  if @went_ahead(:pass_on, reply, who == warden and not is_stale and is_loose and is_choice) {
+    passed_from = code.passed_from + [code.carrier else panic("a party had it")]
+    @book.padlocks[hut].issued[number] = Issued {
+      ..code,
+      carrier: trip,
+      since: outing.first,
+      passed_from,
+    }
   }
 }
 
@@ -353,7 +400,12 @@ fn Season.record_own(edit self, hut: Int) {
   is_allowed = padlock.can_take(digits) and padlock.working()[0].since <= day <= @book.today
   if @went_ahead(:record_own, reply, is_allowed) {
     issued = padlock.issued + [Issued { digits, since: day, carrier: none, was_set: true }]
-    @book.padlocks[hut] = Padlock { hut_id: padlock.hut_id, issued, really: digits }
+    @book.padlocks[hut] = Padlock {
+      hut_id: padlock.hut_id,
+      issued,
+      really: digits,
+      is_closed: padlock.is_closed,
+    }
   }
 }
 
@@ -416,6 +468,12 @@ fn Season.check_member(self, who: Int) {
       (march(it.first), march(it.last), it.party.map(member => copy names[member]))
     })
 
+  errands = @client(who).send(Server.changes.mine())
+  for trip, outing in @book.outings {
+    expect errands.first_where(it => it.trip_id == outing.id)?.outcome
+      == if outing.party.has(who) { @book.progress_for(trip) } else { none }
+  }
+
   waiting = @book.outings.count(it => {
     it.is_open(@book.today) and (it.fate == :requested or it.proposal is not none)
   })
@@ -462,7 +520,7 @@ test "the server agrees with a logbook, nobody is locked out, and nobody is over
   play(() => {
     var season = Season(seed)
     since = checkpoint()
-    for step in 1..=900 {
+    for step in 1..=1035 {
       season.act()
       season.glimpse()
       if step % 45 == 0 {
