@@ -94,6 +94,33 @@ export mutation pass_on(
   revision: Seen<Int>,
   trip_id: Text,
 ) {
+  claim if old tx.role >= Role.warden.rank() and warden.role >= Role.warden.rank() {
+    succeeds
+      == may_pass_on(old db, hut_id, number, revision.value, trip_id, calendar.day_of(old tx.now))
+  }
+
+  claim if succeeds {
+    (old db).locks.row(hut_id)?.codes.get(number) is some(was)
+      and db.locks.row(hut_id)?.codes.get(number) is some(now)
+      and now.carrier_id == trip_id
+      and now.outcome() == :unconfirmed
+      and db.trips.row(trip_id)?.plan.first_day == now.possible_from
+      and now.earlier == was.earlier + [was.latest]
+      and now.latest.at == old tx.now
+  }
+
+  // Whatever the next party does with it, no code that may be on the lock is dropped.
+  claim if succeeds {
+    (old db).locks.row(hut_id) is some(saved) and every other, code in saved.codes {
+      calendar.day_of(old tx.now) < code.possible_from
+        or db.locks.row(hut_id)?.codes.get(other) == code
+    }
+  }
+
+  // The same digits may be on the lock, so whoever reveals the codes from now on gets the same.
+  claim (old db).locks.row(hut_id)?.working() == db.locks.row(hut_id)?.working()
+    and vault.digits_of(db, hut_id) == vault.digits_of(old db, hut_id)
+
   (code, from_id) = access.code_to_report_on(db, tx, hut_id, number)
   if code.outcome() != :unconfirmed {
     fail calls.invalid("That change has ended, so it can't be passed on.")
@@ -405,6 +432,29 @@ spec fn may_hand_out(db: State, trip_id: Str, digits: Combination, today: Date) 
     and saved.dials == digits.size
     and saved.codes.all(code => code.outcome() != :unconfirmed)
     and not vault.digits_of(db, carrier.plan.hut_id).has(digits)
+}
+
+spec fn may_pass_on(
+  db: State,
+  hut_id: Str,
+  number: Int,
+  revision: Int,
+  trip_id: Str,
+  today: Date,
+) -> Bool {
+  saved = db.locks.row(hut_id) else return false
+  code = saved.codes.get(number) else return false
+  from_id = code.carrier_id else return false
+  next = db.trips.row(trip_id) else return false
+  db.trips.row(from_id) is not none
+    and code.outcome() == :unconfirmed
+    and code.earlier.size == revision
+    and today < code.possible_from
+    and from_id != trip_id
+    and next.plan.hut_id == hut_id
+    and next.status == :approved
+    and today <= next.plan.first_day
+    and not is_another_party_out(db, trip_id, next, today)
 }
 
 spec fn is_another_party_out(db: State, trip_id: Str, carrier: Trip, today: Date) -> Bool {

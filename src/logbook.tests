@@ -70,7 +70,7 @@ pub data Padlock {
   hut_id: Text,
   issued: List<Issued>,
   really: Text,
-  is_closed: Bool = false,  // its hut
+  is_closed: Bool = false,         // its hut
   is_misreported: Bool = false,    // The last report was wrong, and hasn't been reopened.
   needs_correcting: Bool = false,  // The club was told something false that can't be reopened.
 }

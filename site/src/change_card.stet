@@ -5,8 +5,8 @@ import ./change_dialogs { HandOutDialog, OwnChangeDialog, PassOnDialog }
 import ./report_dialog { ReportDialog }
 
 pub view ChangeCard(standing: Standing) {
-  // The dialog keeps the change that it was opened for. So if that ends or changes hands, the warden
-  // is told, and doesn't find the dialog gone.
+  // The dialog keeps the change that it was opened for. So if that ends or changes hands, the
+  // warden is told, and doesn't find the dialog gone.
   var passing: OpenChange? = none
 
   <section class="card stack wide change-card" class.marked={standing.change is not none}>

@@ -55,7 +55,13 @@ pub view PassOnDialog(change: OpenChange, parties: [Party], on.close) {
     } else {
       <form
         on.submit={
-          await Server.changes.pass_on(@errand.hut_id, @errand.number, Seen.of(change.revision), form)
+          // allow(unchecked-edit): no refresh alters `change`, and the dialog names its party.
+          await Server.changes.pass_on(
+            @errand.hut_id,
+            @errand.number,
+            Seen.of(change.revision),
+            form,
+          )
           on.close()
         }
       >
