@@ -1,7 +1,7 @@
 #!/usr/bin/env python3
 # One account asks the built server for thousands of trips. On a second server, one hut is asked
 # for as many. A quarter are approved, and then have a change proposed. Each query that reads trips
-# still has to answer promptly.
+# still has to answer promptly, and so does passing a lock change on.
 import datetime
 import http.client
 import json
@@ -122,6 +122,11 @@ def check_lists(member_count, hut_count):
         seconds = time.monotonic() - began
         assert len(json.loads(body)) == size, export
         assert seconds < LIMIT_SECONDS, f"{export} took {seconds:.1f} s"
+
+    call("changes/hand_out", trip_id=trip_ids[-4], combination="2958")
+    began = time.monotonic()
+    call("changes/pass_on", hut_id=hut_id, number=1, revision=0, trip_id=trip_ids[-8])
+    assert time.monotonic() - began < LIMIT_SECONDS, "changes/pass_on was slow"
 
 
 def run(port, member_count, hut_count):
