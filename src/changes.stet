@@ -109,7 +109,7 @@ export mutation pass_on(
       and now.latest.at == old tx.now
   }
 
-  // Whatever the next party does with it, no code that may be on the lock is dropped.
+  // A code that may be on the lock stays with its party, so no other can hand it back.
   claim if succeeds {
     (old db).locks.row(hut_id) is some(saved) and every other, code in saved.codes {
       calendar.day_of(old tx.now) < code.possible_from
