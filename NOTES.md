@@ -72,7 +72,7 @@ Corrections:
 - A party that's out may stay on into another party's lock change, and can reveal the codes until their new last day.
 - A warden can pass an unconfirmed change to any other party at that hut that could be handed one, including one that had it before. It keeps its digits, so nobody has to look again. It's then the new party's to hand back or report on, and nothing that happens to the first party's trip affects it.
 - The first party's page says that the change has gone to another party, however it then ends, until they're given it back or handed another. The lock's history keeps the hand-out, and has who passed it on, when, and from which party to which.
-- Passing a change on is refused, with the reason, if it has ended or changed hands since the warden's screen was drawn, even if it has since been reopened or passed back.
+- Passing a change on is refused, with the reason, if it has ended or changed hands since the warden's screen was drawn, even if it has since been reopened or passed back. Taking it back from such a screen still works, and tells the party that now has it.
 - Moving the first day of a party with an unconfirmed change can't be approved if another party that's out would stop a hand-out for that day. The refusal says who is out and until when.
 - Nobody can say that a code was set before the trip's first day, and a party can only say so if someone who's still in it has revealed it. Whether a party has looked, or is up to date, also goes by those still in it.
 - Canceling a trip before its first day ends its change as not set. After that, the change waits for a report.
