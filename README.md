@@ -1,6 +1,6 @@
 # Hut Codes
 
-A hiking club's register of who knows each hut's padlock code. Members request trips, and reveal the code once a warden approves. A leader can change a trip's days and party, which takes another approval if it has had one, and a companion can leave. Wardens see the huts ranked by how many past visitors still know a working code, and hand a new combination to a party that's walking there anyway. Until that party's first day, a warden can pass it to another. Every party gets both codes until the one that has it reports, and any that wrote down only the old code is told to look again. If the register goes wrong, a warden can correct it to the code that's really on the lock. NOTES.md has the rules, and the questions that are open.
+A hiking club's register of who knows each hut's padlock code. Members request trips, and reveal the code once a warden approves. A leader can change a trip's days and party, which takes another approval if it has had one, and a companion can leave. Wardens see the huts ranked by how many past visitors still know a working code, and hand a new combination to a party that's walking there anyway. Until that party's first day, a warden can pass it to another. Every party gets both codes until the one that has it reports, and anyone who revealed only the old code is told to look again. If the register goes wrong, a warden can correct it to the code that's really on the lock. NOTES.md has the rules, and the questions that are open.
 
     ADMIN_EMAIL=you@example.com ADMIN_PASSWORD=… stet run --watch   # then open http://127.0.0.1:8081
     stet prove --thorough && stet test --thorough --scripts
@@ -8,23 +8,93 @@ A hiking club's register of who knows each hut's padlock code. Members request t
 Sign in as that admin, add a hut under Huts, and invite members under People. With no mail settings, `stet run` prints each mail instead of sending it. The tests and `--watch` need Node 22.15 or later, and one script needs Python 3.9 or later.
 
 ## What's proved, and what's only tested
-| Proved | Where that stops |
-|-|-|
-| **Who gets the codes.** A member's query for a trip's codes is answered exactly when they're on it, it's approved, and it isn't over. Otherwise nothing that it says, even a refusal, depends on the digits. Only a warden or such a member can go on record for a code, and only in their own name. | The compiler checks that only the vault and the store's rules open the saved digits, and that the vault gives them only to that query and the wardens'. A correction learns only a code's length. That no other reply, and no mail, gives a code away is only tested. |
-| **Which codes.** A reply has digits exactly when its reader is on record for every working code and has looked since any correction or reopening, and no mutation erases such a record. It then has every combination that may be on the padlock, going by the reports and corrections, and none that's retired or was never set. While a change is unconfirmed, that's the old one as old and the new one as new. The server lists just those of a member's trips whose codes are out of date. | That revealing makes the record is only tested, and so is that a reopening puts every earlier look out of date. So is how the page labels the two, and that it shows a reminder for each trip on that list. |
-| **Combinations.** Adding a hut, handing out a change and recording one each put the digits that were typed at the end of that hut's list, and note how many dials that takes. The list has no repeats, no mutation drops one from it, and only a warden adds to it. | That a hut has a lock, with as many codes as combinations, is checked at run time on every save. |
-| **The count.** The ranking has each hut once, with the highest count first. That count is exactly the number of people with a trip there that's over or off, whose party saw a working code or stayed once it may have been on, and those who came off a party that had seen one. Neither time nor a change that the rules allow takes someone off it while that code may still work. Handing out a change doesn't retire the old code, and nor does any report but "set". | The list of names, the forecast of the count after a change, and the code's age that breaks a tie are only tested. That nobody is taken off the count assumes that no undecided trip has revealed a code, and that none was canceled on a day that's still to come. The store's rules ensure both for new records. |
-| **Lock changes.** A warden can hand out a change exactly when the trip is approved, its first day hasn't passed, no other change is open, no other party is already out there until that day or later, and the digits are new and fit the padlock. Its party or a warden can call it off exactly while it's unconfirmed and that day hasn't come, and no mutation confirms a code before that day. Before it, canceling the trip ends the change, and nothing puts that back on. From then on, only a report ends the change: never a cancellation, an edit to a hut or a newer code. A report saves what was said and by whom, and stands until it's reopened or overruled. A warden can reopen a party's change exactly when it's the hut's newest, no correction has overruled it, and its trip is still approved or its first day has come. A party can only say "set" once someone who's still in it has revealed the code. | The store's rule knows a report by what's saved: an entry in the caller's own name, with no new code and no change to a trip or a hut. A new mutation that saved just that would pass as one, and which button sends a report is only tested. Nothing shows that a report is true. That a fair report or a warden's own change is accepted is only tested. So are which parties and reports the page offers, and whom it names as out. |
-| **Passing a change on.** No mutation gives a change to another party unless a warden does it, before the first party's first day, with an entry in their own name that has both parties. A warden can do so exactly when the change is unconfirmed and at the revision that they name, that day hasn't come, and the other party is at that hut and passes the test for a hand-out. It's then that party's, from their first day, and what was said of it before is kept. Passing it on leaves the hut's digits and working codes as they were, and nobody's query for a trip's codes gets a different answer. | That the screen sends the revision that it showed is only tested. So are the reasons for a refusal, the mail, and what the history and each party's page show. |
-| **Corrections.** Only a warden adds one, in their own name. It leaves every code and report as it was, and no mutation erases it. It's accepted exactly when the confirmed code is still the one that the warden saw, and the chosen one isn't a working code, its first day has come, and it's as long as any unconfirmed one. That code is then the confirmed one, with its own dials, and the reason is saved. The rows above on which codes and the count then hold for it. | That every party that had looked is then told to look again is only tested. So are the list of choices, the code's age, and what the history shows. A blank reason is refused at run time, by its type. |
-| **Requests.** One that's accepted is for an open hut, covers at most 21 days, begins from today to 365 days ahead, and shares no day there with a waiting or approved trip that the same member leads. Any such request with no companions is accepted. | That one with companions is accepted is only tested, and so are a refusal's words and its field. |
-| **Changing a trip.** A change that's accepted is its leader's, for a waiting or approved trip that isn't over, and meets the row above's limits, except that the hut may be closed if it adds no day and no person. One that has begun keeps its first day and all its party, and ends no sooner than today. A request then has what was asked for, and an approved trip stays as it was. No mutation gives an approved trip other days or another person, unless a warden saves just what was proposed. A decision is only accepted for the revision that it names, and each change makes a new one. An approval meets those limits again, and declining leaves the days and party alone. A companion can leave exactly while the trip is waiting, or is approved and hasn't begun, and is then off any proposal. Each change goes in a history that's only added to. | That a fair change or approval is accepted is only tested, and so is that the companions are members. So are that the warden's screen shows the revision that it sends, and what the history and Requests show. |
-| **What a change leaves behind.** Whoever comes off a party goes on record for every code that it knew then, and that's never erased. The party goes on knowing them. No change to a trip's days or party ends or confirms a lock change. Every code that a party was the last to be given moves with its first day, and none moves once its day has come. A move isn't approved if it takes an unconfirmed change to a day when a party that has set out is still there. | That a leaver gets no other code is proved of the function that lists them, and tested from there on. That a party which hasn't set out has no code that may be on the lock is checked at run time, on each move. Whether a party has looked or is up to date is only tested, and so is that someone who has left or is only proposed sees nothing of the trip. The first row proves that they get no code. |
-| **Who may do what.** No mutation lets a member approve a trip, cancel one that they don't lead, or report on another party's change. None changes a trip's hut or leader, or rewrites what was said of a lock. A member's count of waiting requests is always 0. | That the right people succeed, and what the others are told, is only tested. That only a warden sets another's name is checked at run time. |
+Each rule in these lists is proved. The paragraph after a list says where its proofs stop. A *working code* is one that may be on the padlock, going by the reports and corrections. A party is *out* from the first day of its approved trip to the last.
 
-The proofs take the libraries' word for the store and for who is signed in. They say nothing of a call that panics, and the store's rules cover this build's changes, and not rows that another saved. Today's date in New Zealand, the page, the mail and accounts are only tested.
+### Who gets which codes
+- A member can get a trip's codes exactly when they're on it, it's approved, and it isn't over. Anyone else who asks for them learns nothing about the digits.
+- Such a member, or a warden, is shown digits exactly when the register has recorded their look at every working code, and a look since any correction or reopening.
+- They're then shown every working code, and no other. During a change, that's the old code as old and the new one as new.
+- Nobody else can record a look, nobody can record another's, and no record is erased.
+- A member's list of trips to look at again has just those where their own look is out of date.
+- The saved digits are only given out when a party or a warden asks for the codes. A correction learns only a code's length.
 
-The tests also cover races, lost replies, crashes, mail that's held up, and thousands of requests to the built server. src/season.tests plays six random seasons at two huts, with parties, trips of several days, proposals, people who leave, closed huts, changes that are passed on, wrong and reopened reports, corrections, and wardens' own changes. It compares what's accepted, the codes that are shown, the counts and the names with a plain model of the club. It also checks against the real padlock that nobody is locked out or overlooked, except while a wrong report or correction stands.
+It's only tested that no other reply or mail gives a code away, that "Reveal the code" records the look, and that a reopening or a correction has everyone look again. A party isn't told to look again if the only one who revealed its code has left it.
+
+### Combinations
+- A hut never has the same combination twice, and forgets none.
+- Only a warden gives it a new one, which is saved as it was typed, along with its number of dials.
+
+That each hut has a lock, with digits for each of its codes, is checked on every save.
+
+### The count
+- The ranking has each hut once, with the highest count first.
+- A hut's count has just the people whose trip there is over or off, and whose party revealed a working code or stayed once it may have been on the lock. It also has anyone who came off a party that had revealed one.
+- Nobody drops out of the count while the code that they know may still work.
+- Handing out a change doesn't retire the old code, and nor does any report but "set".
+
+That nobody drops out assumes that no code was revealed for a waiting request, and that no cancellation is dated in the future. This build saves neither. The list of names, the forecast of the count, and breaking a tie by the code's age are only tested.
+
+### Lock changes
+- A warden can hand out a change exactly when the trip is approved, its first day hasn't passed, no other change is open, no other party is out until that day or later, and the digits are new and fit the padlock.
+- Its party or a warden can call it off exactly while it's unconfirmed and that first day hasn't come.
+- Before that day it can't be confirmed, and canceling the trip ends it.
+- From that day on, only a report ends it: never a cancellation, an edit to the hut or a newer code.
+- A member can only report "set" once someone who's still in the party has revealed the code.
+- A report saves what was said and by whom, and stands until it's reopened or a correction overrules it.
+- A warden can reopen a party's change exactly when it's the hut's newest, no correction has overruled it, and its trip is still approved or its first day has come.
+
+Nothing shows that a report is true, or that a party that's out is never locked out. A reopening, a correction and a warden's own change all go ahead while one is out. The proof knows a report only by what it saves, so a new feature that saved the same thing would pass as one.
+
+### Passing a change on
+- Only a warden passes a change on, and only before its party's first day. The history names the warden and both parties.
+- They can do so exactly when it's also unconfirmed, it's as their screen showed it, and the other party is at that hut and passes the test for a hand-out.
+- It's then the new party's, goes by their first day, and keeps its history.
+- Passing it on doesn't alter which codes anyone gets.
+
+### Corrections
+- Only a warden corrects the register, in their own name. That alters no code or report, and is never erased.
+- A correction is accepted exactly when the chosen code isn't a working one, its first day has come, it has as many digits as any unconfirmed one, and the confirmed code is the one that the warden's screen showed.
+- The chosen code is then the confirmed one, with its own number of dials, and the reason is saved.
+
+An old screen isn't noticed if the confirmed code has changed and then changed back. The list of choices and the code's age are only tested. A blank reason is refused by a check on every call.
+
+### Asking for a trip, and changing it
+- A request is only accepted for an open hut, for at most 21 days, beginning from today to 365 days ahead. It can't share a day with a waiting or approved trip there that the same member leads. Any such request with no companions is accepted.
+- Only its leader changes a trip, and only while it's waiting or approved, and isn't over. The same limits apply, but the hut may be closed if the change adds no day and no person.
+- An approved trip that has begun keeps its first day and all its party, and ends no sooner than today.
+- A waiting request changes at once. An approved trip only gets other days or another person when a warden approves just what was proposed.
+- Approving a proposal checks the limits again, and declining it leaves the days and the party alone.
+- A decision on a request or a proposal is refused if the trip has changed since the warden's screen showed it.
+- A companion can leave exactly while the trip is waiting, or is approved and hasn't begun. They're then off any proposal too.
+- Each change of days or party goes in a history that's only added to.
+
+It's only tested that a new or changed trip is saved with the days and companions that were typed, that those companions are members, and that a request isn't approved at a closed hut. Approving a request doesn't check the other limits again, so its first day may have passed.
+
+### What a changed trip leaves behind
+- Whoever comes off a party stays on record for every code that it had revealed, and the party goes on knowing them too.
+- No change to a trip's days or party ends or confirms a lock change.
+- A party's lock changes move with its first day, and none moves once that day has come.
+- An unconfirmed change isn't moved to a day when another party that's out will still be there.
+
+That a leaver isn't counted for any other code is proved of the step that lists their codes, and only tested from there on. That no change moves once its day has come relies on a check at every move.
+
+### Who may do what
+- A member can't approve a trip, cancel one that they don't lead, or report on another party's change.
+- Nobody changes a trip's hut or leader, or rewrites what was said of a lock.
+- A member's count of waiting requests is always 0.
+
+That only a warden sets another's name is checked on every save.
+
+### Gaps that these rules share
+- **The page and the mail are only tested.** That includes what each screen shows and offers, what each button does, and that it sends the version of a trip or a change that it showed. So are accounts, today's date in New Zealand, the words of each refusal, and whether a party is shown as up to date.
+- **Who can see a trip is only tested,** such as that someone who has left it, or is only proposed for it, sees nothing of it.
+- **That a fair action is accepted is only tested,** unless its rule says "exactly" or "is accepted".
+- The proofs take the libraries' word for the store and for who is signed in. They say nothing of a call that panics, or of what an earlier build saved.
+
+REVIEWS.md has the known bugs, and some cases where a party can still be locked out.
+
+### What the tests cover
+The tests cover races, lost replies, crashes, mail that's held up, and thousands of requests to the built server. src/season.tests plays six random seasons at two huts, with parties, trips of several days, proposals, people who leave, closed huts, changes that are passed on, wrong and reopened reports, corrections, and wardens' own changes. It compares what's accepted, the codes that are shown, the counts and the names with a plain model of the club. It also checks against the real padlock that nobody is locked out or overlooked, except while a wrong report or correction stands.
 
 The access test notes that it has nothing to compare for requests/waiting_count. That's because every member gets 0, which is proved, and tested by playing a scene with and without someone else's request.
 
