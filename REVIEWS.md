@@ -35,3 +35,33 @@ The program does each of these today, and NOTES.md allows it or is silent.
 4. **Should calling off a change be refused once it has changed hands?** Ann (6–7 March) has 2958, and is also a companion of Bo's (13–14 March). Wiremu passes it to Bo. "Hand it back", on an old screen of her own trip, then ends Bo's change, while her page says only that it has gone to another party. A warden's open "Take it back" dialog ends it too, and doesn't name the party.
 5. **Should a party be offered for a change if all of it has left the club?** After Ann (6–7 March) is disabled, her trip is still the ranking's "Next party", and can be handed a change. She can't sign in to see it.
 6. **Should the history give a party's days?** A change that's passed between two of Ann's trips reads "passed the change from Ann's party to Ann's party".
+
+## 8 January 2027, a second look, at 17fe625
+I found three more small bugs. None of them leaks a code or loses a record, but the first loses mail that's meant to keep a party from being locked out. The code is the same as in the review above, whose bugs and questions are still open. The cases start in the same way.
+
+### What I tried
+- **An upgrade:** data from the build at 343f2d9, with open and reopened changes, gave the same codes, counts and history afterward. That older build then refused the newer data, as README.md warns.
+- **The data folder:** a second server on it, a link to it, a journal cut short, and DATA_THERE with no data. Nothing was lost without an error. I didn't try `stet release`, Docker or out/backup.
+- **Accounts:** inviting an address twice, odd addresses, blank-looking names, a warden acting on an invited admin, a disabled person's link, and ADMIN_EMAIL set to someone who already has an account. Nobody gained a right that they shouldn't have.
+- **Mail:** addresses that bounce, are full or hang didn't hold up a good one. I also tried outages of several days.
+- **Chromium:** the print layout, a reader in Los Angeles, Back and other tabs after signing out, an invitation's link, the party picker by keyboard, and long text on a phone. I found no digits in the browser's files, even after a hand-out that was sent while offline.
+- **Scenes:** searching the tables, typing that might carry over to another request or report, two of a party who report opposite things, and one member with two trips to a hut.
+
+### Bugs, worst first
+1. **Mail that's held up for over three days is never sent, though it's still true.**
+   - Input: Bo (20–21 March) reveals 4071. The mail relay goes down, and Wiremu hands 2958 to Ann (13–14 March). The relay comes back 74 hours later, as after a long weekend.
+   - Right answer: Ann is mailed to change the lock, and Bo to look again, as they are after 70 hours. NOTES.md says that both are mailed. It lets held-up mail be dropped only if it's no longer true or its reader has left the party, and gives no time limit.
+   - What it did: sent neither in the following week. Bo is still out of date, but only learns that if he opens the app.
+2. **A party's "set" is refused on the grounds that nobody has seen a code that its leader revealed.**
+   - Input: Ann has two trips, 6–7 and 13–14 March. The first is handed 2958, and she reveals both codes on its page. Wiremu passes the change to her second trip, where his dialog says that "nobody has to look again". On 15 March she reports "set" on the second.
+   - Right answer: accepted. NOTES.md asks only that "someone who's still in it has revealed it", and the register has her look. If a look is meant to count for just one trip, the refusal should say that.
+   - What it did: refused, with "Nobody in your party has seen the new code. If you did set it, tell the warden." Her trip is over, so she can't reveal it there, and only a warden can confirm it.
+3. **A map link in a hut's directions pushes the trip's page and its dialogs off a phone's screen.**
+   - Input: Kea Hut's "Getting there" is `Map: https://maps.example.com/maps/place/Kea+Hut/@40.9123456,175.3123456,15z`. Ann is handed 2958, opens her trip in Chromium as a phone that's 390 pixels wide, and presses "Hand it back".
+   - Right answer: the link wraps, and the page and the dialog fit, as they do with plain directions.
+   - What it did: made the page 554 pixels wide. The dialog's warning and half of "Call it off" are past the right edge, until she scrolls sideways. The codes themselves still fit.
+
+### For the owner to decide
+1. **Should a warden be able to mend the day of their own change?** Wiremu sets 2958 on 2 March, and Bo (3 March) and Ann (6–7 March) then stay. On 10 March he records it, and enters that day by mistake. The count is 0, where it should be 2. Recording it again for 2 March is refused, and correcting the register away and back leaves it at 0.
+2. **Should someone who's invited again be the same person?** Bo is invited at a mistyped address, and is named in Ann's party (1–2 March). Wiremu withdraws that invitation, and invites him at the right one. Bo then stays on 3 March. The count is 3 for two people, the list has Bo twice, and nothing marks one as withdrawn.
+3. **Should the same proposal be accepted twice?** Ann proposes 8–9 March for her trip of 6–7 March. She opens "Change days or party" again, and sends it untouched. Wiremu is mailed again, and his open screen's "Approve" is refused because "this has changed", though it reads the same. NOTES.md says "A change that changes nothing is refused", which may mean only the trip as it stands.
