@@ -2,10 +2,11 @@ import tasks
 import test_tabs { css }
 import server/scenarios { TestClient, kill, start, wait }
 import ./account { joined, signed_in }
-import ./club { Club, revealed }
+import ./club { Club, ask, revealed, terms_of }
 import ./main { play }
 import ./model/lock { march }
-import ./changes
+import ./notices { news_for, quiet_moment }
+import ./changes { Passed }
 import ./codes
 import ./trips
 import ./records
@@ -289,5 +290,115 @@ test "a party's page doesn't repeat a report that a correction has contradicted"
       "A warden has corrected the register since your lock change. Leave the lock on the code that opens it.",
     ]
     expect bo.open_tab("/trips/{bos}").screen().contains("Your lock change is off.")
+  })
+}
+
+// ## A change that was passed on
+
+// It's 5 March. Ann was handed 2958 for 6–7 March, and it has been passed to Bo for 27–28 March.
+fn passed_late(has_ann_looked: Bool = false) -> Passed {
+  (club, ann, bo) = (Club(), joined("Ann"), joined("Bo"))
+  (anns, bos) = (club.approved(ann, 6, 7), club.approved(bo, 27, 28))
+  club.hand_out(anns, "2958")
+  if has_ann_looked { _ = revealed(ann, anns) }
+  wait(24h * 4, jumps: 2)
+  club.pass_on(bos)
+  Passed { club, ann, anns, bo, bos }
+}
+
+test "the register can be put right if the first party sets a change that was passed on"
+    with scenarios, test_tabs {
+  play(() => {
+    (Passed { club, bo, bos, .. }, cy) = (passed_late(has_ann_looked: true), joined("Cy"))
+    (_, cys) = (club.approved(joined("Di"), 7, 7), club.approved(cy, 13, 14))
+    wait(24h * 3, jumps: 2)
+    bo.send(Server.trips.cancel(bos))
+    expect revealed(cy, cys) == :one("4071")
+    expect club.warden.send(Server.changes.reopen(club.hut_id, 1)) fails e
+      and e.message.contains("until Sat 27 Mar 2027")
+
+    choice = "2nd code, to be set by Ann's party on Sat 6 – Sun 7 Mar 2027, "
+      + "or by Bo's party on Sat 27 – Sun 28 Mar 2027"
+    (tab, since) = (club.warden.open_tab("/register/{club.hut_id}"), quiet_moment())
+    tab.click("Correct the register")
+    tab.click("The {choice}")
+    tab.type("Reason", "Ann missed the mail.")
+    tab.click("Correct it")
+    expect news_for("cy", since) == [:look_again] and revealed(cy, cys) == :one("2958")
+    expect tab.texts(css(".history p"))[0] == "Wiremu corrected the register to the {choice}."
+    expect tab.is_visible("2 past visitors know a working code.")
+    expect tab.is_visible("It has had the same code since Sat 6 Mar 2027.")
+    expect club.warden.send(Server.records.knowers(club.hut_id))
+        .filter(it => it.reason is :stayed)
+        .map(it => it.name)
+        .sorted()
+      == ["Ann", "Di"]
+
+    expect club.warden.send(Server.changes.record_own(club.hut_id, "7310", march(5))) fails e
+      and e.message == "The hut has a later code, from Sat 6 Mar 2027."
+    club.warden.send(Server.changes.record_own(club.hut_id, "7310", march(8)))
+    expect revealed(cy, cys) == :one("7310")
+  })
+}
+
+test "a code that was passed on can be picked from its first party's day, as their trip now stands"
+    with scenarios {
+  first_day = each(6, 20)
+  play(() => {
+    Passed { club, ann, anns, bo, bos } = passed_late()
+    club.take_back(1)
+    if first_day == 20 {
+      ask(ann, anns, terms_of(20, 21))
+      club.approve_change(anns)
+      wait(24h * 14, jumps: 2)
+    }
+
+    expect club.correct(1) fails e and e.message.contains("whose first day has come")
+    wait(24h, jumps: 2)
+    club.correct(1)
+    ask(bo, bos, terms_of(29, 30))
+    club.approve_change(bos)
+    expect club.standing().code_since == march(first_day) and revealed(bo, bos) == :one("2958")
+  })
+}
+
+test "a code that its last party set goes by their day, even if a correction brings it back"
+    with scenarios, test_tabs {
+  play(() => {
+    Passed { club, bo, bos, .. } = passed_late()
+    wait(24h * 3, jumps: 2)
+    expect club.report(club.warden, 1, true) fails e and e.message.contains("hasn't begun")
+    wait(24h * 19, jumps: 2)
+    _ = revealed(bo, bos)
+    club.report(bo, 1, true)
+    expect club.standing().past_visitors == 0 and club.standing().code_since == march(27)
+
+    club.correct(0)
+    club.correct(1)
+    expect club.standing().past_visitors == 0 and club.standing().code_since == march(27)
+    expect club.warden.open_tab("/register/{club.hut_id}").texts(css(".history p"))[0]
+      == "Wiremu corrected the register to the 2nd code, to be set by Bo's party on Sat 27 – Sun 28 Mar 2027."
+  })
+}
+
+test "a choice names each party once, and goes by the earliest, even one that has canceled"
+    with scenarios, test_tabs {
+  play(() => {
+    (Passed { club, anns, bos, .. }, cy) = (Passed(), joined("Cy"))
+    cys = club.approved(cy, 2, 2)
+    for id in [copy cys, copy anns, bos, anns] { club.pass_on(id) }
+    cy.send(Server.trips.cancel(cys))
+    club.take_back(1)
+    wait(24h, jumps: 2)
+
+    tab = club.warden.open_tab("/register/{club.hut_id}")
+    tab.click("Correct the register")
+    expect tab.texts(css("dialog fieldset label")) == [
+      "The 2nd code, to be set by Cy's party on Tue 2 Mar 2027, "
+        + "or by Ann's party on Sat 6 – Sun 7 Mar 2027, "
+        + "or by Bo's party on Sat 13 – Sun 14 Mar 2027",
+    ]
+    club.correct(1)
+    expect club.standing().code_since == march(2)
   })
 }

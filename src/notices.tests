@@ -12,12 +12,12 @@ import ./records
 import ./codes
 
 // Waits for any mail that's queued, so that it isn't taken for a later step's.
-fn quiet_moment() -> Checkpoint {
+pub fn quiet_moment() -> Checkpoint {
   wait(10s)
   checkpoint()
 }
 
-fn news_for(name: Str, since: Checkpoint) -> List<News> {
+pub fn news_for(name: Str, since: Checkpoint) -> List<News> {
   wait(10s)
   since.outgoing_calls("MAIL {name}@example.com").map(call => {
     text = last_as_reply([call]).body
