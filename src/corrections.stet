@@ -4,6 +4,7 @@ import time { Date }
 import server/backend { Staff, Tx }
 import ./access
 import ./model/calendar
+import ./model/lock { Code, Lock }
 import ./notices
 import ./state { State }
 import ./vault
@@ -28,6 +29,17 @@ export mutation correct(
       and after.confirmed() == number
       and vault.digits_of(db, hut_id).get(number)?.size == after.dials
       and after.corrections.last()?.reason == reason
+  }
+
+  // If a party may have put that code on the lock, parties get it from now on, whoever is out. Only
+  // an old screen or an open change of another length can hold that up.
+  claim if (old db).huts.row(hut_id) is not none
+      and (old db).locks.row(hut_id) is some(before)
+      and before.codes.get(number) is some(code)
+      and may_have_been_set(old db, code, calendar.day_of(old tx.now))
+      and replaced.value == before.confirmed()
+      and fits_any_open_change(old db, hut_id, before, number) {
+    db.locks.row(hut_id)?.may_open_with(number) == true
   }
 
   _ = access.hut(db, hut_id)
@@ -58,12 +70,25 @@ export mutation correct(
 spec fn may_correct(db: State, hut_id: Str, replaced: Int, number: Int, today: Date) -> Bool {
   saved = db.locks.row(hut_id) else return false
   code = saved.codes.get(number) else return false
-  digits = vault.digits_of(db, hut_id)
   db.huts.row(hut_id) is not none
     and replaced == saved.confirmed()
     and not saved.may_open_with(number)
-    and code.possible_from <= today
-    and every open, other in saved.codes {
-      other.outcome() != :unconfirmed or digits.get(open)?.size == digits.get(number)?.size
-    }
+    and (code.possible_from <= today or may_have_been_set(db, code, today))
+    and fits_any_open_change(db, hut_id, saved, number)
+}
+
+// Whether the first day has come of any party that ever had this code to set.
+spec fn may_have_been_set(db: State, code: Code, today: Date) -> Bool {
+  any trip_id: Text {
+    code.progress_for(trip_id) is not none
+      and db.trips.row(trip_id) is some(carrier)
+      and carrier.plan.first_day <= today
+  }
+}
+
+spec fn fits_any_open_change(db: State, hut_id: Str, saved: Lock, number: Int) -> Bool {
+  digits = vault.digits_of(db, hut_id)
+  every open, other in saved.codes {
+    other.outcome() != :unconfirmed or digits.get(open)?.size == digits.get(number)?.size
+  }
 }

@@ -114,6 +114,21 @@ pub fn Logbook.have_everyone_look_again(edit self, hut: Int) {
   }
 }
 
+// The first day on which a code may have been on the lock. If it's there though its last party said
+// no, any party that had it may have set it.
+pub fn Logbook.since(self, code: Issued) -> Int {
+  var day = code.since
+  if code.reported == false {
+    for trip in code.passed_from { day = min(day, @outings[trip].first) }
+  }
+
+  day
+}
+
+pub fn Logbook.can_correct_to(self, hut: Int, code: Issued) -> Bool {
+  not @padlocks[hut].working().has(code) and @since(code) <= @today
+}
+
 // What a member of the party is told of the codes for that trip.
 pub fn Logbook.reply_for(self, outing: Outing, who: Int) -> Codes? {
   if not outing.is_on(@today) { return none }
@@ -192,7 +207,7 @@ pub fn Logbook.is_counted(self, who: Int, hut: Int) -> Bool {
   for outing in @past_outings(who, hut) {
     for code in @padlocks[hut].working() {
       if outing.was_shown(code.digits) { return true }
-      for day in code.since..=@today {
+      for day in @since(code)..=@today {
         if outing.was_there_on(day) { return true }
       }
     }

@@ -397,7 +397,7 @@ fn Season.record_own(edit self, hut: Int) {
   (padlock, digits) = (copy @book.padlocks[hut], @some_digits())
   day = max(1, @book.today + 1 - @dice.below(4))
   reply = @client(warden).post_call(Server.changes.record_own(padlock.hut_id, digits, march(day)))
-  is_allowed = padlock.can_take(digits) and padlock.working()[0].since <= day <= @book.today
+  is_allowed = padlock.can_take(digits) and @book.since(padlock.working()[0]) <= day <= @book.today
   if @went_ahead(:record_own, reply, is_allowed) {
     issued = padlock.issued + [Issued { digits, since: day, carrier: none, was_set: true }]
     @book.padlocks[hut] = Padlock {
@@ -422,8 +422,7 @@ fn Season.correct(edit self, hut: Int) {
     Server.corrections.correct(padlock.hut_id, Seen.of(confirmed), number, "I tried it.")
   )
 
-  code = padlock.issued[number]
-  is_choice = not working.has(code.digits) and code.since <= @book.today
+  is_choice = @book.can_correct_to(hut, padlock.issued[number])
   if not @went_ahead(:correct, reply, who == warden and is_choice) { return }
 
   edit corrected = @book.padlocks[hut]
@@ -487,7 +486,7 @@ fn Season.check_ranking(self) {
     padlock = @book.padlocks[hut]
     (
       everyone.count(who => @book.is_counted(who, hut)),
-      march(padlock.working()[0].since),
+      march(@book.since(padlock.working()[0])),
       copy padlock.hut_id,
     )
   })
@@ -513,6 +512,18 @@ fn Season.check_knowers(self, hut: Int) {
   }
 }
 
+// Whatever a party may have put on the lock, parties get it or a warden can pick it.
+fn Season.check_choices(self, hut: Int) {
+  padlock = @book.padlocks[hut]
+  choices = @client(warden).send(Server.records.other_codes(padlock.hut_id)).map(it => it.number)
+  for number, code in padlock.issued {
+    may_be_set = code.carrier is some(last)
+      and (code.passed_from + [last]).any(trip => @book.outings[trip].first <= @book.today)
+    if may_be_set { expect padlock.working().has(code) or choices.has(number) }
+    expect choices.has(number) == @book.can_correct_to(hut, code)
+  }
+}
+
 test "the server agrees with a logbook, nobody is locked out, and nobody is overlooked"
     with scenarios {
   set_time_limit(5m)
@@ -530,7 +541,11 @@ test "the server agrees with a logbook, nobody is locked out, and nobody is over
       }
 
       season.check_ranking()
-      for hut in 0..2 { season.check_knowers(hut) }
+      for hut in 0..2 {
+        season.check_knowers(hut)
+        season.check_choices(hut)
+      }
+
       season.check_member(step % names.size)
     }
 
