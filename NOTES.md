@@ -1,7 +1,7 @@
 # Notes
 
 ## Open questions
-- **Should a change be passed on once its party's first day has come?** The ticket says "an unconfirmed change", but today that's refused. They may have set it by then, and the new party could hand it back or cancel, which would drop a code that's on the lock with no report. Someone has to report on it first, and the next party then gets a new combination.
+None.
 
 ## Rules that always hold
 Who may see and do what:
@@ -42,9 +42,10 @@ Lock changes:
 - A change that may be on the lock is never dropped without someone saying how it went.
 - A report stands until a warden reopens it or corrects the register.
 - Until a canceled trip's first day, its change can't be reopened.
-- Every change, even one that was taken back, goes by the first day of the last party to have it, as their trip now stands.
+- Reports and reopenings go by the first day of the last party to have the change, as their trip now stands, even if it was taken back.
 
 Corrections:
+- If a party may have put a code on the lock, a warden can always get that code to the next party.
 - Only a warden corrects the register, and a correction erases no history and drops no unconfirmed change.
 - After a correction, parties get the corrected code and every past visitor who knows it counts, until another code is confirmed.
 
@@ -78,8 +79,8 @@ Corrections:
 - Canceling a trip before its first day ends its change as not set. After that, the change waits for a report.
 - A warden can reopen the latest report, which makes the change unconfirmed again. Everyone who had revealed a code then has to look again, unless the reopening is from before this rule. A warden can also record a change that they made in person.
 - To correct the register, a warden picks which of the hut's codes is really on the lock, and gives a reason that isn't blank. Like any note, it has up to 500 characters. The choices say when and by whom each code was to be set, and show no digits.
-- They may pick a retired code, or one that ended as not set once its party's first day has come, but not the confirmed code or an unconfirmed one.
-- That code becomes the confirmed one, with its original age and its number of dials, and the one that it replaces stops working. Everyone who had revealed a code has to look again, even if they once saw this one.
+- They may pick a retired code, or one that ended as not set once the first day of any party that had it has come, but not the confirmed code or an unconfirmed one. That goes by their trips as they now stand, even a canceled one, and the choice names each of those parties, the earliest first.
+- That code becomes the confirmed one, with its number of dials, and the one that it replaces stops working. One that ended as not set dates from the earliest of those first days, and one that was reported as set keeps its original age. Everyone who had revealed a code has to look again, even if they once saw this one.
 - An unconfirmed change stays open through a correction, with the corrected code as its old code. If the two differ in length, the correction is refused until that change has ended.
 - A correction is refused if another code was confirmed after the warden's screen was drawn. They can send it again once they've seen that.
 - A correction counts as a confirmation, and another can follow it. It overrules earlier reports, which stay in the history but can't be reopened. Later reports can be. The history shows who corrected it, to which code, when and why.

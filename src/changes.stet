@@ -230,7 +230,7 @@ export mutation record_own(
   }
 
   saved = db.lock_of(hut_id)
-  last_change = saved.codes[saved.confirmed()].possible_from
+  last_change = db.code_since(saved, saved.confirmed())
   if day < last_change {
     fail calls.invalid("The hut has a later code, from {days.day(last_change)}.", field: "day")
   }

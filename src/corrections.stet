@@ -48,7 +48,7 @@ export mutation correct(
     saved.confirmed(),
     message: "Another code has just been confirmed. Check the lock's history first.",
   )
-  if not saved.can_correct_to(number, calendar.day_of(tx.now)) {
+  if not can_pick(db, saved, number, calendar.day_of(tx.now)) {
     fail calls.invalid(
       "Choose a retired code, or one that ended as not set and whose first day has come.",
       field: "number",
@@ -65,6 +65,12 @@ export mutation correct(
 
   db.locks.put(hut_id, saved.corrected_to(number, dials, tx.user_id, tx.now, reason))
   notices.warn_out_of_date(db, edit tx, hut_id)
+}
+
+// A retired code's first day has always come.
+pub fn can_pick(db: State, saved: Lock, number: Int, today: Date) -> Bool {
+  code = saved.codes.get(number) else return false
+  number != saved.confirmed() and code.outcome() != :unconfirmed and db.earliest_day(code) <= today
 }
 
 spec fn may_correct(db: State, hut_id: Str, replaced: Int, number: Int, today: Date) -> Bool {

@@ -5,6 +5,7 @@ import server/backend { Now, Staff }
 import ./access
 import ./account
 import ./changes
+import ./corrections
 import ./model/calendar
 import ./model/knowledge
 import ./model/lock { Code, Correction, Entry, Lock, Outcome }
@@ -44,14 +45,14 @@ fn visitors_who_know(
   number: Int,
   today: Date,
 ) -> List<Knower> {
-  code = db.lock_of(hut_id).codes[number]
+  since = db.code_since(db.lock_of(hut_id), number)
   visits = register.visits(db, warden, hut_id, number)
   leavers = knowledge.departures_knowing(visits, number).map(it => {
     name = account.name_of(db, it.member_id)
     Knower { id: it.member_id, name, reason: :left_party, day: it.day }
   })
 
-  leavers + visits.filter(visit => visit.knows(code, today)).flat_map(visit => {
+  leavers + visits.filter(visit => visit.knows(since, today)).flat_map(visit => {
     (reason, day) = reason_from(visit.trip, today)
     visit.trip.party().map(id => Knower { id, name: account.name_of(db, id), reason, day })
   })
@@ -78,20 +79,29 @@ fn wardens_who_know(db: State, hut_id: Str, number: Int) -> List<Knower> {
 // Who was to set a code. The first was already on the lock when a warden added the hut.
 pub type Setter = nobody | warden | party
 
-// What tells one code from another, without its digits. `name` is the warden's or the leader's.
-pub data Origin { key number: Int, setter: Setter, name: Text, first_day: Date, last_day: Date }
+// When someone could have set a code. `name` is the warden's or the leader's.
+pub data Turn { name: Text, first_day: Date, last_day: Date }
+
+// What tells one code from another, without its digits. The earliest turn comes first.
+pub data Origin { key number: Int, setter: Setter, turns: List<Turn> }
 
 fn origin(db: State, saved: Lock, number: Int) -> Origin {
   code = saved.codes[number]
-  first_day = code.possible_from
-  if db.carrier_of(code) is some(carrier) {
-    name = leader_name(db, code.carrier_id)
-    return Origin { number, setter: :party, name, first_day, last_day: carrier.plan.last_day }
+  if code.carrier_id is some(last_id) {
+    ids: List<Text> = if code.outcome() == :not_set { code.carrier_ids() } else { [last_id] }
+    turns = Set.of(ids).map(id => turn_of(db, id)).sorted_by(it => it.first_day)
+    return Origin { number, setter: :party, turns }
   }
 
   setter: Setter = if number == 0 { :nobody } else { :warden }
-  name = account.name_of(db, code.latest.author_id)
-  Origin { number, setter, name, first_day, last_day: first_day }
+  (name, day) = (account.name_of(db, code.latest.author_id), code.possible_from)
+  Origin { number, setter, turns: [Turn { name, first_day: day, last_day: day }] }
+}
+
+fn turn_of(db: State, trip_id: Str) -> Turn {
+  plan = db.trips.get(trip_id)?.plan else panic("a trip is never deleted")
+  name = account.name_of(db, plan.leader_id)
+  Turn { name, first_day: plan.first_day, last_day: plan.last_day }
 }
 
 // The codes that the register could be corrected to, with the newest first.
@@ -100,7 +110,7 @@ export query other_codes(_: Staff, now: Now, db: State, hut_id: Text) -> List<Or
   saved = db.lock_of(hut_id)
   var choices = List<Origin>()
   for number in reverse 0..saved.codes.size {
-    if saved.can_correct_to(number, calendar.day_of(now)) {
+    if corrections.can_pick(db, saved, number, calendar.day_of(now)) {
       choices.push(origin(db, saved, number))
     }
   }

@@ -96,7 +96,7 @@ fn standing(db: State, warden: Staff, hut_id: Str, today: Date) -> Standing {
     dials: lock.dials,
     past_visitors: visitor_count(db, warden, hut_id, today),
     code_number: lock.confirmed(),
-    code_since: lock.codes[lock.confirmed()].possible_from,
+    code_since: db.code_since(lock, lock.confirmed()),
     change: open_change(db, warden, hut_id, today),
     parties: parties.sorted_by(it => it.first_day),
   }
@@ -141,8 +141,13 @@ fn past_visitors(db: State, warden: Staff, hut_id: Str, number: Int, today: Date
     result.has(id) == knows_from_a_trip(id, db, hut_id, number, today)
   }
 
-  code = db.lock_of(hut_id).codes[number]
-  knowledge.everyone_counted(visits(db, warden, hut_id, number), number, code, today)
+  since = db.code_since(db.lock_of(hut_id), number)
+  counted = knowledge.everyone_counted(visits(db, warden, hut_id, number), number, since, today)
+  prove every id: Text {
+    counted.has(id) == knows_since(id, db, hut_id, number, since, today)
+  }
+
+  counted
 }
 
 // Every trip to the hut, and whether its party has revealed that code.
@@ -191,7 +196,19 @@ spec fn is_counted(id: Str, db: State, hut_id: Str, today: Date) -> Bool {
 
 spec fn knows_from_a_trip(id: Str, db: State, hut_id: Str, number: Int, today: Date) -> Bool {
   lock = db.locks.row(hut_id) else return false
-  code = lock.codes.get(number) else return false
+  any since: Date {
+    db.may_date_from(lock, number, since) and knows_since(id, db, hut_id, number, since, today)
+  }
+}
+
+spec fn knows_since(
+  id: Str,
+  db: State,
+  hut_id: Str,
+  number: Int,
+  since: Date,
+  today: Date,
+) -> Bool {
   any trip_id: Text {
     db.trips.row(trip_id) is some(trip)
       and trip.plan.hut_id == hut_id
@@ -199,7 +216,7 @@ spec fn knows_from_a_trip(id: Str, db: State, hut_id: Str, number: Int, today: D
         or knowledge.has_left_knowing(
           id,
           Visit { trip, has_seen: db.party_knows(trip_id, trip, number) },
-          code,
+          since,
           today,
         ))
   }
@@ -207,8 +224,8 @@ spec fn knows_from_a_trip(id: Str, db: State, hut_id: Str, number: Int, today: D
 
 // Nobody leaves the count while the code that they know may be on the lock, however long it's been.
 // The first three requirements are the store's rules for one change. The last two follow from its
-// rules: a code is only revealed for an approved trip, which never becomes a request again, and a
-// trip is canceled on the day that it says.
+// rules: a code is only revealed for an approved trip or handed to one, which never becomes a
+// request again, and a trip is canceled on the day that it says.
 pub proof fn a_visitor_keeps_counting(
   before: State,
   after: State,
@@ -230,9 +247,13 @@ pub proof fn a_visitor_keeps_counting(
   }
 
   require actor.keeps_lock_history(before.locks.row(hut_id), after.locks.row(hut_id))
+    and actor.keeps_corrections(before.locks.row(hut_id), after.locks.row(hut_id))
+    and actor.passes_on_in_time(before.locks.row(hut_id), after.locks.row(hut_id))
+    and transitions.reverses_no_report(before.locks.row(hut_id), after.locks.row(hut_id))
   require every trip_id: Text {
-    if before.trips.row(trip_id) is some(trip) and before.party_knows(trip_id, trip, number) {
-      trip.status != :requested
+    if before.trips.row(trip_id) is some(trip) and trip.status == :requested {
+      not before.party_knows(trip_id, trip, number)
+        and before.locks.row(hut_id)?.codes.get(number)?.progress_for(trip_id) is none
     }
   }
 
@@ -245,6 +266,37 @@ pub proof fn a_visitor_keeps_counting(
       and after.locks.row(hut_id) is some(lock)
       and lock.may_open_with(number) {
     is_counted(id, after, hut_id, actor.today)
+  }
+
+  (some(was), some(now)) = (before.locks.row(hut_id), after.locks.row(hut_id)) else return
+  (some(old_code), some(new_code)) = (was.codes.get(number), now.codes.get(number)) else return
+
+  // A day that the code may date from stays one, once it has come.
+  if old_code.outcome() == :not_set and was.is_contradicted(number) {
+    prove new_code.outcome() == :not_set and now.is_contradicted(number)
+    prove every trip_id: Text {
+      old_code.progress_for(trip_id) is none or new_code.progress_for(trip_id) is not none
+    }
+  }
+
+  prove every since: Date {
+    if since <= actor.today and before.may_date_from(was, number, since) {
+      after.may_date_from(now, number, since)
+    }
+  }
+
+  prove after.may_date_from(now, number, new_code.possible_from)
+  prove every since: Date {
+    if earlier_day <= actor.today and knows_since(id, before, hut_id, number, since, earlier_day) {
+      knows_since(
+        id,
+        after,
+        hut_id,
+        number,
+        if since <= actor.today { since } else { new_code.possible_from },
+        actor.today,
+      )
+    }
   }
 }
 

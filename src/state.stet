@@ -87,6 +87,47 @@ pub fn State.lock_of(self, hut_id: Str) -> Lock {
 
 pub fn State.carrier_of(self, code: Code) -> Trip? { @trips.get(try code.carrier_id) }
 
+// The earliest first day of the parties that have had this code to set, as their trips now stand. A
+// party may not have heard that it was passed on.
+pub fn State.earliest_day(self, code: Code) -> time.Date {
+  claim every day: time.Date {
+    (result <= day)
+      == (code.possible_from <= day or any id: Text {
+        code.progress_for(id) is not none
+          and @trips.row(id) is some(carrier)
+          and carrier.plan.first_day <= day
+      })
+  }
+
+  first_days = code.carrier_ids().filter_map(id => @trips.get(id)?.plan.first_day)
+  min(code.possible_from, first_days.min() else code.possible_from)
+}
+
+// The day that a code's age goes by, and who has stayed since. If a correction found it on the lock
+// after it ended as not set, any party that had it may have put it there.
+pub fn State.code_since(self, saved: Lock, number: Int) -> time.Date {
+  claim @may_date_from(saved, number, result)
+  claim every day: time.Date {
+    if @may_date_from(saved, number, day) { result <= day }
+  }
+
+  code = saved.codes[number]
+  if code.outcome() == :not_set and saved.is_contradicted(number) {
+    @earliest_day(code)
+  } else {
+    code.possible_from
+  }
+}
+
+pub spec fn State.may_date_from(self, saved: Lock, number: Int, day: time.Date) -> Bool {
+  code = saved.codes.get(number) else return false
+  was_found = code.outcome() == :not_set and saved.corrections.any(it => it.number == number)
+  day == code.possible_from
+    or (was_found and any id: Text {
+      code.progress_for(id) is not none and @trips.row(id)?.plan.first_day == day
+    })
+}
+
 // Whether a trip, its proposal or its history has this member's name to show.
 pub fn State.is_named_by_a_trip(self, member_id: Str) -> Bool {
   proposed = @trips.all().values().filter_map(it => it.proposal)

@@ -41,13 +41,19 @@ pub view CorrectButton(standing: Standing, choices: [Origin]) {
 
 // One party may have been handed several codes, so this also says which of the hut's it was.
 pub fn describe_code(origin: Origin) -> Text {
-  how = match origin.setter {
-    :nobody => "on the lock when {origin.name} added the hut"
-    :warden => "recorded by {origin.name} as set in person"
-    :party => "to be set by {origin.name}'s party"
+  var text = "{ordinal(origin.number + 1)} code"
+  for i, turn in origin.turns {
+    how = match origin.setter {
+      :nobody => "on the lock when {turn.name} added the hut"
+      :warden => "recorded by {turn.name} as set in person"
+      :party if i == 0 => "to be set by {turn.name}'s party"
+      :party => "or by {turn.name}'s party"
+    }
+
+    text.add(", {how} on {days.span(turn.first_day, turn.last_day)}")
   }
 
-  "{ordinal(origin.number + 1)} code, {how} on {days.span(origin.first_day, origin.last_day)}"
+  text
 }
 
 fn ordinal(n: Int) -> Text {

@@ -20,36 +20,37 @@ pub fn last_day_there(visit: Trip, today: Date) -> Date? {
 }
 
 // A party that was at the hut needn't have revealed its code, since an open padlock shows it.
-pub fn Visit.knows(self, code: Code, today: Date) -> Bool {
-  @has_seen or (last_day_there(@trip, today) is some(day) and code.possible_from <= day)
+// Here and below, `since` is the first day on which the code may have been on the lock.
+pub fn Visit.knows(self, since: Date, today: Date) -> Bool {
+  @has_seen or (last_day_there(@trip, today) is some(day) and since <= day)
 }
 
 // The ids of the people who know the code from a trip that's over or off.
-pub fn past_visitors(visits: [Visit], code: Code, today: Date) -> Set<Text> {
+pub fn past_visitors(visits: [Visit], since: Date, today: Date) -> Set<Text> {
   claim every id: Text {
     result.has(id) == (any visit in visits {
-      visit.trip.includes(id) and not visit.trip.is_on(today) and visit.knows(code, today)
+      visit.trip.includes(id) and not visit.trip.is_on(today) and visit.knows(since, today)
     })
   }
 
   // The same, in words that share nothing with the code.
   claim every id: Text {
-    result.has(id) == (any visit in visits { has_left_knowing(id, visit, code, today) })
+    result.has(id) == (any visit in visits { has_left_knowing(id, visit, since, today) })
   }
 
-  past = visits.filter(visit => not visit.trip.is_on(today) and visit.knows(code, today))
+  past = visits.filter(visit => not visit.trip.is_on(today) and visit.knows(since, today))
   Set.of(past.flat_map(visit => visit.trip.party()))
 }
 
 // The past visitors, and those who came off a party that knew the code, which has this number.
-pub fn everyone_counted(visits: [Visit], number: Int, code: Code, today: Date) -> Set<Text> {
+pub fn everyone_counted(visits: [Visit], number: Int, since: Date, today: Date) -> Set<Text> {
   claim every id: Text {
     result.has(id) == (any visit in visits {
-      visit.trip.was_left_knowing(id, number) or has_left_knowing(id, visit, code, today)
+      visit.trip.was_left_knowing(id, number) or has_left_knowing(id, visit, since, today)
     })
   }
 
-  var counted = past_visitors(visits, code, today)
+  var counted = past_visitors(visits, since, today)
   counted.add_all(Set.of(departures_knowing(visits, number).map(it => copy it.member_id)))
   counted
 }
@@ -66,13 +67,13 @@ pub fn departures_knowing(visits: [Visit], number: Int) -> List<Departure> {
 
 // Whether someone stayed while the code may have been on the lock, or their party was told it for a
 // trip that they no longer need it for.
-pub spec fn has_left_knowing(id: Str, visit: Visit, code: Code, today: Date) -> Bool {
+pub spec fn has_left_knowing(id: Str, visit: Visit, since: Date, today: Date) -> Bool {
   plan = visit.trip.plan
   if plan.leader_id != id and not plan.companion_ids.has(id) { return false }
 
   match visit.trip.status {
-    :approved => plan.last_day < today and (visit.has_seen or code.possible_from <= plan.last_day)
-    :canceled(day) => visit.has_seen or (plan.first_day <= day and code.possible_from <= day)
+    :approved => plan.last_day < today and (visit.has_seen or since <= plan.last_day)
+    :canceled(day) => visit.has_seen or (plan.first_day <= day and since <= day)
     :requested | :declined | :withdrawn => visit.has_seen
   }
 }

@@ -21,7 +21,7 @@ pub data Entry {
 
 pub data Code {
   carrier_id: Text?,    // The last trip that was to set it, or none if it was already on the lock.
-  possible_from: Date,  // The first day on which it may have been on the lock.
+  possible_from: Date,  // That trip's first day, or the day that a warden gave for it.
   latest: Entry,
   earlier: List<Entry> = [],
 }
@@ -30,6 +30,16 @@ pub fn Code.outcome(self) -> Outcome { @latest.outcome }
 
 // This goes up each time that a change ends, is reopened or is passed on.
 pub fn Code.revision(self) -> Int { @earlier.size }
+
+// The ids of the trips whose parties have had it to set. One that had it twice is there twice.
+pub fn Code.carrier_ids(self) -> List<Text> {
+  claim every id: Text { result.has(id) == (@progress_for(id) is not none) }
+
+  var ids = @earlier.filter_map(entry => entry.passing?.from_id)
+  if @latest.passing is some(passing) { ids.push(passing.from_id) }
+  if @carrier_id is some(id) { ids.push(id) }
+  ids
+}
 
 // How a change stands for one party that was given it.
 pub type Progress = unconfirmed | set | not_set | passed_on
@@ -205,12 +215,6 @@ pub fn Lock.with_first_day(self, trip_id: Str, day: Date) -> Lock {
 
   // allow(slow-guard): as a `where`, this is also tested of what's read back from the disk.
   Lock { ..self, codes }
-}
-
-// A retired code's first day has always come.
-pub fn Lock.can_correct_to(self, number: Int, today: Date) -> Bool {
-  code = @codes.get(number) else return false
-  number != @confirmed() and code.outcome() != :unconfirmed and code.possible_from <= today
 }
 
 // `dials` is how many that code takes.
