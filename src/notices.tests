@@ -1,4 +1,4 @@
-import test_tabs
+import test_tabs { css }
 import server/scenarios { Checkpoint, TestClient, checkpoint, last_as_reply, set_peer, wait }
 import ./account { joined, signed_in }
 import ./club { Club, ask, revealed, terms_of }
@@ -390,5 +390,46 @@ test "held-up mail isn't about a proposal that has gone, or a party that its rea
     wait(1h)
     expect news_for("bo", since) == [] and news_for("wiremu", since) == []
     expect news_for("cy", since).sorted_by(news => Int(news)) == [:approved, :carrying, :added]
+  })
+}
+
+// ## A party whose companion has gone
+
+fn badge_of_last_party(club: Club) -> Text? {
+  club.warden.open_tab("/register/{club.hut_id}").texts(css(".parties .badge")).last()
+}
+
+test "a party is warned even if the one who revealed its code has gone" with scenarios, test_tabs {
+  (has_looked, is_dropped, is_wardens_own) =
+    (each(true, false), each(true, false), each(true, false))
+  play(() => {
+    (club, ann, (bo, bo_id)) = (Club(), joined("Ann"), invited("Bo"))
+    (anns, cys) =
+      (club.approved(ann, 13, 14, companion_ids: [bo_id]), club.approved(joined("Cy"), 6, 7))
+    if has_looked { _ = revealed(bo, anns) }
+    before = quiet_moment()
+    if is_dropped {
+      ask(ann, anns, terms_of(13, 14))
+      club.approve_change(anns)
+    } else {
+      bo.send(Server.amendments.leave(anns))
+    }
+
+    for name in ["ann", "bo"] { expect not news_for(name, before).has(:look_again) }
+    expect badge_of_last_party(club) == "Hasn't looked yet"
+
+    since = quiet_moment()
+    if is_wardens_own {
+      club.warden.send(Server.changes.record_own(club.hut_id, "2958", march(1)))
+    } else {
+      club.hand_out(cys, "2958")
+    }
+
+    expect news_for("ann", since) == if has_looked { [:look_again] } else { [] }
+    expect news_for("bo", since) == []
+    expect badge_of_last_party(club)
+      == if has_looked { "Needs to look again" } else { "Hasn't looked yet" }
+    _ = revealed(ann, anns)
+    expect badge_of_last_party(club) == "Up to date"
   })
 }
