@@ -145,6 +145,11 @@ pub fn Logbook.reply_for(self, outing: Outing, who: Int) -> Codes? {
 }
 
 pub fn Logbook.readiness(self, outing: Outing) -> Readiness {
+  // First, as if nobody had come off the party.
+  is_short = outing.looked.is_empty()
+    or @padlocks[outing.hut].working().any(code => not outing.was_shown(code.digits))
+  if is_short and not outing.shown.is_empty() { return :out_of_date }
+
   if not outing.shown.any(it => outing.party.has(it.0)) { return :not_looked }
   has_all = @padlocks[outing.hut].working().all(code => outing.was_shown_to_those_left(code.digits))
   if has_all and outing.party.any(who => outing.looked.has(who)) { :ready } else { :out_of_date }

@@ -1,3 +1,4 @@
+import random { Rng }
 import test_tabs { css }
 import server/scenarios { Checkpoint, TestClient, checkpoint, last_as_reply, set_peer, wait }
 import ./account { joined, signed_in }
@@ -431,5 +432,62 @@ test "a party is warned even if the one who revealed its code has gone" with sce
       == if has_looked { "Needs to look again" } else { "Hasn't looked yet" }
     _ = revealed(ann, anns)
     expect badge_of_last_party(club) == "Up to date"
+  })
+}
+
+// What a warden can do to a lock.
+type LockStep = hand_out | take_back | reopen | record_own | correct
+
+// It may be refused, since the lock isn't in a state for it.
+fn try_lock_step(club: Club, carrier: Str, edit dice: Rng) {
+  (warden, hut_id) = (club.warden, club.hut_id)
+  newest = warden.send(Server.records.history(hut_id)).map(it => it.number).max() else 0
+  digits = "{2958 + newest}"
+  _ = match LockStep.all[dice.below(LockStep.all.size)] {
+    :hand_out => club.hand_out(carrier, digits)
+    :take_back => club.take_back(newest)
+    :reopen => warden.send(Server.changes.reopen(hut_id, newest))
+    :record_own => warden.send(Server.changes.record_own(hut_id, digits, march(1)))
+    :correct => club.correct(dice.below(newest + 1))
+  } catch refusal {
+    expect refusal.kind is :invalid | :not_found
+  }
+}
+
+// Three parties do the same things, but Bo leaves Ann's, Ed stays in Di's, and Flo goes alone.
+test "a party has to look again whenever it would have, had its leaver stayed" with scenarios {
+  set_time_limit(2m)
+  seed = each(0..16)
+  play(() => {
+    (club, (bo, bo_id), (ed, ed_id)) = (Club(), invited("Bo"), invited("Ed"))
+    leaders = ["Ann", "Di", "Flo"].map(name => joined(name))
+    ids = [
+      club.approved(leaders[0], 13, 13, companion_ids: [bo_id]),
+      club.approved(leaders[1], 14, 14, companion_ids: [ed_id]),
+      club.approved(leaders[2], 15, 15),
+    ]
+
+    carrier = club.approved(club.warden, 20, 20)
+    var dice = random.new(seed)
+    leaving_step = 1 + dice.below(8)
+    for step in 0..20 {
+      if step == leaving_step { bo.send(Server.amendments.leave(ids[0])) }
+      since = quiet_moment()
+      if step < leaving_step and dice.chance(0.5) {
+        _ = (revealed(bo, ids[0]), revealed(ed, ids[1]))
+      } else if dice.chance(0.1) {
+        for i, leader in leaders { _ = revealed(leader, ids[i]) }
+      } else {
+        try_lock_step(club, carrier, edit dice)
+      }
+
+      if step < leaving_step { continue }
+      [left, stayed, alone, _] = club.standing().parties.map(it => it.readiness) else panic("four")
+      expect left == if stayed is :out_of_date { stayed } else { alone }
+      [anns, dis, flos] =
+        ["ann", "di", "flo"].map(name => news_for(name, since)) else panic("three")
+      expect anns == if dis.is_empty() { flos } else { dis }
+      expect news_for("bo", since) == []
+    }
   })
 }

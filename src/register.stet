@@ -7,6 +7,7 @@ import ./changes { Errand }
 import ./huts { ListedHut }
 import ./model/calendar
 import ./model/knowledge { Visit }
+import ./model/lock { Lock }
 import ./model/trip { Trip }
 import ./state { Look, State }
 import ./transitions { Actor }
@@ -168,6 +169,23 @@ fn party(db: State, trip_id: Str, trip: Trip, today: Date) -> Party {
 }
 
 pub fn readiness(db: State, trip_id: Str, trip: Trip) -> Readiness {
+  // A party that was shown a code is warned while it lacks one that may be on the lock, whoever in
+  // it looked.
+  claim if db.locks.row(trip.plan.hut_id) is some(saved)
+      and (any number in 0..saved.codes.size { db.party_knows(trip_id, trip, number) })
+      and not knows_all_it_needs(db, saved, trip_id, trip) {
+    result == :out_of_date
+  }
+
+  // It's up to date exactly when those still in it have seen each working code, and one of them has
+  // looked since any correction or reopening.
+  claim db.locks.row(trip.plan.hut_id) is some(saved)
+    and (result == :ready)
+      == (trip.party().any(id => db.has_rechecked(trip.plan.hut_id, saved, id, trip_id))
+        and every number: Int {
+          if saved.may_open_with(number) { db.party_has_seen(trip_id, number) }
+        })
+
   lock = db.lock_of(trip.plan.hut_id)
   has_rechecked = trip.party().any(id => db.has_rechecked(trip.plan.hut_id, lock, id, trip_id))
   if has_rechecked and lock.working().all(number => db.party_has_seen(trip_id, number)) {
@@ -179,6 +197,18 @@ pub fn readiness(db: State, trip_id: Str, trip: Trip) -> Readiness {
   }
 
   :not_looked
+}
+
+// This counts the looks of those who have come off the party.
+spec fn knows_all_it_needs(db: State, saved: Lock, trip_id: Str, trip: Trip) -> Bool {
+  has_rechecked = any id: Text {
+    (trip.includes(id) or trip.departures.any(it => it.member_id == id))
+      and db.has_rechecked(trip.plan.hut_id, saved, id, trip_id)
+  }
+
+  has_rechecked and every number: Int {
+    if saved.may_open_with(number) { db.party_knows(trip_id, trip, number) }
+  }
 }
 
 // Whether just that many people are past visitors who know one of the hut's working codes.
