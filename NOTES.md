@@ -28,6 +28,7 @@ Changing a trip:
 Codes:
 - A member sees a hut's codes only for their own approved trip, and not after its last day.
 - While a change is unconfirmed, they get both the old code and the new one.
+- A party is told when a code that it was shown may no longer open the hut, whoever in it looked.
 - Nobody is shown a code without the register recording it, and that record is never erased.
 - Past visitors count as knowing the code until a change is confirmed.
 - No combination that a hut has ever had is accepted there as a new one, even one that was handed out and never set. A correction isn't a reuse.
@@ -75,7 +76,8 @@ Corrections:
 - The first party's page says that the change has gone to another party, however it then ends, until they're given it back or handed another. The lock's history keeps the hand-out, and has who passed it on, when, and from which party to which.
 - Passing a change on is refused, with the reason, if it has ended or changed hands since the warden's screen was drawn, even if it has since been reopened or passed back. Taking it back from such a screen still works, and tells the party that now has it.
 - Moving the first day of a party with an unconfirmed change can't be approved if another party that's out would stop a hand-out for that day. The refusal says who is out and until when.
-- Nobody can say that a code was set before the trip's first day, and a party can only say so if someone who's still in it has revealed it. Whether a party has looked, or is up to date, also goes by those still in it.
+- Nobody can say that a code was set before the trip's first day, and a party can only say so if someone who's still in it has revealed it.
+- Whenever a party would need to look again had its leavers stayed, it's mailed, and the warden sees that it needs to, until someone still in it reveals the codes. Otherwise, whether it has looked or is up to date goes by those still in it. A member's own reminder to look again goes by their own look.
 - Canceling a trip before its first day ends its change as not set. After that, the change waits for a report.
 - A warden can reopen the latest report, which makes the change unconfirmed again. Everyone who had revealed a code then has to look again, unless the reopening is from before this rule. A warden can also record a change that they made in person.
 - To correct the register, a warden picks which of the hut's codes is really on the lock, and gives a reason that isn't blank. Like any note, it has up to 500 characters. The choices say when and by whom each code was to be set, and show no digits.

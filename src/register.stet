@@ -13,7 +13,8 @@ import ./state { Look, State }
 import ./transitions { Actor }
 import ./trips
 
-// Which of the hut's working codes those who are still in a party have revealed.
+// Which of the hut's working codes a party has revealed. A look by someone who has come off it can
+// put it out of date, but can't make it ready.
 pub type Readiness = not_looked | out_of_date | ready
 
 pub data Party {
@@ -192,8 +193,13 @@ pub fn readiness(db: State, trip_id: Str, trip: Trip) -> Readiness {
     return :ready
   }
 
+  has_leaver_rechecked =
+    trip.departures.any(it => db.has_rechecked(trip.plan.hut_id, lock, it.member_id, trip_id))
+  knows_enough = (has_rechecked or has_leaver_rechecked)
+    and lock.working().all(number => db.party_knows(trip_id, trip, number))
   for number in 0..lock.codes.size {
     if db.party_has_seen(trip_id, number) { return :out_of_date }
+    if not knows_enough and trip.departures.any(it => it.known.has(number)) { return :out_of_date }
   }
 
   :not_looked
