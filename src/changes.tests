@@ -6,6 +6,7 @@ import ./account { joined, signed_in }
 import ./club { Club, ask, hut_named, revealed, terms_of }
 import ./main { play }
 import ./model/lock { march }
+import ./notices { news_for, quiet_moment }
 import ./people { invited }
 import ./codes
 import ./huts
@@ -591,5 +592,79 @@ test "the first screen says to look again just when the codes have changed, whoe
     tab = ann.open_tab("/")
     expect tab.is_visible("Look again") == (looks_before and not looks_after)
     expect tab.screen().contains("the lock at Kea Hut") == is_carrier
+  })
+}
+
+// ## Reopening while a party is out
+
+// Ann was handed 2958 for 6–7 March, and it has been taken back.
+fn taken_back() -> Club {
+  club = Club()
+  club.hand_out(club.approved(joined("Ann"), 6, 7), "2958")
+  club.take_back(1)
+  club
+}
+
+test "before its first day, a change isn't reopened while another party is out until then"
+    with scenarios, test_tabs {
+  set_time_limit(2m)
+  is_old_screen = each(true, false)
+  play(() => {
+    (club, cy) = (taken_back(), joined("Cy"))
+    cys = club.approved(cy, 2, 10)
+    _ = revealed(cy, cys)
+    if not is_old_screen { wait(48h, jumps: 2) }
+    tab = club.warden.open_tab("/register/{club.hut_id}")
+    if is_old_screen {
+      tab.set_network(:offline)
+      wait(48h, jumps: 2)
+    }
+
+    since = quiet_moment()
+    tab.click("Reopen")
+    tab.click("Reopen the change")
+    tab.set_network(:ok)
+    expect becomes_true(
+      20s,
+      () => tab.screen().contains(
+        "This change can't be reopened yet, since Cy's party is out until Wed 10 Mar 2027."
+      ),
+    )
+    expect news_for("ann", since) == [] and news_for("cy", since) == []
+    expect cy.send(Server.codes.for_trip(cys)) == some(:one("4071"))
+
+    tab.close()
+    wait(72h, jumps: 2)
+    club.warden.send(Server.changes.reopen(club.hut_id, 1))
+    expect revealed(cy, cys) == :both("4071", "2958")
+  })
+}
+
+test "a party that's back in time doesn't stop a reopening, and a second press is never refused"
+    with scenarios {
+  play(() => {
+    (club, cy) = (taken_back(), joined("Cy"))
+    cys = club.approved(cy, 2, 5)
+    wait(48h, jumps: 2)
+    club.warden.send(Server.changes.reopen(club.hut_id, 1))
+    expect revealed(cy, cys) == :both("4071", "2958")
+
+    ask(cy, cys, terms_of(2, 10))
+    club.approve_change(cys)
+    club.warden.send(Server.changes.reopen(club.hut_id, 1))
+  })
+}
+
+test "a party that's out stops a reopening by the last party's day, but not a correction"
+    with scenarios {
+  play(() => {
+    (club, cy) = (Passed().club, joined("Cy"))
+    cys = club.approved(cy, 8, 13)
+    club.take_back(1)
+    wait(24h * 7, jumps: 2)
+    expect club.warden.send(Server.changes.reopen(club.hut_id, 1)) fails e
+      and e.message.contains("Cy's party is out until Sat 13 Mar 2027")
+    club.correct(1)
+    expect revealed(cy, cys) == :one("2958")
   })
 }
