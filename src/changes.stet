@@ -428,7 +428,7 @@ spec fn may_hand_out(db: State, trip_id: Str, digits: Combination, today: Date) 
   saved = db.locks.row(carrier.plan.hut_id) else return false
   carrier.status == :approved
     and today <= carrier.plan.first_day
-    and not is_another_party_out(db, trip_id, carrier, today)
+    and not is_another_party_out(db, trip_id, carrier.plan.hut_id, carrier.plan.first_day, today)
     and saved.dials == digits.size
     and saved.codes.all(code => code.outcome() != :unconfirmed)
     and not vault.digits_of(db, carrier.plan.hut_id).has(digits)
@@ -454,17 +454,17 @@ spec fn may_pass_on(
     and next.plan.hut_id == hut_id
     and next.status == :approved
     and today <= next.plan.first_day
-    and not is_another_party_out(db, trip_id, next, today)
+    and not is_another_party_out(db, trip_id, hut_id, next.plan.first_day, today)
 }
 
-spec fn is_another_party_out(db: State, trip_id: Str, carrier: Trip, today: Date) -> Bool {
+spec fn is_another_party_out(db: State, trip_id: Str, hut_id: Str, until: Date, today: Date) -> Bool {
   any id: Text {
     id != trip_id
       and db.trips.row(id) is some(other)
       and other.status == :approved
-      and other.plan.hut_id == carrier.plan.hut_id
+      and other.plan.hut_id == hut_id
       and other.plan.first_day <= today
-      and carrier.plan.first_day <= other.plan.last_day
+      and until <= other.plan.last_day
   }
 }
 
@@ -486,6 +486,9 @@ spec fn may_reopen(db: State, hut_id: Str, number: Int, today: Date) -> Bool {
   number == saved.codes.size - 1
     and saved.corrections.all(correction => correction.overruled <= number)
     and (carrier.status == :approved or code.possible_from <= today)
+    and (code.outcome() == :unconfirmed
+      or code.possible_from <= today
+      or not is_another_party_out(db, trip_id, hut_id, code.possible_from, today))
 }
 
 // The one code that the hut has gained, if it has those digits and the others are as they were. The

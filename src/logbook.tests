@@ -189,6 +189,11 @@ pub fn Logbook.can_carry(self, outing: Outing) -> Bool {
   outing.fate == :approved and @today <= outing.first and not @is_anyone_out(outing, outing.first)
 }
 
+pub fn Logbook.can_reopen(self, code: Issued) -> Bool {
+  outing = @outings[code.carrier else return false]
+  not code.is_overruled and (code.was_set is none or outing.first <= @today or @can_carry(outing))
+}
+
 // What that trip's page says of the last change that its party had.
 pub fn Logbook.progress_for(self, trip: Int) -> Progress? {
   issued = @padlocks[@outings[trip].hut].issued

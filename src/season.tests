@@ -383,10 +383,7 @@ fn Season.report(edit self, hut: Int) {
 fn Season.reopen(edit self, hut: Int) {
   padlock = copy @book.padlocks[hut]
   reply = @client(warden).post_call(Server.changes.reopen(padlock.hut_id, padlock.issued.size - 1))
-  is_allowed = padlock.newest().carrier is some(trip)
-    and not padlock.newest().is_overruled
-    and not (@book.outings[trip].fate is :canceled(_) and @book.today < @book.outings[trip].first)
-  if @went_ahead(:reopen, reply, is_allowed) {
+  if @went_ahead(:reopen, reply, @book.can_reopen(padlock.newest())) {
     if padlock.newest().was_set is not none { @book.have_everyone_look_again(hut) }
     @book.padlocks[hut].say(none)
     @book.padlocks[hut].is_misreported = false

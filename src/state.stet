@@ -341,6 +341,15 @@ pub State is saved_state.Stored {
     )
     proved require kept_going
 
+    kept_parties_in = tx.keeps_rule(
+      "no party is sent to change the lock while another is out",
+      locks.all_changes(
+        before.locks,
+        (id, was, now) => actor.locks_nobody_out(after, id, was, now),
+      ),
+    )
+    proved require kept_parties_in
+
     kept_lookers = tx.keeps_rule(
       "a code is revealed only by a warden, or for one's own approved trip",
       looks.all_changes(before.looks, (look, _, _) => actor.may_look(before, look))

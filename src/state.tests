@@ -462,6 +462,37 @@ test "a change is only passed to a party that could be handed it, and goes by th
     == "a change is handed to an approved party for that hut, up to their first day"
 }
 
+const lockout_rule = "no party is sent to change the lock while another is out"
+
+// Di's party is out from 5 March until that day.
+fn with_party_out(last: Int) -> State {
+  var sample = with_later_trip()
+  sample.trips.insert("out", trip_of(["di"], 5, last, :approved))
+  sample
+}
+
+test "no change is handed out or passed on while another party is out until its first day" {
+  (last, is_passed) = (each(5, 6), each(true, false))
+  broken = rule_broken_in(with_party_out(last), "wiremu", 5, db => {
+    if is_passed {
+      db.locks.put("kea", passed("later", 6))
+    } else {
+      add_third_code(edit db, carried_by("approved", 6))
+    }
+  })
+
+  expect if last == 6 { broken == lockout_rule } else { broken is none }
+}
+
+test "a party that's out only stops a change being reopened before its first day" {
+  (last, day) = (each(5, 6), each(5, 6))
+  var before = with_party_out(last)
+  report(edit before, "wiremu", :not_set)
+  reopened = before.lock_of("kea").with_entry(entry_of(:unconfirmed)) else panic("refused")
+  broken = rule_broken_in(before, "wiremu", day, db => db.locks.put("kea", reopened))
+  expect if (last, day) == (6, 5) { broken == lockout_rule } else { broken is none }
+}
+
 fn may_record_look(user_id: Str, day: Int, member_id: Str, trip_id: Str) -> Bool {
   rule_broken(user_id, day, db => db.looks.put(("kea", 1, member_id, trip_id), Moment.epoch()))
     is none

@@ -249,6 +249,30 @@ pub fn Actor.hands_out_in_time(
   })
 }
 
+// A party that's out may have no signal, so no other is sent to change the lock before it's back.
+// Reopening a change once its first day has come only says what may be on the lock already.
+pub fn Actor.locks_nobody_out(
+  self,
+  db: State,
+  hut_id: Str,
+  old_lock: Lock?,
+  new_lock: Lock?,
+) -> Bool {
+  all_changed_codes(old_lock, new_lock, (number, code) => {
+    if code.outcome() != :unconfirmed { return true }
+
+    had_ended = old_lock?.codes.get(number) is some(was) and was.outcome() != :unconfirmed
+    if had_ended and code.possible_from <= @today { return true }
+
+    not db.trips.all_with_key(it => it.hut, hut_id).to_map().any((id, other) => {
+      code.carrier_id != id
+        and other.status == :approved
+        and other.plan.first_day <= @today
+        and code.possible_from <= other.plan.last_day
+    })
+  })
+}
+
 // Before its first day, nobody can say that a change was set, so it may only wait on a party that's
 // still going.
 pub fn Actor.opens_no_stranded_change(self, db: State, old_lock: Lock?, new_lock: Lock?) -> Bool {
