@@ -37,6 +37,8 @@ Lock changes:
 - Only a warden gives a hut a new combination.
 - A hut has at most one unconfirmed change.
 - A change isn't handed or passed to a party if another approved trip to that hut has begun, today included, and its last day is on or after that party's first.
+- Before its party's first day, a change isn't reopened if a party that's out would stop a hand-out to them.
+- A party that's out never stops the register from saying what may already be on the lock.
 - Only a warden passes a change on, and only before its party's first day.
 - Passing a change on doesn't alter which codes any party gets.
 - Only the party that has a change, or a warden, says how it went.
@@ -70,7 +72,7 @@ Corrections:
 - A combination has 3 to 6 digits, and one that's handed to a party has as many as the padlock has dials.
 - Two huts may have the same combination, and one hut's visitors aren't counted as knowing the other's.
 - A change can be handed to an approved party up to their first day. Before that day, they can hand it back or a warden can take it back.
-- If a party that's out stops another being handed a change, the dialog says who is out and until when, and an old screen is refused in the same words. The ranking's next party is the first that can be chosen. A party that's out never blocks a report, a reopening, a correction or a warden's own change.
+- If a party that's out stops another being handed a change, the dialog says who is out and until when, and an old screen is refused in the same words. The ranking's next party is the first that can be chosen. "Reopen" is still offered while a party that's out stops it, and its refusal says who is out and until when. A party that's out never blocks a report, a correction, a warden's own change, or a reopening from its party's first day on.
 - A party that's out may stay on into another party's lock change, and can reveal the codes until their new last day.
 - A warden can pass an unconfirmed change to any other party at that hut that could be handed one, including one that had it before. It keeps its digits, so nobody has to look again. It's then the new party's to hand back or report on, and nothing that happens to the first party's trip affects it.
 - The first party's page says that the change has gone to another party, however it then ends, until they're given it back or handed another. The lock's history keeps the hand-out, and has who passed it on, when, and from which party to which.

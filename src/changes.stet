@@ -321,24 +321,35 @@ export mutation call_off(
 
 // For a report that may be wrong. Parties have to look again, and get both codes until there's
 // another.
-export mutation reopen(_: Staff, edit db: State, edit tx: Tx, hut_id: Text, number: Int) {
+export mutation reopen(warden: Staff, edit db: State, edit tx: Tx, hut_id: Text, number: Int) {
   claim if old tx.role >= Role.warden.rank() {
     succeeds == may_reopen(old db, hut_id, number, calendar.day_of(old tx.now))
   }
 
   claim if succeeds { outcome_of(db, hut_id, number) == some(:unconfirmed) }
 
-  (code, _) = access.code_to_report_on(db, tx, hut_id, number)
-  if reopen_refusal(db, db.lock_of(hut_id), number, calendar.day_of(tx.now)) is some(reason) {
+  (code, trip_id) = access.code_to_report_on(db, tx, hut_id, number)
+  today = calendar.day_of(tx.now)
+  if reopen_refusal(db, db.lock_of(hut_id), number, today) is some(reason) {
     fail calls.invalid(reason)
   }
 
   if code.outcome() == :unconfirmed { return }
+
+  // Until its first day it can't be on the lock, so this is like handing it out again.
+  if today < code.possible_from {
+    out = under_way(access.trips_to(db, warden, hut_id), today)
+    if who_is_out(db, out, trip_id, code.possible_from) is some(reason) {
+      fail calls.invalid("This change can't be reopened yet, since {reason}.")
+    }
+  }
+
   add_entry(edit db, edit tx, hut_id, :unconfirmed)
   notices.warn_out_of_date(db, edit tx, hut_id)
 }
 
-// Returns why a party's change can't be reopened, or none if it can.
+// Returns why a party's change isn't offered for reopening, or none if it is. That leaves out a
+// party that's out, so that a warden who tries is told who it is.
 pub fn reopen_refusal(db: State, saved: Lock, number: Int, today: Date) -> Text? {
   if number != saved.newest() { return "The hut has been given another combination since." }
   if saved.is_overruled(number) { return "The register has been corrected since that report." }
@@ -457,7 +468,13 @@ spec fn may_pass_on(
     and not is_another_party_out(db, trip_id, hut_id, next.plan.first_day, today)
 }
 
-spec fn is_another_party_out(db: State, trip_id: Str, hut_id: Str, until: Date, today: Date) -> Bool {
+spec fn is_another_party_out(
+  db: State,
+  trip_id: Str,
+  hut_id: Str,
+  until: Date,
+  today: Date,
+) -> Bool {
   any id: Text {
     id != trip_id
       and db.trips.row(id) is some(other)

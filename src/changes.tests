@@ -1,7 +1,7 @@
 import calls { Seen }
 import tasks
 import test_tabs { css }
-import server/scenarios { TestClient, becomes_true, wait }
+import server/scenarios { TestClient, becomes_true, move_clock, wait }
 import ./account { joined, signed_in }
 import ./club { Club, ask, hut_named, revealed, terms_of }
 import ./main { play }
@@ -617,7 +617,7 @@ test "before its first day, a change isn't reopened while another party is out u
     tab = club.warden.open_tab("/register/{club.hut_id}")
     if is_old_screen {
       tab.set_network(:offline)
-      wait(48h, jumps: 2)
+      move_clock(48h)
     }
 
     since = quiet_moment()

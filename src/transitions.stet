@@ -262,14 +262,25 @@ pub fn Actor.locks_nobody_out(
     if code.outcome() != :unconfirmed { return true }
 
     had_ended = old_lock?.codes.get(number) is some(was) and was.outcome() != :unconfirmed
-    if had_ended and code.possible_from <= @today { return true }
+    (had_ended and code.possible_from <= @today) or not @is_another_party_out(db, hut_id, code)
+  })
+}
 
-    not db.trips.all_with_key(it => it.hut, hut_id).to_map().any((id, other) => {
-      code.carrier_id != id
-        and other.status == :approved
-        and other.plan.first_day <= @today
-        and code.possible_from <= other.plan.last_day
-    })
+fn Actor.is_another_party_out(self, db: State, hut_id: Str, code: Code) -> Bool {
+  claim result == any id: Text {
+    code.carrier_id != id
+      and db.trips.row(id) is some(other)
+      and other.plan.hut_id == hut_id
+      and other.status == :approved
+      and other.plan.first_day <= @today
+      and code.possible_from <= other.plan.last_day
+  }
+
+  db.trips.all_with_key(it => it.hut, hut_id).to_map().any((id, other) => {
+    code.carrier_id != id
+      and other.status == :approved
+      and other.plan.first_day <= @today
+      and code.possible_from <= other.plan.last_day
   })
 }
 
