@@ -491,3 +491,24 @@ test "a party has to look again whenever it would have, had its leaver stayed" w
     }
   })
 }
+
+// ## Long outages
+
+// The relay is back after 70 or 74 hours, on 11 March, or on 16 March.
+test "mail that's held up for days still arrives, unless its party is back by then" with scenarios {
+  outage = each(70h, 74h, 24h * 10, 24h * 15)
+  play(() => {
+    (club, bo) = (Club(), joined("Bo"))
+    anns = club.approved(joined("Ann"), 13, 14)
+    _ = revealed(bo, club.approved(bo, 20, 21))
+    since = quiet_moment()
+    set_peer("smtp", :down)
+    club.hand_out(anns, "2958")
+    wait(outage)
+    set_peer("smtp", :ok)
+    wait(1h)
+    expect news_for("bo", since) == [:look_again]
+    expect news_for("ann", since).filter(news => news != :report_due)
+      == if outage < 24h * 13 { [:carrying] } else { [] }
+  })
+}
