@@ -1,6 +1,8 @@
 import random { Rng }
 import test_tabs { css }
-import server/scenarios { Checkpoint, TestClient, checkpoint, last_as_reply, set_peer, wait }
+import server/scenarios {
+  Checkpoint, TestClient, checkpoint, kill, last_as_reply, set_peer, start, wait,
+}
 import ./account { joined, signed_in }
 import ./club { Club, ask, revealed, terms_of }
 import ./main { play }
@@ -10,6 +12,7 @@ import ./amendments
 import ./trips
 import ./changes { Passed }
 import ./records
+import ./requests
 import ./codes
 
 // Waits for any mail that's queued, so that it isn't taken for a later step's.
@@ -510,5 +513,49 @@ test "mail that's held up for days still arrives, unless its party is back by th
     expect news_for("bo", since) == [:look_again]
     expect news_for("ann", since).filter(news => news != :report_due)
       == if outage < 24h * 13 { [:carrying] } else { [] }
+  })
+}
+
+// A new kind of news fails this until it's caused here too.
+test "every kind of mail that's still true arrives after an outage of up to 30 days"
+    with scenarios {
+  set_time_limit(2m)
+  (outage, is_restarted) = (each(73h, 24h * 8, 24h * 30), each(true, false))
+  play(() => {
+    (kea, ann, (bo, bo_id), (_, cy_id), (_, di_id)) =
+      (Club(), joined("Ann"), invited("Bo"), invited("Cy"), invited("Di"))
+    (weka, tui) = (kea.with_hut("Weka Hut"), kea.with_hut("Tui Hut"))
+    since = quiet_moment()
+    set_peer("smtp", :down)
+
+    anns = kea.approved(ann, 31, 31, companion_ids: [bo_id, cy_id])
+    _ = revealed(ann, anns)
+    bo.send(Server.amendments.leave(anns))
+    ask(ann, anns, terms_of(31, 31, companion_ids: [di_id]))
+    kea.approve_change(anns)
+    ask(ann, anns, terms_of(31, 31))
+    kea.warden.send(Server.amendments.decide(anns, kea.seen(anns), :decline, ""))
+    ask(ann, anns, terms_of(31, 31))
+    kea.hand_out(anns, "2958")
+    kea.pass_on(kea.approved(bo, 31, 31))
+
+    (canceled, declined) = (weka.approved(ann, 31, 31), weka.requested(bo, 31, 31))
+    weka.hand_out(canceled, "2958")
+    weka.warden.send(Server.trips.cancel(canceled))
+    weka.warden.send(Server.requests.decide(declined, weka.seen(declined), :decline, ""))
+    _ = weka.requested(ann, 31, 31)
+    tui.hand_out(tui.approved(ann, 1, 1), "2958")
+
+    wait(outage - 1h)
+    if is_restarted {
+      kill()
+      start([])
+    }
+
+    wait(1h)
+    set_peer("smtp", :ok)
+    wait(1h)
+    mailed = ["wiremu", "ann", "bo", "cy", "di"].flat_map(name => news_for(name, since))
+    expect News.all.filter(news => not mailed.has(news)) == []
   })
 }

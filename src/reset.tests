@@ -1,5 +1,5 @@
 import test_tabs { open_tab }
-import server/scenarios { anonymous, checkpoint, set_peer, wait }
+import server/scenarios { anonymous, becomes_true, checkpoint, set_peer, wait }
 import ./account { joined, mailed_code, sign_in_by_form, signed_in }
 import ./main { play }
 import ./people
@@ -33,5 +33,33 @@ test "an invitation that's held up over a long weekend still arrives, and works"
     wait(2h)
     expect since.outgoing_calls("MAIL ann@example.com").size == 1
     anonymous().send(Server.reset.set_password(mailed_code("ann", since), "a-password"))
+  })
+}
+
+// An invitation lasts a week, and a link for a forgotten password lasts an hour from its mail.
+test "a link arrives after an outage of up to 30 days, unless it has expired by then"
+    with scenarios {
+  (days, is_invitation) = (each(3, 4, 6, 8, 30), each(true, false))
+  play(() => {
+    if not is_invitation { _ = joined("ann") }
+    since = checkpoint()
+    set_peer("smtp", :down)
+    if is_invitation {
+      signed_in("admin").send(Server.people.invite("Ann", "ann@example.com", :member))
+    } else {
+      anonymous().send(Server.reset.send_link("ann@example.com"))
+    }
+
+    wait(24h * days, jumps: 8 * days)
+    set_peer("smtp", :ok)
+    mail = "MAIL ann@example.com"
+    has_arrived = becomes_true(2h, () => not since.outgoing_calls(mail).is_empty())
+    expect has_arrived == (days < 7 or not is_invitation)
+    if has_arrived {
+      anonymous().send(Server.reset.set_password(mailed_code("ann", since), "a-password"))
+    }
+
+    wait(24h)
+    expect since.outgoing_calls(mail).size == if has_arrived { 1 } else { 0 }
   })
 }
