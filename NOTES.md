@@ -97,5 +97,6 @@ Corrections:
 - The forecast of the count after a change goes by who has seen the new code so far. It rises if an earlier party then reveals both.
 - Huts with the same count are ranked by the age of their code, oldest first.
 - Wardens are mailed each request. A party is mailed when their trip is decided or canceled, when a change is handed or passed to them, goes to another party, is off for any reason or is on again, when the code that they saw may no longer work, and every two days while they owe a report. No mail has a code in it, and one that's held up is dropped if it's no longer true, or is for a party that its reader has since come off.
+- Mail that's still true arrives after an outage of up to 30 days, as do invitations and links for a forgotten password. An invitation still expires a week after it was made, and isn't sent after that.
 - Wardens are also mailed each proposal, and a party each decision on one. An approval is mailed to anyone it adds or drops, and someone who's dropped isn't told the new days. A leader is mailed when a companion leaves. Nobody is mailed when a leader changes a waiting request.
 - Only a warden can change someone's name. A member who's disabled still counts as knowing what they knew.

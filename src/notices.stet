@@ -100,10 +100,16 @@ fn chase_reports(edit db: State, edit tx: Tx) {
 // This runs until the server stops. account_mail.stet logs what's wrong with the settings.
 fn send_all() {
   (mailer, site_url) = (mail_settings.mailer(), mail_settings.site_url()) catch _ { return }
-  Notices {}.run_calls(database, :one_peer, job => send(mailer, site_url, job.value))
+  options = jobs.Options { give_up: :after(mail_settings.longest_delay) }
+  Notices {}.run_calls(
+    database,
+    :one_peer,
+    job => send(mailer, site_url, job.value),
+    options: options,
+  )
 }
 
-// Mail can be held up for days, and then goes in any order. So a notice is only sent while it's
+// Mail can be held up for weeks, and then goes in any order. So a notice is only sent while it's
 // true. `rank` is its reader's.
 fn Notice.is_current(self, db: State, rank: Int, today: Date) -> Bool {
   trip = db.trips.get(@trip_id) else panic("a trip is never deleted")

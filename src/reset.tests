@@ -63,3 +63,16 @@ test "a link arrives after an outage of up to 30 days, unless it has expired by 
     expect since.outgoing_calls(mail).size == if has_arrived { 1 } else { 0 }
   })
 }
+
+test "a link that the relay has refused isn't tried again" with scenarios {
+  play(() => {
+    _ = joined("ann")
+    set_peer("smtp", :status(550))
+    anonymous().send(Server.reset.send_link("ann@example.com"))
+    wait(1m)
+    since = checkpoint()
+    set_peer("smtp", :ok)
+    wait(5h)
+    expect since.outgoing_calls("MAIL").is_empty()
+  })
+}
