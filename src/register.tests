@@ -1,6 +1,6 @@
 import test_tabs { css }
-import server/scenarios { wait }
-import ./account { joined }
+import server/scenarios { becomes_true, wait }
+import ./account { joined, signed_in }
 import ./club { Club, hut_named, revealed }
 import ./main { play }
 import ./model/lock { march }
@@ -152,6 +152,24 @@ test "the warden reveals a code, and records a change of their own" with scenari
     tab.type("Day that you set it", "2027-03-01")
     tab.click("Record it")
     expect tab.texts(css(".dials")) == ["0 6 1 3 5"]
+  })
+}
+
+test "a warden is only told to look again once their look is out of date"
+    with scenarios, test_tabs {
+  play(() => {
+    club = Club()
+    anns = club.approved(joined("Ann"), 6, 7)
+    tab = club.warden.open_tab("/register/{club.hut_id}")
+    tab.click("Reveal the code")
+    expect tab.texts(css(".dials")) == ["4 0 7 1"]
+    expect tab.texts(css(".code-card button")) == ["Hide"]
+
+    signed_in("admin").send(Server.changes.hand_out(anns, "2958"))
+    expect becomes_true(15s, () => tab.texts(css(".dials")) == ["• • • •"])
+    tab.click("Look again")
+    expect tab.texts(css(".dials")) == ["4 0 7 1", "2 9 5 8"]
+    expect tab.texts(css(".code-card button")) == ["Hide"]
   })
 }
 
