@@ -1,8 +1,11 @@
+import test_tabs { BrowserTab, css }
 import server/scenarios { anonymous, kill, start, wait }
-import ./account { joined }
+import ./account { joined, signed_in }
 import ./club { Club, hut_named, revealed }
 import ./main { play }
+import ./model/lock { march }
 import ./people { invited }
+import ./changes
 import ./huts
 import ./requests
 import ./trips
@@ -69,5 +72,69 @@ test "a warden who didn't choose the code has to go on record to see it" with sc
     expect hana.send(Server.codes.for_warden(club.hut_id)) == :hidden
     hana.send(Server.codes.reveal_for_warden(club.hut_id))
     expect hana.send(Server.codes.for_warden(club.hut_id)) == :one("4071")
+  })
+}
+
+// ## What the cards show
+
+// What an admin can do to a change that's unconfirmed.
+type Sequel = nothing_yet | confirm | call_off | pass_on | reopen | replace | correct
+
+fn follow(club: Club, sequel: Sequel) {
+  if sequel is :nothing_yet { return }
+  if sequel is :pass_on { return club.pass_on(club.approved(club.warden, 8, 9)) }
+  club.report(club.warden, 1, sequel is :confirm)
+  match sequel {
+    :reopen => club.warden.send(Server.changes.reopen(club.hut_id, 1))
+    :replace => club.warden.send(Server.changes.record_own(club.hut_id, "0613", march(1)))
+    :correct => club.correct(1)
+    else => {}
+  }
+}
+
+// The digits on a card, and whether it says to look again.
+fn read_card(tab: BrowserTab) -> (List<Text>, Bool) {
+  dials = tab.texts(css(".dials")).map(it => it.replace(" ", ""))
+  (dials, tab.texts(css(".code-card"))[0].contains("Look again"))
+}
+
+fn card_for(codes: Codes) -> (List<Text>, Bool) {
+  match codes {
+    :hidden => (["••••"], false)
+    :out_of_date => (["••••"], true)
+    :one(digits) => ([digits], false)
+    :both(old_digits, new_digits) => ([old_digits, new_digits], false)
+  }
+}
+
+test "a card has the digits that the server gave, and says to look again just when it gave none"
+    with scenarios, test_tabs {
+  (sequel, is_warden) = (each(Sequel.all), each(true, false))
+  play(() => {
+    (club, ann) = (Club(), joined("Ann"))
+    (by_admin, id) = (
+      Club { ..club, warden: signed_in("admin") },
+      club.approved(ann, if sequel is :pass_on { 2 } else { 1 }, 3),
+    )
+    by_admin.hand_out(id, "2958")
+    _ = revealed(ann, id)
+    club.warden.send(Server.codes.reveal_for_warden(club.hut_id))
+    tab = if is_warden {
+      club.warden.open_tab("/register/{club.hut_id}")
+    } else {
+      ann.open_tab("/trips/{id}")
+    }
+
+    if is_warden { tab.click("Reveal the code") }
+    follow(by_admin, sequel)
+    wait(15s)
+    codes = if is_warden {
+      club.warden.send(Server.codes.for_warden(club.hut_id))
+    } else {
+      ann.send(Server.codes.for_trip(id)) else panic("her trip is on")
+    }
+
+    expect read_card(tab) == card_for(codes)
+    expect tab.is_visible("Take both codes.") == (not is_warden and sequel is :pass_on)
   })
 }
