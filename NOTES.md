@@ -65,7 +65,7 @@ Corrections:
 - Proposals are under Requests and in its badge, with what would change and how full the hut would be. The rules for asking are checked again on approval, and a refusal leaves the proposal waiting.
 - A decision on a request or a proposal is refused if the trip has changed since the warden's screen was drawn, even if it has changed back.
 - A trip's page lists each change to its days or party, with who and when. It also lists each proposal that was declined, and has the warden's reply beside each decision.
-- A warden may see codes without a trip, and approve their own trips. Their looks are recorded and listed, but aren't counted as visits.
+- A warden may see codes without a trip, and approve their own trips. Their looks are recorded and listed, but aren't counted as visits. "Look again" is only offered while their look is out of date.
 - Bunks don't limit approvals. The warden is only shown how full the hut would be on its busiest day, with each person counted once.
 - A closed hut takes no new requests or approvals, but its approved trips go ahead. A change that adds no day and no person to the trip as it stands can still be asked for and approved there. A waiting request can shrink too, but isn't approved until the hut opens.
 - No two huts share a name, and capitals or extra spaces don't make one different.

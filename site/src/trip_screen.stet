@@ -36,7 +36,7 @@ view TripScreen(id: Text) at "/trips/{id}" in Shell {
         <ErrandCard errand={errand} is_back={not @trip.is_open}/>
       }
       if @trip_codes is some(shown) {
-        <CodeCard trip_id={id} shown={shown} is_carrier={@errand?.outcome == some(:unconfirmed)}/>
+        <CodeCard trip_id={id} shown={shown} is_carrier={@errand?.outcome is some(:unconfirmed)}/>
       } else {
         <NoCodeCard reason={why_no_code(@trip.stage)}/>
       }
