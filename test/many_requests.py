@@ -1,7 +1,7 @@
 #!/usr/bin/env python3
 # One account asks the built server for thousands of trips. On a second server, one hut is asked
 # for as many. A quarter are approved, and then have a change proposed. Each query that reads trips
-# still has to answer promptly, and so does passing a lock change on.
+# still has to answer promptly, and so does each step of a lock change.
 import datetime
 import http.client
 import json
@@ -123,10 +123,22 @@ def check_lists(member_count, hut_count):
         assert len(json.loads(body)) == size, export
         assert seconds < LIMIT_SECONDS, f"{export} took {seconds:.1f} s"
 
-    call("changes/hand_out", trip_id=trip_ids[-4], combination="2958")
-    began = time.monotonic()
-    call("changes/pass_on", hut_id=hut_id, number=1, revision=0, trip_id=trip_ids[-8])
-    assert time.monotonic() - began < LIMIT_SECONDS, "changes/pass_on was slow"
+    change = {"hut_id": hut_id, "number": 1}
+    today = json.loads(call("trips/club_date"))
+    for export, arguments in [
+        ("changes/hand_out", {"trip_id": trip_ids[-4], "combination": "2958"}),
+        ("changes/pass_on", change | {"revision": 0, "trip_id": trip_ids[-8]}),
+        ("changes/call_off", change | {"note": ""}),
+        ("changes/reopen", change),
+        ("changes/call_off", change | {"note": ""}),
+        ("changes/record_own", {"hut_id": hut_id, "combination": "7310", "day": today}),
+        ("records/other_codes", {"hut_id": hut_id}),
+        ("corrections/correct", {"hut_id": hut_id, "replaced": 2, "number": 0, "reason": "Tried."}),
+    ]:
+        began = time.monotonic()
+        call(export, **arguments)
+        seconds = time.monotonic() - began
+        assert seconds < LIMIT_SECONDS, f"{export} took {seconds:.1f} s"
 
 
 def run(port, member_count, hut_count):
