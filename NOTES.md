@@ -74,7 +74,7 @@ Corrections:
 - A change can be handed to an approved party up to their first day. Before that day, they can hand it back or a warden can take it back.
 - If a party that's out stops another being handed a change, the dialog says who is out and until when, and an old screen is refused in the same words. The ranking's next party is the first that can be chosen. "Reopen" is still offered while a party that's out stops it, and its refusal says who is out and until when. A party that's out never blocks a report, a correction, a warden's own change, or a reopening from its party's first day on.
 - A party that's out may stay on into another party's lock change, and can reveal the codes until their new last day.
-- A warden can pass an unconfirmed change to any other party at that hut that could be handed one, including one that had it before. It keeps its digits, so nobody has to look again. It's then the new party's to hand back or report on, and nothing that happens to the first party's trip affects it.
+- A warden can pass an unconfirmed change to any other party at that hut that could be handed one, including one that had it before. It keeps its digits, so nobody has to look again. It's then the new party's to hand back or report on, and nothing that happens to the first party's trip moves or ends it. If the first party sets it anyway and it ends as not set, a correction puts the register right, even while a party that's out stops a reopening.
 - The first party's page says that the change has gone to another party, however it then ends, until they're given it back or handed another. The lock's history keeps the hand-out, and has who passed it on, when, and from which party to which.
 - Passing a change on is refused, with the reason, if it has ended or changed hands since the warden's screen was drawn, even if it has since been reopened or passed back. Taking it back from such a screen still works, and tells the party that now has it.
 - Moving the first day of a party with an unconfirmed change can't be approved if another party that's out would stop a hand-out for that day. The refusal says who is out and until when.
@@ -97,6 +97,6 @@ Corrections:
 - The forecast of the count after a change goes by who has seen the new code so far. It rises if an earlier party then reveals both.
 - Huts with the same count are ranked by the age of their code, oldest first.
 - Wardens are mailed each request. A party is mailed when their trip is decided or canceled, when a change is handed or passed to them, goes to another party, is off for any reason or is on again, when the code that they saw may no longer work, and every two days while they owe a report. No mail has a code in it, and one that's held up is dropped if it's no longer true, or is for a party that its reader has since come off.
-- Mail that's still true arrives after an outage of up to 30 days, as do invitations and links for a forgotten password. An invitation still expires a week after it was made, and isn't sent after that.
+- Mail that's still true arrives after an outage of up to 30 days, as do invitations and links for a forgotten password. An invitation still expires a week after it was made, and isn't sent after that. Every reminder to report that was held up is sent, if the report is still owed.
 - Wardens are also mailed each proposal, and a party each decision on one. An approval is mailed to anyone it adds or drops, and someone who's dropped isn't told the new days. A leader is mailed when a companion leaves. Nobody is mailed when a leader changes a waiting request.
 - Only a warden can change someone's name. A member who's disabled still counts as knowing what they knew.

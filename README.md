@@ -16,9 +16,11 @@ Each rule in these lists is proved. The paragraph after a list says where its pr
 - They're then shown every working code, and no other. During a change, that's the old code as old and the new one as new.
 - Nobody else can record a look, nobody can record another's, and no record is erased.
 - A member's list of trips to look at again has just those where their own look is out of date.
+- A party is up to date exactly when those still in it have revealed every working code, and one of them has looked since any correction or reopening.
+- A party that has revealed a code needs to look again whenever it would fall short of that even with the looks of those who have left it.
 - The saved digits are only given out when a party or a warden asks for the codes. A correction learns only a code's length.
 
-It's only tested that no other reply or mail gives a code away, that "Reveal the code" records the look, and that a reopening or a correction has everyone look again. A party isn't told to look again if the only one who revealed its code has left it.
+It's only tested that no other reply or mail gives a code away, that "Reveal the code" records the look, and that a reopening or a correction has everyone look again. So is that a party that needs to look again is mailed and shown that way to the warden, and how any other party that isn't up to date is shown.
 
 ### Combinations
 - A hut never has the same combination twice, and forgets none.
@@ -29,10 +31,11 @@ That each hut has a lock, with digits for each of its codes, is checked on every
 ### The count
 - The ranking has each hut once, with the highest count first.
 - A hut's count has just the people whose trip there is over or off, and whose party revealed a working code or stayed once it may have been on the lock. It also has anyone who came off a party that had revealed one.
+- A code may have been on the lock from its last party's first day. If it ended as not set and a correction picked it, that's the earliest first day of any party that had it.
 - Nobody drops out of the count while the code that they know may still work.
 - Handing out a change doesn't retire the old code, and nor does any report but "set".
 
-That nobody drops out assumes that no code was revealed for a waiting request, and that no cancellation is dated in the future. This build saves neither. The list of names, the forecast of the count, and breaking a tie by the code's age are only tested.
+That nobody drops out assumes that no code was revealed for a waiting request or handed to one, and that no cancellation is dated in the future. This build saves none of those. The list of names, the forecast of the count, and breaking a tie by the code's age are only tested.
 
 ### Lock changes
 - A warden can hand out a change exactly when the trip is approved, its first day hasn't passed, no other change is open, no other party is out until that day or later, and the digits are new and fit the padlock.
@@ -41,9 +44,10 @@ That nobody drops out assumes that no code was revealed for a waiting request, a
 - From that day on, only a report ends it: never a cancellation, an edit to the hut or a newer code.
 - A member can only report "set" once someone who's still in the party has revealed the code.
 - A report saves what was said and by whom, and stands until it's reopened or a correction overrules it.
-- A warden can reopen a party's change exactly when it's the hut's newest, no correction has overruled it, and its trip is still approved or its first day has come.
+- A warden can reopen a party's change exactly when it's the hut's newest, no correction has overruled it, and either its first day has come, or its trip is still approved and no other party is out until that day or later. One that's already open needn't wait for a party that's out.
+- No change is handed out, passed on, moved, or reopened before its first day, while another party is out until that day or later.
 
-Nothing shows that a report is true, or that a party that's out is never locked out. A reopening, a correction and a warden's own change all go ahead while one is out. The proof knows a report only by what it saves, so a new feature that saved the same thing would pass as one.
+Nothing shows that a report is true, or that a party that's out is never locked out. A correction, a warden's own change and a reopening from the first day on all go ahead while one is out. The proof knows a report only by what it saves, so a new feature that saved the same thing would pass as one.
 
 ### Passing a change on
 - Only a warden passes a change on, and only before its party's first day. The history names the warden and both parties.
@@ -53,10 +57,11 @@ Nothing shows that a report is true, or that a party that's out is never locked 
 
 ### Corrections
 - Only a warden corrects the register, in their own name. That alters no code or report, and is never erased.
-- A correction is accepted exactly when the chosen code isn't a working one, its first day has come, it has as many digits as any unconfirmed one, and the confirmed code is the one that the warden's screen showed.
+- A correction is accepted exactly when the chosen code isn't a working one, its own day or the first day of any party that had it has come, it has as many digits as any unconfirmed one, and the confirmed code is the one that the warden's screen showed.
+- So once a party that had a code has reached its first day, a warden can make that a working code, whoever is out. Only an old screen or an open change of another length holds that up.
 - The chosen code is then the confirmed one, with its own number of dials, and the reason is saved.
 
-An old screen isn't noticed if the confirmed code has changed and then changed back. The list of choices and the code's age are only tested. A blank reason is refused by a check on every call.
+An old screen isn't noticed if the confirmed code has changed and then changed back. The list of choices, the age that's shown and the earliest day for a warden's own change are only tested. A blank reason is refused by a check on every call.
 
 ### Asking for a trip, and changing it
 - A request is only accepted for an open hut, for at most 21 days, beginning from today to 365 days ahead. It can't share a day with a waiting or approved trip there that the same member leads. Any such request with no companions is accepted.
@@ -86,15 +91,15 @@ That a leaver isn't counted for any other code is proved of the step that lists 
 That only a warden sets another's name is checked on every save.
 
 ### Gaps that these rules share
-- **The page and the mail are only tested.** That includes what each screen shows and offers, what each button does, and that it sends the version of a trip or a change that it showed. So are accounts, today's date in New Zealand, the words of each refusal, and whether a party is shown as up to date.
+- **The page and the mail are only tested.** That includes what each screen shows and offers, what each button does, and that it sends the version of a trip or a change that it showed. So are accounts, today's date in New Zealand, and the words of each refusal.
 - **Who can see a trip is only tested,** such as that someone who has left it, or is only proposed for it, sees nothing of it.
 - **That a fair action is accepted is only tested,** unless its rule says "exactly" or "is accepted".
 - The proofs take the libraries' word for the store and for who is signed in. They say nothing of a call that panics, or of what an earlier build saved.
 
-REVIEWS.md has the known bugs, and some cases where a party can still be locked out.
+REVIEWS.md has the known bugs.
 
 ### What the tests cover
-The tests cover races, lost replies, crashes, mail that's held up, and thousands of requests to the built server. src/season.tests plays six random seasons at two huts, with parties, trips of several days, proposals, people who leave, closed huts, changes that are passed on, wrong and reopened reports, corrections, and wardens' own changes. It compares what's accepted, the codes that are shown, the counts and the names with a plain model of the club. It also checks against the real padlock that nobody is locked out or overlooked, except while a wrong report or correction stands.
+The tests cover races, lost replies, crashes, mail that's held up for as long as 30 days, and thousands of requests to the built server. src/season.tests plays six random seasons at two huts, with parties, trips of several days, proposals, people who leave, closed huts, changes that are passed on, wrong and reopened reports, corrections, and wardens' own changes. It compares what's accepted, the codes that are shown, the choices for a correction, the counts and the names with a plain model of the club. It also checks against the real padlock that nobody is locked out or overlooked, except while a wrong report or correction stands.
 
 The access test notes that it has nothing to compare for requests/waiting_count. That's because every member gets 0, which is proved, and tested by playing a scene with and without someone else's request.
 

@@ -1,4 +1,5 @@
 # Reviews
+Each review is as it was written. Since then, the first review's bug 2 and questions 1 to 3 have been mended, and so has the second's bug 1. The owner has left the other questions as the program has them. The first review's bugs 1, 3 and 4, and the second's bugs 2 and 3, are still open.
 
 ## 8 January 2027, at a00a092
 I found four small bugs. None of them leaks a code, loses data or miscounts. The first three questions below matter more, since each can lock a party out.

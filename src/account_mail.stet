@@ -58,8 +58,8 @@ pub fn send_links<D: members.Database>(database: D) {
   }
 }
 
-// `mail_codes` gives up on a link after three days, and has no setting for that. So until the server
-// stops, this has it try again.
+// `mail_codes` gives up on a link after three days, and has no setting for that. So until the
+// server stops, this has it try again.
 pub fn retry_links() {
   while tasks.sleep(1h) is :woke { retry_held_up_links() }
 }

@@ -336,7 +336,7 @@ export mutation reopen(warden: Staff, edit db: State, edit tx: Tx, hut_id: Text,
 
   if code.outcome() == :unconfirmed { return }
 
-  // Until its first day it can't be on the lock, so this is like handing it out again.
+  // This sends a party that's yet to set out to change the lock, just as a hand-out does.
   if today < code.possible_from {
     out = under_way(access.trips_to(db, warden, hut_id), today)
     if who_is_out(db, out, trip_id, code.possible_from) is some(reason) {

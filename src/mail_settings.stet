@@ -14,7 +14,8 @@ import smtp
 import web
 import server/mail
 
-// How long mail is tried for. It has to outlast an outage of 30 days, and the wait for the next try.
+// How long mail is tried for. It has to outlast an outage of 30 days, and the wait for the next
+// try.
 pub const longest_delay: Duration = 24h * 31
 
 pub type Mailer { pub readonly relay: mail.Relay, pub readonly sender: smtp.Address }

@@ -119,6 +119,7 @@ pub fn State.code_since(self, saved: Lock, number: Int) -> time.Date {
   }
 }
 
+// Whether the register takes it that the code may have gone on the lock on that day.
 pub spec fn State.may_date_from(self, saved: Lock, number: Int, day: time.Date) -> Bool {
   code = saved.codes.get(number) else return false
   was_found = code.outcome() == :not_set and saved.corrections.any(it => it.number == number)

@@ -81,6 +81,7 @@ view RevealedCodes(hut_id: Str) {
   live shown = Server.codes.for_warden(hut_id)
 
   <Padlocks shown={@shown else :hidden}/>
+
   // In a page, Stet 56 finds `@shown == some(:out_of_date)` true of digits too, so this uses `is`.
   if @shown is some(:out_of_date) {
     <button on.click={await Server.codes.reveal_for_warden(hut_id)}>"Look again"</button>
