@@ -45,7 +45,7 @@ That nobody drops out assumes that no code was revealed for a waiting request or
 - A member can only report "set" once someone who's still in the party has revealed the code.
 - A report saves what was said and by whom, and stands until it's reopened or a correction overrules it.
 - A warden can reopen a party's change exactly when it's the hut's newest, no correction has overruled it, and either its first day has come, or its trip is still approved and no other party is out until that day or later. One that's already open needn't wait for a party that's out.
-- No change is handed out, passed on, moved, or reopened before its first day, while another party is out until that day or later.
+- No party is sent to change the lock while another is out until its first day or later. That covers a hand-out, a passing on, a moved trip, and a reopening before that day.
 
 Nothing shows that a report is true, or that a party that's out is never locked out. A correction, a warden's own change and a reopening from the first day on all go ahead while one is out. The proof knows a report only by what it saves, so a new feature that saved the same thing would pass as one.
 
