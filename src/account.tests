@@ -46,15 +46,17 @@ test "signing in takes the right password, which its owner can change" with scen
 }
 
 test "nobody joins without an invitation" with scenarios, test_tabs {
-  code = each(none, some(""), some("k7qm-2x9d-ht4b"))
+  code = each("null", `""`, `"k7qm-2x9d-ht4b"`)
   play(() => {
     (tab, since) = (open_tab("/"), checkpoint())
     expect tab.texts(css("button")) == ["Sign in"]
     expect tab.texts(css("a")) == ["Forgot your password?"]
     expect tab.is_visible("New to the club? Ask the warden for an invitation.")
 
-    joining = Server.account.join("Bo", "bo@example.com", "a-password", code)
-    reply = anonymous().post_call(joining)
+    // No page makes this call, so it's written out as a stranger would send it.
+    form =
+      `{"name": "Bo", "email": "bo@example.com", "password": "a-password", "code": ` + code + "}"
+    reply = anonymous().post("/_calls/account/join", form)
     expect reply.status() == 403 and reply.contains("You need an invitation to join.")
     wait(1m)
     expect since.outgoing_calls("MAIL").is_empty()

@@ -39,7 +39,6 @@ pub fn add(edit router: backend.Router) {
   reset.add_routes(edit router)
   trips.add_routes(edit router)
   backend.add_sign_out(edit router, database)
-  router.background(() => account_mail.send_codes(database))
   router.background(() => account_mail.send_links(database))
   router.background(() => account_mail.retry_links())
   notices.add_jobs(edit router)
