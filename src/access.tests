@@ -2,11 +2,9 @@ import calls { Edit, Seen }
 import server/access_test { Customer }
 import server/scenarios { TestClient, anonymous, wait }
 import server/two_worlds
-import ./account { joined, signed_in }
-import ./club { Club, ask, hut_named, revealed, terms_of }
+import ./club { Club, ask, hut_named, invited, joined, march, revealed, signed_in, terms_of }
 import ./main { play }
-import ./model/lock { march }
-import ./people { invited }
+import ./people
 import ./amendments
 import ./huts
 import ./changes

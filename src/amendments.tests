@@ -1,13 +1,10 @@
-import calls { Seen }
 import tasks
 import test_tabs { css }
 import server/scenarios { TestClient, kill, start, wait }
-import ./account { joined, signed_in }
-import ./club { Club, ask, revealed, terms_of }
+import ./club { Club, ask, invited, joined, march, revealed, signed_in, terms_of }
 import ./huts
 import ./main { play }
-import ./model/lock { march }
-import ./people { invited }
+import ./people
 import ./requests { Decision }
 import ./codes
 

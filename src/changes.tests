@@ -1,13 +1,12 @@
 import calls { Seen }
 import tasks
 import test_tabs { css }
-import server/scenarios { TestClient, becomes_true, move_clock, wait }
-import ./account { joined, signed_in }
-import ./club { Club, ask, hut_named, revealed, terms_of }
+import server/scenarios { becomes_true, move_clock, wait }
+import ./club {
+  Club, Passed, ask, hut_named, invited, joined, march, news_for, quiet_moment, revealed, signed_in,
+  terms_of,
+}
 import ./main { play }
-import ./model/lock { march }
-import ./notices { news_for, quiet_moment }
-import ./people { invited }
 import ./codes
 import ./huts
 import ./trips
@@ -276,17 +275,6 @@ test "a change that's passed to a later party goes by their day, and nobody look
     club.report(bo, 1, true)
     expect club.standing().past_visitors == 2
   })
-}
-
-// Ann was handed 2958 for 6–7 March, and it has been passed to Bo for 13–14 March.
-pub data Passed { club: Club, ann: TestClient, anns: Text, bo: TestClient, bos: Text }
-
-pub fn Passed.new() -> Passed {
-  (club, ann, bo) = (Club(), joined("Ann"), joined("Bo"))
-  (anns, bos) = (club.approved(ann, 6, 7), club.approved(bo, 13, 14))
-  club.hand_out(anns, "2958")
-  club.pass_on(bos)
-  Passed { club, ann, anns, bo, bos }
 }
 
 test "a party that never saw the code isn't counted for it once it's passed on" with scenarios {

@@ -1,18 +1,87 @@
-// The club that most scenes start from. A scene begins at 10 pm on Monday 1 March 2027, in New
-// Zealand.
+// The helpers that scenes share. A scene begins at 10 pm on Monday 1 March 2027, in New Zealand.
 import calls { Edit, Seen }
-import server/scenarios { TestClient }
-import ./model/hut { Details }
-import ./model/lock { march }
-import ./trips { Request }
-import ./people { invited }
-import ./codes { Codes }
+import test_tabs { BrowserTab }
+import time { Date }
+import server/scenarios {
+  Checkpoint, TestClient, anonymous, as_user, becomes_true, checkpoint, last_as_reply, wait,
+}
+import ./account
 import ./amendments { Wanted }
-import ./huts
-import ./requests
 import ./changes
+import ./codes { Codes }
 import ./corrections
+import ./huts
+import ./model/hut { Details }
+import ./notices { News }
+import ./people
 import ./register { Standing }
+import ./requests
+import ./reset
+import ./roles { Role }
+import ./trips { Request }
+
+// ## Days
+
+pub fn march(day: Int) -> Date { Date.of(2027, 3, day) else panic("March has no such day") }
+
+// ## People
+
+// Returns someone whom the admin has invited, and their account's id.
+pub fn invited(name: Str, role: Role = :member) -> (TestClient, Text) {
+  (admin, since) = (signed_in("admin"), checkpoint())
+  admin.send(Server.people.invite(name, "{name.lower_ascii()}@example.com", role))
+  anonymous().send(Server.reset.set_password(mailed_code(name, since), "a-password"))
+  (signed_in(name), id_of(admin, name))
+}
+
+pub fn id_of(staff: TestClient, name: Str) -> Text {
+  everyone = staff.send(Server.people.list())
+  copy (everyone.first_where(it => it.email == "{name.lower_ascii()}@example.com")
+    else panic("not listed")).id
+}
+
+// `Server.FILE.NAME(…)` makes the call that the page would. A client's `send` sends it and returns
+// the result, or fails as it would on the page. `post_call` returns the whole reply.
+// The same, for a scene that has no use for their id.
+pub fn joined(name: Str) -> TestClient { invited(name).0 }
+
+// The settings in `play` add an admin, who is `signed_in("admin")`.
+pub fn signed_in(name: Str) -> TestClient {
+  signing_in = Server.account.sign_in("{name}@example.com", "a-password")
+  as_user(name).with_login(anonymous().post_call(signing_in))
+}
+
+pub fn sign_in_by_form(tab: BrowserTab, name: Str, password: Str) {
+  tab.type("Email", "{name}@example.com")
+  tab.type("Password", password)
+  tab.click("Sign in")
+}
+
+// ## Mail
+
+// Waits for any mail that's queued, so that it isn't taken for a later step's.
+pub fn quiet_moment() -> Checkpoint {
+  wait(10s)
+  checkpoint()
+}
+
+pub fn news_for(name: Str, since: Checkpoint) -> List<News> {
+  wait(10s)
+  since.outgoing_calls("MAIL {name}@example.com").map(call => {
+    text = last_as_reply([call]).body
+    News.all.first_where(news => text.contains(news.advice)) else panic("it's some other mail")
+  })
+}
+
+// Returns the code in the newest mail to them, which starts with a link that ends in it.
+pub fn mailed_code(name: Str, since: Checkpoint) -> Text {
+  to_them: Text = "MAIL {name.lower_ascii()}@example.com"
+  expect becomes_true(20s, () => not since.outgoing_calls(to_them).is_empty())
+  line = copy last_as_reply(since.outgoing_calls(to_them)).body.lines()[0]
+  Text(line.cut('#').1 else panic("the mail has no link"))
+}
+
+// ## The club
 
 pub data Club { warden: TestClient, hut_id: Text }
 
@@ -115,4 +184,18 @@ pub fn Club.standing(self) -> Standing { @warden.send(Server.register.one(@hut_i
 pub fn Club.correct(self, number: Int) {
   replaced = Seen.of(@standing().code_number)
   @warden.send(Server.corrections.correct(@hut_id, replaced, number, "I tried it myself."))
+}
+
+// Ann was handed 2958 for 6–7 March, and it has been passed to Bo.
+pub data Passed { club: Club, ann: TestClient, anns: Text, bo: TestClient, bos: Text }
+
+// It's passed `on` that day of March. Bo's trip is for `bos_day` and the next.
+pub fn Passed.new(on: Int = 1, bos_day: Int = 13, has_ann_looked: Bool = false) -> Passed {
+  (club, ann, bo) = (Club(), joined("Ann"), joined("Bo"))
+  (anns, bos) = (club.approved(ann, 6, 7), club.approved(bo, bos_day, bos_day + 1))
+  club.hand_out(anns, "2958")
+  if has_ann_looked { _ = revealed(ann, anns) }
+  wait(24h * (on - 1), jumps: 2)
+  club.pass_on(bos)
+  Passed { club, ann, anns, bo, bos }
 }

@@ -1,10 +1,7 @@
 import test_tabs { BrowserTab, css }
 import server/scenarios { anonymous, kill, start, wait }
-import ./account { joined, signed_in }
-import ./club { Club, hut_named, revealed }
+import ./club { Club, hut_named, invited, joined, march, revealed, signed_in }
 import ./main { play }
-import ./model/lock { march }
-import ./people { invited }
 import ./changes
 import ./huts
 import ./requests

@@ -1,12 +1,11 @@
 import tasks
 import test_tabs { css }
 import server/scenarios { TestClient, kill, start, wait }
-import ./account { joined, signed_in }
-import ./club { Club, ask, revealed, terms_of }
+import ./club {
+  Club, Passed, ask, joined, march, news_for, quiet_moment, revealed, signed_in, terms_of,
+}
 import ./main { play }
-import ./model/lock { march }
-import ./notices { news_for, quiet_moment }
-import ./changes { Passed }
+import ./changes
 import ./codes
 import ./trips
 import ./records
@@ -295,21 +294,11 @@ test "a party's page doesn't repeat a report that a correction has contradicted"
 
 // ## A change that was passed on
 
-// It's 5 March. Ann was handed 2958 for 6–7 March, and it has been passed to Bo for 27–28 March.
-fn passed_late(has_ann_looked: Bool = false) -> Passed {
-  (club, ann, bo) = (Club(), joined("Ann"), joined("Bo"))
-  (anns, bos) = (club.approved(ann, 6, 7), club.approved(bo, 27, 28))
-  club.hand_out(anns, "2958")
-  if has_ann_looked { _ = revealed(ann, anns) }
-  wait(24h * 4, jumps: 2)
-  club.pass_on(bos)
-  Passed { club, ann, anns, bo, bos }
-}
-
 test "the register can be put right if the first party sets a change that was passed on"
     with scenarios, test_tabs {
   play(() => {
-    (Passed { club, bo, bos, .. }, cy) = (passed_late(has_ann_looked: true), joined("Cy"))
+    (Passed { club, bo, bos, .. }, cy) =
+      (Passed(on: 5, bos_day: 27, has_ann_looked: true), joined("Cy"))
     (_, cys) = (club.approved(joined("Di"), 7, 7), club.approved(cy, 13, 14))
     wait(24h * 3, jumps: 2)
     bo.send(Server.trips.cancel(bos))
@@ -345,7 +334,7 @@ test "a code that was passed on can be picked from its first party's day, as the
     with scenarios {
   first_day = each(6, 20)
   play(() => {
-    Passed { club, ann, anns, bo, bos } = passed_late()
+    Passed { club, ann, anns, bo, bos } = Passed(on: 5, bos_day: 27)
     club.take_back(1)
     if first_day == 20 {
       ask(ann, anns, terms_of(20, 21))
@@ -365,7 +354,7 @@ test "a code that was passed on can be picked from its first party's day, as the
 test "a code that its last party set goes by their day, even if a correction brings it back"
     with scenarios, test_tabs {
   play(() => {
-    Passed { club, bo, bos, .. } = passed_late()
+    Passed { club, bo, bos, .. } = Passed(on: 5, bos_day: 27)
     wait(24h * 3, jumps: 2)
     expect club.report(club.warden, 1, true) fails e and e.message.contains("hasn't begun")
     wait(24h * 19, jumps: 2)

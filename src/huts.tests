@@ -1,7 +1,6 @@
 import test_tabs { css }
 import server/scenarios { anonymous }
-import ./account { joined }
-import ./club { Club, hut_named }
+import ./club { Club, hut_named, joined }
 import ./main { play }
 
 test "a new club has no huts, and only its members may ask" with scenarios, test_tabs {

@@ -1,33 +1,17 @@
 import random { Rng }
 import test_tabs { css }
-import server/scenarios {
-  Checkpoint, TestClient, checkpoint, kill, last_as_reply, set_peer, start, wait,
+import server/scenarios { TestClient, kill, last_as_reply, set_peer, start, wait }
+import ./club {
+  Club, Passed, ask, invited, joined, march, news_for, quiet_moment, revealed, signed_in, terms_of,
 }
-import ./account { joined, signed_in }
-import ./club { Club, ask, revealed, terms_of }
 import ./main { play }
-import ./model/lock { march }
-import ./people { invited }
+import ./people
 import ./amendments
 import ./trips
-import ./changes { Passed }
+import ./changes
 import ./records
 import ./requests
 import ./codes
-
-// Waits for any mail that's queued, so that it isn't taken for a later step's.
-pub fn quiet_moment() -> Checkpoint {
-  wait(10s)
-  checkpoint()
-}
-
-pub fn news_for(name: Str, since: Checkpoint) -> List<News> {
-  wait(10s)
-  since.outgoing_calls("MAIL {name}@example.com").map(call => {
-    text = last_as_reply([call]).body
-    News.all.first_where(news => text.contains(news.advice)) else panic("it's some other mail")
-  })
-}
 
 test "the warden hears of a request, and the party of what becomes of it" with scenarios {
   play(() => {

@@ -1,27 +1,11 @@
 import test_tabs { css }
-import server/scenarios { TestClient, anonymous, checkpoint }
-import ./account { mailed_code, signed_in }
-import ./club { Club, ask, terms_of }
+import server/scenarios { anonymous, checkpoint }
+import ./club { Club, ask, id_of, invited, mailed_code, signed_in, terms_of }
 import ./main { play }
 import ./people
 import ./reset
-import ./roles { Role }
 import ./trips
 import ./amendments
-
-// Returns someone whom the admin has invited, and their account's id.
-pub fn invited(name: Str, role: Role = :member) -> (TestClient, Text) {
-  (admin, since) = (signed_in("admin"), checkpoint())
-  admin.send(Server.people.invite(name, "{name.lower_ascii()}@example.com", role))
-  anonymous().send(Server.reset.set_password(mailed_code(name, since), "a-password"))
-  (signed_in(name), id_of(admin, name))
-}
-
-fn id_of(staff: TestClient, name: Str) -> Text {
-  everyone = staff.send(Server.people.list())
-  copy (everyone.first_where(it => it.email == "{name.lower_ascii()}@example.com")
-    else panic("not listed")).id
-}
 
 test "an admin invites someone as a warden, demotes them, and disables them"
     with scenarios, test_tabs {

@@ -1,10 +1,8 @@
 import test_tabs { css }
 import server/scenarios { wait }
-import ./account { joined }
-import ./club { Club, revealed }
+import ./club { Club, invited, joined, march, revealed }
 import ./main { play }
-import ./model/lock { march }
-import ./people { invited }
+import ./people
 import ./trips
 import ./changes
 

@@ -1,10 +1,7 @@
 import test_tabs { css }
 import server/scenarios { becomes_true, wait }
-import ./account { joined, signed_in }
-import ./club { Club, hut_named, revealed }
+import ./club { Club, invited, joined, march, revealed, signed_in }
 import ./main { play }
-import ./model/lock { march }
-import ./people { invited }
 
 fn count_at(club: Club) -> Int {
   club.warden.send(Server.register.one(club.hut_id)).past_visitors

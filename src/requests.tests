@@ -1,11 +1,9 @@
 import tasks
 import test_tabs { css }
 import server/scenarios { becomes_true, wait }
-import ./account { joined, signed_in }
-import ./club { Club, ask, revealed, terms_of }
+import ./club { Club, ask, invited, joined, revealed, signed_in, terms_of }
 import ./main { play }
 import ./model/trip { trip_of }
-import ./people { invited }
 import ./huts
 
 test "a member can't decide on a trip, or see other people's" with scenarios {

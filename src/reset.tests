@@ -1,6 +1,7 @@
 import test_tabs { open_tab }
 import server/scenarios { anonymous, becomes_true, checkpoint, set_peer, wait }
-import ./account { joined, mailed_code, sign_in_by_form, signed_in }
+import ./account
+import ./club { joined, mailed_code, sign_in_by_form, signed_in }
 import ./main { play }
 import ./people
 

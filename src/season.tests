@@ -5,14 +5,12 @@ import random { Rng }
 import server/scenarios { Reply, TestClient, checkpoint, wait }
 import ./amendments { Wanted }
 import ./changes
-import ./club { hut_named }
+import ./club { hut_named, invited, march }
 import ./codes
 import ./corrections
 import ./huts
 import ./logbook { Issued, Logbook, Outing, Padlock, Sketch }
 import ./main { play }
-import ./model/lock { march }
-import ./people { invited }
 import ./records
 import ./register
 import ./requests

@@ -1,6 +1,7 @@
 // These tests break each rule in `State.rules` on purpose. The mutations never do, so nothing else
 // would notice if a rule were weakened or removed.
-import ./model/lock { Entry, Outcome, carried_by, corrected, entry_of, march, new_lock }
+import ./club { march }
+import ./model/lock { Entry, Outcome, carried_by, corrected, entry_of, new_lock }
 import ./model/trip { Status, trip_of }
 
 const kea_hut = Hut { details: hut.Details { name: "Kea Hut", area: "Arthur's Pass", bunks: 8 } }

@@ -1,9 +1,8 @@
 import test_tabs { css }
 import server/scenarios { kill, start }
-import ./account { joined, signed_in }
-import ./club { Club }
+import ./club { Club, invited, joined, signed_in }
 import ./main { play }
-import ./people { invited }
+import ./people
 
 test "a trip is seen by its party and the warden, and by nobody else" with scenarios {
   play(() => {

@@ -1,4 +1,4 @@
-import ./lock { march }
+import ../club { march }
 import ./trip { Status, trip_of }
 
 // Whether Ann counts on 20 March, for a code that may have been on the lock since the 10th.

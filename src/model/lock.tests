@@ -1,4 +1,4 @@
-pub fn march(day: Int) -> Date { Date.of(2027, 3, day) else panic("March has no such day") }
+import ../club { march }
 
 pub fn entry_of(outcome: Outcome) -> Entry {
   Entry { outcome, author_id: "wiremu", at: Moment.epoch() }

@@ -1,4 +1,4 @@
-import ./lock { march }
+import ../club { march }
 
 // A trip to Kea Hut in March, whose leader is first in `party`.
 pub fn trip_of(party: List<Text>, first: Int, last: Int, status: Status) -> Trip {
