@@ -2,14 +2,13 @@ import calls { Edit, Seen }
 import server/access_test { Customer }
 import server/scenarios { TestClient, anonymous, wait }
 import server/two_worlds
-import ./club { Club, ask, hut_named, invited, joined, march, revealed, signed_in, terms_of }
+import ./club { Club, Member, ask, first_admin, hut_named, invited, march, revealed, terms_of }
 import ./main { play }
 import ./people
 import ./amendments
 import ./huts
 import ./changes
 import ./codes
-import ./trips
 
 // This fails if a user can see or change what's another's, or use what's only for staff. It finds
 // each export by itself, so keep it when you replace the example. If the app is meant to share
@@ -32,26 +31,26 @@ test "each route keeps users apart" with scenarios {
 test "only a warden can tell what a member's email address is" with scenarios {
   set_time_limit(5m)
   two_worlds.run(play, worlds => {
-    (admin, (bo, _)) = (signed_in("admin"), invited("bo"))
+    (admin, bo) = (first_admin(), invited("bo"))
     _ = worlds.secretly_either(
-      owner: admin,
-      outsiders: [bo, anonymous()],
+      owner: admin.client,
+      outsiders: [bo.client, anonymous()],
       () => admin.post_call(Server.people.invite("Ann", "ann@example.com", :member)),
       () => admin.post_call(Server.people.invite("Ann", "amy@example.com", :member)),
     )
     club = Club()
-    try_combinations([bo, anonymous()], club.hut_id, club.requested(bo, 6, 7))
+    try_combinations([bo.client, anonymous()], club.hut_id, club.requested(bo, 6, 7))
   })
 }
 
 test "nothing gives a hut's code away to someone without an approved trip there" with scenarios {
   set_time_limit(5m)
   two_worlds.run(play, worlds => {
-    (kea, ann, bo) = (Club(), joined("Ann"), joined("Bo"))
+    (kea, ann, bo) = (Club(), invited("Ann"), invited("Bo"))
     warden = kea.warden
     _ = worlds.secretly_either(
-      owner: warden,
-      outsiders: [ann, bo, anonymous()],
+      owner: warden.client,
+      outsiders: [ann.client, bo.client, anonymous()],
       () => warden.post_call(Server.huts.add(hut_named("Weka Hut"), "2958")),
       () => warden.post_call(Server.huts.add(hut_named("Weka Hut"), "8316")),
     )
@@ -61,24 +60,24 @@ test "nothing gives a hut's code away to someone without an approved trip there"
     _ = revealed(ann, anns)
     propose_and_withdraw(ann, anns)
     weka = Club { warden, hut_id: bo.send(Server.huts.list())[1].id }
-    try_combinations([ann, bo, anonymous()], weka.hut_id, weka.requested(bo, 6, 7))
+    try_combinations([ann.client, bo.client, anonymous()], weka.hut_id, weka.requested(bo, 6, 7))
   })
 }
 
 test "nothing gives a hut's new code away to a past visitor" with scenarios {
   set_time_limit(5m)
   two_worlds.run(play, worlds => {
-    (club, ann) = (Club(), joined("Ann"))
+    (club, ann) = (Club(), invited("Ann"))
     (past, carrier) = (club.approved(ann, 1, 1), club.approved(club.warden, 6, 7))
     _ = revealed(ann, past)
     wait(3h)
     _ = worlds.secretly_either(
-      owner: club.warden,
-      outsiders: [ann],
+      owner: club.warden.client,
+      outsiders: [ann.client],
       () => club.warden.post_call(Server.changes.hand_out(carrier, "2958")),
       () => club.warden.post_call(Server.changes.hand_out(carrier, "8316")),
     )
-    try_combinations([ann], club.hut_id, past)
+    try_combinations([ann.client], club.hut_id, past)
   })
 }
 
@@ -86,11 +85,11 @@ test "nothing gives a party a code that was retired, or was never set" with scen
   set_time_limit(5m)
   was_set = each(true, false)
   two_worlds.run(play, worlds => {
-    (club, ann) = (Club(), joined("Ann"))
+    (club, ann) = (Club(), invited("Ann"))
     (coming, carrier) = (club.approved(ann, 6, 7), club.approved(club.warden, 1, 1))
     _ = worlds.secretly_either(
-      owner: club.warden,
-      outsiders: [ann],
+      owner: club.warden.client,
+      outsiders: [ann.client],
       () => club.warden.post_call(Server.changes.hand_out(carrier, "2958")),
       () => club.warden.post_call(Server.changes.hand_out(carrier, "8316")),
     )
@@ -102,7 +101,7 @@ test "nothing gives a party a code that was retired, or was never set" with scen
 
     _ = revealed(ann, coming)
     _ = ann.post_call(Server.changes.reopen(club.hut_id, 1))
-    try_combinations([ann], club.hut_id, coming)
+    try_combinations([ann.client], club.hut_id, coming)
   })
 }
 
@@ -110,18 +109,18 @@ test "nothing tells someone of a trip whose proposal names them, or that they've
     with scenarios {
   set_time_limit(5m)
   two_worlds.run(play, worlds => {
-    (club, ann, (bo, bo_id), (cy, cy_id)) = (Club(), joined("Ann"), invited("Bo"), invited("Cy"))
-    id = club.approved(ann, 6, 7, companion_ids: [bo_id])
+    (club, ann, bo, cy) = (Club(), invited("Ann"), invited("Bo"), invited("Cy"))
+    id = club.approved(ann, 6, 7, companion_ids: [bo.id])
     _ = revealed(bo, id)
     bo.send(Server.amendments.leave(id))
-    _ = worlds.secretly(owner: club.warden, outsiders: [bo, cy], () => {
+    _ = worlds.secretly(owner: club.warden.client, outsiders: [bo.client, cy.client], () => {
       ask(ann, id, terms_of(8, 9))
       club.approve_change(id)
-      ask(ann, id, terms_of(13, 14, companion_ids: [bo_id, cy_id]))
+      ask(ann, id, terms_of(13, 14, companion_ids: [bo.id, cy.id]))
       club.warden.post_call(Server.changes.hand_out(id, "2958"))
     })
 
-    try_combinations([bo, cy], club.hut_id, id)
+    try_combinations([bo.client, cy.client], club.hut_id, id)
   })
 }
 
@@ -129,10 +128,10 @@ test "nothing tells someone of a trip whose proposal names them, or that they've
 test "no count or reminder tells a member of another's trips" with scenarios {
   set_time_limit(5m)
   two_worlds.run(play, worlds => {
-    (club, ann, bo) = (Club(), joined("Ann"), joined("Bo"))
+    (club, ann, bo) = (Club(), invited("Ann"), invited("Bo"))
     bos = club.approved(bo, 6, 7)
     _ = revealed(bo, bos)
-    _ = worlds.secretly(owner: club.warden, outsiders: [bo], () => {
+    _ = worlds.secretly(owner: club.warden.client, outsiders: [bo.client], () => {
       _ = club.requested(ann, 8, 9)
       ann.post_call(Server.codes.reveal_for_trip(club.approved(ann, 6, 7)))
     })
@@ -140,7 +139,7 @@ test "no count or reminder tells a member of another's trips" with scenarios {
     club.warden.send(Server.changes.record_own(club.hut_id, "0613", march(1)))
     expect bo.send(Server.codes.out_of_date()).size == 1
     propose_and_withdraw(bo, bos)
-    try_combinations([bo], club.hut_id, club.requested(bo, 8, 9))
+    try_combinations([bo.client], club.hut_id, club.requested(bo, 8, 9))
   })
 }
 
@@ -160,7 +159,7 @@ fn try_combinations(outsiders: [TestClient], hut_id: Str, trip_id: Str) {
   }
 }
 
-fn propose_and_withdraw(leader: TestClient, trip_id: Str) {
+fn propose_and_withdraw(leader: Member, trip_id: Str) {
   ask(leader, trip_id, terms_of(10, 11))
   leader.send(Server.amendments.withdraw(trip_id))
 }
@@ -194,17 +193,14 @@ const only_for_admins = """
 // This is called for each of two users, on one server. If the test can't make an export work, it
 // prints a line to add here, and a release waits for that.
 fn set_up_users(name: Str) -> Customer {
-  (user, signed_out, admin) = (joined(name), joined("old-{name}"), signed_in("admin"))
-  expect signed_out.post("/_calls/sign_out", "").status() == 204
-  ((clerk, _), (leaver, leaver_id)) =
-    (invited("clerk-{name}", :warden), invited("left-{name}", :warden))
+  (user, signed_out, admin) = (invited(name), invited("old-{name}"), first_admin())
+  expect signed_out.client.post("/_calls/sign_out", "").status() == 204
+  (clerk, leaver) = (invited("clerk-{name}", :warden), invited("left-{name}", :warden))
   hut_id = admin.send(Server.huts.add(hut_named("Hut {name.size}"), "4071"))
   club = Club { warden: admin, hut_id }
-  _ = club.requested(user, 6, 7, companion_ids: [leaver_id])
+  _ = club.requested(user, 6, 7, companion_ids: [leaver.id])
   ask(user, club.requested(user, 13, 14), terms_of(13, 15))
-  user_id = admin.send(Server.trips.companions()).first_where(it => it.name == name)?.id
-    else panic("they've joined")
-  user.send(Server.amendments.leave(club.requested(admin, 20, 21, companion_ids: [user_id])))
+  user.send(Server.amendments.leave(club.requested(admin, 20, 21, companion_ids: [user.id])))
   later = club.approved(user, 8, 9)
   propose_and_withdraw(user, later)
   club.hand_out(later, "0613")
@@ -215,10 +211,10 @@ fn set_up_users(name: Str) -> Customer {
   _ = revealed(user, carrier)
   club.report(user, 2, true)
   Customer {
-    people: [user],
-    staff: [copy admin, copy clerk],  // They may see every user's data.
+    people: [user.client],
+    staff: [admin.client, clerk.client],  // They may see every user's data.
     staff_only: only_for_wardens,
-    refused: [(signed_out, "/_calls/account/my_name"), (clerk, only_for_admins)],
-    leavers: [(leaver, admin.new_call(Server.people.set_disabled(leaver_id, true)))],
+    refused: [(signed_out.client, "/_calls/account/my_name"), (clerk.client, only_for_admins)],
+    leavers: [(leaver.client, admin.new_call(Server.people.set_disabled(leaver.id, true)))],
   }
 }

@@ -1,7 +1,7 @@
 import tasks
 import test_tabs { css }
-import server/scenarios { TestClient, kill, start, wait }
-import ./club { Club, ask, invited, joined, march, revealed, signed_in, terms_of }
+import server/scenarios { kill, start, wait }
+import ./club { Club, Member, ask, first_admin, invited, march, revealed, terms_of }
 import ./huts
 import ./main { play }
 import ./people
@@ -9,20 +9,20 @@ import ./requests { Decision }
 import ./codes
 
 // A trip's first and last days of March, and its party, as that member sees them.
-pub fn as_seen_by(member: TestClient, id: Str) -> (Int, Int, Text) {
+pub fn as_seen_by(member: Member, id: Str) -> (Int, Int, Text) {
   trip = member.send(Server.trips.one(id))
   (trip.first_day.day, trip.last_day.day, trip.party.join(", "))
 }
 
 test "a waiting request changes at once, and only its leader changes it" with scenarios {
   play(() => {
-    (club, ann, (bo, bo_id), (cy, cy_id)) = (Club(), joined("Ann"), invited("Bo"), invited("Cy"))
-    id = club.requested(ann, 6, 7, companion_ids: [bo_id])
+    (club, ann, bo, cy) = (Club(), invited("Ann"), invited("Bo"), invited("Cy"))
+    id = club.requested(ann, 6, 7, companion_ids: [bo.id])
     for other in [copy bo, copy club.warden] {
       expect ask(other, id, terms_of(7, 8)) fails e and e.message.contains("Only the trip's leader")
     }
 
-    ask(ann, id, terms_of(7, 8, companion_ids: [cy_id]))
+    ask(ann, id, terms_of(7, 8, companion_ids: [cy.id]))
     expect as_seen_by(cy, id) == (7, 8, "Ann, Cy")
     expect as_seen_by(bo, id) fails e and e.kind is :not_found
     expect revealed(cy, id) fails e and e.kind is :forbidden
@@ -40,10 +40,9 @@ test "a waiting request changes at once, and only its leader changes it" with sc
 
 test "a changed trip has to meet the rules for a new request" with scenarios {
   play(() => {
-    (club, (ann, ann_id), (_, bo_id), (_, cy_id)) =
-      (Club(), invited("Ann"), invited("Bo"), invited("Cy"))
+    (club, ann, bo, cy) = (Club(), invited("Ann"), invited("Bo"), invited("Cy"))
     (id, _) =
-      (club.requested(ann, 6, 7, companion_ids: [bo_id, cy_id]), club.requested(ann, 30, 31))
+      (club.requested(ann, 6, 7, companion_ids: [bo.id, cy.id]), club.requested(ann, 30, 31))
     wait(3h)
     far_off = Date { year: 2028, month: 3, day: 2 }
     for (wanted, reason) in [
@@ -53,8 +52,8 @@ test "a changed trip has to meet the rules for a new request" with scenarios {
       (Wanted { first_day: far_off, last_day: far_off, companion_ids: [] }, "at most 365 days"),
       (terms_of(29, 30), "already have a trip"),
       (terms_of(6, 7, companion_ids: ["nobody"]), "isn't a member"),
-      (terms_of(6, 7, companion_ids: [ann_id]), "just once"),
-      (terms_of(6, 7, companion_ids: [cy_id, bo_id]), "that the trip already has"),
+      (terms_of(6, 7, companion_ids: [ann.id]), "just once"),
+      (terms_of(6, 7, companion_ids: [cy.id, bo.id]), "that the trip already has"),
     ] {
       expect ask(ann, id, wanted) fails e and e.message.contains(reason)
     }
@@ -69,10 +68,10 @@ test "a request that has changed isn't decided from an old screen, even if it ch
     with scenarios {
   (decision, changes_back) = (each(Decision.all), each(true, false))
   play(() => {
-    (club, ann, (_, di_id)) = (Club(), joined("Ann"), invited("Di"))
+    (club, ann, di) = (Club(), invited("Ann"), invited("Di"))
     id = club.requested(ann, 6, 7)
     from_old_screen = Server.requests.decide(id, club.seen(id), decision, "")
-    ask(ann, id, terms_of(6, 7, companion_ids: [di_id]))
+    ask(ann, id, terms_of(6, 7, companion_ids: [di.id]))
     if changes_back { ask(ann, id, terms_of(6, 7)) }
     expect club.warden.send(from_old_screen) fails e and e.message.contains("has changed")
     club.approve(id)
@@ -82,7 +81,7 @@ test "a request that has changed isn't decided from an old screen, even if it ch
 
 test "an old form doesn't undo a change that was made since" with scenarios {
   play(() => {
-    (club, ann) = (Club(), joined("Ann"))
+    (club, ann) = (Club(), invited("Ann"))
     id = club.requested(ann, 6, 7)
     ask(ann, id, terms_of(8, 9))
     from_old_form = Server.amendments.change(id, Edit.of(terms_of(6, 7), terms_of(6, 8)))
@@ -95,11 +94,11 @@ test "an old form doesn't undo a change that was made since" with scenarios {
 
 test "only a companion leaves, and not once an approved trip has begun" with scenarios {
   play(() => {
-    (club, ann, (bo, bo_id)) = (Club(), joined("Ann"), invited("Bo"))
+    (club, ann, bo) = (Club(), invited("Ann"), invited("Bo"))
     (begun, waiting, canceled) = (
-      club.approved(ann, 1, 2, companion_ids: [bo_id]),
-      club.with_hut("Weka Hut").requested(ann, 1, 2, companion_ids: [bo_id]),
-      club.approved(ann, 6, 7, companion_ids: [bo_id]),
+      club.approved(ann, 1, 2, companion_ids: [bo.id]),
+      club.with_hut("Weka Hut").requested(ann, 1, 2, companion_ids: [bo.id]),
+      club.approved(ann, 6, 7, companion_ids: [bo.id]),
     )
     ann.send(Server.trips.cancel(canceled))
     expect bo.send(Server.amendments.leave(begun)) fails e and e.message.contains("has begun")
@@ -121,8 +120,8 @@ test "only a companion leaves, and not once an approved trip has begun" with sce
 test "a leaver counts for what the party had revealed, and is listed as having left it"
     with scenarios, test_tabs {
   play(() => {
-    (club, ann, (bo, bo_id), (cy, cy_id)) = (Club(), joined("Ann"), invited("Bo"), invited("Cy"))
-    id = club.approved(ann, 6, 7, companion_ids: [bo_id, cy_id])
+    (club, ann, bo, cy) = (Club(), invited("Ann"), invited("Bo"), invited("Cy"))
+    id = club.approved(ann, 6, 7, companion_ids: [bo.id, cy.id])
     cy.send(Server.amendments.leave(id))
     expect club.standing().past_visitors == 0
 
@@ -144,8 +143,8 @@ test "a leaver counts for what the party had revealed, and is listed as having l
 
 test "a leaver gets no later code, and loses the party's change" with scenarios {
   play(() => {
-    (club, ann, (bo, bo_id)) = (Club(), joined("Ann"), invited("Bo"))
-    id = club.approved(ann, 6, 7, companion_ids: [bo_id])
+    (club, ann, bo) = (Club(), invited("Ann"), invited("Bo"))
+    id = club.approved(ann, 6, 7, companion_ids: [bo.id])
     _ = revealed(bo, id)
     bo.send(Server.amendments.leave(id))
     expect club.standing().past_visitors == 1
@@ -165,8 +164,8 @@ test "a leaver gets no later code, and loses the party's change" with scenarios 
 test "those who remain count for what a leaver revealed, but can't say that it was set"
     with scenarios {
   play(() => {
-    (club, ann, (bo, bo_id), (cy, cy_id)) = (Club(), joined("Ann"), invited("Bo"), invited("Cy"))
-    id = club.approved(ann, 2, 3, companion_ids: [bo_id, cy_id])
+    (club, ann, bo, cy) = (Club(), invited("Ann"), invited("Bo"), invited("Cy"))
+    id = club.approved(ann, 2, 3, companion_ids: [bo.id, cy.id])
     club.hand_out(id, "2958")
     _ = revealed(bo, id)
     for leaver in [bo, cy] { leaver.send(Server.amendments.leave(id)) }
@@ -184,7 +183,7 @@ test "those who remain count for what a leaver revealed, but can't say that it w
 
 // ## Proposing
 
-fn proposal_for(member: TestClient, id: Str) -> Difference? {
+fn proposal_for(member: Member, id: Str) -> Difference? {
   member.send(Server.amendments.of_trip(id)).proposal
 }
 
@@ -193,10 +192,10 @@ fn badge(club: Club) -> Int { club.warden.send(Server.requests.waiting_count()) 
 test "an approved trip stands while its leader proposes, replaces and withdraws a change"
     with scenarios {
   play(() => {
-    (club, ann, (bo, bo_id), (cy, cy_id)) = (Club(), joined("Ann"), invited("Bo"), invited("Cy"))
-    id = club.approved(ann, 6, 7, companion_ids: [bo_id])
+    (club, ann, bo, cy) = (Club(), invited("Ann"), invited("Bo"), invited("Cy"))
+    id = club.approved(ann, 6, 7, companion_ids: [bo.id])
     expect ask(bo, id, terms_of(8, 9)) fails e and e.kind is :forbidden
-    ask(ann, id, terms_of(8, 9, companion_ids: [cy_id]))
+    ask(ann, id, terms_of(8, 9, companion_ids: [cy.id]))
     expect as_seen_by(bo, id) == (6, 7, "Ann, Bo") and revealed(bo, id) == :one("4071")
     expect proposal_for(bo, id)?.added == ["Cy"] and proposal_for(bo, id)?.dropped == ["Bo"]
 
@@ -206,7 +205,7 @@ test "an approved trip stands while its leader proposes, replaces and withdraws 
     expect revealed(cy, id) fails e and e.kind is :not_found
     expect cy.send(Server.amendments.leave(id)) fails e and e.kind is :not_found
 
-    ask(ann, id, terms_of(6, 8, companion_ids: [bo_id]))
+    ask(ann, id, terms_of(6, 8, companion_ids: [bo.id]))
     expect proposal_for(bo, id)?.new_days == (march(6), march(8)) and badge(club) == 1
 
     withdrawing = Server.amendments.withdraw(id)
@@ -219,7 +218,7 @@ test "an approved trip stands while its leader proposes, replaces and withdraws 
 
 test "a proposal lapses when its trip is over or canceled" with scenarios {
   play(() => {
-    (club, ann) = (Club(), joined("Ann"))
+    (club, ann) = (Club(), invited("Ann"))
     id = club.approved(ann, 1, 1)
     ask(ann, id, terms_of(1, 5))
     expect badge(club) == 1
@@ -232,9 +231,9 @@ test "a proposal lapses when its trip is over or canceled" with scenarios {
 
 test "leaving takes someone off the proposal, and ends one that only dropped them" with scenarios {
   play(() => {
-    (club, ann, (bo, bo_id), (cy, cy_id)) = (Club(), joined("Ann"), invited("Bo"), invited("Cy"))
-    id = club.approved(ann, 6, 7, companion_ids: [bo_id, cy_id])
-    ask(ann, id, terms_of(8, 9, companion_ids: [bo_id, cy_id]))
+    (club, ann, bo, cy) = (Club(), invited("Ann"), invited("Bo"), invited("Cy"))
+    id = club.approved(ann, 6, 7, companion_ids: [bo.id, cy.id])
+    ask(ann, id, terms_of(8, 9, companion_ids: [bo.id, cy.id]))
     bo.send(Server.amendments.leave(id))
     expect club.warden.send(Server.requests.waiting()).map(it => it.trip.party) == [["Ann", "Cy"]]
 
@@ -247,24 +246,24 @@ test "leaving takes someone off the proposal, and ends one that only dropped the
 test "a trip that has begun keeps its first day and its party, even someone who's disabled"
     with scenarios {
   play(() => {
-    (club, ann, (_, bo_id), (_, cy_id)) = (Club(), joined("Ann"), invited("Bo"), invited("Cy"))
-    id = club.approved(ann, 1, 3, companion_ids: [bo_id])
-    for member_id in [copy bo_id, copy cy_id] {
+    (club, ann, bo, cy) = (Club(), invited("Ann"), invited("Bo"), invited("Cy"))
+    id = club.approved(ann, 1, 3, companion_ids: [bo.id])
+    for member_id in [copy bo.id, copy cy.id] {
       club.warden.send(Server.people.set_disabled(member_id, true))
     }
 
     wait(3h)
     for (wanted, reason) in [
-      (terms_of(2, 3, companion_ids: [bo_id]), "its first day stays Mon 1 Mar 2027"),
-      (terms_of(1, 1, companion_ids: [bo_id]), "end today at the earliest"),
-      (terms_of(1, 22, companion_ids: [bo_id]), "at most 21 days"),
+      (terms_of(2, 3, companion_ids: [bo.id]), "its first day stays Mon 1 Mar 2027"),
+      (terms_of(1, 1, companion_ids: [bo.id]), "end today at the earliest"),
+      (terms_of(1, 22, companion_ids: [bo.id]), "at most 21 days"),
       (terms_of(1, 3), "nobody can come off its party"),
-      (terms_of(1, 3, companion_ids: [bo_id, cy_id]), "isn't a member"),
+      (terms_of(1, 3, companion_ids: [bo.id, cy.id]), "isn't a member"),
     ] {
       expect ask(ann, id, wanted) fails e and e.message.contains(reason)
     }
 
-    ask(ann, id, terms_of(1, each(2, 21), companion_ids: [bo_id]))
+    ask(ann, id, terms_of(1, each(2, 21), companion_ids: [bo.id]))
   })
 }
 
@@ -273,16 +272,16 @@ test "a trip that has begun keeps its first day and its party, even someone who'
 test "a proposal is approved only as the warden saw it, and then lets in just whom it adds"
     with scenarios {
   play(() => {
-    (club, ann, (bo, bo_id)) = (Club(), joined("Ann"), invited("Bo"))
-    ((cy, cy_id), (di, di_id)) = (invited("Cy"), invited("Di"))
-    id = club.approved(ann, 6, 7, companion_ids: [bo_id])
-    ask(ann, id, terms_of(6, 7, companion_ids: [bo_id, cy_id]))
+    (club, ann, bo) = (Club(), invited("Ann"), invited("Bo"))
+    (cy, di) = (invited("Cy"), invited("Di"))
+    id = club.approved(ann, 6, 7, companion_ids: [bo.id])
+    ask(ann, id, terms_of(6, 7, companion_ids: [bo.id, cy.id]))
     from_old_screen = Server.amendments.decide(id, club.seen(id), each(Decision.all), "")
     for member in [copy ann, bo] {
       expect member.send(from_old_screen) fails e and e.kind is :forbidden
     }
 
-    ask(ann, id, terms_of(6, 7, companion_ids: [bo_id, di_id]))
+    ask(ann, id, terms_of(6, 7, companion_ids: [bo.id, di.id]))
     expect club.warden.send(from_old_screen) fails e and e.message.contains("has changed")
     expect club.approve(id) fails e and e.message == "That trip has already been approved."
     club.approve_change(id)
@@ -293,8 +292,8 @@ test "a proposal is approved only as the warden saw it, and then lets in just wh
 
 test "declining leaves the trip as it was, and the party sees the reply" with scenarios {
   play(() => {
-    (club, ann, (bo, bo_id)) = (Club(), joined("Ann"), invited("Bo"))
-    id = club.approved(ann, 6, 7, companion_ids: [bo_id])
+    (club, ann, bo) = (Club(), invited("Ann"), invited("Bo"))
+    id = club.approved(ann, 6, 7, companion_ids: [bo.id])
     _ = revealed(ann, id)
     ask(ann, id, terms_of(8, 9))
     club.warden.send(Server.amendments.decide(id, club.seen(id), :decline, "It's full then."))
@@ -311,16 +310,16 @@ test "the rules for asking are checked again on approval, and the proposal still
     with scenarios {
   obstacle = each(Obstacle.all)
   play(() => {
-    (club, ann, (_, bo_id)) = (Club(), joined("Ann"), invited("Bo"))
+    (club, ann, bo) = (Club(), invited("Ann"), invited("Bo"))
     id = club.approved(ann, 6, 7)
-    ask(ann, id, terms_of(1, 2, companion_ids: [bo_id]))
+    ask(ann, id, terms_of(1, 2, companion_ids: [bo.id]))
     reason = match obstacle {
       :closed => {
         club.warden.send(Server.huts.set_closed(club.hut_id, true))
         "That hut is closed to new trips."
       }
       :disabled => {
-        club.warden.send(Server.people.set_disabled(bo_id, true))
+        club.warden.send(Server.people.set_disabled(bo.id, true))
         "Someone in the party isn't a member of the club."
       }
       :clash => {
@@ -341,14 +340,14 @@ test "the rules for asking are checked again on approval, and the proposal still
 
 test "a closed hut's trip can lose days and people, but can't gain any" with scenarios {
   play(() => {
-    (club, ann, (_, bo_id), (_, cy_id)) = (Club(), joined("Ann"), invited("Bo"), invited("Cy"))
-    id = club.approved(ann, 6, 8, companion_ids: [bo_id])
+    (club, ann, bo, cy) = (Club(), invited("Ann"), invited("Bo"), invited("Cy"))
+    id = club.approved(ann, 6, 8, companion_ids: [bo.id])
     club.warden.send(Server.huts.set_closed(club.hut_id, true))
     for wanted in [
-      terms_of(7, 9, companion_ids: [bo_id]),
-      terms_of(5, 6, companion_ids: [bo_id]),
-      terms_of(6, 8, companion_ids: [bo_id, cy_id]),
-      terms_of(6, 7, companion_ids: [cy_id]),
+      terms_of(7, 9, companion_ids: [bo.id]),
+      terms_of(5, 6, companion_ids: [bo.id]),
+      terms_of(6, 8, companion_ids: [bo.id, cy.id]),
+      terms_of(6, 7, companion_ids: [cy.id]),
     ] {
       expect ask(ann, id, wanted) fails e and e.message == "That hut is closed to new trips."
     }
@@ -363,7 +362,7 @@ test "a closed hut's trip can lose days and people, but can't gain any" with sce
 
 test "a closed hut's waiting request can shrink, but still isn't approved" with scenarios {
   play(() => {
-    (club, ann) = (Club(), joined("Ann"))
+    (club, ann) = (Club(), invited("Ann"))
     id = club.requested(ann, 6, 8)
     club.warden.send(Server.huts.set_closed(club.hut_id, true))
     ask(ann, id, terms_of(7, 8))
@@ -376,7 +375,7 @@ test "a closed hut's waiting request can shrink, but still isn't approved" with 
 test "a trip that has begun can't be moved by an earlier proposal, which lapses with it"
     with scenarios {
   play(() => {
-    (club, ann) = (Club(), joined("Ann"))
+    (club, ann) = (Club(), invited("Ann"))
     id = club.approved(ann, 2, 3)
     ask(ann, id, terms_of(9, 10))
     expect badge(club) == 1
@@ -391,26 +390,26 @@ test "a trip that has begun can't be moved by an earlier proposal, which lapses 
 
 test "a trip that has begun can stay longer, with someone else" with scenarios {
   play(() => {
-    (club, ann, (bo, bo_id), (cy, cy_id)) = (Club(), joined("Ann"), invited("Bo"), invited("Cy"))
-    id = club.approved(ann, 1, 3, companion_ids: [bo_id])
+    (club, ann, bo, cy) = (Club(), invited("Ann"), invited("Bo"), invited("Cy"))
+    id = club.approved(ann, 1, 3, companion_ids: [bo.id])
     wait(3h)
     expect bo.send(Server.amendments.leave(id)) fails e and e.message.contains("has begun")
-    ask(ann, id, terms_of(1, 5, companion_ids: [bo_id, cy_id]))
+    ask(ann, id, terms_of(1, 5, companion_ids: [bo.id, cy.id]))
     club.approve_change(id)
     wait(72h, jumps: 2)
     expect revealed(cy, id) == :one("4071") and club.standing().past_visitors == 0
     wait(24h, jumps: 2)
     expect revealed(cy, id) fails e and e.message.contains("That trip is over")
     expect club.standing().past_visitors == 3
-    expect ask(ann, id, terms_of(1, 7, companion_ids: [bo_id, cy_id])) fails e
+    expect ask(ann, id, terms_of(1, 7, companion_ids: [bo.id, cy.id])) fails e
       and e.message.contains("over or is off")
   })
 }
 
 test "someone who leaves or is dropped still counts if they rejoin" with scenarios {
   play(() => {
-    (club, ann, (bo, bo_id)) = (Club(), joined("Ann"), invited("Bo"))
-    id = club.approved(ann, 6, 7, companion_ids: [bo_id])
+    (club, ann, bo) = (Club(), invited("Ann"), invited("Bo"))
+    id = club.approved(ann, 6, 7, companion_ids: [bo.id])
     _ = revealed(ann, id)
     if each(true, false) {
       bo.send(Server.amendments.leave(id))
@@ -421,7 +420,7 @@ test "someone who leaves or is dropped still counts if they rejoin" with scenari
 
     expect revealed(bo, id) fails e and e.kind is :not_found
     expect club.standing().past_visitors == 1
-    ask(ann, id, terms_of(6, 7, companion_ids: [bo_id]))
+    ask(ann, id, terms_of(6, 7, companion_ids: [bo.id]))
     club.approve_change(id)
     kill()
     start([])
@@ -435,15 +434,15 @@ test "of two approvals, a leaving and a new proposal at once, nothing unseen is 
     with scenarios {
   first = each(0..4)
   play(() => {
-    (club, ann, (bo, bo_id), (cy, cy_id)) = (Club(), joined("Ann"), invited("Bo"), invited("Cy"))
+    (club, ann, bo, cy) = (Club(), invited("Ann"), invited("Bo"), invited("Cy"))
     (id, moved) =
-      (club.approved(ann, 6, 7, companion_ids: [bo_id]), terms_of(8, 9, companion_ids: [bo_id]))
+      (club.approved(ann, 6, 7, companion_ids: [bo.id]), terms_of(8, 9, companion_ids: [bo.id]))
     ask(ann, id, moved)
     approving = Server.amendments.decide(id, club.seen(id), :approve, "")
-    with_cy = Edit.of(moved, terms_of(8, 9, companion_ids: [bo_id, cy_id]))
+    with_cy = Edit.of(moved, terms_of(8, 9, companion_ids: [bo.id, cy.id]))
     all = [
       club.warden.new_call(approving),
-      signed_in("admin").new_call(approving),
+      first_admin().new_call(approving),
       bo.new_call(Server.amendments.leave(id)),
       ann.new_call(Server.amendments.change(id, with_cy)),
     ]
@@ -461,12 +460,12 @@ test "of two approvals, a leaving and a new proposal at once, nothing unseen is 
 // ## Lock changes
 
 // Ann and Bo were handed 2958 for 6–7 March, and she has proposed 13–14 March.
-fn moving_with_change() -> (Club, TestClient, Text) {
-  (club, ann, (_, bo_id)) = (Club(), joined("Ann"), invited("Bo"))
-  id = club.approved(ann, 6, 7, companion_ids: [bo_id])
+fn moving_with_change() -> (Club, Member, Text) {
+  (club, ann, bo) = (Club(), invited("Ann"), invited("Bo"))
+  id = club.approved(ann, 6, 7, companion_ids: [bo.id])
   club.hand_out(id, "2958")
   _ = revealed(ann, id)
-  ask(ann, id, terms_of(13, 14, companion_ids: [bo_id]))
+  ask(ann, id, terms_of(13, 14, companion_ids: [bo.id]))
   (club, ann, id)
 }
 
@@ -478,7 +477,7 @@ test "a party keeps its change when its days move, and it goes by the new ones" 
     expect as_seen_by(ann, id) == (13, 14, "Ann, Bo") and club.standing().past_visitors == 0
     expect ann.send(Server.codes.for_trip(id)) == some(:both("4071", "2958"))
 
-    _ = club.approved(joined("Cy"), 8, 8)
+    _ = club.approved(invited("Cy"), 8, 8)
     wait(24h * 8, jumps: 2)
     expect club.standing().past_visitors == 1
     expect club.report(ann, 1, true) fails e and e.message.contains("hasn't begun")
@@ -509,8 +508,8 @@ test "a change that was taken back moves too, even if it isn't the hut's newest"
 test "a party with a change can't move its first day to when another is out" with scenarios {
   (is_handed, is_taken_back) = each((true, false), (true, true), (false, false))
   play(() => {
-    (club, ann) = (Club(), joined("Ann"))
-    (_, id) = (club.approved(joined("Bo"), 1, 5), club.approved(ann, 8, 9))
+    (club, ann) = (Club(), invited("Ann"))
+    (_, id) = (club.approved(invited("Bo"), 1, 5), club.approved(ann, 8, 9))
     if is_handed { club.hand_out(id, "2958") }
     if is_taken_back { club.take_back(1) }
     ask(ann, id, terms_of(5, 6))
@@ -527,10 +526,10 @@ test "a party with a change can't move its first day to when another is out" wit
 
 test "a party that's out doesn't stop a change that leaves the first day alone" with scenarios {
   play(() => {
-    (club, ann) = (Club(), joined("Ann"))
+    (club, ann) = (Club(), invited("Ann"))
     id = club.approved(ann, 4, 5)
     club.hand_out(id, "2958")
-    _ = club.approved(joined("Bo"), 1, 5)
+    _ = club.approved(invited("Bo"), 1, 5)
     ask(ann, id, terms_of(4, 6))
     club.approve_change(id)
   })
@@ -538,10 +537,10 @@ test "a party that's out doesn't stop a change that leaves the first day alone" 
 
 test "a party that's out can stay on into another's change, and reveal both codes" with scenarios {
   play(() => {
-    (club, bo) = (Club(), joined("Bo"))
+    (club, bo) = (Club(), invited("Bo"))
     id = club.approved(bo, 1, 5)
     expect revealed(bo, id) == :one("4071")
-    club.hand_out(club.approved(joined("Ann"), 6, 6), "2958")
+    club.hand_out(club.approved(invited("Ann"), 6, 6), "2958")
     ask(bo, id, terms_of(1, 7))
     club.approve_change(id)
     wait(24h * 6, jumps: 2)
@@ -553,8 +552,8 @@ test "a party that's out can stay on into another's change, and reveal both code
 
 test "a leader changes a waiting request, and mends a mistake" with scenarios, test_tabs {
   play(() => {
-    (club, ann, (_, bo_id), _) = (Club(), joined("Ann"), invited("Bo"), joined("Cy"))
-    tab = ann.open_tab("/trips/{club.requested(ann, 6, 7, companion_ids: [bo_id])}")
+    (club, ann, bo, _) = (Club(), invited("Ann"), invited("Bo"), invited("Cy"))
+    tab = ann.open_tab("/trips/{club.requested(ann, 6, 7, companion_ids: [bo.id])}")
     expect not tab.is_visible("Leave trip") and not tab.is_visible("Changes to this trip")
     tab.click("Change days or party")
     tab.type("Walking in", "2027-03-08")
@@ -584,8 +583,8 @@ test "a leader changes a waiting request, and mends a mistake" with scenarios, t
 test "a party sees its leader's proposal, which only the leader can withdraw"
     with scenarios, test_tabs {
   play(() => {
-    (club, ann, (bo, bo_id)) = (Club(), joined("Ann"), invited("Bo"))
-    id = club.approved(ann, 6, 7, companion_ids: [bo_id])
+    (club, ann, bo) = (Club(), invited("Ann"), invited("Bo"))
+    id = club.approved(ann, 6, 7, companion_ids: [bo.id])
     tab = ann.open_tab("/trips/{id}")
     tab.click("Change days or party")
     tab.type("Walking out", "2027-03-08")
@@ -609,8 +608,8 @@ test "a party sees its leader's proposal, which only the leader can withdraw"
 test "a companion leaves, and a form that the leader had open doesn't put them back"
     with scenarios, test_tabs {
   play(() => {
-    (club, ann, (bo, bo_id)) = (Club(), joined("Ann"), invited("Bo"))
-    id = club.requested(ann, 6, 7, companion_ids: [bo_id])
+    (club, ann, bo) = (Club(), invited("Ann"), invited("Bo"))
+    id = club.requested(ann, 6, 7, companion_ids: [bo.id])
     anns = ann.open_tab("/trips/{id}")
     anns.click("Change days or party")
     anns.type("Walking out", "2027-03-08")

@@ -3,7 +3,7 @@ import tasks
 import test_tabs { css }
 import server/scenarios { becomes_true, move_clock, wait }
 import ./club {
-  Club, Passed, ask, hut_named, invited, joined, march, news_for, quiet_moment, revealed, signed_in,
+  Club, Passed, ask, first_admin, hut_named, invited, march, news_for, quiet_moment, revealed,
   terms_of,
 }
 import ./main { play }
@@ -13,7 +13,7 @@ import ./trips
 
 test "every party gets both codes until the change is reported, and then just one" with scenarios {
   play(() => {
-    (club, ann, bo) = (Club(), joined("Ann"), joined("Bo"))
+    (club, ann, bo) = (Club(), invited("Ann"), invited("Bo"))
     (carrier, later) = (club.approved(ann, 1, 1), club.approved(bo, 6, 7))
     expect revealed(bo, later) == :one("4071")
     club.hand_out(carrier, "2958")
@@ -31,7 +31,7 @@ test "every party gets both codes until the change is reported, and then just on
 
 test "a hut reuses no combination, set or not, though another hut may have it" with scenarios {
   play(() => {
-    (club, ann) = (Club(), joined("Ann"))
+    (club, ann) = (Club(), invited("Ann"))
     id = club.approved(ann, 6, 7)
     club.hand_out(id, "2958")
     club.report(ann, 1, false)
@@ -50,7 +50,7 @@ test "a hut reuses no combination, set or not, though another hut may have it" w
 test "a change goes to one approved party that's yet to set out, and fits the padlock"
     with scenarios {
   play(() => {
-    (club, ann) = (Club(), joined("Ann"))
+    (club, ann) = (Club(), invited("Ann"))
     (gone, waiting, coming) =
       (club.approved(ann, 1, 3), club.requested(ann, 4, 5), club.approved(ann, 6, 7))
     wait(3h)
@@ -68,29 +68,29 @@ test "a change goes to one approved party that's yet to set out, and fits the pa
 test "a change isn't handed out while another party is out until its first day" with scenarios {
   play(() => {
     club = Club()
-    out = club.approved(joined("Bo"), 1, 5)
-    expect club.hand_out(club.approved(joined("Ann"), 5, 6), "2958") fails e
+    out = club.approved(invited("Bo"), 1, 5)
+    expect club.hand_out(club.approved(invited("Ann"), 5, 6), "2958") fails e
       and e.message == "This party can't be chosen, since Bo's party is out until Fri 5 Mar 2027."
-    later = club.approved(joined("Cy"), 6, 7)
+    later = club.approved(invited("Cy"), 6, 7)
     club.hand_out(each(later, out), "2958")
   })
 }
 
 test "only another approved trip to that hut that has begun stops a change" with scenarios {
   play(() => {
-    (club, bo) = (Club(), joined("Bo"))
+    (club, bo) = (Club(), invited("Bo"))
     bo.send(Server.trips.cancel(club.approved(bo, 1, 5)))
     _ = club.approved(bo, 2, 5)
     _ = club.with_hut("Weka Hut").approved(bo, 1, 5)
-    _ = club.requested(joined("Cy"), 1, 5)
-    club.hand_out(club.approved(joined("Ann"), each(1, 5), 6), "2958")
+    _ = club.requested(invited("Cy"), 1, 5)
+    club.hand_out(club.approved(invited("Ann"), each(1, 5), 6), "2958")
   })
 }
 
 test "a party that's out doesn't stop anyone saying what's on the lock" with scenarios {
   play(() => {
-    (club, bo) = (Club(), joined("Bo"))
-    club.hand_out(club.approved(joined("Ann"), 1, 2), "2958")
+    (club, bo) = (Club(), invited("Bo"))
+    club.hand_out(club.approved(invited("Ann"), 1, 2), "2958")
     out = club.approved(bo, 1, 5)
     club.report(club.warden, 1, false)
     club.warden.send(Server.changes.reopen(club.hut_id, 1))
@@ -102,7 +102,7 @@ test "a party that's out doesn't stop anyone saying what's on the lock" with sce
 
 test "a warden's own change is for a day that has come, and may be a new padlock" with scenarios {
   play(() => {
-    (club, ann) = (Club(), joined("Ann"))
+    (club, ann) = (Club(), invited("Ann"))
     on_tuesday = Server.changes.record_own(club.hut_id, "29581", march(2))
     expect club.warden.send(on_tuesday) fails e and e.message.contains("once it has been made")
     wait(3h)
@@ -115,7 +115,7 @@ test "a warden's own change is for a day that has come, and may be a new padlock
 
 test "only its party or a warden reports on a change, and only what's possible" with scenarios {
   play(() => {
-    (club, ann, bo) = (Club(), joined("Ann"), joined("Bo"))
+    (club, ann, bo) = (Club(), invited("Ann"), invited("Bo"))
     club.hand_out(club.approved(ann, 2, 3), "2958")
     _ = revealed(bo, club.approved(bo, 2, 3))
     expect club.report(club.warden, 1, true) fails e and e.message.contains("hasn't begun")
@@ -132,7 +132,7 @@ test "only its party or a warden reports on a change, and only what's possible" 
 
 test "a report from an old screen can't settle a later change" with scenarios {
   play(() => {
-    (club, ann) = (Club(), joined("Ann"))
+    (club, ann) = (Club(), invited("Ann"))
     id = club.approved(ann, 1, 2)
     club.hand_out(id, "2958")
     club.report(club.warden, 1, false)
@@ -146,7 +146,7 @@ test "a report from an old screen can't settle a later change" with scenarios {
 
 test "a party whose report is too late isn't told that it can be reopened" with scenarios {
   play(() => {
-    (club, ann, bo) = (Club(), joined("Ann"), joined("Bo"))
+    (club, ann, bo) = (Club(), invited("Ann"), invited("Bo"))
     club.hand_out(club.approved(ann, 1, 1), "2958")
     club.report(club.warden, 1, false)
     club.hand_out(club.approved(bo, 6, 7), "0613")
@@ -158,7 +158,7 @@ test "a party whose report is too late isn't told that it can be reopened" with 
 
 test "a call-off that's too late says whether a report is still needed" with scenarios {
   play(() => {
-    (club, ann) = (Club(), joined("Ann"))
+    (club, ann) = (Club(), invited("Ann"))
     club.hand_out(club.approved(ann, 1, 2), "2958")
     calling_off = Server.changes.call_off(club.hut_id, 1, "")
     expect ann.send(calling_off) fails e and e.message.contains("now needs a report")
@@ -169,8 +169,8 @@ test "a call-off that's too late says whether a report is still needed" with sce
 
 test "of two opposite reports at once, one stands, and the warden can reopen it" with scenarios {
   play(() => {
-    (club, ann, (bo, bo_id)) = (Club(), joined("Ann"), invited("Bo"))
-    id = club.approved(ann, 1, 2, companion_ids: [bo_id])
+    (club, ann, bo) = (Club(), invited("Ann"), invited("Bo"))
+    id = club.approved(ann, 1, 2, companion_ids: [bo.id])
     club.hand_out(id, "2958")
     _ = revealed(ann, id)
     party = [copy ann, bo]
@@ -187,7 +187,7 @@ test "of two opposite reports at once, one stands, and the warden can reopen it"
 
 test "canceling ends a change only if its own party hadn't set out" with scenarios {
   play(() => {
-    (club, ann, bo) = (Club(), joined("Ann"), joined("Bo"))
+    (club, ann, bo) = (Club(), invited("Ann"), invited("Bo"))
     first_day = each(1, 2)
     (carrier, later) = (club.approved(ann, first_day, 3), club.approved(bo, 6, 7))
     club.hand_out(carrier, "2958")
@@ -200,7 +200,7 @@ test "canceling ends a change only if its own party hadn't set out" with scenari
 
 test "a change that's handed out as its trip is canceled isn't left waiting" with scenarios {
   play(() => {
-    (club, ann, bo) = (Club(), joined("Ann"), joined("Bo"))
+    (club, ann, bo) = (Club(), invited("Ann"), invited("Bo"))
     (carrier, later) = (club.approved(ann, 2, 3), club.approved(bo, 6, 7))
     both = [
       ann.new_call(Server.trips.cancel(carrier)),
@@ -225,9 +225,9 @@ test "a change that's handed out as its trip is canceled isn't left waiting" wit
 test "a change is handed out once, even if the server crashes or its disk fails" with scenarios {
   set_time_limit(2m)
   play(() => {
-    (club, ann) = (Club(), joined("Ann"))
+    (club, ann) = (Club(), invited("Ann"))
     id = club.approved(ann, 6, 7)
-    same_call = club.warden.with_header("idempotency-key", "change")
+    same_call = club.warden.repeating()
     _ = simulate(() => same_call.post_call(Server.changes.hand_out(id, "2958")))
     same_call.send(Server.changes.hand_out(id, "2958"))
     expect revealed(ann, id) == :both("4071", "2958")
@@ -238,7 +238,7 @@ test "a change is handed out once, even if the server crashes or its disk fails"
 
 test "a change that's passed to a sooner party is theirs to report on" with scenarios {
   play(() => {
-    (club, ann, bo) = (Club(), joined("Ann"), joined("Bo"))
+    (club, ann, bo) = (Club(), invited("Ann"), invited("Bo"))
     (anns, bos) = (club.approved(ann, 13, 14), club.approved(bo, 6, 7))
     club.hand_out(anns, "2958")
     club.pass_on(bos)
@@ -256,7 +256,7 @@ test "a change that's passed to a sooner party is theirs to report on" with scen
 test "a change that's passed to a later party goes by their day, and nobody looks again"
     with scenarios {
   play(() => {
-    (club, ann, bo, cy) = (Club(), joined("Ann"), joined("Bo"), joined("Cy"))
+    (club, ann, bo, cy) = (Club(), invited("Ann"), invited("Bo"), invited("Cy"))
     (anns, bos) = (club.approved(ann, 6, 7), club.approved(bo, 13, 14))
     everyone = [(ann, copy anns), (copy cy, club.approved(cy, 10, 10)), (copy bo, copy bos)]
     club.hand_out(anns, "2958")
@@ -348,8 +348,8 @@ test "a party's page goes by the last change that they had" with scenarios {
 test "only a warden passes a change on, to another party there that could be handed one"
     with scenarios {
   play(() => {
-    (club, ann, bo) = (Club(), joined("Ann"), joined("Bo"))
-    (cys, anns) = (club.approved(joined("Cy"), 1, 5), club.approved(ann, 8, 9))
+    (club, ann, bo) = (Club(), invited("Ann"), invited("Bo"))
+    (cys, anns) = (club.approved(invited("Cy"), 1, 5), club.approved(ann, 8, 9))
     club.hand_out(anns, "2958")
     wait(3h)
     for (id, reason) in [
@@ -363,7 +363,7 @@ test "only a warden passes a change on, to another party there that could be han
       expect club.pass_on(id) fails e and e.message.contains(reason)
     }
 
-    to_di = Server.changes.pass_on(club.hut_id, 1, Seen.of(0), club.approved(joined("Di"), 10, 10))
+    to_di = Server.changes.pass_on(club.hut_id, 1, Seen.of(0), club.approved(invited("Di"), 10, 10))
     expect ann.send(to_di) fails e and e.kind is :forbidden
     club.warden.send(to_di)
     expect club.standing().change?.carriers.names == ["Di"]
@@ -373,8 +373,8 @@ test "only a warden passes a change on, to another party there that could be han
 test "a change isn't passed on once its party may have set it" with scenarios {
   (today, is_canceled) = each((6, false), (6, true), (9, false))
   play(() => {
-    (club, ann) = (Club(), joined("Ann"))
-    (anns, bos) = (club.approved(ann, 6, 7), club.approved(joined("Bo"), 13, 14))
+    (club, ann) = (Club(), invited("Ann"))
+    (anns, bos) = (club.approved(ann, 6, 7), club.approved(invited("Bo"), 13, 14))
     club.hand_out(anns, "2958")
     wait(24h * (today - 1), jumps: 2)
     if is_canceled { ann.send(Server.trips.cancel(anns)) }
@@ -387,7 +387,7 @@ test "an old screen doesn't pass on a change that has ended or changed hands, ev
     with scenarios {
   play(() => {
     Passed { club, anns, bos, .. } = Passed()
-    cys = club.approved(joined("Cy"), 20, 20)
+    cys = club.approved(invited("Cy"), 20, 20)
     revision = club.standing().change?.revision else panic("Bo has it")
     from_old_screen = Server.changes.pass_on(club.hut_id, 1, Seen.of(revision), cys)
     if each(true, false) {
@@ -412,10 +412,10 @@ test "of two passings and a handing back at once, just one happens" with scenari
   first = each(0..3)
   play(() => {
     Passed { club, anns, bo, .. } = Passed()
-    cys = club.approved(joined("Cy"), 20, 20)
+    cys = club.approved(invited("Cy"), 20, 20)
     all = [
       club.warden.new_call(Server.changes.pass_on(club.hut_id, 1, Seen.of(1), anns)),
-      signed_in("admin").new_call(Server.changes.pass_on(club.hut_id, 1, Seen.of(1), cys)),
+      first_admin().new_call(Server.changes.pass_on(club.hut_id, 1, Seen.of(1), cys)),
       bo.new_call(Server.changes.call_off(club.hut_id, 1, "")),
     ]
 
@@ -431,7 +431,7 @@ test "of two passings and a handing back at once, just one happens" with scenari
 test "one party carries a change and reports, while another's screen keeps up"
     with scenarios, test_tabs {
   play(() => {
-    (club, ann, bo) = (Club(), joined("Ann"), joined("Bo"))
+    (club, ann, bo) = (Club(), invited("Ann"), invited("Bo"))
     bos = bo.open_tab("/trips/{club.approved(bo, 6, 7)}")
     expect bos.texts(css(".dials")) == ["• • • •"]
     bos.click("Reveal the code")
@@ -470,7 +470,7 @@ test "one party carries a change and reports, while another's screen keeps up"
 
 test "a party hands a change back before they go" with scenarios, test_tabs {
   play(() => {
-    (club, ann) = (Club(), joined("Ann"))
+    (club, ann) = (Club(), invited("Ann"))
     club.hand_out(club.approved(ann, 6, 7), "2958")
     tab = ann.open_tab("/")
     tab.click("See what to do")
@@ -485,7 +485,7 @@ test "a party hands a change back before they go" with scenarios, test_tabs {
 test "each party's page follows a change that's passed on, and an old one can't hand it back"
     with scenarios, test_tabs {
   play(() => {
-    (club, ann, bo) = (Club(), joined("Ann"), joined("Bo"))
+    (club, ann, bo) = (Club(), invited("Ann"), invited("Bo"))
     (anns, bos) = (club.approved(ann, 6, 7), club.approved(bo, 13, 14))
     club.hand_out(anns, "2958")
     old_tab = ann.open_tab("/trips/{anns}")
@@ -520,7 +520,7 @@ test "yesterday's screen can't take back a change that has since left with its p
     with scenarios, test_tabs {
   set_time_limit(2m)
   play(() => {
-    (club, ann, bo) = (Club(), joined("Ann"), joined("Bo"))
+    (club, ann, bo) = (Club(), invited("Ann"), invited("Bo"))
     (carrier, later) = (club.approved(ann, 2, 4), club.approved(bo, 6, 7))
     club.hand_out(carrier, "2958")
     tab = club.warden.open_tab("/register/{club.hut_id}")
@@ -538,7 +538,7 @@ test "yesterday's screen can't take back a change that has since left with its p
 
 test "a party that's back can report, but no longer sees the codes" with scenarios, test_tabs {
   play(() => {
-    (club, ann) = (Club(), joined("Ann"))
+    (club, ann) = (Club(), invited("Ann"))
     id = club.approved(ann, 1, 1)
     club.hand_out(id, "2958")
     _ = revealed(ann, id)
@@ -556,7 +556,7 @@ test "a party that's back can report, but no longer sees the codes" with scenari
 test "a party whose new code has been swapped for another is told to look again"
     with scenarios, test_tabs {
   play(() => {
-    (club, ann) = (Club(), joined("Ann"))
+    (club, ann) = (Club(), invited("Ann"))
     id = club.approved(ann, 6, 7)
     club.hand_out(id, "2958")
     _ = revealed(ann, id)
@@ -571,7 +571,7 @@ test "the first screen says to look again just when the codes have changed, whoe
   (is_carrier, first_day) = (each(true, false), each(1, 6))
   (looks_before, looks_after) = (each(true, false), each(true, false))
   play(() => {
-    (club, ann) = (Club(), joined("Ann"))
+    (club, ann) = (Club(), invited("Ann"))
     id = club.approved(ann, first_day, 7)
     if looks_before { _ = revealed(ann, id) }
     club.hand_out(if is_carrier { copy id } else { club.approved(club.warden, 8, 8) }, "2958")
@@ -588,7 +588,7 @@ test "the first screen says to look again just when the codes have changed, whoe
 // Ann was handed 2958 for 6–7 March, and it has been taken back.
 fn taken_back() -> Club {
   club = Club()
-  club.hand_out(club.approved(joined("Ann"), 6, 7), "2958")
+  club.hand_out(club.approved(invited("Ann"), 6, 7), "2958")
   club.take_back(1)
   club
 }
@@ -598,7 +598,7 @@ test "before its first day, a change isn't reopened while another party is out u
   set_time_limit(2m)
   is_old_screen = each(true, false)
   play(() => {
-    (club, cy) = (taken_back(), joined("Cy"))
+    (club, cy) = (taken_back(), invited("Cy"))
     cys = club.approved(cy, 2, 10)
     _ = revealed(cy, cys)
     if not is_old_screen { wait(48h, jumps: 2) }
@@ -631,7 +631,7 @@ test "before its first day, a change isn't reopened while another party is out u
 test "a party that's back in time doesn't stop a reopening, and a second press is never refused"
     with scenarios {
   play(() => {
-    (club, cy) = (taken_back(), joined("Cy"))
+    (club, cy) = (taken_back(), invited("Cy"))
     cys = club.approved(cy, 2, 5)
     wait(48h, jumps: 2)
     club.warden.send(Server.changes.reopen(club.hut_id, 1))
@@ -646,7 +646,7 @@ test "a party that's back in time doesn't stop a reopening, and a second press i
 test "a party that's out stops a reopening by the last party's day, but not a correction"
     with scenarios {
   play(() => {
-    (club, cy) = (Passed().club, joined("Cy"))
+    (club, cy) = (Passed().club, invited("Cy"))
     cys = club.approved(cy, 8, 13)
     club.take_back(1)
     wait(24h * 7, jumps: 2)

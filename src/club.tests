@@ -1,9 +1,10 @@
 // The helpers that scenes share. A scene begins at 10 pm on Monday 1 March 2027, in New Zealand.
-import calls { Edit, Seen }
+import calls { Edit, ExportCall, Seen }
 import test_tabs { BrowserTab }
 import time { Date }
 import server/scenarios {
-  Checkpoint, TestClient, anonymous, as_user, becomes_true, checkpoint, last_as_reply, wait,
+  Call, Checkpoint, Reply, TestClient, anonymous, as_user, becomes_true, checkpoint, last_as_reply,
+  wait,
 }
 import ./account
 import ./amendments { Wanted }
@@ -26,30 +27,51 @@ pub fn march(day: Int) -> Date { Date.of(2027, 3, day) else panic("March has no 
 
 // ## People
 
-// Returns someone whom the admin has invited, and their account's id.
-pub fn invited(name: Str, role: Role = :member) -> (TestClient, Text) {
+// Someone who's signed in, with their account's id.
+pub data Member { client: TestClient, id: Text }
+
+// The admin invites them, and they choose a password and sign in.
+pub fn invited(name: Str, role: Role = :member) -> Member {
   (admin, since) = (signed_in("admin"), checkpoint())
-  admin.send(Server.people.invite(name, "{name.lower_ascii()}@example.com", role))
+  admin.send(Server.people.invite(name, address_of(name), role))
   anonymous().send(Server.reset.set_password(mailed_code(name, since), "a-password"))
-  (signed_in(name), id_of(admin, name))
+  Member { client: signed_in(name), id: id_of(admin, name) }
 }
 
-pub fn id_of(staff: TestClient, name: Str) -> Text {
-  everyone = staff.send(Server.people.list())
-  copy (everyone.first_where(it => it.email == "{name.lower_ascii()}@example.com")
-    else panic("not listed")).id
+// The settings in `play` add this one.
+pub fn first_admin() -> Member {
+  client = signed_in("admin")
+  Member { client, id: id_of(client, "admin") }
 }
 
-// `Server.FILE.NAME(…)` makes the call that the page would. A client's `send` sends it and returns
-// the result, or fails as it would on the page. `post_call` returns the whole reply.
-// The same, for a scene that has no use for their id.
-pub fn joined(name: Str) -> TestClient { invited(name).0 }
+// `Server.FILE.NAME(…)` makes the call that the page would. This sends it and returns the result,
+// or fails as it would on the page.
+pub fn Member.send<T: Owned>(self, call: ExportCall<T>) -> T { @client.send(call) }
 
-// The settings in `play` add an admin, who is `signed_in("admin")`.
+// This returns the whole reply, whatever its status.
+pub fn Member.post_call<T: Owned>(self, call: ExportCall<T>) -> Reply { @client.post_call(call) }
+
+// This isn't sent yet, so that several can go at once.
+pub fn Member.new_call<T: Owned>(self, call: ExportCall<T>) -> Call { @client.new_call(call) }
+
+pub fn Member.open_tab(self, address: Str) -> BrowserTab { @client.open_tab(address) }
+
+// The server takes each call that they then make as a repeat of the first.
+pub fn Member.repeating(self) -> Member {
+  Member { ..self, client: @client.with_header("idempotency-key", "the-same-call") }
+}
+
 pub fn signed_in(name: Str) -> TestClient {
   signing_in = Server.account.sign_in("{name}@example.com", "a-password")
   as_user(name).with_login(anonymous().post_call(signing_in))
 }
+
+pub fn id_of(staff: TestClient, name: Str) -> Text {
+  everyone = staff.send(Server.people.list())
+  copy (everyone.first_where(it => it.email == address_of(name)) else panic("not listed")).id
+}
+
+fn address_of(name: Str) -> Text { "{name.lower_ascii()}@example.com" }
 
 pub fn sign_in_by_form(tab: BrowserTab, name: Str, password: Str) {
   tab.type("Email", "{name}@example.com")
@@ -75,7 +97,7 @@ pub fn news_for(name: Str, since: Checkpoint) -> List<News> {
 
 // Returns the code in the newest mail to them, which starts with a link that ends in it.
 pub fn mailed_code(name: Str, since: Checkpoint) -> Text {
-  to_them: Text = "MAIL {name.lower_ascii()}@example.com"
+  to_them: Text = "MAIL {address_of(name)}"
   expect becomes_true(20s, () => not since.outgoing_calls(to_them).is_empty())
   line = copy last_as_reply(since.outgoing_calls(to_them)).body.lines()[0]
   Text(line.cut('#').1 else panic("the mail has no link"))
@@ -83,11 +105,11 @@ pub fn mailed_code(name: Str, since: Checkpoint) -> Text {
 
 // ## The club
 
-pub data Club { warden: TestClient, hut_id: Text }
+pub data Club { warden: Member, hut_id: Text }
 
 // Wiremu is the warden, and Kea Hut opens with 4071.
 pub fn Club.new() -> Club {
-  (warden, _) = invited("Wiremu", :warden)
+  warden = invited("Wiremu", :warden)
   hut_id = warden.send(Server.huts.add(hut_named("Kea Hut"), "4071"))
   Club { warden, hut_id }
 }
@@ -102,7 +124,7 @@ pub fn hut_named(name: Str) -> Details { Details { name, area: "Tararua Range", 
 // Asks for a trip to the hut on those days of March, and returns its id.
 pub fn Club.requested(
   self,
-  leader: TestClient,
+  leader: Member,
   first: Int,
   last: Int,
   companion_ids: List<Text> = [],
@@ -131,7 +153,7 @@ pub fn terms_of(first: Int, last: Int, companion_ids: List<Text> = []) -> Wanted
 }
 
 // Changes a trip's days and party from a form that has just been opened.
-pub fn ask(leader: TestClient, trip_id: Str, wanted: Wanted) {
+pub fn ask(leader: Member, trip_id: Str, wanted: Wanted) {
   was = leader.send(Server.amendments.of_trip(trip_id)).latest
   _ = leader.send(Server.amendments.change(trip_id, Edit.of(was, wanted)))
 }
@@ -142,7 +164,7 @@ pub fn Club.approve_change(self, trip_id: Str) {
 
 pub fn Club.approved(
   self,
-  leader: TestClient,
+  leader: Member,
   first: Int,
   last: Int,
   companion_ids: List<Text> = [],
@@ -152,7 +174,7 @@ pub fn Club.approved(
   id
 }
 
-pub fn revealed(member: TestClient, trip_id: Str) -> Codes {
+pub fn revealed(member: Member, trip_id: Str) -> Codes {
   member.send(Server.codes.reveal_for_trip(trip_id))
   member.send(Server.codes.for_trip(trip_id)) else panic("they've just revealed them")
 }
@@ -162,7 +184,7 @@ pub fn Club.hand_out(self, trip_id: Str, combination: Str) {
 }
 
 // `number` is 1 for the hut's first change.
-pub fn Club.report(self, member: TestClient, number: Int, was_set: Bool) {
+pub fn Club.report(self, member: Member, number: Int, was_set: Bool) {
   member.send(Server.changes.report(@hut_id, number, was_set, ""))
 }
 
@@ -187,11 +209,11 @@ pub fn Club.correct(self, number: Int) {
 }
 
 // Ann was handed 2958 for 6–7 March, and it has been passed to Bo.
-pub data Passed { club: Club, ann: TestClient, anns: Text, bo: TestClient, bos: Text }
+pub data Passed { club: Club, ann: Member, anns: Text, bo: Member, bos: Text }
 
 // It's passed `on` that day of March. Bo's trip is for `bos_day` and the next.
 pub fn Passed.new(on: Int = 1, bos_day: Int = 13, has_ann_looked: Bool = false) -> Passed {
-  (club, ann, bo) = (Club(), joined("Ann"), joined("Bo"))
+  (club, ann, bo) = (Club(), invited("Ann"), invited("Bo"))
   (anns, bos) = (club.approved(ann, 6, 7), club.approved(bo, bos_day, bos_day + 1))
   club.hand_out(anns, "2958")
   if has_ann_looked { _ = revealed(ann, anns) }

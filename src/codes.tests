@@ -1,6 +1,6 @@
 import test_tabs { BrowserTab, css }
 import server/scenarios { anonymous, kill, start, wait }
-import ./club { Club, hut_named, invited, joined, march, revealed, signed_in }
+import ./club { Club, Member, first_admin, hut_named, invited, march, revealed }
 import ./main { play }
 import ./changes
 import ./huts
@@ -9,9 +9,9 @@ import ./trips
 
 test "each person in an approved party reveals their own hut's code" with scenarios {
   play(() => {
-    (club, ann, (bo, bo_id)) = (Club(), joined("Ann"), invited("Bo"))
+    (club, ann, bo) = (Club(), invited("Ann"), invited("Bo"))
     _ = club.warden.send(Server.huts.add(hut_named("Weka Hut"), "9265"))
-    id = club.approved(ann, 6, 7, companion_ids: [bo_id])
+    id = club.approved(ann, 6, 7, companion_ids: [bo.id])
     expect revealed(ann, id) == :one("4071")
     expect bo.send(Server.codes.for_trip(id)) == some(:hidden)
     expect revealed(bo, id) == :one("4071")
@@ -24,7 +24,7 @@ test "each person in an approved party reveals their own hut's code" with scenar
 
 test "there's no code for a trip that's waiting, declined or canceled" with scenarios {
   play(() => {
-    (club, ann) = (Club(), joined("Ann"))
+    (club, ann) = (Club(), invited("Ann"))
     (waiting, declined, canceled) =
       (club.requested(ann, 3, 4), club.requested(ann, 6, 7), club.approved(ann, 8, 9))
     _ = revealed(ann, canceled)
@@ -39,7 +39,7 @@ test "there's no code for a trip that's waiting, declined or canceled" with scen
 
 test "the code goes at midnight on the trip's last day" with scenarios {
   play(() => {
-    (club, ann) = (Club(), joined("Ann"))
+    (club, ann) = (Club(), invited("Ann"))
     id = club.approved(ann, 1, 1)
     wait(115m)
     expect revealed(ann, id) == :one("4071")
@@ -51,12 +51,12 @@ test "the code goes at midnight on the trip's last day" with scenarios {
 
 test "nobody gets a code by way of someone else's trip, or the warden's screen" with scenarios {
   play(() => {
-    (club, ann, bo) = (Club(), joined("Ann"), joined("Bo"))
+    (club, ann, bo) = (Club(), invited("Ann"), invited("Bo"))
     id = club.approved(ann, 6, 7)
     _ = revealed(ann, id)
     expect revealed(bo, id) fails e and e.kind is :not_found
     expect bo.send(Server.codes.for_trip(id)) fails e and e.kind is :not_found
-    expect revealed(anonymous(), id) fails e and e.kind is :signed_out
+    expect revealed(Member { client: anonymous(), id: "" }, id) fails e and e.kind is :signed_out
     expect revealed(club.warden, id) fails e and e.kind is :not_found
     expect ann.send(Server.codes.reveal_for_warden(club.hut_id)) fails e and e.kind is :forbidden
     expect ann.send(Server.codes.for_warden(club.hut_id)) fails e and e.kind is :forbidden
@@ -65,7 +65,7 @@ test "nobody gets a code by way of someone else's trip, or the warden's screen" 
 
 test "a warden who didn't choose the code has to go on record to see it" with scenarios {
   play(() => {
-    (club, (hana, _)) = (Club(), invited("Hana", :warden))
+    (club, hana) = (Club(), invited("Hana", :warden))
     expect hana.send(Server.codes.for_warden(club.hut_id)) == :hidden
     hana.send(Server.codes.reveal_for_warden(club.hut_id))
     expect hana.send(Server.codes.for_warden(club.hut_id)) == :one("4071")
@@ -108,9 +108,9 @@ test "a card has the digits that the server gave, and says to look again just wh
     with scenarios, test_tabs {
   (sequel, is_warden) = (each(Sequel.all), each(true, false))
   play(() => {
-    (club, ann) = (Club(), joined("Ann"))
+    (club, ann) = (Club(), invited("Ann"))
     (by_admin, id) = (
-      Club { ..club, warden: signed_in("admin") },
+      Club { ..club, warden: first_admin() },
       club.approved(ann, if sequel is :pass_on { 2 } else { 1 }, 3),
     )
     by_admin.hand_out(id, "2958")

@@ -1,8 +1,9 @@
 import tasks
 import test_tabs { css }
-import server/scenarios { TestClient, kill, start, wait }
+import server/scenarios { kill, start, wait }
 import ./club {
-  Club, Passed, ask, joined, march, news_for, quiet_moment, revealed, signed_in, terms_of,
+  Club, Member, Passed, ask, first_admin, invited, march, news_for, quiet_moment, revealed,
+  terms_of,
 }
 import ./main { play }
 import ./changes
@@ -12,9 +13,9 @@ import ./records
 
 // It's 3 March. Cy stayed on the 1st, and Ann wrongly said that she set 2958 on the 2nd. This also
 // returns Bo and his trip on 6–7 March, which has been handed 1357.
-fn misreported() -> (Club, TestClient, Text) {
-  (club, ann, bo) = (Club(), joined("Ann"), joined("Bo"))
-  _ = club.approved(joined("Cy"), 1, 1)
+fn misreported() -> (Club, Member, Text) {
+  (club, ann, bo) = (Club(), invited("Ann"), invited("Bo"))
+  _ = club.approved(invited("Cy"), 1, 1)
   (anns, bos) = (club.approved(ann, 2, 2), club.approved(bo, 6, 7))
   club.hand_out(anns, "2958")
   _ = revealed(ann, anns)
@@ -61,7 +62,7 @@ test "an unconfirmed change outlasts a correction, and its report can be reopene
 
 test "a correction brings back the dials, and waits for a change of another length" with scenarios {
   play(() => {
-    (club, ann) = (Club(), joined("Ann"))
+    (club, ann) = (Club(), invited("Ann"))
     club.warden.send(Server.changes.record_own(club.hut_id, "83920", march(1)))
     id = club.approved(ann, 6, 6)
     club.hand_out(id, "55104")
@@ -77,7 +78,7 @@ test "a correction brings back the dials, and waits for a change of another leng
 test "from its first day, a warden with a reason can pick a code that ended as not set"
     with scenarios {
   play(() => {
-    (club, ann) = (Club(), joined("Ann"))
+    (club, ann) = (Club(), invited("Ann"))
     id = club.approved(ann, 2, 2)
     club.hand_out(id, "2958")
     club.take_back(1)
@@ -109,9 +110,9 @@ test "the confirmed code, an unconfirmed one and one that doesn't exist can't be
 test "someone who stayed while the register was wrong counts, and not one who only saw the wrong code"
     with scenarios {
   play(() => {
-    (club, ann) = (Club(), joined("Ann"))
+    (club, ann) = (Club(), invited("Ann"))
     club.warden.send(Server.changes.record_own(club.hut_id, "2958", march(1)))
-    _ = club.approved(joined("Bo"), 2, 2)
+    _ = club.approved(invited("Bo"), 2, 2)
     called_off = club.approved(ann, 6, 7)
     _ = revealed(ann, called_off)
     ann.send(Server.trips.cancel(called_off))
@@ -146,12 +147,12 @@ test "a correction that crosses with a party's yes doesn't retire the code that 
 
 test "of two wardens who correct at once, one is heard and the other is told" with scenarios {
   play(() => {
-    (club, ann) = (Club(), joined("Ann"))
+    (club, ann) = (Club(), invited("Ann"))
     for digits in ["2958", "0613"] {
       club.warden.send(Server.changes.record_own(club.hut_id, digits, march(1)))
     }
 
-    wardens = [club.warden, signed_in("admin")]
+    wardens = [club.warden, first_admin()]
     replies = tasks.map_index(2, i => {
       wardens[i].post_call(Server.corrections.correct(club.hut_id, Seen.of(2), i, "Wrong hut."))
     })
@@ -213,7 +214,7 @@ test "the choices say when and by whom each code was to be set" with scenarios, 
     tab = club.warden.open_tab("/register/{club.hut_id}")
     expect not tab.is_visible("Correct the register")
 
-    id = club.approved(joined("Ann"), 1, 2)
+    id = club.approved(invited("Ann"), 1, 2)
     club.hand_out(id, "2958")
     club.report(club.warden, 1, false)
     for digits in ["0613", "1357"] {
@@ -278,7 +279,7 @@ test "a party's page doesn't repeat a report that a correction has contradicted"
     with scenarios, test_tabs {
   was_set = each(true, false)
   play(() => {
-    (club, ann, bo) = (Club(), joined("Ann"), joined("Bo"))
+    (club, ann, bo) = (Club(), invited("Ann"), invited("Bo"))
     (anns, bos) = (club.approved(ann, 1, 2), club.approved(bo, 6, 7))
     club.hand_out(anns, "2958")
     club.report(club.warden, 1, was_set)
@@ -298,8 +299,8 @@ test "the register can be put right if the first party sets a change that was pa
     with scenarios, test_tabs {
   play(() => {
     (Passed { club, bo, bos, .. }, cy) =
-      (Passed(on: 5, bos_day: 27, has_ann_looked: true), joined("Cy"))
-    (_, cys) = (club.approved(joined("Di"), 7, 7), club.approved(cy, 13, 14))
+      (Passed(on: 5, bos_day: 27, has_ann_looked: true), invited("Cy"))
+    (_, cys) = (club.approved(invited("Di"), 7, 7), club.approved(cy, 13, 14))
     wait(24h * 3, jumps: 2)
     bo.send(Server.trips.cancel(bos))
     expect revealed(cy, cys) == :one("4071")
@@ -373,7 +374,7 @@ test "a code that its last party set goes by their day, even if a correction bri
 test "a choice names each party once, and goes by the earliest, even one that has canceled"
     with scenarios, test_tabs {
   play(() => {
-    (Passed { club, anns, bos, .. }, cy) = (Passed(), joined("Cy"))
+    (Passed { club, anns, bos, .. }, cy) = (Passed(), invited("Cy"))
     cys = club.approved(cy, 2, 2)
     for id in [copy cys, copy anns, bos, anns] { club.pass_on(id) }
     cy.send(Server.trips.cancel(cys))

@@ -1,11 +1,11 @@
 import test_tabs { css }
 import server/scenarios { anonymous }
-import ./club { Club, hut_named, joined }
+import ./club { Club, hut_named, invited }
 import ./main { play }
 
 test "a new club has no huts, and only its members may ask" with scenarios, test_tabs {
   play(() => {
-    expect joined("ann").open_tab("/huts").is_visible("The warden hasn't added any huts yet.")
+    expect invited("ann").open_tab("/huts").is_visible("The warden hasn't added any huts yet.")
     expect anonymous().send(Server.huts.list()) fails e and e.kind is :signed_out
   })
 }
@@ -53,7 +53,7 @@ test "no two huts share a name" with scenarios {
 
 test "a member can't add, edit or close a hut" with scenarios {
   play(() => {
-    (id, ann) = (Club().hut_id, joined("Ann"))
+    (id, ann) = (Club().hut_id, invited("Ann"))
     renaming = Edit.of(hut_named("Kea Hut"), hut_named("Ann's Hut"))
     expect ann.send(Server.huts.add(hut_named("Ann's Hut"), "1111")) fails e
       and e.kind is :forbidden

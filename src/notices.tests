@@ -1,8 +1,9 @@
 import random { Rng }
 import test_tabs { css }
-import server/scenarios { TestClient, kill, last_as_reply, set_peer, start, wait }
+import server/scenarios { kill, last_as_reply, set_peer, start, wait }
 import ./club {
-  Club, Passed, ask, invited, joined, march, news_for, quiet_moment, revealed, signed_in, terms_of,
+  Club, Member, Passed, ask, first_admin, invited, march, news_for, quiet_moment, revealed,
+  terms_of,
 }
 import ./main { play }
 import ./people
@@ -15,10 +16,10 @@ import ./codes
 
 test "the warden hears of a request, and the party of what becomes of it" with scenarios {
   play(() => {
-    (club, ann, (_, bo_id), (_, cy_id)) = (Club(), joined("Ann"), invited("Bo"), invited("Cy"))
+    (club, ann, bo, cy) = (Club(), invited("Ann"), invited("Bo"), invited("Cy"))
     since = quiet_moment()
-    id = club.requested(ann, 6, 7, companion_ids: [bo_id, cy_id])
-    club.warden.send(Server.people.set_disabled(cy_id, true))
+    id = club.requested(ann, 6, 7, companion_ids: [bo.id, cy.id])
+    club.warden.send(Server.people.set_disabled(cy.id, true))
     club.approve(id)
     expect news_for("wiremu", since) == [:requested]
     expect last_as_reply(since.outgoing_calls("MAIL ann@example.com")).body.lines() == [
@@ -37,7 +38,7 @@ test "the warden hears of a request, and the party of what becomes of it" with s
 
 test "a change is mailed to its party, and to any that has only the old code" with scenarios {
   play(() => {
-    (club, ann, bo, cy) = (Club(), joined("Ann"), joined("Bo"), joined("Cy"))
+    (club, ann, bo, cy) = (Club(), invited("Ann"), invited("Bo"), invited("Cy"))
     (carrier, _) = (club.approved(ann, 6, 7), club.approved(cy, 8, 9))
     _ = revealed(bo, club.approved(bo, 8, 9))
     since = quiet_moment()
@@ -52,8 +53,8 @@ test "a change is mailed to its party, and to any that has only the old code" wi
 
 test "a party that has only the new code is warned if the change is reopened" with scenarios {
   play(() => {
-    (club, bo) = (Club(), joined("Bo"))
-    club.hand_out(club.approved(joined("Ann"), 1, 1), "2958")
+    (club, bo) = (Club(), invited("Bo"))
+    club.hand_out(club.approved(invited("Ann"), 1, 1), "2958")
     club.report(club.warden, 1, true)
     _ = revealed(bo, club.approved(bo, 8, 9))
     since = quiet_moment()
@@ -66,7 +67,7 @@ test "a party that saw both codes is told to look again after each reopening"
     with scenarios, test_tabs {
   was_set = each(true, false)
   play(() => {
-    (club, ann, bo) = (Club(), joined("Ann"), joined("Bo"))
+    (club, ann, bo) = (Club(), invited("Ann"), invited("Bo"))
     (carrier, id) = (club.approved(ann, 1, 1), club.approved(bo, 4, 5))
     club.hand_out(carrier, "2958")
     _ = (revealed(ann, carrier), revealed(bo, id))
@@ -92,8 +93,8 @@ test "a party that saw both codes is told to look again after each reopening"
 test "a party that once saw a corrected code is still told to look again, each time"
     with scenarios {
   play(() => {
-    (club, bo) = (Club(), joined("Bo"))
-    (id, _) = (club.approved(bo, 6, 7), club.approved(joined("Cy"), 8, 9))
+    (club, bo) = (Club(), invited("Bo"))
+    (id, _) = (club.approved(bo, 6, 7), club.approved(invited("Cy"), 8, 9))
     expect revealed(bo, id) == :one("4071")
     club.warden.send(Server.changes.record_own(club.hut_id, "2958", march(1)))
     expect revealed(bo, id) == :one("2958")
@@ -114,7 +115,7 @@ test "a party that once saw a corrected code is still told to look again, each t
 
 test "a party that's back is reminded every two days until they report" with scenarios {
   play(() => {
-    (club, ann) = (Club(), joined("Ann"))
+    (club, ann) = (Club(), invited("Ann"))
     club.hand_out(club.approved(ann, 3, 4), "2958")
     since = quiet_moment()
     wait(72h)
@@ -130,7 +131,7 @@ test "a party that's back is reminded every two days until they report" with sce
 test "after an outage, a party isn't asked to set a code that has been called off" with scenarios {
   play(() => {
     club = Club()
-    carrier = club.approved(joined("Ann"), 6, 7)
+    carrier = club.approved(invited("Ann"), 6, 7)
     since = quiet_moment()
     set_peer("smtp", :down)
     club.hand_out(carrier, "2958")
@@ -147,7 +148,7 @@ test "held-up mail doesn't say that a change is off once it's known to be on the
     with scenarios {
   play(() => {
     club = Club()
-    club.hand_out(club.approved(joined("Ann"), 1, 2), "2958")
+    club.hand_out(club.approved(invited("Ann"), 1, 2), "2958")
     since = quiet_moment()
     set_peer("smtp", :down)
     club.report(club.warden, 1, false)
@@ -178,7 +179,7 @@ fn try_step(club: Club, trip_id: Str, step: Step) -> Bool {
 }
 
 // What the page tells a member who has one trip, which has been given a change.
-fn news_on_page(member: TestClient) -> List<News> {
+fn news_on_page(member: Member) -> List<News> {
   is_on = member.send(Server.trips.mine())[0].is_open
   of_trip: News = if is_on { :approved } else { :canceled }
   if member.send(Server.changes.mine())[0].outcome is :not_set { return [of_trip, :called_off] }
@@ -189,7 +190,7 @@ test "whatever happens while mail is held up, none that arrives contradicts the 
     with scenarios {
   steps = [each(Step.all), each(Step.all), each(Step.all)]
   play(() => {
-    (club, ann) = (Club(), joined("Ann"))
+    (club, ann) = (Club(), invited("Ann"))
     since = quiet_moment()
     set_peer("smtp", :down)
     id = club.approved(ann, 6, 7)
@@ -207,14 +208,14 @@ test "whatever happens while mail is held up, none that arrives contradicts the 
 
 test "held-up mail doesn't chase a report that's in, or reach a former warden" with scenarios {
   play(() => {
-    (club, ann, (_, hana_id)) = (Club(), joined("Ann"), invited("Hana", :warden))
+    (club, ann, hana) = (Club(), invited("Ann"), invited("Hana", :warden))
     club.hand_out(club.approved(ann, 1, 1), "2958")
     since = quiet_moment()
     set_peer("smtp", :down)
     wait(49h)
     club.report(ann, 1, false)
     _ = club.requested(ann, 6, 7)
-    signed_in("admin").send(Server.people.set_role(hana_id, :member))
+    first_admin().send(Server.people.set_role(hana.id, :member))
     set_peer("smtp", :ok)
     wait(1h)
     expect news_for("ann", since) == [] and news_for("hana", since) == []
@@ -225,7 +226,7 @@ test "held-up mail doesn't chase a report that's in, or reach a former warden" w
 test "a party is told when a cancellation ends their change" with scenarios {
   play(() => {
     club = Club()
-    carrier = club.approved(joined("Ann"), 6, 7)
+    carrier = club.approved(invited("Ann"), 6, 7)
     club.hand_out(carrier, "2958")
     since = quiet_moment()
     club.warden.send(Server.trips.cancel(carrier))
@@ -236,7 +237,7 @@ test "a party is told when a cancellation ends their change" with scenarios {
 test "a party is told when a change that was called off is on again" with scenarios {
   play(() => {
     club = Club()
-    club.hand_out(club.approved(joined("Ann"), 6, 7), "2958")
+    club.hand_out(club.approved(invited("Ann"), 6, 7), "2958")
     club.warden.send(Server.changes.call_off(club.hut_id, 1, ""))
     since = quiet_moment()
     club.warden.send(Server.changes.reopen(club.hut_id, 1))
@@ -248,7 +249,7 @@ test "whatever happens to a change, its party's last mail about it agrees with t
     with scenarios {
   steps = [Step.hand_out, each(Step.all), each(Step.all), each(Step.all)]
   play(() => {
-    (club, ann) = (Club(), joined("Ann"))
+    (club, ann) = (Club(), invited("Ann"))
     id = club.approved(ann, 6, 7)
     since = quiet_moment()
     for step in steps {
@@ -264,9 +265,8 @@ test "whatever happens to a change, its party's last mail about it agrees with t
 test "both parties hear that a change was passed on, and nobody is told to look again"
     with scenarios {
   play(() => {
-    (club, ann, bo, cy, (_, di_id)) =
-      (Club(), joined("Ann"), joined("Bo"), joined("Cy"), invited("Di"))
-    (anns, bos) = (club.approved(ann, 6, 7, companion_ids: [di_id]), club.approved(bo, 13, 14))
+    (club, ann, bo, cy, di) = (Club(), invited("Ann"), invited("Bo"), invited("Cy"), invited("Di"))
+    (anns, bos) = (club.approved(ann, 6, 7, companion_ids: [di.id]), club.approved(bo, 13, 14))
     _ = revealed(cy, club.approved(cy, 10, 10))
     club.hand_out(anns, "2958")
     _ = (revealed(ann, anns), revealed(bo, bos))
@@ -293,7 +293,7 @@ test "held-up mail tells each party only how a change that was passed on now sta
     with scenarios {
   (goes_back, is_taken_back) = (each(true, false), each(true, false))
   play(() => {
-    (club, ann, bo) = (Club(), joined("Ann"), joined("Bo"))
+    (club, ann, bo) = (Club(), invited("Ann"), invited("Bo"))
     (anns, bos) = (club.approved(ann, 6, 7), club.approved(bo, 13, 14))
     since = quiet_moment()
     set_peer("smtp", :down)
@@ -316,10 +316,9 @@ test "held-up mail tells each party only how a change that was passed on now sta
 
 test "wardens hear of each proposal, and the party of each decision" with scenarios {
   play(() => {
-    (club, ann) = (Club(), joined("Ann"))
-    [bo_id, cy_id, di_id] = ["Bo", "Cy", "Di"].map(name => invited(name).1) else panic("three")
-    id = club.approved(ann, 6, 7, companion_ids: [bo_id, cy_id])
-    (since, wanted) = (quiet_moment(), terms_of(13, 14, companion_ids: [bo_id, di_id]))
+    (club, ann, bo, cy, di) = (Club(), invited("Ann"), invited("Bo"), invited("Cy"), invited("Di"))
+    id = club.approved(ann, 6, 7, companion_ids: [bo.id, cy.id])
+    (since, wanted) = (quiet_moment(), terms_of(13, 14, companion_ids: [bo.id, di.id]))
     ask(ann, id, wanted)
     expect news_for("wiremu", since) == [:proposed] and news_for("bo", since) == []
     club.warden.send(Server.amendments.decide(id, club.seen(id), :decline, ""))
@@ -346,8 +345,8 @@ test "wardens hear of each proposal, and the party of each decision" with scenar
 
 test "the leader hears when a companion leaves" with scenarios {
   play(() => {
-    (club, ann, (bo, bo_id), (_, cy_id)) = (Club(), joined("Ann"), invited("Bo"), invited("Cy"))
-    id = club.requested(ann, 6, 7, companion_ids: [bo_id, cy_id])
+    (club, ann, bo, cy) = (Club(), invited("Ann"), invited("Bo"), invited("Cy"))
+    id = club.requested(ann, 6, 7, companion_ids: [bo.id, cy.id])
     if each(true, false) { club.approve(id) }
     since = quiet_moment()
     bo.send(Server.amendments.leave(id))
@@ -359,14 +358,14 @@ test "the leader hears when a companion leaves" with scenarios {
 test "held-up mail isn't about a proposal that has gone, or a party that its reader has left"
     with scenarios {
   play(() => {
-    (club, ann, (bo, bo_id), (_, cy_id)) = (Club(), joined("Ann"), invited("Bo"), invited("Cy"))
+    (club, ann, bo, cy) = (Club(), invited("Ann"), invited("Bo"), invited("Cy"))
     since = quiet_moment()
     set_peer("smtp", :down)
-    id = club.approved(ann, 6, 7, companion_ids: [bo_id, cy_id])
+    id = club.approved(ann, 6, 7, companion_ids: [bo.id, cy.id])
     club.hand_out(id, "2958")
     for wanted in [
-      terms_of(8, 9, companion_ids: [bo_id]),
-      terms_of(8, 9, companion_ids: [bo_id, cy_id]),
+      terms_of(8, 9, companion_ids: [bo.id]),
+      terms_of(8, 9, companion_ids: [bo.id, cy.id]),
     ] {
       ask(ann, id, wanted)
       club.approve_change(id)
@@ -391,9 +390,9 @@ test "a party is warned even if the one who revealed its code has gone" with sce
   (has_looked, is_dropped, is_wardens_own) =
     (each(true, false), each(true, false), each(true, false))
   play(() => {
-    (club, ann, (bo, bo_id)) = (Club(), joined("Ann"), invited("Bo"))
+    (club, ann, bo) = (Club(), invited("Ann"), invited("Bo"))
     (anns, cys) =
-      (club.approved(ann, 13, 14, companion_ids: [bo_id]), club.approved(joined("Cy"), 6, 7))
+      (club.approved(ann, 13, 14, companion_ids: [bo.id]), club.approved(invited("Cy"), 6, 7))
     if has_looked { _ = revealed(bo, anns) }
     before = quiet_moment()
     if is_dropped {
@@ -446,11 +445,11 @@ test "a party has to look again whenever it would have, had its leaver stayed" w
   set_time_limit(2m)
   seed = each(0..16)
   play(() => {
-    (club, (bo, bo_id), (ed, ed_id)) = (Club(), invited("Bo"), invited("Ed"))
-    leaders = ["Ann", "Di", "Flo"].map(name => joined(name))
+    (club, bo, ed) = (Club(), invited("Bo"), invited("Ed"))
+    leaders = ["Ann", "Di", "Flo"].map(name => invited(name))
     ids = [
-      club.approved(leaders[0], 13, 13, companion_ids: [bo_id]),
-      club.approved(leaders[1], 14, 14, companion_ids: [ed_id]),
+      club.approved(leaders[0], 13, 13, companion_ids: [bo.id]),
+      club.approved(leaders[1], 14, 14, companion_ids: [ed.id]),
       club.approved(leaders[2], 15, 15),
     ]
 
@@ -485,8 +484,8 @@ test "a party has to look again whenever it would have, had its leaver stayed" w
 test "mail that's held up for days still arrives, unless its party is back by then" with scenarios {
   outage = each(70h, 74h, 24h * 10, 24h * 15)
   play(() => {
-    (club, bo) = (Club(), joined("Bo"))
-    anns = club.approved(joined("Ann"), 13, 14)
+    (club, bo) = (Club(), invited("Bo"))
+    anns = club.approved(invited("Ann"), 13, 14)
     _ = revealed(bo, club.approved(bo, 20, 21))
     since = quiet_moment()
     set_peer("smtp", :down)
@@ -506,16 +505,15 @@ test "every kind of mail that's still true arrives after an outage of up to 30 d
   set_time_limit(2m)
   (outage, is_restarted) = (each(73h, 24h * 8, 24h * 30), each(true, false))
   play(() => {
-    (kea, ann, (bo, bo_id), (_, cy_id), (_, di_id)) =
-      (Club(), joined("Ann"), invited("Bo"), invited("Cy"), invited("Di"))
+    (kea, ann, bo, cy, di) = (Club(), invited("Ann"), invited("Bo"), invited("Cy"), invited("Di"))
     (weka, tui) = (kea.with_hut("Weka Hut"), kea.with_hut("Tui Hut"))
     since = quiet_moment()
     set_peer("smtp", :down)
 
-    anns = kea.approved(ann, 31, 31, companion_ids: [bo_id, cy_id])
+    anns = kea.approved(ann, 31, 31, companion_ids: [bo.id, cy.id])
     _ = revealed(ann, anns)
     bo.send(Server.amendments.leave(anns))
-    ask(ann, anns, terms_of(31, 31, companion_ids: [di_id]))
+    ask(ann, anns, terms_of(31, 31, companion_ids: [di.id]))
     kea.approve_change(anns)
     ask(ann, anns, terms_of(31, 31))
     kea.warden.send(Server.amendments.decide(anns, kea.seen(anns), :decline, ""))

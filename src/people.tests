@@ -1,6 +1,6 @@
 import test_tabs { css }
 import server/scenarios { anonymous, checkpoint }
-import ./club { Club, ask, id_of, invited, mailed_code, signed_in, terms_of }
+import ./club { Club, ask, first_admin, id_of, invited, mailed_code, signed_in, terms_of }
 import ./main { play }
 import ./people
 import ./reset
@@ -10,7 +10,7 @@ import ./amendments
 test "an admin invites someone as a warden, demotes them, and disables them"
     with scenarios, test_tabs {
   play(() => {
-    (office, since) = (signed_in("admin").open_tab("/account"), checkpoint())
+    (office, since) = (first_admin().open_tab("/account"), checkpoint())
     office.click("People")
     office.click("Invite someone")
     office.type("Their name", "ann")
@@ -32,7 +32,7 @@ test "an admin invites someone as a warden, demotes them, and disables them"
 
 test "a warden can't give a role, or change their equals or an admin" with scenarios {
   play(() => {
-    ((ann, _), _) = (invited("ann", :warden), invited("bo", :warden))
+    (ann, _) = (invited("ann", :warden), invited("bo", :warden))
     inviting = Server.people.invite("cy", "cy@example.com", :warden)
     expect ann.send(inviting) fails e and e.kind is :forbidden
     for person in ann.send(Server.people.list()) {
@@ -43,22 +43,22 @@ test "a warden can't give a role, or change their equals or an admin" with scena
 
 test "an admin can disable another, even the first, but not themselves" with scenarios {
   play(() => {
-    ((ann, ann_id), first) = (invited("ann", :admin), signed_in("admin"))
-    ann.send(Server.people.set_disabled(id_of(ann, "admin"), true))
+    (ann, first) = (invited("ann", :admin), first_admin())
+    ann.send(Server.people.set_disabled(first.id, true))
     expect first.send(Server.people.list()) fails e and e.kind is :signed_out
-    expect ann.send(Server.people.set_disabled(ann_id, true)) fails e and e.kind is :forbidden
+    expect ann.send(Server.people.set_disabled(ann.id, true)) fails e and e.kind is :forbidden
   })
 }
 
 test "the first admin gives themselves a name, which a member can't" with scenarios, test_tabs {
   play(() => {
-    ((bo, bo_id), tab) = (invited("Bo"), signed_in("admin").open_tab("/people"))
+    (bo, tab) = (invited("Bo"), first_admin().open_tab("/people"))
     tab.click("Manage admin@example.com")
     tab.click("Rename")
     tab.type("Their name", "Hana")
     tab.click("Save")
     expect tab.texts(css("tbody td:first-child")) == ["Bo", "Hana"]
-    expect bo.send(Server.people.rename(bo_id, Edit.of("Bo", "Hana"))) fails e
+    expect bo.send(Server.people.rename(bo.id, Edit.of("Bo", "Hana"))) fails e
       and e.kind is :forbidden
   })
 }
@@ -67,7 +67,7 @@ test "someone whose invitation is withdrawn is still named in their party" with 
   play(() => {
     club = Club()
     club.warden.send(Server.people.invite("Bo", "bo@example.com", :member))
-    bo_id = id_of(club.warden, "Bo")
+    bo_id = id_of(club.warden.client, "Bo")
     id = club.approved(club.warden, 1, 1, companion_ids: [bo_id])
     club.warden.send(Server.people.withdraw(bo_id))
     expect club.warden.send(Server.trips.one(id)).party == ["Wiremu", "Bo"]
@@ -78,7 +78,7 @@ test "someone whose invitation is withdrawn is still named in a proposal" with s
   play(() => {
     club = Club()
     club.warden.send(Server.people.invite("Bo", "bo@example.com", :member))
-    (id, bo_id) = (club.approved(club.warden, 6, 7), id_of(club.warden, "Bo"))
+    (id, bo_id) = (club.approved(club.warden, 6, 7), id_of(club.warden.client, "Bo"))
     ask(club.warden, id, terms_of(6, 7, companion_ids: [bo_id]))
     club.warden.send(Server.people.withdraw(bo_id))
     expect club.warden.send(Server.amendments.of_trip(id)).proposal?.added == ["Bo"]
@@ -89,7 +89,7 @@ test "someone whose invitation is withdrawn is still named in a trip's history" 
   play(() => {
     club = Club()
     club.warden.send(Server.people.invite("Bo", "bo@example.com", :member))
-    bo_id = id_of(club.warden, "Bo")
+    bo_id = id_of(club.warden.client, "Bo")
     id = club.requested(club.warden, 6, 7, companion_ids: [bo_id])
     ask(club.warden, id, terms_of(6, 7))
     club.warden.send(Server.people.withdraw(bo_id))

@@ -1,6 +1,6 @@
 import test_tabs { css }
 import server/scenarios { wait }
-import ./club { Club, invited, joined, march, revealed }
+import ./club { Club, invited, march, revealed }
 import ./main { play }
 import ./people
 import ./trips
@@ -8,16 +8,15 @@ import ./changes
 
 test "the warden sees each person who knows the code, and how" with scenarios, test_tabs {
   play(() => {
-    (club, ann, (_, bo_id), cy, di) =
-      (Club(), joined("Ann"), invited("Bo"), joined("Cy"), joined("Di"))
-    _ = club.approved(ann, 1, 1, companion_ids: [bo_id])
-    _ = club.approved(joined("Ed"), 6, 7)
+    (club, ann, bo, cy, di) = (Club(), invited("Ann"), invited("Bo"), invited("Cy"), invited("Di"))
+    _ = club.approved(ann, 1, 1, companion_ids: [bo.id])
+    _ = club.approved(invited("Ed"), 6, 7)
     _ = (revealed(ann, club.approved(ann, 6, 7)), revealed(di, club.approved(di, 8, 9)))
     wait(3h)
     called_off = club.approved(cy, 6, 7)
     _ = revealed(cy, called_off)
     cy.send(Server.trips.cancel(called_off))
-    club.warden.send(Server.people.set_disabled(bo_id, true))
+    club.warden.send(Server.people.set_disabled(bo.id, true))
 
     tab = club.warden.open_tab("/register/{club.hut_id}")
     expect tab.is_visible("3 past visitors know a working code.")
@@ -33,7 +32,7 @@ test "the warden sees each person who knows the code, and how" with scenarios, t
 
 test "the history has every step, and the last report can be reopened" with scenarios, test_tabs {
   play(() => {
-    (club, ann) = (Club(), joined("Ann"))
+    (club, ann) = (Club(), invited("Ann"))
     id = club.approved(ann, 1, 2)
     club.hand_out(id, "2958")
     ann.send(Server.changes.report(club.hut_id, 1, false, "The dials were frozen."))
@@ -59,9 +58,9 @@ test "the history has every step, and the last report can be reopened" with scen
 test "the history keeps a hand-out, and has each passing on in its place"
     with scenarios, test_tabs {
   play(() => {
-    (club, (hana, _)) = (Club(), invited("Hana", :warden))
+    (club, hana) = (Club(), invited("Hana", :warden))
     [anns, bos, cys] =
-      ["Ann", "Bo", "Cy"].map(name => club.approved(joined(name), 13, 14)) else panic("three")
+      ["Ann", "Bo", "Cy"].map(name => club.approved(invited(name), 13, 14)) else panic("three")
     club.warden.send(Server.changes.record_own(club.hut_id, "0613", march(1)))
     club.hand_out(anns, "2958")
     club.pass_on(bos)
@@ -85,7 +84,7 @@ test "the history keeps a hand-out, and has each passing on in its place"
 test "a canceled trip's change can't be reopened until its first day" with scenarios, test_tabs {
   today = each(1, 9, 10)
   play(() => {
-    (club, ann) = (Club(), joined("Ann"))
+    (club, ann) = (Club(), invited("Ann"))
     id = club.approved(ann, 10, 11)
     club.hand_out(id, "2958")
     ann.send(Server.trips.cancel(id))

@@ -1,6 +1,6 @@
 import test_tabs { css }
 import server/scenarios { becomes_true, wait }
-import ./club { Club, invited, joined, march, revealed, signed_in }
+import ./club { Club, first_admin, invited, march, revealed }
 import ./main { play }
 
 fn count_at(club: Club) -> Int {
@@ -9,8 +9,8 @@ fn count_at(club: Club) -> Int {
 
 test "past visitors count until a change is confirmed, and again if it's reopened" with scenarios {
   play(() => {
-    (club, ann, (_, bo_id), cy) = (Club(), joined("Ann"), invited("Bo"), joined("Cy"))
-    _ = club.approved(ann, 1, 1, companion_ids: [bo_id])
+    (club, ann, bo, cy) = (Club(), invited("Ann"), invited("Bo"), invited("Cy"))
+    _ = club.approved(ann, 1, 1, companion_ids: [bo.id])
     carrier = club.approved(cy, 2, 2)
     expect count_at(club) == 0
     wait(3h)
@@ -33,9 +33,9 @@ test "past visitors count until a change is confirmed, and again if it's reopene
 
 test "a party that saw both codes and then canceled still counts after the change" with scenarios {
   play(() => {
-    (club, ann, (bo, bo_id), cy) = (Club(), joined("Ann"), invited("Bo"), joined("Cy"))
+    (club, ann, bo, cy) = (Club(), invited("Ann"), invited("Bo"), invited("Cy"))
     (saw_both, saw_old) =
-      (club.approved(ann, 6, 7, companion_ids: [bo_id]), club.approved(cy, 6, 7))
+      (club.approved(ann, 6, 7, companion_ids: [bo.id]), club.approved(cy, 6, 7))
     _ = revealed(cy, saw_old)
     club.hand_out(club.approved(club.warden, 1, 1), "2958")
     _ = revealed(bo, saw_both)
@@ -48,7 +48,7 @@ test "a party that saw both codes and then canceled still counts after the chang
 
 test "someone who knows only the new code counts while its change is reopened" with scenarios {
   play(() => {
-    (club, ann, bo) = (Club(), joined("Ann"), joined("Bo"))
+    (club, ann, bo) = (Club(), invited("Ann"), invited("Bo"))
     (saw_old, saw_new) = (club.approved(ann, 6, 7), club.approved(bo, 6, 7))
     _ = revealed(ann, saw_old)
     club.hand_out(club.approved(club.warden, 1, 1), "2958")
@@ -64,7 +64,7 @@ test "someone who knows only the new code counts while its change is reopened" w
 test "a warden's own change leaves out only those who had gone by that day" with scenarios {
   play(() => {
     club = Club()
-    _ = (club.approved(joined("Ann"), 1, 1), club.approved(joined("Bo"), 1, 2))
+    _ = (club.approved(invited("Ann"), 1, 1), club.approved(invited("Bo"), 1, 2))
     wait(27h)
     (day, left) = each((1, 2), (2, 1), (3, 0))
     club.warden.send(Server.changes.record_own(club.hut_id, "2958", march(day)))
@@ -74,9 +74,9 @@ test "a warden's own change leaves out only those who had gone by that day" with
 
 test "the huts are ranked, each with what the warden should do next" with scenarios, test_tabs {
   play(() => {
-    (kea, ann, (bo, bo_id), cy) = (Club(), joined("Ann"), invited("Bo"), joined("Cy"))
+    (kea, ann, bo, cy) = (Club(), invited("Ann"), invited("Bo"), invited("Cy"))
     (tui, weka, _) = (kea.with_hut("Tui Hut"), kea.with_hut("Weka Hut"), kea.with_hut("Ruru Hut"))
-    _ = weka.approved(ann, 1, 1, companion_ids: [bo_id])
+    _ = weka.approved(ann, 1, 1, companion_ids: [bo.id])
     _ = weka.approved(cy, 13, 14)
     tui.hand_out(tui.approved(cy, 1, 1), "2958")
     _ = revealed(bo, kea.approved(bo, 8, 9))
@@ -102,7 +102,7 @@ test "the huts are ranked, each with what the warden should do next" with scenar
 test "the warden hands out a change, follows it, and reports for the party"
     with scenarios, test_tabs {
   play(() => {
-    (club, ann, bo, cy) = (Club(), joined("Ann"), joined("Bo"), joined("Cy"))
+    (club, ann, bo, cy) = (Club(), invited("Ann"), invited("Bo"), invited("Cy"))
     (_, later, carrier) =
       (club.approved(ann, 1, 1), club.approved(cy, 6, 7), club.approved(bo, 2, 2))
     _ = revealed(cy, later)
@@ -156,13 +156,13 @@ test "a warden is only told to look again once their look is out of date"
     with scenarios, test_tabs {
   play(() => {
     club = Club()
-    anns = club.approved(joined("Ann"), 6, 7)
+    anns = club.approved(invited("Ann"), 6, 7)
     tab = club.warden.open_tab("/register/{club.hut_id}")
     tab.click("Reveal the code")
     expect tab.texts(css(".dials")) == ["4 0 7 1"]
     expect tab.texts(css(".code-card button")) == ["Hide"]
 
-    signed_in("admin").send(Server.changes.hand_out(anns, "2958"))
+    first_admin().send(Server.changes.hand_out(anns, "2958"))
     expect becomes_true(15s, () => tab.texts(css(".dials")) == ["• • • •"])
     tab.click("Look again")
     expect tab.texts(css(".dials")) == ["4 0 7 1", "2 9 5 8"]
@@ -185,9 +185,9 @@ test "the dialog says who is out, and an old screen is refused in the same words
     with scenarios, test_tabs {
   play(() => {
     club = Club()
-    _ = (club.approved(joined("Bo"), 1, 5), club.approved(joined("Di"), 1, 4))
-    blocked = club.approved(joined("Ann"), 4, 6)
-    _ = club.approved(joined("Cy"), 6, 7)
+    _ = (club.approved(invited("Bo"), 1, 5), club.approved(invited("Di"), 1, 4))
+    blocked = club.approved(invited("Ann"), 4, 6)
+    _ = club.approved(invited("Cy"), 6, 7)
     wait(3h)
 
     tab = club.warden.open_tab("/register")
@@ -207,14 +207,14 @@ test "a warden who had already chosen a party is told who has since set out"
     with scenarios, test_tabs {
   is_offline = each(true, false)
   play(() => {
-    (club, ann) = (Club(), joined("Ann"))
+    (club, ann) = (Club(), invited("Ann"))
     _ = club.approved(ann, 5, 6)
     tab = club.warden.open_tab("/register/{club.hut_id}")
     tab.click("Hand it to a party")
     tab.click("Ann's party, Fri 5 – Sat 6 Mar 2027")
     tab.type("New combination (4 digits)", "2958")
     if is_offline { tab.set_network(:offline) }
-    _ = club.approved(joined("Bo"), 1, 5)
+    _ = club.approved(invited("Bo"), 1, 5)
     wait(10s)
 
     tab.click("Hand it over")
@@ -228,7 +228,7 @@ test "a warden who had already chosen a party is told who has since set out"
 test "a party that has already left isn't offered a change" with scenarios, test_tabs {
   play(() => {
     club = Club()
-    _ = (club.approved(joined("Ann"), 1, 3), club.approved(joined("Bo"), 6, 7))
+    _ = (club.approved(invited("Ann"), 1, 3), club.approved(invited("Bo"), 6, 7))
     wait(3h)
     tab = club.warden.open_tab("/register/{club.hut_id}")
     tab.click("Hand it to a party")
@@ -240,9 +240,9 @@ test "the warden passes a change on and back, and can't choose a party that's bl
     with scenarios, test_tabs {
   play(() => {
     club = Club()
-    _ = (club.approved(joined("Cy"), 1, 5), club.approved(joined("Bo"), 5, 6))
-    _ = (club.approved(joined("Di"), 10, 10), club.requested(joined("Ed"), 10, 10))
-    club.hand_out(club.approved(joined("Ann"), 8, 9), "2958")
+    _ = (club.approved(invited("Cy"), 1, 5), club.approved(invited("Bo"), 5, 6))
+    _ = (club.approved(invited("Di"), 10, 10), club.requested(invited("Ed"), 10, 10))
+    club.hand_out(club.approved(invited("Ann"), 8, 9), "2958")
     wait(3h)
 
     tab = club.warden.open_tab("/register/{club.hut_id}")
@@ -274,9 +274,9 @@ test "a warden who was passing a change on is told that it has ended or changed 
     with scenarios, test_tabs {
   (is_offline, has_ended) = (each(true, false), each(true, false))
   play(() => {
-    (club, cy) = (Club(), joined("Cy"))
-    (bos, _) = (club.approved(joined("Bo"), 13, 14), club.approved(cy, 20, 20))
-    club.hand_out(club.approved(joined("Ann"), 6, 7), "2958")
+    (club, cy) = (Club(), invited("Cy"))
+    (bos, _) = (club.approved(invited("Bo"), 13, 14), club.approved(cy, 20, 20))
+    club.hand_out(club.approved(invited("Ann"), 6, 7), "2958")
     tab = club.warden.open_tab("/register/{club.hut_id}")
     tab.click("Pass it on")
     tab.click("Cy's party, Sat 20 Mar 2027")
@@ -299,8 +299,8 @@ test "the dialog says why a change can't be passed on at all" with scenarios, te
     club = Club()
     (first_day, reason) =
       each((1, "Ann's party may have set out"), (6, "No other approved party is about to walk"))
-    club.hand_out(club.approved(joined("Ann"), first_day, 7), "2958")
-    if first_day == 1 { _ = club.approved(joined("Bo"), 13, 14) }
+    club.hand_out(club.approved(invited("Ann"), first_day, 7), "2958")
+    if first_day == 1 { _ = club.approved(invited("Bo"), 13, 14) }
     tab = club.warden.open_tab("/register/{club.hut_id}")
     tab.click("Pass it on")
     expect tab.screen().contains(reason) and not tab.is_visible("Pass it to them")

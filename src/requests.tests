@@ -1,14 +1,14 @@
 import tasks
 import test_tabs { css }
 import server/scenarios { becomes_true, wait }
-import ./club { Club, ask, invited, joined, revealed, signed_in, terms_of }
+import ./club { Club, ask, first_admin, invited, revealed, terms_of }
 import ./main { play }
 import ./model/trip { trip_of }
 import ./huts
 
 test "a member can't decide on a trip, or see other people's" with scenarios {
   play(() => {
-    (club, ann) = (Club(), joined("Ann"))
+    (club, ann) = (Club(), invited("Ann"))
     id = club.requested(ann, 6, 7)
     expect ann.send(Server.requests.decide(id, Seen.of(0), :approve, "")) fails e
       and e.kind is :forbidden
@@ -20,7 +20,7 @@ test "a member can't decide on a trip, or see other people's" with scenarios {
 
 test "a request isn't approved once it's canceled, past, or for a closed hut" with scenarios {
   play(() => {
-    (club, ann) = (Club(), joined("Ann"))
+    (club, ann) = (Club(), invited("Ann"))
     (past, canceled, coming) =
       (club.requested(ann, 1, 1), club.requested(ann, 6, 7), club.requested(ann, 2, 2))
     ann.send(Server.trips.cancel(canceled))
@@ -35,8 +35,8 @@ test "a request isn't approved once it's canceled, past, or for a closed hut" wi
 
 test "of two wardens who decide at once, one is heard and the other is told" with scenarios {
   play(() => {
-    (club, ann) = (Club(), joined("Ann"))
-    (id, wardens) = (club.requested(ann, 6, 7), [club.warden, signed_in("admin")])
+    (club, ann) = (Club(), invited("Ann"))
+    (id, wardens) = (club.requested(ann, 6, 7), [club.warden, first_admin()])
     replies = tasks.map_index(
       2,
       i => wardens[i].post_call(Server.requests.decide(id, Seen.of(0), Decision.all[i], "")),
@@ -49,8 +49,8 @@ test "of two wardens who decide at once, one is heard and the other is told" wit
 test "the warden sees how full the hut would be, and the party sees the answer"
     with scenarios, test_tabs {
   play(() => {
-    (club, ann, bo, (cy, cy_id)) = (Club(), joined("Ann"), joined("Bo"), invited("Cy"))
-    _ = club.approved(bo, 5, 6, companion_ids: [cy_id])
+    (club, ann, bo, cy) = (Club(), invited("Ann"), invited("Bo"), invited("Cy"))
+    _ = club.approved(bo, 5, 6, companion_ids: [cy.id])
     _ = club.approved(cy, 8, 9)
     _ = club.requested(bo, 7, 7)
     anns = ann.open_tab("/trips/{club.requested(ann, 6, 8)}")
@@ -75,8 +75,8 @@ test "the warden sees how full the hut would be, and the party sees the answer"
 
 test "the warden is warned only when there'd be more people than bunks" with scenarios, test_tabs {
   play(() => {
-    (club, ann) = (Club(), joined("Ann"))
-    friends = ["Bo", "Cy", "Di", "Ed", "Flo", "Gus"].map(name => invited(name).1)
+    (club, ann) = (Club(), invited("Ann"))
+    friends = ["Bo", "Cy", "Di", "Ed", "Flo", "Gus"].map(name => invited(name).id)
     _ = club.requested(ann, 6, 7, companion_ids: friends[..5])
     _ = club.requested(ann, 13, 14, companion_ids: friends)
     tab = club.warden.open_tab("/requests")
@@ -86,9 +86,9 @@ test "the warden is warned only when there'd be more people than bunks" with sce
 
 test "someone who is in two parties takes one bunk" with scenarios, test_tabs {
   play(() => {
-    (club, ann, (bo, bo_id)) = (Club(), joined("Ann"), invited("Bo"))
+    (club, ann, bo) = (Club(), invited("Ann"), invited("Bo"))
     _ = club.approved(bo, 6, 7)
-    _ = club.requested(ann, 6, 7, companion_ids: [bo_id])
+    _ = club.requested(ann, 6, 7, companion_ids: [bo.id])
     tab = club.warden.open_tab("/requests")
     expect tab.texts(css(".tile .status")) == ["That makes 2 people for 6 bunks"]
   })
@@ -101,9 +101,9 @@ test "the warden sees what a proposal would change, and how full the hut would t
     ("Decline", "Wiremu declined Ann's change, so it wasn't made.", "Ann, Bo"),
   )
   play(() => {
-    (club, ann, (_, bo_id), (_, cy_id)) = (Club(), joined("Ann"), invited("Bo"), invited("Cy"))
-    (id, _) = (club.approved(ann, 6, 7, companion_ids: [bo_id]), club.approved(joined("Di"), 8, 9))
-    ask(ann, id, terms_of(7, 8, companion_ids: [cy_id]))
+    (club, ann, bo, cy) = (Club(), invited("Ann"), invited("Bo"), invited("Cy"))
+    (id, _) = (club.approved(ann, 6, 7, companion_ids: [bo.id]), club.approved(invited("Di"), 8, 9))
+    ask(ann, id, terms_of(7, 8, companion_ids: [cy.id]))
 
     // Ann and Cy would meet Di on the 8th. Bo would no longer be there on the 7th.
     tab = club.warden.open_tab("/requests")
@@ -130,13 +130,13 @@ test "a warden's first press is refused if what's waiting changed while it was o
     with scenarios, test_tabs {
   (is_proposal, is_offline) = (each(true, false), each(true, false))
   play(() => {
-    (club, ann, (_, cy_id), (di, di_id)) = (Club(), joined("Ann"), invited("Cy"), invited("Di"))
+    (club, ann, cy, di) = (Club(), invited("Ann"), invited("Cy"), invited("Di"))
     id = club.requested(ann, 6, 7)
     if is_proposal { club.approve(id) }
-    ask(ann, id, terms_of(6, 7, companion_ids: [cy_id]))
+    ask(ann, id, terms_of(6, 7, companion_ids: [cy.id]))
     tab = club.warden.open_tab("/requests")
     if is_offline { tab.set_network(:offline) }
-    ask(ann, id, terms_of(6, 7, companion_ids: [di_id]))
+    ask(ann, id, terms_of(6, 7, companion_ids: [di.id]))
     wait(10s)
 
     tab.click(css(".tile button.primary"))
@@ -151,7 +151,7 @@ test "a warden's first press is refused if what's waiting changed while it was o
 
 test "a proposal that can't be approved says why, and stays" with scenarios, test_tabs {
   play(() => {
-    (club, ann) = (Club(), joined("Ann"))
+    (club, ann) = (Club(), invited("Ann"))
     id = club.approved(ann, 2, 3)
     ask(ann, id, terms_of(9, 10))
     wait(3h)

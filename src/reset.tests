@@ -1,13 +1,13 @@
 import test_tabs { open_tab }
 import server/scenarios { anonymous, becomes_true, checkpoint, set_peer, wait }
 import ./account
-import ./club { joined, mailed_code, sign_in_by_form, signed_in }
+import ./club { first_admin, invited, mailed_code, sign_in_by_form }
 import ./main { play }
 import ./people
 
 test "a mailed link replaces a forgotten password, and works once" with scenarios, test_tabs {
   play(() => {
-    (old_session, tab, since) = (joined("ann"), open_tab("/"), checkpoint())
+    (old_session, tab, since) = (invited("ann"), open_tab("/"), checkpoint())
     tab.click("Forgot your password?")
     tab.type("Email", "ann@example.com")
     tab.click("Send a link")
@@ -28,7 +28,7 @@ test "an invitation that's held up over a long weekend still arrives, and works"
   play(() => {
     since = checkpoint()
     set_peer("smtp", :down)
-    signed_in("admin").send(Server.people.invite("Ann", "ann@example.com", :member))
+    first_admin().send(Server.people.invite("Ann", "ann@example.com", :member))
     wait(74h)
     set_peer("smtp", :ok)
     wait(2h)
@@ -42,11 +42,11 @@ test "a link arrives after an outage of up to 30 days, unless it has expired by 
     with scenarios {
   (days, is_invitation) = (each(3, 4, 6, 8, 30), each(true, false))
   play(() => {
-    if not is_invitation { _ = joined("ann") }
+    if not is_invitation { _ = invited("ann") }
     since = checkpoint()
     set_peer("smtp", :down)
     if is_invitation {
-      signed_in("admin").send(Server.people.invite("Ann", "ann@example.com", :member))
+      first_admin().send(Server.people.invite("Ann", "ann@example.com", :member))
     } else {
       anonymous().send(Server.reset.send_link("ann@example.com"))
     }
@@ -67,7 +67,7 @@ test "a link arrives after an outage of up to 30 days, unless it has expired by 
 
 test "a link that the relay has refused isn't tried again" with scenarios {
   play(() => {
-    _ = joined("ann")
+    _ = invited("ann")
     set_peer("smtp", :status(550))
     anonymous().send(Server.reset.send_link("ann@example.com"))
     wait(1m)

@@ -5,7 +5,7 @@ import random { Rng }
 import server/scenarios { Reply, TestClient, checkpoint, wait }
 import ./amendments { Wanted }
 import ./changes
-import ./club { hut_named, invited, march }
+import ./club { Member, hut_named, invited, march }
 import ./codes
 import ./corrections
 import ./huts
@@ -41,7 +41,7 @@ table Deed      | weight: F64 {
 }
 
 data Season {
-  people: List<(TestClient, Text)>,  // with their ids
+  people: List<Member>,
   book: Logbook,
   dice: Rng,
   screen: Map<Int, Int> = Map(),     // each trip's revision when the warden last looked, if not 0
@@ -52,7 +52,7 @@ data Season {
 fn Season.new(seed: Int) -> Season {
   people = everyone.map(who => invited(names[who], if who == warden { :warden } else { :member }))
   padlocks = [("Kea Hut", "407183"), ("Weka Hut", "295864")].map(((name, digits)) => Padlock {
-    hut_id: people[warden].0.send(Server.huts.add(hut_named(name), digits)),
+    hut_id: people[warden].send(Server.huts.add(hut_named(name), digits)),
     issued: [Issued { digits, since: 1, carrier: none, was_set: true }],
     really: digits,
   })
@@ -60,7 +60,7 @@ fn Season.new(seed: Int) -> Season {
   Season { people, book: Logbook { padlocks }, dice: random.new(seed) }
 }
 
-fn Season.client(self, who: Int) -> TestClient { @people[who].0 }
+fn Season.client(self, who: Int) -> TestClient { @people[who].client }
 
 // A refusal has to be the route's own, and not the 500 of a broken rule.
 fn Season.went_ahead(edit self, deed: Deed, reply: Reply, is_allowed: Bool) -> Bool {
@@ -148,7 +148,7 @@ fn Season.request(edit self, hut: Int) {
     hut_id: @book.padlocks[hut].hut_id,
     first_day: march(first),
     last_day: march(last),
-    companion_ids: party[1..].map(who => copy @people[who].1),
+    companion_ids: party[1..].map(who => copy @people[who].id),
   }
 
   clashes = @book.outings.any(it => {
@@ -224,7 +224,7 @@ fn Season.look(edit self, trip: Int, who: Int) {
 // ## Changing trips
 
 fn Season.wanted(self, sketch: Sketch) -> Wanted {
-  companion_ids = sketch.party[1..].map(who => copy @people[who].1)
+  companion_ids = sketch.party[1..].map(who => copy @people[who].id)
   Wanted { first_day: march(sketch.first), last_day: march(sketch.last), companion_ids }
 }
 

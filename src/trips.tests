@@ -1,13 +1,13 @@
 import test_tabs { css }
 import server/scenarios { kill, start }
-import ./club { Club, invited, joined, signed_in }
+import ./club { Club, first_admin, invited }
 import ./main { play }
 import ./people
 
 test "a trip is seen by its party and the warden, and by nobody else" with scenarios {
   play(() => {
-    (club, ann, (bo, bo_id), cy) = (Club(), joined("Ann"), invited("Bo"), joined("Cy"))
-    id = club.requested(ann, 6, 7, companion_ids: [bo_id])
+    (club, ann, bo, cy) = (Club(), invited("Ann"), invited("Bo"), invited("Cy"))
+    id = club.requested(ann, 6, 7, companion_ids: [bo.id])
     expect bo.send(Server.trips.mine()).map(it => it.party) == [["Ann", "Bo"]]
     expect club.warden.send(Server.trips.one(id)).stage is :waiting
     expect cy.send(Server.trips.mine()).is_empty()
@@ -17,9 +17,9 @@ test "a trip is seen by its party and the warden, and by nobody else" with scena
 
 test "only the leader or a warden cancels a trip, and only once" with scenarios {
   play(() => {
-    (club, ann, (bo, bo_id)) = (Club(), joined("Ann"), invited("Bo"))
-    canceling = Server.trips.cancel(club.requested(ann, 6, 7, companion_ids: [bo_id]))
-    expect joined("Cy").send(canceling) fails e and e.kind is :not_found
+    (club, ann, bo) = (Club(), invited("Ann"), invited("Bo"))
+    canceling = Server.trips.cancel(club.requested(ann, 6, 7, companion_ids: [bo.id]))
+    expect invited("Cy").send(canceling) fails e and e.kind is :not_found
     expect bo.send(canceling) fails e and e.message.contains("Only the trip's leader")
     each(copy ann, copy club.warden).send(canceling)
     expect bo.send(Server.trips.mine())[0].stage is :canceled
@@ -29,7 +29,7 @@ test "only the leader or a warden cancels a trip, and only once" with scenarios 
 
 test "a day has passed once it has in New Zealand, though it hasn't in UTC" with scenarios {
   play(() => {
-    (club, ann) = (Club(), joined("Ann"))
+    (club, ann) = (Club(), invited("Ann"))
     _ = club.requested(ann, 1, 1)
     scenarios.wait(3h)
     expect club.requested(ann, 1, 2) fails e and e.message == "That day has already passed."
@@ -39,13 +39,13 @@ test "a day has passed once it has in New Zealand, though it hasn't in UTC" with
 
 test "a request that makes no sense is refused with a reason" with scenarios {
   play(() => {
-    (club, (ann, ann_id), (_, bo_id)) = (Club(), invited("Ann"), invited("Bo"))
+    (club, ann, bo) = (Club(), invited("Ann"), invited("Bo"))
     expect club.requested(ann, 7, 6) fails e and e.message == "A trip can't end before it begins."
-    expect club.requested(ann, 6, 7, companion_ids: [bo_id, each(copy ann_id, copy bo_id)]) fails e
+    expect club.requested(ann, 6, 7, companion_ids: [bo.id, each(copy ann.id, copy bo.id)]) fails e
       and e.message == "Name each person just once."
 
-    signed_in("admin").send(Server.people.set_disabled(bo_id, true))
-    for id in [copy bo_id, "nobody"] {
+    first_admin().send(Server.people.set_disabled(bo.id, true))
+    for id in [copy bo.id, "nobody"] {
       expect club.requested(ann, 6, 7, companion_ids: [id]) fails e
         and e.message.contains("isn't a member")
     }
@@ -60,8 +60,8 @@ test "a request that makes no sense is refused with a reason" with scenarios {
 test "a request covers at most 21 days, counting both ends" with scenarios {
   play(() => {
     club = Club()
-    _ = club.requested(joined("Ann"), 2, 22)
-    expect club.requested(joined("Bo"), 2, 23) fails e and e.field == "last_day"
+    _ = club.requested(invited("Ann"), 2, 22)
+    expect club.requested(invited("Bo"), 2, 23) fails e and e.field == "last_day"
   })
 }
 
@@ -72,7 +72,7 @@ fn day_trip(club: Club, year: Int, month: Int, day: Int) -> Request {
 
 test "a request begins at most 365 days from today in New Zealand" with scenarios {
   play(() => {
-    (club, ann) = (Club(), joined("Ann"))
+    (club, ann) = (Club(), invited("Ann"))
     _ = ann.send(Server.trips.request(day_trip(club, 2028, 2, 29)))
     for too_far in [day_trip(club, 2028, 3, 1), day_trip(club, 9999, 12, 31)] {
       expect ann.send(Server.trips.request(too_far)) fails e and e.field == "first_day"
@@ -85,8 +85,8 @@ test "a request begins at most 365 days from today in New Zealand" with scenario
 
 test "only a trip that you lead stops you asking for those days" with scenarios {
   play(() => {
-    (club, ann, (bo, bo_id)) = (Club(), joined("Ann"), invited("Bo"))
-    id = club.requested(ann, 3, 4, companion_ids: [bo_id])
+    (club, ann, bo) = (Club(), invited("Ann"), invited("Bo"))
+    id = club.requested(ann, 3, 4, companion_ids: [bo.id])
     if each(true, false) { club.approve(id) }
     _ = club.requested(bo, 4, 5)
     expect club.requested(ann, 4, 5) fails e and e.message.contains("already have a trip")
@@ -95,8 +95,8 @@ test "only a trip that you lead stops you asking for those days" with scenarios 
 
 test "a trip is asked for once, even if that's sent again after a crash" with scenarios {
   play(() => {
-    (club, ann) = (Club(), joined("Ann"))
-    same_call = ann.with_header("idempotency-key", "weekend")
+    (club, ann) = (Club(), invited("Ann"))
+    same_call = ann.repeating()
     id = club.requested(same_call, 6, 7)
     kill()
     start([])
@@ -110,7 +110,7 @@ test "a trip is asked for once, even if that's sent again after a crash" with sc
 test "a member asks for a trip with a friend, mends a mistake, and cancels"
     with scenarios, test_tabs {
   play(() => {
-    (_, bo, tab) = (Club(), joined("Bo"), joined("Ann").open_tab("/"))
+    (_, bo, tab) = (Club(), invited("Bo"), invited("Ann").open_tab("/"))
     tab.click("Find a hut")
     tab.click("Request a trip to Kea Hut")
     tab.type("Walking in", "2027-03-06")
@@ -145,7 +145,7 @@ test "a request that's over a limit is told the limit, at its field" with scenar
     ("2028-03-01", "2028-03-01", "Walking in", "A trip can begin at most 365 days from today."),
   )
   play(() => {
-    tab = joined("Ann").open_tab("/new-trip?hut={Club().hut_id}")
+    tab = invited("Ann").open_tab("/new-trip?hut={Club().hut_id}")
     tab.type("Walking in", first)
     tab.type("Walking out", last)
     tab.click("Send request")
@@ -155,7 +155,7 @@ test "a request that's over a limit is told the limit, at its field" with scenar
 
 test "the next trip is listed first, and so is the latest that's over" with scenarios, test_tabs {
   play(() => {
-    (club, ann) = (Club(), joined("Ann"))
+    (club, ann) = (Club(), invited("Ann"))
     ids = [20, 6, 13, 27].map(day => club.requested(ann, day, day))
     for id in ids[2..] { ann.send(Server.trips.cancel(id)) }
     tab = ann.open_tab("/")
