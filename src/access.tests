@@ -1,8 +1,10 @@
 import calls { Edit, Seen }
 import server/access_test { Customer }
-import server/scenarios { TestClient, anonymous, wait }
+import server/scenarios { TestClient, anonymous }
 import server/two_worlds
-import ./club { Club, Member, ask, first_admin, hut_named, invited, march, revealed, terms_of }
+import ./club {
+  Club, Member, ask, first_admin, hut_named, invited, march, revealed, terms_of, wait_until,
+}
 import ./main { play }
 import ./people
 import ./amendments
@@ -70,7 +72,7 @@ test "nothing gives a hut's new code away to a past visitor" with scenarios {
     (club, ann) = (Club(), invited("Ann"))
     (past, carrier) = (club.approved(ann, 1, 1), club.approved(club.warden, 6, 7))
     _ = revealed(ann, past)
-    wait(3h)
+    wait_until(march(2))
     _ = worlds.secretly_either(
       owner: club.warden.client,
       outsiders: [ann.client],

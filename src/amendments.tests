@@ -1,7 +1,7 @@
 import tasks
 import test_tabs { css }
 import server/scenarios { kill, start, wait }
-import ./club { Club, Member, ask, first_admin, invited, march, revealed, terms_of }
+import ./club { Club, Member, ask, first_admin, invited, march, revealed, terms_of, wait_until }
 import ./huts
 import ./main { play }
 import ./people
@@ -43,7 +43,7 @@ test "a changed trip has to meet the rules for a new request" with scenarios {
     (club, ann, bo, cy) = (Club(), invited("Ann"), invited("Bo"), invited("Cy"))
     (id, _) =
       (club.requested(ann, 6, 7, companion_ids: [bo.id, cy.id]), club.requested(ann, 30, 31))
-    wait(3h)
+    wait_until(march(2))
     far_off = Date { year: 2028, month: 3, day: 2 }
     for (wanted, reason) in [
       (terms_of(1, 7), "already passed"),
@@ -152,11 +152,11 @@ test "a leaver gets no later code, and loses the party's change" with scenarios 
 
     club.hand_out(id, "2958")
     _ = revealed(ann, id)
-    wait(24h * 5, jumps: 2)
+    wait_until(march(6))
     expect club.report(bo, 1, each(true, false)) fails e and e.kind is :not_found
     club.report(ann, 1, true)
     expect club.standing().past_visitors == 0
-    wait(48h, jumps: 2)
+    wait_until(march(8))
     expect club.standing().past_visitors == 1
   })
 }
@@ -175,7 +175,7 @@ test "those who remain count for what a leaver revealed, but can't say that it w
       ann.send(Server.trips.cancel(id))
       expect club.standing().past_visitors == 3
     } else {
-      wait(3h)
+      wait_until(march(2))
       expect club.report(ann, 1, true) fails e and e.message.contains("has seen the new code")
     }
   })
@@ -222,7 +222,7 @@ test "a proposal lapses when its trip is over or canceled" with scenarios {
     id = club.approved(ann, 1, 1)
     ask(ann, id, terms_of(1, 5))
     expect badge(club) == 1
-    if each(true, false) { wait(3h) } else { ann.send(Server.trips.cancel(id)) }
+    if each(true, false) { wait_until(march(2)) } else { ann.send(Server.trips.cancel(id)) }
     expect proposal_for(ann, id) is none and badge(club) == 0
     expect club.warden.send(Server.requests.waiting()).is_empty()
     expect ask(ann, id, terms_of(1, 6)) fails e and e.message.contains("over or is off")
@@ -252,7 +252,7 @@ test "a trip that has begun keeps its first day and its party, even someone who'
       club.warden.send(Server.people.set_disabled(member_id, true))
     }
 
-    wait(3h)
+    wait_until(march(2))
     for (wanted, reason) in [
       (terms_of(2, 3, companion_ids: [bo.id]), "its first day stays Mon 1 Mar 2027"),
       (terms_of(1, 1, companion_ids: [bo.id]), "end today at the earliest"),
@@ -327,7 +327,7 @@ test "the rules for asking are checked again on approval, and the proposal still
         "Its leader already has a trip to that hut on those days."
       }
       :passed => {
-        wait(3h)
+        wait_until(march(2))
         "That day has already passed."
       }
     }
@@ -379,9 +379,9 @@ test "a trip that has begun can't be moved by an earlier proposal, which lapses 
     id = club.approved(ann, 2, 3)
     ask(ann, id, terms_of(9, 10))
     expect badge(club) == 1
-    wait(3h)
+    wait_until(march(2))
     expect club.approve_change(id) fails e and e.message.contains("The trip has begun")
-    wait(48h, jumps: 2)
+    wait_until(march(4))
     expect club.approve_change(id) fails e and e.message.contains("no longer waiting")
     expect club.warden.send(Server.requests.waiting()).is_empty()
     expect ann.send(Server.trips.one(id)).stage is :finished and club.standing().past_visitors == 1
@@ -392,13 +392,13 @@ test "a trip that has begun can stay longer, with someone else" with scenarios {
   play(() => {
     (club, ann, bo, cy) = (Club(), invited("Ann"), invited("Bo"), invited("Cy"))
     id = club.approved(ann, 1, 3, companion_ids: [bo.id])
-    wait(3h)
+    wait_until(march(2))
     expect bo.send(Server.amendments.leave(id)) fails e and e.message.contains("has begun")
     ask(ann, id, terms_of(1, 5, companion_ids: [bo.id, cy.id]))
     club.approve_change(id)
-    wait(72h, jumps: 2)
+    wait_until(march(5))
     expect revealed(cy, id) == :one("4071") and club.standing().past_visitors == 0
-    wait(24h, jumps: 2)
+    wait_until(march(6))
     expect revealed(cy, id) fails e and e.message.contains("That trip is over")
     expect club.standing().past_visitors == 3
     expect ask(ann, id, terms_of(1, 7, companion_ids: [bo.id, cy.id])) fails e
@@ -425,7 +425,7 @@ test "someone who leaves or is dropped still counts if they rejoin" with scenari
     kill()
     start([])
     expect revealed(bo, id) == :one("4071") and club.standing().past_visitors == 1
-    wait(24h * 7, jumps: 2)
+    wait_until(march(8))
     expect club.standing().past_visitors == 2
   })
 }
@@ -478,15 +478,15 @@ test "a party keeps its change when its days move, and it goes by the new ones" 
     expect ann.send(Server.codes.for_trip(id)) == some(:both("4071", "2958"))
 
     _ = club.approved(invited("Cy"), 8, 8)
-    wait(24h * 8, jumps: 2)
+    wait_until(march(9))
     expect club.standing().past_visitors == 1
     expect club.report(ann, 1, true) fails e and e.message.contains("hasn't begun")
     club.take_back(1)
     club.warden.send(Server.changes.reopen(club.hut_id, 1))
-    wait(24h * 4, jumps: 2)
+    wait_until(march(13))
     club.report(ann, 1, true)
     expect club.standing().past_visitors == 0
-    wait(48h, jumps: 2)
+    wait_until(march(15))
     expect club.standing().past_visitors == 2
   })
 }
@@ -497,9 +497,9 @@ test "a change that was taken back moves too, even if it isn't the hut's newest"
     club.take_back(1)
     if each(true, false) { club.hand_out(id, "0613") }
     club.approve_change(id)
-    wait(24h * 8, jumps: 2)
+    wait_until(march(9))
     expect club.correct(1) fails e and e.message.contains("whose first day has come")
-    wait(24h * 4, jumps: 2)
+    wait_until(march(13))
     club.correct(1)
     expect club.standing().code_since == march(13)
   })
@@ -543,7 +543,7 @@ test "a party that's out can stay on into another's change, and reveal both code
     club.hand_out(club.approved(invited("Ann"), 6, 6), "2958")
     ask(bo, id, terms_of(1, 7))
     club.approve_change(id)
-    wait(24h * 6, jumps: 2)
+    wait_until(march(7))
     expect revealed(bo, id) == :both("4071", "2958")
   })
 }

@@ -4,7 +4,7 @@ import test_tabs { css }
 import server/scenarios { becomes_true, move_clock, wait }
 import ./club {
   Club, Passed, ask, first_admin, hut_named, invited, march, news_for, quiet_moment, revealed,
-  terms_of,
+  terms_of, time_until, wait_until,
 }
 import ./main { play }
 import ./codes
@@ -21,7 +21,7 @@ test "every party gets both codes until the change is reported, and then just on
     expect revealed(ann, carrier) == :both("4071", "2958")
 
     // The end of Ann's trip settles nothing.
-    wait(3h)
+    wait_until(march(2))
     expect revealed(bo, later) == :both("4071", "2958")
     was_set = each(true, false)
     club.report(ann, 1, was_set)
@@ -53,7 +53,7 @@ test "a change goes to one approved party that's yet to set out, and fits the pa
     (club, ann) = (Club(), invited("Ann"))
     (gone, waiting, coming) =
       (club.approved(ann, 1, 3), club.requested(ann, 4, 5), club.approved(ann, 6, 7))
-    wait(3h)
+    wait_until(march(2))
     for id in [gone, waiting] {
       expect club.hand_out(id, "2958") fails e and e.message.contains("has yet to set out")
     }
@@ -105,7 +105,7 @@ test "a warden's own change is for a day that has come, and may be a new padlock
     (club, ann) = (Club(), invited("Ann"))
     on_tuesday = Server.changes.record_own(club.hut_id, "29581", march(2))
     expect club.warden.send(on_tuesday) fails e and e.message.contains("once it has been made")
-    wait(3h)
+    wait_until(march(2))
     club.warden.send(on_tuesday)
     expect club.warden.send(Server.changes.record_own(club.hut_id, "0613", march(1))) fails e
       and e.message == "The hut has a later code, from Tue 2 Mar 2027."
@@ -119,7 +119,7 @@ test "only its party or a warden reports on a change, and only what's possible" 
     club.hand_out(club.approved(ann, 2, 3), "2958")
     _ = revealed(bo, club.approved(bo, 2, 3))
     expect club.report(club.warden, 1, true) fails e and e.message.contains("hasn't begun")
-    wait(3h)
+    wait_until(march(2))
     expect club.report(bo, 1, each(true, false)) fails e and e.kind is :not_found
     for number in [-1, 0, 2] {
       expect club.report(ann, number, true) fails e and e.kind is :not_found
@@ -244,11 +244,11 @@ test "a change that's passed to a sooner party is theirs to report on" with scen
     club.pass_on(bos)
     expect revealed(bo, bos) == :both("4071", "2958")
 
-    wait(24h * 5, jumps: 2)
+    wait_until(march(6))
     _ = revealed(ann, anns)
     expect club.report(ann, 1, each(true, false)) fails e and e.kind is :not_found
     club.report(bo, 1, true)
-    wait(48h, jumps: 2)
+    wait_until(march(8))
     expect club.standing().past_visitors == 1 and club.standing().code_since == march(6)
   })
 }
@@ -268,10 +268,10 @@ test "a change that's passed to a later party goes by their day, and nobody look
     }
 
     expect club.standing().parties.map(it => it.readiness) == [:ready, :ready, :ready]
-    wait(24h * 7, jumps: 2)
+    wait_until(march(8))
     expect club.standing().past_visitors == 1
     expect club.report(bo, 1, true) fails e and e.message.contains("hasn't begun")
-    wait(24h * 5, jumps: 2)
+    wait_until(march(13))
     club.report(bo, 1, true)
     expect club.standing().past_visitors == 2
   })
@@ -280,11 +280,11 @@ test "a change that's passed to a later party goes by their day, and nobody look
 test "a party that never saw the code isn't counted for it once it's passed on" with scenarios {
   play(() => {
     Passed { club, bo, bos, .. } = Passed()
-    wait(24h * 12, jumps: 2)
+    wait_until(march(13))
     _ = revealed(bo, bos)
     club.report(bo, 1, true)
     expect club.standing().past_visitors == 0
-    wait(48h, jumps: 2)
+    wait_until(march(15))
     expect club.standing().past_visitors == 1
   })
 }
@@ -301,7 +301,7 @@ test "a change that's passed on no longer follows the first party's trip" with s
     }
 
     expect club.standing().change?.errand.trip_id == bos
-    wait(24h * 12, jumps: 2)
+    wait_until(march(13))
     club.report(bo, 1, true)
   })
 }
@@ -317,7 +317,7 @@ test "a change that's passed on follows the new party's trip" with scenarios {
       expect revealed(ann, anns) == :one("4071")
     } else {
       club.approve_change(bos)
-      wait(3h)
+      wait_until(march(2))
       club.report(bo, 1, true)
       expect revealed(ann, anns) == :one("2958")
     }
@@ -327,7 +327,7 @@ test "a change that's passed on follows the new party's trip" with scenarios {
 test "a change stays passed on for its first party however it ends" with scenarios {
   play(() => {
     Passed { club, ann, anns, .. } = Passed()
-    wait(24h * 12, jumps: 2)
+    wait_until(march(13))
     club.report(club.warden, 1, each(true, false))
     expect ann.send(Server.changes.mine()).map(it => (copy it.trip_id, it.outcome))
       == [(anns, :passed_on)]
@@ -351,7 +351,7 @@ test "only a warden passes a change on, to another party there that could be han
     (club, ann, bo) = (Club(), invited("Ann"), invited("Bo"))
     (cys, anns) = (club.approved(invited("Cy"), 1, 5), club.approved(ann, 8, 9))
     club.hand_out(anns, "2958")
-    wait(3h)
+    wait_until(march(2))
     for (id, reason) in [
       (club.approved(bo, 5, 6), "since Cy's party is out until Fri 5 Mar 2027."),
       (anns, "That party already has this change."),
@@ -376,7 +376,7 @@ test "a change isn't passed on once its party may have set it" with scenarios {
     (club, ann) = (Club(), invited("Ann"))
     (anns, bos) = (club.approved(ann, 6, 7), club.approved(invited("Bo"), 13, 14))
     club.hand_out(anns, "2958")
-    wait(24h * (today - 1), jumps: 2)
+    wait_until(march(today))
     if is_canceled { ann.send(Server.trips.cancel(anns)) }
     expect club.pass_on(bos) fails e and e.message.contains("now needs a report")
     expect club.standing().change?.errand.trip_id == anns
@@ -525,7 +525,7 @@ test "yesterday's screen can't take back a change that has since left with its p
     club.hand_out(carrier, "2958")
     tab = club.warden.open_tab("/register/{club.hut_id}")
     tab.set_network(:offline)
-    wait(3h, jumps: 2)
+    wait_until(march(2))
 
     tab.click("Take it back")
     tab.click("Call it off")
@@ -542,7 +542,7 @@ test "a party that's back can report, but no longer sees the codes" with scenari
     id = club.approved(ann, 1, 1)
     club.hand_out(id, "2958")
     _ = revealed(ann, id)
-    wait(3h)
+    wait_until(march(2))
     tab = ann.open_tab("/trips/{id}")
     expect tab.is_visible("Did your party change the lock?")
     expect tab.texts(css(".dials")) == ["• • • •"] and not tab.is_visible("Reveal the code")
@@ -601,11 +601,11 @@ test "before its first day, a change isn't reopened while another party is out u
     (club, cy) = (taken_back(), invited("Cy"))
     cys = club.approved(cy, 2, 10)
     _ = revealed(cy, cys)
-    if not is_old_screen { wait(48h, jumps: 2) }
+    if not is_old_screen { wait_until(march(3)) }
     tab = club.warden.open_tab("/register/{club.hut_id}")
     if is_old_screen {
       tab.set_network(:offline)
-      move_clock(48h)
+      move_clock(time_until(march(3)))
     }
 
     since = quiet_moment()
@@ -622,7 +622,7 @@ test "before its first day, a change isn't reopened while another party is out u
     expect cy.send(Server.codes.for_trip(cys)) == some(:one("4071"))
 
     tab.close()
-    wait(72h, jumps: 2)
+    wait_until(march(6))
     club.warden.send(Server.changes.reopen(club.hut_id, 1))
     expect revealed(cy, cys) == :both("4071", "2958")
   })
@@ -633,7 +633,7 @@ test "a party that's back in time doesn't stop a reopening, and a second press i
   play(() => {
     (club, cy) = (taken_back(), invited("Cy"))
     cys = club.approved(cy, 2, 5)
-    wait(48h, jumps: 2)
+    wait_until(march(3))
     club.warden.send(Server.changes.reopen(club.hut_id, 1))
     expect revealed(cy, cys) == :both("4071", "2958")
 
@@ -649,7 +649,7 @@ test "a party that's out stops a reopening by the last party's day, but not a co
     (club, cy) = (Passed().club, invited("Cy"))
     cys = club.approved(cy, 8, 13)
     club.take_back(1)
-    wait(24h * 7, jumps: 2)
+    wait_until(march(8))
     expect club.warden.send(Server.changes.reopen(club.hut_id, 1)) fails e
       and e.message.contains("Cy's party is out until Sat 13 Mar 2027")
     club.correct(1)

@@ -12,6 +12,7 @@ import ./changes
 import ./codes { Codes }
 import ./corrections
 import ./huts
+import ./model/calendar
 import ./model/hut { Details }
 import ./notices { News }
 import ./people
@@ -24,6 +25,21 @@ import ./trips { Request }
 // ## Days
 
 pub fn march(day: Int) -> Date { Date.of(2027, 3, day) else panic("March has no such day") }
+
+// Lets time pass until that day has come, unless it's today.
+pub fn wait_until(day: Date) {
+  days = day.day_number() - today().day_number()
+  expect days >= 0
+  if days > 0 { wait(time_until(day), jumps: 2 * days) }  // The reminders then miss no turn.
+  expect today() == day
+}
+
+// This is until 1 am in a New Zealand summer, when it's still the day before in UTC.
+pub fn time_until(day: Date) -> Duration { day.start_of_day() - 12h - server_time() }
+
+fn today() -> Date { calendar.day_of(server_time()) }
+
+fn server_time() -> Moment { Moment.epoch() + Duration.from_ms(checkpoint().at) }
 
 // ## People
 
@@ -217,7 +233,7 @@ pub fn Passed.new(on: Int = 1, bos_day: Int = 13, has_ann_looked: Bool = false) 
   (anns, bos) = (club.approved(ann, 6, 7), club.approved(bo, bos_day, bos_day + 1))
   club.hand_out(anns, "2958")
   if has_ann_looked { _ = revealed(ann, anns) }
-  wait(24h * (on - 1), jumps: 2)
+  wait_until(march(on))
   club.pass_on(bos)
   Passed { club, ann, anns, bo, bos }
 }

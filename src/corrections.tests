@@ -3,7 +3,7 @@ import test_tabs { css }
 import server/scenarios { kill, start, wait }
 import ./club {
   Club, Member, Passed, ask, first_admin, invited, march, news_for, quiet_moment, revealed,
-  terms_of,
+  terms_of, wait_until,
 }
 import ./main { play }
 import ./changes
@@ -19,7 +19,7 @@ fn misreported() -> (Club, Member, Text) {
   (anns, bos) = (club.approved(ann, 2, 2), club.approved(bo, 6, 7))
   club.hand_out(anns, "2958")
   _ = revealed(ann, anns)
-  wait(27h, jumps: 2)
+  wait_until(march(3))
   club.report(ann, 1, true)
   club.hand_out(bos, "1357")
   (club, bo, bos)
@@ -50,7 +50,7 @@ test "an unconfirmed change outlasts a correction, and its report can be reopene
     (club, bo, id) = misreported()
     club.correct(0)
     expect revealed(bo, id) == :both("4071", "1357")
-    wait(72h, jumps: 2)
+    wait_until(march(6))
     club.report(bo, 2, true)
     expect revealed(bo, id) == :one("1357")
     club.warden.send(Server.changes.reopen(club.hut_id, 2))
@@ -85,7 +85,7 @@ test "from its first day, a warden with a reason can pick a code that ended as n
     expect club.correct(1) fails e and e.message.contains("whose first day has come")
 
     // Ann is out by now, which doesn't stop a correction.
-    wait(3h)
+    wait_until(march(2))
     expect ann.send(Server.corrections.correct(club.hut_id, Seen.of(0), 1, "I set it.")) fails e
       and e.kind is :forbidden
     club.correct(1)
@@ -116,7 +116,7 @@ test "someone who stayed while the register was wrong counts, and not one who on
     called_off = club.approved(ann, 6, 7)
     _ = revealed(ann, called_off)
     ann.send(Server.trips.cancel(called_off))
-    wait(27h, jumps: 2)
+    wait_until(march(3))
 
     club.correct(0)
     expect club.standing().past_visitors == 1
@@ -129,7 +129,7 @@ test "a correction that crosses with a party's yes doesn't retire the code that 
     with scenarios {
   play(() => {
     (club, bo, id) = misreported()
-    wait(72h, jumps: 2)
+    wait_until(march(6))
     _ = revealed(bo, id)
     both = [
       bo.new_call(Server.changes.report(club.hut_id, 2, true, "")),
@@ -258,7 +258,7 @@ test "a warden is stopped once if a code is confirmed while their dialog is open
     with scenarios, test_tabs {
   play(() => {
     (club, bo, id) = misreported()
-    wait(72h, jumps: 2)
+    wait_until(march(6))
     tab = club.warden.open_tab("/register/{club.hut_id}")
     tab.click("Correct the register")
     tab.click("The {first_code}")
@@ -301,7 +301,7 @@ test "the register can be put right if the first party sets a change that was pa
     (Passed { club, bo, bos, .. }, cy) =
       (Passed(on: 5, bos_day: 27, has_ann_looked: true), invited("Cy"))
     (_, cys) = (club.approved(invited("Di"), 7, 7), club.approved(cy, 13, 14))
-    wait(24h * 3, jumps: 2)
+    wait_until(march(8))
     bo.send(Server.trips.cancel(bos))
     expect revealed(cy, cys) == :one("4071")
     expect club.warden.send(Server.changes.reopen(club.hut_id, 1)) fails e
@@ -340,11 +340,11 @@ test "a code that was passed on can be picked from its first party's day, as the
     if first_day == 20 {
       ask(ann, anns, terms_of(20, 21))
       club.approve_change(anns)
-      wait(24h * 14, jumps: 2)
     }
 
+    wait_until(march(first_day - 1))
     expect club.correct(1) fails e and e.message.contains("whose first day has come")
-    wait(24h, jumps: 2)
+    wait_until(march(first_day))
     club.correct(1)
     ask(bo, bos, terms_of(29, 30))
     club.approve_change(bos)
@@ -356,9 +356,9 @@ test "a code that its last party set goes by their day, even if a correction bri
     with scenarios, test_tabs {
   play(() => {
     Passed { club, bo, bos, .. } = Passed(on: 5, bos_day: 27)
-    wait(24h * 3, jumps: 2)
+    wait_until(march(8))
     expect club.report(club.warden, 1, true) fails e and e.message.contains("hasn't begun")
-    wait(24h * 19, jumps: 2)
+    wait_until(march(27))
     _ = revealed(bo, bos)
     club.report(bo, 1, true)
     expect club.standing().past_visitors == 0 and club.standing().code_since == march(27)
@@ -379,7 +379,7 @@ test "a choice names each party once, and goes by the earliest, even one that ha
     for id in [copy cys, copy anns, bos, anns] { club.pass_on(id) }
     cy.send(Server.trips.cancel(cys))
     club.take_back(1)
-    wait(24h, jumps: 2)
+    wait_until(march(2))
 
     tab = club.warden.open_tab("/register/{club.hut_id}")
     tab.click("Correct the register")

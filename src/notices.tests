@@ -3,7 +3,7 @@ import test_tabs { css }
 import server/scenarios { kill, last_as_reply, set_peer, start, wait }
 import ./club {
   Club, Member, Passed, ask, first_admin, invited, march, news_for, quiet_moment, revealed,
-  terms_of,
+  terms_of, wait_until,
 }
 import ./main { play }
 import ./people
@@ -118,12 +118,12 @@ test "a party that's back is reminded every two days until they report" with sce
     (club, ann) = (Club(), invited("Ann"))
     club.hand_out(club.approved(ann, 3, 4), "2958")
     since = quiet_moment()
-    wait(72h)
+    wait_until(march(5))
     expect news_for("ann", since).is_empty()
-    wait(98h)
+    wait_until(march(9))
     expect news_for("ann", since) == [:report_due, :report_due]
     club.report(ann, 1, false)
-    wait(96h)
+    wait_until(march(13))
     expect news_for("ann", since).size == 2
   })
 }
@@ -212,7 +212,7 @@ test "held-up mail doesn't chase a report that's in, or reach a former warden" w
     club.hand_out(club.approved(ann, 1, 1), "2958")
     since = quiet_moment()
     set_peer("smtp", :down)
-    wait(49h)
+    wait_until(march(4))
     club.report(ann, 1, false)
     _ = club.requested(ann, 6, 7)
     first_admin().send(Server.people.set_role(hana.id, :member))
@@ -281,9 +281,9 @@ test "only the party that a change was passed to is chased for a report" with sc
   play(() => {
     club = Passed().club
     since = quiet_moment()
-    wait(24h * 13)
+    wait_until(march(15))
     expect news_for("bo", since) == []
-    wait(50h)
+    wait_until(march(17))
     expect news_for("ann", since) == [] and news_for("bo", since).has(:report_due)
     expect club.standing().change?.is_report_due == true
   })

@@ -1,6 +1,6 @@
 import test_tabs { css }
-import server/scenarios { wait }
-import ./club { Club, invited, march, revealed }
+import server/scenarios
+import ./club { Club, invited, march, revealed, wait_until }
 import ./main { play }
 import ./people
 import ./trips
@@ -12,7 +12,7 @@ test "the warden sees each person who knows the code, and how" with scenarios, t
     _ = club.approved(ann, 1, 1, companion_ids: [bo.id])
     _ = club.approved(invited("Ed"), 6, 7)
     _ = (revealed(ann, club.approved(ann, 6, 7)), revealed(di, club.approved(di, 8, 9)))
-    wait(3h)
+    wait_until(march(2))
     called_off = club.approved(cy, 6, 7)
     _ = revealed(cy, called_off)
     cy.send(Server.trips.cancel(called_off))
@@ -65,7 +65,7 @@ test "the history keeps a hand-out, and has each passing on in its place"
     club.hand_out(anns, "2958")
     club.pass_on(bos)
     club.correct(0)
-    wait(3h)
+    wait_until(march(2))
     Club { ..club, warden: hana }.pass_on(cys)
     club.take_back(2)
 
@@ -88,7 +88,7 @@ test "a canceled trip's change can't be reopened until its first day" with scena
     id = club.approved(ann, 10, 11)
     club.hand_out(id, "2958")
     ann.send(Server.trips.cancel(id))
-    wait(24h * (today - 1), jumps: 2)
+    wait_until(march(today))
 
     tab = club.warden.open_tab("/register/{club.hut_id}")
     if today < 10 {

@@ -1,6 +1,6 @@
 import test_tabs { css }
 import server/scenarios { becomes_true, wait }
-import ./club { Club, first_admin, invited, march, revealed }
+import ./club { Club, first_admin, invited, march, revealed, wait_until }
 import ./main { play }
 
 fn count_at(club: Club) -> Int {
@@ -13,13 +13,13 @@ test "past visitors count until a change is confirmed, and again if it's reopene
     _ = club.approved(ann, 1, 1, companion_ids: [bo.id])
     carrier = club.approved(cy, 2, 2)
     expect count_at(club) == 0
-    wait(3h)
+    wait_until(march(2))
     expect count_at(club) == 2
 
     club.hand_out(carrier, "2958")
     _ = revealed(cy, carrier)
     expect count_at(club) == 2
-    wait(24h)
+    wait_until(march(3))
     expect count_at(club) == 3
 
     // Cy set the new code, and so still counts.
@@ -65,7 +65,7 @@ test "a warden's own change leaves out only those who had gone by that day" with
   play(() => {
     club = Club()
     _ = (club.approved(invited("Ann"), 1, 1), club.approved(invited("Bo"), 1, 2))
-    wait(27h)
+    wait_until(march(3))
     (day, left) = each((1, 2), (2, 1), (3, 0))
     club.warden.send(Server.changes.record_own(club.hut_id, "2958", march(day)))
     expect count_at(club) == left
@@ -81,7 +81,7 @@ test "the huts are ranked, each with what the warden should do next" with scenar
     tui.hand_out(tui.approved(cy, 1, 1), "2958")
     _ = revealed(bo, kea.approved(bo, 8, 9))
     kea.hand_out(kea.approved(ann, 6, 7), "2958")
-    wait(3h)
+    wait_until(march(2))
 
     tab = kea.warden.open_tab("/register")
     expect tab.texts(css(".ranking h2")) == ["Weka Hut", "Tui Hut", "Kea Hut", "Ruru Hut"]
@@ -106,7 +106,7 @@ test "the warden hands out a change, follows it, and reports for the party"
     (_, later, carrier) =
       (club.approved(ann, 1, 1), club.approved(cy, 6, 7), club.approved(bo, 2, 2))
     _ = revealed(cy, later)
-    wait(3h)
+    wait_until(march(2))
 
     tab = club.warden.open_tab("/register")
     tab.click("Kea Hut")
@@ -126,7 +126,7 @@ test "the warden hands out a change, follows it, and reports for the party"
     expect revealed(bo, carrier) == :both("4071", picked)
 
     tab.close()
-    wait(24h)
+    wait_until(march(3))
     next_day = club.warden.open_tab("/register/{club.hut_id}")
     expect next_day.is_visible("Their trip is over, and they haven't said how it went.")
     expect next_day.is_visible("If it's confirmed, the count will be 1, including their party.")
@@ -174,7 +174,7 @@ test "of two huts with the same count, the one with the older code is first" wit
   play(() => {
     kea = Club()
     _ = kea.with_hut("Weka Hut")
-    wait(3h)
+    wait_until(march(2))
     kea.warden.send(Server.changes.record_own(kea.hut_id, "2958", march(2)))
     ranked = kea.warden.send(Server.register.ranking())
     expect ranked.map(it => it.hut.details.name) == ["Weka Hut", "Kea Hut"]
@@ -188,7 +188,7 @@ test "the dialog says who is out, and an old screen is refused in the same words
     _ = (club.approved(invited("Bo"), 1, 5), club.approved(invited("Di"), 1, 4))
     blocked = club.approved(invited("Ann"), 4, 6)
     _ = club.approved(invited("Cy"), 6, 7)
-    wait(3h)
+    wait_until(march(2))
 
     tab = club.warden.open_tab("/register")
     expect tab.is_visible("Next party: Sat 6 Mar 2027")
@@ -229,7 +229,7 @@ test "a party that has already left isn't offered a change" with scenarios, test
   play(() => {
     club = Club()
     _ = (club.approved(invited("Ann"), 1, 3), club.approved(invited("Bo"), 6, 7))
-    wait(3h)
+    wait_until(march(2))
     tab = club.warden.open_tab("/register/{club.hut_id}")
     tab.click("Hand it to a party")
     expect tab.texts(css("dialog fieldset label")) == ["Bo's party, Sat 6 – Sun 7 Mar 2027"]
@@ -243,7 +243,7 @@ test "the warden passes a change on and back, and can't choose a party that's bl
     _ = (club.approved(invited("Cy"), 1, 5), club.approved(invited("Bo"), 5, 6))
     _ = (club.approved(invited("Di"), 10, 10), club.requested(invited("Ed"), 10, 10))
     club.hand_out(club.approved(invited("Ann"), 8, 9), "2958")
-    wait(3h)
+    wait_until(march(2))
 
     tab = club.warden.open_tab("/register/{club.hut_id}")
     tab.click("Pass it on")

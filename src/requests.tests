@@ -1,7 +1,7 @@
 import tasks
 import test_tabs { css }
 import server/scenarios { becomes_true, wait }
-import ./club { Club, ask, first_admin, invited, revealed, terms_of }
+import ./club { Club, ask, first_admin, invited, march, revealed, terms_of, wait_until }
 import ./main { play }
 import ./model/trip { trip_of }
 import ./huts
@@ -24,7 +24,7 @@ test "a request isn't approved once it's canceled, past, or for a closed hut" wi
     (past, canceled, coming) =
       (club.requested(ann, 1, 1), club.requested(ann, 6, 7), club.requested(ann, 2, 2))
     ann.send(Server.trips.cancel(canceled))
-    wait(3h)
+    wait_until(march(2))
     club.warden.send(Server.huts.set_closed(club.hut_id, true))
     expect club.warden.send(Server.requests.waiting()).map(it => it.trip.id) == [coming]
     expect club.approve(past) fails e and e.message == "That trip's days have passed."
@@ -154,7 +154,7 @@ test "a proposal that can't be approved says why, and stays" with scenarios, tes
     (club, ann) = (Club(), invited("Ann"))
     id = club.approved(ann, 2, 3)
     ask(ann, id, terms_of(9, 10))
-    wait(3h)
+    wait_until(march(2))
     tab = club.warden.open_tab("/requests")
     tab.click("Approve Ann's change of plan for Kea Hut")
     expect tab.screen().contains("The trip has begun, so its first day stays Tue 2 Mar 2027.")

@@ -2,10 +2,10 @@
 // things whether or not they may, and the server has to accept just those that the rules allow.
 import calls { Edit, Seen }
 import random { Rng }
-import server/scenarios { Reply, TestClient, checkpoint, wait }
+import server/scenarios { Reply, TestClient, checkpoint }
 import ./amendments { Wanted }
 import ./changes
-import ./club { Member, hut_named, invited, march }
+import ./club { Member, hut_named, invited, march, wait_until }
 import ./codes
 import ./corrections
 import ./huts
@@ -530,8 +530,8 @@ test "the server agrees with a logbook, nobody is locked out, and nobody is over
       season.act()
       season.glimpse()
       if step % 45 == 0 {
-        wait(24h, jumps: 2)
         season.book.today += 1
+        wait_until(march(season.book.today))
         season.glimpse()
       }
 

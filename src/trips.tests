@@ -1,6 +1,6 @@
 import test_tabs { css }
 import server/scenarios { kill, start }
-import ./club { Club, first_admin, invited }
+import ./club { Club, first_admin, invited, march, wait_until }
 import ./main { play }
 import ./people
 
@@ -31,7 +31,7 @@ test "a day has passed once it has in New Zealand, though it hasn't in UTC" with
   play(() => {
     (club, ann) = (Club(), invited("Ann"))
     _ = club.requested(ann, 1, 1)
-    scenarios.wait(3h)
+    wait_until(march(2))
     expect club.requested(ann, 1, 2) fails e and e.message == "That day has already passed."
     expect ann.send(Server.trips.mine())[0].stage is :lapsed
   })
@@ -78,7 +78,7 @@ test "a request begins at most 365 days from today in New Zealand" with scenario
       expect ann.send(Server.trips.request(too_far)) fails e and e.field == "first_day"
     }
 
-    scenarios.wait(3h)
+    wait_until(march(2))
     _ = ann.send(Server.trips.request(day_trip(club, 2028, 3, 1)))
   })
 }
