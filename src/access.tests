@@ -97,9 +97,7 @@ test "nothing gives a party a code that was retired, or was never set" with scen
     )
     _ = revealed(club.warden, carrier)
     club.report(club.warden, 1, was_set)
-    if was_set {
-      club.warden.send(Server.changes.record_own(club.hut_id, "0613", march(1)))
-    }
+    if was_set { club.record_own("0613", march(1)) }
 
     _ = revealed(ann, coming)
     _ = ann.post_call(Server.changes.reopen(club.hut_id, 1))
@@ -138,7 +136,7 @@ test "no count or reminder tells a member of another's trips" with scenarios {
       ann.post_call(Server.codes.reveal_for_trip(club.approved(ann, 6, 7)))
     })
 
-    club.warden.send(Server.changes.record_own(club.hut_id, "0613", march(1)))
+    club.record_own("0613", march(1))
     expect bo.send(Server.codes.out_of_date()).size == 1
     propose_and_withdraw(bo, bos)
     try_combinations([bo.client], club.hut_id, club.requested(bo, 8, 9))

@@ -482,7 +482,7 @@ test "a party keeps its change when its days move, and it goes by the new ones" 
     expect club.standing().past_visitors == 1
     expect club.report(ann, 1, true) fails e and e.message.contains("hasn't begun")
     club.take_back(1)
-    club.warden.send(Server.changes.reopen(club.hut_id, 1))
+    club.reopen(1)
     wait_until(march(13))
     club.report(ann, 1, true)
     expect club.standing().past_visitors == 0

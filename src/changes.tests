@@ -35,10 +35,10 @@ test "a hut reuses no combination, set or not, though another hut may have it" w
     id = club.approved(ann, 6, 7)
     club.hand_out(id, "2958")
     club.report(ann, 1, false)
-    club.warden.send(Server.changes.record_own(club.hut_id, "0613", march(1)))
+    club.record_own("0613", march(1))
     for used in ["4071", "2958", "0613"] {
       expect club.hand_out(id, used) fails e and e.message.contains("had that combination before")
-      expect club.warden.send(Server.changes.record_own(club.hut_id, used, march(1))) fails e
+      expect club.record_own(used, march(1)) fails e
         and e.message.contains("had that combination before")
     }
 
@@ -93,9 +93,9 @@ test "a party that's out doesn't stop anyone saying what's on the lock" with sce
     club.hand_out(club.approved(invited("Ann"), 1, 2), "2958")
     out = club.approved(bo, 1, 5)
     club.report(club.warden, 1, false)
-    club.warden.send(Server.changes.reopen(club.hut_id, 1))
+    club.reopen(1)
     club.report(club.warden, 1, true)
-    club.warden.send(Server.changes.record_own(club.hut_id, "0613", march(1)))
+    club.record_own("0613", march(1))
     expect revealed(bo, out) == :one("0613")
   })
 }
@@ -103,11 +103,11 @@ test "a party that's out doesn't stop anyone saying what's on the lock" with sce
 test "a warden's own change is for a day that has come, and may be a new padlock" with scenarios {
   play(() => {
     (club, ann) = (Club(), invited("Ann"))
-    on_tuesday = Server.changes.record_own(club.hut_id, "29581", march(2))
-    expect club.warden.send(on_tuesday) fails e and e.message.contains("once it has been made")
+    expect club.record_own("29581", march(2)) fails e
+      and e.message.contains("once it has been made")
     wait_until(march(2))
-    club.warden.send(on_tuesday)
-    expect club.warden.send(Server.changes.record_own(club.hut_id, "0613", march(1))) fails e
+    club.record_own("29581", march(2))
+    expect club.record_own("0613", march(1)) fails e
       and e.message == "The hut has a later code, from Tue 2 Mar 2027."
     expect club.hand_out(club.approved(ann, 6, 7), "0613") fails e and e.message.contains("5 dials")
   })
@@ -139,7 +139,7 @@ test "a report from an old screen can't settle a later change" with scenarios {
     club.hand_out(id, "0613")
     expect club.report(ann, 1, true) fails e
       and e.message.contains("Wiremu has already said that it wasn't set")
-    expect club.warden.send(Server.changes.reopen(club.hut_id, 1)) fails e and e.kind is :invalid
+    expect club.reopen(1) fails e and e.kind is :invalid
     expect revealed(ann, id) == :both("4071", "0613")
   })
 }
@@ -180,7 +180,7 @@ test "of two opposite reports at once, one stands, and the warden can reopen it"
     expect revealed(ann, id) == :one(if replies[0].status() == 200 { "2958" } else { "4071" })
 
     expect ann.send(Server.changes.reopen(club.hut_id, 1)) fails e and e.kind is :forbidden
-    club.warden.send(Server.changes.reopen(club.hut_id, 1))
+    club.reopen(1)
     expect revealed(ann, id) == :both("4071", "2958")
   })
 }
@@ -397,7 +397,7 @@ test "an old screen doesn't pass on a change that has ended or changed hands, ev
     } else {
       club.take_back(1)
       expect club.warden.send(from_old_screen) fails e and e.message.contains("has ended")
-      club.warden.send(Server.changes.reopen(club.hut_id, 1))
+      club.reopen(1)
     }
 
     expect club.warden.send(from_old_screen) fails e and e.message.contains("passed on or reopened")
@@ -560,7 +560,7 @@ test "a party whose new code has been swapped for another is told to look again"
     id = club.approved(ann, 6, 7)
     club.hand_out(id, "2958")
     _ = revealed(ann, id)
-    club.warden.send(Server.changes.call_off(club.hut_id, 1, ""))
+    club.take_back(1)
     club.hand_out(id, "0613")
     expect ann.open_tab("/").texts(css(".reminder a")) == ["See what to do", "Look again"]
   })
@@ -623,7 +623,7 @@ test "before its first day, a change isn't reopened while another party is out u
 
     tab.close()
     wait_until(march(6))
-    club.warden.send(Server.changes.reopen(club.hut_id, 1))
+    club.reopen(1)
     expect revealed(cy, cys) == :both("4071", "2958")
   })
 }
@@ -634,12 +634,12 @@ test "a party that's back in time doesn't stop a reopening, and a second press i
     (club, cy) = (taken_back(), invited("Cy"))
     cys = club.approved(cy, 2, 5)
     wait_until(march(3))
-    club.warden.send(Server.changes.reopen(club.hut_id, 1))
+    club.reopen(1)
     expect revealed(cy, cys) == :both("4071", "2958")
 
     ask(cy, cys, terms_of(2, 10))
     club.approve_change(cys)
-    club.warden.send(Server.changes.reopen(club.hut_id, 1))
+    club.reopen(1)
   })
 }
 
@@ -650,8 +650,7 @@ test "a party that's out stops a reopening by the last party's day, but not a co
     cys = club.approved(cy, 8, 13)
     club.take_back(1)
     wait_until(march(8))
-    expect club.warden.send(Server.changes.reopen(club.hut_id, 1)) fails e
-      and e.message.contains("Cy's party is out until Sat 13 Mar 2027")
+    expect club.reopen(1) fails e and e.message.contains("Cy's party is out until Sat 13 Mar 2027")
     club.correct(1)
     expect revealed(cy, cys) == :one("2958")
   })

@@ -208,6 +208,13 @@ pub fn Club.take_back(self, number: Int) {
   @warden.send(Server.changes.call_off(@hut_id, number, ""))
 }
 
+pub fn Club.reopen(self, number: Int) { @warden.send(Server.changes.reopen(@hut_id, number)) }
+
+// The warden says that they set this combination themselves on that day.
+pub fn Club.record_own(self, combination: Str, day: Date) {
+  @warden.send(Server.changes.record_own(@hut_id, combination, day))
+}
+
 // Passes the unconfirmed change on, from a screen that has just been drawn.
 pub fn Club.pass_on(self, trip_id: Str) {
   change = @standing().change else panic("there's no change to pass on")

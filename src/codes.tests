@@ -2,7 +2,6 @@ import test_tabs { BrowserTab, css }
 import server/scenarios { anonymous, kill, start, wait }
 import ./club { Club, Member, first_admin, hut_named, invited, march, revealed }
 import ./main { play }
-import ./changes
 import ./huts
 import ./requests
 import ./trips
@@ -82,8 +81,8 @@ fn follow(club: Club, sequel: Sequel) {
   if sequel is :pass_on { return club.pass_on(club.approved(club.warden, 8, 9)) }
   club.report(club.warden, 1, sequel is :confirm)
   match sequel {
-    :reopen => club.warden.send(Server.changes.reopen(club.hut_id, 1))
-    :replace => club.warden.send(Server.changes.record_own(club.hut_id, "0613", march(1)))
+    :reopen => club.reopen(1)
+    :replace => club.record_own("0613", march(1))
     :correct => club.correct(1)
     else => {}
   }

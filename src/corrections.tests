@@ -39,7 +39,7 @@ test "a correction brings back a code, its age and those who know it, and allows
     expect bo.send(Server.codes.out_of_date()) == [id] and revealed(bo, id) == :one("4071")
     for used in ["4071", "2958", "1357"] {
       expect club.hand_out(id, used) fails e and e.message.contains("had that combination before")
-      expect club.warden.send(Server.changes.record_own(club.hut_id, used, march(3))) fails e
+      expect club.record_own(used, march(3)) fails e
         and e.message.contains("had that combination before")
     }
   })
@@ -53,7 +53,7 @@ test "an unconfirmed change outlasts a correction, and its report can be reopene
     wait_until(march(6))
     club.report(bo, 2, true)
     expect revealed(bo, id) == :one("1357")
-    club.warden.send(Server.changes.reopen(club.hut_id, 2))
+    club.reopen(2)
     expect revealed(bo, id) == :both("4071", "1357")
     club.report(bo, 2, false)
     expect revealed(bo, id) == :one("4071")
@@ -63,7 +63,7 @@ test "an unconfirmed change outlasts a correction, and its report can be reopene
 test "a correction brings back the dials, and waits for a change of another length" with scenarios {
   play(() => {
     (club, ann) = (Club(), invited("Ann"))
-    club.warden.send(Server.changes.record_own(club.hut_id, "83920", march(1)))
+    club.record_own("83920", march(1))
     id = club.approved(ann, 6, 6)
     club.hand_out(id, "55104")
     expect club.correct(0) fails e and e.message.contains("differ in length")
@@ -90,7 +90,7 @@ test "from its first day, a warden with a reason can pick a code that ended as n
       and e.kind is :forbidden
     club.correct(1)
     expect revealed(ann, id) == :one("2958")
-    expect club.warden.send(Server.changes.reopen(club.hut_id, 1)) fails e
+    expect club.reopen(1) fails e
       and e.message == "The register has been corrected since that report."
     club.correct(0)
     expect revealed(ann, id) == :one("4071")
@@ -111,7 +111,7 @@ test "someone who stayed while the register was wrong counts, and not one who on
     with scenarios {
   play(() => {
     (club, ann) = (Club(), invited("Ann"))
-    club.warden.send(Server.changes.record_own(club.hut_id, "2958", march(1)))
+    club.record_own("2958", march(1))
     _ = club.approved(invited("Bo"), 2, 2)
     called_off = club.approved(ann, 6, 7)
     _ = revealed(ann, called_off)
@@ -148,9 +148,7 @@ test "a correction that crosses with a party's yes doesn't retire the code that 
 test "of two wardens who correct at once, one is heard and the other is told" with scenarios {
   play(() => {
     (club, ann) = (Club(), invited("Ann"))
-    for digits in ["2958", "0613"] {
-      club.warden.send(Server.changes.record_own(club.hut_id, digits, march(1)))
-    }
+    for digits in ["2958", "0613"] { club.record_own(digits, march(1)) }
 
     wardens = [club.warden, first_admin()]
     replies = tasks.map_index(2, i => {
@@ -217,9 +215,7 @@ test "the choices say when and by whom each code was to be set" with scenarios, 
     id = club.approved(invited("Ann"), 1, 2)
     club.hand_out(id, "2958")
     club.report(club.warden, 1, false)
-    for digits in ["0613", "1357"] {
-      club.warden.send(Server.changes.record_own(club.hut_id, digits, march(1)))
-    }
+    for digits in ["0613", "1357"] { club.record_own(digits, march(1)) }
 
     club.hand_out(id, "8316")
     tab.reload()
@@ -238,7 +234,7 @@ test "a correction keeps its place among what's said of an open change" with sce
     (club, _, _) = misreported()
     club.correct(0)
     club.take_back(2)
-    club.warden.send(Server.changes.reopen(club.hut_id, 2))
+    club.reopen(2)
     club.correct(1)
     club.correct(0)
     club.take_back(2)
@@ -304,8 +300,7 @@ test "the register can be put right if the first party sets a change that was pa
     wait_until(march(8))
     bo.send(Server.trips.cancel(bos))
     expect revealed(cy, cys) == :one("4071")
-    expect club.warden.send(Server.changes.reopen(club.hut_id, 1)) fails e
-      and e.message.contains("until Sat 27 Mar 2027")
+    expect club.reopen(1) fails e and e.message.contains("until Sat 27 Mar 2027")
 
     choice = "2nd code, to be set by Ann's party on Sat 6 – Sun 7 Mar 2027, "
       + "or by Bo's party on Sat 27 – Sun 28 Mar 2027"
@@ -324,9 +319,9 @@ test "the register can be put right if the first party sets a change that was pa
         .sorted()
       == ["Ann", "Di"]
 
-    expect club.warden.send(Server.changes.record_own(club.hut_id, "7310", march(5))) fails e
+    expect club.record_own("7310", march(5)) fails e
       and e.message == "The hut has a later code, from Sat 6 Mar 2027."
-    club.warden.send(Server.changes.record_own(club.hut_id, "7310", march(8)))
+    club.record_own("7310", march(8))
     expect revealed(cy, cys) == :one("7310")
   })
 }

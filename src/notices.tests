@@ -46,7 +46,7 @@ test "a change is mailed to its party, and to any that has only the old code" wi
     expect news_for("bo", since) == [:look_again] and news_for("cy", since).is_empty()
     club.report(club.warden, 1, false)
     expect news_for("ann", since) == [:carrying, :called_off]
-    club.warden.send(Server.changes.record_own(club.hut_id, "0613", march(1)))
+    club.record_own("0613", march(1))
     expect news_for("bo", since) == [:look_again, :look_again]
   })
 }
@@ -58,7 +58,7 @@ test "a party that has only the new code is warned if the change is reopened" wi
     club.report(club.warden, 1, true)
     _ = revealed(bo, club.approved(bo, 8, 9))
     since = quiet_moment()
-    club.warden.send(Server.changes.reopen(club.hut_id, 1))
+    club.reopen(1)
     expect news_for("bo", since) == [:look_again]
   })
 }
@@ -74,14 +74,14 @@ test "a party that saw both codes is told to look again after each reopening"
     for _ in 0..2 {
       club.report(ann, 1, was_set)
       since = quiet_moment()
-      club.warden.send(Server.changes.reopen(club.hut_id, 1))
+      club.reopen(1)
       expect news_for("bo", since) == [:look_again]
       expect bo.open_tab("/").is_visible("The code that you saw for Kea Hut may no longer work.")
       expect club.standing().parties.map(it => it.readiness) == [:out_of_date, :out_of_date]
       expect revealed(bo, id) == :both("4071", "2958")
 
       // A second press reopens nothing.
-      club.warden.send(Server.changes.reopen(club.hut_id, 1))
+      club.reopen(1)
       expect club.standing().parties.map(it => it.readiness) == [:out_of_date, :ready]
     }
 
@@ -96,7 +96,7 @@ test "a party that once saw a corrected code is still told to look again, each t
     (club, bo) = (Club(), invited("Bo"))
     (id, _) = (club.approved(bo, 6, 7), club.approved(invited("Cy"), 8, 9))
     expect revealed(bo, id) == :one("4071")
-    club.warden.send(Server.changes.record_own(club.hut_id, "2958", march(1)))
+    club.record_own("2958", march(1))
     expect revealed(bo, id) == :one("2958")
 
     for number, digits in ["4071", "2958"] {
@@ -136,7 +136,7 @@ test "after an outage, a party isn't asked to set a code that has been called of
     set_peer("smtp", :down)
     club.hand_out(carrier, "2958")
     wait(20m)
-    club.warden.send(Server.changes.call_off(club.hut_id, 1, ""))
+    club.take_back(1)
     wait(1m)
     set_peer("smtp", :ok)
     wait(1h)
@@ -160,22 +160,31 @@ test "held-up mail doesn't say that a change is off once it's known to be on the
   })
 }
 
-// What a warden can do to an approved trip.
-type Step = hand_out | call_off | reopen | cancel
+// What a warden can do to a trip, or to its hut's lock.
+type Step = hand_out | take_back | reopen | cancel | record_own | correct(number: Int)
 
-// Returns false if the step is refused, since the trip or its change isn't in a state for it.
+const trip_steps: List<Step> = [:hand_out, :take_back, :reopen, :cancel]
+
+// Returns false if the step is refused, since the trip or the lock isn't in a state for it.
 fn try_step(club: Club, trip_id: Str, step: Step) -> Bool {
-  (warden, hut_id) = (club.warden, club.hut_id)
-  newest = warden.send(Server.records.history(hut_id))[0].number
-  reply = match step {
-    :hand_out => warden.post_call(Server.changes.hand_out(trip_id, "{2958 + newest}"))
-    :call_off => warden.post_call(Server.changes.call_off(hut_id, newest, ""))
-    :reopen => warden.post_call(Server.changes.reopen(hut_id, newest))
-    :cancel => warden.post_call(Server.trips.cancel(trip_id))
+  newest = newest_code(club)
+  _ = match step {
+    :hand_out => club.hand_out(trip_id, "{2958 + newest}")
+    :take_back => club.take_back(newest)
+    :reopen => club.reopen(newest)
+    :cancel => club.warden.send(Server.trips.cancel(trip_id))
+    :record_own => club.record_own("{2958 + newest}", march(1))
+    :correct(number) => club.correct(number)
+  } catch refusal {
+    expect refusal.kind is :invalid | :not_found or (step is :cancel and refusal.kind is :forbidden)
+    return false
   }
 
-  expect reply.status() < 500
-  reply.status() == 200
+  true
+}
+
+fn newest_code(club: Club) -> Int {
+  club.warden.send(Server.records.history(club.hut_id)).map(it => it.number).max() else 0
 }
 
 // What the page tells a member who has one trip, which has been given a change.
@@ -188,7 +197,7 @@ fn news_on_page(member: Member) -> List<News> {
 
 test "whatever happens while mail is held up, none that arrives contradicts the page"
     with scenarios {
-  steps = [each(Step.all), each(Step.all), each(Step.all)]
+  steps = [each(trip_steps), each(trip_steps), each(trip_steps)]
   play(() => {
     (club, ann) = (Club(), invited("Ann"))
     since = quiet_moment()
@@ -238,16 +247,16 @@ test "a party is told when a change that was called off is on again" with scenar
   play(() => {
     club = Club()
     club.hand_out(club.approved(invited("Ann"), 6, 7), "2958")
-    club.warden.send(Server.changes.call_off(club.hut_id, 1, ""))
+    club.take_back(1)
     since = quiet_moment()
-    club.warden.send(Server.changes.reopen(club.hut_id, 1))
+    club.reopen(1)
     expect news_for("ann", since) == [:carrying]
   })
 }
 
 test "whatever happens to a change, its party's last mail about it agrees with the page"
     with scenarios {
-  steps = [Step.hand_out, each(Step.all), each(Step.all), each(Step.all)]
+  steps = [Step.hand_out, each(trip_steps), each(trip_steps), each(trip_steps)]
   play(() => {
     (club, ann) = (Club(), invited("Ann"))
     id = club.approved(ann, 6, 7)
@@ -406,11 +415,7 @@ test "a party is warned even if the one who revealed its code has gone" with sce
     expect badge_of_last_party(club) == "Hasn't looked yet"
 
     since = quiet_moment()
-    if is_wardens_own {
-      club.warden.send(Server.changes.record_own(club.hut_id, "2958", march(1)))
-    } else {
-      club.hand_out(cys, "2958")
-    }
+    if is_wardens_own { club.record_own("2958", march(1)) } else { club.hand_out(cys, "2958") }
 
     expect news_for("ann", since) == if has_looked { [:look_again] } else { [] }
     expect news_for("bo", since) == []
@@ -421,22 +426,13 @@ test "a party is warned even if the one who revealed its code has gone" with sce
   })
 }
 
-// What a warden can do to a lock.
-type LockStep = hand_out | take_back | reopen | record_own | correct
-
-// It may be refused, since the lock isn't in a state for it.
-fn try_lock_step(club: Club, carrier: Str, edit dice: Rng) {
-  (warden, hut_id) = (club.warden, club.hut_id)
-  newest = warden.send(Server.records.history(hut_id)).map(it => it.number).max() else 0
-  digits = "{2958 + newest}"
-  _ = match LockStep.all[dice.below(LockStep.all.size)] {
-    :hand_out => club.hand_out(carrier, digits)
-    :take_back => club.take_back(newest)
-    :reopen => warden.send(Server.changes.reopen(hut_id, newest))
-    :record_own => warden.send(Server.changes.record_own(hut_id, digits, march(1)))
-    :correct => club.correct(dice.below(newest + 1))
-  } catch refusal {
-    expect refusal.kind is :invalid | :not_found
+fn some_lock_step(club: Club, edit dice: Rng) -> Step {
+  match dice.below(5) {
+    0 => :hand_out
+    1 => :take_back
+    2 => :reopen
+    3 => :record_own
+    else => :correct(dice.below(newest_code(club) + 1))
   }
 }
 
@@ -464,7 +460,7 @@ test "a party has to look again whenever it would have, had its leaver stayed" w
       } else if dice.chance(0.1) {
         for i, leader in leaders { _ = revealed(leader, ids[i]) }
       } else {
-        try_lock_step(club, carrier, edit dice)
+        _ = try_step(club, carrier, some_lock_step(club, edit dice))
       }
 
       if step < leaving_step { continue }

@@ -61,7 +61,7 @@ test "the history keeps a hand-out, and has each passing on in its place"
     (club, hana) = (Club(), invited("Hana", :warden))
     [anns, bos, cys] =
       ["Ann", "Bo", "Cy"].map(name => club.approved(invited(name), 13, 14)) else panic("three")
-    club.warden.send(Server.changes.record_own(club.hut_id, "0613", march(1)))
+    club.record_own("0613", march(1))
     club.hand_out(anns, "2958")
     club.pass_on(bos)
     club.correct(0)
@@ -93,7 +93,7 @@ test "a canceled trip's change can't be reopened until its first day" with scena
     tab = club.warden.open_tab("/register/{club.hut_id}")
     if today < 10 {
       expect not tab.is_visible("Reopen")
-      expect club.warden.send(Server.changes.reopen(club.hut_id, 1)) fails e
+      expect club.reopen(1) fails e
         and e.message
           == "That trip is canceled, so its change can't be reopened until Wed 10 Mar 2027."
     } else {

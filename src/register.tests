@@ -26,7 +26,7 @@ test "past visitors count until a change is confirmed, and again if it's reopene
     was_set = each(true, false)
     club.report(cy, 1, was_set)
     expect count_at(club) == if was_set { 1 } else { 3 }
-    club.warden.send(Server.changes.reopen(club.hut_id, 1))
+    club.reopen(1)
     expect count_at(club) == 3
   })
 }
@@ -56,7 +56,7 @@ test "someone who knows only the new code counts while its change is reopened" w
     _ = revealed(bo, saw_new)
     for id in [saw_old, saw_new] { club.warden.send(Server.trips.cancel(id)) }
     expect count_at(club) == 1
-    club.warden.send(Server.changes.reopen(club.hut_id, 1))
+    club.reopen(1)
     expect count_at(club) == 2
   })
 }
@@ -67,7 +67,7 @@ test "a warden's own change leaves out only those who had gone by that day" with
     _ = (club.approved(invited("Ann"), 1, 1), club.approved(invited("Bo"), 1, 2))
     wait_until(march(3))
     (day, left) = each((1, 2), (2, 1), (3, 0))
-    club.warden.send(Server.changes.record_own(club.hut_id, "2958", march(day)))
+    club.record_own("2958", march(day))
     expect count_at(club) == left
   })
 }
@@ -175,7 +175,7 @@ test "of two huts with the same count, the one with the older code is first" wit
     kea = Club()
     _ = kea.with_hut("Weka Hut")
     wait_until(march(2))
-    kea.warden.send(Server.changes.record_own(kea.hut_id, "2958", march(2)))
+    kea.record_own("2958", march(2))
     ranked = kea.warden.send(Server.register.ranking())
     expect ranked.map(it => it.hut.details.name) == ["Weka Hut", "Kea Hut"]
   })
