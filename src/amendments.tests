@@ -360,6 +360,23 @@ test "a closed hut's trip can lose days and people, but can't gain any" with sce
   })
 }
 
+test "a closed hut is the first reason given, unless the days are within the trip's"
+    with scenarios {
+  play(() => {
+    (club, ann) = (Club(), invited("Ann"))
+    id = club.approved(ann, 6, 8)
+    for (is_closed, reason) in [
+      (false, "A trip can cover at most 21 days, counting both ends."),
+      (true, "That hut is closed to new trips."),
+    ] {
+      club.warden.send(Server.huts.set_closed(club.hut_id, is_closed))
+      expect ask(ann, id, terms_of(6, 28)) fails e and e.message == reason
+      expect ask(ann, id, terms_of(8, 7)) fails e
+        and e.message == "A trip can't end before it begins."
+    }
+  })
+}
+
 test "a closed hut's waiting request can shrink, but still isn't approved" with scenarios {
   play(() => {
     (club, ann) = (Club(), invited("Ann"))

@@ -76,6 +76,19 @@ test "a change isn't handed out while another party is out until its first day" 
   })
 }
 
+test "a hand-out is refused for a party that's out before it's refused for its digits"
+    with scenarios {
+  play(() => {
+    (club, cy) = (Club(), invited("Cy"))
+    (cys, anns) = (club.approved(cy, 1, 10), club.approved(invited("Ann"), 6, 7))
+    expect club.hand_out(anns, "295") fails e
+      and e.message == "This party can't be chosen, since Cy's party is out until Wed 10 Mar 2027."
+    cy.send(Server.trips.cancel(cys))
+    expect club.hand_out(anns, "295") fails e
+      and e.message == "This padlock has 4 dials, so enter 4 digits."
+  })
+}
+
 test "only another approved trip to that hut that has begun stops a change" with scenarios {
   play(() => {
     (club, bo) = (Club(), invited("Bo"))
@@ -110,6 +123,21 @@ test "a warden's own change is for a day that has come, and may be a new padlock
     expect club.record_own("0613", march(1)) fails e
       and e.message == "The hut has a later code, from Tue 2 Mar 2027."
     expect club.hand_out(club.approved(ann, 6, 7), "0613") fails e and e.message.contains("5 dials")
+  })
+}
+
+test "a warden's own change is refused for its day, then for an open change, then for its digits"
+    with scenarios {
+  play(() => {
+    club = Club()
+    club.hand_out(club.approved(invited("Ann"), 6, 7), "2958")
+    expect club.record_own("4071", march(2)) fails e
+      and e.message == "Record a change only once it has been made."
+    expect club.record_own("4071", march(1)) fails e
+      and e.message == "This hut already has an unconfirmed change. Say how that went first."
+    club.take_back(1)
+    expect club.record_own("4071", march(1)) fails e
+      and e.message == "This hut has had that combination before. Choose another."
   })
 }
 

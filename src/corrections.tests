@@ -366,6 +366,20 @@ test "a code that its last party set goes by their day, even if a correction bri
   })
 }
 
+test "a passed code that's corrected to a second time still dates from its first party's day"
+    with scenarios {
+  play(() => {
+    club = Passed(bos_day: 27).club
+    club.take_back(1)
+    wait_until(march(8))
+    club.correct(1)
+    club.record_own("7310", march(8))
+    expect club.standing().past_visitors == 0 and club.standing().code_since == march(8)
+    club.correct(1)
+    expect club.standing().past_visitors == 1 and club.standing().code_since == march(6)
+  })
+}
+
 test "a choice names each party once, and goes by the earliest, even one that has canceled"
     with scenarios, test_tabs {
   play(() => {

@@ -426,6 +426,26 @@ test "a party is warned even if the one who revealed its code has gone" with sce
   })
 }
 
+test "a leaver's look does for their party again once a change is off, but not after a reopening"
+    with scenarios, test_tabs {
+  play(() => {
+    (club, bo) = (Club(), invited("Bo"))
+    anns = club.approved(invited("Ann"), 13, 14, companion_ids: [bo.id])
+    _ = revealed(bo, anns)
+    expect club.standing().past_visitors == 0
+    bo.send(Server.amendments.leave(anns))
+    expect club.standing().past_visitors == 1
+
+    club.hand_out(club.approved(invited("Cy"), 6, 7), "2958")
+    expect badge_of_last_party(club) == "Needs to look again" and club.standing().past_visitors == 1
+    club.take_back(1)
+    expect badge_of_last_party(club) == "Hasn't looked yet" and club.standing().past_visitors == 1
+    club.reopen(1)
+    club.take_back(1)
+    expect badge_of_last_party(club) == "Needs to look again" and club.standing().past_visitors == 1
+  })
+}
+
 fn some_lock_step(club: Club, edit dice: Rng) -> Step {
   match dice.below(5) {
     0 => :hand_out

@@ -181,6 +181,16 @@ test "of two huts with the same count, the one with the older code is first" wit
   })
 }
 
+test "huts whose counts and ages are the same go by name, whatever its capitals and macrons"
+    with scenarios {
+  play(() => {
+    kea = Club()
+    for name in ["Weka Hut", "Ōtaki Hut", "alpha Hut"] { _ = kea.with_hut(name) }
+    expect kea.warden.send(Server.register.ranking()).map(it => it.hut.details.name)
+      == ["alpha Hut", "Kea Hut", "Ōtaki Hut", "Weka Hut"]
+  })
+}
+
 test "the dialog says who is out, and an old screen is refused in the same words"
     with scenarios, test_tabs {
   play(() => {
