@@ -5,6 +5,7 @@ import server/backend { Now, Staff, Tx, User }
 import ./access
 import ./account
 import ./changes
+import ./lockout
 import ./model/calendar
 import ./model/hut { Note }
 import ./model/trip { Amendment, AmendmentKind, Departure, Terms, Trip }
@@ -289,14 +290,7 @@ spec fn locks_anyone_out(db: State, id: Str, trip: Trip, terms: Terms, today: Da
   saved = db.locks.row(trip.plan.hut_id) else return false
   terms.first_day != trip.plan.first_day
     and saved.codes.any(code => code.carrier_id == Text(id) and code.outcome() == :unconfirmed)
-    and any other_id: Text {
-      other_id != id
-        and db.trips.row(other_id) is some(other)
-        and other.status == :approved
-        and other.plan.hut_id == trip.plan.hut_id
-        and other.plan.first_day <= today
-        and terms.first_day <= other.plan.last_day
-    }
+    and lockout.is_another_party_out(db, id, trip.plan.hut_id, terms.first_day, today)
 }
 
 spec fn may_leave(trip: Trip, member_id: Str, today: Date) -> Bool {

@@ -5,6 +5,7 @@ import server/backend { Now, Staff, Tx, User }
 import ../share/days
 import ./access
 import ./account
+import ./lockout
 import ./model/calendar
 import ./model/combination { Combination }
 import ./model/hut { Note }
@@ -160,53 +161,7 @@ fn check_can_carry(db: State, warden: Staff, trip_id: Str, trip: Trip, today: Da
     fail calls.invalid("Choose a party that's approved, and has yet to set out.", field: "trip_id")
   }
 
-  out = under_way(access.trips_to(db, warden, trip.plan.hut_id), today)
-  if lockout_refusal(db, out, trip_id, trip.plan.first_day) is some(reason) {
-    fail calls.invalid(reason, field: "trip_id")
-  }
-}
-
-pub fn under_way(take at_hut: Map<Text, Trip>, today: Date) -> Map<Text, Trip> {
-  claim every id: Text {
-    result.get(id)
-      == (if (old at_hut).get(id)?.stage(today) == some(:under_way) {
-        (old at_hut).get(id)
-      } else {
-        none
-      })
-  }
-
-  at_hut.retain((_, trip) => trip.stage(today) is :under_way)
-  at_hut
-}
-
-// A party that's already out may have no signal, and so can't be given a new code. This returns who
-// could be locked out if that trip had a change, or none if nobody could.
-fn who_is_out(db: State, out: Map<Text, Trip>, trip_id: Str, first_day: Date) -> Text? {
-  claim (result is none)
-    == (every id, other in out { id == trip_id or other.plan.last_day < first_day })
-
-  var reasons = List<Text>()
-  for id, other in out {
-    invariant reasons.is_empty() == (every seen_id, seen in out {
-      _rest.has(seen_id) or seen_id == trip_id or seen.plan.last_day < first_day
-    })
-
-    if id != trip_id and first_day <= other.plan.last_day {
-      leader = account.name_of(db, other.plan.leader_id)
-      reasons.push("{leader}'s party is out until {days.day(other.plan.last_day)}")
-    }
-  }
-
-  if reasons.is_empty() { return none }
-  reasons.join(", and ")
-}
-
-pub fn lockout_refusal(db: State, out: Map<Text, Trip>, trip_id: Str, first_day: Date) -> Text? {
-  claim (result is none)
-    == (every id, other in out { id == trip_id or other.plan.last_day < first_day })
-
-  "This party can't be chosen, since {try who_is_out(db, out, trip_id, first_day)}."
+  lockout.check(db, warden, :chosen, trip.plan.hut_id, trip_id, trip.plan.first_day, today)
 }
 
 // For a combination that the warden set themselves, perhaps on a new padlock.
@@ -330,7 +285,7 @@ export mutation reopen(warden: Staff, edit db: State, edit tx: Tx, hut_id: Text,
 
   (code, trip_id) = access.code_to_report_on(db, tx, hut_id, number)
   today = calendar.day_of(tx.now)
-  if reopen_refusal(db, db.lock_of(hut_id), number, today) is some(reason) {
+  if why_reopening_is_not_offered(db, db.lock_of(hut_id), number, today) is some(reason) {
     fail calls.invalid(reason)
   }
 
@@ -338,19 +293,20 @@ export mutation reopen(warden: Staff, edit db: State, edit tx: Tx, hut_id: Text,
 
   // This sends a party that's yet to set out to change the lock, just as a hand-out does.
   if today < code.possible_from {
-    out = under_way(access.trips_to(db, warden, hut_id), today)
-    if who_is_out(db, out, trip_id, code.possible_from) is some(reason) {
-      fail calls.invalid("This change can't be reopened yet, since {reason}.")
-    }
+    lockout.check(db, warden, :reopened, hut_id, trip_id, code.possible_from, today)
   }
 
   add_entry(edit db, edit tx, hut_id, :unconfirmed)
   notices.warn_out_of_date(db, edit tx, hut_id)
 }
 
-// Returns why a party's change isn't offered for reopening, or none if it is. That leaves out a
-// party that's out, so that a warden who tries is told who it is.
-pub fn reopen_refusal(db: State, saved: Lock, number: Int, today: Date) -> Text? {
+// Whether to offer "Reopen" for the hut's newest change. A party that's out doesn't hide it, so
+// that a warden who tries is told who that is.
+pub fn offers_reopening(db: State, saved: Lock, today: Date) -> Bool {
+  why_reopening_is_not_offered(db, saved, saved.newest(), today) is none
+}
+
+fn why_reopening_is_not_offered(db: State, saved: Lock, number: Int, today: Date) -> Text? {
   if number != saved.newest() { return "The hut has been given another combination since." }
   if saved.is_overruled(number) { return "The register has been corrected since that report." }
 
@@ -391,12 +347,7 @@ pub fn move_with_trip(
   }
 
   if handed.any(code => code.outcome() == :unconfirmed) {
-    out = under_way(access.trips_to(db, warden, hut_id), today)
-    if who_is_out(db, out, trip_id, first_day) is some(reason) {
-      fail calls.invalid(
-        "This party is changing the lock, so it can't move to {days.day(first_day)} while {reason}."
-      )
-    }
+    lockout.check(db, warden, :moved, hut_id, trip_id, first_day, today)
   }
 
   db.locks.put(hut_id, saved.with_first_day(trip_id, first_day))
@@ -439,7 +390,9 @@ spec fn may_hand_out(db: State, trip_id: Str, digits: Combination, today: Date) 
   saved = db.locks.row(carrier.plan.hut_id) else return false
   carrier.status == :approved
     and today <= carrier.plan.first_day
-    and not is_another_party_out(db, trip_id, carrier.plan.hut_id, carrier.plan.first_day, today)
+    and not lockout.is_another_party_out(
+      db, trip_id, carrier.plan.hut_id, carrier.plan.first_day, today,
+    )
     and saved.dials == digits.size
     and saved.codes.all(code => code.outcome() != :unconfirmed)
     and not vault.digits_of(db, carrier.plan.hut_id).has(digits)
@@ -465,24 +418,7 @@ spec fn may_pass_on(
     and next.plan.hut_id == hut_id
     and next.status == :approved
     and today <= next.plan.first_day
-    and not is_another_party_out(db, trip_id, hut_id, next.plan.first_day, today)
-}
-
-spec fn is_another_party_out(
-  db: State,
-  trip_id: Str,
-  hut_id: Str,
-  until: Date,
-  today: Date,
-) -> Bool {
-  any id: Text {
-    id != trip_id
-      and db.trips.row(id) is some(other)
-      and other.status == :approved
-      and other.plan.hut_id == hut_id
-      and other.plan.first_day <= today
-      and until <= other.plan.last_day
-  }
+    and not lockout.is_another_party_out(db, trip_id, hut_id, next.plan.first_day, today)
 }
 
 spec fn may_call_off(db: State, tx: Tx, hut_id: Str, number: Int) -> Bool {
@@ -505,7 +441,7 @@ spec fn may_reopen(db: State, hut_id: Str, number: Int, today: Date) -> Bool {
     and (carrier.status == :approved or code.possible_from <= today)
     and (code.outcome() == :unconfirmed
       or code.possible_from <= today
-      or not is_another_party_out(db, trip_id, hut_id, code.possible_from, today))
+      or not lockout.is_another_party_out(db, trip_id, hut_id, code.possible_from, today))
 }
 
 // The one code that the hut has gained, if it has those digits and the others are as they were. The

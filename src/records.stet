@@ -142,7 +142,7 @@ pub data Event {
 export query history(_: Staff, now: Now, db: State, hut_id: Text) -> List<Event> {
   _ = access.hut(db, hut_id)
   saved = db.lock_of(hut_id)
-  may_reopen = changes.reopen_refusal(db, saved, saved.newest(), calendar.day_of(now)) is none
+  may_reopen = changes.offers_reopening(db, saved, calendar.day_of(now))
 
   // Each has its place, by code and then by entry. A correction shares that of the next entry, and
   // the sort keeps it ahead.

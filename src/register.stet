@@ -5,6 +5,7 @@ import server/backend { Now, Staff }
 import ./access
 import ./changes { Errand }
 import ./huts { ListedHut }
+import ./lockout
 import ./model/calendar
 import ./model/knowledge { Visit }
 import ./model/lock { Lock }
@@ -85,12 +86,11 @@ fn standing(db: State, warden: Staff, hut_id: Str, today: Date) -> Standing {
 
   hut = ListedHut(hut_id, access.hut(db, hut_id))
   (lock, at_hut) = (db.lock_of(hut_id), access.trips_to(db, warden, hut_id))
-  out = changes.under_way(at_hut, today)
+  refusals = lockout.refusals_to_choose(db, at_hut, today)
   var parties = List<Party>()
   for id, trip in at_hut {
     if not trip.is_on(today) { continue }
-    lockout_refusal = changes.lockout_refusal(db, out, id, trip.plan.first_day)
-    parties.push(Party { ..party(db, id, trip, today), lockout_refusal })
+    parties.push(Party { ..party(db, id, trip, today), lockout_refusal: refusals.get(id) })
   }
 
   Standing {
