@@ -4,7 +4,7 @@ import time { Date }
 import server/backend { Now, Staff, Tx, User }
 import ./access
 import ./account
-import ./changes
+import ./carried_changes
 import ./lockout
 import ./model/calendar
 import ./model/hut { Note }
@@ -176,7 +176,7 @@ export mutation decide(
 
   terms = checked_terms(db, tx, id, trip, Wanted(proposal))
   if terms.first_day != trip.plan.first_day {
-    changes.move_with_trip(warden, edit db, trip.plan.hut_id, id, terms.first_day, today)
+    carried_changes.on_trip_moved(warden, edit db, trip.plan.hut_id, id, terms.first_day, today)
   }
 
   amend(edit db, tx, id, decided, :approved, terms, reply: reply)

@@ -6,7 +6,7 @@ import server/backend { Now, Tx, User }
 import ../share/days
 import ./access
 import ./account
-import ./changes
+import ./carried_changes
 import ./huts { ListedHut }
 import ./model/calendar
 import ./model/hut { Note }
@@ -194,7 +194,7 @@ export mutation cancel(user: User, edit db: State, edit tx: Tx, id: Text) {
   if access.cancel_refusal(user, trip, today) is some(reason) { fail calls.forbidden(reason) }
   trip.status = if trip.status is :approved { :canceled(today) } else { :withdrawn }
   db.trips.put(id, trip)
-  changes.on_trip_canceled(edit db, edit tx, trip.plan.hut_id, id)
+  carried_changes.on_trip_canceled(edit db, edit tx, trip.plan.hut_id, id)
   notices.tell_party(db, edit tx, id, :canceled)
 }
 
