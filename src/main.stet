@@ -13,6 +13,7 @@ import server/http
 import server/private_rows
 import server/saved_state
 import ./codes
+import ./count_proofs
 import ./people
 import ./routes
 import ./secrecy

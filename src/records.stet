@@ -6,11 +6,11 @@ import ./access
 import ./account
 import ./changes
 import ./corrections
+import ./counts
 import ./model/calendar
 import ./model/knowledge
 import ./model/lock { Code, Correction, Entry, Lock, Outcome }
 import ./model/trip { Trip }
-import ./register
 import ./state { as_warden, State }
 
 // How someone knows a code. The first three count as past visitors.
@@ -46,7 +46,7 @@ fn visitors_who_know(
   today: Date,
 ) -> List<Knower> {
   since = db.code_since(db.lock_of(hut_id), number)
-  visits = register.visits(db, warden, hut_id, number)
+  visits = counts.visits(db, warden, hut_id, number)
   leavers = knowledge.departures_knowing(visits, number).map(it => {
     name = account.name_of(db, it.member_id)
     Knower { id: it.member_id, name, reason: :left_party, day: it.day }

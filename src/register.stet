@@ -4,14 +4,13 @@ import time { Date }
 import server/backend { Now, Staff }
 import ./access
 import ./changes { Errand }
+import ./counts { is_count_at }
 import ./huts { ListedHut }
 import ./lockout
 import ./model/calendar
-import ./model/knowledge { Visit }
 import ./model/lock { Lock }
 import ./model/trip { Trip }
-import ./state { Look, State }
-import ./transitions { Actor }
+import ./state { State }
 import ./trips
 
 // Which of the hut's working codes a party has revealed. A look by someone who has come off it can
@@ -96,7 +95,7 @@ fn standing(db: State, warden: Staff, hut_id: Str, today: Date) -> Standing {
   Standing {
     hut,
     dials: lock.dials,
-    past_visitors: visitor_count(db, warden, hut_id, today),
+    past_visitors: counts.for_hut(db, warden, hut_id, today),
     code_number: lock.confirmed(),
     code_since: db.code_since(lock, lock.confirmed()),
     change: open_change(db, warden, hut_id, today),
@@ -116,46 +115,8 @@ fn open_change(db: State, warden: Staff, hut_id: Str, today: Date) -> OpenChange
     revision: lock.codes[number].revision(),
     carriers: party(db, trip_id, trip, today),
     is_report_due: not trip.is_on(today),
-    left_knowing: past_visitors(db, warden, hut_id, number, back_by).size,
+    left_knowing: counts.past_visitors(db, warden, hut_id, number, back_by).size,
   }
-}
-
-fn visitor_count(db: State, warden: Staff, hut_id: Str, today: Date) -> Int {
-  claim is_count_at(result, db, hut_id, today)
-
-  working = db.lock_of(hut_id).working()
-  var knowing = Set<Text>()
-  for done, number in working {
-    invariant every id: Text {
-      knowing.has(id)
-        == (any earlier in working[..done] { knows_from_a_trip(id, db, hut_id, earlier, today) })
-    }
-
-    knowing.add_all(past_visitors(db, warden, hut_id, number, today))
-  }
-
-  prove every id: Text { knowing.has(id) == is_counted(id, db, hut_id, today) }
-  knowing.size
-}
-
-fn past_visitors(db: State, warden: Staff, hut_id: Str, number: Int, today: Date) -> Set<Text> {
-  claim every id: Text {
-    result.has(id) == knows_from_a_trip(id, db, hut_id, number, today)
-  }
-
-  since = db.code_since(db.lock_of(hut_id), number)
-  counted = knowledge.everyone_counted(visits(db, warden, hut_id, number), number, since, today)
-  prove every id: Text {
-    counted.has(id) == knows_since(id, db, hut_id, number, since, today)
-  }
-
-  counted
-}
-
-// Every trip to the hut, and whether its party has revealed that code.
-pub fn visits(db: State, warden: Staff, hut_id: Str, number: Int) -> List<Visit> {
-  at_hut = access.trips_to(db, warden, hut_id)
-  at_hut.map((id, trip) => Visit { trip, has_seen: db.party_knows(id, trip, number) })
 }
 
 fn party(db: State, trip_id: Str, trip: Trip, today: Date) -> Party {
@@ -214,149 +175,5 @@ spec fn knows_all_it_needs(db: State, saved: Lock, trip_id: Str, trip: Trip) -> 
 
   has_rechecked and every number: Int {
     if saved.may_open_with(number) { db.party_knows(trip_id, trip, number) }
-  }
-}
-
-// Whether just that many people are past visitors who know one of the hut's working codes.
-spec fn is_count_at(count: Int, db: State, hut_id: Str, today: Date) -> Bool {
-  any people: Set<Text> {
-    people.size == count and every id: Text { people.has(id) == is_counted(id, db, hut_id, today) }
-  }
-}
-
-spec fn is_counted(id: Str, db: State, hut_id: Str, today: Date) -> Bool {
-  db.locks.row(hut_id) is some(lock) and any number: Int {
-    lock.may_open_with(number) and knows_from_a_trip(id, db, hut_id, number, today)
-  }
-}
-
-spec fn knows_from_a_trip(id: Str, db: State, hut_id: Str, number: Int, today: Date) -> Bool {
-  lock = db.locks.row(hut_id) else return false
-  any since: Date {
-    db.may_date_from(lock, number, since) and knows_since(id, db, hut_id, number, since, today)
-  }
-}
-
-spec fn knows_since(
-  id: Str,
-  db: State,
-  hut_id: Str,
-  number: Int,
-  since: Date,
-  today: Date,
-) -> Bool {
-  any trip_id: Text {
-    db.trips.row(trip_id) is some(trip)
-      and trip.plan.hut_id == hut_id
-      and (trip.was_left_knowing(id, number)
-        or knowledge.has_left_knowing(
-          id,
-          Visit { trip, has_seen: db.party_knows(trip_id, trip, number) },
-          since,
-          today,
-        ))
-  }
-}
-
-// Nobody leaves the count while the code that they know may be on the lock, however long it's been.
-// The first three requirements are the store's rules for one change. The last two follow from its
-// rules: a code is only revealed for an approved trip or handed to one, which never becomes a
-// request again, and a trip is canceled on the day that it says.
-pub proof fn a_visitor_keeps_counting(
-  before: State,
-  after: State,
-  actor: Actor,
-  hut_id: Str,
-  number: Int,
-  id: Str,
-  earlier_day: Date,
-) {
-  require every trip_id: Text {
-    (was, now) = (before.trips.row(trip_id), after.trips.row(trip_id))
-    now == was
-      or (actor.may_change_trip(was, now)
-        and transitions.records_departures(before, trip_id, was, now))
-  }
-
-  require every look: Look {
-    before.looks.row(look) is none or after.looks.row(look) is not none
-  }
-
-  require actor.keeps_lock_history(before.locks.row(hut_id), after.locks.row(hut_id))
-    and actor.keeps_corrections(before.locks.row(hut_id), after.locks.row(hut_id))
-    and actor.passes_on_in_time(before.locks.row(hut_id), after.locks.row(hut_id))
-    and transitions.reverses_no_report(before.locks.row(hut_id), after.locks.row(hut_id))
-  require every trip_id: Text {
-    if before.trips.row(trip_id) is some(trip) and trip.status == :requested {
-      not before.party_knows(trip_id, trip, number)
-        and before.locks.row(hut_id)?.codes.get(number)?.progress_for(trip_id) is none
-    }
-  }
-
-  require every trip_id: Text {
-    if before.trips.row(trip_id)?.status is some(:canceled(day)) { day <= actor.today }
-  }
-
-  claim if earlier_day <= actor.today
-      and knows_from_a_trip(id, before, hut_id, number, earlier_day)
-      and after.locks.row(hut_id) is some(lock)
-      and lock.may_open_with(number) {
-    is_counted(id, after, hut_id, actor.today)
-  }
-
-  (some(was), some(now)) = (before.locks.row(hut_id), after.locks.row(hut_id)) else return
-  (some(old_code), some(new_code)) = (was.codes.get(number), now.codes.get(number)) else return
-
-  // A day that the code may date from stays one, once it has come.
-  if old_code.outcome() == :not_set and was.is_contradicted(number) {
-    prove new_code.outcome() == :not_set and now.is_contradicted(number)
-    prove every trip_id: Text {
-      old_code.progress_for(trip_id) is none or new_code.progress_for(trip_id) is not none
-    }
-  }
-
-  prove every since: Date {
-    if since <= actor.today and before.may_date_from(was, number, since) {
-      after.may_date_from(now, number, since)
-    }
-  }
-
-  prove after.may_date_from(now, number, new_code.possible_from)
-  prove every since: Date {
-    if earlier_day <= actor.today and knows_since(id, before, hut_id, number, since, earlier_day) {
-      knows_since(
-        id,
-        after,
-        hut_id,
-        number,
-        if since <= actor.today { since } else { new_code.possible_from },
-        actor.today,
-      )
-    }
-  }
-}
-
-// Those who remain in a party, or join it, know whatever a leaver revealed. The requirements are
-// the store's rules for one change.
-pub proof fn a_party_forgets_no_code(
-  before: State,
-  after: State,
-  actor: Actor,
-  trip_id: Str,
-  was: Trip,
-  now: Trip,
-  number: Int,
-) {
-  require before.trips.row(trip_id) == was and after.trips.row(trip_id) == now
-  require actor.may_change_trip(was, now)
-    and transitions.records_departures(before, trip_id, was, now)
-  require every look: Look {
-    before.looks.row(look) is none or after.looks.row(look) is not none
-  }
-
-  claim if before.locks.row(was.plan.hut_id) is some(lock)
-      and 0 <= number < lock.codes.size
-      and before.party_knows(trip_id, was, number) {
-    after.party_knows(trip_id, now, number)
   }
 }

@@ -25,15 +25,9 @@ pub fn Visit.knows(self, since: Date, today: Date) -> Bool {
   @has_seen or (last_day_there(@trip, today) is some(day) and since <= day)
 }
 
-// The ids of the people who know the code from a trip that's over or off.
-pub fn past_visitors(visits: [Visit], since: Date, today: Date) -> Set<Text> {
-  claim every id: Text {
-    result.has(id) == (any visit in visits {
-      visit.trip.includes(id) and not visit.trip.is_on(today) and visit.knows(since, today)
-    })
-  }
-
-  // The same, in words that share nothing with the code.
+// The ids of the people who know the code from a trip that's over or off, and are still named in
+// its party.
+fn in_past_parties(visits: [Visit], since: Date, today: Date) -> Set<Text> {
   claim every id: Text {
     result.has(id) == (any visit in visits { has_left_knowing(id, visit, since, today) })
   }
@@ -42,7 +36,8 @@ pub fn past_visitors(visits: [Visit], since: Date, today: Date) -> Set<Text> {
   Set.of(past.flat_map(visit => visit.trip.party()))
 }
 
-// The past visitors, and those who came off a party that knew the code, which has this number.
+// The past visitors who know the code with this number: those above, and anyone who came off a
+// party that knew it.
 pub fn everyone_counted(visits: [Visit], number: Int, since: Date, today: Date) -> Set<Text> {
   claim every id: Text {
     result.has(id) == (any visit in visits {
@@ -50,7 +45,7 @@ pub fn everyone_counted(visits: [Visit], number: Int, since: Date, today: Date) 
     })
   }
 
-  var counted = past_visitors(visits, since, today)
+  var counted = in_past_parties(visits, since, today)
   counted.add_all(Set.of(departures_knowing(visits, number).map(it => copy it.member_id)))
   counted
 }

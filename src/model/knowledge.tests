@@ -4,7 +4,7 @@ import ./trip { Status, trip_of }
 // Whether Ann counts on 20 March, for a code that may have been on the lock since the 10th.
 fn is_counted(first: Int, last: Int, status: Status, has_seen: Bool = false) -> Bool {
   visit = Visit { trip: trip_of(["ann"], first, last, status), has_seen }
-  past_visitors([visit], march(10), march(20)).has("ann")
+  in_past_parties([visit], march(10), march(20)).has("ann")
 }
 
 test "a visitor counts from the day after their trip, whether or not they revealed the code" {
@@ -34,6 +34,6 @@ test "a trip that was never approved doesn't count" {
 test "each person counts once, however many trips they were on" {
   trips = [trip_of(["ann", "bo"], 11, 12, :approved), trip_of(["bo", "cy"], 13, 14, :approved)]
   visits = trips.map(trip => Visit { trip, has_seen: true })
-  expect past_visitors(visits, march(10), march(20)).size == 3
-  expect past_visitors([], march(10), march(20)).size == 0
+  expect in_past_parties(visits, march(10), march(20)).size == 3
+  expect in_past_parties([], march(10), march(20)).size == 0
 }
