@@ -6,6 +6,7 @@ import ./access
 import ./account
 import ./carried_changes
 import ./lockout
+import ./looks
 import ./model/calendar
 import ./model/hut { Note }
 import ./model/trip { Amendment, AmendmentKind, Departure, Terms, Trip }
@@ -239,12 +240,12 @@ fn departures_for(db: State, id: Str, trip: Trip, to: Terms, day: Date) -> List<
         == (trip.plan.companion_ids.has(member_id)
           and not to.companion_ids.has(member_id)
           and 0 <= number < saved.codes.size
-          and db.party_knows(id, trip, number))
+          and looks.party_or_leaver_has_seen(db, id, trip, number))
     }
   }
 
   numbers = List.filled_by(db.lock_of(trip.plan.hut_id).codes.size, number => number)
-  known = numbers.filter(number => db.party_knows(id, trip, number))
+  known = numbers.filter(number => looks.party_or_leaver_has_seen(db, id, trip, number))
   if known.is_empty() { return [] }
   trip.plan.terms().companions_not_in(to).map(member_id => Departure { member_id, day, known })
 }

@@ -6,6 +6,7 @@ import ../share/days
 import ./access
 import ./account
 import ./lockout
+import ./looks
 import ./model/calendar
 import ./model/combination { Combination }
 import ./model/hut { Note }
@@ -220,7 +221,7 @@ export mutation report(
     db.locks.row(hut_id) is some(saved)
       and saved.codes.get(number) is some(reported)
       and reported.carrier_id is some(id)
-      and db.party_has_seen(id, number)
+      and looks.current_party_has_seen(db, id, number)
   }
 
   (code, trip_id) = access.code_to_report_on(db, tx, hut_id, number)
@@ -237,7 +238,9 @@ export mutation report(
   }
 
   // A wrong yes would lock the next party out. Only a warden can know of a code given by phone.
-  if was_set and not db.party_has_seen(trip_id, number) and not access.is_warden(user) {
+  if was_set
+      and not looks.current_party_has_seen(db, trip_id, number)
+      and not access.is_warden(user) {
     fail calls.invalid(
       "Nobody in your party has seen the new code. If you did set it, tell the warden."
     )

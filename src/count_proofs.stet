@@ -2,6 +2,7 @@
 // forget that someone knows a code.
 import time { Date }
 import ./counts { is_counted, knows_from_a_trip, knows_since }
+import ./looks
 import ./model/trip { Trip }
 import ./state { Look, State }
 import ./transitions { Actor }
@@ -36,7 +37,7 @@ pub proof fn a_visitor_keeps_counting(
     and transitions.reverses_no_report(before.locks.row(hut_id), after.locks.row(hut_id))
   require every trip_id: Text {
     if before.trips.row(trip_id) is some(trip) and trip.status == :requested {
-      not before.party_knows(trip_id, trip, number)
+      not looks.party_or_leaver_has_seen(before, trip_id, trip, number)
         and before.locks.row(hut_id)?.codes.get(number)?.progress_for(trip_id) is none
     }
   }
@@ -104,7 +105,7 @@ pub proof fn a_party_forgets_no_code(
 
   claim if before.locks.row(was.plan.hut_id) is some(lock)
       and 0 <= number < lock.codes.size
-      and before.party_knows(trip_id, was, number) {
-    after.party_knows(trip_id, now, number)
+      and looks.party_or_leaver_has_seen(before, trip_id, was, number) {
+    looks.party_or_leaver_has_seen(after, trip_id, now, number)
   }
 }

@@ -3,6 +3,7 @@
 import time { Date }
 import server/backend { Staff }
 import ./access
+import ./looks
 import ./model/knowledge { Visit }
 import ./state { State }
 
@@ -43,7 +44,10 @@ pub fn past_visitors(db: State, warden: Staff, hut_id: Str, number: Int, today: 
 // Every trip to the hut, and whether its party has revealed that code.
 pub fn visits(db: State, warden: Staff, hut_id: Str, number: Int) -> List<Visit> {
   at_hut = access.trips_to(db, warden, hut_id)
-  at_hut.map((id, trip) => Visit { trip, has_seen: db.party_knows(id, trip, number) })
+  at_hut.map((id, trip) => Visit {
+    trip,
+    has_seen: looks.party_or_leaver_has_seen(db, id, trip, number),
+  })
 }
 
 // Whether just that many people are past visitors who know one of the hut's working codes.
@@ -80,7 +84,7 @@ pub spec fn knows_since(
       and (trip.was_left_knowing(id, number)
         or knowledge.has_left_knowing(
           id,
-          Visit { trip, has_seen: db.party_knows(trip_id, trip, number) },
+          Visit { trip, has_seen: looks.party_or_leaver_has_seen(db, trip_id, trip, number) },
           since,
           today,
         ))

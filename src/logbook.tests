@@ -1,8 +1,8 @@
 // A plain model of the club for season.tests, written from NOTES.md. It shares no logic with the
 // server. People, huts and trips are positions in lists, and a day is a day of March.
 import ./codes { Codes }
+import ./looks { Readiness }
 import ./model/lock { Progress }
-import ./register { Readiness }
 
 pub type Fate = requested | approved | never_approved | canceled(day: Int)
 

@@ -7,10 +7,10 @@ import server/backend { Tx }
 import server/jobs
 import server/mail
 import ../share/days
+import ./looks
 import ./mail_settings { Mailer }
 import ./model/calendar
 import ./model/trip { Terms, Trip }
-import ./register
 import ./roles { Role }
 import ./state { database, State }
 
@@ -77,7 +77,7 @@ pub fn tell_wardens(edit tx: Tx, trip_id: Str, news: News) {
 pub fn warn_out_of_date(db: State, edit tx: Tx, hut_id: Str) {
   for row in db.trips.all_with_key(it => it.hut, hut_id) {
     is_on = row.value().is_on(calendar.day_of(tx.now))
-    if is_on and register.readiness(db, row.key(), row.value()) is :out_of_date {
+    if is_on and looks.readiness(db, row.key(), row.value()) is :out_of_date {
       tell_party(db, edit tx, row.key(), :look_again)
     }
   }

@@ -7,15 +7,11 @@ import ./changes { Errand }
 import ./counts { is_count_at }
 import ./huts { ListedHut }
 import ./lockout
+import ./looks { Readiness }
 import ./model/calendar
-import ./model/lock { Lock }
 import ./model/trip { Trip }
 import ./state { State }
 import ./trips
-
-// Which of the hut's working codes a party has revealed. A look by someone who has come off it can
-// put it out of date, but can't make it ready.
-pub type Readiness = not_looked | out_of_date | ready
 
 pub data Party {
   key trip_id: Text,
@@ -125,55 +121,7 @@ fn party(db: State, trip_id: Str, trip: Trip, today: Date) -> Party {
     names: trips.party_names(db, trip),
     first_day: trip.plan.first_day,
     last_day: trip.plan.last_day,
-    readiness: readiness(db, trip_id, trip),
+    readiness: looks.readiness(db, trip_id, trip),
     can_take_change: trip.can_take_change(today),
-  }
-}
-
-pub fn readiness(db: State, trip_id: Str, trip: Trip) -> Readiness {
-  // A party that was shown a code is warned while it lacks one that may be on the lock, whoever in
-  // it looked.
-  claim if db.locks.row(trip.plan.hut_id) is some(saved)
-      and (any number in 0..saved.codes.size { db.party_knows(trip_id, trip, number) })
-      and not knows_all_it_needs(db, saved, trip_id, trip) {
-    result == :out_of_date
-  }
-
-  // It's up to date exactly when those still in it have seen each working code, and one of them has
-  // looked since any correction or reopening.
-  claim db.locks.row(trip.plan.hut_id) is some(saved)
-    and (result == :ready)
-      == (trip.party().any(id => db.has_rechecked(trip.plan.hut_id, saved, id, trip_id))
-        and every number: Int {
-          if saved.may_open_with(number) { db.party_has_seen(trip_id, number) }
-        })
-
-  lock = db.lock_of(trip.plan.hut_id)
-  has_rechecked = trip.party().any(id => db.has_rechecked(trip.plan.hut_id, lock, id, trip_id))
-  if has_rechecked and lock.working().all(number => db.party_has_seen(trip_id, number)) {
-    return :ready
-  }
-
-  has_leaver_rechecked =
-    trip.departures.any(it => db.has_rechecked(trip.plan.hut_id, lock, it.member_id, trip_id))
-  knows_enough = (has_rechecked or has_leaver_rechecked)
-    and lock.working().all(number => db.party_knows(trip_id, trip, number))
-  for number in 0..lock.codes.size {
-    if db.party_has_seen(trip_id, number) { return :out_of_date }
-    if not knows_enough and trip.departures.any(it => it.known.has(number)) { return :out_of_date }
-  }
-
-  :not_looked
-}
-
-// This counts the looks of those who have come off the party.
-spec fn knows_all_it_needs(db: State, saved: Lock, trip_id: Str, trip: Trip) -> Bool {
-  has_rechecked = any id: Text {
-    (trip.includes(id) or trip.departures.any(it => it.member_id == id))
-      and db.has_rechecked(trip.plan.hut_id, saved, id, trip_id)
-  }
-
-  has_rechecked and every number: Int {
-    if saved.may_open_with(number) { db.party_knows(trip_id, trip, number) }
   }
 }

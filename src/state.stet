@@ -137,29 +137,6 @@ pub fn State.is_named_by_a_trip(self, member_id: Str) -> Bool {
     or (proposed + earlier).any(terms => terms.companion_ids.has(member_id))
 }
 
-// Whether anyone who's still in a party has revealed that code for their trip.
-pub fn State.party_has_seen(self, trip_id: Str, number: Int) -> Bool {
-  claim result
-    == (@trips.row(trip_id) is some(own)
-      and any id in [own.plan.leader_id] + own.plan.companion_ids {
-        @looks.row((own.plan.hut_id, number, id, trip_id)) is not none
-      })
-
-  saved = @trips.get(trip_id) else return false
-  saved.party().any(member_id => @looks.has((saved.plan.hut_id, number, member_id, trip_id)))
-}
-
-// A party also knows whatever was revealed by those who have left it. `saved` is that trip.
-pub fn State.party_knows(self, trip_id: Str, saved: Trip, number: Int) -> Bool {
-  @party_has_seen(trip_id, number) or saved.departures.any(it => it.known.has(number))
-}
-
-// Whether someone has looked since the last correction or reopening. It's true if there's been
-// none.
-pub fn State.has_rechecked(self, hut_id: Str, saved: Lock, member_id: Str, trip_id: Str) -> Bool {
-  saved.recalls() == 0 or @rechecks.has((hut_id, saved.recalls(), member_id, trip_id))
-}
-
 pub const database = saved_state.Database<State>.new()
 
 // Users sign in with an email address that they've shown is theirs. Their session is in a cookie.

@@ -1,6 +1,7 @@
 // How each kind of row may change, for `State.rules`. A row is none before it's added, and after
 // it's removed. The mutations don't call these, so a mistake in one of them is caught here.
 import time { Date }
+import ./looks
 import ./model/combination { Combinations }
 import ./model/lock { Code, Lock, Passing }
 import ./model/trip { Plan, Trip }
@@ -66,7 +67,8 @@ pub fn records_departures(db: State, trip_id: Str, old_trip: Trip?, new_trip: Tr
   for member_id in before.plan.companion_ids {
     if after.plan.companion_ids.has(member_id) { continue }
     for number in 0..saved.codes.size {
-      if db.party_knows(trip_id, before, number) and not after.was_left_knowing(member_id, number) {
+      if looks.party_or_leaver_has_seen(db, trip_id, before, number)
+          and not after.was_left_knowing(member_id, number) {
         return false
       }
     }

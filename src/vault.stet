@@ -4,6 +4,7 @@ import calls
 import server/backend { Staff, Tx }
 import server/private_rows { Private }
 import ./access { Pass }
+import ./looks
 import ./model/combination { Combination, Combinations }
 import ./state { as_warden, State }
 
@@ -46,7 +47,7 @@ pub fn record_look(edit db: State, tx: Tx, pass: Pass) {
     if not db.looks.has(key) { db.looks.insert(key, tx.now) }
   }
 
-  if not db.has_rechecked(pass.hut_id, saved, tx.user_id, pass.trip_id) {
+  if not looks.has_rechecked(db, pass.hut_id, saved, tx.user_id, pass.trip_id) {
     db.rechecks.insert((pass.hut_id, saved.recalls(), tx.user_id, pass.trip_id), tx.now)
   }
 }
@@ -57,11 +58,12 @@ pub fn record_look(edit db: State, tx: Tx, pass: Pass) {
 pub fn working_digits(db: State, pass: Pass) -> List<Combination>? {
   claim db.locks.row(pass.hut_id) is some(lock)
     and (result is not none)
-      == (db.has_rechecked(pass.hut_id, lock, pass.holder_id, pass.trip_id) and every number: Int {
-        if lock.may_open_with(number) {
-          db.looks.row((pass.hut_id, number, pass.holder_id, pass.trip_id)) is not none
-        }
-      })
+      == (looks.has_rechecked(db, pass.hut_id, lock, pass.holder_id, pass.trip_id)
+        and every number: Int {
+          if lock.may_open_with(number) {
+            db.looks.row((pass.hut_id, number, pass.holder_id, pass.trip_id)) is not none
+          }
+        })
 
   claim if result is some(digits) and db.locks.row(pass.hut_id) is some(lock) {
     digits.size == lock.working().size
@@ -71,7 +73,7 @@ pub fn working_digits(db: State, pass: Pass) -> List<Combination>? {
   saved = db.lock_of(pass.hut_id)
   working = saved.working()
   if not working.all(number => has_looked(db, pass, number)) { return none }
-  if not db.has_rechecked(pass.hut_id, saved, pass.holder_id, pass.trip_id) { return none }
+  if not looks.has_rechecked(db, pass.hut_id, saved, pass.holder_id, pass.trip_id) { return none }
 
   stored = db.combinations.get(pass.hut_id) else panic("every hut has a combination")
   used = stored.read(private_rows.read_as(pass.hut_id)) else panic("a hut owns its combinations")

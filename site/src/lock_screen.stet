@@ -2,9 +2,10 @@
 import icons { Icon }
 import ../../share/days
 import ../../src/codes
+import ../../src/looks { Readiness }
 import ../../src/people
 import ../../src/records
-import ../../src/register { Party, Readiness, Standing }
+import ../../src/register { Party, Standing }
 import ./change_card { ChangeCard }
 import ./correction_dialog { CorrectButton }
 import ./layout { Shell }
