@@ -3,6 +3,7 @@ import time { Date }
 import server/backend { Now, Staff, Tx, User }
 import ./access { Pass }
 import ./model/calendar
+import ./model/lock { Recalls }
 import ./state { as_warden, State }
 import ./vault
 
@@ -87,7 +88,8 @@ spec fn is_due(reply: Codes, db: State, hut_id: Str, member_id: Str, trip_id: St
 
   recalls = saved.corrections.size + saved.reopenings.size
   is_up_to_date = has_seen_all
-    and (recalls == 0 or db.rechecks.row((hut_id, recalls, member_id, trip_id)) is not none)
+    and (recalls == 0
+      or db.rechecks.row((hut_id, Recalls(recalls), member_id, trip_id)) is not none)
   has_seen_any = any number in 0..saved.codes.size {
     db.looks.row((hut_id, number, member_id, trip_id)) is not none
   }

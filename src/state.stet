@@ -8,7 +8,7 @@ import server/store
 import ./model/calendar
 import ./model/combination { Combinations }
 import ./model/hut { Hut }
-import ./model/lock { Code, Lock }
+import ./model/lock { Code, Lock, Recalls }
 import ./model/trip { Amendment, Trip }
 import ./roles { Role }
 import ./transitions
@@ -51,13 +51,18 @@ pub TripIndexes is store.Indexes<Text, Trip> {
   }
 }
 
-// That someone has been shown a code: the hut's id, the code's number, who saw it, and the id of
-// the trip that it was for.
-pub type Look = (Text, Int, Text, Text)
+// These name the parts of the two keys below. The keys are saved as tuples, and making them records
+// would keep an older release from starting on the data.
+type HutId = Text
+type CodeNumber = Int
+type MemberId = Text
+type TripId = Text
 
-// That someone has revealed a hut's codes since a correction or a reopening. It's like a `Look`,
-// but its number is the lock's `recalls` at the time.
-pub type Recheck = (Text, Int, Text, Text)
+// That someone has been shown one code, for that trip.
+pub type Look = (HutId, CodeNumber, MemberId, TripId)
+
+// That someone has revealed a hut's codes since its latest correction or reopening, for that trip.
+pub type Recheck = (HutId, Recalls, MemberId, TripId)
 
 // This takes the place of a trip's id in a look that a warden made.
 pub const as_warden = ""
@@ -330,8 +335,8 @@ pub State is saved_state.Stored {
 
     kept_lookers = tx.keeps_rule(
       "a code is revealed only by a warden, or for one's own approved trip",
-      looks.all_changes(before.looks, (look, _, _) => actor.may_look(before, look))
-        and rechecks.all_changes(before.rechecks, (look, _, _) => actor.may_look(before, look)),
+      looks.all_changes(before.looks, (key, _, _) => actor.may_look(before, key))
+        and rechecks.all_changes(before.rechecks, (key, _, _) => actor.may_recheck(before, key)),
     )
     proved require kept_lookers
   }

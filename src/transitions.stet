@@ -5,7 +5,7 @@ import ./looks
 import ./model/combination { Combinations }
 import ./model/lock { Code, Lock, Passing }
 import ./model/trip { Plan, Trip }
-import ./state { as_warden, Look, State }
+import ./state { as_warden, Look, Recheck, State }
 
 // Who is making a change, and when.
 pub data Actor { id: Text, is_warden: Bool, today: Date }
@@ -309,6 +309,15 @@ pub fn Actor.strands_no_change(self, db: State, trip_id: Str, new_trip: Trip?) -
 // The vault shows no digits without a look, so this also limits who can ever be shown them.
 pub fn Actor.may_look(self, db: State, look: Look) -> Bool {
   (hut_id, _, member_id, trip_id) = look
+  @may_reveal(db, hut_id, member_id, trip_id)
+}
+
+pub fn Actor.may_recheck(self, db: State, recheck: Recheck) -> Bool {
+  (hut_id, _, member_id, trip_id) = recheck
+  @may_reveal(db, hut_id, member_id, trip_id)
+}
+
+fn Actor.may_reveal(self, db: State, hut_id: Str, member_id: Str, trip_id: Str) -> Bool {
   if member_id != @id { return false }
   if trip_id == as_warden and @is_warden { return true }
 

@@ -89,7 +89,9 @@ pub fn Lock.newest(self) -> Int { @codes.size - 1 }
 
 // How many times everyone has had to look again. A correction or a reopening brings back a code
 // that someone may have seen, and then crossed out.
-pub fn Lock.recalls(self) -> Int { @corrections.size + @reopenings.size }
+pub type Recalls = distinct Int
+
+pub fn Lock.recalls(self) -> Recalls { Recalls(@corrections.size + @reopenings.size) }
 
 // Whether the register has been corrected since that code was reported on.
 pub fn Lock.is_overruled(self, number: Int) -> Bool {
