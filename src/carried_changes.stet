@@ -11,7 +11,7 @@ import ./state { State }
 pub fn on_trip_canceled(edit db: State, edit tx: Tx, hut_id: Str, trip_id: Str) {
   saved = db.lock_of(hut_id)
   code = saved.codes[saved.unconfirmed() else return]
-  if code.carrier_id == Text(trip_id) and calendar.day_of(tx.now) < code.possible_from {
+  if code.carrier_id == Text(trip_id) and calendar.day_of(tx.now) < code.change_day {
     changes.add_entry(edit db, edit tx, hut_id, :not_set, note: "The trip was canceled.")
   }
 }
@@ -29,7 +29,7 @@ pub fn on_trip_moved(
   saved = db.lock_of(hut_id)
   handed = saved.codes.filter(code => code.carrier_id == Text(trip_id))
   if handed.is_empty() { return }
-  if handed.any(code => code.possible_from <= today or code.outcome() == :set) {
+  if handed.any(code => code.change_day <= today or code.outcome() == :set) {
     panic("a party that hasn't set out can't have changed the lock")
   }
 

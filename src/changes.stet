@@ -5,6 +5,7 @@ import server/backend { Now, Staff, Tx, User }
 import ../share/days
 import ./access
 import ./account
+import ./code_days
 import ./lockout
 import ./looks
 import ./model/calendar
@@ -76,7 +77,7 @@ export mutation hand_out(
 
   code = Code {
     carrier_id: trip_id,
-    possible_from: trip.plan.first_day,
+    change_day: trip.plan.first_day,
     latest: entry(tx, :unconfirmed),
   }
 
@@ -106,15 +107,15 @@ export mutation pass_on(
       and db.locks.row(hut_id)?.codes.get(number) is some(now)
       and now.carrier_id == trip_id
       and now.outcome() == :unconfirmed
-      and db.trips.row(trip_id)?.plan.first_day == now.possible_from
+      and db.trips.row(trip_id)?.plan.first_day == now.change_day
       and now.earlier == was.earlier + [was.latest]
       and now.latest.at == old tx.now
   }
 
-  // A code that may be on the lock stays with its party, so no other can hand it back.
+  // From its change day a code stays with its party, so no other can hand it back.
   claim if succeeds {
     (old db).locks.row(hut_id) is some(saved) and every other, code in saved.codes {
-      calendar.day_of(old tx.now) < code.possible_from
+      calendar.day_of(old tx.now) < code.change_day
         or db.locks.row(hut_id)?.codes.get(other) == code
     }
   }
@@ -133,9 +134,9 @@ export mutation pass_on(
     message: "That change has since been passed on or reopened. Close this, and look at it again.",
   )
 
-  // The next party could hand it back, which would drop a code that may be on the lock.
+  // The next party could hand it back, which would drop a code that this one may have set.
   today = calendar.day_of(tx.now)
-  if code.possible_from <= today {
+  if code.change_day <= today {
     fail calls.invalid("The party may have set out, so this change now needs a report.")
   }
 
@@ -176,7 +177,7 @@ export mutation record_own(
 ) {
   claim if succeeds {
     code_added(old db, db, hut_id, combination) is some(added)
-      and added.possible_from == day
+      and added.change_day == day
       and added.outcome() == :set
   }
 
@@ -186,12 +187,12 @@ export mutation record_own(
   }
 
   saved = db.lock_of(hut_id)
-  last_change = db.code_since(saved, saved.confirmed())
+  last_change = code_days.code_since(db, saved, saved.confirmed())
   if day < last_change {
     fail calls.invalid("The hut has a later code, from {days.day(last_change)}.", field: "day")
   }
 
-  code = Code { carrier_id: none, possible_from: day, latest: entry(tx, :set) }
+  code = Code { carrier_id: none, change_day: day, latest: entry(tx, :set) }
   add_code(warden, edit db, tx, hut_id, code, combination)
   notices.warn_out_of_date(db, edit tx, hut_id)
 }
@@ -233,7 +234,7 @@ export mutation report(
     )
   }
 
-  if was_set and calendar.day_of(tx.now) < code.possible_from {
+  if was_set and calendar.day_of(tx.now) < code.change_day {
     fail calls.invalid("It can't have been set, since the trip hasn't begun.")
   }
 
@@ -259,18 +260,18 @@ export mutation call_off(
   number: Int,
   note: Note,
 ) {
-  // However old the caller's screen is, this drops no code that may be on the lock.
+  // However old the caller's screen is, this drops no code that its party may have set.
   claim if succeeds {
     (old db).locks.row(hut_id) is some(saved)
       and saved.codes.get(number) is some(dropped)
-      and calendar.day_of(old tx.now) < dropped.possible_from
+      and calendar.day_of(old tx.now) < dropped.change_day
   }
 
   claim succeeds == may_call_off(old db, old tx, hut_id, number)
   claim if succeeds { outcome_of(db, hut_id, number) == some(:not_set) }
 
   (code, _) = access.code_to_report_on(db, tx, hut_id, number)
-  if code.outcome() == :unconfirmed and code.possible_from <= calendar.day_of(tx.now) {
+  if code.outcome() == :unconfirmed and code.change_day <= calendar.day_of(tx.now) {
     fail calls.invalid("The party may have set out, so this change now needs a report.")
   }
 
@@ -295,8 +296,8 @@ export mutation reopen(warden: Staff, edit db: State, edit tx: Tx, hut_id: Text,
   if code.outcome() == :unconfirmed { return }
 
   // This sends a party that's yet to set out to change the lock, just as a hand-out does.
-  if today < code.possible_from {
-    lockout.check(db, warden, :reopened, hut_id, trip_id, code.possible_from, today)
+  if today < code.change_day {
+    lockout.check(db, warden, :reopened, hut_id, trip_id, code.change_day, today)
   }
 
   add_entry(edit db, edit tx, hut_id, :unconfirmed)
@@ -314,8 +315,8 @@ fn why_reopening_is_not_offered(db: State, saved: Lock, number: Int, today: Date
   if saved.is_overruled(number) { return "The register has been corrected since that report." }
 
   code = saved.codes[number]
-  if today < code.possible_from and db.carrier_of(code)?.status != some(:approved) {
-    first_day = days.day(code.possible_from)
+  if today < code.change_day and db.carrier_of(code)?.status != some(:approved) {
+    first_day = days.day(code.change_day)
     return "That trip is canceled, so its change can't be reopened until {first_day}."
   }
 
@@ -382,7 +383,7 @@ spec fn may_pass_on(
   db.trips.row(from_id) is not none
     and code.outcome() == :unconfirmed
     and code.earlier.size == revision
-    and today < code.possible_from
+    and today < code.change_day
     and from_id != trip_id
     and next.plan.hut_id == hut_id
     and next.status == :approved
@@ -397,7 +398,7 @@ spec fn may_call_off(db: State, tx: Tx, hut_id: Str, number: Int) -> Bool {
   carrier = db.trips.row(trip_id) else return false
   (carrier.includes(tx.user_id) or tx.role >= Role.warden.rank())
     and code.outcome() == :unconfirmed
-    and calendar.day_of(tx.now) < code.possible_from
+    and calendar.day_of(tx.now) < code.change_day
 }
 
 spec fn may_reopen(db: State, hut_id: Str, number: Int, today: Date) -> Bool {
@@ -407,10 +408,10 @@ spec fn may_reopen(db: State, hut_id: Str, number: Int, today: Date) -> Bool {
   carrier = db.trips.row(trip_id) else return false
   number == saved.codes.size - 1
     and saved.corrections.all(correction => correction.overruled <= number)
-    and (carrier.status == :approved or code.possible_from <= today)
+    and (carrier.status == :approved or code.change_day <= today)
     and (code.outcome() == :unconfirmed
-      or code.possible_from <= today
-      or not lockout.is_another_party_out(db, trip_id, hut_id, code.possible_from, today))
+      or code.change_day <= today
+      or not lockout.is_another_party_out(db, trip_id, hut_id, code.change_day, today))
 }
 
 // The one code that the hut has gained, if it has those digits and the others are as they were. The

@@ -3,6 +3,7 @@ import calls { Seen }
 import time { Date }
 import server/backend { Staff, Tx }
 import ./access
+import ./code_days
 import ./model/calendar
 import ./model/lock { Code, Lock }
 import ./notices
@@ -67,10 +68,12 @@ export mutation correct(
   notices.warn_out_of_date(db, edit tx, hut_id)
 }
 
-// A retired code's first day has always come.
+// A retired code's earliest day has always come.
 pub fn can_pick(db: State, saved: Lock, number: Int, today: Date) -> Bool {
   code = saved.codes.get(number) else return false
-  number != saved.confirmed() and code.outcome() != :unconfirmed and db.earliest_day(code) <= today
+  number != saved.confirmed()
+    and code.outcome() != :unconfirmed
+    and code_days.earliest_day(db, code) <= today
 }
 
 spec fn may_correct(db: State, hut_id: Str, replaced: Int, number: Int, today: Date) -> Bool {
@@ -79,7 +82,7 @@ spec fn may_correct(db: State, hut_id: Str, replaced: Int, number: Int, today: D
   db.huts.row(hut_id) is not none
     and replaced == saved.confirmed()
     and not saved.may_open_with(number)
-    and (code.possible_from <= today or may_have_been_set(db, code, today))
+    and (code.change_day <= today or may_have_been_set(db, code, today))
     and fits_any_open_change(db, hut_id, saved, number)
 }
 

@@ -1,6 +1,7 @@
 // Nothing calls these. They prove that no change which the store's rules allow makes the register
 // forget that someone knows a code.
 import time { Date }
+import ./code_days
 import ./counts { is_counted, knows_from_a_trip, knows_since }
 import ./looks
 import ./model/trip { Trip }
@@ -65,12 +66,12 @@ pub proof fn a_visitor_keeps_counting(
   }
 
   prove every since: Date {
-    if since <= actor.today and before.may_date_from(was, number, since) {
-      after.may_date_from(now, number, since)
+    if since <= actor.today and code_days.may_date_from(before, was, number, since) {
+      code_days.may_date_from(after, now, number, since)
     }
   }
 
-  prove after.may_date_from(now, number, new_code.possible_from)
+  prove code_days.may_date_from(after, now, number, new_code.change_day)
   prove every since: Date {
     if earlier_day <= actor.today and knows_since(id, before, hut_id, number, since, earlier_day) {
       knows_since(
@@ -78,7 +79,7 @@ pub proof fn a_visitor_keeps_counting(
         after,
         hut_id,
         number,
-        if since <= actor.today { since } else { new_code.possible_from },
+        if since <= actor.today { since } else { new_code.change_day },
         actor.today,
       )
     }

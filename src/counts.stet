@@ -3,6 +3,7 @@
 import time { Date }
 import server/backend { Staff }
 import ./access
+import ./code_days
 import ./looks
 import ./model/knowledge { Visit }
 import ./state { State }
@@ -32,7 +33,7 @@ pub fn past_visitors(db: State, warden: Staff, hut_id: Str, number: Int, today: 
     result.has(id) == knows_from_a_trip(id, db, hut_id, number, today)
   }
 
-  since = db.code_since(db.lock_of(hut_id), number)
+  since = code_days.code_since(db, db.lock_of(hut_id), number)
   counted = knowledge.everyone_counted(visits(db, warden, hut_id, number), number, since, today)
   prove every id: Text {
     counted.has(id) == knows_since(id, db, hut_id, number, since, today)
@@ -66,7 +67,8 @@ pub spec fn is_counted(id: Str, db: State, hut_id: Str, today: Date) -> Bool {
 pub spec fn knows_from_a_trip(id: Str, db: State, hut_id: Str, number: Int, today: Date) -> Bool {
   lock = db.locks.row(hut_id) else return false
   any since: Date {
-    db.may_date_from(lock, number, since) and knows_since(id, db, hut_id, number, since, today)
+    code_days.may_date_from(db, lock, number, since)
+      and knows_since(id, db, hut_id, number, since, today)
   }
 }
 

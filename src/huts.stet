@@ -40,7 +40,7 @@ export mutation add(
   check_name_is_free(db, id, details.name)
   first = Code {
     carrier_id: none,
-    possible_from: calendar.day_of(tx.now),
+    change_day: calendar.day_of(tx.now),
     latest: Entry { outcome: :set, author_id: tx.user_id, at: tx.now },
   }
 

@@ -5,6 +5,7 @@ import server/backend { Now, Staff }
 import ./access
 import ./account
 import ./changes
+import ./code_days
 import ./corrections
 import ./counts
 import ./model/calendar
@@ -45,7 +46,7 @@ fn visitors_who_know(
   number: Int,
   today: Date,
 ) -> List<Knower> {
-  since = db.code_since(db.lock_of(hut_id), number)
+  since = code_days.code_since(db, db.lock_of(hut_id), number)
   visits = counts.visits(db, warden, hut_id, number)
   leavers = knowledge.departures_knowing(visits, number).map(it => {
     name = account.name_of(db, it.member_id)
@@ -94,7 +95,7 @@ fn origin(db: State, saved: Lock, number: Int) -> Origin {
   }
 
   setter: Setter = if number == 0 { :nobody } else { :warden }
-  (name, day) = (account.name_of(db, code.latest.author_id), code.possible_from)
+  (name, day) = (account.name_of(db, code.latest.author_id), code.change_day)
   Origin { number, setter, turns: [Turn { name, first_day: day, last_day: day }] }
 }
 

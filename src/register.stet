@@ -4,6 +4,7 @@ import time { Date }
 import server/backend { Now, Staff }
 import ./access
 import ./changes { Errand }
+import ./code_days
 import ./counts { is_count_at }
 import ./huts { ListedHut }
 import ./lockout
@@ -93,7 +94,7 @@ fn standing(db: State, warden: Staff, hut_id: Str, today: Date) -> Standing {
     dials: lock.dials,
     past_visitors: counts.for_hut(db, warden, hut_id, today),
     code_number: lock.confirmed(),
-    code_since: db.code_since(lock, lock.confirmed()),
+    code_since: code_days.code_since(db, lock, lock.confirmed()),
     change: open_change(db, warden, hut_id, today),
     parties: parties.sorted_by(it => it.first_day),
   }

@@ -92,48 +92,6 @@ pub fn State.lock_of(self, hut_id: Str) -> Lock {
 
 pub fn State.carrier_of(self, code: Code) -> Trip? { @trips.get(try code.carrier_id) }
 
-// The earliest first day of the parties that have had this code to set, as their trips now stand. A
-// party may not have heard that it was passed on.
-pub fn State.earliest_day(self, code: Code) -> time.Date {
-  claim every day: time.Date {
-    (result <= day)
-      == (code.possible_from <= day or any id: Text {
-        code.progress_for(id) is not none
-          and @trips.row(id) is some(carrier)
-          and carrier.plan.first_day <= day
-      })
-  }
-
-  first_days = code.carrier_ids().filter_map(id => @trips.get(id)?.plan.first_day)
-  min(code.possible_from, first_days.min() else code.possible_from)
-}
-
-// The day that a code's age goes by, and who has stayed since. If a correction found it on the lock
-// after it ended as not set, any party that had it may have put it there.
-pub fn State.code_since(self, saved: Lock, number: Int) -> time.Date {
-  claim @may_date_from(saved, number, result)
-  claim every day: time.Date {
-    if @may_date_from(saved, number, day) { result <= day }
-  }
-
-  code = saved.codes[number]
-  if code.outcome() == :not_set and saved.is_contradicted(number) {
-    @earliest_day(code)
-  } else {
-    code.possible_from
-  }
-}
-
-// Whether the register takes it that the code may have gone on the lock on that day.
-pub spec fn State.may_date_from(self, saved: Lock, number: Int, day: time.Date) -> Bool {
-  code = saved.codes.get(number) else return false
-  was_found = code.outcome() == :not_set and saved.corrections.any(it => it.number == number)
-  day == code.possible_from
-    or (was_found and any id: Text {
-      code.progress_for(id) is not none and @trips.row(id)?.plan.first_day == day
-    })
-}
-
 // Whether a trip, its proposal or its history has this member's name to show.
 pub fn State.is_named_by_a_trip(self, member_id: Str) -> Bool {
   proposed = @trips.all().values().filter_map(it => it.proposal)
@@ -245,7 +203,7 @@ pub State is saved_state.Stored {
     proved require kept_history
 
     kept_passings = tx.keeps_rule(
-      "only a warden passes a change on, and only before it may be on the lock",
+      "only a warden passes a change on, and only before its change day",
       locks.all_changes(before.locks, (_, was, now) => actor.passes_on_in_time(was, now)),
     )
     proved require kept_passings
@@ -279,7 +237,7 @@ pub State is saved_state.Stored {
     is_alone = trips.all_changes(before.trips, (_, _, _) => false)
       and huts.all_changes(before.huts, (_, _, _) => false)
     kept_changes = tx.keeps_rule(
-      "a change that may be on the lock is only ended by a report",
+      "from its change day, a change is only ended by a report",
       locks.all_changes(before.locks, (_, was, now) => actor.drops_no_change(was, now, is_alone)),
     )
     proved require kept_changes

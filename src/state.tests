@@ -301,7 +301,7 @@ test "only a change's party or a warden says how it went" {
   expect rule_broken("ann", 6, db => db.locks.put("kea", with_another)) == rule
 }
 
-const only_by_report = "a change that may be on the lock is only ended by a report"
+const only_by_report = "from its change day, a change is only ended by a report"
 const only_while_on = "before its first day, a change is only open while its trip is on"
 
 test "canceling a trip has to end its change before its first day, and can't from then on" {
@@ -388,7 +388,7 @@ test "only a warden corrects the register, and that erases nothing" {
 }
 
 fn set_by_warden(day: Int) -> Code {
-  Code { carrier_id: none, possible_from: march(day), latest: entry_of(:set) }
+  Code { carrier_id: none, change_day: march(day), latest: entry_of(:set) }
 }
 
 test "no code is confirmed before its first day, though a change can be handed back" {
@@ -414,7 +414,7 @@ test "a change is handed to an approved party for that hut, up to their first da
     == "a change is handed to an approved party for that hut, up to their first day"
 }
 
-const passing_rule = "only a warden passes a change on, and only before it may be on the lock"
+const passing_rule = "only a warden passes a change on, and only before its change day"
 
 // The lock, once Wiremu has passed its change to that trip for that day of March.
 fn passed(trip_id: Str, day: Int, author_id: Str = "wiremu") -> Lock {
@@ -431,7 +431,7 @@ fn rule_broken_passing(user_id: Str, day: Int, changed: Lock) -> Text? {
   rule_broken_in(with_later_trip(), user_id, day, db => db.locks.put("kea", changed))
 }
 
-test "only a warden passes a change on, and only before it may be on the lock" {
+test "only a warden passes a change on, and only before its change day" {
   expect rule_broken_passing("wiremu", 5, passed("later", 6)) is none
   expect rule_broken_passing("wiremu", 6, passed("later", 6)) == passing_rule
   by_ann = passed("later", 6, author_id: "ann")

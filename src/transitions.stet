@@ -103,7 +103,7 @@ pub fn only_adds_combinations(before: Combinations, after: Combinations) -> Bool
   before.all.size <= after.all.size and after.all[..before.all.size] == before.all
 }
 
-// Codes are only ever added, and only the newest can have more said about it. A code's first day
+// Codes are only ever added, and only the newest can have more said about it. A code's change day
 // can move until it has come, and its party only changes with a new entry.
 pub fn Actor.keeps_lock_history(self, old_lock: Lock?, new_lock: Lock?) -> Bool {
   before = old_lock else return true
@@ -112,16 +112,16 @@ pub fn Actor.keeps_lock_history(self, old_lock: Lock?, new_lock: Lock?) -> Bool 
     now = after.codes.get(number) else return false
     is_as_said = now.latest == was.latest and now.earlier == was.earlier
     has_more_said = number == before.newest() and now.earlier == was.earlier + [was.latest]
-    is_in_time = @today < was.possible_from and @today <= now.possible_from
+    is_in_time = @today < was.change_day and @today <= now.change_day
     if not (has_more_said or (is_as_said and now.carrier_id == was.carrier_id)) { return false }
-    if now.possible_from != was.possible_from and not is_in_time { return false }
+    if now.change_day != was.change_day and not is_in_time { return false }
   }
 
   true
 }
 
-// A code changes hands just when a warden adds an entry that names both parties, and only before it
-// may be on the lock.
+// A code changes hands just when a warden adds an entry that names both parties, and only before
+// its change day. An earlier party may have set it by then, if it has been passed on before.
 pub fn Actor.passes_on_in_time(self, old_lock: Lock?, new_lock: Lock?) -> Bool {
   all_changed_codes(old_lock, new_lock, (number, code) => {
     was = old_lock?.codes.get(number) else return code.latest.passing is none
@@ -134,17 +134,16 @@ pub fn Actor.passes_on_in_time(self, old_lock: Lock?, new_lock: Lock?) -> Bool {
       and code.latest.author_id == @id
       and code.latest.passing == Passing { from_id, to_id }
       and was.outcome() == :unconfirmed
-      and @today < was.possible_from
+      and @today < was.change_day
   })
 }
 
-// Whether each code whose first day moved has gone to its party's.
+// Whether each code whose change day moved has gone to its party's first day.
 pub fn moves_codes_to_first_day(db: State, old_lock: Lock?, new_lock: Lock?) -> Bool {
   before = old_lock else return true
   all_changed_codes(old_lock, new_lock, (number, code) => {
     was = before.codes.get(number) else return true
-    code.possible_from == was.possible_from
-      or db.carrier_of(code)?.plan.first_day == code.possible_from
+    code.change_day == was.change_day or db.carrier_of(code)?.plan.first_day == code.change_day
   })
 }
 
@@ -155,7 +154,7 @@ pub fn leaves_no_code_behind(db: State, trip_id: Str, old_trip: Trip?, new_trip:
 
   saved = db.locks.get(after.plan.hut_id) else return true
   saved.codes.all(code => {
-    code.carrier_id != Text(trip_id) or code.possible_from == after.plan.first_day
+    code.carrier_id != Text(trip_id) or code.change_day == after.plan.first_day
   })
 }
 
@@ -169,13 +168,13 @@ pub fn says_nothing_new(old_lock: Lock?, new_lock: Lock?) -> Bool {
     })
 }
 
-// Once a change may be on the lock, only a report ends it. A rule can't see the request, so it
+// From its change day, only a report ends a change. A rule can't see the request, so it
 // knows a report by what's saved: an entry in the actor's own name, with no new code. `is_alone` is
 // whether the trips and huts were left as they were, which a cancellation or a closure wouldn't do.
 pub fn Actor.drops_no_change(self, old_lock: Lock?, new_lock: Lock?, is_alone: Bool) -> Bool {
   before = old_lock else return true
   number = before.unconfirmed() else return true
-  if @today < before.codes[number].possible_from { return true }
+  if @today < before.codes[number].change_day { return true }
 
   after = new_lock else return false
   code = after.codes.get(number) else return false
@@ -223,11 +222,11 @@ fn all_changed_codes(old_lock: Lock?, new_lock: Lock?, rule: fn(Int, Code) -> Bo
 
 pub fn Actor.confirms_nothing_early(self, old_lock: Lock?, new_lock: Lock?) -> Bool {
   all_changed_codes(old_lock, new_lock, (_, code) => {
-    code.outcome() != :set or code.possible_from <= @today
+    code.outcome() != :set or code.change_day <= @today
   })
 }
 
-// The rules above go by a code's `possible_from`, so this ties that to its party's first day.
+// The other rules go by a code's change day, so this ties that to its party's first day.
 pub fn Actor.hands_out_in_time(
   self,
   db: State,
@@ -246,8 +245,8 @@ pub fn Actor.hands_out_in_time(
     code.outcome() == :unconfirmed
       and carrier.status == :approved
       and carrier.plan.hut_id == hut_id
-      and carrier.plan.first_day == code.possible_from
-      and @today <= code.possible_from
+      and carrier.plan.first_day == code.change_day
+      and @today <= code.change_day
   })
 }
 
@@ -264,7 +263,7 @@ pub fn Actor.locks_nobody_out(
     if code.outcome() != :unconfirmed { return true }
 
     had_ended = old_lock?.codes.get(number) is some(was) and was.outcome() != :unconfirmed
-    (had_ended and code.possible_from <= @today) or not @is_another_party_out(db, hut_id, code)
+    (had_ended and code.change_day <= @today) or not @is_another_party_out(db, hut_id, code)
   })
 }
 
@@ -275,14 +274,14 @@ fn Actor.is_another_party_out(self, db: State, hut_id: Str, code: Code) -> Bool 
       and other.plan.hut_id == hut_id
       and other.status == :approved
       and other.plan.first_day <= @today
-      and code.possible_from <= other.plan.last_day
+      and code.change_day <= other.plan.last_day
   }
 
   db.trips.all_with_key(it => it.hut, hut_id).to_map().any((id, other) => {
     code.carrier_id != id
       and other.status == :approved
       and other.plan.first_day <= @today
-      and code.possible_from <= other.plan.last_day
+      and code.change_day <= other.plan.last_day
   })
 }
 
@@ -291,7 +290,7 @@ fn Actor.is_another_party_out(self, db: State, hut_id: Str, code: Code) -> Bool 
 pub fn Actor.opens_no_stranded_change(self, db: State, old_lock: Lock?, new_lock: Lock?) -> Bool {
   all_changed_codes(old_lock, new_lock, (_, code) => {
     code.outcome() != :unconfirmed
-      or code.possible_from <= @today
+      or code.change_day <= @today
       or db.carrier_of(code)?.status == some(:approved)
   })
 }
@@ -303,7 +302,7 @@ pub fn Actor.strands_no_change(self, db: State, trip_id: Str, new_trip: Trip?) -
 
   saved = db.locks.get(after.plan.hut_id) else return true
   code = saved.codes[saved.unconfirmed() else return true]
-  code.carrier_id != Text(trip_id) or code.possible_from <= @today
+  code.carrier_id != Text(trip_id) or code.change_day <= @today
 }
 
 // The vault shows no digits without a look, so this also limits who can ever be shown them.

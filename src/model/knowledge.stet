@@ -20,7 +20,7 @@ pub fn last_day_there(visit: Trip, today: Date) -> Date? {
 }
 
 // A party that was at the hut needn't have revealed its code, since an open padlock shows it.
-// Here and below, `since` is the first day on which the code may have been on the lock.
+// Here and below, `since` is the day that the register dates the code from (see code_days.stet).
 pub fn Visit.knows(self, since: Date, today: Date) -> Bool {
   @has_seen or (last_day_there(@trip, today) is some(day) and since <= day)
 }

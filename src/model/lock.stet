@@ -3,6 +3,7 @@
 must not panic
 
 import time { Date }
+import server/store
 import ./hut { Note }
 
 pub type Outcome = unconfirmed | set | not_set
@@ -20,11 +21,13 @@ pub data Entry {
 }
 
 pub data Code {
-  carrier_id: Text?,    // The last trip that was to set it, or none if it was already on the lock.
-  possible_from: Date,  // That trip's first day, or the day that a warden gave for it.
+  carrier_id: Text?,  // The last trip that was to set it, or none if it was already on the lock.
+  change_day: Date,   // That trip's first day, or the day that a warden gave. See code_days.stet.
   latest: Entry,
   earlier: List<Entry> = [],
 }
+
+pub Code is store.Row { change_day as "possible_from" }
 
 pub fn Code.outcome(self) -> Outcome { @latest.outcome }
 
@@ -197,7 +200,7 @@ pub fn Lock.passed_to(self, trip_id: Str, first_day: Date, author_id: Str, at: M
   var codes = @codes
   codes[number] = Code {
     carrier_id: Text(trip_id),
-    possible_from: first_day,
+    change_day: first_day,
     latest: Entry { outcome: :unconfirmed, author_id, at, passing },
     earlier: was.earlier + [was.latest],
   }
@@ -211,7 +214,7 @@ pub fn Lock.with_first_day(self, trip_id: Str, day: Date) -> Lock {
   codes = @codes.map(code => {
     Code {
       ..code,
-      possible_from: if code.carrier_id == Text(trip_id) { day } else { code.possible_from },
+      change_day: if code.carrier_id == Text(trip_id) { day } else { code.change_day },
     }
   })
 

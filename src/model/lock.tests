@@ -5,12 +5,12 @@ pub fn entry_of(outcome: Outcome) -> Entry {
 }
 
 pub fn new_lock() -> Lock {
-  first = Code { carrier_id: none, possible_from: march(1), latest: entry_of(:set) }
+  first = Code { carrier_id: none, change_day: march(1), latest: entry_of(:set) }
   Lock { dials: 4, codes: [first] }
 }
 
 pub fn carried_by(trip_id: Str, day: Int) -> Code {
-  Code { carrier_id: Text(trip_id), possible_from: march(day), latest: entry_of(:unconfirmed) }
+  Code { carrier_id: Text(trip_id), change_day: march(day), latest: entry_of(:unconfirmed) }
 }
 
 test "a lock has two working codes until someone says how the change went" {
