@@ -123,46 +123,68 @@ pub State is saved_state.Stored {
   fn rules(before: State, after: State, edit tx: saved_state.Tx) {
     State { names, huts, locks, trips, amendments, looks, rechecks, combinations } = after
     is_warden = tx.role >= Role.warden.rank()
+    actor = transitions.Actor { id: tx.user_id, is_warden, today: calendar.day_of(tx.now) }
+
+    // ## People and huts
 
     only_own_name = names.all_changes(before.names, (member_id, _, _) => member_id == tx.user_id)
     tx.guard_rule("only a warden can set someone else's name", only_own_name or is_warden)
 
-    kept_huts = tx.keeps_rule(
+    only_wardens_edit_huts = tx.keeps_rule(
       "only a warden adds or edits a hut, and none is removed",
       huts.all_changes(before.huts, (_, _, new_hut) => is_warden and new_hut is not none),
     )
-    proved require kept_huts
+    proved require only_wardens_edit_huts
 
-    actor = transitions.Actor { id: tx.user_id, is_warden, today: calendar.day_of(tx.now) }
-    kept_trips = tx.keeps_rule(
+    // ## Trips
+
+    trips_change_as_allowed = tx.keeps_rule(
       "a member asks for a trip, a warden decides on it, and its hut and leader never change",
       trips.all_changes(before.trips, (_, was, now) => actor.may_change_trip(was, now)),
     )
-    proved require kept_trips
+    proved require trips_change_as_allowed
 
-    kept_amendments = tx.keeps_rule(
+    amendments_are_recorded = tx.keeps_rule(
       "each change to a trip's days or party goes in its history, in its author's name",
       trips.all_changes(
         before.trips,
         (id, was, now) => actor.records_amendment(after, id, was, now),
       ),
     )
-    proved require kept_amendments
+    proved require amendments_are_recorded
 
-    kept_trip_history = tx.keeps_rule(
+    trip_history_only_grows = tx.keeps_rule(
       "a trip's history is only added to",
       amendments.all_old_rows(before.amendments, _ => false),
     )
-    proved require kept_trip_history
+    proved require trip_history_only_grows
 
-    kept_leavers = tx.keeps_rule(
+    leavers_stay_on_record = tx.keeps_rule(
       "whoever comes off a party stays on record for each code that it knew",
       trips.all_changes(
         before.trips,
         (id, was, now) => transitions.records_departures(before, id, was, now),
       ),
     )
-    proved require kept_leavers
+    proved require leavers_stay_on_record
+
+    // ## Looks
+
+    looks_are_never_changed = tx.keeps_rule(
+      "the record of who has seen a code is never changed",
+      looks.all_old_rows(before.looks, _ => false)
+        and rechecks.all_old_rows(before.rechecks, _ => false),
+    )
+    proved require looks_are_never_changed
+
+    looks_are_allowed = tx.keeps_rule(
+      "a code is revealed only by a warden, or for one's own approved trip",
+      looks.all_changes(before.looks, (key, _, _) => actor.may_look(before, key))
+        and rechecks.all_changes(before.rechecks, (key, _, _) => actor.may_recheck(before, key)),
+    )
+    proved require looks_are_allowed
+
+    // ## Combinations
 
     // A `Combinations` has no repeats, so a hut that forgets none can reuse none.
     none_forgotten = combinations.all_changes(before.combinations, (hut_id, old_row, new_row) => {
@@ -172,43 +194,58 @@ pub State is saved_state.Stored {
       transitions.only_adds_combinations(was, now)
     })
 
-    kept_no_reuse = tx.keeps_rule("a hut never reuses a combination", none_forgotten)
-    proved require kept_no_reuse
+    no_combination_is_reused = tx.keeps_rule("a hut never reuses a combination", none_forgotten)
+    proved require no_combination_is_reused
 
-    kept_issuers = tx.keeps_rule(
+    only_wardens_add_combinations = tx.keeps_rule(
       "only a warden gives a hut a new combination",
       combinations.all_changes(before.combinations, (_, _, _) => is_warden),
     )
-    proved require kept_issuers
+    proved require only_wardens_add_combinations
 
-    kept_looks = tx.keeps_rule(
-      "the record of who has seen a code is never changed",
-      looks.all_old_rows(before.looks, _ => false)
-        and rechecks.all_old_rows(before.rechecks, _ => false),
-    )
-    proved require kept_looks
+    // ## A lock's history
 
-    kept_reports = tx.keeps_rule(
-      "only a change's party or a warden says how it went",
-      locks.all_changes(before.locks, (_, was, now) => {
-        is_warden or actor.is_reporting(before, was, now)
-      }),
-    )
-    proved require kept_reports
-
-    kept_history = tx.keeps_rule(
+    lock_history_only_grows = tx.keeps_rule(
       "a lock's history is only added to",
       locks.all_changes(before.locks, (_, was, now) => actor.keeps_lock_history(was, now)),
     )
-    proved require kept_history
+    proved require lock_history_only_grows
 
-    kept_passings = tx.keeps_rule(
+    corrections_erase_nothing = tx.keeps_rule(
+      "only a warden corrects the register, and that erases nothing",
+      locks.all_changes(before.locks, (_, was, now) => actor.keeps_corrections(was, now)),
+    )
+    proved require corrections_erase_nothing
+
+    // ## Sending a party to the lock
+
+    passings_are_in_time = tx.keeps_rule(
       "only a warden passes a change on, and only before its change day",
       locks.all_changes(before.locks, (_, was, now) => actor.passes_on_in_time(was, now)),
     )
-    proved require kept_passings
+    proved require passings_are_in_time
 
-    kept_moves = tx.keeps_rule(
+    hand_outs_are_in_time = tx.keeps_rule(
+      "a change is handed to an approved party for that hut, up to their first day",
+      locks.all_changes(
+        before.locks,
+        (id, was, now) => actor.hands_out_in_time(after, id, was, now),
+      ),
+    )
+    proved require hand_outs_are_in_time
+
+    nobody_is_locked_out = tx.keeps_rule(
+      "no party is sent to change the lock while another is out",
+      locks.all_changes(
+        before.locks,
+        (id, was, now) => actor.locks_nobody_out(after, id, was, now),
+      ),
+    )
+    proved require nobody_is_locked_out
+
+    // ## A change and its party's trip
+
+    changes_move_with_trips = tx.keeps_rule(
       "a party's changes move with its first day",
       locks.all_changes(
         before.locks,
@@ -219,58 +256,17 @@ pub State is saved_state.Stored {
           (id, was, now) => transitions.leaves_no_code_behind(after, id, was, now),
         ),
     )
-    proved require kept_moves
+    proved require changes_move_with_trips
 
-    kept_open = tx.keeps_rule(
+    amendments_end_no_change = tx.keeps_rule(
       "no change to a trip's days or party ends or confirms a lock change",
       trips.all_changes(before.trips, (_, was, now) => was is none or now?.plan == was?.plan)
         or locks.all_changes(before.locks, (_, was, now) => transitions.says_nothing_new(was, now)),
     )
-    proved require kept_open
+    proved require amendments_end_no_change
 
-    kept_corrections = tx.keeps_rule(
-      "only a warden corrects the register, and that erases nothing",
-      locks.all_changes(before.locks, (_, was, now) => actor.keeps_corrections(was, now)),
-    )
-    proved require kept_corrections
-
-    is_alone = trips.all_changes(before.trips, (_, _, _) => false)
-      and huts.all_changes(before.huts, (_, _, _) => false)
-    kept_changes = tx.keeps_rule(
-      "from its change day, a change is only ended by a report",
-      locks.all_changes(before.locks, (_, was, now) => actor.drops_no_change(was, now, is_alone)),
-    )
-    proved require kept_changes
-
-    kept_outcomes = tx.keeps_rule(
-      "a report stands until it's reopened",
-      locks.all_changes(before.locks, (_, was, now) => transitions.reverses_no_report(was, now)),
-    )
-    proved require kept_outcomes
-
-    kept_reopenings = tx.keeps_rule(
-      "each reopening is counted, so that everyone has to look again",
-      locks.all_changes(before.locks, (_, was, now) => transitions.counts_reopenings(was, now)),
-    )
-    proved require kept_reopenings
-
-    kept_first_days = tx.keeps_rule(
-      "no code is confirmed before its first day",
-      locks.all_changes(before.locks, (_, was, now) => actor.confirms_nothing_early(was, now)),
-    )
-    proved require kept_first_days
-
-    kept_carriers = tx.keeps_rule(
-      "a change is handed to an approved party for that hut, up to their first day",
-      locks.all_changes(
-        before.locks,
-        (id, was, now) => actor.hands_out_in_time(after, id, was, now),
-      ),
-    )
-    proved require kept_carriers
-
-    kept_going = tx.keeps_rule(
-      "before its first day, a change is only open while its trip is on",
+    no_change_is_stranded = tx.keeps_rule(
+      "before its change day, a change is only open while its trip is on",
       locks.all_changes(
         before.locks,
         (_, was, now) => actor.opens_no_stranded_change(after, was, now),
@@ -280,23 +276,43 @@ pub State is saved_state.Stored {
           (id, _, now) => actor.strands_no_change(after, id, now),
         ),
     )
-    proved require kept_going
+    proved require no_change_is_stranded
 
-    kept_parties_in = tx.keeps_rule(
-      "no party is sent to change the lock while another is out",
-      locks.all_changes(
-        before.locks,
-        (id, was, now) => actor.locks_nobody_out(after, id, was, now),
-      ),
-    )
-    proved require kept_parties_in
+    // ## Reports
 
-    kept_lookers = tx.keeps_rule(
-      "a code is revealed only by a warden, or for one's own approved trip",
-      looks.all_changes(before.looks, (key, _, _) => actor.may_look(before, key))
-        and rechecks.all_changes(before.rechecks, (key, _, _) => actor.may_recheck(before, key)),
+    only_its_party_reports = tx.keeps_rule(
+      "only a change's party or a warden says how it went",
+      locks.all_changes(before.locks, (_, was, now) => {
+        is_warden or actor.is_reporting(before, was, now)
+      }),
     )
-    proved require kept_lookers
+    proved require only_its_party_reports
+
+    nothing_is_confirmed_early = tx.keeps_rule(
+      "no code is confirmed before its change day",
+      locks.all_changes(before.locks, (_, was, now) => actor.confirms_nothing_early(was, now)),
+    )
+    proved require nothing_is_confirmed_early
+
+    is_alone = trips.all_changes(before.trips, (_, _, _) => false)
+      and huts.all_changes(before.huts, (_, _, _) => false)
+    only_a_report_ends_a_change = tx.keeps_rule(
+      "from its change day, a change is only ended by a report",
+      locks.all_changes(before.locks, (_, was, now) => actor.drops_no_change(was, now, is_alone)),
+    )
+    proved require only_a_report_ends_a_change
+
+    reports_stand = tx.keeps_rule(
+      "a report stands until it's reopened",
+      locks.all_changes(before.locks, (_, was, now) => transitions.reverses_no_report(was, now)),
+    )
+    proved require reports_stand
+
+    reopenings_are_counted = tx.keeps_rule(
+      "each reopening is counted, so that everyone has to look again",
+      locks.all_changes(before.locks, (_, was, now) => transitions.counts_reopenings(was, now)),
+    )
+    proved require reopenings_are_counted
   }
 
   // This is tested after every change, and on the rows that a new release starts with.

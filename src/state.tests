@@ -302,7 +302,7 @@ test "only a change's party or a warden says how it went" {
 }
 
 const only_by_report = "from its change day, a change is only ended by a report"
-const only_while_on = "before its first day, a change is only open while its trip is on"
+const only_while_on = "before its change day, a change is only open while its trip is on"
 
 test "canceling a trip has to end its change before its first day, and can't from then on" {
   (user_id, day) = (each("ann", "wiremu"), each(5, 6, 7))
@@ -391,8 +391,8 @@ fn set_by_warden(day: Int) -> Code {
   Code { carrier_id: none, change_day: march(day), latest: entry_of(:set) }
 }
 
-test "no code is confirmed before its first day, though a change can be handed back" {
-  (rule, user_id) = ("no code is confirmed before its first day", each("ann", "wiremu"))
+test "no code is confirmed before its change day, though a change can be handed back" {
+  (rule, user_id) = ("no code is confirmed before its change day", each("ann", "wiremu"))
   expect rule_broken(user_id, 5, db => report(edit db, user_id, :set)) == rule
   expect rule_broken(user_id, 5, db => report(edit db, user_id, :not_set)) is none
   expect rule_broken("wiremu", 5, db => add_third_code(edit db, set_by_warden(6))) == rule

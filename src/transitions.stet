@@ -1,4 +1,4 @@
-// How each kind of row may change, for `State.rules`. A row is none before it's added, and after
+// How each kind of row may change, in the order that `State.rules` has them. A row is none before it's added, and after
 // it's removed. The mutations don't call these, so a mistake in one of them is caught here.
 import time { Date }
 import ./looks
@@ -9,6 +9,8 @@ import ./state { as_warden, Look, Recheck, State }
 
 // Who is making a change, and when.
 pub data Actor { id: Text, is_warden: Bool, today: Date }
+
+// ## Trips
 
 pub fn Actor.may_change_trip(self, old_trip: Trip?, new_trip: Trip?) -> Bool {
   after = new_trip else return false
@@ -58,6 +60,20 @@ fn Actor.without_self(self, plan: Plan) -> Plan {
   Plan { ..plan, companion_ids: plan.companion_ids.filter(id => id != @id) }
 }
 
+pub fn Actor.records_amendment(
+  self,
+  db: State,
+  trip_id: Str,
+  old_trip: Trip?,
+  new_trip: Trip?,
+) -> Bool {
+  (some(before), some(after)) = (old_trip, new_trip) else return true
+  if after.plan == before.plan { return true }
+
+  record = db.amendments.get((trip_id, after.revision)) else return false
+  record.from == before.plan.terms() and record.to == after.plan.terms() and record.author_id == @id
+}
+
 // `db` is the state before the change.
 pub fn records_departures(db: State, trip_id: Str, old_trip: Trip?, new_trip: Trip?) -> Bool {
   (some(before), some(after)) = (old_trip, new_trip) else return true
@@ -77,31 +93,37 @@ pub fn records_departures(db: State, trip_id: Str, old_trip: Trip?, new_trip: Tr
   true
 }
 
-pub fn Actor.records_amendment(
-  self,
-  db: State,
-  trip_id: Str,
-  old_trip: Trip?,
-  new_trip: Trip?,
-) -> Bool {
-  (some(before), some(after)) = (old_trip, new_trip) else return true
-  if after.plan == before.plan { return true }
+// ## Looks
 
-  record = db.amendments.get((trip_id, after.revision)) else return false
-  record.from == before.plan.terms() and record.to == after.plan.terms() and record.author_id == @id
+// The vault shows no digits without a look, so this also limits who can ever be shown them.
+pub fn Actor.may_look(self, db: State, look: Look) -> Bool {
+  (hut_id, _, member_id, trip_id) = look
+  @may_reveal(db, hut_id, member_id, trip_id)
 }
 
-// Whether the lock's newest code is one that the actor's party was to set, and had no report.
-pub fn Actor.is_reporting(self, db: State, old_lock: Lock?, new_lock: Lock?) -> Bool {
-  (some(before), some(after)) = (old_lock, new_lock) else return false
-  code = before.codes[before.unconfirmed() else return false]
-  carrier = db.carrier_of(code) else return false
-  carrier.includes(@id) and after.newest() == before.newest() and after.dials == before.dials
+pub fn Actor.may_recheck(self, db: State, recheck: Recheck) -> Bool {
+  (hut_id, _, member_id, trip_id) = recheck
+  @may_reveal(db, hut_id, member_id, trip_id)
 }
+
+fn Actor.may_reveal(self, db: State, hut_id: Str, member_id: Str, trip_id: Str) -> Bool {
+  if member_id != @id { return false }
+  if trip_id == as_warden and @is_warden { return true }
+
+  own = db.trips.get(trip_id) else return false
+  own.includes(@id)
+    and own.plan.hut_id == hut_id
+    and own.status == :approved
+    and @today <= own.plan.last_day
+}
+
+// ## Combinations
 
 pub fn only_adds_combinations(before: Combinations, after: Combinations) -> Bool {
   before.all.size <= after.all.size and after.all[..before.all.size] == before.all
 }
+
+// ## A lock's history
 
 // Codes are only ever added, and only the newest can have more said about it. A code's change day
 // can move until it has come, and its party only changes with a new entry.
@@ -120,6 +142,21 @@ pub fn Actor.keeps_lock_history(self, old_lock: Lock?, new_lock: Lock?) -> Bool 
   true
 }
 
+// A correction is added in a warden's own name, and leaves every code and report as it was.
+pub fn Actor.keeps_corrections(self, old_lock: Lock?, new_lock: Lock?) -> Bool {
+  after = new_lock else return false
+  before = old_lock else return after.corrections.is_empty()
+  if after.corrections == before.corrections { return true }
+
+  added = after.corrections.last() else return false
+  @is_warden
+    and added.author_id == @id
+    and after.corrections == before.corrections + [added]
+    and after.codes == before.codes
+}
+
+// ## Sending a party to the lock
+
 // A code changes hands just when a warden adds an entry that names both parties, and only before
 // its change day. An earlier party may have set it by then, if it has been passed on before.
 pub fn Actor.passes_on_in_time(self, old_lock: Lock?, new_lock: Lock?) -> Bool {
@@ -135,94 +172,6 @@ pub fn Actor.passes_on_in_time(self, old_lock: Lock?, new_lock: Lock?) -> Bool {
       and code.latest.passing == Passing { from_id, to_id }
       and was.outcome() == :unconfirmed
       and @today < was.change_day
-  })
-}
-
-// Whether each code whose change day moved has gone to its party's first day.
-pub fn moves_codes_to_first_day(db: State, old_lock: Lock?, new_lock: Lock?) -> Bool {
-  before = old_lock else return true
-  all_changed_codes(old_lock, new_lock, (number, code) => {
-    was = before.codes.get(number) else return true
-    code.change_day == was.change_day or db.carrier_of(code)?.plan.first_day == code.change_day
-  })
-}
-
-// The same, where it's the trip that changes. Only an approved one can have been handed a code.
-pub fn leaves_no_code_behind(db: State, trip_id: Str, old_trip: Trip?, new_trip: Trip?) -> Bool {
-  (some(before), some(after)) = (old_trip, new_trip) else return true
-  if before.status != :approved or after.plan.first_day == before.plan.first_day { return true }
-
-  saved = db.locks.get(after.plan.hut_id) else return true
-  saved.codes.all(code => {
-    code.carrier_id != Text(trip_id) or code.change_day == after.plan.first_day
-  })
-}
-
-// Whether the lock has the same codes, with nothing more said about any of them.
-pub fn says_nothing_new(old_lock: Lock?, new_lock: Lock?) -> Bool {
-  (some(before), some(after)) = (old_lock, new_lock) else return false
-  after.corrections == before.corrections
-    and after.codes.size == before.codes.size
-    and all_changed_codes(old_lock, new_lock, (number, code) => {
-      before.codes.get(number)?.latest == code.latest
-    })
-}
-
-// From its change day, only a report ends a change. A rule can't see the request, so it
-// knows a report by what's saved: an entry in the actor's own name, with no new code. `is_alone` is
-// whether the trips and huts were left as they were, which a cancellation or a closure wouldn't do.
-pub fn Actor.drops_no_change(self, old_lock: Lock?, new_lock: Lock?, is_alone: Bool) -> Bool {
-  before = old_lock else return true
-  number = before.unconfirmed() else return true
-  if @today < before.codes[number].change_day { return true }
-
-  after = new_lock else return false
-  code = after.codes.get(number) else return false
-  code.outcome() == :unconfirmed
-    or (is_alone and code.latest.author_id == @id and after.newest() == number)
-}
-
-// A report that was turned straight into its opposite would swap the one code that parties get.
-pub fn reverses_no_report(old_lock: Lock?, new_lock: Lock?) -> Bool {
-  before = old_lock else return true
-  all_changed_codes(old_lock, new_lock, (number, code) => {
-    was = before.codes.get(number) else return true
-    was.latest == code.latest or was.outcome() == :unconfirmed or code.outcome() == :unconfirmed
-  })
-}
-
-pub fn counts_reopenings(old_lock: Lock?, new_lock: Lock?) -> Bool {
-  (some(before), some(after)) = (old_lock, new_lock) else return true
-  is_reopened = before.unconfirmed() is none and after.unconfirmed() == before.newest()
-  after.reopenings.size == before.reopenings.size + (if is_reopened { 1 } else { 0 })
-}
-
-// A correction is added in a warden's own name, and leaves every code and report as it was.
-pub fn Actor.keeps_corrections(self, old_lock: Lock?, new_lock: Lock?) -> Bool {
-  after = new_lock else return false
-  before = old_lock else return after.corrections.is_empty()
-  if after.corrections == before.corrections { return true }
-
-  added = after.corrections.last() else return false
-  @is_warden
-    and added.author_id == @id
-    and after.corrections == before.corrections + [added]
-    and after.codes == before.codes
-}
-
-// Whether `rule` is true of each code that was added or edited. It's also given the code's number.
-fn all_changed_codes(old_lock: Lock?, new_lock: Lock?, rule: fn(Int, Code) -> Bool) -> Bool {
-  for number, code in (new_lock else return true).codes {
-    is_unchanged = old_lock is some(before) and before.codes.get(number) == code
-    if not is_unchanged and not rule(number, code) { return false }
-  }
-
-  true
-}
-
-pub fn Actor.confirms_nothing_early(self, old_lock: Lock?, new_lock: Lock?) -> Bool {
-  all_changed_codes(old_lock, new_lock, (_, code) => {
-    code.outcome() != :set or code.change_day <= @today
   })
 }
 
@@ -251,7 +200,7 @@ pub fn Actor.hands_out_in_time(
 }
 
 // A party that's out may have no signal, so no other is sent to change the lock before it's back.
-// Reopening a change once its first day has come only says what may be on the lock already.
+// Reopening a change once its change day has come only says what may be on the lock already.
 pub fn Actor.locks_nobody_out(
   self,
   db: State,
@@ -285,7 +234,39 @@ fn Actor.is_another_party_out(self, db: State, hut_id: Str, code: Code) -> Bool 
   })
 }
 
-// Before its first day, nobody can say that a change was set, so it may only wait on a party that's
+// ## A change and its party's trip
+
+// Whether each code whose change day moved has gone to its party's first day.
+pub fn moves_codes_to_first_day(db: State, old_lock: Lock?, new_lock: Lock?) -> Bool {
+  before = old_lock else return true
+  all_changed_codes(old_lock, new_lock, (number, code) => {
+    was = before.codes.get(number) else return true
+    code.change_day == was.change_day or db.carrier_of(code)?.plan.first_day == code.change_day
+  })
+}
+
+// The same, where it's the trip that changes. Only an approved one can have been handed a code.
+pub fn leaves_no_code_behind(db: State, trip_id: Str, old_trip: Trip?, new_trip: Trip?) -> Bool {
+  (some(before), some(after)) = (old_trip, new_trip) else return true
+  if before.status != :approved or after.plan.first_day == before.plan.first_day { return true }
+
+  saved = db.locks.get(after.plan.hut_id) else return true
+  saved.codes.all(code => {
+    code.carrier_id != Text(trip_id) or code.change_day == after.plan.first_day
+  })
+}
+
+// Whether the lock has the same codes, with nothing more said about any of them.
+pub fn says_nothing_new(old_lock: Lock?, new_lock: Lock?) -> Bool {
+  (some(before), some(after)) = (old_lock, new_lock) else return false
+  after.corrections == before.corrections
+    and after.codes.size == before.codes.size
+    and all_changed_codes(old_lock, new_lock, (number, code) => {
+      before.codes.get(number)?.latest == code.latest
+    })
+}
+
+// Before its change day, nobody can say that a change was set, so it may only wait on a party that's
 // still going.
 pub fn Actor.opens_no_stranded_change(self, db: State, old_lock: Lock?, new_lock: Lock?) -> Bool {
   all_changed_codes(old_lock, new_lock, (_, code) => {
@@ -305,24 +286,59 @@ pub fn Actor.strands_no_change(self, db: State, trip_id: Str, new_trip: Trip?) -
   code.carrier_id != Text(trip_id) or code.change_day <= @today
 }
 
-// The vault shows no digits without a look, so this also limits who can ever be shown them.
-pub fn Actor.may_look(self, db: State, look: Look) -> Bool {
-  (hut_id, _, member_id, trip_id) = look
-  @may_reveal(db, hut_id, member_id, trip_id)
+// ## Reports
+
+// Whether the lock's newest code is one that the actor's party was to set, and had no report.
+pub fn Actor.is_reporting(self, db: State, old_lock: Lock?, new_lock: Lock?) -> Bool {
+  (some(before), some(after)) = (old_lock, new_lock) else return false
+  code = before.codes[before.unconfirmed() else return false]
+  carrier = db.carrier_of(code) else return false
+  carrier.includes(@id) and after.newest() == before.newest() and after.dials == before.dials
 }
 
-pub fn Actor.may_recheck(self, db: State, recheck: Recheck) -> Bool {
-  (hut_id, _, member_id, trip_id) = recheck
-  @may_reveal(db, hut_id, member_id, trip_id)
+pub fn Actor.confirms_nothing_early(self, old_lock: Lock?, new_lock: Lock?) -> Bool {
+  all_changed_codes(old_lock, new_lock, (_, code) => {
+    code.outcome() != :set or code.change_day <= @today
+  })
 }
 
-fn Actor.may_reveal(self, db: State, hut_id: Str, member_id: Str, trip_id: Str) -> Bool {
-  if member_id != @id { return false }
-  if trip_id == as_warden and @is_warden { return true }
+// From its change day, only a report ends a change. A rule can't see the request, so it
+// knows a report by what's saved: an entry in the actor's own name, with no new code. `is_alone` is
+// whether the trips and huts were left as they were, which a cancellation or a closure wouldn't do.
+pub fn Actor.drops_no_change(self, old_lock: Lock?, new_lock: Lock?, is_alone: Bool) -> Bool {
+  before = old_lock else return true
+  number = before.unconfirmed() else return true
+  if @today < before.codes[number].change_day { return true }
 
-  own = db.trips.get(trip_id) else return false
-  own.includes(@id)
-    and own.plan.hut_id == hut_id
-    and own.status == :approved
-    and @today <= own.plan.last_day
+  after = new_lock else return false
+  code = after.codes.get(number) else return false
+  code.outcome() == :unconfirmed
+    or (is_alone and code.latest.author_id == @id and after.newest() == number)
+}
+
+// A report that was turned straight into its opposite would swap the one code that parties get.
+pub fn reverses_no_report(old_lock: Lock?, new_lock: Lock?) -> Bool {
+  before = old_lock else return true
+  all_changed_codes(old_lock, new_lock, (number, code) => {
+    was = before.codes.get(number) else return true
+    was.latest == code.latest or was.outcome() == :unconfirmed or code.outcome() == :unconfirmed
+  })
+}
+
+pub fn counts_reopenings(old_lock: Lock?, new_lock: Lock?) -> Bool {
+  (some(before), some(after)) = (old_lock, new_lock) else return true
+  is_reopened = before.unconfirmed() is none and after.unconfirmed() == before.newest()
+  after.reopenings.size == before.reopenings.size + (if is_reopened { 1 } else { 0 })
+}
+
+// ## Shared by the rules about locks
+
+// Whether `rule` is true of each code that was added or edited. It's also given the code's number.
+fn all_changed_codes(old_lock: Lock?, new_lock: Lock?, rule: fn(Int, Code) -> Bool) -> Bool {
+  for number, code in (new_lock else return true).codes {
+    is_unchanged = old_lock is some(before) and before.codes.get(number) == code
+    if not is_unchanged and not rule(number, code) { return false }
+  }
+
+  true
 }
