@@ -4,6 +4,7 @@ import time { Date }
 import server/backend { Now, Staff, Tx, User }
 import ./access
 import ./account
+import ./asking { Wanted }
 import ./carried_changes
 import ./lockout
 import ./looks
@@ -13,15 +14,7 @@ import ./model/trip { Amendment, AmendmentKind, Departure, Terms, Trip }
 import ./notices
 import ./requests { Decision }
 import ./state { State }
-import ./trips { Companion, Request }
-
-// The days and companions that a leader asks for.
-pub data Wanted { first_day: Date, last_day: Date, companion_ids: List<Text> }
-
-pub fn Wanted.new(terms: Terms) -> Wanted {
-  Terms { first_day, last_day, companion_ids } = terms
-  Wanted { first_day, last_day, companion_ids }
-}
+import ./trips { Companion }
 
 // How one version of a trip differs from another. `added` and `dropped` are names.
 pub data Difference {
@@ -106,7 +99,7 @@ export mutation change(
 
   trip = access.trip_to_change(db, user, id, calendar.day_of(tx.now))
   wanted = asked.over(latest(trip))
-  terms = checked_terms(db, tx, id, trip, wanted)
+  terms = asking.checked_terms(db, tx, id, trip, wanted)
   if terms.is_same_as(trip.plan.terms()) {
     fail calls.invalid("Those are the days and the party that the trip already has.")
   }
@@ -175,19 +168,13 @@ export mutation decide(
     return
   }
 
-  terms = checked_terms(db, tx, id, trip, Wanted(proposal))
+  terms = asking.checked_terms(db, tx, id, trip, Wanted(proposal))
   if terms.first_day != trip.plan.first_day {
     carried_changes.on_trip_moved(warden, edit db, trip.plan.hut_id, id, terms.first_day, today)
   }
 
   amend(edit db, tx, id, decided, :approved, terms, reply: reply)
   notices.tell_of_change(edit tx, id, trip, terms)
-}
-
-fn checked_terms(db: State, tx: Tx, id: Str, trip: Trip, wanted: Wanted) -> Terms {
-  Wanted { first_day, last_day, companion_ids } = wanted
-  request = Request { hut_id: trip.plan.hut_id, first_day, last_day, companion_ids }
-  trips.checked_plan(db, tx, trip.plan.leader_id, request, Text(id)).terms()
 }
 
 export mutation leave(user: User, edit db: State, edit tx: Tx, id: Text) {

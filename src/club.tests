@@ -7,7 +7,8 @@ import server/scenarios {
   wait,
 }
 import ./account
-import ./amendments { Wanted }
+import ./amendments
+import ./asking { Request, Wanted }
 import ./changes
 import ./codes { Codes }
 import ./corrections
@@ -20,7 +21,7 @@ import ./register { Standing }
 import ./requests
 import ./reset
 import ./roles { Role }
-import ./trips { Request }
+import ./trips
 
 // ## Days
 

@@ -3,7 +3,8 @@
 import calls { Edit, Seen }
 import random { Rng }
 import server/scenarios { Reply, TestClient, checkpoint }
-import ./amendments { Wanted }
+import ./amendments
+import ./asking { Request, Wanted }
 import ./changes
 import ./club { Member, hut_named, invited, march, wait_until }
 import ./codes
@@ -14,7 +15,7 @@ import ./main { play }
 import ./records
 import ./register
 import ./requests
-import ./trips { Request }
+import ./trips
 
 // The warden goes on trips too.
 const names: List<Text> = ["Wiremu", "Ann", "Bo", "Cy", "Di", "Ed", "Flo", "Gus"]

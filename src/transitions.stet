@@ -1,5 +1,6 @@
-// How each kind of row may change, in the order that `State.rules` has them. A row is none before it's added, and after
-// it's removed. The mutations don't call these, so a mistake in one of them is caught here.
+// How each kind of row may change, in the order that `State.rules` has them. A row is none before
+// it's added, and after it's removed. The mutations don't call these, so a mistake in one of them
+// is caught here.
 import time { Date }
 import ./looks
 import ./model/combination { Combinations }
@@ -266,8 +267,8 @@ pub fn says_nothing_new(old_lock: Lock?, new_lock: Lock?) -> Bool {
     })
 }
 
-// Before its change day, nobody can say that a change was set, so it may only wait on a party that's
-// still going.
+// Before its change day, nobody can say that a change was set, so it may only wait on a party
+// that's still going.
 pub fn Actor.opens_no_stranded_change(self, db: State, old_lock: Lock?, new_lock: Lock?) -> Bool {
   all_changed_codes(old_lock, new_lock, (_, code) => {
     code.outcome() != :unconfirmed
