@@ -26,6 +26,8 @@ pub fn on_trip_moved(
   first_day: Date,
   today: Date,
 ) {
+  proved require today <= first_day
+
   saved = db.lock_of(hut_id)
   handed = saved.codes.filter(code => code.carrier_id == Text(trip_id))
   if handed.is_empty() { return }

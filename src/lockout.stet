@@ -23,6 +23,7 @@ pub fn check(
   day: Date,
   today: Date,
 ) {
+  proved require today <= day
   claim fails == is_another_party_out(db, trip_id, hut_id, day, today)
 
   out = under_way(access.trips_to(db, warden, hut_id), today)
