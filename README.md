@@ -1,112 +1,67 @@
 # Hut Codes
 
-A hiking club's register of who knows each hut's padlock code. Members request trips, and reveal the code once a warden approves. A leader can change a trip's days and party, which takes another approval if it has had one, and a companion can leave. Wardens see the huts ranked by how many past visitors still know a working code, and hand a new combination to a party that's walking there anyway. Until that party's first day, a warden can pass it to another. Every party gets both codes until the one that has it reports, and anyone who revealed only the old code is told to look again. If the register goes wrong, a warden can correct it to the code that's really on the lock. NOTES.md has the rules, and the questions that are open.
+A hiking club locks its huts with padlocks whose combinations can only be changed in person. This web app keeps track of who knows each combination, and gets it changed by people who are walking there anyway.
 
-    ADMIN_EMAIL=you@example.com ADMIN_PASSWORD=… stet run --watch   # then open http://127.0.0.1:8081
+A member asks for a trip, and its *party* (that leader and any companions) can reveal the hut's code once a warden approves. Wardens see the huts ranked by their *count*, which is how many past visitors still know a code that may open the lock. To bring a count down, a warden hands a new code to a party that's about to go. Every party then gets both codes, until that one reports whether it set the new one. NOTES.md has the full rules.
+
+## Trying it
+Start the server, open http://127.0.0.1:8080, and sign in with that address and password. You're the admin of an empty club, and an admin can do all that a warden can.
+
+    ADMIN_EMAIL=you@example.com ADMIN_PASSWORD=a-long-password stet run
+
+1. Under **Huts**, add Kea Hut in the Tararua Range, with 6 bunks and the combination 4071.
+2. Under **People**, invite Ann at ann@example.com. The server prints her mail instead of sending it. Open its link in a private window, choose a password, and sign in as her.
+3. As Ann, request a trip to Kea Hut for next week. Approve it under **Requests** in your own window. As Ann, press **Reveal the code** to see 4071, and then cancel the trip. Under **Register**, Kea Hut's page now says "1 past visitor knows a working code."
+4. As Ann, request a trip that walks in and out today, by New Zealand's date. Approve that too.
+5. On Kea Hut's page in the register, press **Hand it to a party**, choose Ann's, and hand over 2958.
+6. As Ann, reveal the code again, which shows 4071 as the old one and 2958 as the new. Press **Say how it went**, and report that the lock is on the new code.
+7. The register now says "0 past visitors know a working code." Tomorrow it will say 1, since Ann will be back, and she knows 2958.
+
+src/main.tests plays those steps. While you're editing, run it with `--watch`, and use port 8081. To check the whole program, run the line below. The tests need Node 22.15 or later, and one script needs Python 3.9 or later.
+
     stet prove --thorough && stet test --thorough --scripts
 
-Sign in as that admin, add a hut under Huts, and invite members under People. With no mail settings, `stet run` prints each mail instead of sending it. The tests and `--watch` need Node 22.15 or later, and one script needs Python 3.9 or later.
-
 ## What's proved, and what's only tested
-Each rule in these lists is proved. The paragraph after a list says where its proofs stop. A *working code* is one that may be on the padlock, going by the reports and corrections. A party is *out* from the first day of its approved trip to the last.
+A rule that's *proved* holds for every input. One that's *tested* has held in the cases that were tried.
 
-### Who gets which codes
-- A member can get a trip's codes exactly when they're on it, it's approved, and it isn't over. Anyone else who asks for them learns nothing about the digits.
-- Such a member, or a warden, is shown digits exactly when the register has recorded their look at every working code, and a look since any correction or reopening.
-- They're then shown every working code, and no other. During a change, that's the old code as old and the new one as new.
-- Nobody else can record a look, nobody can record another's, and no record is erased.
-- A member's list of trips to look at again has just those where their own look is out of date.
-- A party is up to date exactly when those still in it have revealed every working code, and one of them has looked since any correction or reopening.
-- A party that has revealed a code needs to look again whenever it would fall short of that even with the looks of those who have left it.
-- The saved digits are only given out when a party or a warden asks for the codes. A correction learns only a code's length.
+**Who gets a code.** It's proved that a member can get a trip's codes exactly when they're on it, it's approved, and it isn't over. Anyone else who asks for them learns nothing about the digits. A member or a warden only sees digits once their look is on record, and no such record is erased. They then see every code that may be on the lock, and no other. It's only tested that no other reply or mail gives a code away.
 
-It's only tested that no other reply or mail gives a code away, that "Reveal the code" records the look, and that a reopening or a correction has everyone look again. So is that a party that needs to look again is mailed and shown that way to the warden, and how any other party that isn't up to date is shown.
+**Looking again.** It's proved that a member's reminders list just the trips for which what they saw is out of date. A party that has revealed a code, and lacks one that may now be on the lock, is marked as needing to look again, even if the person who looked has left it. It's only tested that they're mailed, and that a reopening or a correction (see below) has everyone look again.
 
-### Combinations
-- A hut never has the same combination twice, and forgets none.
-- Only a warden gives it a new one, which is saved as it was typed, along with its number of dials.
+**New combinations.** It's proved that only a warden gives a hut a new combination, that it's saved as it was typed, and that no hut has the same one twice.
 
-That each hut has a lock, with digits for each of its codes, is checked on every save.
+**The count.** It's proved that the ranking has each hut once, with the highest count first. A count has just the people whose trip is over or canceled, and whose party revealed a code that may still work or stayed after it may have gone on. It also has anyone who left a party that had revealed one. Nobody drops out while their code may still work. That last proof assumes that no code was revealed for a waiting request or handed to one, and that no cancellation is dated in the future, none of which this program saves. The list of names, the forecast of the count, the age that's shown and the order of huts that tie are only tested.
 
-### The count
-- The ranking has each hut once, with the highest count first.
-- A hut's count has just the people whose trip there is over or off, and whose party revealed a working code or stayed once it may have been on the lock. It also has anyone who came off a party that had revealed one.
-- A code may have been on the lock from its last party's first day. If it ended as not set and a correction picked it, that's the earliest first day of any party that had it.
-- Nobody drops out of the count while the code that they know may still work.
-- Handing out a change doesn't retire the old code, and nor does any report but "set".
+**Lock changes.** Before its party's first day, a change can be called off, or passed to another party. A warden can also *reopen* the latest report, so that parties get both codes again. It's proved exactly when each of those and a hand-out is accepted, and that passing a change on alters nobody's codes. Before that day a change can't be reported as set, and canceling the trip ends it. From that day on, only a report by its party or a warden ends it. A member can only report it as set if someone who's still in the party has revealed it. Nothing can show that a report is true.
 
-That nobody drops out assumes that no code was revealed for a waiting request or handed to one, and that no cancellation is dated in the future. This build saves none of those. The list of names, the forecast of the count, and breaking a tie by the code's age are only tested.
+**A party that's out.** A party that has begun its trip may have no signal. It's proved that no other party is sent to change that lock before it's back. It can still be locked out, since a warden's own change, a correction and a reopening from the first day on all go ahead.
 
-### Lock changes
-- A warden can hand out a change exactly when the trip is approved, its first day hasn't passed, no other change is open, no other party is out until that day or later, and the digits are new and fit the padlock.
-- Its party or a warden can call it off exactly while it's unconfirmed and that first day hasn't come.
-- Before that day it can't be confirmed, and canceling the trip ends it.
-- From that day on, only a report ends it: never a cancellation, an edit to the hut or a newer code.
-- A member can only report "set" once someone who's still in the party has revealed the code.
-- A report saves what was said and by whom, and stands until it's reopened or a correction overrules it.
-- A warden can reopen a party's change exactly when it's the hut's newest, no correction has overruled it, and either its first day has come, or its trip is still approved and no other party is out until that day or later. One that's already open needn't wait for a party that's out.
-- No party is sent to change the lock while another is out until its first day or later. That covers a hand-out, a passing on, a moved trip, and a reopening before that day.
+**Corrections.** If the register is wrong, a warden can *correct* it to another of the hut's codes. It's proved exactly when that's accepted, that parties then get that code, and that no history is erased. Once any party that had a code has reached its first day, only an old screen or an open change of another length can hold that up. The list of choices is only tested.
 
-Nothing shows that a report is true, or that a party that's out is never locked out. A correction, a warden's own change and a reopening from the first day on all go ahead while one is out. The proof knows a report only by what it saves, so a new feature that saved the same thing would pass as one.
+**Trips.** It's proved that a request is only accepted for an open hut, for at most 21 days, beginning within 365 days, and on days when its leader leads no other trip there. A change to a trip has the same limits, except that a closed hut's trips can shrink. An approved trip only gets other days or another person when a warden approves just what its leader proposed, and the party's lock changes then move with it. A member can't approve a trip, or cancel one that they don't lead. It's only tested who can see a trip, that it's saved as it was typed, and that its companions are members. Approving a request doesn't check the limits again, so its first day may have passed.
 
-### Passing a change on
-- Only a warden passes a change on, and only before its party's first day. The history names the warden and both parties.
-- They can do so exactly when it's also unconfirmed, it's as their screen showed it, and the other party is at that hut and passes the test for a hand-out.
-- It's then the new party's, goes by their first day, and keeps its history.
-- Passing it on doesn't alter which codes anyone gets.
+**Where the proofs stop.** The page, the mail, accounts, today's date in New Zealand and the words of each refusal are only tested. So is that a fair action is accepted, except where it says "exactly" above. The proofs trust Stet's libraries to store the data and to say who is signed in. They say nothing of a call that panics, or of what an earlier build saved.
 
-### Corrections
-- Only a warden corrects the register, in their own name. That alters no code or report, and is never erased.
-- A correction is accepted exactly when the chosen code isn't a working one, its own day or the first day of any party that had it has come, it has as many digits as any unconfirmed one, and the confirmed code is the one that the warden's screen showed.
-- So once a party that had a code has reached its first day, a warden can make that a working code, whoever is out. Only an old screen or an open change of another length holds that up.
-- The chosen code is then the confirmed one, with its own number of dials, and the reason is saved.
+The tests also cover races, lost replies, crashes, mail that's held up for 30 days, and thousands of requests to the built server. src/season.tests plays six random seasons, and compares the server's answers with a plain model of the club.
 
-An old screen isn't noticed if the confirmed code has changed and then changed back. The list of choices, the age that's shown and the earliest day for a warden's own change are only tested. A blank reason is refused by a check on every call.
-
-### Asking for a trip, and changing it
-- A request is only accepted for an open hut, for at most 21 days, beginning from today to 365 days ahead. It can't share a day with a waiting or approved trip there that the same member leads. Any such request with no companions is accepted.
-- Only its leader changes a trip, and only while it's waiting or approved, and isn't over. The same limits apply, but the hut may be closed if the change adds no day and no person.
-- An approved trip that has begun keeps its first day and all its party, and ends no sooner than today.
-- A waiting request changes at once. An approved trip only gets other days or another person when a warden approves just what was proposed.
-- Approving a proposal checks the limits again, and declining it leaves the days and the party alone.
-- A decision on a request or a proposal is refused if the trip has changed since the warden's screen showed it.
-- A companion can leave exactly while the trip is waiting, or is approved and hasn't begun. They're then off any proposal too.
-- Each change of days or party goes in a history that's only added to.
-
-It's only tested that a new or changed trip is saved with the days and companions that were typed, that those companions are members, and that a request isn't approved at a closed hut. Approving a request doesn't check the other limits again, so its first day may have passed.
-
-### What a changed trip leaves behind
-- Whoever comes off a party stays on record for every code that it had revealed, and the party goes on knowing them too.
-- No change to a trip's days or party ends or confirms a lock change.
-- A party's lock changes move with its first day, and none moves once that day has come.
-- An unconfirmed change isn't moved to a day when another party that's out will still be there.
-
-That a leaver isn't counted for any other code is proved of the step that lists their codes, and only tested from there on. That no change moves once its day has come relies on a check at every move.
-
-### Who may do what
-- A member can't approve a trip, cancel one that they don't lead, or report on another party's change.
-- Nobody changes a trip's hut or leader, or rewrites what was said of a lock.
-- A member's count of waiting requests is always 0.
-
-That only a warden sets another's name is checked on every save.
-
-### Gaps that these rules share
-- **The page and the mail are only tested.** That includes what each screen shows and offers, what each button does, and that it sends the version of a trip or a change that it showed. So are accounts, today's date in New Zealand, and the words of each refusal.
-- **Who can see a trip is only tested,** such as that someone who has left it, or is only proposed for it, sees nothing of it.
-- **That a fair action is accepted is only tested,** unless its rule says "exactly" or "is accepted".
-- The proofs take the libraries' word for the store and for who is signed in. They say nothing of a call that panics, or of what an earlier build saved.
-
-REVIEWS.md has the known bugs.
-
-### What the tests cover
-The tests cover races, lost replies, crashes, mail that's held up for as long as 30 days, and thousands of requests to the built server. src/season.tests plays six random seasons at two huts, with parties, trips of several days, proposals, people who leave, closed huts, changes that are passed on, wrong and reopened reports, corrections, and wardens' own changes. It compares what's accepted, the codes that are shown, the choices for a correction, the counts and the names with a plain model of the club. It also checks against the real padlock that nobody is locked out or overlooked, except while a wrong report or correction stands.
-
-The access test notes that it has nothing to compare for requests/waiting_count. That's because every member gets 0, which is proved, and tested by playing a scene with and without someone else's request.
+## Known limits
+- A correction from an old screen isn't noticed if the confirmed code has changed and changed back.
+- A held-up "look again" mail is still sent after the change was taken back.
+- A report of "set" is refused if a member with two trips revealed the code only on the other one.
+- A refusal at a closed hut begins "Hut id:", and a long link in the directions can widen a phone's page.
+- Calling a change off from an old screen ends it for the party that now has it.
+- The day of a warden's own change can't be mended, and someone who's invited again at another address can count twice.
 
 ## The code
-Start with src/model/, which has the plain data and its claims. src/state.stet has the tables and their rules, src/access.stet says who may do what, and src/vault.stet guards the digits. The claims about replies are in src/codes.stet, src/register.stet and src/secrecy.stet. Most other files in src/ export what the screens in site/src/ call.
+AGENTS.md says how to work here. Start with src/model/, which has the plain data. src/state.stet has the tables and the rules that every save has to pass, src/access.stet says who may do what, and src/vault.stet guards the digits. Rules that several features share each have a file in src/:
+- asking.stet has the limits on a new or changed trip.
+- lockout.stet has the rule about a party that's out.
+- carried_changes.stet has what a canceled or moved trip does to its lock changes.
+- looks.stet says who has seen a code, and who needs to look again.
+- code_days.stet explains a code's three days, and which rules go by which.
+- counts.stet works out a hut's count.
 
-The tables, dialogs, menus, toasts and the picker for a party are Stet's own parts. The ranking is an ordered list and not an extra/data_table, since its one order is the point of it.
+Most other files there export what the screens in site/src/ call. The page's tables, dialogs, menus, toasts and picker for a party are Stet's own parts. The ranking is an ordered list and not an extra/data_table, since its one order is the point of it.
 
 ## Putting it online
 Stet's pages are experimental. The combinations aren't encrypted on the disk, so guard the data folder and its backups as you would the codes. Any admin can demote or disable any other. Take a backup before an upgrade, since a release from before changes could be passed on may not start on the data afterward.
