@@ -51,15 +51,16 @@ Trips:
 - A companion doesn't have to agree, and being named in another's party doesn't stop them asking for those days.
 - Bunks don't limit approvals. The warden is only shown how full the hut would be on its busiest day, with each person counted once.
 - A closed hut takes no new requests or approvals, but its approved trips go ahead. A change that adds no day and no person can still be asked for and approved there. A waiting request can shrink too, but isn't approved until the hut opens.
-- A waiting request changes at once, and a change that changes nothing is refused. A trip that has begun can end today at the earliest, and keeps a companion who has since been disabled.
+- A waiting request changes at once. For an approved trip, a leader's change is a *proposal*, and the trip stands as it was until that's approved. A change that changes nothing is refused. A trip that has begun can end today at the earliest, and keeps a companion who has since been disabled.
 - A trip has one proposal at most, which its party sees and its leader can replace or withdraw. It holds no days against the leader's other requests, and lapses when the trip as it stands is over or canceled.
 - Proposals are under Requests and in its badge, with what would change and how full the hut would be. One whose approval is refused goes on waiting.
 - A decision on a request or a proposal is refused if the trip has changed since the warden's screen was drawn, even if it has changed back.
-- Leaving a trip takes a companion off any proposal too, and ends one that has nothing left to change. A leader's form that was opened earlier doesn't put them back unasked.
+- A companion leaves at once, with no approval. That takes them off any proposal too, and ends one that has nothing left to change. A leader's form that was opened earlier doesn't put them back unasked.
 - A trip's page lists each change to its days or party, with who and when. It also lists each proposal that was declined, and has the warden's reply beside each decision.
 
 Lock changes:
-- When a party that's out stops something, the refusal says who is out and until when. The dialog for choosing a party says the same, and the ranking's next party is the first that can be chosen.
+- A change can be handed to an approved party up to their first day, and has as many digits as the padlock has dials. Before that day, they can hand it back or a warden can take it back.
+- When a party that's out stops something, the refusal says who is out and until when. The dialog for choosing a party says the same, and the ranking's next party is the first that can be chosen. "Reopen" is offered regardless.
 - A change can be passed to any other party at that hut that could be handed one, even one that had it before. That's refused, with the reason, if it has ended or changed hands since the warden's screen was drawn, even if it has since been reopened or passed back. The first party's page then says that it has gone to another party, however it ends, until they're given it back or handed another. The lock's history keeps the hand-out, and has who passed it on, when, and between which parties.
 - Whether a party has looked or is up to date goes by those still in it. But if it would need to look again had its leavers stayed, it's mailed and shown to the warden that way, until someone still in it reveals the codes. A member's or a warden's own "Look again" goes by their own look.
 - A warden can record a change that they made in person, perhaps on a new padlock. Its day can't be after today, or before the day that the confirmed code dates from.
